@@ -1,0 +1,79 @@
+// The bank's business days, and the midnight deadline that follows from them.
+import time { Date, DayNumber }
+import zone { Zone }
+
+pub data Calendar { zone: Zone, holidays: Set<DayNumber> }
+
+// A return is due by `midnight`, which ends `day` in the bank's time zone.
+pub data Deadline { day: Date, midnight: Moment }
+
+pub data BadHoliday { line: Int }
+
+BadHoliday is Shown {
+  fn text(self) -> LogLine { "line {@line}: expected a date such as 2027-01-18" }
+}
+
+// Reads a date from each line. A name may follow it, and the first line may be a CSV header.
+pub fn parse_holidays(text: Str) -> Set<DayNumber> {
+  var holidays = Set<DayNumber>()
+  for index, written in text.trim_prefix("\u{feff}").lines() {
+    line = written.trim()
+    if line.is_empty() or line.starts_with("#") { continue }
+
+    first_word = line[..line.find_in(ascii_set(", \t")) else line.size]
+    if index == 0 and first_word.equals_no_case_ascii("date") { continue }
+
+    date = Date.parse(first_word) else fail BadHoliday { line: index + 1 }
+    holidays.add(date.day_number())
+  }
+
+  holidays
+}
+
+fn Calendar.is_business_day(self, day: DayNumber) -> Bool {
+  Date.from_day_number(day).weekday() <= 5 and not @holidays.has(day)
+}
+
+// The claims' own wording of a day on which the bank is closed.
+spec fn Calendar.is_closed(self, day: DayNumber) -> Bool {
+  Date.from_day_number(day).weekday() is 6 | 7 or @holidays.has(day)
+}
+
+// Returns none if the calendar ends first, with the year 9999.
+fn Calendar.next_business_day(self, after: DayNumber) -> DayNumber? {
+  claim if result is some(due) { due > after and not @is_closed(due) }
+  claim every day: DayNumber {
+    if day > after and not @is_closed(day) { result is some(due) and due <= day }
+  }
+
+  var day = after
+  loop {
+    invariant day >= after
+    invariant every passed: DayNumber {
+      if after < passed <= day { @is_closed(passed) }
+    }
+
+    day = try DayNumber.of(day + 1)
+    if @is_business_day(day) { return day }
+  }
+}
+
+// Returns none if the deadline would be after the year 9999.
+pub fn Calendar.deadline(self, presented_at: Moment) -> Deadline? {
+  // The deadline ends the first business day after the bank's own date of presentment.
+  claim if result is some(deadline) {
+    @next_business_day(@zone.to_local(presented_at).date.day_number()) is some(due)
+      and deadline.day == Date.from_day_number(due)
+      and deadline.day.plus_days(1) is some(next_day)
+      and deadline.midnight == @zone.start_of_day(next_day)
+  }
+
+  // Nobody is asked to return an item on a weekend or a holiday.
+  claim if result is some(deadline) {
+    deadline.day.weekday() <= 5 and not @holidays.has(deadline.day.day_number())
+  }
+
+  presented_on = @zone.to_local(presented_at).date
+  day = Date.from_day_number(try @next_business_day(presented_on.day_number()))
+  Deadline { day, midnight: @zone.start_of_day(try day.plus_days(1)) }
+}

@@ -1,0 +1,45 @@
+import ./samples { calendar_in, moment, new_york }
+
+fn due(bank: Calendar, presented_at: Str) -> Text {
+  deadline = bank.deadline(moment(presented_at)) else return "never"
+  "{deadline.day}, until {zone.format("%F %R", deadline.midnight)} UTC"
+}
+
+test "a return is due at the end of the next business day" {
+  expect due(new_york(), "2027-01-04T10:00:00-05:00") == "2027-01-05, until 2027-01-06 05:00 UTC"
+  expect due(new_york(), "2027-01-07T10:00:00-05:00") == "2027-01-08, until 2027-01-09 05:00 UTC"
+}
+
+test "weekends and holidays are passed over" {
+  presented_at = "2027-01-{each(15..=18)}T10:00:00-05:00"
+  expect due(new_york(), presented_at) == "2027-01-19, until 2027-01-20 05:00 UTC"
+  expect due(new_york(), "2026-12-31T10:00:00-05:00") == "2027-01-04, until 2027-01-05 05:00 UTC"
+}
+
+test "the day of presentment is the bank's and not UTC's" {
+  expect due(new_york(), "2027-01-05T04:59:59Z") == "2027-01-05, until 2027-01-06 05:00 UTC"
+  expect due(new_york(), "2027-01-05T05:00:00Z") == "2027-01-06, until 2027-01-07 05:00 UTC"
+}
+
+test "midnight follows the clocks when they change" {
+  expect due(new_york(), "2027-03-12T10:00:00-05:00") == "2027-03-15, until 2027-03-16 04:00 UTC"
+
+  // Cairo's clocks jump from the end of this Thursday to 01:00.
+  cairo = calendar_in("Africa/Cairo", "")
+  expect due(cairo, "2027-04-28T10:00:00+02:00") == "2027-04-29, until 2027-04-29 22:00 UTC"
+}
+
+test "there's no deadline past the end of the calendar" {
+  expect due(new_york(), "9999-12-{each(30, 31)}T12:00:00Z") == "never"
+}
+
+test "holidays may have names, comments and a header" {
+  holidays =
+    parse_holidays("\u{feff}Date,Name\r\n# Federal\n\n1970-01-03,A day\n 1970-01-01 Another\n")
+  expect holidays == Set.of<DayNumber>([0, 2])
+}
+
+test "a line that isn't a date is refused" {
+  line = each("2027-02-30", "1/18/2027", "date", "2027-01-181")
+  expect parse_holidays("2027-01-01\n{line}\n") fails BadHoliday { line: 2 }
+}
