@@ -1,0 +1,74 @@
+// Reads the file of the week's deposits.
+import csv
+import zone
+import ./calendar { Calendar, Deadline }
+import ./item { Cents, Item, Reference }
+
+pub data Deposit { item: Item, presented_at: Moment, deadline: Deadline }
+
+// Each deposit is under its item's reference.
+pub type Deposits = Map<Reference, Deposit>
+
+pub table Fault      | message: LogLine {
+  missing_column     | "expected the columns reference, amount_cents and presented_at"
+  no_reference       | "the reference is empty"
+  repeated_reference | "an earlier deposit has the same reference"
+  bad_amount         | "amount_cents has to be a whole number of cents above zero"
+  bad_time           | "presented_at has to be a time such as 2027-01-04T14:30:00-05:00"
+  no_deadline        | "the deadline would be after the year 9999"
+}
+
+pub data BadDeposit { line: Int, fault: Fault }
+
+BadDeposit is Shown {
+  fn text(self) -> LogLine { "line {@line}: {@fault.message}" }
+}
+
+const columns: [Str; 3] = ["reference", "amount_cents", "presented_at"]
+
+pub fn parse(text: Str, calendar: Calendar) -> Deposits {
+  var reader = csv.named_reader(text, ',')
+  reader.rename_columns(name => name.trim().lower_ascii())
+  if not columns.all(column => reader.names.has(column)) {
+    fail BadDeposit { line: 1, fault: :missing_column }
+  }
+
+  var deposits = Deposits()
+  while reader.next() {
+    // A spreadsheet may leave rows of bare commas at the end.
+    if reader.row.all(cell => cell.is_blank()) { continue }
+
+    deposit = parse_row(reader, calendar) catch fault {
+      fail BadDeposit { line: reader.line, fault }
+    }
+
+    if deposits.has(deposit.item.reference) {
+      fail BadDeposit { line: reader.line, fault: :repeated_reference }
+    }
+
+    deposits[deposit.item.reference] = deposit
+  }
+
+  deposits
+}
+
+fn parse_row(row: csv.Reader, calendar: Calendar) -> Deposit {
+  reference = item.parse_reference(cell(row, "reference")) else fail Fault.no_reference
+  number = cell(row, "amount_cents").to_int() else fail Fault.bad_amount
+  cents = Cents.of(number) else fail Fault.bad_amount
+  presented_at = parse_time(cell(row, "presented_at"), calendar.zone) else fail Fault.bad_time
+  deadline = calendar.deadline(presented_at) else fail Fault.no_deadline
+  Deposit { item: Item { reference, cents }, presented_at, deadline }
+}
+
+fn cell(row: csv.Reader, column: Str) -> Text {
+  (row.get(column) else panic("the header was checked")).trim()
+}
+
+// A time without an offset is on the bank's clocks. Around a clock change, the choices here keep it
+// on the date that was written.
+fn parse_time(text: Str, bank_zone: zone.Zone) -> Moment? {
+  match (try zone.parse_iso8601(text)).moment_in(bank_zone) {
+    :unique(moment) | :ambiguous(moment, _) | :skipped(_, moment) => moment
+  }
+}

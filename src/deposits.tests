@@ -1,0 +1,43 @@
+import ./samples { moment, new_york }
+
+fn parse_rows(rows: Str) -> Deposits {
+  parse("reference,amount_cents,presented_at\n{rows}", new_york())
+}
+
+test "columns are found by name, and others are ignored" {
+  text = "\u{feff}Presented_At,customer, Reference ,amount_cents\r\n"
+    + "2027-01-15T14:30:00-05:00,\"Lee, Ann\", dep-1 ,125000\r\n,,,\r\n"
+  deposits = parse(text, new_york())
+  expect deposits.keys() == ["DEP-1"]
+  expect deposits["DEP-1"].item == Item { reference: "DEP-1", cents: 125_000 }
+  expect deposits["DEP-1"].presented_at == moment("2027-01-15T19:30:00Z")
+  expect "{deposits["DEP-1"].deadline.day}" == "2027-01-19"
+}
+
+test "a time without an offset is on the bank's clocks" {
+  deposits = parse_rows("A,1,2027-01-04 23:30\nB,1,2027-01-04\n")
+  expect deposits["A"].presented_at == moment("2027-01-05T04:30:00Z")
+  expect deposits["B"].presented_at == moment("2027-01-04T05:00:00Z")
+}
+
+test "an amount has to be whole cents" {
+  amount = each("12.50", "0", "-5", "", "9223372036854775808")
+  expect parse_rows("A,{amount},2027-01-04\n") fails BadDeposit { line: 2, fault: :bad_amount }
+}
+
+test "other faults are refused with their line" {
+  expect parse("reference,amount,presented_at\n", new_york()) fails BadDeposit {
+    line: 1,
+    fault: :missing_column,
+  }
+
+  expect parse_rows(" ,1,2027-01-04\n") fails BadDeposit { line: 2, fault: :no_reference }
+  expect parse_rows("A,1,1/4/2027\n") fails BadDeposit { line: 2, fault: :bad_time }
+  expect parse_rows("A,1,9999-12-31\n") fails BadDeposit { line: 2, fault: :no_deadline }
+  expect parse_rows("A,1,2027-01-04\na,2,2027-01-05\n") fails BadDeposit {
+    line: 3,
+    fault: :repeated_reference,
+  }
+
+  expect parse_rows("A,1,250,2027-01-04\n") fails csv.ParseError { line: 2, .. }
+}
