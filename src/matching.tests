@@ -1,0 +1,72 @@
+import ./samples { moment, new_york }
+
+// Both are presented on Monday at 10:00, and so are due by the end of Tuesday.
+fn week() -> Deposits {
+  rows = "A,100,2027-01-04T10:00\nB,200,2027-01-04T10:00\n"
+  deposits.parse("reference,amount_cents,presented_at\n{rows}", new_york())
+}
+
+fn midnight() -> Moment { moment("2027-01-06T00:00:00-05:00") }
+
+fn exactly(offset: Duration) -> Arrival {
+  Arrival { earliest: midnight() + offset, latest: midnight() + offset }
+}
+
+fn notice_of_a(arrival: Arrival) -> Notice {
+  Notice { item: Item { reference: "A", cents: 100 }, arrival }
+}
+
+fn match_of_a(timing: Timing) -> Outcome { :matched(week()["A"], timing) }
+
+fn outcomes(arrivals: [Arrival]) -> List<Outcome> {
+  match_notices(arrivals.map(arrival => notice_of_a(arrival)), week())
+}
+
+test "a return is late only after midnight" {
+  expect outcomes([exactly(each(-1s, 0s))]) == [match_of_a(:on_time)]
+  expect outcomes([exactly(each(1s, 9000h))]) == [match_of_a(:late)]
+}
+
+test "a copy shows the timing only if both of its bounds agree" {
+  (before, after) = (midnight() - 1h, midnight() + 1h)
+  expect outcomes([Arrival { earliest: none, latest: before }]) == [match_of_a(:on_time)]
+  expect outcomes([Arrival { earliest: none, latest: after }]) == [match_of_a(:unclear)]
+  expect outcomes([Arrival { earliest: before, latest: after }]) == [match_of_a(:unclear)]
+  expect outcomes([Arrival { earliest: after, latest: after + 1h }]) == [match_of_a(:late)]
+  expect outcomes([Arrival { earliest: none, latest: none }]) == [match_of_a(:unclear)]
+}
+
+test "the first to arrive is the match, and a tie goes to the first in the mailbox" {
+  expect outcomes([exactly(1h), exactly(-1h), exactly(-1h)])
+    == [:duplicate(1), match_of_a(:on_time), :duplicate(1)]
+}
+
+test "a later quote doesn't excuse a late return, but a copy that's dated in time casts doubt" {
+  quote = Arrival { earliest: none, latest: midnight() + 2h }
+  forward = Arrival { earliest: midnight() - 1h, latest: midnight() + 2h }
+  expect outcomes([exactly(1h), quote]) == [match_of_a(:late), :duplicate(0)]
+  expect outcomes([exactly(1h), forward]) == [match_of_a(:unclear), :duplicate(0)]
+}
+
+test "a notice that's a cent off, too early or for another item doesn't take the deposit" {
+  cent_off = Notice { item: Item { reference: "A", cents: 101 }, arrival: exactly(-2h) }
+  unknown = Notice { item: Item { reference: "C", cents: 100 }, arrival: exactly(-2h) }
+  notices = [cent_off, unknown, notice_of_a(exactly(-38h - 1s)), notice_of_a(exactly(1h))]
+  expect match_notices(notices, week()) == [
+    :unmatched(:other_amount(week()["A"])),
+    :unmatched(:no_deposit),
+    :unmatched(:before_presentment(week()["A"])),
+    match_of_a(:late),
+  ]
+}
+
+test "a handled notice keeps its deposit, even once that has left the file" {
+  notices = [notice_of_a(exactly(-1h)), Notice { ..notice_of_a(exactly(1h)), is_handled: true }]
+  expect match_notices(notices, each(week(), Deposits())) == [:duplicate(1), :skipped]
+}
+
+test "a reference that's used again in a later week can be matched again" {
+  last_week = Notice { ..notice_of_a(exactly(-168h)), is_handled: true }
+  expect match_notices([last_week, notice_of_a(exactly(0s))], week())
+    == [:skipped, match_of_a(:on_time)]
+}
