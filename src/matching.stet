@@ -35,6 +35,13 @@ fn Notice.is_ahead_of(self, other: Notice) -> Bool {
   if @is_handled != other.is_handled { @is_handled } else { @arrival.is_ahead_of(other.arrival) }
 }
 
+// The claims' own wording of when a notice can be the return of a deposit in the file.
+spec fn fits(notice: Notice, deposits: Deposits) -> Bool {
+  deposits.get(notice.item.reference) is some(deposit)
+    and deposit.item.cents == notice.item.cents
+    and not (notice.arrival.latest is some(time) and time < deposit.presented_at)
+}
+
 // Returns why the notice can't be a return of any deposit, or none if it can.
 fn mismatch(notice: Notice, deposits: Deposits) -> Mismatch? {
   deposit = deposits.get(notice.item.reference) else return :no_deposit
@@ -53,10 +60,36 @@ fn timing(arrival: Arrival, deadline: Deadline, has_timely_copy: Bool) -> Timing
   :late
 }
 
+// Whether `firsts` is right for the first `count` notices.
+spec fn are_firsts(
+  firsts: Map<Reference, Size>,
+  notices: [Notice],
+  count: Int,
+  deposits: Deposits,
+) -> Bool {
+  count <= notices.size
+    and (every reference, first in firsts {
+      first < count
+        and notices[first].item.reference == reference
+        and fits(notices[first], deposits)
+    })
+    and (every at in 0..count {
+      if fits(notices[at], deposits) {
+        firsts.get(notices[at].item.reference) is some(first)
+          and first < count
+          and not notices[at].is_ahead_of(notices[first])
+      }
+    })
+}
+
 // For each deposit that has notices, finds the position of the one that's ahead of the rest.
 fn first_notices(notices: [Notice], deposits: Deposits) -> Map<Reference, Size> {
+  claim are_firsts(result, notices, notices.size, deposits)
+
   var firsts = Map<Reference, Size>()
   for at, notice in notices {
+    invariant are_firsts(firsts, notices, at, deposits)
+
     if mismatch(notice, deposits) is not none { continue }
     if firsts.get(notice.item.reference) is some(first) and not notice.is_ahead_of(notices[first]) {
       continue
@@ -70,6 +103,13 @@ fn first_notices(notices: [Notice], deposits: Deposits) -> Map<Reference, Size> 
 
 // Finds the deposits that have a notice which is dated by their deadline.
 fn with_timely_copies(notices: [Notice], deposits: Deposits) -> Set<Reference> {
+  claim every notice in notices {
+    if fits(notice, deposits)
+        and notice.arrival.is_dated_by(deposits[notice.item.reference].deadline.midnight) {
+      result.has(notice.item.reference)
+    }
+  }
+
   var references = Set<Reference>()
   for notice in notices {
     reference = notice.item.reference
@@ -84,6 +124,10 @@ fn with_timely_copies(notices: [Notice], deposits: Deposits) -> Set<Reference> {
 
 // Finds the position of the first handled notice of each item.
 fn handled_items(notices: [Notice]) -> Map<Item, Size> {
+  claim every item, at in result {
+    at < notices.size and notices[at].is_handled and notices[at].item == item
+  }
+
   var handled = Map<Item, Size>()
   for at, notice in notices {
     if notice.is_handled and not handled.has(notice.item) { handled[notice.item] = at }
@@ -94,31 +138,83 @@ fn handled_items(notices: [Notice]) -> Map<Item, Size> {
 
 // Returns an outcome for each notice, in the same order.
 pub fn match_notices(notices: [Notice], deposits: Deposits) -> List<Outcome> {
+  // Only what an earlier run handled is skipped.
+  claim result.size == notices.size
+  claim every at, notice in notices { (result[at] is :skipped) == notice.is_handled }
+
+  // A match is with the deposit under the notice's reference, and agrees with it to the cent.
+  claim every at, notice in notices {
+    if result[at] is :matched(deposit, _) {
+      deposits.get(notice.item.reference) == deposit and deposit.item.cents == notice.item.cents
+    }
+  }
+
+  // A deposit that's matched has no other match, in this run or from an earlier one.
+  claim every at, notice in notices {
+    every other_at, other in notices {
+      if result[at] is :matched(_, _)
+          and other_at != at
+          and other.item.reference == notice.item.reference {
+        result[other_at] is not :matched(_, _) and not (other.is_handled and fits(other, deposits))
+      }
+    }
+  }
+
+  // A notice that fits a deposit is never called unmatched, and a duplicate repeats a notice that
+  // has been dealt with.
+  claim every at, notice in notices {
+    if result[at] is :unmatched(_) { not fits(notice, deposits) }
+  }
+
+  claim every at, notice in notices {
+    if result[at] is :duplicate(original) {
+      original < notices.size
+        and notices[original].item == notice.item
+        and result[original] is :matched(_, _) | :skipped
+    }
+  }
+
+  // A return is on time exactly if it had come by midnight, and late only if it came after that.
+  claim every at, notice in notices {
+    if result[at] is :matched(deposit, verdict) {
+      (verdict is :on_time)
+        == (notice.arrival.latest is some(time) and time <= deposit.deadline.midnight)
+    }
+  }
+
+  claim every at, notice in notices {
+    if result[at] is :matched(deposit, :late) {
+      notice.arrival.earliest is some(time) and time > deposit.deadline.midnight
+    }
+  }
+
+  // No bank is blamed for a late return when any of its notices for the deposit came in time.
+  claim every at, notice in notices {
+    every other in notices {
+      if result[at] is :matched(deposit, :late)
+          and other.item == notice.item
+          and other.arrival.latest is some(time) {
+        time < deposit.presented_at or time > deposit.deadline.midnight
+      }
+    }
+  }
+
   firsts = first_notices(notices, deposits)
   timely = with_timely_copies(notices, deposits)
   handled = handled_items(notices)
-
-  var outcomes = List<Outcome>()
-  for at, notice in notices {
+  List.filled_by(notices.size, at => {
+    notice = notices[at]
     reference = notice.item.reference
-    outcomes.push(
-      if notice.is_handled {
-        :skipped
-      } else if mismatch(notice, deposits) is some(why) {
-        // A copy of an earlier week's notice is a duplicate, though its deposit isn't in this file.
-        if handled.get(notice.item) is some(original) {
-          :duplicate(original)
-        } else {
-          :unmatched(why)
-        }
-      } else if firsts[reference] != at {
-        :duplicate(firsts[reference])
-      } else {
-        deposit = deposits[reference]
-        :matched(deposit, timing(notice.arrival, deposit.deadline, timely.has(reference)))
-      }
-    )
-  }
+    if notice.is_handled { return :skipped }
+    if mismatch(notice, deposits) is some(why) {
+      // A copy of an earlier week's notice is a duplicate, though its deposit isn't in this file.
+      original = handled.get(notice.item) else return :unmatched(why)
+      return :duplicate(original)
+    }
 
-  outcomes
+    if firsts[reference] != at { return :duplicate(firsts[reference]) }
+
+    deposit = deposits[reference]
+    :matched(deposit, timing(notice.arrival, deposit.deadline, timely.has(reference)))
+  })
 }
