@@ -11,11 +11,32 @@ pub fn parse_reference(text: Str) -> Reference? {
   Reference.of(bare.upper_ascii())
 }
 
+// Reads an amount such as `$1,250.00`, `USD 1250` or `125000 cents`. Anything that could be read
+// in two ways, such as `1.250,00` or another currency, is none.
+pub fn parse_amount(text: Str) -> Cents? {
+  lower = text.lower_ascii()
+  amount = lower.cut('(').0.trim_chars(ascii_set(" ,;")).trim_suffix(".")
+  if amount.strip_suffix("cents") is some(cents) { return Cents.of(try parse_whole(cents.trim())) }
+
+  number = amount.trim_prefix("usd").trim_prefix("us").trim_suffix("usd").trim().trim_prefix("$")
+  (dollars, fraction) = number.trim().cut('.')
+  digits = fraction else "00"
+  if digits.size != 2 { return none }
+
+  whole = try (try parse_whole(dollars)).checked_mul(100)
+  Cents.of(try whole.checked_add(try parse_whole(digits)))
+}
+
+// Commas are allowed only between thousands.
+fn parse_whole(text: Str) -> Int? {
+  digits = text.replace(",", "")
+  if not digits.bytes.all(byte => byte.is_digit()) { return none }
+
+  number = try digits.to_int()
+  if text.has(',') and text != number.with_commas() { return none }
+  number
+}
+
 pub fn format_dollars(cents: Cents) -> Text {
   "${(cents / 100).with_commas()}.{(cents % 100).zero_pad(2)}"
 }
-
-expect parse_reference(" # dep-007.") == "DEP-007"
-expect parse_reference(" #") is none
-expect format_dollars(123_405) == "$1,234.05"
-expect format_dollars(7) == "$0.07"

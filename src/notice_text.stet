@@ -1,0 +1,114 @@
+// Finds return notices in plain text, by the labels on their fields.
+import unicode
+import ./item { Item, Reference }
+
+// The fields of one notice, as they were written. Some may be missing.
+pub data Entry { reference: Reference? = none, amount: Text? = none, reason: Text? = none }
+
+pub fn Entry.item(self) -> Item? {
+  Item { reference: try @reference, cents: try item.parse_amount(try @amount) }
+}
+
+type Field = reference | amount | amount_in_cents | reason
+
+table field_named(label: Str) -> Field? {
+  "item reference" or "item ref" or "item number" or "item no" or "item id" => :reference
+  "reference" or "ref" or "reference number" or "reference no" or "ref no" => :reference
+  "deposit reference" or "trace number" or "sequence number" => :reference
+  "amount" or "item amount" or "check amount" or "return amount" or "returned amount" => :amount
+  "amount returned" or "amount usd"   => :amount
+  "amount cents" or "amount in cents" => :amount_in_cents
+  "reason" or "return reason" or "reason for return" or "reason code" => :reason
+  else                                => none
+}
+
+// Case and punctuation don't count, so `- *Item Ref. #*` is a label.
+fn parse_label(text: Str) -> Field? {
+  lower = text.lower_ascii()
+  words = lower.split_in(ascii_set(" _-*.#()")).filter(word => not word.is_empty())
+  field_named(words.join(" "))
+}
+
+// Splits `A-1, Amount` into the value `A-1,` and the label that follows it.
+fn cut_last_label(text: Str) -> (Str, Field)? {
+  words = text.split(' ').list()
+  for count in reverse 1..min(words.size, max_label_words + 1) {
+    label = words.last_items(count).join(" ")
+    if parse_label(label) is some(field) { return (text[..text.size - label.size], field) }
+  }
+
+  none
+}
+
+const max_label_words = 3
+
+// Splits a line at its tabs or bars, or if it has none, at its wide gaps.
+fn split_cells(line: Str) -> List<Str> {
+  dividers = ascii_set("\t|")
+  if line.find_in(dividers) is not none { return line.split_in(dividers).map(cell => cell.trim()) }
+  line.split_text("  ").map(cell => cell.trim()).filter(cell => not cell.is_empty())
+}
+
+type Collector {
+  entries: List<Entry> = [],
+  current: Entry = Entry {},
+  awaited: Field? = none,  // a label whose value is in the next cell or on the next line
+}
+
+fn Collector.end_entry(edit self) {
+  entry = replace(edit @current, Entry {})
+  if entry.reference is not none or entry.amount is not none { @entries.push(entry) }
+}
+
+// A field that the current notice already has begins the next one.
+fn Collector.add_field(edit self, field: Field, written: Str) {
+  value = unicode.trim(written.trim_chars(ascii_set(" *")))
+  @awaited = if value.is_empty() { field } else { none }
+  if value.is_empty() { return }
+
+  is_repeated = match field {
+    :reference => @current.reference is not none
+    :amount | :amount_in_cents => @current.amount is not none
+    :reason => @current.reason is not none and @current.item() is not none
+  }
+
+  if is_repeated { @end_entry() }
+  match field {
+    :reference => @current.reference = item.parse_reference(value)
+    :amount => @current.amount = value
+    :amount_in_cents => @current.amount = "{value} cents"
+    :reason => @current.reason = value
+  }
+}
+
+fn Collector.add_cell(edit self, cell: Str) {
+  pieces = cell.split(':').list()
+  var field = parse_label(pieces[0])
+  if pieces.size == 1 {
+    if field is not none {
+      @awaited = field
+    } else if @awaited is some(label) {
+      @add_field(label, cell)
+    }
+
+    return
+  }
+
+  // Between two colons are one field's value and the next one's label.
+  @awaited = none
+  for at in 1..pieces.size {
+    next = if at + 1 < pieces.size { cut_last_label(pieces[at]) } else { none }
+    if field is some(label) { @add_field(label, next?.0 else pieces[at]) }
+    field = next?.1
+  }
+}
+
+pub fn read(text: Str) -> List<Entry> {
+  var collector = Collector {}
+  for line in text.trim_prefix("\u{feff}").replace("\u{a0}", " ").lines() {
+    for cell in split_cells(line) { collector.add_cell(cell) }
+  }
+
+  collector.end_entry()
+  collector.entries
+}

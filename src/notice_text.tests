@@ -1,0 +1,37 @@
+fn found(text: Str) -> List<Text> {
+  read(text).map(entry => {
+    fields = [entry.reference else "?", entry.amount else "?", entry.reason else "?"]
+    fields.join(" / ")
+  })
+}
+
+test "a notice is read in any of the usual layouts" {
+  text = each(
+    "Dear bank,\n\nItem reference: dep-1\nAmount: $5.00\nReturn reason: NSF\n\nRegards\n",
+    "REASON....: NSF\r\nAMOUNT....:    $5.00\r\nREF. NO...:    DEP-1\r\n",
+    "- *Item Ref #:* #DEP-1\n- *Check amount:*\u{a0}$5.00\n- *Reason:* NSF",
+    "Trace number:\nDEP-1\n\nAmount:\n\n$5.00\nReason\nNSF",
+    "| Reference | DEP-1 |\n| Amount | $5.00 |\n| Reason | NSF |",
+    "Notice: Item reference: DEP-1, Amount: $5.00 Reason for return: NSF",
+  )
+  expect found(text) == ["DEP-1 / $5.00 / NSF"]
+}
+
+test "a text may have several notices" {
+  expect found("Ref: A\nAmount: 1.00\nRef: B\nAmount (cents): 200\nReason: Stale\n")
+    == ["A / 1.00 / ?", "B / 200 cents / Stale"]
+  expect found("Reason: NSF\nRef: A\nAmount: 1.00\nReason: Stale\nRef: B\nAmount: 2.00\n")
+    == ["A / 1.00 / NSF", "B / 2.00 / Stale"]
+}
+
+test "other labels are passed over" {
+  expect found("Our reference: 77\nRef: A\nFee amount: $15.00\nAmount: $5.00\n")
+    == ["A / $5.00 / ?"]
+  expect found("Thanks. The amount looks right.\nReason: none\n").is_empty()
+}
+
+test "a notice that lacks a field is kept, and has no item" {
+  text = "Ref: A\nAmount:\nAccount: 12\nRef: B\nAmount: $2.00\nAmount: $3.00\n"
+  expect found(text) == ["A / ? / ?", "B / $2.00 / ?", "? / $3.00 / ?"]
+  expect read(text).map(entry => entry.item()) == [none, Item { reference: "B", cents: 200 }, none]
+}
