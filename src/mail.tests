@@ -1,0 +1,59 @@
+import ./samples { moment }
+
+const slip = "Item reference: A\nAmount: $5.00\n"
+const wednesday = "Received: by mx.bank.example; Wed, 6 Jan 2027 09:00:00 +0000\n"
+
+fn hour(time: Moment?) -> Text { time.map(known => zone.format("%a %H", known)) else "?" }
+
+// Lists each notice with the bounds of its arrival, and then the problems.
+fn summary(text: Str, stored_at: Moment? = none) -> List<Text> {
+  mail = read(text, stored_at)
+  notices = mail.findings.map(finding => {
+    Notice { item, arrival, .. } = finding.notice
+    "{item.reference} {item.cents} {hour(arrival.earliest)}..{hour(arrival.latest)}"
+  })
+
+  notices + mail.problems
+}
+
+test "a notice arrived when our server stamped it, whatever its sender wrote" {
+  text = "Received: from out.first.example (tls; v1.3)\n by mx.bank.example;\n"
+    + " Wed, 6 Jan 2027 04:00:00 -0500 (EST)\n"
+    + "Received: by out.first.example; Tue, 5 Jan 2027 10:00:00 +0000\n"
+    + "Date: Tue, 5 Jan 2027 10:00:00 +0000\n\n{slip}"
+  expect summary(text, moment("2027-01-08T12:00:00Z")) == ["A 500 Wed 09..Wed 09"]
+}
+
+test "without that stamp, the separator line gives the time" {
+  header = each("Date: Tue, 5 Jan 2027 10:00:00 +0000\n", "Received: by mx; soon\n{wednesday}")
+  expect summary("{header}\n{slip}", moment("2027-01-08T12:00:00Z")) == ["A 500 Fri 12..Fri 12"]
+  expect summary("{header}\n{slip}") == ["A 500 ?..?"]
+}
+
+test "the header and the body are decoded" {
+  mail = read(
+    "From: First <returns@first.example>\nSubject: =?utf-8?Q?Retourn=C3=A9?=\n"
+      + "Content-Type: text/plain; charset=iso-8859-1\nContent-Transfer-Encoding: quoted-printable\n\n"
+      + "Ref: A\nAmount: $5.=\n00\nReason: Ferm=E9\n",
+    none,
+  )
+  expect (mail.sender, mail.subject) == ("returns@first.example", "Retourné")
+  expect mail.findings.map(finding => (finding.notice.item.cents, finding.reason))
+    == [(500, "Fermé")]
+}
+
+test "an item counts once in a message" {
+  expect summary("{wednesday}\nRef: A\n{slip}{slip}") == ["A 500 Wed 09..Wed 09"]
+}
+
+test "what can't be read is a problem, even beside a good notice" {
+  expect summary("{wednesday}\nLunch?\n") == ["no notice was found"]
+  expect summary("{wednesday}\n{slip}Amount: $1.00\nAmount: five\nRef: B\nRef: C\n") == [
+    "A 500 Wed 09..Wed 09",
+    "the amount $1.00 has no item reference",
+    "item B has an amount that can't be read: five",
+    "item C has no amount",
+  ]
+  expect summary("Content-Transfer-Encoding: base64\n\nU!!\n")
+    == ["the message is damaged: a part's Base64, quoted-printable or uuencode is damaged"]
+}
