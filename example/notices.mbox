@@ -1,0 +1,48 @@
+From notices@first.example Thu Jan 14 21:02:11 2027
+Received: by mx.bank.example; Thu, 14 Jan 2027 16:02:11 -0500
+From: notices@first.example
+To: returns@bank.example
+Subject: Return notice
+
+Item reference: DEP-1001
+Amount: $1,250.00
+Return reason: Insufficient funds
+
+From ops@harbor.example Fri Jan 15 05:04:37 2027
+Received: by mx.bank.example; Fri, 15 Jan 2027 00:04:37 -0500
+From: ops@harbor.example
+To: returns@bank.example
+Subject: Returned item
+
+Item reference: DEP-1002
+Amount: $89.99
+Return reason: Account closed
+
+From notices@first.example Fri Jan 15 13:30:00 2027
+Received: by mx.bank.example; Fri, 15 Jan 2027 08:30:00 -0500
+From: notices@first.example
+To: returns@bank.example
+Subject: Return notice, second copy
+
+Item reference: DEP-1001
+Amount: $1,250.00
+Return reason: Insufficient funds
+
+From ops@harbor.example Tue Jan 19 14:12:45 2027
+Received: by mx.bank.example; Tue, 19 Jan 2027 09:12:45 -0500
+From: ops@harbor.example
+To: returns@bank.example
+Subject: Returned item
+
+Item reference: DEP-1004
+Amount: $621.00
+Return reason: Stale date
+
+From ops@harbor.example Tue Jan 19 15:00:00 2027
+Received: by mx.bank.example; Tue, 19 Jan 2027 10:00:00 -0500
+From: ops@harbor.example
+To: returns@bank.example
+Subject: Our new phone number
+
+Please call 555-0100 from now on.
+

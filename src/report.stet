@@ -1,0 +1,94 @@
+// Lays out a run's results for the clerk.
+import unicode
+import zone { Zone }
+import ./item { format_dollars }
+import ./matching { Arrival, Mismatch }
+import ./review { Result, Review }
+
+table Section | title: Str                   | tally: Str   | last_headings: Str {
+  late        | "Late returns"               | "late"       | "Due by end of,Reason"
+  unclear     | "Returns that may be late"   | "maybe late" | "Due by end of,Reason"
+  on_time     | "Returns on time"            | "on time"    | "Due by end of,Reason"
+  unmatched   | "Notices that match nothing" | "unmatched"  | "Why"
+  duplicate   | "Duplicates"                 | "duplicate"  | "Repeats"
+}
+
+pub fn format(review: Review, bank_zone: Zone) -> Text {
+  var rows = Map<Section, List<List<Text>>>()
+  for result in review.results {
+    (section, last_cells) = place(result, review, bank_zone) else continue
+    rows.get_or_insert(section, []).push(notice_cells(result, bank_zone) + last_cells)
+  }
+
+  var report = "", tallies = List<Text>()
+  for section in Section.all {
+    tallies.push("{rows.get(section)?.size else 0} {section.tally}")
+    if rows.get(section) is some(body) {
+      headings = "Message,Reference,Amount,Arrived,{section.last_headings}"
+      report.add(format_section(section.title, headings, body, [:right, :left, :right]))
+    }
+  }
+
+  if not review.queries.is_empty() {
+    body: List<List<Text>> =
+      review.queries.map(query => ["{query.message}", query.sender, query.subject, query.problem])
+    report.add(format_section("To read by hand", "Message,From,Subject,Problem", body, [:right]))
+  }
+
+  skipped = review.results.count(result => result.outcome is :skipped)
+  report.add("{tallies.join(", ")}, {review.queries.size} to read, {skipped} handled before.\n")
+  report
+}
+
+// `format_table` also keeps a sender's control characters from reaching the terminal.
+fn format_section(
+  title: Str,
+  headings: Str,
+  body: [List<Text>],
+  alignments: [unicode.Align],
+) -> Text {
+  var rows: List<List<Text>> = [headings.split(',').map(heading => copy heading)]
+  rows.extend(body)
+  "{title}\n{unicode.format_table(rows, alignments)}\n"
+}
+
+fn notice_cells(result: Result, bank_zone: Zone) -> List<Text> {
+  notice = result.finding.notice
+  arrival = format_arrival(notice.arrival, bank_zone)
+  ["{result.message}", notice.item.reference, format_dollars(notice.item.cents), arrival]
+}
+
+// Returns a result's section and the cells that end its row, or none if it isn't reported.
+fn place(result: Result, review: Review, bank_zone: Zone) -> (Section, List<Text>)? {
+  match result.outcome {
+    :skipped => none
+    :matched(deposit, timing) => {
+      section: Section = match timing {
+        :on_time => :on_time
+        :late => :late
+        :unclear => :unclear
+      }
+
+      (section, ["{deposit.deadline.day}", result.finding.reason else ""])
+    }
+    :duplicate(original) => (:duplicate, ["message {review.results[original].message}"])
+    :unmatched(why) => (:unmatched, [explain(why, bank_zone)])
+  }
+}
+
+fn explain(mismatch: Mismatch, bank_zone: Zone) -> Text {
+  match mismatch {
+    :no_deposit => "no deposit has this reference"
+    :other_amount(deposit) => "the deposit is for {format_dollars(deposit.item.cents)}"
+    :before_presentment(deposit) =>
+      "the deposit was presented later, at {format_time(deposit.presented_at, bank_zone)}"
+  }
+}
+
+fn format_arrival(arrival: Arrival, bank_zone: Zone) -> Text {
+  latest = arrival.latest else return "unknown"
+  if arrival.earliest == latest { return format_time(latest, bank_zone) }
+  "by {format_time(latest, bank_zone)}"
+}
+
+fn format_time(time: Moment, bank_zone: Zone) -> Text { bank_zone.format("%F %T %Z", time) }
