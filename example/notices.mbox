@@ -46,3 +46,16 @@ Subject: Our new phone number
 
 Please call 555-0100 from now on.
 
+From ann@bank.example Tue Jan 19 16:20:00 2027
+Received: by mx.bank.example; Tue, 19 Jan 2027 11:20:00 -0500
+From: ann@bank.example
+To: returns@bank.example
+Subject: Re: Returned item
+
+Did we get this one?
+
+Harbor Operations wrote:
+> Item reference: DEP-1005
+> Amount: $275.00
+> Return reason: Stop payment
+

@@ -2,6 +2,10 @@ Late returns
 Message  Reference  Amount  Arrived                  Due by end of  Reason
       2  DEP-1002   $89.99  2027-01-15 00:04:37 EST  2027-01-14     Account closed
 
+Returns that may be late
+Message  Reference   Amount  Arrived                     Due by end of  Reason
+      6  DEP-1005   $275.00  by 2027-01-19 11:20:00 EST  2027-01-15     Stop payment
+
 Returns on time
 Message  Reference     Amount  Arrived                  Due by end of  Reason
       1  DEP-1001   $1,250.00  2027-01-14 16:02:11 EST  2027-01-14     Insufficient funds
@@ -18,4 +22,4 @@ To read by hand
 Message  From                Subject               Problem
       5  ops@harbor.example  Our new phone number  no notice was found
 
-1 late, 0 maybe late, 1 on time, 1 unmatched, 1 duplicate, 1 to read, 0 handled before.
+1 late, 1 maybe late, 1 on time, 1 unmatched, 1 duplicate, 1 to read, 0 handled before.

@@ -33,7 +33,8 @@ fn received_at(headers: Headers) -> Moment? {
   (try zone.parse_email_date((try field.cut_last(';').1).trim())).moment()
 }
 
-// An item counts once in a message, however many of its parts name it.
+// An item counts once in a message, however many of its parts name it, and has the earliest date
+// that any of them gives.
 type Search {
   findings: Map<Item, Finding> = Map(),
   incomplete: List<Entry> = [],
@@ -41,7 +42,15 @@ type Search {
 }
 
 fn Search.add_message(edit self, message: Part, arrival: Arrival) {
-  for part in message.body_parts("text/plain") { @add_text(part, arrival) }
+  // A forward carries the original's text and files, however its sender's program marks them.
+  own = if is_forward(message.headers) { arrival.of_copy() } else { arrival }
+  for part in message.body_parts("text/plain") { @add_text(part, own) }
+}
+
+fn is_forward(headers: Headers) -> Bool {
+  subject = (headers.get_text("subject") else "").lower_ascii()
+  subject.split_in(ascii_set(" []"))
+    .any(word => word.starts_with("fw:") or word.starts_with("fwd:"))
 }
 
 fn Search.add_text(edit self, part: Part, arrival: Arrival) {
@@ -54,8 +63,13 @@ fn Search.add_text(edit self, part: Part, arrival: Arrival) {
 
 fn Search.add_entry(edit self, entry: Entry, arrival: Arrival) {
   item = entry.item() else return @incomplete.push(entry)
-  reason = @findings.get(item)?.reason else entry.reason
-  @findings[item] = Finding { notice: Notice { item, arrival }, reason }
+  own = if entry.quote_depth > 0 { arrival.of_copy() } else { arrival }
+  edit finding =
+    @findings.get_or_insert(item, Finding { notice: Notice { item, arrival: own }, reason: none })
+  finding.reason = finding.reason else entry.reason
+  if own.earliest is some(time) and not finding.notice.arrival.is_dated_by(time) {
+    finding.notice.arrival = own
+  }
 }
 
 fn Search.all_problems(self) -> List<Text> {

@@ -57,3 +57,15 @@ test "what can't be read is a problem, even beside a good notice" {
   expect summary("Content-Transfer-Encoding: base64\n\nU!!\n")
     == ["the message is damaged: a part's Base64, quoted-printable or uuencode is damaged"]
 }
+
+test "a quote or a forward only shows that the notice had come by then" {
+  expect summary("{wednesday}\nSee this.\n> Ref: A\n> Amount: $5.00\n") == ["A 500 ?..Wed 09"]
+  subject = each("Fwd: Return", "RE: FW: Return", "[EXTERNAL] Fw:Return")
+  expect summary("{wednesday}Subject: {subject}\n\n{slip}") == ["A 500 ?..Wed 09"]
+}
+
+test "a reply's own notice arrived with the reply" {
+  text =
+    "{wednesday}Subject: Re: Return\n\n> Ref: A\n> Amount: $5.00\n> Ref: B\n> Amount: $1.00\n{slip}"
+  expect summary(text) == ["A 500 Wed 09..Wed 09", "B 100 ?..Wed 09"]
+}

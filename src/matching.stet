@@ -20,10 +20,15 @@ pub type Outcome =
   | duplicate(original: Size)  // a position in the list of notices
   | unmatched(Mismatch)
 
+// Returns the arrival of a notice of which this message has only a copy.
+pub fn Arrival.of_copy(self) -> Arrival { Arrival { earliest: none, latest: @latest } }
+
 fn Arrival.is_surely_by(self, limit: Moment) -> Bool { @latest is some(time) and time <= limit }
 
 // Whether a mail server or a sender dated the notice at or before `limit`.
-fn Arrival.is_dated_by(self, limit: Moment) -> Bool { @earliest is some(time) and time <= limit }
+pub fn Arrival.is_dated_by(self, limit: Moment) -> Bool {
+  @earliest is some(time) and time <= limit
+}
 
 // A notice that may have come at any time ranks after all the others.
 fn Arrival.is_ahead_of(self, other: Arrival) -> Bool {

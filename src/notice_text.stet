@@ -2,8 +2,14 @@
 import unicode
 import ./item { Item, Reference }
 
-// The fields of one notice, as they were written. Some may be missing.
-pub data Entry { reference: Reference? = none, amount: Text? = none, reason: Text? = none }
+// The fields of one notice, as they were written. Some may be missing. `quote_depth` is 0 for the
+// writer's own words, and more for an earlier message that's quoted or forwarded in the text.
+pub data Entry {
+  reference: Reference? = none,
+  amount: Text? = none,
+  reason: Text? = none,
+  quote_depth: Int = 0,
+}
 
 pub fn Entry.item(self) -> Item? {
   Item { reference: try @reference, cents: try item.parse_amount(try @amount) }
@@ -53,6 +59,7 @@ type Collector {
   entries: List<Entry> = [],
   current: Entry = Entry {},
   awaited: Field? = none,  // a label whose value is in the next cell or on the next line
+  quote_depth: Int = 0,    // that of the line that's being read
 }
 
 fn Collector.end_entry(edit self) {
@@ -60,7 +67,7 @@ fn Collector.end_entry(edit self) {
   if entry.reference is not none or entry.amount is not none { @entries.push(entry) }
 }
 
-// A field that the current notice already has begins the next one.
+// A field begins a new notice if the current one has it already, or is from another message.
 fn Collector.add_field(edit self, field: Field, written: Str) {
   value = unicode.trim(written.trim_chars(ascii_set(" *")))
   @awaited = if value.is_empty() { field } else { none }
@@ -72,7 +79,8 @@ fn Collector.add_field(edit self, field: Field, written: Str) {
     :reason => @current.reason is not none and @current.item() is not none
   }
 
-  if is_repeated { @end_entry() }
+  if is_repeated or @current.quote_depth != @quote_depth { @end_entry() }
+  @current.quote_depth = @quote_depth
   match field {
     :reference => @current.reference = item.parse_reference(value)
     :amount => @current.amount = value
@@ -103,9 +111,24 @@ fn Collector.add_cell(edit self, cell: Str) {
   }
 }
 
+// Whether a mail program puts this line above a message that it copies in without > marks.
+fn begins_earlier_message(line: Str, previous: Str) -> Bool {
+  words = line.trim_chars(ascii_set(" -:")).lower_ascii()
+  words is "original message" | "forwarded message" | "begin forwarded message"
+    or words.starts_with("forwarded message from ")
+    or (previous.starts_with("From:") and line.starts_with("Sent:"))
+}
+
 pub fn read(text: Str) -> List<Entry> {
-  var collector = Collector {}
-  for line in text.trim_prefix("\u{feff}").replace("\u{a0}", " ").lines() {
+  var collector = Collector {}, earlier_messages = 0, previous = ""
+  for written in text.trim_prefix("\u{feff}").replace("\u{a0}", " ").lines() {
+    indent = written.skip(0, ascii_set("> "))
+    (marks, line) = (written[..indent].count(">"), written[indent..])
+
+    // Inside a marked quote, the marks already show where the earlier message ends.
+    if marks == 0 and begins_earlier_message(line, previous) { earlier_messages += 1 }
+    previous = line
+    collector.quote_depth = earlier_messages + marks
     for cell in split_cells(line) { collector.add_cell(cell) }
   }
 

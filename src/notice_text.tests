@@ -35,3 +35,23 @@ test "a notice that lacks a field is kept, and has no item" {
   expect found(text) == ["A / ? / ?", "B / $2.00 / ?", "? / $3.00 / ?"]
   expect read(text).map(entry => entry.item()) == [none, Item { reference: "B", cents: 200 }, none]
 }
+
+fn depths(text: Str) -> List<Int> { read(text).map(entry => entry.quote_depth) }
+
+test "notices are read at any depth of quoting, and their fields aren't mixed" {
+  text = "Amount: 9.00\n> Ref: A\n> Amount: 1.00\n> > Ref: B\n>>Amount: 2.00\nRef: C\nAmount: 3.00"
+  expect found(text) == ["? / 9.00 / ?", "A / 1.00 / ?", "B / 2.00 / ?", "C / 3.00 / ?"]
+  expect depths(text) == [0, 1, 2, 0]
+}
+
+test "what follows a mail program's divider is quoted" {
+  divider = each(
+    "-----Original Message-----",
+    "---------- Forwarded message ---------",
+    "Begin forwarded message:",
+    "----- Forwarded message from Ann <ann@bank.example> -----",
+    "From: Ann\nSent: Tuesday",
+  )
+  expect depths("Ref: A\nAmount: 1.00\n{divider}\nRef: B\nAmount: 2.00") == [0, 1]
+  expect depths("> {divider.replace("\n", "\n> ")}\nRef: B\nAmount: 2.00") == [0]
+}
