@@ -59,3 +59,37 @@ Harbor Operations wrote:
 > Amount: $275.00
 > Return reason: Stop payment
 
+From ann@bank.example Tue Jan 19 20:41:09 2027
+Received: by mx.bank.example; Tue, 19 Jan 2027 15:41:09 -0500
+From: ann@bank.example
+To: returns@bank.example
+Subject: Fwd: Return notice
+MIME-Version: 1.0
+Content-Type: multipart/mixed; boundary=outer
+
+--outer
+
+This came to me by mistake.
+--outer
+Content-Type: message/rfc822
+
+Received: by mx.bank.example; Tue, 19 Jan 2027 13:05:00 -0500
+From: notices@first.example
+To: ann@bank.example
+Subject: Return notice
+MIME-Version: 1.0
+Content-Type: multipart/mixed; boundary=inner
+
+--inner
+
+The return slip is attached.
+--inner
+Content-Type: text/plain
+Content-Disposition: attachment; filename=slip.txt
+Content-Transfer-Encoding: base64
+
+SXRlbSByZWZlcmVuY2U6IERFUC0xMDAzCkFtb3VudDogJDQsMzAwLjUwClJldHVybiByZWFzb246
+IFJlZmVyIHRvIG1ha2VyCg==
+--inner--
+--outer--
+

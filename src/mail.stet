@@ -7,16 +7,27 @@ import ./notice_text { Entry }
 
 pub data Finding { notice: Notice, reason: Text? }
 
-// `problems` says, in words for the clerk, where a notice may have been missed.
-pub data Mail { sender: Text, subject: Text, findings: List<Finding>, problems: List<Text> }
+// `problems` says, in words for the clerk, where a notice may have been missed. `unread_files`
+// names the attachments that aren't text, such as scans.
+pub data Mail {
+  sender: Text,
+  subject: Text,
+  findings: List<Finding>,
+  problems: List<Text>,
+  unread_files: List<Text>,
+}
 
 // `stored_at` is the time on the message's separator line.
 pub fn read(bytes: [u8], stored_at: Moment?) -> Mail {
-  (message, errors) = mime.parse(bytes, mime.Limits {})
-  arrived_at = received_at(message.headers) else stored_at
   var search = Search {}
-  for error in errors { search.problems.add("the message is damaged: {error}") }
-  search.add_message(message, Arrival { earliest: arrived_at, latest: arrived_at })
+  message = search.parse(bytes)
+  arrived_at = received_at(message.headers) else stored_at
+  search.add_message(message, Arrival {
+    earliest: arrived_at,
+    latest: arrived_at,
+  }) catch TooDeep {} {
+    search.add_damage("attached messages are nested too deeply")
+  }
 
   senders = mime.parse_mailboxes_lossy(message.headers.get("from") else [])
   Mail {
@@ -24,6 +35,7 @@ pub fn read(bytes: [u8], stored_at: Moment?) -> Mail {
     subject: message.headers.get_text("subject") else "",
     findings: search.findings.values(),
     problems: search.all_problems(),
+    unread_files: search.unread_files,
   }
 }
 
@@ -33,18 +45,85 @@ fn received_at(headers: Headers) -> Moment? {
   (try zone.parse_email_date((try field.cut_last(';').1).trim())).moment()
 }
 
+// An attached message can't have reached us before its own last stamp. But that may be another
+// bank's stamp, so it doesn't show that we had the message then.
+fn arrival_of_attached(headers: Headers, outer: Arrival) -> Arrival {
+  stamp = received_at(headers) else sent_at(headers) else return outer.of_copy()
+  if outer.latest is some(latest) and stamp > latest { return outer.of_copy() }
+  Arrival { earliest: stamp, latest: outer.latest }
+}
+
+fn sent_at(headers: Headers) -> Moment? {
+  (try zone.parse_email_date(try headers.get_text("date"))).moment()
+}
+
+type Format = text | message | decoration | other
+
+// Many programs send every file as application/octet-stream, so the name counts too.
+fn format_of(headers: Headers) -> Format {
+  content_type = headers.content_type()
+  name = (headers.file_name() else "").lower_ascii()
+  if content_type is "message/rfc822" | "message/global" or name.ends_with(".eml") {
+    return :message
+  }
+
+  if content_type.starts_with("text/") or name.ends_with(".txt") { return :text }
+  if content_type.ends_with("-signature") { return :decoration }
+
+  // A picture that the text refers to is taken for a logo.
+  is_attached =
+    (headers.get_text("content-disposition") else "").lower_ascii().starts_with("attachment")
+  if content_type.starts_with("image/")
+      and headers.get("content-id") is not none
+      and not is_attached {
+    return :decoration
+  }
+
+  :other
+}
+
 // An item counts once in a message, however many of its parts name it, and has the earliest date
 // that any of them gives.
 type Search {
   findings: Map<Item, Finding> = Map(),
   incomplete: List<Entry> = [],
   problems: Set<Text> = Set(),
+  unread_files: List<Text> = [],
+}
+
+fn Search.add_damage(edit self, what: Str) { @problems.add("the message is damaged: {what}") }
+
+fn Search.parse(edit self, bytes: [u8]) -> Part {
+  (message, errors) = mime.parse(bytes, mime.Limits {})
+  for error in errors { @add_damage("{error}") }
+  message
 }
 
 fn Search.add_message(edit self, message: Part, arrival: Arrival) {
+  max_depth 100  // The MIME parser has this limit too, but starts again in an encoded message.
+
   // A forward carries the original's text and files, however its sender's program marks them.
   own = if is_forward(message.headers) { arrival.of_copy() } else { arrival }
   for part in message.body_parts("text/plain") { @add_text(part, own) }
+  for part in message.attachments() {
+    match format_of(part.headers) {
+      :text => @add_text(part, own)
+      :message => {
+        bytes = @decode(part)
+        attached = @parse(bytes)
+        @add_message(attached, arrival_of_attached(attached.headers, arrival))
+      }
+      :decoration => {}
+      :other => @unread_files.push(part.headers.file_name() else part.headers.content_type())
+    }
+  }
+}
+
+fn Search.decode(edit self, part: Part) -> List<u8> {
+  part.decoded_body_strict() catch error {
+    @add_damage("{error}")
+    part.decoded_body_lossy()
+  }
 }
 
 fn is_forward(headers: Headers) -> Bool {
@@ -54,10 +133,7 @@ fn is_forward(headers: Headers) -> Bool {
 }
 
 fn Search.add_text(edit self, part: Part, arrival: Arrival) {
-  _ = part.decoded_body_strict() catch error {
-    _ = @problems.add("the message is damaged: {error}")
-  }
-
+  _ = @decode(part)  // This notes any damage, which `text_lossy` would hide.
   for entry in notice_text.read(part.text_lossy()) { @add_entry(entry, arrival) }
 }
 

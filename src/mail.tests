@@ -1,3 +1,4 @@
+import codec
 import ./samples { moment }
 
 const slip = "Item reference: A\nAmount: $5.00\n"
@@ -13,7 +14,7 @@ fn summary(text: Str, stored_at: Moment? = none) -> List<Text> {
     "{item.reference} {item.cents} {hour(arrival.earliest)}..{hour(arrival.latest)}"
   })
 
-  notices + mail.problems
+  notices + mail.problems + mail.unread_files
 }
 
 test "a notice arrived when our server stamped it, whatever its sender wrote" {
@@ -68,4 +69,58 @@ test "a reply's own notice arrived with the reply" {
   text =
     "{wednesday}Subject: Re: Return\n\n> Ref: A\n> Amount: $5.00\n> Ref: B\n> Amount: $1.00\n{slip}"
   expect summary(text) == ["A 500 Wed 09..Wed 09", "B 100 ?..Wed 09"]
+}
+
+// Returns the end of a header, and a body with a cover note and these parts.
+fn with_parts(parts: [Text]) -> Text {
+  boundary = "part-{parts.sum(part => part.size)}-"
+  body = parts.map(part => "--{boundary}\n{part}\n").join("")
+  "Content-Type: multipart/mixed; boundary={boundary}\n\n"
+    + "--{boundary}\n\nPlease see the attachment.\n{body}--{boundary}--\n"
+}
+
+fn file(name: Str, contents: [u8]) -> Text {
+  "Content-Type: application/octet-stream; name={name}\nContent-Transfer-Encoding: base64\n\n"
+    + codec.base64(contents)
+}
+
+fn attached(message: Str) -> Text { "Content-Type: message/rfc822\n\n{message}" }
+
+test "an attached slip arrived with its message, unless that's a forward" {
+  parts = with_parts([file("SLIP.TXT", slip)])
+  expect summary(wednesday + parts) == ["A 500 Wed 09..Wed 09"]
+  expect summary("{wednesday}Subject: FW: Return\n{parts}") == ["A 500 ?..Wed 09"]
+}
+
+test "an attached message arrived between its own stamp and its forward's" {
+  header = each("Received: by mx; 5 Jan 2027 10:00 +0000\n", "Date: 5 Jan 2027 10:00 +0000\n")
+  original = header + with_parts([file("slip.txt", slip)])
+  part = each(
+    attached(original),
+    file("notice.eml", original),
+    attached(with_parts([attached(original)])),
+  )
+  expect summary("{wednesday}Subject: Fwd: Return\n{with_parts([part])}")
+    == ["A 500 Tue 10..Wed 09"]
+}
+
+test "an attached message's stamp is ignored if it's after its forward's" {
+  original = "Date: 5 Jan 2037 10:00 +0000\n\n{slip}"
+  expect summary(wednesday + with_parts([attached(original)])) == ["A 500 ?..Wed 09"]
+}
+
+test "files that aren't text are named, apart from logos and signatures" {
+  logo = "Content-Type: image/png\nContent-ID: <logo>\n\nPNG"
+  signature = "Content-Type: application/pkcs7-signature\n\nSigned"
+  expect summary(wednesday + with_parts([logo, file("scan.pdf", "%PDF"), signature]))
+    == ["no notice was found", "scan.pdf"]
+}
+
+test "a message that's cut off or nested without end is a problem" {
+  cut_off = wednesday + with_parts([file("slip.txt", slip)]).trim_suffix("--\n")
+  expect summary(cut_off).any(line => line.starts_with("the message is damaged"))
+
+  layer = "Content-Type: message/rfc822\nContent-Transfer-Encoding: quoted-printable\n\n"
+  expect summary("{layer.repeat(200)}\n{slip}")
+    == ["the message is damaged: attached messages are nested too deeply"]
 }

@@ -22,7 +22,8 @@ pub fn review(messages: [Message], deposits: Deposits) -> Review {
       results.push(Result { message: number, finding, outcome: outcomes[results.size] })
     }
 
-    for problem in mail.problems {
+    unread = mail.unread_files.map(name => "the attachment {name} can't be read")
+    for problem in mail.problems + unread {
       queries.push(Query { message: number, sender: mail.sender, subject: mail.subject, problem })
     }
   }
