@@ -57,7 +57,7 @@ fn sent_at(headers: Headers) -> Moment? {
   (try zone.parse_email_date(try headers.get_text("date"))).moment()
 }
 
-type Format = text | message | decoration | other
+type Format = text | csv | message | decoration | other
 
 // Many programs send every file as application/octet-stream, so the name counts too.
 fn format_of(headers: Headers) -> Format {
@@ -67,6 +67,7 @@ fn format_of(headers: Headers) -> Format {
     return :message
   }
 
+  if content_type == "text/csv" or name.ends_with(".csv") { return :csv }
   if content_type.starts_with("text/") or name.ends_with(".txt") { return :text }
   if content_type.ends_with("-signature") { return :decoration }
 
@@ -107,7 +108,7 @@ fn Search.add_message(edit self, message: Part, arrival: Arrival) {
   for part in message.body_parts("text/plain") { @add_text(part, own) }
   for part in message.attachments() {
     match format_of(part.headers) {
-      :text => @add_text(part, own)
+      :text | :csv => @add_text(part, own)
       :message => {
         bytes = @decode(part)
         attached = @parse(bytes)
@@ -134,7 +135,12 @@ fn is_forward(headers: Headers) -> Bool {
 
 fn Search.add_text(edit self, part: Part, arrival: Arrival) {
   _ = @decode(part)  // This notes any damage, which `text_lossy` would hide.
-  for entry in notice_text.read(part.text_lossy()) { @add_entry(entry, arrival) }
+  var text = part.text_lossy()
+  if format_of(part.headers) is :csv {
+    text = notice_text.from_csv(text) catch error { return @add_damage("in a CSV slip, {error}") }
+  }
+
+  for entry in notice_text.read(text) { @add_entry(entry, arrival) }
 }
 
 fn Search.add_entry(edit self, entry: Entry, arrival: Arrival) {

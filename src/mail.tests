@@ -124,3 +124,10 @@ test "a message that's cut off or nested without end is a problem" {
   expect summary("{layer.repeat(200)}\n{slip}")
     == ["the message is damaged: attached messages are nested too deeply"]
 }
+
+test "a slip may be a CSV file" {
+  expect summary(wednesday + with_parts([file("slip.csv", "reference,amount_cents\nA,500\nB,7\n")]))
+    == ["A 500 Wed 09..Wed 09", "B 7 Wed 09..Wed 09"]
+  problems = summary(wednesday + with_parts([file("slip.csv", "reference,amount\nA,\"5.00\n")]))
+  expect problems.size == 1 and problems[0].starts_with("the message is damaged: in a CSV slip")
+}

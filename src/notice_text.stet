@@ -1,4 +1,5 @@
-// Finds return notices in plain text, by the labels on their fields.
+// Finds return notices in plain text, by the labels on their fields or above their columns.
+import csv
 import unicode
 import ./item { Item, Reference }
 
@@ -55,7 +56,21 @@ fn split_cells(line: Str) -> List<Str> {
   line.split_text("  ").map(cell => cell.trim()).filter(cell => not cell.is_empty())
 }
 
+fn has_digit(text: Str) -> Bool { text.bytes.any(byte => byte.is_digit()) }
+
+// Returns the field of each column, if these cells are the headings of a table of notices.
+fn parse_headings(cells: [Str]) -> List<Field?>? {
+  if cells.any(cell => has_digit(cell)) { return none }
+
+  columns = cells.map(cell => parse_label(cell))
+  has_amount = columns.has(:amount) or columns.has(:amount_in_cents)
+  if columns.has(:reference) and has_amount { columns } else { none }
+}
+
+type Table { columns: List<Field?>, is_after_gap: Bool = false }
+
 type Collector {
+  table: Table? = none,
   entries: List<Entry> = [],
   current: Entry = Entry {},
   awaited: Field? = none,  // a label whose value is in the next cell or on the next line
@@ -111,12 +126,62 @@ fn Collector.add_cell(edit self, cell: Str) {
   }
 }
 
+// A row whose cells don't line up still makes an entry, so that the clerk hears of it.
+fn Collector.add_row(edit self, columns: [Field?], cells: [Str]) {
+  for at, column in columns {
+    if column is some(field) and cells.get(at) is some(cell) { @add_field(field, cell) }
+  }
+
+  if @current.reference is none and @current.amount is none and cells.size != columns.size {
+    @current.reference = item.parse_reference(cells.join(" "))
+  }
+
+  @end_entry()
+  @awaited = none
+}
+
+fn Collector.add_line(edit self, line: Str) {
+  if line.trim_chars(ascii_set(" \t|-=+_:")).is_empty() {
+    if line.is_blank() and edit @table is some(table) { table.is_after_gap = true }
+    return
+  }
+
+  cells = split_cells(line)
+  if parse_headings(cells) is some(columns) {
+    @end_entry()
+    @table = Table { columns }
+    return
+  }
+
+  first = cells.first_where(cell => not cell.is_empty()) else ""
+  if parse_label(first.cut(':').0) is not none { @table = none }
+  if @table is some(table) {
+    if first.trim_suffix(":").lower_ascii() is "total" | "totals" { return }
+
+    is_rough_row = has_digit(line) and (cells.size > 1 or not table.is_after_gap)
+    if cells.size == table.columns.size or is_rough_row { return @add_row(table.columns, cells) }
+  }
+
+  for cell in cells { @add_cell(cell) }
+}
+
 // Whether a mail program puts this line above a message that it copies in without > marks.
 fn begins_earlier_message(line: Str, previous: Str) -> Bool {
   words = line.trim_chars(ascii_set(" -:")).lower_ascii()
   words is "original message" | "forwarded message" | "begin forwarded message"
     or words.starts_with("forwarded message from ")
     or (previous.starts_with("From:") and line.starts_with("Sent:"))
+}
+
+// Rewrites a CSV file with tabs between its cells, which is a layout that `read` knows.
+pub fn from_csv(text: Str) -> Text {
+  var lines = ""
+  for row in csv.rows(text, csv.guess_separator(text)) {
+    cells = row.map(cell => cell.replace("|", " ").words().list().join(" "))
+    lines.add("{cells.join("\t")}\n")
+  }
+
+  lines
 }
 
 pub fn read(text: Str) -> List<Entry> {
@@ -129,7 +194,7 @@ pub fn read(text: Str) -> List<Entry> {
     if marks == 0 and begins_earlier_message(line, previous) { earlier_messages += 1 }
     previous = line
     collector.quote_depth = earlier_messages + marks
-    for cell in split_cells(line) { collector.add_cell(cell) }
+    collector.add_line(line)
   }
 
   collector.end_entry()

@@ -55,3 +55,28 @@ test "what follows a mail program's divider is quoted" {
   expect depths("Ref: A\nAmount: 1.00\n{divider}\nRef: B\nAmount: 2.00") == [0, 1]
   expect depths("> {divider.replace("\n", "\n> ")}\nRef: B\nAmount: 2.00") == [0]
 }
+
+test "a table has a notice in each row" {
+  text = each(
+    "Item ref   Amount      Reason\n--------   ------\nA-1        $1,000.00   No funds\n"
+      + "B-2        $2.00\nTotal      $1,002.00\n\nCall 555-0100.\n",
+    "| Date | Reason | Amount | Reference |\n|-|-|-|-|\n| 1/5 | No funds | $1,000.00 | A-1 |\n\n"
+      + "| 1/5 | | $2.00 | B-2 |\nRegards\n",
+    from_csv("reference,amount,reason\r\nA-1,\"$1,000.00\",\"No\nfunds\"\r\nB-2,$2.00,\r\n,,\r\n"),
+  )
+  expect found(text) == ["A-1 / $1,000.00 / No funds", "B-2 / $2.00 / ?"]
+}
+
+test "labeled fields end a table, and aren't taken for its headings" {
+  text = "Ref  Amount\nA-1  1.00\nRef:  B-2\nAmount:  2.00\nRef | C-3 | Amount | 3.00\n"
+  expect found(text) == ["A-1 / 1.00 / ?", "B-2 / 2.00 / ?", "C-3 / 3.00 / ?"]
+}
+
+test "a row that doesn't line up isn't dropped" {
+  expect found("Ref  Amount\nA-1 1.00\n") == ["A-1 1.00 / ? / ?"]
+  expect found("Date  Ref  Amount\n1/5 A-1 1.00\n") == ["1/5 A-1 1.00 / ? / ?"]
+}
+
+test "a short row after a gap, or a payer called Total, is still a row" {
+  expect found("Payer  Ref  Amount  Reason\n\nTotal Wine  A-1  1.00\n") == ["A-1 / 1.00 / ?"]
+}
