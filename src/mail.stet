@@ -1,6 +1,7 @@
 // Finds the return notices in one message, and works out when they arrived.
 import zone
 import extra/mime { Headers, Part }
+import ./html_text
 import ./item { Item }
 import ./matching { Arrival, Notice }
 import ./notice_text { Entry }
@@ -57,7 +58,7 @@ fn sent_at(headers: Headers) -> Moment? {
   (try zone.parse_email_date(try headers.get_text("date"))).moment()
 }
 
-type Format = text | csv | message | decoration | other
+type Format = text | html | csv | message | decoration | other
 
 // Many programs send every file as application/octet-stream, so the name counts too.
 fn format_of(headers: Headers) -> Format {
@@ -65,6 +66,10 @@ fn format_of(headers: Headers) -> Format {
   name = (headers.file_name() else "").lower_ascii()
   if content_type is "message/rfc822" | "message/global" or name.ends_with(".eml") {
     return :message
+  }
+
+  if content_type == "text/html" or name.ends_with(".html") or name.ends_with(".htm") {
+    return :html
   }
 
   if content_type == "text/csv" or name.ends_with(".csv") { return :csv }
@@ -87,6 +92,7 @@ fn format_of(headers: Headers) -> Format {
 // that any of them gives.
 type Search {
   findings: Map<Item, Finding> = Map(),
+  entries_read: Int = 0,  // the complete ones, with repeats
   incomplete: List<Entry> = [],
   problems: Set<Text> = Set(),
   unread_files: List<Text> = [],
@@ -105,10 +111,17 @@ fn Search.add_message(edit self, message: Part, arrival: Arrival) {
 
   // A forward carries the original's text and files, however its sender's program marks them.
   own = if is_forward(message.headers) { arrival.of_copy() } else { arrival }
+  read_before = @entries_read
   for part in message.body_parts("text/plain") { @add_text(part, own) }
+
+  // The plain version may only tell the reader to look at the HTML.
+  if @entries_read == read_before {
+    for part in message.body_parts("text/html") { @add_text(part, own) }
+  }
+
   for part in message.attachments() {
     match format_of(part.headers) {
-      :text | :csv => @add_text(part, own)
+      :text | :html | :csv => @add_text(part, own)
       :message => {
         bytes = @decode(part)
         attached = @parse(bytes)
@@ -135,9 +148,13 @@ fn is_forward(headers: Headers) -> Bool {
 
 fn Search.add_text(edit self, part: Part, arrival: Arrival) {
   _ = @decode(part)  // This notes any damage, which `text_lossy` would hide.
-  var text = part.text_lossy()
-  if format_of(part.headers) is :csv {
-    text = notice_text.from_csv(text) catch error { return @add_damage("in a CSV slip, {error}") }
+  source = part.text_lossy()
+  text = match format_of(part.headers) {
+    :html => html_text.to_text(source)
+    :csv => notice_text.from_csv(source) catch error {
+      return @add_damage("in a CSV slip, {error}")
+    }
+    else => source
   }
 
   for entry in notice_text.read(text) { @add_entry(entry, arrival) }
@@ -145,6 +162,7 @@ fn Search.add_text(edit self, part: Part, arrival: Arrival) {
 
 fn Search.add_entry(edit self, entry: Entry, arrival: Arrival) {
   item = entry.item() else return @incomplete.push(entry)
+  @entries_read += 1
   own = if entry.quote_depth > 0 { arrival.of_copy() } else { arrival }
   edit finding =
     @findings.get_or_insert(item, Finding { notice: Notice { item, arrival: own }, reason: none })

@@ -131,3 +131,15 @@ test "a slip may be a CSV file" {
   problems = summary(wednesday + with_parts([file("slip.csv", "reference,amount\nA,\"5.00\n")]))
   expect problems.size == 1 and problems[0].starts_with("the message is damaged: in a CSV slip")
 }
+
+test "a notice is read from HTML, if the plain version has none" {
+  page =
+    "Content-Type: text/html\n\n<table><tr><th>Reference<th>Amount<tr><td>A<td>&#36;5.00</table>"
+      + "<blockquote><p>Ref:&nbsp;B<p>Amount: 1.00</blockquote>\n"
+  body = each(
+    page,
+    "Content-Type: multipart/alternative; boundary=b\n\n--b\n\nSee the HTML.\n--b\n{page}--b--\n",
+    with_parts(["Content-Disposition: attachment; filename=slip.html\n{page}"]),
+  )
+  expect summary(wednesday + body) == ["A 500 Wed 09..Wed 09", "B 100 ?..Wed 09"]
+}

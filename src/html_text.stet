@@ -1,0 +1,98 @@
+// Turns HTML mail into the plain text that notice_text reads. A table's row becomes a line with
+// tabs between its cells, and a blockquote's lines get > marks.
+import html
+
+// A line that's quoted more deeply gets no more marks, so that nesting can't blow up the text.
+const max_marks = 20
+
+type Writer {
+  text: Text = "",
+  line: Text = "",
+  quote_depth: Size = 0,
+  is_first_cell: Bool = true,
+
+  // Outlook wraps each cell's text in a paragraph, which mustn't break the row. So a break counts
+  // only when there's text on both sides of it in the same cell.
+  cell_has_text: Bool = false,
+  wants_break: Bool = false,
+  is_preformatted: Bool = false,
+  is_hidden: Bool = false,
+}
+
+fn Writer.end_line(edit self) {
+  if not @line.is_blank() {
+    @text.add("{"> ".repeat(min(@quote_depth, max_marks))}{@line}\n")
+  }
+
+  @line.clear()
+  @cell_has_text = false
+  @wants_break = false
+}
+
+fn Writer.add_tag(edit self, name: Str, is_start: Bool) {
+  match name {
+    "td" | "th" => if is_start {
+      if @line.ends_with(" ") { _ = @line.pop() }
+      if not @is_first_cell { @line.push('\t') }
+      (@is_first_cell, @cell_has_text, @wants_break) = (false, false, false)
+    }
+    "tr" | "table" => {
+      @end_line()
+      @is_first_cell = true
+      if name == "table" { @text.push('\n') }
+    }
+    "blockquote" => {
+      @end_line()
+      if is_start { @quote_depth += 1 } else if @quote_depth > 0 { @quote_depth -= 1 }
+    }
+    "pre" => {
+      @end_line()
+      @is_preformatted = is_start
+    }
+    "script" | "style" | "title" => @is_hidden = is_start
+    "br" | "p" | "div" | "li" | "dt" | "dd" | "hr" | "h1" | "h2" | "h3" | "h4" | "h5" | "h6" =>
+      @wants_break = @cell_has_text
+    else => {}
+  }
+}
+
+fn Writer.add_text(edit self, text: Str) {
+  if @is_hidden { return }
+  for char in text.chars {
+    if @is_preformatted and char == '\n' {
+      @end_line()
+    } else if char is ' ' | '\t' | '\r' | '\n' and not @is_preformatted {
+      if @cell_has_text and not @line.ends_with(" ") { @line.push(' ') }
+    } else {
+      if @wants_break { @end_line() }
+      @line.push_char(char)
+      @cell_has_text = true
+    }
+  }
+}
+
+pub fn to_text(source: Str) -> Text {
+  var writer = Writer {}
+  for token in html.tokenizer(source) {
+    match token {
+      :start(tag) => writer.add_tag(tag.name, is_start: true)
+      :end(name) => writer.add_tag(name, is_start: false)
+      :text(text) => writer.add_text(text)
+      :comment(_) => {}
+    }
+  }
+
+  writer.end_line()
+  writer.text
+}
+
+expect to_text("<style>p \{}</style><p><b>Ref:</b>\n  A&amp;B<br>Amount: $<i>5</i></p>")
+  == "Ref: A&B\nAmount: $5\n"
+
+expect to_text("<table><tr><td><p>A</p></td>\n<td></td><td><p>5</p></td><tr><td>B<br>C</table>")
+  == "\nA\t\t5\nB\nC\n\n"
+
+expect to_text("A<blockquote>B<blockquote>C</blockquote></blockquote></blockquote>D")
+  == "A\n> B\n> > C\nD\n"
+
+expect to_text("<pre>A  5\nB  6</pre>") == "A  5\nB  6\n"
