@@ -13,6 +13,7 @@ pub data Finding { notice: Notice, reason: Text? }
 pub data Mail {
   sender: Text,
   subject: Text,
+  receipt: Text,  // what our own side recorded of this delivery
   findings: List<Finding>,
   problems: List<Text>,
   unread_files: List<Text>,
@@ -34,6 +35,7 @@ pub fn read(bytes: [u8], stored_at: Moment?) -> Mail {
   Mail {
     sender: senders.first()?.address else "unknown",
     subject: message.headers.get_text("subject") else "",
+    receipt: receipt(message.headers, stored_at),
     findings: search.findings.values(),
     problems: search.all_problems(),
     unread_files: search.unread_files,
@@ -44,6 +46,12 @@ pub fn read(bytes: [u8], stored_at: Moment?) -> Mail {
 fn received_at(headers: Headers) -> Moment? {
   field = try headers.get_text("received")
   (try zone.parse_email_date((try field.cut_last(';').1).trim())).moment()
+}
+
+// Another export may fold the field differently, so its whitespace doesn't count.
+fn receipt(headers: Headers, stored_at: Moment?) -> Text {
+  field = headers.get_text("received") else return stored_at.map(time => "{time}") else ""
+  field.words().list().join(" ")
 }
 
 // An attached message can't have reached us before its own last stamp. But that may be another

@@ -1,21 +1,83 @@
-// Reads the messages of an mbox file.
+// Reads the messages of an mbox file, and the keywords that mark their notices as handled.
+import codec
+import sha256
 import system
 import extra/mbox
+import ./item { Item }
 import ./mail { Mail }
+import ./splice { Insertion }
 
-// `number` counts from 1, in the order of the file.
-pub data Message { number: Int, mail: Mail }
+const keyword_field = "X-Keywords: "
+const keyword_prefix = "return-"
+
+pub type Message {
+  pub readonly number: Int,  // counts from 1, in the order of the file
+  pub readonly mail: Mail,
+  header_start: Size,  // an offset in the file
+  line_ending: Text,
+}
 
 pub fn read(file: [u8]) -> List<Message> {
   var reader = mbox.Reader.new(), chunks = file.chunks(1 << 20), messages = List<Message>()
   reader.max_message_bytes = system.no_limit
-  while reader.next(() => chunks.next().map(chunk => copy chunk)) is some(stored) {
-    if stored.is_folder_data() or stored.bytes.trim().is_empty() { continue }
+  loop {
+    start = reader.offset()
+    stored = reader.next(() => chunks.next().map(chunk => copy chunk)) else break
+    if (start == 0 and stored.is_folder_data()) or stored.bytes.trim().is_empty() { continue }
 
-    // Mail programs write the start of 1970 when they don't know the time.
-    stored_at = if stored.received_at == Moment.epoch() { none } else { stored.received_at }
-    messages.push(Message { number: messages.size + 1, mail: mail.read(stored.bytes, stored_at) })
+    header_start = end_of_separator(file, start)
+    messages.push(Message {
+      number: messages.size + 1,
+      mail: read_mail(stored),
+      header_start,
+      line_ending: if file[..header_start].ends_with("\r\n") { "\r\n" } else { "\n" },
+    })
   }
 
   messages
+}
+
+// The first message's separator may come after blank lines.
+fn end_of_separator(file: [u8], start: Size) -> Size {
+  from = start + (file[start..].find_bytes("From ") else panic("a message has a separator"))
+  from
+    + (file[from..].find('\n') else panic("a message that isn't empty follows a line ending"))
+    + 1
+}
+
+fn read_mail(take stored: mbox.Message) -> Mail {
+  // Mail programs write the start of 1970 when they don't know the time.
+  stored_at = if stored.received_at == Moment.epoch() { none } else { stored.received_at }
+  var found = mail.read(without_marks(stored.bytes), stored_at)
+  keywords = Set.of(stored.take_flags().keywords.map(keyword => keyword.lower_ascii()))
+  receipt = copy found.receipt
+  for edit finding in found.findings {
+    finding.notice.is_handled = keywords.has(handled_keyword(receipt, finding.notice.item))
+  }
+
+  found
+}
+
+// A malformed header may read differently with a line above it, so ours are left out.
+fn without_marks(message: [u8]) -> [u8] {
+  var rest = message
+  while rest.starts_with(keyword_field + keyword_prefix) { rest = rest.cut('\n').1 else [] }
+  rest
+}
+
+// Each notice has its own keyword, since a message may hold others that still match nothing. It
+// depends on our server's receipt, so that a sender can't hide a notice by marking it in advance.
+fn handled_keyword(receipt: Str, item: Item) -> Text {
+  digest = sha256.sha256("{receipt}\n{item.reference}\n{item.cents}")
+  "{keyword_prefix}handled-{codec.hex(digest[..8])}"
+}
+
+// The keyword gets a new line above the header. `mbox.Message.set_flags` and `mbox.write` won't do,
+// because they drop some fields, and rewrite the separator line and the body's quoting.
+fn Message.mark(self, keyword: Str) -> Insertion {
+  Insertion { at: @header_start, text: "{keyword_field}{keyword}{@line_ending}" }
+}
+
+pub fn Message.mark_handled(self, item: Item) -> Insertion {
+  @mark(handled_keyword(@mail.receipt, item))
 }

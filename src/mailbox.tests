@@ -20,3 +20,66 @@ test "a mailbox may be empty, but another kind of file is refused" {
   expect read("").is_empty()
   expect read("reference,amount_cents\n") fails mbox.FormatError {}
 }
+
+fn mark_all(file: [u8]) -> List<u8> {
+  marks = read(file).flat_map(message => {
+    message.mail.findings.map(finding => message.mark_handled(finding.notice.item))
+  })
+
+  splice.insert(file, marks)
+}
+
+fn handled(file: [u8]) -> List<Bool> {
+  read(file).flat_map(message => message.mail.findings.map(finding => finding.notice.is_handled))
+}
+
+// Each has one notice, and something that rewriting it could spoil.
+table Awkward     | text: Str {
+  plain           | "Subject: Return\n\nRef: A\nAmount: 1.00\n\n"
+  with_flags      | "X-UID: 7\nStatus: RO\nX-Keywords: $Label1\nX-Mozilla-Status: 0001\n\nRef: B\nAmount: 1.00\n"
+  quoted_from     | "Subject: x\n\n>From us\nFrom them\n>>From all\nRef: C\nAmount: 1.00\n\n\n"
+  with_length     | "Content-Length: 39\n\nFrom a@b.example\n\nRef: D\nAmount: 10.00\n\n"
+  without_header  | "Item reference: E\nAmount: 1.00\n\n"
+  starts_indented | " Item reference: F\n Amount: 1.00\n\n"
+  starts_blank    | "\nRef: G\nAmount: 1.00\n\n"
+}
+
+test "marking adds a line after each separator, and nothing else" (
+  kinds: List<Awkward>,
+  is_crlf: Bool,
+) {
+  ending = if is_crlf { "\r\n" } else { "\n" }
+  line = separator.replace("\n", ending)
+  texts = kinds.map(kind => {
+    kind.text
+      .replace("\n", ending)
+      .replace("Length: 39", if is_crlf { "Length: 43" } else { "Length: 39" })
+  })
+
+  file = texts.map(text => line + text).join("")
+  marked = mark_all(file).into_text() else panic("the marks are ASCII")
+  pieces = marked.split_text(line).list()
+  expect pieces.size == texts.size + 1 and pieces[0].is_empty()
+  for at, text in texts {
+    (mark, rest) = pieces[at + 1].cut_text(ending)
+    expect mark.starts_with("X-Keywords: return-handled-") and mark.size == 43
+    expect rest == text
+  }
+
+  expect handled(file) == kinds.map(_ => false)
+  expect handled(marked) == kinds.map(_ => true)
+}
+
+test "blank lines before the first message, and a last line with no ending, are kept" {
+  marked = mark_all("\n\n{separator}{notice.trim_end()}")
+  expect marked.starts_with("\n\n{separator}X-Keywords: ") and marked.ends_with(notice.trim_end())
+  expect handled(marked) == [true]
+}
+
+test "a keyword survives being moved by a mail program, but doesn't mark another delivery" {
+  received = "Received: by mx id 1; Tue, 5 Jan 2027 10:00:00 +0000\n"
+  keyword = read(separator + received + notice)[0].mark_handled(Item { reference: "A", cents: 500 })
+  field = keyword.text.upper_ascii().replace(": ", ": $Label1 ")
+  expect handled("From -\n{received.replace("; ", ";\n\t")}{field}{notice}") == [true]
+  expect handled("{separator}{received.replace("id 1", "id 2")}{field}{notice}") == [false]
+}

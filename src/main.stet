@@ -1,5 +1,6 @@
-// The command: reads the three files and prints the report.
+// The command: reads the three files, prints the report, and then marks the mailbox.
 import cli
+import file_changes
 import io
 import system
 import tzdata
@@ -8,6 +9,7 @@ import ./deposits
 import ./mailbox
 import ./report
 import ./review
+import ./splice
 
 // Matches emailed return notices to deposits, and reports the ones that missed the deadline.
 data Options {
@@ -15,6 +17,7 @@ data Options {
   deposits: cli.File,  // CSV with the columns reference, amount_cents and presented_at
   holidays: cli.File,  // a date such as 2027-01-18 on each line
   zone: Text,          // the bank's time zone, such as America/New_York
+  dry_run: Bool,       // print the report, but mark nothing
 }
 
 Options is cli.Cli {
@@ -45,14 +48,47 @@ fn read_deposits(file: cli.File, bank: Calendar) -> deposits.Deposits {
 }
 
 fn run(options: Options) {
+  // The mailbox is the only file that's written, and only once the whole report is out.
+  claim never uses files except [
+    files.read,
+    io.sync_parent,
+    file_changes.snapshot,
+    file_changes.Snapshot.replace_if_unchanged,
+  ]
+  claim before file_changes.Snapshot.replace_if_unchanged(_, _, _, _) { io.write_stdout returned _ }
+  claim if options.dry_run { file_changes.Snapshot.replace_if_unchanged never called }
+
+  // What's saved is what was read, with insertions.
+  claim before file_changes.Snapshot.replace_if_unchanged(seen, _, saved, _) {
+    any splice.insert(original, _) returned marked {
+      seen.bytes is some(bytes) and bytes == original and saved == marked
+    }
+  }
+
   bank = read_calendar(options)
   week = read_deposits(options.deposits, bank)
-  file = io.read(options.mailbox.path()) catch e { fail Failure.bad_input("{e.unquoted()}") }
-  messages = mailbox.read(file) catch e { fail Failure.bad_input("{options.mailbox.text()}: {e}") }
+  (path, name) = (options.mailbox.path(), options.mailbox.text())
+  snapshot = file_changes.snapshot(path) catch e { fail Failure.bad_input("{e.unquoted()}") }
+  file = snapshot.bytes else fail Failure.bad_input("{name}: no such file or folder")
+  messages = mailbox.read(file) catch e { fail Failure.bad_input("{name}: {e}") }
 
   results = review.review(messages, week)
   io.write_stdout(report.format(results, bank.zone)) catch e {
-    fail Failure.unfinished("the report is incomplete: {e.unquoted()}")
+    fail Failure.unfinished("the report is incomplete, so nothing was marked: {e.unquoted()}")
+  }
+
+  if options.dry_run { return }
+
+  {
+    if results.marks.is_empty() {
+      io.sync_parent(path)  // An earlier run may have stopped just before its save was durable.
+    } else {
+      snapshot.replace_if_unchanged(path, splice.insert(file, results.marks))
+    }
+  } catch e {
+    fail Failure.unfinished(
+      "marking failed, so the next run may repeat this report: {e.unquoted()}"
+    )
   }
 }
 

@@ -1,5 +1,8 @@
 // These tests run the real main on a simulated machine, with the files in example/.
-import server/scenarios { CommandResult, run_command, start_command, write_file }
+import server/scenarios {
+  CommandResult, check_all_or_nothing, check_concurrent, read_file_bytes, run_command,
+  start_command, write_file,
+}
 
 const example_mailbox: [u8] = embed "../example/notices.mbox"
 const example_deposits: [u8] = embed "../example/deposits.csv"
@@ -18,6 +21,14 @@ fn with_example(scene: fn()) {
     ],
     scene,
   )
+}
+
+fn saved_mailbox() -> List<u8> { read_file_bytes("mail") else panic("the mailbox is gone") }
+
+fn summary(arguments: Str) -> Text {
+  result = run_command(arguments)
+  expect result.exit_code == 0
+  result.stdout.lines().last() else panic("there's no report")
 }
 
 fn refusal(message: Str) -> CommandResult {
@@ -63,10 +74,55 @@ test "input that can't be used is refused, and nothing is reported" with scenari
   })
 }
 
-test "a report that can't be printed is a failure" with scenarios {
+test "nothing is marked if the report can't be printed" with scenarios {
   with_example(() => {
     process = start_command(command)
     process.close_output()
     expect process.wait_for_exit(1m) == 3
+    expect saved_mailbox() == example_mailbox
   })
+}
+
+test "a dry run prints the same report, and marks nothing" with scenarios {
+  with_example(() => {
+    expect run_command("{command} --dry-run") == CommandResult { stdout: example_report }
+    expect saved_mailbox() == example_mailbox
+  })
+}
+
+test "the next run skips what was handled, and tries the rest again" with scenarios {
+  with_example(() => {
+    _ = summary(command)
+    marked = saved_mailbox()
+    expect summary(command)
+      == "0 late, 0 maybe late, 0 on time, 1 unmatched, 0 duplicate, 1 to read, 5 handled before."
+    expect saved_mailbox() == marked
+
+    write_file("deposits", "reference,amount_cents,presented_at\nDEP-1004,62100,2027-01-15\n")
+    expect summary(command)
+      == "0 late, 0 maybe late, 1 on time, 0 unmatched, 0 duplicate, 1 to read, 5 handled before."
+  })
+}
+
+const new_mail = "From a@first.example Thu Jan 14 22:00:00 2027\n\n"
+  + "Ref: DEP-1002\nAmount: 89.99\nRef: DEP-9\nAmount: 1.00\n"
+
+test "a deposit that one run has matched isn't matched by a later one" with scenarios {
+  with_example(() => {
+    _ = summary(command)
+    write_file("mail", concat([saved_mailbox(), new_mail]))
+    expect summary(command)
+      == "0 late, 0 maybe late, 0 on time, 2 unmatched, 1 duplicate, 1 to read, 5 handled before."
+    expect summary(command)
+      == "0 late, 0 maybe late, 0 on time, 2 unmatched, 0 duplicate, 1 to read, 6 handled before."
+  })
+}
+
+test "whatever fails, the mailbox is marked in full or not at all" with scenarios {
+  with_example(() => check_all_or_nothing(command))
+}
+
+test "two runs at once act as if one ran after the other" with scenarios {
+  second = each(command, "{command} --dry-run")
+  with_example(() => check_concurrent(command, second, busy: ["marking failed"]))
 }
