@@ -13,7 +13,8 @@ const keyword_prefix = "return-"
 pub type Message {
   pub readonly number: Int,  // counts from 1, in the order of the file
   pub readonly mail: Mail,
-  header_start: Size,  // an offset in the file
+  pub readonly is_dismissed: Bool,  // the clerk has dealt with what's unmatched or unreadable in it
+  header_start: Size,               // an offset in the file
   line_ending: Text,
 }
 
@@ -26,9 +27,11 @@ pub fn read(file: [u8]) -> List<Message> {
     if (start == 0 and stored.is_folder_data()) or stored.bytes.trim().is_empty() { continue }
 
     header_start = end_of_separator(file, start)
+    (mail, is_dismissed) = read_mail(stored)
     messages.push(Message {
       number: messages.size + 1,
-      mail: read_mail(stored),
+      mail,
+      is_dismissed,
       header_start,
       line_ending: if file[..header_start].ends_with("\r\n") { "\r\n" } else { "\n" },
     })
@@ -45,7 +48,8 @@ fn end_of_separator(file: [u8], start: Size) -> Size {
     + 1
 }
 
-fn read_mail(take stored: mbox.Message) -> Mail {
+// Also returns whether the message has been dismissed.
+fn read_mail(take stored: mbox.Message) -> (Mail, Bool) {
   // Mail programs write the start of 1970 when they don't know the time.
   stored_at = if stored.received_at == Moment.epoch() { none } else { stored.received_at }
   var found = mail.read(without_marks(stored.bytes), stored_at)
@@ -55,7 +59,7 @@ fn read_mail(take stored: mbox.Message) -> Mail {
     finding.notice.is_handled = keywords.has(handled_keyword(receipt, finding.notice.item))
   }
 
-  found
+  (found, keywords.has(dismissed_keyword(receipt)))
 }
 
 // A malformed header may read differently with a line above it, so ours are left out.
@@ -65,12 +69,19 @@ fn without_marks(message: [u8]) -> [u8] {
   rest
 }
 
-// Each notice has its own keyword, since a message may hold others that still match nothing. It
-// depends on our server's receipt, so that a sender can't hide a notice by marking it in advance.
-fn handled_keyword(receipt: Str, item: Item) -> Text {
-  digest = sha256.sha256("{receipt}\n{item.reference}\n{item.cents}")
-  "{keyword_prefix}handled-{codec.hex(digest[..8])}"
+// A keyword depends on our server's receipt, so that a sender can't hide a notice by marking it in
+// advance.
+fn make_keyword(kind: Str, receipt: Str, detail: Str) -> Text {
+  digest = sha256.sha256("{receipt}\n{detail}")
+  "{keyword_prefix}{kind}-{codec.hex(digest[..8])}"
 }
+
+// Each notice has its own keyword, since a message may hold others that still match nothing.
+fn handled_keyword(receipt: Str, item: Item) -> Text {
+  make_keyword("handled", receipt, "{item.reference}\n{item.cents}")
+}
+
+fn dismissed_keyword(receipt: Str) -> Text { make_keyword("dismissed", receipt, "") }
 
 // The keyword gets a new line above the header. `mbox.Message.set_flags` and `mbox.write` won't do,
 // because they drop some fields, and rewrite the separator line and the body's quoting.
@@ -81,3 +92,5 @@ fn Message.mark(self, keyword: Str) -> Insertion {
 pub fn Message.mark_handled(self, item: Item) -> Insertion {
   @mark(handled_keyword(@mail.receipt, item))
 }
+
+pub fn Message.mark_dismissed(self) -> Insertion { @mark(dismissed_keyword(@mail.receipt)) }

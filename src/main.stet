@@ -18,10 +18,15 @@ data Options {
   holidays: cli.File,  // a date such as 2027-01-18 on each line
   zone: Text,          // the bank's time zone, such as America/New_York
   dry_run: Bool,       // print the report, but mark nothing
+  dismiss: List<Int>,  // stop listing what's unmatched or unreadable in message N
 }
 
 Options is cli.Cli {
-  mailbox as "MAILBOX", deposits as "DEPOSITS", holidays as "HOLIDAYS", zone as "--zone ZONE"
+  mailbox as "MAILBOX",
+  deposits as "DEPOSITS",
+  holidays as "HOLIDAYS",
+  zone as "--zone ZONE",
+  dismiss as "--dismiss N"
 }
 
 // Each case holds the message for the clerk.
@@ -72,7 +77,10 @@ fn run(options: Options) {
   file = snapshot.bytes else fail Failure.bad_input("{name}: no such file or folder")
   messages = mailbox.read(file) catch e { fail Failure.bad_input("{name}: {e}") }
 
-  results = review.review(messages, week)
+  results = review.review(messages, week, options.dismiss) catch e {
+    fail Failure.bad_input("{name} has no message {e.number}")
+  }
+
   io.write_stdout(report.format(results, bank.zone)) catch e {
     fail Failure.unfinished("the report is incomplete, so nothing was marked: {e.unquoted()}")
   }

@@ -126,3 +126,37 @@ test "two runs at once act as if one ran after the other" with scenarios {
   second = each(command, "{command} --dry-run")
   with_example(() => check_concurrent(command, second, busy: ["marking failed"]))
 }
+
+test "a dismissed message is listed once more, and then only if its deposit turns up"
+    with scenarios {
+  with_example(() => {
+    expect run_command("{command} --dismiss 8") == refusal("mail has no message 8")
+    expect run_command("{command} --dismiss 0") == refusal("mail has no message 0")
+    expect saved_mailbox() == example_mailbox
+
+    report = run_command("{command} --dismiss 4 --dismiss 5").stdout
+    expect report.contains("Message 4 is dismissed") and report.contains("$621.00")
+    expect run_command(command).stdout
+      == "0 late, 0 maybe late, 0 on time, 0 unmatched, 0 duplicate, 0 to read, 6 handled before.\n"
+
+    write_file("deposits", "reference,amount_cents,presented_at\nDEP-1004,62100,2027-01-14\n")
+    expect summary(command)
+      == "1 late, 0 maybe late, 0 on time, 0 unmatched, 0 duplicate, 0 to read, 5 handled before."
+  })
+}
+
+test "a scan is named with its notice, and until it's dismissed if there's no notice"
+    with scenarios {
+  text = each("Ref: DEP-1001\nAmount: 1250.00", "See the scan.")
+  with_example(() => {
+    write_file(
+      "mail",
+      "From a@b.example Thu Jan 14 12:00:00 2027\nContent-Type: multipart/mixed; boundary=b\n\n"
+        + "--b\n\n{text}\n--b\nContent-Type: application/pdf; name=scan.pdf\n\n%PDF\n--b--\n",
+    )
+    expect run_command(command).stdout.contains("the attachment scan.pdf can't be read")
+    expect run_command("{command} --dismiss 1").stdout.contains("scan.pdf")
+      == text.starts_with("See")
+    expect not run_command(command).stdout.contains("scan.pdf")
+  })
+}

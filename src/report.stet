@@ -16,7 +16,9 @@ table Section | title: Str                   | tally: Str   | last_headings: Str
 pub fn format(review: Review, bank_zone: Zone) -> Text {
   var rows = Map<Section, List<List<Text>>>()
   for result in review.results {
-    (section, last_cells) = place(result, review, bank_zone) else continue
+    if result.is_settled() { continue }
+
+    (section, last_cells) = place(result, review, bank_zone)
     rows.get_or_insert(section, []).push(notice_cells(result, bank_zone) + last_cells)
   }
 
@@ -35,8 +37,12 @@ pub fn format(review: Review, bank_zone: Zone) -> Text {
     report.add(format_section("To read by hand", "Message,From,Subject,Problem", body, [:right]))
   }
 
-  skipped = review.results.count(result => result.outcome is :skipped)
-  report.add("{tallies.join(", ")}, {review.queries.size} to read, {skipped} handled before.\n")
+  for number in review.dismissed {
+    report.add("Message {number} is dismissed after this report.\n")
+  }
+
+  settled = review.results.count(result => result.is_settled())
+  report.add("{tallies.join(", ")}, {review.queries.size} to read, {settled} handled before.\n")
   report
 }
 
@@ -58,10 +64,10 @@ fn notice_cells(result: Result, bank_zone: Zone) -> List<Text> {
   ["{result.message}", notice.item.reference, format_dollars(notice.item.cents), arrival]
 }
 
-// Returns a result's section and the cells that end its row, or none if it isn't reported.
-fn place(result: Result, review: Review, bank_zone: Zone) -> (Section, List<Text>)? {
+// Returns a result's section and the cells that end its row.
+fn place(result: Result, review: Review, bank_zone: Zone) -> (Section, List<Text>) {
   match result.outcome {
-    :skipped => none
+    :skipped => panic("a settled notice has no row")
     :matched(deposit, timing) => {
       section: Section = match timing {
         :on_time => :on_time

@@ -6,7 +6,14 @@ import ./matching { Outcome }
 import ./splice { Insertion }
 
 // `message` is the message's number. A duplicate's outcome gives a position in `Review.results`.
-pub data Result { message: Int, finding: Finding, outcome: Outcome }
+pub data Result { message: Int, finding: Finding, outcome: Outcome, is_dismissed: Bool }
+
+// A dismissed notice is still reported if its deposit turns up.
+pub fn Result.is_settled(self) -> Bool {
+  @outcome is :skipped or (@is_dismissed and @outcome is :unmatched(_))
+}
+
+pub data NoSuchMessage { number: Int }
 
 // Something in a message that a person has to read.
 pub data Query { message: Int, sender: Text, subject: Text, problem: Text }
@@ -16,9 +23,16 @@ pub data Review {
   results: List<Result> = [],
   queries: List<Query> = [],
   marks: List<Insertion> = [],
+  dismissed: List<Int> = [],  // the numbers of the messages that this run dismisses
 }
 
-pub fn review(messages: [Message], deposits: Deposits) -> Review {
+// A message in `to_dismiss` is reported one last time, so that a mistyped number can't hide a
+// notice that nobody has seen.
+pub fn review(messages: [Message], deposits: Deposits, to_dismiss: [Int]) -> Review {
+  for number in to_dismiss {
+    if not (1 <= number <= messages.size) { fail NoSuchMessage { number } }
+  }
+
   notices = messages.flat_map(message => message.mail.findings.map(finding => finding.notice))
   outcomes = matching.match_notices(notices, deposits)
 
@@ -26,6 +40,10 @@ pub fn review(messages: [Message], deposits: Deposits) -> Review {
   for message in messages {
     first = review.results.size
     review.add(message, outcomes[first..first + message.mail.findings.size])
+    if to_dismiss.has(message.number) and not message.is_dismissed {
+      review.dismissed.push(message.number)
+      review.marks.push(message.mark_dismissed())
+    }
   }
 
   review
@@ -34,13 +52,20 @@ pub fn review(messages: [Message], deposits: Deposits) -> Review {
 fn Review.add(edit self, message: Message, outcomes: [Outcome]) {
   mail = message.mail
   for at, finding in mail.findings {
-    @results.push(Result { message: message.number, finding, outcome: outcomes[at] })
+    @results.push(Result {
+      message: message.number,
+      finding,
+      outcome: outcomes[at],
+      is_dismissed: message.is_dismissed,
+    })
 
     // An unmatched notice stays unmarked, since its deposit may be in another week's file.
     if outcomes[at] is :matched(_, _) | :duplicate(_) {
       @marks.push(message.mark_handled(finding.notice.item))
     }
   }
+
+  if message.is_dismissed { return }
 
   // A file beside a notice is most often the check's picture, so it's named only with the notice.
   var problems = copy mail.problems
