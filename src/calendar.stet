@@ -30,6 +30,10 @@ pub fn parse_holidays(text: Str) -> Set<DayNumber> {
   holidays
 }
 
+pub fn Calendar.has_holiday_in(self, year: Int) -> Bool {
+  @holidays.any(day => Date.from_day_number(day).year == year)
+}
+
 fn Calendar.is_business_day(self, day: DayNumber) -> Bool {
   Date.from_day_number(day).weekday() <= 5 and not @holidays.has(day)
 }

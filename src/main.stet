@@ -81,7 +81,7 @@ fn run(options: Options) {
     fail Failure.bad_input("{name} has no message {e.number}")
   }
 
-  io.write_stdout(report.format(results, bank.zone)) catch e {
+  io.write_stdout(report.format(results, bank)) catch e {
     fail Failure.unfinished("the report is incomplete, so nothing was marked: {e.unquoted()}")
   }
 

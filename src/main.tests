@@ -160,3 +160,12 @@ test "a scan is named with its notice, and until it's dismissed if there's no no
     expect not run_command(command).stdout.contains("scan.pdf")
   })
 }
+
+test "the report says when a late verdict is in doubt" with scenarios {
+  with_example(() => {
+    write_file("holidays", "2026-12-25\n")
+    expect run_command(command).stdout.contains("the calendar lists no holiday in 2027.\n")
+    write_file("mail", concat([saved_mailbox(), new_mail]))
+    expect run_command(command).stdout.contains("message 2, but arrived before it\n")
+  })
+}

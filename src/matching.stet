@@ -31,7 +31,7 @@ pub fn Arrival.is_dated_by(self, limit: Moment) -> Bool {
 }
 
 // A notice that may have come at any time ranks after all the others.
-fn Arrival.is_ahead_of(self, other: Arrival) -> Bool {
+pub fn Arrival.is_ahead_of(self, other: Arrival) -> Bool {
   @latest is some(time) and not other.is_surely_by(time)
 }
 

@@ -1,6 +1,7 @@
 // Lays out a run's results for the clerk.
 import unicode
 import zone { Zone }
+import ./calendar { Calendar }
 import ./item { format_dollars }
 import ./matching { Arrival, Mismatch }
 import ./review { Result, Review }
@@ -13,7 +14,8 @@ table Section | title: Str                   | tally: Str   | last_headings: Str
   duplicate   | "Duplicates"                 | "duplicate"  | "Repeats"
 }
 
-pub fn format(review: Review, bank_zone: Zone) -> Text {
+pub fn format(review: Review, calendar: Calendar) -> Text {
+  bank_zone = calendar.zone
   var rows = Map<Section, List<List<Text>>>()
   for result in review.results {
     if result.is_settled() { continue }
@@ -37,6 +39,10 @@ pub fn format(review: Review, bank_zone: Zone) -> Text {
     report.add(format_section("To read by hand", "Message,From,Subject,Problem", body, [:right]))
   }
 
+  for year in years_without_holidays(review, calendar) {
+    report.add("Check the late returns: the calendar lists no holiday in {year}.\n")
+  }
+
   for number in review.dismissed {
     report.add("Message {number} is dismissed after this report.\n")
   }
@@ -44,6 +50,18 @@ pub fn format(review: Review, bank_zone: Zone) -> Text {
   settled = review.results.count(result => result.is_settled())
   report.add("{tallies.join(", ")}, {review.queries.size} to read, {settled} handled before.\n")
   report
+}
+
+// Last year's calendar would make a return look late after New Year's Day.
+fn years_without_holidays(review: Review, calendar: Calendar) -> List<Int> {
+  var years = Set<Int>()
+  for result in review.results {
+    if result.outcome is :matched(deposit, :late | :unclear) {
+      years.add(deposit.deadline.day.year)
+    }
+  }
+
+  years.keys().filter(year => not calendar.has_holiday_in(year))
 }
 
 // `format_table` also keeps a sender's control characters from reaching the terminal.
@@ -77,9 +95,15 @@ fn place(result: Result, review: Review, bank_zone: Zone) -> (Section, List<Text
 
       (section, ["{deposit.deadline.day}", result.finding.reason else ""])
     }
-    :duplicate(original) => (:duplicate, ["message {review.results[original].message}"])
+    :duplicate(original) => (:duplicate, [name_original(result, review.results[original])])
     :unmatched(why) => (:unmatched, [explain(why, bank_zone)])
   }
+}
+
+// An earlier run may have called the original late, which an older notice puts in doubt.
+fn name_original(duplicate: Result, original: Result) -> Text {
+  is_older = duplicate.finding.notice.arrival.is_ahead_of(original.finding.notice.arrival)
+  "message {original.message}{if is_older { ", but arrived before it" } else { "" }}"
 }
 
 fn explain(mismatch: Mismatch, bank_zone: Zone) -> Text {
