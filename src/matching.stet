@@ -214,7 +214,8 @@ pub fn match_notices(notices: [Notice], deposits: Deposits) -> List<Outcome> {
     if mismatch(notice, deposits) is some(why) {
       // A copy of an earlier week's notice is a duplicate, though its deposit isn't in this file.
       original = handled.get(notice.item) else return :unmatched(why)
-      return :duplicate(original)
+      is_of_earlier_week = mismatch(notices[original], deposits) is not none
+      return if is_of_earlier_week { :duplicate(original) } else { :unmatched(why) }
     }
 
     if firsts[reference] != at { return :duplicate(firsts[reference]) }

@@ -70,3 +70,9 @@ test "a reference that's used again in a later week can be matched again" {
   expect match_notices([last_week, notice_of_a(exactly(0s))], week())
     == [:skipped, match_of_a(:on_time)]
 }
+
+test "a notice from before the presentment stays unmatched once another is handled" {
+  handled = Notice { ..notice_of_a(exactly(0s)), is_handled: true }
+  expect match_notices([handled, notice_of_a(exactly(-168h))], week())
+    == [:skipped, :unmatched(:before_presentment(week()["A"]))]
+}

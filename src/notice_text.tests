@@ -80,3 +80,22 @@ test "a row that doesn't line up isn't dropped" {
 test "a short row after a gap, or a payer called Total, is still a row" {
   expect found("Payer  Ref  Amount  Reason\n\nTotal Wine  A-1  1.00\n") == ["A-1 / 1.00 / ?"]
 }
+
+table Piece | text: Str {
+  reference | "Item ref"
+  amount    | "amount"
+  reason    | "Reason"
+  colon     | ":"
+  space     | " "
+  tab       | "\t"
+  newline   | "\n"
+  quote     | ">"
+  hash      | "#"
+  number    | "1.00"
+  accent    | "é"
+}
+
+test "any jumble of labels gives entries that have something to show" (pieces: List<Piece>) {
+  entries = read(pieces.map(piece => piece.text).join(""))
+  expect entries.all(entry => entry.reference is not none or entry.amount is not none)
+}

@@ -1,0 +1,58 @@
+#!/usr/bin/env python3
+# Runs the built program, $PROGRAM, on far more than a week's mail. It starts in an empty folder.
+import mailbox
+import os
+import re
+import subprocess
+from email.message import EmailMessage
+from pathlib import Path
+
+COUNT = 100_000
+COMMAND = [os.environ["PROGRAM"], "mail", "deposits", "holidays", "--zone", "UTC"]
+
+
+def separator(day):
+    return f"From a@b.example Mon Jan {day} 12:00:00 2027\n".encode()
+
+
+# Half of the returns are late, and a last message repeats them all in a slip that Python encodes.
+batch = EmailMessage()
+batch.set_content("This week's returns are attached.")
+rows = "".join(f"D{n},{100 * n + 100}\n" for n in range(COUNT))
+batch.add_attachment(f"reference,amount_cents\n{rows}", subtype="csv", filename="a.csv", cte="base64")
+original = b"".join(
+    separator(12 + n % 2) + f"Subject: Return\n\nRef: D{n}\nAmount: ${n + 1:,}.00\n\n".encode()
+    for n in range(COUNT)
+) + separator(14) + batch.as_bytes()
+Path("mail").write_bytes(original)
+Path("holidays").write_text("2027-01-18\n")
+Path("deposits").write_text("reference,amount_cents,presented_at\n" + rows.replace("\n", ",2027-01-11\n"))
+
+# The report fills its pipe, so this mail comes after the mailbox is read and before it's marked.
+process = subprocess.Popen(COMMAND, stdout=subprocess.PIPE, stderr=subprocess.PIPE)
+process.stdout.read(1)
+original += b"\n" + separator(15) + b"Subject: Hello\n\nHello\n"
+Path("mail").write_bytes(original)
+_, errors = process.communicate()
+assert process.returncode == 3 and b"marking failed" in errors, errors
+assert Path("mail").read_bytes() == original
+
+
+def summary():
+    return subprocess.run(COMMAND, check=True, capture_output=True, text=True).stdout.splitlines()[-1]
+
+
+assert summary() == (
+    f"{COUNT // 2} late, 0 maybe late, {COUNT // 2} on time, 0 unmatched, {COUNT} duplicate, "
+    "1 to read, 0 handled before."
+)
+assert summary() == (
+    "0 late, 0 maybe late, 0 on time, 0 unmatched, 0 duplicate, "
+    f"1 to read, {2 * COUNT} handled before."
+)
+assert re.sub(rb"(?m)^X-Keywords: return-handled-\w{16}\n", b"", Path("mail").read_bytes()) == original
+
+# Another mail program still finds the same messages, and sees the keyword.
+marked = mailbox.mbox("mail")
+assert len(marked) == COUNT + 2
+assert marked[0]["Subject"] == "Return" and marked[0]["X-Keywords"].startswith("return-handled-")
