@@ -49,11 +49,16 @@ fn end_of_separator(file: [u8], start: Size) -> Size {
 }
 
 // Also returns whether the message has been dismissed.
-fn read_mail(take stored: mbox.Message) -> (Mail, Bool) {
+fn read_mail(stored: mbox.Message) -> (Mail, Bool) {
   // Mail programs write the start of 1970 when they don't know the time.
   stored_at = if stored.received_at == Moment.epoch() { none } else { stored.received_at }
-  var found = mail.read(without_marks(stored.bytes), stored_at)
-  keywords = Set.of(stored.take_flags().keywords.map(keyword => keyword.lower_ascii()))
+  var keywords = Set<Text>()
+  var original = mbox.Message { bytes: strip_marks(stored.bytes, edit keywords) }
+  var found = mail.read(original.bytes, stored_at)
+
+  // Another mail program may have moved our keywords further down the header.
+  for keyword in original.take_flags().keywords { keywords.add(keyword.lower_ascii()) }
+
   receipt = copy found.receipt
   for edit finding in found.findings {
     finding.notice.is_handled = keywords.has(handled_keyword(receipt, finding.notice.item))
@@ -62,11 +67,20 @@ fn read_mail(take stored: mbox.Message) -> (Mail, Bool) {
   (found, keywords.has(dismissed_keyword(receipt)))
 }
 
-// A malformed header may read differently with a line above it, so ours are left out.
-fn without_marks(message: [u8]) -> [u8] {
+// Returns the message without the lines that we put above it, and collects their keywords. A
+// malformed header could read differently with those lines in place.
+fn strip_marks(message: [u8], edit keywords: Set<Text>) -> List<u8> {
   var rest = message
-  while rest.starts_with(keyword_field + keyword_prefix) { rest = rest.cut('\n').1 else [] }
-  rest
+  loop {
+    (line, some(after)) = rest.cut('\n') else break
+    keyword = line.strip_prefix(keyword_field)?.trim_end().utf8() else break
+    if not keyword.starts_with(keyword_prefix) or keyword.has(' ') or keyword.has(',') { break }
+
+    keywords.add(keyword)
+    rest = after
+  }
+
+  copy rest
 }
 
 // A keyword depends on our server's receipt, so that a sender can't hide a notice by marking it in

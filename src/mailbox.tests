@@ -81,5 +81,7 @@ test "a keyword survives being moved by a mail program, but doesn't mark another
   keyword = read(separator + received + notice)[0].mark_handled(Item { reference: "A", cents: 500 })
   field = keyword.text.upper_ascii().replace(": ", ": $Label1 ")
   expect handled("From -\n{received.replace("; ", ";\n\t")}{field}{notice}") == [true]
+  folded = "{keyword.text.trim_end()} $Label1\n $Label2\n"
+  expect handled("From -\n{folded}{received}{notice}") == [true]
   expect handled("{separator}{received.replace("id 1", "id 2")}{field}{notice}") == [false]
 }

@@ -169,3 +169,10 @@ test "the report says when a late verdict is in doubt" with scenarios {
     expect run_command(command).stdout.contains("message 2, but arrived before it\n")
   })
 }
+
+test "a very long subject is shortened" with scenarios {
+  with_example(() => {
+    write_file("mail", "From a@b.example\nSubject: {"x".repeat(5000)}\n\nHello\n")
+    expect run_command(command).stdout.contains(" {"x".repeat(160)}...  no notice was found")
+  })
+}

@@ -128,8 +128,8 @@ fn Collector.add_cell(edit self, cell: Str) {
 
 // A row whose cells don't line up still makes an entry, so that the clerk hears of it.
 fn Collector.add_row(edit self, columns: [Field?], cells: [Str]) {
-  for at, column in columns {
-    if column is some(field) and cells.get(at) is some(cell) { @add_field(field, cell) }
+  for at, cell in cells {
+    if at < columns.size and columns[at] is some(field) { @add_field(field, cell) }
   }
 
   if @current.reference is none and @current.amount is none and cells.size != columns.size {

@@ -4,7 +4,10 @@ import zone { Zone }
 import ./calendar { Calendar }
 import ./item { format_dollars }
 import ./matching { Arrival, Mismatch }
-import ./review { Result, Review }
+import ./review { Query, Result, Review }
+
+// Every row is as wide as the widest, so one sender's endless subject would spoil a whole table.
+const max_cell_bytes = 160
 
 table Section | title: Str                   | tally: Str   | last_headings: Str {
   late        | "Late returns"               | "late"       | "Due by end of,Reason"
@@ -34,8 +37,7 @@ pub fn format(review: Review, calendar: Calendar) -> Text {
   }
 
   if not review.queries.is_empty() {
-    body: List<List<Text>> =
-      review.queries.map(query => ["{query.message}", query.sender, query.subject, query.problem])
+    body = review.queries.flat_map(query => query_rows(query))
     report.add(format_section("To read by hand", "Message,From,Subject,Problem", body, [:right]))
   }
 
@@ -72,8 +74,21 @@ fn format_section(
   alignments: [unicode.Align],
 ) -> Text {
   var rows: List<List<Text>> = [headings.split(',').map(heading => copy heading)]
-  rows.extend(body)
+  for row in body { rows.push(row.map(cell => shorten(cell))) }
   "{title}\n{unicode.format_table(rows, alignments)}\n"
+}
+
+fn shorten(cell: Str) -> Text {
+  if cell.size <= max_cell_bytes { cell } else { "{cell.first_bytes(max_cell_bytes)}..." }
+}
+
+fn query_rows(query: Query) -> List<List<Text>> {
+  query.problems.map(problem => [
+    "{query.message}",
+    shorten(query.sender),
+    shorten(query.subject),
+    problem,
+  ])
 }
 
 fn notice_cells(result: Result, bank_zone: Zone) -> List<Text> {

@@ -15,8 +15,8 @@ pub fn Result.is_settled(self) -> Bool {
 
 pub data NoSuchMessage { number: Int }
 
-// Something in a message that a person has to read.
-pub data Query { message: Int, sender: Text, subject: Text, problem: Text }
+// A message that a person has to read.
+pub data Query { message: Int, sender: Text, subject: Text, problems: List<Text> }
 
 // `marks` record in the mailbox what this run has dealt with.
 pub data Review {
@@ -73,12 +73,11 @@ fn Review.add(edit self, message: Message, outcomes: [Outcome]) {
     for name in mail.unread_files { problems.push("the attachment {name} can't be read") }
   }
 
-  for problem in problems {
-    @queries.push(Query {
-      message: message.number,
-      sender: mail.sender,
-      subject: mail.subject,
-      problem,
-    })
-  }
+  if problems.is_empty() { return }
+  @queries.push(Query {
+    message: message.number,
+    sender: mail.sender,
+    subject: mail.subject,
+    problems,
+  })
 }
