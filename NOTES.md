@@ -8,9 +8,10 @@
   amounts. Any such pair in this mailbox counts as a return. Check the labels against real notices.
 - **When did a notice arrive?** When the last mail server stamped it, and not when its sender dated
   it. A quote or a forward only shows that the notice had come by then, so it can leave the timing
-  unclear, and we say so and don't guess.
+  unclear, and we say so and don't guess. A delay between the bank's own servers counts against the
+  sender.
 - **Is a notice that matches nothing "handled"?** We say no, since its deposit may be in another
-  week's file. It's reported again by each run.
+  week's file. It's reported again by each run, until it matches or the clerk dismisses it.
 - **When is an item that's presented on a weekend, on a holiday or after hours due?** As the spec
   words it: one from Saturday is due at the end of Monday. A bank that counts it as presented on
   Monday has to write that in the deposits file.
@@ -23,3 +24,27 @@
 4. A notice and its deposit have the same reference, and their amounts agree to the cent.
 5. Marking a notice leaves its header and body, and all other mail, byte for byte as they were.
 6. No notice is lost: one is marked as handled only after a report has shown it.
+
+## Other rules
+- A notice that arrives at 00:00:00 exactly isn't after midnight, so it's on time.
+- The arrival time is that of the first `Received` field. Without a usable one, it's the time on the
+  separator line, which is taken as UTC unless it gives an offset. Without that, it's unknown.
+- An attached message arrived no earlier than its own `Received` or `Date`, so it's late if that is.
+  If any copy is dated by the deadline, a return that came after it only "may be late".
+- Everything in a message whose subject has `Fw:` or `Fwd:` counts as a copy.
+- Of several notices for a deposit, the first to arrive is the match, and a tie goes to the first in
+  the file. One that an earlier run handled keeps the deposit, even if an older one turns up.
+- A notice that arrived before its deposit was presented doesn't match it.
+- A copy of a handled notice is a duplicate even when its deposit is no longer in the file. Copies of
+  an unmatched notice are all unmatched.
+- Matches, including those that may be late, and duplicates are marked, each with its own keyword.
+- The same reference and amount count once in a message, as when a slip repeats the cover note.
+- References are compared without regard to ASCII case, a leading `#` or punctuation around them.
+  Leading zeros count. A deposits file that has a reference twice, or any bad row, is refused.
+- A notice's amount is in dollars unless it says cents, and has two decimals or none.
+- A file that can't be read is named once if its message has a handled notice, and otherwise until
+  the message is dismissed. Signatures, and pictures that are part of the text, aren't named.
+- A dismissed notice is still matched if its deposit turns up.
+- The report warns if a late return was due in a year for which the calendar lists no holiday.
+- Messages are numbered from 1 in the file's order, leaving out empty ones and a folder's own data.
+- The report shortens a cell after 160 bytes.
