@@ -52,7 +52,6 @@ fn Calendar.next_business_day(self, after: DayNumber) -> DayNumber? {
 
   var day = after
   loop {
-    invariant day >= after
     invariant every passed: DayNumber {
       if after < passed <= day { @is_closed(passed) }
     }

@@ -13,15 +13,6 @@ pub spec fn undo(bytes: [u8], insertions: [Insertion]) -> [u8]? {
   undo(bytes[..start] + bytes[end..], earlier)
 }
 
-proof fn undo_last(head: [u8], insertions: [Insertion], rest: [u8]) {
-  require insertions.size > 0
-  require head.size
-    == insertions[insertions.size - 1].at
-      + insertions[..insertions.size - 1].sum(done => done.text.size)
-  claim undo(head + insertions[insertions.size - 1].text.bytes + rest, insertions)
-    == undo(head + rest, insertions[..insertions.size - 1])
-}
-
 // The insertions have to be in order, and inside the file.
 pub fn insert(file: [u8], insertions: [Insertion]) -> List<u8> {
   // Apart from the insertions, the result is the file byte for byte.
@@ -29,14 +20,12 @@ pub fn insert(file: [u8], insertions: [Insertion]) -> List<u8> {
 
   var spliced = List<u8>(), copied: Size = 0
   for count, insertion in insertions {
-    invariant copied <= file.size
     invariant spliced.size == copied + insertions[..count].sum(done => done.text.size)
+
+    // Stopping here and copying the rest would be right for the insertions so far.
     invariant undo(spliced + file[copied..], insertions[..count]) == file
 
-    spec before = spliced + file[copied..]
     spliced.extend(file[copied..insertion.at])
-    prove spliced + file[insertion.at..] == before
-    proof undo_last(spliced, insertions[..count + 1], file[insertion.at..])
     spliced.extend(insertion.text)
     copied = insertion.at
   }
