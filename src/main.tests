@@ -176,3 +176,140 @@ test "a very long subject is shortened" with scenarios {
     expect run_command(command).stdout.contains(" {"x".repeat(160)}...  no notice was found")
   })
 }
+
+// The tests below have mail of their own, about deposits that are due by the end of Thursday.
+fn with_mail(mail: Str, scene: fn()) {
+  week = "reference,amount_cents,presented_at\nA1,10000,2027-01-13T10:00:00\n"
+    + "A2,20000,2027-01-13T10:00:00\nA3,30000,2027-01-13T10:00:00\n"
+  with_example(() => {
+    write_file("mail", mail)
+    write_file("deposits", week)
+    scene()
+  })
+}
+
+const thursday = "From ops@x.example Thu Jan 14 15:00:00 2027\n"
+  + "Received: by mx.bank.example; Thu, 14 Jan 2027 10:00:00 -0500\n"
+  + "From: ops@x.example\nSubject: Return\n"
+
+const friday = "From ops@x.example Fri Jan 15 15:00:00 2027\n"
+  + "Received: by mx.bank.example; Fri, 15 Jan 2027 10:00:00 -0500\n"
+  + "From: ops@x.example\nSubject: Return\n"
+
+fn expect_report(report: Str) {
+  expect run_command(command) == CommandResult { stdout: "{report}\n" }
+}
+
+test "a trace number beside our reference doesn't hide a return" with scenarios {
+  mail = "{thursday}\nItem reference: A1\nTrace number: 0210000212345\nAmount: $100.00\n"
+    + "Reason: NSF\n\n{friday}\nTrace number: 0210000212346\nRef: A2\nAmount: $200.00\n"
+    + "Item number: 4417\nReason: Closed\n\n"
+  with_mail(mail, () => expect_report("""
+    Late returns
+    Message  Reference   Amount  Arrived                  Due by end of  Reason
+          2  A2         $200.00  2027-01-15 10:00:00 EST  2027-01-14     Closed
+
+    Returns on time
+    Message  Reference   Amount  Arrived                  Due by end of  Reason
+          1  A1         $100.00  2027-01-14 10:00:00 EST  2027-01-14     NSF
+
+    1 late, 0 maybe late, 1 on time, 0 unmatched, 0 duplicate, 0 to read, 0 handled before.
+    """))
+}
+
+test "a row with two references and two reasons is one return" with scenarios {
+  mail = "{friday}\nItem reference  Sequence number  Amount   Reason code  Return reason\n"
+    + "A1              99887            $100.00  A            NSF\n"
+    + "A2              99888            $200.00  D            Closed\n\n"
+  with_mail(mail, () => expect_report("""
+    Late returns
+    Message  Reference   Amount  Arrived                  Due by end of  Reason
+          1  A1         $100.00  2027-01-15 10:00:00 EST  2027-01-14     NSF
+          1  A2         $200.00  2027-01-15 10:00:00 EST  2027-01-14     Closed
+
+    2 late, 0 maybe late, 0 on time, 0 unmatched, 0 duplicate, 0 to read, 0 handled before.
+    """))
+}
+
+test "each return shows its own reason, and its code only if it has no other" with scenarios {
+  mail = "{thursday}\nRef: A1\nAmount: $100.00\nReason code: A\nReturn reason: NSF\n\n"
+    + "Ref: A2\nAmount: $200.00\nReason code: D\nReturn reason: Closed\n\n"
+    + "Ref: A3\nAmount: $300.00\nReason code: C\n\n"
+  with_mail(mail, () => expect_report("""
+    Returns on time
+    Message  Reference   Amount  Arrived                  Due by end of  Reason
+          1  A1         $100.00  2027-01-14 10:00:00 EST  2027-01-14     NSF
+          1  A2         $200.00  2027-01-14 10:00:00 EST  2027-01-14     Closed
+          1  A3         $300.00  2027-01-14 10:00:00 EST  2027-01-14     C
+
+    0 late, 0 maybe late, 3 on time, 0 unmatched, 0 duplicate, 0 to read, 0 handled before.
+    """))
+}
+
+test "amounts that agree count as one" with scenarios {
+  mail = "{thursday}\nRef: A1\nCheck amount: $100.00\nReturn amount: $100.00\n"
+    + "Ref: A2\nCheck amount: $200.00\nReturn amount: USD 200\n\n"
+  with_mail(mail, () => expect_report("""
+    Returns on time
+    Message  Reference   Amount  Arrived                  Due by end of  Reason
+          1  A1         $100.00  2027-01-14 10:00:00 EST  2027-01-14
+          1  A2         $200.00  2027-01-14 10:00:00 EST  2027-01-14
+
+    0 late, 0 maybe late, 2 on time, 0 unmatched, 0 duplicate, 0 to read, 0 handled before.
+    """))
+}
+
+test "a notice whose amounts differ is neither matched nor marked" with scenarios {
+  mail = "{thursday}\nRef: A1\nCheck amount: $100.00\nReturn amount: $85.00\nReason: NSF\n\n"
+    + "Ref: A2\nCheck amount: $200.00\nReturn amount: $200.00\nReason: Closed\n\n"
+  with_mail(mail, () => {
+    expect_report("""
+      Returns on time
+      Message  Reference   Amount  Arrived                  Due by end of  Reason
+            1  A2         $200.00  2027-01-14 10:00:00 EST  2027-01-14     Closed
+
+      To read by hand
+      Message  From           Subject  Problem
+            1  ops@x.example  Return   item A1 has amounts that differ
+
+      0 late, 0 maybe late, 1 on time, 0 unmatched, 0 duplicate, 1 to read, 0 handled before.
+      """)
+    expect_report("""
+      To read by hand
+      Message  From           Subject  Problem
+            1  ops@x.example  Return   item A1 has amounts that differ
+
+      0 late, 0 maybe late, 0 on time, 0 unmatched, 0 duplicate, 1 to read, 1 handled before.
+      """)
+  })
+}
+
+test "a blank line divides notices whose labels differ" with scenarios {
+  mail = "{thursday}\nRef: A1\nAmount: $100.00\n\nTrace number: A2\nCheck amount: $200.00\n\n"
+    + "Item reference: A3\nReturn amount: $300.00\n\n"
+  with_mail(mail, () => expect_report("""
+    Returns on time
+    Message  Reference   Amount  Arrived                  Due by end of  Reason
+          1  A1         $100.00  2027-01-14 10:00:00 EST  2027-01-14
+          1  A2         $200.00  2027-01-14 10:00:00 EST  2027-01-14
+          1  A3         $300.00  2027-01-14 10:00:00 EST  2027-01-14
+
+    0 late, 0 maybe late, 3 on time, 0 unmatched, 0 duplicate, 0 to read, 0 handled before.
+    """))
+}
+
+test "an HTML notice with three references is a return of its item reference" with scenarios {
+  mail = "{thursday}Content-Type: text/html\n\n<table>\n"
+    + "<tr><td>Reference</td><td>RTN-77</td></tr>\n<tr><td>Item reference</td><td>A3</td></tr>\n"
+    + "<tr><td>Amount</td><td>$300.00</td></tr>\n"
+    + "<tr><td>Trace number</td><td>0210000212347</td></tr>\n"
+    + "<tr><td>Return reason</td><td>Stop payment</td></tr>\n"
+    + "<tr><td>Reason code</td><td>C</td></tr>\n</table>\n\n"
+  with_mail(mail, () => expect_report("""
+    Returns on time
+    Message  Reference   Amount  Arrived                  Due by end of  Reason
+          1  A3         $300.00  2027-01-14 10:00:00 EST  2027-01-14     Stop payment
+
+    0 late, 0 maybe late, 1 on time, 0 unmatched, 0 duplicate, 0 to read, 0 handled before.
+    """))
+}
