@@ -1,0 +1,171 @@
+// Draws notices with any mix of labels, writes them in each layout, and checks what's read back.
+import ./mail
+
+type Role = item_reference | other_reference | trace | dollars | cents | reason | code
+
+table Label         | text: Str           | role: Role {
+  item_reference    | "Item reference"    | :item_reference
+  item_ref          | "Item Ref. #"       | :item_reference
+  deposit_reference | "DEPOSIT REFERENCE" | :item_reference
+  ref               | "Ref"               | :other_reference
+  item_number       | "Item number"       | :other_reference
+  trace_number      | "Trace number"      | :trace
+  sequence_number   | "Sequence number"   | :trace
+  amount            | "Amount"            | :dollars
+  check_amount      | "Check amount"      | :dollars
+  amount_cents      | "Amount (cents)"    | :cents
+  reason            | "Reason"            | :reason
+  reason_for_return | "Reason for return" | :reason
+  reason_code       | "Reason code"       | :code
+}
+
+// What's unusual about one notice. `turn` changes the order of its labels, if it isn't a row.
+data Quirks { turn: u8, left_empty: Label?, one_cent_more: Label? }
+
+data Field { label: Label, value: Text }
+
+// Each value names its notice and its label, so that it can't pass for another.
+fn make_notice(number: Int, labels: [Label], quirks: Quirks, layout: Layout) -> List<Field> {
+  start = if layout.has_rows { 0 } else { Int(quirks.turn) % labels.size }
+  (labels[start..] + labels[..start]).map(label => {
+    cents = if quirks.one_cent_more == label { "01" } else { "00" }
+    value = match label.role {
+      :item_reference | :other_reference | :trace => "R{number}-{Int(label)}"
+      :dollars => "${number}.{cents}"
+      :cents => "{number}{cents}"
+      :reason | :code => "Why {number}-{Int(label)}"
+    }
+
+    Field { label, value: if quirks.left_empty == label { "" } else { value } }
+  })
+}
+
+table Layout   | content_type: Str | has_rows: Bool {
+  lines        | "text/plain"      | false
+  paragraphs   | "text/plain"      | false
+  quoted       | "text/plain"      | false
+  values_below | "text/plain"      | false
+  one_line     | "text/plain"      | false
+  bars         | "text/plain"      | false
+  html_lines   | "text/html"       | false
+  html_cells   | "text/html"       | false
+  text_table   | "text/plain"      | true
+  html_table   | "text/html"       | true
+  csv_table    | "text/csv"        | true
+}
+
+fn Layout.row(self, cells: [Text]) -> Text {
+  match self {
+    :html_cells | :html_table => "<tr><td>{cells.join("<td>")}\n"
+    :csv_table => "{cells.join(",")}\n"
+    else => "| {cells.join(" | ")} |\n"
+  }
+}
+
+fn Layout.write(self, fields: [Field]) -> Text {
+  pairs = fields.map(field => "{field.label.text}: {field.value}")
+  match self {
+    :lines => "{pairs.join("\n")}\n"
+    :paragraphs => "{pairs.join("\n")}\n\n"
+    :quoted => "> {pairs.join("\n> ")}\n>\n"
+    :values_below =>
+      fields.map(field => "{field.label.text}\n{field.value}\n".replace("\n\n", "\n")).join("")
+    :one_line => "{pairs.join(" ")}\n"
+    :html_lines => "<p>{pairs.join("<p>")}\n"
+    :bars | :html_cells => fields.map(field => @row([field.label.text, field.value])).join("")
+    :text_table | :html_table | :csv_table => @row(fields.map(field => field.value))
+  }
+}
+
+// Lists the notices that are found in a message, and then its problems.
+fn read_back(notices: [List<Field>], layout: Layout) -> List<Text> {
+  var body = if layout.has_rows {
+    layout.row(notices[0].map(field => "{field.label.text}"))
+  } else {
+    ""
+  }
+
+  for notice in notices { body.add(layout.write(notice)) }
+  slip = "Content-Type: {layout.content_type}\nContent-Disposition: attachment\n\n{body}"
+  found = mail.read("Content-Type: multipart/mixed; boundary=b\n\n--b\n{slip}\n--b--\n", none)
+  found.findings.map(finding => {
+    "{finding.notice.item.reference} {finding.notice.item.cents} {finding.reason else "-"}"
+  }) + found.problems
+}
+
+fn first_value(fields: [Field], roles: [Role]) -> Text? {
+  for role in roles {
+    for field in fields {
+      if field.label.role == role and not field.value.is_empty() { return field.value }
+    }
+  }
+
+  none
+}
+
+// The model is told which fields belong together, so no notice can get another's.
+fn model(notices: [List<Field>]) -> List<Text> {
+  var found = List<Text>(), problems = List<Text>()
+  for fields in notices {
+    amounts = fields.filter(field => field.label.role is :dollars | :cents and field.value != "")
+    cents = amounts.map(field => field.value.replace("$", "").replace(".", ""))
+    reference = first_value(fields, [:item_reference, :other_reference, :trace]) else {
+      if amounts.first() is some(first) {
+        unit = if first.label.role is :cents { " cents" } else { "" }
+        problems.push("the amount {first.value}{unit} has no item reference")
+      }
+
+      continue
+    }
+
+    if cents.is_empty() {
+      problems.push("item {reference} has no amount")
+    } else if cents.any(other => other != cents[0]) {
+      problems.push("item {reference} has amounts that differ")
+    } else {
+      found.push("{reference} {cents[0]} {first_value(fields, [:reason, :code]) else "-"}")
+    }
+  }
+
+  found + problems
+}
+
+type Reference = Label where it.role is :item_reference | :other_reference | :trace
+type Amount = Label where it.role is :dollars | :cents
+type Batch = List<Quirks> where 1 <= it.size <= 4
+
+test "notices with the same labels keep their own fields, and have no amounts that differ" (
+  more: List<Label>,
+  reference: Reference,
+  amount: Amount,
+  batch: Batch,
+) {
+  labels = Set.of(more + [reference, amount]).keys()
+  for layout in Layout.all {
+    notices = List.filled_by(batch.size, at => make_notice(at + 1, labels, batch[at], layout))
+    expect (layout, read_back(notices, layout)) == (layout, model(notices))
+  }
+}
+
+type Extra = Label where it is :trace_number | :reason_code
+
+test "adding a trace number or a reason code to each notice changes nothing" (
+  more: List<Label>,
+  extra: Extra,
+  place: u8,
+  batch: Batch,
+) {
+  labels = Set.of(more + [:item_reference, :amount, :reason]).keys().filter(label => label != extra)
+  for layout in Layout.all {
+    var notices = List.filled_by(batch.size, at => {
+      make_notice(at + 1, labels, Quirks { ..batch[at], left_empty: none }, layout)
+    })
+
+    before = read_back(notices, layout)
+    for edit fields in notices {
+      fields.insert(Int(place) % (labels.size + 1), Field { label: extra, value: "07" })
+    }
+
+    expect (layout, read_back(notices, layout)) == (layout, before)
+  }
+}
