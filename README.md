@@ -36,10 +36,30 @@ A notice is an item reference and an amount, with a reason if there is one:
     Return reason: Insufficient funds
 
 Similar labels work too, such as `Ref`, `Trace number` and `Check amount` (all are in
-src/notice_text.stet), and so do tables that have them as headings. A notice may be in plain text or
+src/entry.stet), and so do tables that have them as headings. A notice may be in plain text or
 HTML, quoted in a reply, forwarded, or in an attached text, HTML or CSV slip. PDFs, pictures and
 notices written as prose aren't read. A message with no notice, or with part of one, or with a file
 that can't be read, is listed under "To read by hand".
+
+A notice may have several references, amounts or reasons under different labels:
+- **The next notice starts** at a label that this one already has, even if it was left empty. It also
+  starts at a reference or an amount whose label comes straight after a blank line, if this notice
+  already has a reference or an amount, respectively. A table's row is one notice. Quoted and
+  unquoted fields stay apart.
+- **The reference** is the one labeled `Item reference`, `Item ref` or `Deposit reference`. Failing
+  that, it's any but `Trace number` and `Sequence number`, and failing that, one of those two. Among
+  equals, the first written wins. The others aren't reported.
+- **Amounts** that agree to the cent count as one. If they differ, or one can't be read, the notice
+  is neither matched nor marked, and its message is listed under "To read by hand". The message's
+  other notices are handled as usual.
+- **The reason** is the first that isn't labeled `Reason code`. The code is shown only if there's no
+  other.
+
+**No rule can read every layout.** These keep notices apart when all of a message's notices have the
+same labels, each once, with no blank line inside a notice. Otherwise a field can go to the notice
+before or after its own, a blank line can split one notice in two, and two notices with different
+labels and no blank line between them can be read as one. There may be no warning: if those two have
+the same amount, only one is reported.
 
 A return is listed as one that **may be late** when the mailbox can't settle it, as when there's only
 a quote or a forward that came after the deadline. Look up when the original came.

@@ -1,10 +1,11 @@
 // Finds the return notices in one message, and works out when they arrived.
 import zone
 import extra/mime { Headers, Part }
+import ./entry { Entry }
 import ./html_text
 import ./item { Item }
 import ./matching { Arrival, Notice }
-import ./notice_text { Entry }
+import ./notice_text
 
 pub data Finding { notice: Notice, reason: Text? }
 
@@ -100,8 +101,8 @@ fn format_of(headers: Headers) -> Format {
 // that any of them gives.
 type Search {
   findings: Map<Item, Finding> = Map(),
-  entries_read: Int = 0,  // the complete ones, with repeats
-  incomplete: List<Entry> = [],
+  entries_read: Int = 0,  // those with a reference and a readable amount, with repeats
+  without_item: List<Entry> = [],
   problems: Set<Text> = Set(),
   unread_files: List<Text> = [],
 }
@@ -169,12 +170,13 @@ fn Search.add_text(edit self, part: Part, arrival: Arrival) {
 }
 
 fn Search.add_entry(edit self, entry: Entry, arrival: Arrival) {
-  item = entry.item() else return @incomplete.push(entry)
-  @entries_read += 1
+  // One whose amounts differ counts too, or its HTML version might be matched in its place.
+  if entry.has(:reference) and not entry.readable_amounts().is_empty() { @entries_read += 1 }
+  item = entry.item() else return @without_item.push(entry)
   own = if entry.quote_depth > 0 { arrival.of_copy() } else { arrival }
   edit finding =
     @findings.get_or_insert(item, Finding { notice: Notice { item, arrival: own }, reason: none })
-  finding.reason = finding.reason else entry.reason
+  finding.reason = finding.reason else entry.reason()
   if own.earliest is some(time) and not finding.notice.arrival.is_dated_by(time) {
     finding.notice.arrival = own
   }
@@ -183,16 +185,24 @@ fn Search.add_entry(edit self, entry: Entry, arrival: Arrival) {
 fn Search.all_problems(self) -> List<Text> {
   references = Set.of(@findings.keys().map(item => item.reference))
   var problems = copy @problems
-  for entry in @incomplete {
-    match (entry.reference, entry.amount) {
-      // A cover note may give just the reference, and leave the rest to a slip.
-      (some(reference), none) => if not references.has(reference) {
-        problems.add("item {reference} has no amount")
-      }
-      (some(reference), some(amount)) =>
-        problems.add("item {reference} has an amount that can't be read: {amount}")
-      (none, some(amount)) => problems.add("the amount {amount} has no item reference")
-      (none, none) => panic("an entry has a reference or an amount")
+  for entry in @without_item {
+    amounts = entry.amounts()
+    reference = entry.reference() else {
+      problems.add("the amount {amounts[0]} has no item reference")
+      continue
+    }
+
+    // A cover note may give just the reference, and leave the rest to a slip.
+    if amounts.is_empty() and not references.has(reference) {
+      problems.add("item {reference} has no amount")
+    }
+
+    if entry.readable_amounts().size > 1 {
+      problems.add("item {reference} has amounts that differ")
+    }
+
+    for amount in amounts.filter(text => item.parse_amount(text) is none) {
+      problems.add("item {reference} has an amount that can't be read: {amount}")
     }
   }
 

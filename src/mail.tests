@@ -59,6 +59,22 @@ test "what can't be read is a problem, even beside a good notice" {
     == ["the message is damaged: a part's Base64, quoted-printable or uuencode is damaged"]
 }
 
+test "a notice has no item unless all its amounts can be read, and agree" {
+  unreadable = "item B has an amount that can't be read: five"
+  (first, second) = each(("5.00", "five"), ("five", "5.00"))
+  notice = "Item reference: B\nAmount: {first}\nCheck amount: {second}\n"
+  expect summary("{wednesday}\n{notice}{slip}") == ["A 500 Wed 09..Wed 09", unreadable]
+  expect summary("{wednesday}\n{notice}Amount in cents: 5\n")
+    == ["item B has amounts that differ", unreadable]
+}
+
+test "amounts that differ aren't settled by the HTML version" {
+  body =
+    "Content-Type: multipart/alternative; boundary=b\n\n--b\n\n{slip}Return amount: 4.00\n--b\n"
+      + "Content-Type: text/html\n\n<pre>{slip}</pre><table><tr><td>Return amount<td>4.00\n--b--\n"
+  expect summary(wednesday + body) == ["item A has amounts that differ"]
+}
+
 test "a quote or a forward only shows that the notice had come by then" {
   expect summary("{wednesday}\nSee this.\n> Ref: A\n> Amount: $5.00\n") == ["A 500 ?..Wed 09"]
   subject = each("Fwd: Return", "RE: FW: Return", "[EXTERNAL] Fw:Return")

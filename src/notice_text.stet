@@ -1,47 +1,21 @@
 // Finds return notices in plain text, by the labels on their fields or above their columns.
 import csv
 import unicode
-import ./item { Item, Reference }
-
-// The fields of one notice, as they were written. Some may be missing. `quote_depth` is 0 for the
-// writer's own words, and more for an earlier message that's quoted or forwarded in the text.
-pub data Entry {
-  reference: Reference? = none,
-  amount: Text? = none,
-  reason: Text? = none,
-  quote_depth: Int = 0,
-}
-
-pub fn Entry.item(self) -> Item? {
-  Item { reference: try @reference, cents: try item.parse_amount(try @amount) }
-}
-
-type Field = reference | amount | amount_in_cents | reason
-
-table field_named(label: Str) -> Field? {
-  "item reference" or "item ref" or "item number" or "item no" or "item id" => :reference
-  "reference" or "ref" or "reference number" or "reference no" or "ref no" => :reference
-  "deposit reference" or "trace number" or "sequence number" => :reference
-  "amount" or "item amount" or "check amount" or "return amount" or "returned amount" => :amount
-  "amount returned" or "amount usd"   => :amount
-  "amount cents" or "amount in cents" => :amount_in_cents
-  "reason" or "return reason" or "reason for return" or "reason code" => :reason
-  else                                => none
-}
+import ./entry { Entry, Kind, Label }
 
 // Case and punctuation don't count, so `- *Item Ref. #*` is a label.
-fn parse_label(text: Str) -> Field? {
+fn parse_label(text: Str) -> Label? {
   lower = text.lower_ascii()
   words = lower.split_in(ascii_set(" _-*.#()")).filter(word => not word.is_empty())
-  field_named(words.join(" "))
+  Label.from_name(words.join("_"))
 }
 
 // Splits `A-1, Amount` into the value `A-1,` and the label that follows it.
-fn cut_last_label(text: Str) -> (Str, Field)? {
+fn cut_last_label(text: Str) -> (Str, Label)? {
   words = text.split(' ').list()
   for count in reverse 1..min(words.size, max_label_words + 1) {
-    label = words.last_items(count).join(" ")
-    if parse_label(label) is some(field) { return (text[..text.size - label.size], field) }
+    ending = words.last_items(count).join(" ")
+    if parse_label(ending) is some(label) { return (text[..text.size - ending.size], label) }
   }
 
   none
@@ -58,89 +32,96 @@ fn split_cells(line: Str) -> List<Str> {
 
 fn has_digit(text: Str) -> Bool { text.bytes.any(byte => byte.is_digit()) }
 
-// Returns the field of each column, if these cells are the headings of a table of notices.
-fn parse_headings(cells: [Str]) -> List<Field?>? {
+// Returns the label of each column, if these cells are the headings of a table of notices.
+fn parse_headings(cells: [Str]) -> List<Label?>? {
   if cells.any(cell => has_digit(cell)) { return none }
 
   columns = cells.map(cell => parse_label(cell))
-  has_amount = columns.has(:amount) or columns.has(:amount_in_cents)
-  if columns.has(:reference) and has_amount { columns } else { none }
+  kinds: List<Kind> = columns.filter_map(column => column?.kind)
+  if kinds.has(:reference) and kinds.has(:amount) { columns } else { none }
 }
 
-type Table { columns: List<Field?>, is_after_gap: Bool = false }
+type Table { columns: List<Label?>, is_after_gap: Bool = false }
 
 type Collector {
   table: Table? = none,
   entries: List<Entry> = [],
   current: Entry = Entry {},
-  awaited: Field? = none,  // a label whose value is in the next cell or on the next line
-  quote_depth: Int = 0,    // that of the line that's being read
+  labels: List<Label> = [],  // those of the current notice, even if they were left empty
+  awaited: Label? = none,    // a label whose value is yet to come
+  quote_depth: Int = 0,      // that of the line that's being read
 }
 
 fn Collector.end_entry(edit self) {
-  entry = replace(edit @current, Entry {})
-  if entry.reference is not none or entry.amount is not none { @entries.push(entry) }
+  ended = replace(edit @current, Entry {})
+  if ended.has(:reference) or ended.has(:amount) { @entries.push(ended) }
+  @labels.clear()
 }
 
-// A field begins a new notice if the current one has it already, or is from another message.
-fn Collector.add_field(edit self, field: Field, written: Str) {
+// Fields that are quoted to different depths are from different messages.
+fn Collector.use_label(edit self, label: Label) {
+  if @current.quote_depth != @quote_depth { @end_entry() }
+  @current.quote_depth = @quote_depth
+  @labels.push_unique(label)
+}
+
+// A label begins a new notice if the current one has it already. After a blank line, so does any
+// label for a second reference or a second amount.
+fn Collector.add_label(edit self, label: Label, is_after_blank: Bool) {
+  is_second = label.kind is not :reason and @current.has(label.kind)
+  if @labels.has(label) or (is_after_blank and is_second) { @end_entry() }
+  @use_label(label)
+  @awaited = label
+}
+
+fn Collector.add_value(edit self, label: Label, written: Str) {
   value = unicode.trim(written.trim_chars(ascii_set(" *")))
-  @awaited = if value.is_empty() { field } else { none }
   if value.is_empty() { return }
 
-  is_repeated = match field {
-    :reference => @current.reference is not none
-    :amount | :amount_in_cents => @current.amount is not none
-    :reason => @current.reason is not none and @current.item() is not none
-  }
-
-  if is_repeated or @current.quote_depth != @quote_depth { @end_entry() }
-  @current.quote_depth = @quote_depth
-  match field {
-    :reference => @current.reference = item.parse_reference(value)
-    :amount => @current.amount = value
-    :amount_in_cents => @current.amount = "{value} cents"
-    :reason => @current.reason = value
-  }
+  @use_label(label)
+  @current.add(label, value)
+  @awaited = none
 }
 
-fn Collector.add_cell(edit self, cell: Str) {
+fn Collector.add_cell(edit self, cell: Str, is_after_blank: Bool) {
   pieces = cell.split(':').list()
-  var field = parse_label(pieces[0])
-  if pieces.size == 1 {
-    if field is not none {
-      @awaited = field
-    } else if @awaited is some(label) {
-      @add_field(label, cell)
-    }
-
-    return
+  if parse_label(pieces[0]) is some(label) {
+    @add_label(label, is_after_blank)
+  } else if pieces.size > 1 {
+    @awaited = none
+  } else if @awaited is some(label) {
+    @add_value(label, cell)
   }
 
   // Between two colons are one field's value and the next one's label.
-  @awaited = none
   for at in 1..pieces.size {
     next = if at + 1 < pieces.size { cut_last_label(pieces[at]) } else { none }
-    if field is some(label) { @add_field(label, next?.0 else pieces[at]) }
-    field = next?.1
+    if @awaited is some(label) { @add_value(label, next?.0 else pieces[at]) }
+    if next is some((_, label)) {
+      @add_label(label, is_after_blank: false)
+    } else if at + 1 < pieces.size {
+      @awaited = none
+    }
   }
 }
 
-// A row whose cells don't line up still makes an entry, so that the clerk hears of it.
-fn Collector.add_row(edit self, columns: [Field?], cells: [Str]) {
+// A row is one notice. If its cells don't line up it still makes an entry, so that the clerk hears
+// of it.
+fn Collector.add_row(edit self, columns: [Label?], cells: [Str]) {
+  @end_entry()
   for at, cell in cells {
-    if at < columns.size and columns[at] is some(field) { @add_field(field, cell) }
+    if at < columns.size and columns[at] is some(label) { @add_value(label, cell) }
   }
 
-  if @current.reference is none and @current.amount is none and cells.size != columns.size {
-    @current.reference = item.parse_reference(cells.join(" "))
+  if not @current.has(:reference) and not @current.has(:amount) and cells.size != columns.size {
+    @add_value(:reference, cells.join(" "))
   }
 
   @end_entry()
   @awaited = none
 }
 
-fn Collector.add_line(edit self, line: Str) {
+fn Collector.add_line(edit self, line: Str, is_after_blank: Bool) {
   if line.trim_chars(ascii_set(" \t|-=+_:")).is_empty() {
     if line.is_blank() and edit @table is some(table) { table.is_after_gap = true }
     return
@@ -162,7 +143,9 @@ fn Collector.add_line(edit self, line: Str) {
     if cells.size == table.columns.size or is_rough_row { return @add_row(table.columns, cells) }
   }
 
-  for cell in cells { @add_cell(cell) }
+  for at, cell in cells.filter(each_cell => not each_cell.is_empty()) {
+    @add_cell(cell, is_after_blank and at == 0)
+  }
 }
 
 // Whether a mail program puts this line above a message that it copies in without > marks.
@@ -192,9 +175,9 @@ pub fn read(text: Str) -> List<Entry> {
 
     // Inside a marked quote, the marks already show where the earlier message ends.
     if marks == 0 and begins_earlier_message(line, previous) { earlier_messages += 1 }
-    previous = line
     collector.quote_depth = earlier_messages + marks
-    collector.add_line(line)
+    collector.add_line(line, is_after_blank: previous.is_blank())
+    previous = line
   }
 
   collector.end_entry()

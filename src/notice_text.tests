@@ -1,6 +1,9 @@
+import ./item { Item }
+
 fn found(text: Str) -> List<Text> {
   read(text).map(entry => {
-    fields = [entry.reference else "?", entry.amount else "?", entry.reason else "?"]
+    amounts = if entry.has(:amount) { entry.amounts().join(" & ") } else { "?" }
+    fields = [entry.reference() else "?", amounts, entry.reason() else "?"]
     fields.join(" / ")
   })
 }
@@ -22,6 +25,29 @@ test "a text may have several notices" {
     == ["A / 1.00 / ?", "B / 200 cents / Stale"]
   expect found("Reason: NSF\nRef: A\nAmount: 1.00\nReason: Stale\nRef: B\nAmount: 2.00\n")
     == ["A / 1.00 / NSF", "B / 2.00 / Stale"]
+}
+
+test "after a blank line, only a second reference or a second amount starts the next notice" {
+  gap = each("\n\n", "\r\n \t\r\n")
+  expect found("Amount: 1.00\nRef: A{gap}| Check amount | 2.00 |\nItem ref: B")
+    == ["A / 1.00 / ?", "B / 2.00 / ?"]
+  expect found("> Ref: A\n> Amount: 1.00\n>\n> Item ref\n> B") == ["A / 1.00 / ?", "B / ? / ?"]
+  expect found("Reason code: A{gap}Ref: A{gap}Amount: 1.00{gap}Reason: NSF") == ["A / 1.00 / NSF"]
+}
+
+test "a label isn't straight after a blank line if anything comes between them" {
+  rest = each(
+    "Trace number:\n\n7",
+    "\nDate: 1/5\nTrace number: 7",
+    "\nDate: 1/5 Trace number: 7",
+    "\nDate: 1/5  Trace number: 7",
+  )
+  expect found("Ref: A\nAmount: 1.00\n{rest}") == ["A / 1.00 / ?"]
+}
+
+test "a label that's left empty still shows where the next notice starts" {
+  expect found("Reason:\nRef: A\nAmount: 1.00\nReason: NSF\nRef: B\nAmount: 2.00")
+    == ["A / 1.00 / ?", "B / 2.00 / NSF"]
 }
 
 test "other labels are passed over" {
@@ -67,6 +93,11 @@ test "a table has a notice in each row" {
   expect found(text) == ["A-1 / $1,000.00 / No funds", "B-2 / $2.00 / ?"]
 }
 
+test "a row is one notice, even with a heading twice or a note above it" {
+  expect found("Ref  Amount  Ref  Amount\nNote: Reason: NSF\nA-1  1.00  B-2  2.00\n")
+    == ["A-1 / 1.00 & 2.00 / ?"]
+}
+
 test "labeled fields end a table, and aren't taken for its headings" {
   text = "Ref  Amount\nA-1  1.00\nRef:  B-2\nAmount:  2.00\nRef | C-3 | Amount | 3.00\n"
   expect found(text) == ["A-1 / 1.00 / ?", "B-2 / 2.00 / ?", "C-3 / 3.00 / ?"]
@@ -97,5 +128,5 @@ table Piece | text: Str {
 
 test "any jumble of labels gives entries that have something to show" (pieces: List<Piece>) {
   entries = read(pieces.map(piece => piece.text).join(""))
-  expect entries.all(entry => entry.reference is not none or entry.amount is not none)
+  expect entries.all(entry => entry.has(:reference) or entry.has(:amount))
 }

@@ -1,0 +1,85 @@
+// The labeled fields of one notice, and which of them count when it has several of a kind.
+import ./item { Cents, Item, Reference }
+
+pub type Kind = reference | amount | reason
+
+// A label's name is its words. Of several references or reasons, the lowest rank is the one to use.
+pub table Label     | kind: Kind | rank: Int {
+  item_reference    | :reference | 0
+  item_ref          | :reference | 0
+  deposit_reference | :reference | 0
+  item_number       | :reference | 1
+  item_no           | :reference | 1
+  item_id           | :reference | 1
+  reference         | :reference | 1
+  ref               | :reference | 1
+  reference_number  | :reference | 1
+  reference_no      | :reference | 1
+  ref_no            | :reference | 1
+  trace_number      | :reference | 2
+  sequence_number   | :reference | 2
+  amount            | :amount    | 0
+  item_amount       | :amount    | 0
+  check_amount      | :amount    | 0
+  return_amount     | :amount    | 0
+  returned_amount   | :amount    | 0
+  amount_returned   | :amount    | 0
+  amount_usd        | :amount    | 0
+  amount_cents      | :amount    | 0
+  amount_in_cents   | :amount    | 0
+  reason            | :reason    | 0
+  return_reason     | :reason    | 0
+  reason_for_return | :reason    | 0
+  reason_code       | :reason    | 1
+}
+
+pub type Value = Text where not it.is_empty()
+pub data Field { label: Label, value: Value }
+
+// The fields are in the order they were written, and a kind may be missing. `quote_depth` is 0 for
+// the writer's own words, and more for an earlier message that's quoted or forwarded in the text.
+pub data Entry { fields: List<Field> = [], quote_depth: Int = 0 }
+
+pub fn Entry.add(edit self, label: Label, written: Value) {
+  value: Value = match label {
+    :amount_cents | :amount_in_cents => "{written} cents"
+    _ if label.kind is :reference => item.parse_reference(written) else return
+    else => written
+  }
+
+  @fields.push(Field { label, value })
+}
+
+pub fn Entry.has(self, kind: Kind) -> Bool { @fields.any(field => field.label.kind == kind) }
+
+// Among equals, the first written wins.
+fn Entry.best(self, kind: Kind) -> Field? {
+  @fields.filter(field => field.label.kind == kind).min_by(field => field.label.rank)
+}
+
+pub fn Entry.reference(self) -> Reference? { @best(:reference)?.value }
+
+pub fn Entry.reason(self) -> Text? { @best(:reason)?.value }
+
+pub fn Entry.amounts(self) -> List<Text> {
+  @fields.filter(field => field.label.kind is :amount).map(field => field.value)
+}
+
+// Amounts that agree to the cent count as one.
+pub fn Entry.readable_amounts(self) -> Set<Cents> {
+  Set.of(@amounts().filter_map(amount => item.parse_amount(amount)))
+}
+
+pub fn Entry.item(self) -> Item? {
+  // A notice has no item, and so can't be matched, unless all of its amounts are the item's.
+  claim every field in @fields {
+    if result is some(found) and field.label.kind is :amount {
+      item.parse_amount(field.value) == found.cents
+    }
+  }
+
+  amounts = @amounts().map(amount => item.parse_amount(amount))
+  cents = try (try amounts.first())
+  if amounts.any(other => other != cents) { return none }
+  Item { reference: try @reference(), cents }
+}
