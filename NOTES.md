@@ -38,7 +38,8 @@
 - A copy of a handled notice is a duplicate even when its deposit is no longer in the file. Copies of
   an unmatched notice are all unmatched.
 - Matches, including those that may be late, and duplicates are marked, each with its own keyword.
-- The same reference and amount count once in a message, as when a slip repeats the cover note.
+- The same reference and amount count once in a message, as when a slip repeats the cover note. A
+  reason code is shown only if none of those copies has another reason.
 - References are compared without regard to ASCII case, a leading `#` or punctuation around them.
   Leading zeros count. A deposits file that has a reference twice, or any bad row, is refused.
 - A notice's amount is in dollars unless it says cents, and has two decimals or none.

@@ -52,14 +52,24 @@ pub fn Entry.add(edit self, label: Label, written: Value) {
 
 pub fn Entry.has(self, kind: Kind) -> Bool { @fields.any(field => field.label.kind == kind) }
 
-// Among equals, the first written wins.
+// Chooses between two fields of a kind. Among equals, the first written wins.
+pub fn better(first: Field?, second: Field?) -> Field? {
+  some(earlier) = first else return second
+  if second is some(later) and later.label.rank < earlier.label.rank { second } else { first }
+}
+
 fn Entry.best(self, kind: Kind) -> Field? {
-  @fields.filter(field => field.label.kind == kind).min_by(field => field.label.rank)
+  var best: Field? = none
+  for field in @fields {
+    if field.label.kind == kind { best = better(best, field) }
+  }
+
+  best
 }
 
 pub fn Entry.reference(self) -> Reference? { @best(:reference)?.value }
 
-pub fn Entry.reason(self) -> Text? { @best(:reason)?.value }
+pub fn Entry.reason(self) -> Field? { @best(:reason) }
 
 pub fn Entry.amounts(self) -> List<Text> {
   @fields.filter(field => field.label.kind is :amount).map(field => field.value)

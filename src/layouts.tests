@@ -89,7 +89,7 @@ fn read_back(notices: [List<Field>], layout: Layout) -> List<Text> {
   slip = "Content-Type: {layout.content_type}\nContent-Disposition: attachment\n\n{body}"
   found = mail.read("Content-Type: multipart/mixed; boundary=b\n\n--b\n{slip}\n--b--\n", none)
   found.findings.map(finding => {
-    "{finding.notice.item.reference} {finding.notice.item.cents} {finding.reason else "-"}"
+    "{finding.notice.item.reference} {finding.notice.item.cents} {finding.reason?.value else "-"}"
   }) + found.problems
 }
 

@@ -1,13 +1,13 @@
 // Finds the return notices in one message, and works out when they arrived.
 import zone
 import extra/mime { Headers, Part }
-import ./entry { Entry }
+import ./entry { Entry, Field, better }
 import ./html_text
 import ./item { Item }
 import ./matching { Arrival, Notice }
 import ./notice_text
 
-pub data Finding { notice: Notice, reason: Text? }
+pub data Finding { notice: Notice, reason: Field? }
 
 // `problems` says, in words for the clerk, where a notice may have been missed. `unread_files`
 // names the attachments that aren't text, such as scans.
@@ -176,7 +176,7 @@ fn Search.add_entry(edit self, entry: Entry, arrival: Arrival) {
   own = if entry.quote_depth > 0 { arrival.of_copy() } else { arrival }
   edit finding =
     @findings.get_or_insert(item, Finding { notice: Notice { item, arrival: own }, reason: none })
-  finding.reason = finding.reason else entry.reason()
+  finding.reason = better(finding.reason, entry.reason())
   if own.earliest is some(time) and not finding.notice.arrival.is_dated_by(time) {
     finding.notice.arrival = own
   }

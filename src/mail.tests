@@ -39,7 +39,7 @@ test "the header and the body are decoded" {
     none,
   )
   expect (mail.sender, mail.subject) == ("returns@first.example", "Retourné")
-  expect mail.findings.map(finding => (finding.notice.item.cents, finding.reason))
+  expect mail.findings.map(finding => (finding.notice.item.cents, finding.reason?.value))
     == [(500, "Fermé")]
 }
 
@@ -158,4 +158,12 @@ test "a notice is read from HTML, if the plain version has none" {
     with_parts(["Content-Disposition: attachment; filename=slip.html\n{page}"]),
   )
   expect summary(wednesday + body) == ["A 500 Wed 09..Wed 09", "B 100 ?..Wed 09"]
+}
+
+test "a reason code is shown only if no part of the message gives another reason" {
+  (code, reason) = ("{slip}Reason code: A\n", "{slip}Reason: NSF\n")
+  slips: List<Text> =
+    each([code, reason], [reason, code], [code, slip, reason, "{slip}Reason: Stale\n"])
+  mail = read(with_parts(slips.map(text => file("slip.txt", text))), none)
+  expect mail.findings.map(finding => finding.reason?.value) == ["NSF"]
 }

@@ -108,7 +108,7 @@ fn place(result: Result, review: Review, bank_zone: Zone) -> (Section, List<Text
         :unclear => :unclear
       }
 
-      (section, ["{deposit.deadline.day}", result.finding.reason else ""])
+      (section, ["{deposit.deadline.day}", result.finding.reason?.value else ""])
     }
     :duplicate(original) => (:duplicate, [name_original(result, review.results[original])])
     :unmatched(why) => (:unmatched, [explain(why, bank_zone)])
