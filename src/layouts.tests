@@ -46,6 +46,7 @@ table Layout   | content_type: Str | has_rows: Bool {
   quoted       | "text/plain"      | false
   values_below | "text/plain"      | false
   one_line     | "text/plain"      | false
+  commas       | "text/plain"      | false
   bars         | "text/plain"      | false
   html_lines   | "text/html"       | false
   html_cells   | "text/html"       | false
@@ -71,6 +72,7 @@ fn Layout.write(self, fields: [Field]) -> Text {
     :values_below =>
       fields.map(field => "{field.label.text}\n{field.value}\n".replace("\n\n", "\n")).join("")
     :one_line => "{pairs.join(" ")}\n"
+    :commas => "{pairs.join(", ")}\n"
     :html_lines => "<p>{pairs.join("<p>")}\n"
     :bars | :html_cells => fields.map(field => @row([field.label.text, field.value])).join("")
     :text_table | :html_table | :csv_table => @row(fields.map(field => field.value))

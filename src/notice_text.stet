@@ -10,12 +10,13 @@ fn parse_label(text: Str) -> Label? {
   Label.from_name(words.join("_"))
 }
 
-// Splits `A-1, Amount` into the value `A-1,` and the label that follows it.
+// Splits `A-1, Amount` into the value `A-1` and the label that follows it.
 fn cut_last_label(text: Str) -> (Str, Label)? {
   words = text.split(' ').list()
   for count in reverse 1..min(words.size, max_label_words + 1) {
     ending = words.last_items(count).join(" ")
-    if parse_label(ending) is some(label) { return (text[..text.size - ending.size], label) }
+    label = parse_label(ending) else continue
+    return (text[..text.size - ending.size].trim_chars(ascii_set(" ,;")), label)
   }
 
   none
