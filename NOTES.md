@@ -42,6 +42,9 @@
   reason code is shown only if none of those copies has another reason.
 - References are compared without regard to ASCII case, a leading `#` or punctuation around them.
   Leading zeros count. A deposits file that has a reference twice, or any bad row, is refused.
+- In HTML, a blank line is an empty line or row, the start or end of a table, or the end of a
+  paragraph that has several lines. Paragraphs of one line each are just lines.
+- A line of dashes isn't a blank line.
 - A notice's amount is in dollars unless it says cents, and has two decimals or none.
 - A file that can't be read is named once if its message has a handled notice, and otherwise until
   the message is dismissed. Signatures, and pictures that are part of the text, aren't named.

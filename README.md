@@ -45,7 +45,7 @@ A notice may have several references, amounts or reasons under different labels:
 - **The next notice starts** at a label that this one already has, even if it was left empty. It also
   starts at a reference or an amount whose label comes straight after a blank line, if this notice
   already has a reference or an amount, respectively. A table's row is one notice. Quoted and
-  unquoted fields stay apart.
+  unquoted fields stay apart. Blank lines count in CSV and HTML too.
 - **The reference** is the one labeled `Item reference`, `Item ref` or `Deposit reference`. Failing
   that, it's any but `Trace number` and `Sequence number`, and failing that, one of those two. Among
   equals, the first written wins. The others aren't reported.

@@ -1,20 +1,24 @@
 // Turns HTML mail into the plain text that notice_text reads. A table's row becomes a line with
 // tabs between its cells, and a blockquote's lines get > marks.
 import html
+import ./notice_text { soft_blank_line }
 
 // A line that's quoted more deeply gets no more marks, so that nesting can't blow up the text.
 const max_marks = 20
+
+type Break = new_line | blank_line
 
 type Writer {
   text: Text = "",
   line: Text = "",
   quote_depth: Size = 0,
   is_first_cell: Bool = true,
+  paragraph_lines: Size = 0,
 
   // Outlook wraps each cell's text in a paragraph, which mustn't break the row. So a break counts
   // only when there's text on both sides of it in the same cell.
   cell_has_text: Bool = false,
-  wants_break: Bool = false,
+  wanted_break: Break? = none,
   is_preformatted: Bool = false,
   is_hidden: Bool = false,
 }
@@ -22,11 +26,24 @@ type Writer {
 fn Writer.end_line(edit self) {
   if not @line.is_blank() {
     @text.add("{"> ".repeat(min(@quote_depth, max_marks))}{@line}\n")
+  } else if not @line.is_empty() {
+    @add_blank_line()
   }
 
   @line.clear()
   @cell_has_text = false
-  @wants_break = false
+  @wanted_break = none
+}
+
+fn Writer.add_blank_line(edit self) { @text.add("{soft_blank_line}\n") }
+
+fn Writer.want_break(edit self, wanted: Break) {
+  if @cell_has_text and @wanted_break is not :blank_line { @wanted_break = wanted }
+}
+
+// Many programs write each line as a paragraph, so only a longer one has a blank line after it.
+fn Writer.end_paragraph(edit self) -> Break {
+  if replace(edit @paragraph_lines, 0) > 1 { :blank_line } else { :new_line }
 }
 
 fn Writer.add_tag(edit self, name: Str, is_start: Bool) {
@@ -34,7 +51,7 @@ fn Writer.add_tag(edit self, name: Str, is_start: Bool) {
     "td" | "th" => if is_start {
       if @line.ends_with(" ") { _ = @line.pop() }
       if not @is_first_cell { @line.push('\t') }
-      (@is_first_cell, @cell_has_text, @wants_break) = (false, false, false)
+      (@is_first_cell, @cell_has_text, @wanted_break) = (false, false, none)
     }
     "tr" | "table" => {
       @end_line()
@@ -47,11 +64,17 @@ fn Writer.add_tag(edit self, name: Str, is_start: Bool) {
     }
     "pre" => {
       @end_line()
+      if @end_paragraph() is :blank_line { @add_blank_line() }
       @is_preformatted = is_start
     }
     "script" | "style" | "title" => @is_hidden = is_start
-    "br" | "p" | "div" | "li" | "dt" | "dd" | "hr" | "h1" | "h2" | "h3" | "h4" | "h5" | "h6" =>
-      @wants_break = @cell_has_text
+    "br" => @want_break(if @wanted_break is none { :new_line } else { :blank_line })
+    "p" => {
+      wanted = @end_paragraph()
+      @want_break(wanted)
+    }
+    "div" | "li" | "dt" | "dd" | "hr" | "h1" | "h2" | "h3" | "h4" | "h5" | "h6" =>
+      @want_break(:new_line)
     else => {}
   }
 }
@@ -60,11 +83,17 @@ fn Writer.add_text(edit self, text: Str) {
   if @is_hidden { return }
   for char in text.chars {
     if @is_preformatted and char == '\n' {
+      if @line.is_empty() { @add_blank_line() }
       @end_line()
     } else if char is ' ' | '\t' | '\r' | '\n' and not @is_preformatted {
       if @cell_has_text and not @line.ends_with(" ") { @line.push(' ') }
     } else {
-      if @wants_break { @end_line() }
+      if @wanted_break is some(wanted) {
+        @end_line()
+        if wanted is :blank_line { @add_blank_line() }
+      }
+
+      if @line.is_empty() { @paragraph_lines += 1 }
       @line.push_char(char)
       @cell_has_text = true
     }
@@ -95,4 +124,4 @@ expect to_text("<table><tr><td><p>A</p></td>\n<td></td><td><p>5</p></td><tr><td>
 expect to_text("A<blockquote>B<blockquote>C</blockquote></blockquote></blockquote>D")
   == "A\n> B\n> > C\nD\n"
 
-expect to_text("<pre>A  5\nB  6</pre>") == "A  5\nB  6\n"
+expect to_text("<pre>A  5\nB  6</pre>") == "A  5\nB  6\n{soft_blank_line}\n"

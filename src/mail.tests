@@ -167,3 +167,37 @@ test "a reason code is shown only if no part of the message gives another reason
   mail = read(with_parts(slips.map(text => file("slip.txt", text))), none)
   expect mail.findings.map(finding => finding.reason?.value) == ["NSF"]
 }
+
+test "a blank line divides notices in HTML and CSV too" {
+  (a, b) = ("Ref: A\nAmount: 5.00", "Trace number: B\nCheck amount: 5.00")
+  (a_html, b_html) = (a.replace("\n", "<br>"), b.replace("\n", "<br>"))
+  part = each(
+    file("slip.csv", "\u{feff}\"Ref\",A\nAmount,5.00\n\nTrace number,B\nCheck amount,5.00\n"),
+    file("slip.html", "{a_html}<br>\n<br>{b_html}"),
+    file("slip.html", "<div>{a_html}</div><div><br></div><div>{b_html}</div>"),
+    file("slip.html", "<p>{a_html}</p><p>{b_html}</p>"),
+    file("slip.html", "{a}\n&nbsp;\n{b}".replace("\n", "<p>")),
+    file("slip.html", "{a}\n&nbsp;\n{b}".replace("\n", "<tr><td>")),
+    file("slip.html", "<pre>{a}\n\n{b}</pre>"),
+    file("slip.html", "<pre>{a}</pre><pre>{b}</pre>"),
+  )
+  expect summary(wednesday + with_parts([part])) == ["A 500 Wed 09..Wed 09", "B 500 Wed 09..Wed 09"]
+}
+
+test "HTML that only starts a new line doesn't divide a notice" {
+  page = each(
+    "<p>Ref: A</p><p>Trace number: 7</p><p>Amount: 5.00</p>",
+    "<div>Ref: A<br>Amount: 5.00<br></div><div>Trace number: 7</div>",
+    "<pre>Ref: A</pre><pre>Trace number: 7</pre><pre>Amount: 5.00</pre>",
+    "<tr><td>Ref<td>A<tr><td>Payer<td><p>Ann<br>Elm St</p><tr><td>Trace number<td>7<tr><td>Amount<td>5",
+  )
+  expect summary("{wednesday}Content-Type: text/html\n\n{page}") == ["A 500 Wed 09..Wed 09"]
+}
+
+test "a broken row after a blank line in HTML or CSV is still a problem" {
+  part = each(
+    file("slip.csv", "ref,amount\n\nB-2\n"),
+    file("slip.html", "<tr><td>Ref<td>Amount<tr><td>&nbsp;<tr><td>B-2"),
+  )
+  expect summary(wednesday + with_parts([part])) == ["item B-2 has no amount"]
+}

@@ -157,28 +157,38 @@ fn begins_earlier_message(line: Str, previous: Str) -> Bool {
     or (previous.starts_with("From:") and line.starts_with("Sent:"))
 }
 
+// Stands for a blank line of an HTML or CSV file. It can divide two notices, but unlike a gap in
+// plain text it doesn't suggest that a table has ended.
+pub const soft_blank_line = "\u{c}"
+
 // Rewrites a CSV file with tabs between its cells, which is a layout that `read` knows.
 pub fn from_csv(text: Str) -> Text {
+  var reader = csv.reader_with_blank_lines(text.trim_prefix("\u{feff}"), csv.guess_separator(text))
   var lines = ""
-  for row in csv.rows(text, csv.guess_separator(text)) {
-    cells = row.map(cell => cell.replace("|", " ").words().list().join(" "))
-    lines.add("{cells.join("\t")}\n")
+  while reader.next() {
+    cells = reader.row.map(cell => cell.replace("|", " ").words().list().join(" "))
+    line = cells.join("\t")
+    lines.add("{if line.is_empty() { soft_blank_line } else { line }}\n")
   }
 
   lines
 }
 
 pub fn read(text: Str) -> List<Entry> {
-  var collector = Collector {}, earlier_messages = 0, previous = ""
+  var collector = Collector {}, earlier_messages = 0, previous = "", is_after_blank = false
   for written in text.trim_prefix("\u{feff}").replace("\u{a0}", " ").lines() {
     indent = written.skip(0, ascii_set("> "))
     (marks, line) = (written[..indent].count(">"), written[indent..])
+    if line == soft_blank_line {
+      is_after_blank = true
+      continue
+    }
 
     // Inside a marked quote, the marks already show where the earlier message ends.
     if marks == 0 and begins_earlier_message(line, previous) { earlier_messages += 1 }
     collector.quote_depth = earlier_messages + marks
-    collector.add_line(line, is_after_blank: previous.is_blank())
-    previous = line
+    collector.add_line(line, is_after_blank)
+    (previous, is_after_blank) = (line, line.is_blank())
   }
 
   collector.end_entry()
