@@ -34,6 +34,9 @@
 - Everything in a message whose subject has `Fw:` or `Fwd:` counts as a copy.
 - Of several notices for a deposit, the first to arrive is the match, and a tie goes to the first in
   the file. One that an earlier run handled keeps the deposit, even if an older one turns up.
+- A mark from an older version counts even if its notice now reads differently. The deposit that it
+  was for stays taken, and the notice isn't matched again under another of its references. If its
+  amounts differ, it's also listed to read by hand, until it's dismissed.
 - A notice that arrived before its deposit was presented doesn't match it.
 - A copy of a handled notice is a duplicate even when its deposit is no longer in the file. Copies of
   an unmatched notice are all unmatched.

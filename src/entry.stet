@@ -71,13 +71,13 @@ pub fn Entry.reference(self) -> Reference? { @best(:reference)?.value }
 
 pub fn Entry.reason(self) -> Field? { @best(:reason) }
 
-pub fn Entry.amounts(self) -> List<Text> {
-  @fields.filter(field => field.label.kind is :amount).map(field => field.value)
+pub fn Entry.values(self, kind: Kind) -> List<Value> {
+  @fields.filter(field => field.label.kind == kind).map(field => field.value)
 }
 
 // Amounts that agree to the cent count as one.
 pub fn Entry.readable_amounts(self) -> Set<Cents> {
-  Set.of(@amounts().filter_map(amount => item.parse_amount(amount)))
+  Set.of(@values(:amount).filter_map(amount => item.parse_amount(amount)))
 }
 
 pub fn Entry.item(self) -> Item? {
@@ -88,8 +88,19 @@ pub fn Entry.item(self) -> Item? {
     }
   }
 
-  amounts = @amounts().map(amount => item.parse_amount(amount))
+  amounts = @values(:amount).map(amount => item.parse_amount(amount))
   cents = try (try amounts.first())
   if amounts.any(other => other != cents) { return none }
   Item { reference: try @reference(), cents }
+}
+
+// Pairs each reference with any amount that's next to it, even if that's in another notice.
+pub fn pair_neighbors(entries: [Entry]) -> List<Item> {
+  fields = entries.flat_map(entry => entry.fields.filter(field => field.label.kind is not :reason))
+  var pairs = List<Item>()
+  for at in 1..fields.size {
+    if Entry { fields: [fields[at - 1], fields[at]] }.item() is some(pair) { pairs.push(pair) }
+  }
+
+  pairs
 }

@@ -1,13 +1,13 @@
 // Finds the return notices in one message, and works out when they arrived.
 import zone
 import extra/mime { Headers, Part }
-import ./entry { Entry, Field, better }
+import ./entry { Entry, Field, better, pair_neighbors }
 import ./html_text
-import ./item { Item }
+import ./item { Item, Reference }
 import ./matching { Arrival, Notice }
 import ./notice_text
 
-pub data Finding { notice: Notice, reason: Field? }
+pub data Finding { notice: Notice, reason: Field? = none, other_references: List<Reference> = [] }
 
 // `problems` says, in words for the clerk, where a notice may have been missed. `unread_files`
 // names the attachments that aren't text, such as scans.
@@ -16,6 +16,7 @@ pub data Mail {
   subject: Text,
   receipt: Text,  // what our own side recorded of this delivery
   findings: List<Finding>,
+  other_readings: List<Notice>,  // any other reference and amount that are written side by side
   problems: List<Text>,
   unread_files: List<Text>,
 }
@@ -25,10 +26,8 @@ pub fn read(bytes: [u8], stored_at: Moment?) -> Mail {
   var search = Search {}
   message = search.parse(bytes)
   arrived_at = received_at(message.headers) else stored_at
-  search.add_message(message, Arrival {
-    earliest: arrived_at,
-    latest: arrived_at,
-  }) catch TooDeep {} {
+  arrival = Arrival { earliest: arrived_at, latest: arrived_at }
+  search.add_message(message, arrival) catch TooDeep {} {
     search.add_damage("attached messages are nested too deeply")
   }
 
@@ -38,6 +37,9 @@ pub fn read(bytes: [u8], stored_at: Moment?) -> Mail {
     subject: message.headers.get_text("subject") else "",
     receipt: receipt(message.headers, stored_at),
     findings: search.findings.values(),
+    other_readings: search.neighbors
+      .filter(pair => not search.findings.has(pair))
+      .map(pair => Notice { item: pair, arrival: arrival.of_copy() }),
     problems: search.all_problems(),
     unread_files: search.unread_files,
   }
@@ -103,6 +105,7 @@ type Search {
   findings: Map<Item, Finding> = Map(),
   entries_read: Int = 0,  // those with a reference and a readable amount, with repeats
   without_item: List<Entry> = [],
+  neighbors: Set<Item> = Set(),
   problems: Set<Text> = Set(),
   unread_files: List<Text> = [],
 }
@@ -166,7 +169,9 @@ fn Search.add_text(edit self, part: Part, arrival: Arrival) {
     else => source
   }
 
-  for entry in notice_text.read(text) { @add_entry(entry, arrival) }
+  entries = notice_text.read(text)
+  for entry in entries { @add_entry(entry, arrival) }
+  @neighbors.extend(pair_neighbors(entries))
 }
 
 fn Search.add_entry(edit self, entry: Entry, arrival: Arrival) {
@@ -174,8 +179,11 @@ fn Search.add_entry(edit self, entry: Entry, arrival: Arrival) {
   if entry.has(:reference) and not entry.readable_amounts().is_empty() { @entries_read += 1 }
   item = entry.item() else return @without_item.push(entry)
   own = if entry.quote_depth > 0 { arrival.of_copy() } else { arrival }
-  edit finding =
-    @findings.get_or_insert(item, Finding { notice: Notice { item, arrival: own }, reason: none })
+  edit finding = @findings.get_or_insert(item, Finding { notice: Notice { item, arrival: own } })
+  for other in entry.values(:reference) {
+    if other != item.reference { finding.other_references.push(other) }
+  }
+
   finding.reason = better(finding.reason, entry.reason())
   if own.earliest is some(time) and not finding.notice.arrival.is_dated_by(time) {
     finding.notice.arrival = own
@@ -186,7 +194,7 @@ fn Search.all_problems(self) -> List<Text> {
   references = Set.of(@findings.keys().map(item => item.reference))
   var problems = copy @problems
   for entry in @without_item {
-    amounts = entry.amounts()
+    amounts = entry.values(:amount)
     reference = entry.reference() else {
       problems.add("the amount {amounts[0]} has no item reference")
       continue

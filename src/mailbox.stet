@@ -4,7 +4,8 @@ import sha256
 import system
 import extra/mbox
 import ./item { Item }
-import ./mail { Mail }
+import ./mail { Finding, Mail }
+import ./matching { Notice }
 import ./splice { Insertion }
 
 const keyword_field = "X-Keywords: "
@@ -64,7 +65,25 @@ fn read_mail(stored: mbox.Message) -> (Mail, Bool) {
     finding.notice.is_handled = keywords.has(handled_keyword(receipt, finding.notice.item))
   }
 
+  keep_older_marks(edit found, keywords)
   (found, keywords.has(dismissed_keyword(receipt)))
+}
+
+// Older versions paired any reference with an amount next to it, and marked that pair. It still
+// holds its deposit, and stands for the notice that's now read under another of its references.
+fn keep_older_marks(edit found: Mail, keywords: Set<Text>) {
+  marked = replace(edit found.other_readings, [])
+    .filter(notice => keywords.has(handled_keyword(found.receipt, notice.item)))
+  items = Set.of(marked.map(notice => notice.item))
+  found.findings.retain(finding => {
+    Notice { item, is_handled, .. } = finding.notice
+    is_handled
+      or not finding.other_references.any(reference => items.has(Item { ..item, reference }))
+  })
+
+  for notice in marked {
+    found.findings.push(Finding { notice: Notice { ..notice, is_handled: true } })
+  }
 }
 
 // Returns the message without the lines that we put above it, and collects their keywords. A

@@ -313,3 +313,31 @@ test "an HTML notice with three references is a return of its item reference" wi
     0 late, 0 maybe late, 1 on time, 0 unmatched, 0 duplicate, 0 to read, 0 handled before.
     """))
 }
+
+// An older version, which read one reference and one amount to a notice, wrote this line for A1.
+const older_mark = "X-Keywords: return-handled-d801318c062617f8\n"
+
+test "an older mark still settles its notice and holds its deposit" with scenarios {
+  (body, unmatched, to_read) = each(
+    ("Ref: A1\nAmount: $100.00", 0, 0),
+    ("Item reference: X\nTrace number: A1\nAmount: $100.00", 0, 0),
+    ("Ref: A1\nCheck amount: $100.00\nReturn amount: $85.00", 0, 1),
+    ("Ref: X\nCheck amount: $100.00\nReturn amount: $100.00\nRef: A1\nCheck amount: $7.00", 2, 0),
+  )
+  marked = thursday.replace("Received:", "{older_mark}Received:")
+  with_mail("{marked}\n{body}\n\n{friday}\nRef: A1\nAmount: $100.00\n", () => {
+    expect summary(command)
+      == "0 late, 0 maybe late, 0 on time, {unmatched} unmatched, "
+        + "1 duplicate, {to_read} to read, 1 handled before."
+  })
+}
+
+test "a notice's mark doesn't settle another that has its reference as a trace number"
+    with scenarios {
+  mail = "{thursday}\nRef: A1\nAmount: $100.00\n\nRef: X\nTrace number: A1\nAmount: $100.00\n"
+  with_mail(mail, () => {
+    _ = summary(command)
+    expect summary(command)
+      == "0 late, 0 maybe late, 0 on time, 1 unmatched, 0 duplicate, 0 to read, 1 handled before."
+  })
+}
