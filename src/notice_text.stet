@@ -1,7 +1,7 @@
 // Finds return notices in plain text, by the labels on their fields or above their columns.
 import csv
 import unicode
-import ./entry { Entry, Kind, Label }
+import ./entry { Entry, Kind, Label, Value }
 
 // Case and punctuation don't count, so `- *Item Ref. #*` is a label.
 fn parse_label(text: Str) -> Label? {
@@ -9,6 +9,8 @@ fn parse_label(text: Str) -> Label? {
   words = lower.split_in(ascii_set(" _-*.#()")).filter(word => not word.is_empty())
   Label.from_name(words.join("_"))
 }
+
+fn parse_value(text: Str) -> Value? { Value.of(unicode.trim(text.trim_chars(ascii_set(" *")))) }
 
 // Splits `A-1, Amount` into the value `A-1` and the label that follows it.
 fn cut_last_label(text: Str) -> (Str, Label)? {
@@ -44,12 +46,15 @@ fn parse_headings(cells: [Str]) -> List<Label?>? {
 
 type Table { columns: List<Label?>, is_after_gap: Bool = false }
 
+// A label that has been read, and where it stood.
+type Opening { label: Label, quote_depth: Int, is_after_blank: Bool }
+
 type Collector {
   table: Table? = none,
   entries: List<Entry> = [],
   current: Entry = Entry {},
   labels: List<Label> = [],  // those of the current notice, even if they were left empty
-  awaited: Label? = none,    // a label whose value is yet to come
+  awaited: Opening? = none,  // a label whose value is yet to come
   quote_depth: Int = 0,      // that of the line that's being read
 }
 
@@ -59,50 +64,45 @@ fn Collector.end_entry(edit self) {
   @labels.clear()
 }
 
-// Fields that are quoted to different depths are from different messages.
-fn Collector.use_label(edit self, label: Label) {
-  if @current.quote_depth != @quote_depth { @end_entry() }
-  @current.quote_depth = @quote_depth
-  @labels.push_unique(label)
-}
-
-// A label begins a new notice if the current one has it already. After a blank line, so does any
-// label for a second reference or a second amount.
-fn Collector.add_label(edit self, label: Label, is_after_blank: Bool) {
+// A field begins a new notice if the current one has its label already, or is from another message.
+// After a blank line, so does any second reference or second amount.
+fn Collector.begin_field(edit self, opening: Opening) {
+  Opening { label, quote_depth, is_after_blank } = opening
   is_second = label.kind is not :reason and @current.has(label.kind)
-  if @labels.has(label) or (is_after_blank and is_second) { @end_entry() }
-  @use_label(label)
-  @awaited = label
+  if @labels.has(label) or @current.quote_depth != quote_depth or (is_after_blank and is_second) {
+    @end_entry()
+  }
+
+  @current.quote_depth = quote_depth
+  @labels.push(label)
 }
 
-fn Collector.add_value(edit self, label: Label, written: Str) {
-  value = unicode.trim(written.trim_chars(ascii_set(" *")))
-  if value.is_empty() { return }
+// Ends the wait for the last label's value, and starts one for `next` if that's a label.
+fn Collector.await_value(edit self, next: Label?, is_after_blank: Bool = false) {
+  if @awaited.take() is some(left_empty) { @begin_field(left_empty) }
+  @awaited = next.map(label => Opening { label, quote_depth: @quote_depth, is_after_blank })
+}
 
-  @use_label(label)
-  @current.add(label, value)
-  @awaited = none
+// A field is quoted only if its value is, since a reply may fill in a quoted form.
+fn Collector.add_value(edit self, written: Str) {
+  value = parse_value(written) else return
+  opening = @awaited.take() else return
+  @begin_field(Opening { ..opening, quote_depth: @quote_depth })
+  @current.add(opening.label, value)
 }
 
 fn Collector.add_cell(edit self, cell: Str, is_after_blank: Bool) {
   pieces = cell.split(':').list()
-  if parse_label(pieces[0]) is some(label) {
-    @add_label(label, is_after_blank)
-  } else if pieces.size > 1 {
-    @awaited = none
-  } else if @awaited is some(label) {
-    @add_value(label, cell)
-  }
+  label = parse_label(pieces[0])
+  if label is none and pieces.size == 1 { return @add_value(cell) }
 
   // Between two colons are one field's value and the next one's label.
+  @await_value(label, is_after_blank)
   for at in 1..pieces.size {
-    next = if at + 1 < pieces.size { cut_last_label(pieces[at]) } else { none }
-    if @awaited is some(label) { @add_value(label, next?.0 else pieces[at]) }
-    if next is some((_, label)) {
-      @add_label(label, is_after_blank: false)
-    } else if at + 1 < pieces.size {
-      @awaited = none
-    }
+    has_next = at + 1 < pieces.size
+    next = if has_next { cut_last_label(pieces[at]) } else { none }
+    @add_value(next?.0 else pieces[at])
+    if has_next { @await_value(next?.1) }
   }
 }
 
@@ -110,12 +110,16 @@ fn Collector.add_cell(edit self, cell: Str, is_after_blank: Bool) {
 // of it.
 fn Collector.add_row(edit self, columns: [Label?], cells: [Str]) {
   @end_entry()
+  @current.quote_depth = @quote_depth
   for at, cell in cells {
-    if at < columns.size and columns[at] is some(label) { @add_value(label, cell) }
+    if at < columns.size and columns[at] is some(label) and parse_value(cell) is some(value) {
+      @current.add(label, value)
+    }
   }
 
-  if not @current.has(:reference) and not @current.has(:amount) and cells.size != columns.size {
-    @add_value(:reference, cells.join(" "))
+  is_lost = not @current.has(:reference) and not @current.has(:amount)
+  if is_lost and cells.size != columns.size and parse_value(cells.join(" ")) is some(value) {
+    @current.add(:reference, value)
   }
 
   @end_entry()

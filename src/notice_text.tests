@@ -70,6 +70,11 @@ test "notices are read at any depth of quoting, and their fields aren't mixed" {
   expect depths(text) == [0, 1, 2, 0]
 }
 
+test "a reply that fills in a quoted form is the writer's own notice" {
+  text = "> Ref:\nA\n> Trace number:\n7\n> Amount:\n1.00"
+  expect found(text) == ["A / 1.00 / ?"] and depths(text) == [0]
+}
+
 test "what follows a mail program's divider is quoted" {
   divider = each(
     "-----Original Message-----",
