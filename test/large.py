@@ -56,3 +56,18 @@ assert re.sub(rb"(?m)^X-Keywords: return-handled-\w{16}\n", b"", Path("mail").re
 marked = mailbox.mbox("mail")
 assert len(marked) == COUNT + 2
 assert marked[0]["Subject"] == "Return" and marked[0]["X-Keywords"].startswith("return-handled-")
+
+# One message has as many notices with several fields of each kind, and a row with as many columns.
+notices = "".join(
+    f"Trace number: 9{n}\nRef: D{n}\nAmount: {n + 1}\nAmount (cents): {100 * n + 100}\n"
+    "Reason code: A\nReason: NSF\n"
+    for n in range(COUNT)
+)
+wide = "Ref\tAmount\t" * (COUNT // 2) + "\n" + "".join(f"W{n}\t{n + 1}\t" for n in range(COUNT // 2))
+Path("mail").write_bytes(separator(12) + f"Subject: Returns\n\n{notices}\n{wide}\n".encode())
+assert summary() == (
+    f"0 late, 0 maybe late, {COUNT} on time, 0 unmatched, 0 duplicate, 1 to read, 0 handled before."
+)
+assert summary() == (
+    f"0 late, 0 maybe late, 0 on time, 0 unmatched, 0 duplicate, 1 to read, {COUNT} handled before."
+)
