@@ -1,11 +1,12 @@
 # Notes
 
-## Open questions about the spec
+## Questions about the spec
+None is open. The owner has settled these five.
 - **Where do the marks go, if the header mustn't change?** An mbox file keeps keywords in
   `X-Keywords` lines among a message's header fields. We take those lines to belong to the file and
   not to the notice. Marking adds such lines, and changes or removes no byte that was there.
 - **What does a notice look like?** The spec gives no layout, so we read labeled item references and
-  amounts. Any such pair in this mailbox counts as a return. Check the labels against real notices.
+  amounts. Any such pair in this mailbox counts as a return.
 - **When did a notice arrive?** When the last mail server stamped it, and not when its sender dated
   it. A quote or a forward only shows that the notice had come by then, so it can leave the timing
   unclear, and we say so and don't guess. A delay between the bank's own servers counts against the
@@ -24,6 +25,11 @@
 4. A notice and its deposit have the same reference, and their amounts agree to the cent.
 5. Marking a notice leaves its header and body, and all other mail, byte for byte as they were.
 6. No notice is lost: one is marked as handled only after a report has shown it.
+7. In a message whose notices all have the same labels, with no blank line inside a notice, none is
+   given another's amount or reason.
+8. If those notices have an item reference and a reason, adding a trace number or a reason code to
+   each changes nothing in the report.
+9. A notice whose amounts disagree is never matched.
 
 ## Other rules
 - A notice that arrives at 00:00:00 exactly isn't after midnight, so it's on time.
@@ -47,7 +53,9 @@
   Leading zeros count. A deposits file that has a reference twice, or any bad row, is refused.
 - In HTML, a blank line is an empty line or row, the start or end of a table, or the end of a
   paragraph that has several lines. Paragraphs of one line each are just lines.
-- A line of dashes isn't a blank line.
+- A line of dashes isn't a blank line. Labels are the same if their words are, so `Ref #` is `Ref`
+  and `Ref no` isn't. A comma or a semicolon between a value and the next label is left out.
+- A notice with several amounts and no reference is listed by its first amount.
 - A notice's amount is in dollars unless it says cents, and has two decimals or none.
 - A file that can't be read is named once if its message has a handled notice, and otherwise until
   the message is dismissed. Signatures, and pictures that are part of the text, aren't named.

@@ -67,6 +67,8 @@ a quote or a forward that came after the deadline. Look up when the original cam
 ## What's proved
 - A deadline's day is the first one after presentment that's neither a weekend nor a listed holiday,
   in the bank's time zone, and the deadline is the start of the day after it.
+- Given a notice's fields, it yields an item to match only if every one of its amounts reads as that
+  item's number of cents.
 - Given the deposits and the notices as they were read, with their arrival times and marks:
   - A match is with the deposit filed under the notice's reference, and agrees with it to the cent.
   - No deposit gets two matches in a run, or gets one when a notice that fits it is already marked.
@@ -79,11 +81,14 @@ a quote or a forward that came after the deadline. Look up when the original cam
 ## What's only tested
 - Reading the three files: finding the notices, their amounts, arrival times and marks, and filing
   each deposit under its reference with its deadline.
+- Which fields belong to which notice, which reference and reason are taken, and that marks from
+  older versions still count.
 - That a return which was mailed late is called late, and not just "may be late".
 - That the report shows every result, and that only handled notices are marked.
 - That the inserted text is just `X-Keywords` lines, each between a separator line and its header.
 - That a crash or a failing disk leaves all of a run's marks or none, and that two runs at once, or
   mail that's added while the report prints, lose nothing.
 
-The tests compare generated mailboxes with a plain model over two runs, and run the built program on
-100,000 messages. The whole mailbox is held in memory, which takes five to eight times its size.
+The tests compare generated mailboxes with a plain model over two runs, read generated notices back
+from twelve layouts, and run the built program on 100,000 messages. The whole mailbox is held in
+memory, which takes five to eight times its size, and more if it's mostly very short notices.
