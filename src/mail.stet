@@ -209,7 +209,7 @@ fn Search.all_problems(self) -> List<Text> {
       problems.add("item {reference} has amounts that differ")
     }
 
-    for amount in amounts.filter(text => item.parse_amount(text) is none) {
+    if amounts.first_where(text => item.parse_amount(text) is none) is some(amount) {
       problems.add("item {reference} has an amount that can't be read: {amount}")
     }
   }

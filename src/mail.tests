@@ -64,7 +64,7 @@ test "a notice has no item unless all its amounts can be read, and agree" {
   (first, second) = each(("5.00", "five"), ("five", "5.00"))
   notice = "Item reference: B\nAmount: {first}\nCheck amount: {second}\n"
   expect summary("{wednesday}\n{notice}{slip}") == ["A 500 Wed 09..Wed 09", unreadable]
-  expect summary("{wednesday}\n{notice}Amount in cents: 5\n")
+  expect summary("{wednesday}\n{notice}Amount in cents: 5\nReturn amount: six\n")
     == ["item B has amounts that differ", unreadable]
 }
 
