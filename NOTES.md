@@ -57,7 +57,8 @@ None is open. The owner has settled these five.
   and `Ref no` isn't. A comma or a semicolon between a value and the next label is left out.
 - A notice with several amounts and no reference is listed by its first amount. Of several amounts
   that can't be read, only the first is listed.
-- A notice's amount is in dollars unless it says cents, and has two decimals or none.
+- A notice's amount is in dollars unless it or its label says cents, and has two decimals or none.
+  A remark in parentheses after it is ignored.
 - A file that can't be read is named once if its message has a handled notice, and otherwise until
   the message is dismissed. Signatures, and pictures that are part of the text, aren't named.
 - A dismissed notice is still matched if its deposit turns up.

@@ -36,13 +36,25 @@ pub table Label     | kind: Kind | rank: Int {
 pub type Value = Text where not it.is_empty()
 pub data Field { label: Label, value: Value }
 
+fn Label.is_in_cents(self) -> Bool { self is :amount_cents | :amount_in_cents }
+
+// Reads an amount. `Entry.add` puts a label's unit at the end of the value, where a remark in
+// parentheses would hide it.
+pub fn Field.cents(self) -> Cents? {
+  if @label.is_in_cents() and @value.cut('(') is (number, some(_)) {
+    return item.parse_amount("{number} cents")
+  }
+
+  item.parse_amount(@value)
+}
+
 // The fields are in the order they were written, and a kind may be missing. `quote_depth` is 0 for
 // the writer's own words, and more for an earlier message that's quoted or forwarded in the text.
 pub data Entry { fields: List<Field> = [], quote_depth: Int = 0 }
 
 pub fn Entry.add(edit self, label: Label, written: Value) {
   value: Value = match label {
-    :amount_cents | :amount_in_cents => "{written} cents"
+    _ if label.is_in_cents() => "{written} cents"
     _ if label.kind is :reference => item.parse_reference(written) else return
     else => written
   }
@@ -75,32 +87,48 @@ pub fn Entry.values(self, kind: Kind) -> List<Value> {
   @fields.filter(field => field.label.kind == kind).map(field => field.value)
 }
 
+pub fn Entry.amounts(self) -> List<Field> { @fields.filter(field => field.label.kind is :amount) }
+
 // Amounts that agree to the cent count as one.
 pub fn Entry.readable_amounts(self) -> Set<Cents> {
-  Set.of(@values(:amount).filter_map(amount => item.parse_amount(amount)))
+  Set.of(@amounts().filter_map(amount => amount.cents()))
 }
 
 pub fn Entry.item(self) -> Item? {
   // A notice has no item, and so can't be matched, unless all of its amounts are the item's.
   claim every field in @fields {
-    if result is some(found) and field.label.kind is :amount {
-      item.parse_amount(field.value) == found.cents
-    }
+    if result is some(found) and field.label.kind is :amount { field.cents() == found.cents }
   }
 
-  amounts = @values(:amount).map(amount => item.parse_amount(amount))
+  amounts = @amounts().map(amount => amount.cents())
   cents = try (try amounts.first())
   if amounts.any(other => other != cents) { return none }
   Item { reference: try @reference(), cents }
 }
 
-// Pairs each reference with any amount that's next to it, even if that's in another notice.
-pub fn pair_neighbors(entries: [Entry]) -> List<Item> {
+// Returns the items that an older version may have read here, and so may have marked.
+pub fn older_readings(entries: [Entry]) -> List<Item> {
+  // One paired each reference with any amount next to it, even if that was in another notice.
   fields = entries.flat_map(entry => entry.fields.filter(field => field.label.kind is not :reason))
-  var pairs = List<Item>()
+  var items = List<Item>()
   for at in 1..fields.size {
-    if Entry { fields: [fields[at - 1], fields[at]] }.item() is some(pair) { pairs.push(pair) }
+    if Entry { fields: [fields[at - 1], fields[at]] }.older_item() is some(pair) {
+      items.push(pair)
+    }
   }
 
-  pairs
+  // Another took cents for dollars if a remark followed them.
+  for entry in entries {
+    if entry.fields.any(field => field.label.is_in_cents() and field.value.has('('))
+        and entry.older_item() is some(misread) {
+      items.push(misread)
+    }
+  }
+
+  items
+}
+
+fn Entry.older_item(self) -> Item? {
+  amount = try @fields.first_where(field => field.label.kind is :amount)
+  Item { reference: try @reference(), cents: try item.parse_amount(amount.value) }
 }

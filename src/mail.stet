@@ -1,7 +1,7 @@
 // Finds the return notices in one message, and works out when they arrived.
 import zone
 import extra/mime { Headers, Part }
-import ./entry { Entry, Field, better, pair_neighbors }
+import ./entry { Entry, Field, better, older_readings }
 import ./html_text
 import ./item { Item, Reference }
 import ./matching { Arrival, Notice }
@@ -16,7 +16,7 @@ pub data Mail {
   subject: Text,
   receipt: Text,  // what our own side recorded of this delivery
   findings: List<Finding>,
-  other_readings: List<Notice>,  // any other reference and amount that are written side by side
+  other_readings: List<Notice>,  // any other item that an older version may have marked
   problems: List<Text>,
   unread_files: List<Text>,
 }
@@ -37,9 +37,9 @@ pub fn read(bytes: [u8], stored_at: Moment?) -> Mail {
     subject: message.headers.get_text("subject") else "",
     receipt: receipt(message.headers, stored_at),
     findings: search.findings.values(),
-    other_readings: search.neighbors
-      .filter(pair => not search.findings.has(pair))
-      .map(pair => Notice { item: pair, arrival: arrival.of_copy() }),
+    other_readings: search.older_items
+      .filter(older => not search.findings.has(older))
+      .map(older => Notice { item: older, arrival: arrival.of_copy() }),
     problems: search.all_problems(),
     unread_files: search.unread_files,
   }
@@ -105,7 +105,7 @@ type Search {
   findings: Map<Item, Finding> = Map(),
   entries_read: Int = 0,  // those with a reference and a readable amount, with repeats
   without_item: List<Entry> = [],
-  neighbors: Set<Item> = Set(),
+  older_items: Set<Item> = Set(),
   problems: Set<Text> = Set(),
   unread_files: List<Text> = [],
 }
@@ -171,7 +171,7 @@ fn Search.add_text(edit self, part: Part, arrival: Arrival) {
 
   entries = notice_text.read(text)
   for entry in entries { @add_entry(entry, arrival) }
-  @neighbors.extend(pair_neighbors(entries))
+  @older_items.extend(older_readings(entries))
 }
 
 fn Search.add_entry(edit self, entry: Entry, arrival: Arrival) {
@@ -194,9 +194,9 @@ fn Search.all_problems(self) -> List<Text> {
   references = Set.of(@findings.keys().map(item => item.reference))
   var problems = copy @problems
   for entry in @without_item {
-    amounts = entry.values(:amount)
+    amounts = entry.amounts()
     reference = entry.reference() else {
-      problems.add("the amount {amounts[0]} has no item reference")
+      problems.add("the amount {amounts[0].value} has no item reference")
       continue
     }
 
@@ -209,8 +209,8 @@ fn Search.all_problems(self) -> List<Text> {
       problems.add("item {reference} has amounts that differ")
     }
 
-    if amounts.first_where(text => item.parse_amount(text) is none) is some(amount) {
-      problems.add("item {reference} has an amount that can't be read: {amount}")
+    if amounts.first_where(field => field.cents() is none) is some(amount) {
+      problems.add("item {reference} has an amount that can't be read: {amount.value}")
     }
   }
 

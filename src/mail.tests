@@ -68,6 +68,14 @@ test "a notice has no item unless all its amounts can be read, and agree" {
     == ["item B has amounts that differ", unreadable]
 }
 
+test "cents are still cents when a remark follows them" {
+  cents = "{each("Amount in cents", "Amount (cents)")}: 500{each("", " ")}(five dollars)\n"
+  expect summary("{wednesday}\nRef: A\n{cents}") == ["A 500 Wed 09..Wed 09"]
+  expect summary("{wednesday}\n{slip}{cents}") == ["A 500 Wed 09..Wed 09"]
+  expect summary("{wednesday}\nRef: A\nAmount: $500.00\n{cents}")
+    == ["item A has amounts that differ"]
+}
+
 test "amounts that differ aren't settled by the HTML version" {
   body =
     "Content-Type: multipart/alternative; boundary=b\n\n--b\n\n{slip}Return amount: 4.00\n--b\n"

@@ -69,7 +69,7 @@ fn read_mail(stored: mbox.Message) -> (Mail, Bool) {
   (found, keywords.has(dismissed_keyword(receipt)))
 }
 
-// Older versions paired any reference with an amount next to it, and marked that pair. It still
+// Older versions read some notices differently, and marked the item that they read. That still
 // holds its deposit, and stands for the notice that's now read under another of its references.
 fn keep_older_marks(edit found: Mail, keywords: Set<Text>) {
   marked = replace(edit found.other_readings, [])

@@ -323,6 +323,7 @@ test "an older mark still settles its notice and holds its deposit" with scenari
     ("Item reference: X\nTrace number: A1\nAmount: $100.00", 0, 0),
     ("Ref: A1\nCheck amount: $100.00\nReturn amount: $85.00", 0, 1),
     ("Ref: X\nCheck amount: $100.00\nReturn amount: $100.00\nRef: A1\nCheck amount: $7.00", 2, 0),
+    ("Item reference: A1\nTrace number: X\nAmount in cents: 100 (net)", 1, 0),
   )
   marked = thursday.replace("Received:", "{older_mark}Received:")
   with_mail("{marked}\n{body}\n\n{friday}\nRef: A1\nAmount: $100.00\n", () => {
