@@ -6,6 +6,7 @@ import ./item { Item, Reference }
 // What's known of when a notice first reached the bank. For one that was mailed to us, the bounds
 // are the same. A quote or a forward only shows that the original had come by then.
 pub data Arrival { earliest: Moment?, latest: Moment? }
+  where not (earliest is some(low) and latest is some(high) and low > high)
 
 // `is_handled` means that an earlier run has reported the notice, as a match or a duplicate.
 pub data Notice { item: Item, arrival: Arrival, is_handled: Bool = false }
@@ -47,6 +48,17 @@ spec fn fits(notice: Notice, deposits: Deposits) -> Bool {
     and not (notice.arrival.latest is some(time) and time < deposit.presented_at)
 }
 
+// The claims' own wording of a notice that may have been sent for the deposit by its deadline.
+spec fn is_timely_copy(notice: Notice, deposits: Deposits) -> Bool {
+  fits(notice, deposits)
+    and notice.arrival.earliest is some(time)
+    and time <= deposits[notice.item.reference].deadline.midnight
+}
+
+spec fn Arrival.is_surely_after(self, limit: Moment) -> Bool {
+  @earliest is some(time) and time > limit
+}
+
 // Returns why the notice can't be a return of any deposit, or none if it can.
 fn mismatch(notice: Notice, deposits: Deposits) -> Mismatch? {
   deposit = deposits.get(notice.item.reference) else return :no_deposit
@@ -83,6 +95,7 @@ spec fn are_firsts(
         firsts.get(notices[at].item.reference) is some(first)
           and first < count
           and not notices[at].is_ahead_of(notices[first])
+          and (first <= at or notices[first].is_ahead_of(notices[at]))
       }
     })
 }
@@ -109,9 +122,12 @@ fn first_notices(notices: [Notice], deposits: Deposits) -> Map<Reference, Size> 
 // Finds the deposits that have a notice which is dated by their deadline.
 fn with_timely_copies(notices: [Notice], deposits: Deposits) -> Set<Reference> {
   claim every notice in notices {
-    if fits(notice, deposits)
-        and notice.arrival.is_dated_by(deposits[notice.item.reference].deadline.midnight) {
-      result.has(notice.item.reference)
+    if is_timely_copy(notice, deposits) { result.has(notice.item.reference) }
+  }
+
+  claim every reference in result {
+    any notice in notices {
+      notice.item.reference == reference and is_timely_copy(notice, deposits)
     }
   }
 
@@ -139,6 +155,15 @@ fn handled_items(notices: [Notice]) -> Map<Item, Size> {
   }
 
   handled
+}
+
+spec fn are_all_new_and_late(item: Item, notices: [Notice], deposits: Deposits) -> Bool {
+  every notice in notices {
+    if notice.item == item and fits(notice, deposits) {
+      not notice.is_handled
+        and notice.arrival.is_surely_after(deposits[item.reference].deadline.midnight)
+    }
+  }
 }
 
 // Returns an outcome for each notice, in the same order.
@@ -176,6 +201,7 @@ pub fn match_notices(notices: [Notice], deposits: Deposits) -> List<Outcome> {
       original < notices.size
         and notices[original].item == notice.item
         and result[original] is :matched(_, _) | :skipped
+        and fits(notices[original], deposits) == fits(notice, deposits)
     }
   }
 
@@ -190,6 +216,39 @@ pub fn match_notices(notices: [Notice], deposits: Deposits) -> List<Outcome> {
   claim every at, notice in notices {
     if result[at] is :matched(deposit, :late) {
       notice.arrival.earliest is some(time) and time > deposit.deadline.midnight
+    }
+  }
+
+  // A return that came after midnight is called late, unless a copy of it is dated in time.
+  claim every at, notice in notices {
+    if result[at] is :matched(deposit, verdict) {
+      (verdict is :late)
+        == (notice.arrival.is_surely_after(deposit.deadline.midnight) and every other in notices {
+          not (other.item == notice.item and is_timely_copy(other, deposits))
+        })
+    }
+  }
+
+  // No late return goes unreported: if all of a deposit's notices are new and came after midnight,
+  // one of them is listed as late.
+  claim every notice in notices {
+    if fits(notice, deposits) and are_all_new_and_late(notice.item, notices, deposits) {
+      any at, other in notices {
+        other.item == notice.item and result[at] is :matched(_, :late)
+      }
+    }
+  }
+
+  // The match is the first of the deposit's notices to arrive, and a tie goes to the first listed.
+  claim every at, notice in notices {
+    every other_at, other in notices {
+      if result[at] is :matched(_, _)
+          and other.item == notice.item
+          and fits(other, deposits)
+          and other.arrival.latest is some(other_time) {
+        notice.arrival.latest is some(time)
+          and (time < other_time or (time == other_time and at <= other_at))
+      }
     }
   }
 
