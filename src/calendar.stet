@@ -43,6 +43,20 @@ spec fn Calendar.is_closed(self, day: DayNumber) -> Bool {
   Date.from_day_number(day).weekday() is 6 | 7 or @holidays.has(day)
 }
 
+// The spec's rule, without the code's search: the deadline ends the first day on which the bank is
+// open, after its own date of presentment.
+pub spec fn Calendar.is_deadline(self, presented_at: Moment, deadline: Deadline) -> Bool {
+  presented_on = @zone.to_local(presented_at).date.day_number()
+  due = deadline.day.day_number()
+  due > presented_on
+    and not @is_closed(due)
+    and (every day: DayNumber {
+      if presented_on < day < due { @is_closed(day) }
+    })
+    and deadline.day.plus_days(1) is some(next_day)
+    and deadline.midnight == @zone.start_of_day(next_day)
+}
+
 // Returns none if the calendar ends first, with the year 9999.
 fn Calendar.next_business_day(self, after: DayNumber) -> DayNumber? {
   claim if result is some(due) { due > after and not @is_closed(due) }
@@ -63,12 +77,11 @@ fn Calendar.next_business_day(self, after: DayNumber) -> DayNumber? {
 
 // Returns none if the deadline would be after the year 9999.
 pub fn Calendar.deadline(self, presented_at: Moment) -> Deadline? {
-  // The deadline ends the first business day after the bank's own date of presentment.
-  claim if result is some(deadline) {
-    @next_business_day(@zone.to_local(presented_at).date.day_number()) is some(due)
-      and deadline.day == Date.from_day_number(due)
-      and deadline.day.plus_days(1) is some(next_day)
-      and deadline.midnight == @zone.start_of_day(next_day)
+  claim if result is some(deadline) { @is_deadline(presented_at, deadline) }
+
+  // There's a deadline whenever the calendar has one.
+  claim every deadline: Deadline {
+    if @is_deadline(presented_at, deadline) { result is not none }
   }
 
   // Nobody is asked to return an item on a weekend or a holiday.

@@ -6,8 +6,31 @@ import ./item { Cents, Item, Reference }
 
 pub data Deposit { item: Item, presented_at: Moment, deadline: Deadline }
 
-// Each deposit is under its item's reference.
-pub type Deposits = Map<Reference, Deposit>
+pub type Deposits {
+  pub readonly calendar: Calendar,
+  pub readonly by_reference: Map<Reference, Deposit> = Map(),
+}
+  // Each deposit is filed under its own reference, and has the calendar's deadline for its own time
+  // of presentment.
+  claim every reference, deposit in @by_reference { deposit.item.reference == reference }
+  claim every _, deposit in @by_reference {
+    @calendar.is_deadline(deposit.presented_at, deposit.deadline)
+  }
+
+fn Deposits.add(edit self, item: Item, presented_at: Moment) {
+  // A deposit is filed as it was given, and never takes another's place.
+  claim if succeeds {
+    @by_reference.get(item.reference) is some(deposit)
+      and deposit.item == item
+      and deposit.presented_at == presented_at
+  }
+
+  claim every reference, deposit in old @by_reference { @by_reference.get(reference) == deposit }
+
+  deadline = @calendar.deadline(presented_at) else fail Fault.no_deadline
+  if @by_reference.has(item.reference) { fail Fault.repeated_reference }
+  @by_reference[item.reference] = Deposit { item, presented_at, deadline }
+}
 
 pub table Fault      | message: LogLine {
   missing_column     | "expected the columns reference, amount_cents and presented_at"
@@ -27,38 +50,37 @@ BadDeposit is Shown {
 const columns: [Str; 3] = ["reference", "amount_cents", "presented_at"]
 
 pub fn parse(text: Str, calendar: Calendar) -> Deposits {
+  claim if succeeds { identical(result.calendar, calendar) }
+
   var reader = csv.named_reader(text, ',')
   reader.rename_columns(name => name.trim().lower_ascii())
   if not columns.all(column => reader.names.has(column)) {
     fail BadDeposit { line: 1, fault: :missing_column }
   }
 
-  var deposits = Deposits()
+  var deposits = Deposits { calendar }
   while reader.next() {
     // A spreadsheet may leave rows of bare commas at the end.
     if reader.row.all(cell => cell.is_blank()) { continue }
 
-    deposit = parse_row(reader, calendar) catch fault {
+    {
+      (item, presented_at) = parse_row(reader, calendar.zone)
+      deposits.add(item, presented_at)
+    } catch fault {
       fail BadDeposit { line: reader.line, fault }
     }
-
-    if deposits.has(deposit.item.reference) {
-      fail BadDeposit { line: reader.line, fault: :repeated_reference }
-    }
-
-    deposits[deposit.item.reference] = deposit
   }
 
   deposits
 }
 
-fn parse_row(row: csv.Reader, calendar: Calendar) -> Deposit {
+// Returns the item and its time of presentment.
+fn parse_row(row: csv.Reader, bank_zone: zone.Zone) -> (Item, Moment) {
   reference = item.parse_reference(cell(row, "reference")) else fail Fault.no_reference
   number = cell(row, "amount_cents").to_int() else fail Fault.bad_amount
   cents = Cents.of(number) else fail Fault.bad_amount
-  presented_at = parse_time(cell(row, "presented_at"), calendar.zone) else fail Fault.bad_time
-  deadline = calendar.deadline(presented_at) else fail Fault.no_deadline
-  Deposit { item: Item { reference, cents }, presented_at, deadline }
+  presented_at = parse_time(cell(row, "presented_at"), bank_zone) else fail Fault.bad_time
+  (Item { reference, cents }, presented_at)
 }
 
 fn cell(row: csv.Reader, column: Str) -> Text {

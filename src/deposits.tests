@@ -7,7 +7,7 @@ fn parse_rows(rows: Str) -> Deposits {
 test "columns are found by name, and others are ignored" {
   text = "\u{feff}Presented_At,customer, Reference ,amount_cents\r\n"
     + "2027-01-15T14:30:00-05:00,\"Lee, Ann\", dep-1 ,125000\r\n,,,\r\n"
-  deposits = parse(text, new_york())
+  deposits = parse(text, new_york()).by_reference
   expect deposits.keys() == ["DEP-1"]
   expect deposits["DEP-1"].item == Item { reference: "DEP-1", cents: 125_000 }
   expect deposits["DEP-1"].presented_at == moment("2027-01-15T19:30:00Z")
@@ -15,7 +15,7 @@ test "columns are found by name, and others are ignored" {
 }
 
 test "a time without an offset is on the bank's clocks" {
-  deposits = parse_rows("A,1,2027-01-04 23:30\nB,1,2027-01-04\n")
+  deposits = parse_rows("A,1,2027-01-04 23:30\nB,1,2027-01-04\n").by_reference
   expect deposits["A"].presented_at == moment("2027-01-05T04:30:00Z")
   expect deposits["B"].presented_at == moment("2027-01-04T05:00:00Z")
 }

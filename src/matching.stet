@@ -43,7 +43,7 @@ fn Notice.is_ahead_of(self, other: Notice) -> Bool {
 
 // The claims' own wording of when a notice can be the return of a deposit in the file.
 spec fn fits(notice: Notice, deposits: Deposits) -> Bool {
-  deposits.get(notice.item.reference) is some(deposit)
+  deposits.by_reference.get(notice.item.reference) is some(deposit)
     and deposit.item.cents == notice.item.cents
     and not (notice.arrival.latest is some(time) and time < deposit.presented_at)
 }
@@ -52,7 +52,7 @@ spec fn fits(notice: Notice, deposits: Deposits) -> Bool {
 spec fn is_timely_copy(notice: Notice, deposits: Deposits) -> Bool {
   fits(notice, deposits)
     and notice.arrival.earliest is some(time)
-    and time <= deposits[notice.item.reference].deadline.midnight
+    and time <= deposits.by_reference[notice.item.reference].deadline.midnight
 }
 
 spec fn Arrival.is_surely_after(self, limit: Moment) -> Bool {
@@ -61,7 +61,7 @@ spec fn Arrival.is_surely_after(self, limit: Moment) -> Bool {
 
 // Returns why the notice can't be a return of any deposit, or none if it can.
 fn mismatch(notice: Notice, deposits: Deposits) -> Mismatch? {
-  deposit = deposits.get(notice.item.reference) else return :no_deposit
+  deposit = deposits.by_reference.get(notice.item.reference) else return :no_deposit
   if deposit.item.cents != notice.item.cents { return :other_amount(deposit) }
   if notice.arrival.latest is some(time) and time < deposit.presented_at {
     return :before_presentment(deposit)
@@ -135,7 +135,7 @@ fn with_timely_copies(notices: [Notice], deposits: Deposits) -> Set<Reference> {
   for notice in notices {
     reference = notice.item.reference
     if mismatch(notice, deposits) is none
-        and notice.arrival.is_dated_by(deposits[reference].deadline.midnight) {
+        and notice.arrival.is_dated_by(deposits.by_reference[reference].deadline.midnight) {
       references.add(reference)
     }
   }
@@ -161,7 +161,7 @@ spec fn are_all_new_and_late(item: Item, notices: [Notice], deposits: Deposits) 
   every notice in notices {
     if notice.item == item and fits(notice, deposits) {
       not notice.is_handled
-        and notice.arrival.is_surely_after(deposits[item.reference].deadline.midnight)
+        and notice.arrival.is_surely_after(deposits.by_reference[item.reference].deadline.midnight)
     }
   }
 }
@@ -172,10 +172,10 @@ pub fn match_notices(notices: [Notice], deposits: Deposits) -> List<Outcome> {
   claim result.size == notices.size
   claim every at, notice in notices { (result[at] is :skipped) == notice.is_handled }
 
-  // A match is with the deposit under the notice's reference, and agrees with it to the cent.
+  // A match is with a deposit in the file that has the notice's reference and amount, to the cent.
   claim every at, notice in notices {
     if result[at] is :matched(deposit, _) {
-      deposits.get(notice.item.reference) == deposit and deposit.item.cents == notice.item.cents
+      deposits.by_reference.get(notice.item.reference) == deposit and deposit.item == notice.item
     }
   }
 
@@ -202,6 +202,13 @@ pub fn match_notices(notices: [Notice], deposits: Deposits) -> List<Outcome> {
         and notices[original].item == notice.item
         and result[original] is :matched(_, _) | :skipped
         and fits(notices[original], deposits) == fits(notice, deposits)
+    }
+  }
+
+  // The deadline in the claims below is the calendar's, for that deposit's time of presentment.
+  claim every outcome in result {
+    if outcome is :matched(deposit, _) {
+      deposits.calendar.is_deadline(deposit.presented_at, deposit.deadline)
     }
   }
 
@@ -279,7 +286,7 @@ pub fn match_notices(notices: [Notice], deposits: Deposits) -> List<Outcome> {
 
     if firsts[reference] != at { return :duplicate(firsts[reference]) }
 
-    deposit = deposits[reference]
+    deposit = deposits.by_reference[reference]
     :matched(deposit, timing(notice.arrival, deposit.deadline, timely.has(reference)))
   })
 }

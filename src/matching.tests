@@ -1,10 +1,15 @@
 import ./samples { moment, new_york }
 
-// Both are presented on Monday at 10:00, and so are due by the end of Tuesday.
-fn week() -> Deposits {
-  rows = "A,100,2027-01-04T10:00\nB,200,2027-01-04T10:00\n"
+fn parse_rows(rows: Str) -> Deposits {
   deposits.parse("reference,amount_cents,presented_at\n{rows}", new_york())
 }
+
+// Both are presented on Monday at 10:00, and so are due by the end of Tuesday.
+fn week() -> Deposits {
+  parse_rows("A,100,2027-01-04T10:00\nB,200,2027-01-04T10:00\n")
+}
+
+fn deposit_a() -> Deposit { week().by_reference["A"] }
 
 fn midnight() -> Moment { moment("2027-01-06T00:00:00-05:00") }
 
@@ -16,7 +21,7 @@ fn notice_of_a(arrival: Arrival) -> Notice {
   Notice { item: Item { reference: "A", cents: 100 }, arrival }
 }
 
-fn match_of_a(timing: Timing) -> Outcome { :matched(week()["A"], timing) }
+fn match_of_a(timing: Timing) -> Outcome { :matched(deposit_a(), timing) }
 
 fn outcomes(arrivals: [Arrival]) -> List<Outcome> {
   match_notices(arrivals.map(arrival => notice_of_a(arrival)), week())
@@ -53,16 +58,16 @@ test "a notice that's a cent off, too early or for another item doesn't take the
   unknown = Notice { item: Item { reference: "C", cents: 100 }, arrival: exactly(-2h) }
   notices = [cent_off, unknown, notice_of_a(exactly(-38h - 1s)), notice_of_a(exactly(1h))]
   expect match_notices(notices, week()) == [
-    :unmatched(:other_amount(week()["A"])),
+    :unmatched(:other_amount(deposit_a())),
     :unmatched(:no_deposit),
-    :unmatched(:before_presentment(week()["A"])),
+    :unmatched(:before_presentment(deposit_a())),
     match_of_a(:late),
   ]
 }
 
 test "a handled notice keeps its deposit, even once that has left the file" {
   notices = [notice_of_a(exactly(-1h)), Notice { ..notice_of_a(exactly(1h)), is_handled: true }]
-  expect match_notices(notices, each(week(), Deposits())) == [:duplicate(1), :skipped]
+  expect match_notices(notices, each(week(), parse_rows(""))) == [:duplicate(1), :skipped]
 }
 
 test "a reference that's used again in a later week can be matched again" {
@@ -74,5 +79,5 @@ test "a reference that's used again in a later week can be matched again" {
 test "a notice from before the presentment stays unmatched once another is handled" {
   handled = Notice { ..notice_of_a(exactly(0s)), is_handled: true }
   expect match_notices([handled, notice_of_a(exactly(-168h))], week())
-    == [:skipped, :unmatched(:before_presentment(week()["A"]))]
+    == [:skipped, :unmatched(:before_presentment(deposit_a()))]
 }
