@@ -71,6 +71,9 @@ pub fn better(first: Field?, second: Field?) -> Field? {
 }
 
 fn Entry.best(self, kind: Kind) -> Field? {
+  claim if result is some(field) { @fields.has(field) and field.label.kind == kind }
+  claim (result is not none) == @has(kind)
+
   var best: Field? = none
   for field in @fields {
     if field.label.kind == kind { best = better(best, field) }
@@ -83,8 +86,14 @@ pub fn Entry.reference(self) -> Reference? { @best(:reference)?.value }
 
 pub fn Entry.reason(self) -> Field? { @best(:reason) }
 
-pub fn Entry.values(self, kind: Kind) -> List<Value> {
-  @fields.filter(field => field.label.kind == kind).map(field => field.value)
+pub fn Entry.references_other_than(self, chosen: Reference) -> List<Reference> {
+  @fields.filter_map(field => {
+    if field.label.kind is :reference and field.value != chosen {
+      Reference.of(field.value)
+    } else {
+      none
+    }
+  })
 }
 
 pub fn Entry.amounts(self) -> List<Field> { @fields.filter(field => field.label.kind is :amount) }
@@ -94,10 +103,25 @@ pub fn Entry.readable_amounts(self) -> Set<Cents> {
   Set.of(@amounts().filter_map(amount => amount.cents()))
 }
 
+// The claims' own wording of fields that are about `found`: one is its reference, at least one is
+// an amount, and every amount is its amount.
+pub spec fn Entry.is_notice_of(self, found: Item) -> Bool {
+  (any field in @fields {
+    field.label.kind is :reference and field.value == found.reference
+  })
+    and (any field in @fields { field.label.kind is :amount })
+    and (every field in @fields {
+      if field.label.kind is :amount { field.cents() == found.cents }
+    })
+}
+
 pub fn Entry.item(self) -> Item? {
   // A notice has no item, and so can't be matched, unless all of its amounts are the item's.
-  claim every field in @fields {
-    if result is some(found) and field.label.kind is :amount { field.cents() == found.cents }
+  claim if result is some(found) { @is_notice_of(found) }
+
+  // One that has a reference, and whose amounts agree, always has an item.
+  claim every found: Item {
+    if @is_notice_of(found) { result is not none }
   }
 
   amounts = @amounts().map(amount => amount.cents())

@@ -1,13 +1,12 @@
 // Finds the return notices in one message, and works out when they arrived.
 import zone
 import extra/mime { Headers, Part }
-import ./entry { Entry, Field, better, older_readings }
+import ./entry { Entry, older_readings }
+import ./finding { Finding }
 import ./html_text
-import ./item { Item, Reference }
+import ./item { Item }
 import ./matching { Arrival, Notice }
 import ./notice_text
-
-pub data Finding { notice: Notice, reason: Field? = none, other_references: List<Reference> = [] }
 
 // `problems` says, in words for the clerk, where a notice may have been missed. `unread_files`
 // names the attachments that aren't text, such as scans.
@@ -23,6 +22,9 @@ pub data Mail {
 
 // `stored_at` is the time on the message's separator line.
 pub fn read(bytes: [u8], stored_at: Moment?) -> Mail {
+  claim never uses Finding.of except [Search.add_text]
+  claim every finding in result.findings { not finding.notice.is_handled }
+
   var search = Search {}
   message = search.parse(bytes)
   arrived_at = received_at(message.headers) else stored_at
@@ -109,6 +111,9 @@ type Search {
   problems: Set<Text> = Set(),
   unread_files: List<Text> = [],
 }
+  claim every item, finding in @findings {
+    finding.notice.item == item and not finding.notice.is_handled
+  }
 
 fn Search.add_damage(edit self, what: Str) { @problems.add("the message is damaged: {what}") }
 
@@ -159,6 +164,11 @@ fn is_forward(headers: Headers) -> Bool {
 }
 
 fn Search.add_text(edit self, part: Part, arrival: Arrival) {
+  // A notice is checked with all of the fields that were read for it.
+  claim before Finding.of(checked, _) {
+    any notice_text.read(_) returned entries { entries.has(checked) }
+  }
+
   _ = @decode(part)  // This notes any damage, which `text_lossy` would hide.
   source = part.text_lossy()
   text = match format_of(part.headers) {
@@ -177,17 +187,10 @@ fn Search.add_text(edit self, part: Part, arrival: Arrival) {
 fn Search.add_entry(edit self, entry: Entry, arrival: Arrival) {
   // One whose amounts differ counts too, or its HTML version might be matched in its place.
   if entry.has(:reference) and not entry.readable_amounts().is_empty() { @entries_read += 1 }
-  item = entry.item() else return @without_item.push(entry)
-  own = if entry.quote_depth > 0 { arrival.of_copy() } else { arrival }
-  edit finding = @findings.get_or_insert(item, Finding { notice: Notice { item, arrival: own } })
-  for other in entry.values(:reference) {
-    if other != item.reference { finding.other_references.push(other) }
-  }
-
-  finding.reason = better(finding.reason, entry.reason())
-  if own.earliest is some(time) and not finding.notice.arrival.is_dated_by(time) {
-    finding.notice.arrival = own
-  }
+  found = Finding.of(entry, arrival) else return @without_item.push(entry)
+  if edit @findings.get(found.notice.item) is some(earlier) { return earlier.merge(found) }
+  item = copy found.notice.item
+  @findings[item] = found
 }
 
 fn Search.all_problems(self) -> List<Text> {

@@ -3,8 +3,9 @@ import codec
 import sha256
 import system
 import extra/mbox
+import ./finding { Finding }
 import ./item { Item }
-import ./mail { Finding, Mail }
+import ./mail { Mail }
 import ./matching { Notice }
 import ./splice { Insertion }
 
@@ -62,7 +63,7 @@ fn read_mail(stored: mbox.Message) -> (Mail, Bool) {
 
   receipt = copy found.receipt
   for edit finding in found.findings {
-    finding.notice.is_handled = keywords.has(handled_keyword(receipt, finding.notice.item))
+    if keywords.has(handled_keyword(receipt, finding.notice.item)) { finding.set_handled() }
   }
 
   keep_older_marks(edit found, keywords)
@@ -81,9 +82,7 @@ fn keep_older_marks(edit found: Mail, keywords: Set<Text>) {
       or not finding.other_references.any(reference => items.has(Item { ..item, reference }))
   })
 
-  for notice in marked {
-    found.findings.push(Finding { notice: Notice { ..notice, is_handled: true } })
-  }
+  for notice in marked { found.findings.push(Finding.of_older_mark(notice)) }
 }
 
 // Returns the message without the lines that we put above it, and collects their keywords. A

@@ -2,7 +2,12 @@ import ./item { Item }
 
 fn found(text: Str) -> List<Text> {
   read(text).map(entry => {
-    amounts = if entry.has(:amount) { entry.values(:amount).join(" & ") } else { "?" }
+    amounts = if entry.has(:amount) {
+      entry.amounts().map(amount => amount.value).join(" & ")
+    } else {
+      "?"
+    }
+
     fields = [entry.reference() else "?", amounts, entry.reason()?.value else "?"]
     fields.join(" / ")
   })

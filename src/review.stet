@@ -1,6 +1,6 @@
 // Sets a mailbox against the deposits, and gathers what this run has to report.
 import ./deposits { Deposits }
-import ./mail { Finding }
+import ./finding { Finding }
 import ./mailbox { Message }
 import ./matching { Outcome }
 import ./splice { Insertion }
