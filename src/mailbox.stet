@@ -1,23 +1,19 @@
 // Reads the messages of an mbox file, and the keywords that mark their notices as handled.
-import codec
-import sha256
 import system
 import extra/mbox
 import ./finding { Finding }
 import ./item { Item }
+import ./keyword { Status }
 import ./mail { Mail }
 import ./matching { Notice }
 import ./splice { Insertion }
-
-const keyword_field = "X-Keywords: "
-const keyword_prefix = "return-"
 
 pub type Message {
   pub readonly number: Int,  // counts from 1, in the order of the file
   pub readonly mail: Mail,
   pub readonly is_dismissed: Bool,  // the clerk has dealt with what's unmatched or unreadable in it
   header_start: Size,               // an offset in the file
-  line_ending: Text,
+  is_crlf: Bool,
 }
 
 pub fn read(file: [u8]) -> List<Message> {
@@ -35,7 +31,7 @@ pub fn read(file: [u8]) -> List<Message> {
       mail,
       is_dismissed,
       header_start,
-      line_ending: if file[..header_start].ends_with("\r\n") { "\r\n" } else { "\n" },
+      is_crlf: file[..header_start].ends_with("\r\n"),
     })
   }
 
@@ -54,27 +50,27 @@ fn end_of_separator(file: [u8], start: Size) -> Size {
 fn read_mail(stored: mbox.Message) -> (Mail, Bool) {
   // Mail programs write the start of 1970 when they don't know the time.
   stored_at = if stored.received_at == Moment.epoch() { none } else { stored.received_at }
-  var keywords = Set<Text>()
-  var original = mbox.Message { bytes: strip_marks(stored.bytes, edit keywords) }
+  (bytes, own_keywords) = keyword.strip(stored.bytes)
+  var original = mbox.Message { bytes: copy bytes }, keywords = own_keywords
   var found = mail.read(original.bytes, stored_at)
 
   // Another mail program may have moved our keywords further down the header.
-  for keyword in original.take_flags().keywords { keywords.add(keyword.lower_ascii()) }
+  for moved in original.take_flags().keywords { keywords.add(moved.lower_ascii()) }
 
   receipt = copy found.receipt
   for edit finding in found.findings {
-    if keywords.has(handled_keyword(receipt, finding.notice.item)) { finding.set_handled() }
+    if keywords.has(keyword.make(receipt, :handled(finding.notice.item))) { finding.set_handled() }
   }
 
   keep_older_marks(edit found, keywords)
-  (found, keywords.has(dismissed_keyword(receipt)))
+  (found, keywords.has(keyword.make(receipt, :dismissed)))
 }
 
 // Older versions read some notices differently, and marked the item that they read. That still
 // holds its deposit, and stands for the notice that's now read under another of its references.
 fn keep_older_marks(edit found: Mail, keywords: Set<Text>) {
   marked = replace(edit found.other_readings, [])
-    .filter(notice => keywords.has(handled_keyword(found.receipt, notice.item)))
+    .filter(notice => keywords.has(keyword.make(found.receipt, :handled(notice.item))))
   items = Set.of(marked.map(notice => notice.item))
   found.findings.retain(finding => {
     Notice { item, is_handled, .. } = finding.notice
@@ -85,44 +81,8 @@ fn keep_older_marks(edit found: Mail, keywords: Set<Text>) {
   for notice in marked { found.findings.push(Finding.of_older_mark(notice)) }
 }
 
-// Returns the message without the lines that we put above it, and collects their keywords. A
-// malformed header could read differently with those lines in place.
-fn strip_marks(message: [u8], edit keywords: Set<Text>) -> List<u8> {
-  var rest = message
-  loop {
-    (line, some(after)) = rest.cut('\n') else break
-    keyword = line.strip_prefix(keyword_field)?.trim_end().utf8() else break
-    if not keyword.starts_with(keyword_prefix) or keyword.has(' ') or keyword.has(',') { break }
-
-    keywords.add(keyword)
-    rest = after
-  }
-
-  copy rest
-}
-
-// A keyword depends on our server's receipt, so that a sender can't hide a notice by marking it in
-// advance.
-fn make_keyword(kind: Str, receipt: Str, detail: Str) -> Text {
-  digest = sha256.sha256("{receipt}\n{detail}")
-  "{keyword_prefix}{kind}-{codec.hex(digest[..8])}"
-}
-
-// Each notice has its own keyword, since a message may hold others that still match nothing.
-fn handled_keyword(receipt: Str, item: Item) -> Text {
-  make_keyword("handled", receipt, "{item.reference}\n{item.cents}")
-}
-
-fn dismissed_keyword(receipt: Str) -> Text { make_keyword("dismissed", receipt, "") }
-
 // The keyword gets a new line above the header. `mbox.Message.set_flags` and `mbox.write` won't do,
 // because they drop some fields, and rewrite the separator line and the body's quoting.
-fn Message.mark(self, keyword: Str) -> Insertion {
-  Insertion { at: @header_start, text: "{keyword_field}{keyword}{@line_ending}" }
+pub fn Message.mark(self, status: Status) -> Insertion {
+  Insertion { at: @header_start, text: keyword.line(keyword.make(@mail.receipt, status), @is_crlf) }
 }
-
-pub fn Message.mark_handled(self, item: Item) -> Insertion {
-  @mark(handled_keyword(@mail.receipt, item))
-}
-
-pub fn Message.mark_dismissed(self) -> Insertion { @mark(dismissed_keyword(@mail.receipt)) }

@@ -23,7 +23,7 @@ test "a mailbox may be empty, but another kind of file is refused" {
 
 fn mark_all(file: [u8]) -> List<u8> {
   marks = read(file).flat_map(message => {
-    message.mail.findings.map(finding => message.mark_handled(finding.notice.item))
+    message.mail.findings.map(finding => message.mark(:handled(finding.notice.item)))
   })
 
   splice.insert(file, marks)
@@ -78,10 +78,27 @@ test "blank lines before the first message, and a last line with no ending, are 
 
 test "a keyword survives being moved by a mail program, but doesn't mark another delivery" {
   received = "Received: by mx id 1; Tue, 5 Jan 2027 10:00:00 +0000\n"
-  keyword = read(separator + received + notice)[0].mark_handled(Item { reference: "A", cents: 500 })
+  keyword =
+    read(separator + received + notice)[0].mark(:handled(Item { reference: "A", cents: 500 }))
   field = keyword.text.upper_ascii().replace(": ", ": $Label1 ")
   expect handled("From -\n{received.replace("; ", ";\n\t")}{field}{notice}") == [true]
   folded = "{keyword.text.trim_end()} $Label1\n $Label2\n"
   expect handled("From -\n{folded}{received}{notice}") == [true]
   expect handled("{separator}{received.replace("id 1", "id 2")}{field}{notice}") == [false]
+}
+
+// Mailboxes in use hold keywords like these, so a change to how they're made would lose every mark.
+test "the keywords that have been written so far still count" {
+  thursday = "From a@b.example Thu Jan 14 15:00:00 2027\n"
+  stamp = "Received: by mx; Thu, 14 Jan 2027 10:00:00 -0500\n"
+  (from, received, handled_digest, dismissed_digest) = each(
+    (thursday, stamp, "d871922e69c151ba", "8b90d26c9f784688"),
+    (thursday, "", "a9aa71ac28d935ba", "a6e44e6b16bea7e4"),
+    ("From -\n", "", "0e50e09068a2f2ae", "01ba4719c80b6fe9"),
+  )
+  added_by_mail_program = each("", "X-Mozilla-Status: 0001\n")
+  file = "{from}{added_by_mail_program}X-Keywords: return-handled-{handled_digest}\n"
+    + "X-Keywords: return-dismissed-{dismissed_digest}\n{received}\nRef: A1\nAmount: 100\n"
+  expect handled(file) == [true]
+  expect read(file)[0].is_dismissed
 }

@@ -42,7 +42,7 @@ pub fn review(messages: [Message], deposits: Deposits, to_dismiss: [Int]) -> Rev
     review.add(message, outcomes[first..first + message.mail.findings.size])
     if to_dismiss.has(message.number) and not message.is_dismissed {
       review.dismissed.push(message.number)
-      review.marks.push(message.mark_dismissed())
+      review.marks.push(message.mark(:dismissed))
     }
   }
 
@@ -61,7 +61,7 @@ fn Review.add(edit self, message: Message, outcomes: [Outcome]) {
 
     // An unmatched notice stays unmarked, since its deposit may be in another week's file.
     if outcomes[at] is :matched(_, _) | :duplicate(_) {
-      @marks.push(message.mark_handled(finding.notice.item))
+      @marks.push(message.mark(:handled(finding.notice.item)))
     }
   }
 
