@@ -12,11 +12,29 @@ pub type Message {
   pub readonly number: Int,  // counts from 1, in the order of the file
   pub readonly mail: Mail,
   pub readonly is_dismissed: Bool,  // the clerk has dealt with what's unmatched or unreadable in it
-  header_start: Size,               // an offset in the file
-  is_crlf: Bool,
+  start: ProofOnly<Size>,           // the offset in the file at which the mbox reader found it
+  header_start: Size,
 }
 
-pub fn read(file: [u8]) -> List<Message> {
+pub type Mailbox { pub readonly file: [u8], pub readonly messages: List<Message> }
+  claim every at, message in @messages { message.number == at + 1 }
+  claim every message in @messages { ends_separator(@file, message.start, message.header_start) }
+
+// What a run records about the message with this number.
+pub data Mark { message: Int, status: Status }
+
+// Whether `end` is just after the first line from `start` on that has "From ", as a separator does.
+spec fn ends_separator(file: [u8], start: Int, end: Int) -> Bool {
+  0 <= start < end <= file.size
+    and file[start..].find_bytes("From ") is some(skipped)
+    and start + skipped < end
+    and file[end - 1] == '\n'
+    and every at in start + skipped..end - 1 { file[at] != '\n' }
+}
+
+pub fn read(file: [u8]) -> Mailbox {
+  claim if succeeds { result.file == file }
+
   var reader = mbox.Reader.new(), chunks = file.chunks(1 << 20), messages = List<Message>()
   reader.max_message_bytes = system.no_limit
   loop {
@@ -30,16 +48,18 @@ pub fn read(file: [u8]) -> List<Message> {
       number: messages.size + 1,
       mail,
       is_dismissed,
+      start: proof_only(start),
       header_start,
-      is_crlf: file[..header_start].ends_with("\r\n"),
     })
   }
 
-  messages
+  Mailbox { file, messages }
 }
 
 // The first message's separator may come after blank lines.
 fn end_of_separator(file: [u8], start: Size) -> Size {
+  claim ends_separator(file, start, result)
+
   from = start + (file[start..].find_bytes("From ") else panic("a message has a separator"))
   from
     + (file[from..].find('\n') else panic("a message that isn't empty follows a line ending"))
@@ -81,8 +101,34 @@ fn keep_older_marks(edit found: Mail, keywords: Set<Text>) {
   for notice in marked { found.findings.push(Finding.of_older_mark(notice)) }
 }
 
-// The keyword gets a new line above the header. `mbox.Message.set_flags` and `mbox.write` won't do,
-// because they drop some fields, and rewrite the separator line and the body's quoting.
-pub fn Message.mark(self, status: Status) -> Insertion {
-  Insertion { at: @header_start, text: keyword.line(keyword.make(@mail.receipt, status), @is_crlf) }
+fn Mailbox.insertions(self, marks: [Mark]) -> List<Insertion> {
+  require every mark in marks { 1 <= mark.message <= @messages.size }
+
+  // Each mark adds one line, with its keyword, straight after its own message's separator line.
+  claim result.size == marks.size
+  claim every at, mark in marks {
+    message = @messages[mark.message - 1]
+    word = keyword.make(message.mail.receipt, mark.status)
+    ends_separator(@file, message.start, result[at].at)
+      and result[at].text == keyword.line_of(word, @file[..result[at].at].ends_with("\r\n"))
+  }
+
+  marks.map(mark => {
+    message = @messages[mark.message - 1]
+    word = keyword.make(message.mail.receipt, mark.status)
+    is_crlf = @file[..message.header_start].ends_with("\r\n")
+    Insertion { at: message.header_start, text: keyword.line(word, is_crlf) }
+  })
+}
+
+// Returns the file with these marks, which have to be in the messages' order. `mbox.write` and
+// `mbox.Message.set_flags` won't do, because they drop some fields, and rewrite the separator line
+// and the body's quoting.
+pub fn Mailbox.marked(self, marks: [Mark]) -> List<u8> {
+  require every mark in marks { 1 <= mark.message <= @messages.size }
+
+  // Apart from the marks' lines, the result is the file byte for byte.
+  claim splice.undo(result, @insertions(marks)) == @file
+
+  splice.insert(@file, @insertions(marks))
 }

@@ -4,7 +4,7 @@ const separator = "From returns@first.example Tue Jan  5 10:00:00 2027\n"
 const notice = "Subject: Return\n\nItem reference: A\nAmount: $5.00\n\n"
 
 test "messages are numbered, and have the time of their separator line" {
-  messages = read("{separator}{notice}From - Thu Jan  1 00:00:00 1970\n{notice}")
+  messages = read("{separator}{notice}From - Thu Jan  1 00:00:00 1970\n{notice}").messages
   expect messages.map(message => (message.number, message.mail.findings[0].notice.arrival.latest))
     == [(1, moment("2027-01-05T10:00:00Z")), (2, none)]
 }
@@ -12,25 +12,27 @@ test "messages are numbered, and have the time of their separator line" {
 test "a folder's own data and empty messages aren't mail" {
   folder_data =
     "Subject: DON'T DELETE THIS MESSAGE -- FOLDER INTERNAL DATA\nX-IMAP: 1 2\n\nData\n\n"
-  messages = read("{separator}{folder_data}{separator}{notice}{separator}")
+  messages = read("{separator}{folder_data}{separator}{notice}{separator}").messages
   expect messages.map(message => message.mail.subject) == ["Return"]
 }
 
 test "a mailbox may be empty, but another kind of file is refused" {
-  expect read("").is_empty()
+  expect read("").messages.is_empty()
   expect read("reference,amount_cents\n") fails mbox.FormatError {}
 }
 
 fn mark_all(file: [u8]) -> List<u8> {
-  marks = read(file).flat_map(message => {
-    message.mail.findings.map(finding => message.mark(:handled(finding.notice.item)))
-  })
-
-  splice.insert(file, marks)
+  mailbox = read(file)
+  mailbox.marked(mailbox.messages.flat_map(message => {
+    message.mail.findings.map(finding => {
+      Mark { message: message.number, status: :handled(finding.notice.item) }
+    })
+  }))
 }
 
 fn handled(file: [u8]) -> List<Bool> {
-  read(file).flat_map(message => message.mail.findings.map(finding => finding.notice.is_handled))
+  read(file).messages
+    .flat_map(message => message.mail.findings.map(finding => finding.notice.is_handled))
 }
 
 // Each has one notice, and something that rewriting it could spoil.
@@ -78,11 +80,11 @@ test "blank lines before the first message, and a last line with no ending, are 
 
 test "a keyword survives being moved by a mail program, but doesn't mark another delivery" {
   received = "Received: by mx id 1; Tue, 5 Jan 2027 10:00:00 +0000\n"
-  keyword =
-    read(separator + received + notice)[0].mark(:handled(Item { reference: "A", cents: 500 }))
-  field = keyword.text.upper_ascii().replace(": ", ": $Label1 ")
+  mark = Mark { message: 1, status: :handled(Item { reference: "A", cents: 500 }) }
+  line = read(separator + received + notice).insertions([mark])[0].text
+  field = line.upper_ascii().replace(": ", ": $Label1 ")
   expect handled("From -\n{received.replace("; ", ";\n\t")}{field}{notice}") == [true]
-  folded = "{keyword.text.trim_end()} $Label1\n $Label2\n"
+  folded = "{line.trim_end()} $Label1\n $Label2\n"
   expect handled("From -\n{folded}{received}{notice}") == [true]
   expect handled("{separator}{received.replace("id 1", "id 2")}{field}{notice}") == [false]
 }
@@ -100,5 +102,5 @@ test "the keywords that have been written so far still count" {
   file = "{from}{added_by_mail_program}X-Keywords: return-handled-{handled_digest}\n"
     + "X-Keywords: return-dismissed-{dismissed_digest}\n{received}\nRef: A1\nAmount: 100\n"
   expect handled(file) == [true]
-  expect read(file)[0].is_dismissed
+  expect read(file).messages[0].is_dismissed
 }

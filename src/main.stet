@@ -9,7 +9,6 @@ import ./deposits
 import ./mailbox
 import ./report
 import ./review
-import ./splice
 
 // Matches emailed return notices to deposits, and reports the ones that missed the deadline.
 data Options {
@@ -63,10 +62,10 @@ fn run(options: Options) {
   claim before file_changes.Snapshot.replace_if_unchanged(_, _, _, _) { io.write_stdout returned _ }
   claim if options.dry_run { file_changes.Snapshot.replace_if_unchanged never called }
 
-  // What's saved is what was read, with insertions.
+  // What's saved is what was read, with marks.
   claim before file_changes.Snapshot.replace_if_unchanged(seen, _, saved, _) {
-    any splice.insert(original, _) returned marked {
-      seen.bytes is some(bytes) and bytes == original and saved == marked
+    any mailbox.Mailbox.marked(original, _) returned marked {
+      seen.bytes is some(bytes) and bytes == original.file and saved == marked
     }
   }
 
@@ -75,9 +74,9 @@ fn run(options: Options) {
   (path, name) = (options.mailbox.path(), options.mailbox.text())
   snapshot = file_changes.snapshot(path) catch e { fail Failure.bad_input("{e.unquoted()}") }
   file = snapshot.bytes else fail Failure.bad_input("{name}: no such file or folder")
-  messages = mailbox.read(file) catch e { fail Failure.bad_input("{name}: {e}") }
+  inbox = mailbox.read(file) catch e { fail Failure.bad_input("{name}: {e}") }
 
-  results = review.review(messages, week, options.dismiss) catch e {
+  results = review.review(inbox, week, options.dismiss) catch e {
     fail Failure.bad_input("{name} has no message {e.number}")
   }
 
@@ -91,7 +90,7 @@ fn run(options: Options) {
     if results.marks.is_empty() {
       io.sync_parent(path)  // An earlier run may have stopped just before its save was durable.
     } else {
-      snapshot.replace_if_unchanged(path, splice.insert(file, results.marks))
+      snapshot.replace_if_unchanged(path, inbox.marked(results.marks))
     }
   } catch e {
     fail Failure.unfinished(

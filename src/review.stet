@@ -1,9 +1,8 @@
 // Sets a mailbox against the deposits, and gathers what this run has to report.
 import ./deposits { Deposits }
 import ./finding { Finding }
-import ./mailbox { Message }
+import ./mailbox { Mailbox, Mark, Message }
 import ./matching { Outcome }
-import ./splice { Insertion }
 
 // `message` is the message's number. A duplicate's outcome gives a position in `Review.results`.
 pub data Result { message: Int, finding: Finding, outcome: Outcome, is_dismissed: Bool }
@@ -22,13 +21,14 @@ pub data Query { message: Int, sender: Text, subject: Text, problems: List<Text>
 pub data Review {
   results: List<Result> = [],
   queries: List<Query> = [],
-  marks: List<Insertion> = [],
+  marks: List<Mark> = [],
   dismissed: List<Int> = [],  // the numbers of the messages that this run dismisses
 }
 
 // A message in `to_dismiss` is reported one last time, so that a mistyped number can't hide a
 // notice that nobody has seen.
-pub fn review(messages: [Message], deposits: Deposits, to_dismiss: [Int]) -> Review {
+pub fn review(mailbox: Mailbox, deposits: Deposits, to_dismiss: [Int]) -> Review {
+  messages = mailbox.messages
   for number in to_dismiss {
     if not (1 <= number <= messages.size) { fail NoSuchMessage { number } }
   }
@@ -42,7 +42,7 @@ pub fn review(messages: [Message], deposits: Deposits, to_dismiss: [Int]) -> Rev
     review.add(message, outcomes[first..first + message.mail.findings.size])
     if to_dismiss.has(message.number) and not message.is_dismissed {
       review.dismissed.push(message.number)
-      review.marks.push(message.mark(:dismissed))
+      review.marks.push(Mark { message: message.number, status: :dismissed })
     }
   }
 
@@ -61,7 +61,7 @@ fn Review.add(edit self, message: Message, outcomes: [Outcome]) {
 
     // An unmatched notice stays unmarked, since its deposit may be in another week's file.
     if outcomes[at] is :matched(_, _) | :duplicate(_) {
-      @marks.push(message.mark(:handled(finding.notice.item)))
+      @marks.push(Mark { message: message.number, status: :handled(finding.notice.item) })
     }
   }
 

@@ -82,8 +82,9 @@ fn Week.deposits(self) -> Deposits {
 
 // Marks the file, and returns a word for each notice.
 fn run_once(edit file: List<u8>, week: Deposits) -> List<Text> {
-  found = review(mailbox.read(file), week, [])
-  file = splice.insert(file, found.marks)
+  inbox = mailbox.read(file)
+  found = review(inbox, week, [])
+  file = inbox.marked(found.marks)
   found.results.map(result => match result.outcome {
     :skipped => "skipped"
     :matched(_, timing) => "{timing.name}"
