@@ -23,6 +23,15 @@ pub type Mailbox { pub readonly file: [u8], pub readonly messages: List<Message>
 // What a run records about the message with this number.
 pub data Mark { message: Int, status: Status }
 
+// The marks would change how the message that starts on this line of the file is read.
+pub data Disturbed { line: Int }
+
+Disturbed is Shown {
+  fn text(self) -> LogLine {
+    "the message at line {@line} would read differently; check its Content-Length field"
+  }
+}
+
 // Whether `end` is just after the first line from `start` on that has "From ", as a separator does.
 spec fn ends_separator(file: [u8], start: Int, end: Int) -> Bool {
   0 <= start < end <= file.size
@@ -32,14 +41,30 @@ spec fn ends_separator(file: [u8], start: Int, end: Int) -> Bool {
     and every at in start + skipped..end - 1 { file[at] != '\n' }
 }
 
+// Divides a file into its messages, as they're stored.
+type Splitter { reader: mbox.Reader, unread: [u8] }
+
+fn Splitter.new(file: [u8]) -> Splitter {
+  var reader = mbox.Reader.new()
+  reader.max_message_bytes = system.no_limit
+  Splitter { reader, unread: file }
+}
+
+fn Splitter.next(edit self) -> mbox.Message? {
+  @reader.next(() => {
+    chunk = @unread.first_items(1 << 20)
+    @unread = @unread[chunk.size..]
+    if chunk.is_empty() { none } else { copy chunk }
+  })
+}
+
 pub fn read(file: [u8]) -> Mailbox {
   claim if succeeds { result.file == file }
 
-  var reader = mbox.Reader.new(), chunks = file.chunks(1 << 20), messages = List<Message>()
-  reader.max_message_bytes = system.no_limit
+  var splitter = Splitter.new(file), messages = List<Message>()
   loop {
-    start = reader.offset()
-    stored = reader.next(() => chunks.next().map(chunk => copy chunk)) else break
+    start = splitter.reader.offset()
+    stored = splitter.next() else break
     if (start == 0 and stored.is_folder_data()) or stored.bytes.trim().is_empty() { continue }
 
     header_start = end_of_separator(file, start)
@@ -77,6 +102,8 @@ fn read_mail(stored: mbox.Message) -> (Mail, Bool) {
   // Another mail program may have moved our keywords further down the header.
   for moved in original.take_flags().keywords { keywords.add(moved.lower_ascii()) }
 
+  if keywords.is_empty() { return (Mail { ..found, other_readings: [] }, false) }
+
   receipt = copy found.receipt
   for edit finding in found.findings {
     if keywords.has(keyword.make(receipt, :handled(finding.notice.item))) { finding.set_handled() }
@@ -101,7 +128,9 @@ fn keep_older_marks(edit found: Mail, keywords: Set<Text>) {
   for notice in marked { found.findings.push(Finding.of_older_mark(notice)) }
 }
 
-fn Mailbox.insertions(self, marks: [Mark]) -> List<Insertion> {
+// `mbox.Message.set_flags` and `mbox.write` won't do, because they drop some fields, and rewrite
+// the separator line and the body's quoting.
+pub fn Mailbox.insertions(self, marks: [Mark]) -> List<Insertion> {
   require every mark in marks { 1 <= mark.message <= @messages.size }
 
   // Each mark adds one line, with its keyword, straight after its own message's separator line.
@@ -121,14 +150,40 @@ fn Mailbox.insertions(self, marks: [Mark]) -> List<Insertion> {
   })
 }
 
-// Returns the file with these marks, which have to be in the messages' order. `mbox.write` and
-// `mbox.Message.set_flags` won't do, because they drop some fields, and rewrite the separator line
-// and the body's quoting.
-pub fn Mailbox.marked(self, marks: [Mark]) -> List<u8> {
-  require every mark in marks { 1 <= mark.message <= @messages.size }
-
+// The insertions have to be in the messages' order.
+pub fn add_marks(file: [u8], insertions: [Insertion]) -> List<u8> {
   // Apart from the marks' lines, the result is the file byte for byte.
-  claim splice.undo(result, @insertions(marks)) == @file
+  claim if succeeds { splice.undo(result, insertions) == file }
 
-  splice.insert(@file, @insertions(marks))
+  // This much is checked on every call: the mbox reader finds the same messages in it.
+  claim if succeeds { find_disturbed(file, result, insertions) is none }
+
+  marked = splice.insert(file, insertions)
+  if find_disturbed(file, marked, insertions) is some(start) {
+    fail Disturbed { line: file[..start].count(byte => byte == '\n') + 1 }
+  }
+
+  marked
+}
+
+// Returns the offset in `file` of the first message that isn't read from `marked` as it was, with
+// just its own marks on top. A wrong Content-Length can come to fit once later messages have grown,
+// and the next run would then take them for part of this one, and match their notices again.
+fn find_disturbed(file: [u8], marked: [u8], insertions: [Insertion]) -> Size? {
+  var original = Splitter.new(file), changed = Splitter.new(marked), remaining = insertions
+  loop {
+    start = original.reader.offset()
+    was = original.next() catch _ { return start }
+    now = changed.next() catch _ { return start }
+    if was is none and now is none { return none }
+    (some(expected), some(found)) = (was, now) else return start
+
+    var rest = found.bytes[..]
+    while remaining.first() is some(insertion) and insertion.at <= original.reader.offset() {
+      rest = rest.strip_prefix(insertion.text) else return start
+      remaining = remaining[1..]
+    }
+
+    if rest != expected.bytes or found.received_at != expected.received_at { return start }
+  }
 }

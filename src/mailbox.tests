@@ -23,11 +23,13 @@ test "a mailbox may be empty, but another kind of file is refused" {
 
 fn mark_all(file: [u8]) -> List<u8> {
   mailbox = read(file)
-  mailbox.marked(mailbox.messages.flat_map(message => {
+  marks = mailbox.messages.flat_map(message => {
     message.mail.findings.map(finding => {
       Mark { message: message.number, status: :handled(finding.notice.item) }
     })
-  }))
+  })
+
+  add_marks(file, mailbox.insertions(marks))
 }
 
 fn handled(file: [u8]) -> List<Bool> {
@@ -103,4 +105,69 @@ test "the keywords that have been written so far still count" {
     + "X-Keywords: return-dismissed-{dismissed_digest}\n{received}\nRef: A1\nAmount: 100\n"
   expect handled(file) == [true]
   expect read(file).messages[0].is_dismissed
+}
+
+test "the check finds a line that's in a body, a byte that's changed and a message that's lost" {
+  first = separator + notice
+  (file, line) = (first + first, "X-Keywords: return-x\n")
+  on_top = [Insertion { at: first.size + separator.size, text: line }]
+  in_body = [Insertion { at: file.size - 1, text: line }]
+  marked = splice.insert(file, on_top)
+  expect find_disturbed(file, marked, on_top) is none
+  expect find_disturbed(file, splice.insert(file, in_body), in_body) == first.size
+  expect find_disturbed(file, file, on_top) == first.size
+  expect find_disturbed(file, marked.replace("5.00", "6.00"), on_top) == 0
+  expect find_disturbed(file, marked.replace("10:00", "11:00"), on_top) == 0
+  expect find_disturbed(file, first, []) == first.size
+  expect find_disturbed(first, file, []) == first.size
+}
+
+// Lines that bear on where a message, a header or a run of marks ends.
+table Line      | text: Str {
+  separator     | "From a@b.example Tue Jan  5 10:00:00 2027\n"
+  bare_from     | "From -\r\n"
+  prose_from    | "From here on\n"
+  quoted_from   | ">From a@b.example\n"
+  blank         | "\n"
+  crlf_blank    | "\r\n"
+  indented      | " more\n"
+  received      | "Received: by mx; Tue, 5 Jan 2027 10:00:00 +0000\n"
+  no_length     | "Content-Length: 0\n"
+  length_of_two | "Content-Length: 27\n\n>From a@b.example\nFrom -\r\n\n"
+  keywords      | "X-Keywords: $Label1\n"
+  stale_mark    | "X-Keywords: return-handled-0\n"
+  notice_of_a   | "\nRef: A\nAmount: 1.00\n"
+  notice_of_b   | "Ref: B\nAmount: 1.00\n"
+  unfinished    | "X"
+}
+
+fn notices(mailbox: Mailbox) -> List<List<Notice>> {
+  mailbox.messages.map(message => message.mail.findings.map(finding => finding.notice))
+}
+
+test "whatever lines a mailbox has, the next run finds just the marks that were made" (
+  lines: List<Line>,
+  choices: u16,
+) {
+  file = separator + lines.map(line => "{line.text}").join("")
+  before = read(file)
+  var expected = notices(before), marks = List<Mark>(), dismissed = List<Bool>()
+  var bit = 0
+  for at, edit group in expected {
+    for edit each_notice in group {
+      bit = (bit + 1) % 16
+      each_notice.is_handled = ((choices >> bit) & 1) == 0
+      if each_notice.is_handled {
+        marks.push(Mark { message: at + 1, status: :handled(each_notice.item) })
+      }
+    }
+
+    dismissed.push(((choices >> (at % 16)) & 1) == 1)
+    if dismissed[at] { marks.push(Mark { message: at + 1, status: :dismissed }) }
+  }
+
+  marked = add_marks(file, before.insertions(marks))
+  after = read(marked)
+  expect notices(after) == expected
+  expect after.messages.map(message => message.is_dismissed) == dismissed
 }

@@ -64,8 +64,13 @@ fn run(options: Options) {
 
   // What's saved is what was read, with marks.
   claim before file_changes.Snapshot.replace_if_unchanged(seen, _, saved, _) {
-    any mailbox.Mailbox.marked(original, _) returned marked {
-      seen.bytes is some(bytes) and bytes == original.file and saved == marked
+    any mailbox.add_marks(original, added) returned marked {
+      seen.bytes is some(bytes)
+        and bytes == original
+        and saved == marked
+        and any mailbox.Mailbox.insertions(source, _) returned lines {
+          source.file == original and lines == added
+        }
     }
   }
 
@@ -80,6 +85,8 @@ fn run(options: Options) {
     fail Failure.bad_input("{name} has no message {e.number}")
   }
 
+  // This comes first, so that the messages are out of memory before the report is laid out.
+  insertions = inbox.insertions(results.marks)
   io.write_stdout(report.format(results, bank)) catch e {
     fail Failure.unfinished("the report is incomplete, so nothing was marked: {e.unquoted()}")
   }
@@ -87,15 +94,18 @@ fn run(options: Options) {
   if options.dry_run { return }
 
   {
-    if results.marks.is_empty() {
+    if insertions.is_empty() {
       io.sync_parent(path)  // An earlier run may have stopped just before its save was durable.
     } else {
-      snapshot.replace_if_unchanged(path, inbox.marked(results.marks))
+      snapshot.replace_if_unchanged(path, mailbox.add_marks(file, insertions))
     }
   } catch e {
-    fail Failure.unfinished(
-      "marking failed, so the next run may repeat this report: {e.unquoted()}"
-    )
+    why = match e {
+      io.Error(error) => "{error.unquoted()}"
+      mailbox.Disturbed(error) => "{name}: {error}"
+    }
+
+    fail Failure.unfinished("marking failed, so the next run may repeat this report: {why}")
   }
 }
 

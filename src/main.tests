@@ -342,3 +342,17 @@ test "a notice's mark doesn't settle another that has its reference as a trace n
       == "0 late, 0 maybe late, 0 on time, 1 unmatched, 0 duplicate, 0 to read, 1 handled before."
   })
 }
+
+test "marks that would make a wrong Content-Length fit aren't saved" with scenarios {
+  // The length is right for a body that runs on through the next message, once that has its mark.
+  body = "Hello\n\n{friday}\nRef: A1\nAmount: $100.00\n"
+  mail = "{thursday}Content-Length: {body.size + older_mark.size}\n\n{body}\n"
+  with_mail(mail, () => {
+    result = run_command(command)
+    expect result.exit_code == 3 and result.stdout.starts_with("Late returns")
+    expect result.stderr
+      == "match-returns: marking failed, so the next run may repeat this report: mail: "
+        + "the message at line 1 would read differently; check its Content-Length field\n"
+    expect saved_mailbox() == mail.bytes
+  })
+}

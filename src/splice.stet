@@ -13,8 +13,10 @@ pub spec fn undo(bytes: [u8], insertions: [Insertion]) -> [u8]? {
   undo(bytes[..start] + bytes[end..], earlier)
 }
 
-// The insertions have to be in order, and inside the file.
 pub fn insert(file: [u8], insertions: [Insertion]) -> List<u8> {
+  require every insertion in insertions { insertion.at <= file.size }
+  require every i in 1..insertions.size { insertions[i - 1].at <= insertions[i].at }
+
   // Apart from the insertions, the result is the file byte for byte.
   claim undo(result, insertions) == file
 
