@@ -40,7 +40,7 @@ pub fn Finding.of(entry: Entry, arrival: Arrival) -> Finding? {
 }
 
 pub fn Finding.of_older_mark(notice: Notice) -> Finding {
-  claim result.notice.is_handled
+  claim result.notice == Notice { ..notice, is_handled: true }
 
   Finding { notice: Notice { ..notice, is_handled: true }, source: proof_only(Entry {}) }
 }

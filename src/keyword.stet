@@ -15,10 +15,23 @@ pub spec fn is_plain(keyword: [u8]) -> Bool {
   keyword.starts_with(prefix) and every byte in keyword { byte is 'a'..='z' | '0'..='9' | '-' }
 }
 
+pub spec fn word_for(receipt: Str, status: Status) -> Text {
+  opaque
+
+  claim is_plain(result)
+
+  (kind, digest) = match status {
+    :handled(item) => ("handled", sha256.sha256_of("{receipt}\n{item.reference}\n{item.cents}"))
+    :dismissed => ("dismissed", sha256.sha256_of("{receipt}\n"))
+  }
+
+  "return-{kind}-{codec.hex_of(digest[..8])}"
+}
+
 // A keyword depends on our server's receipt, so that a sender can't hide a notice by marking it in
 // advance.
 pub fn make(receipt: Str, status: Status) -> Text {
-  claim is_plain(result)
+  claim result == word_for(receipt, status)
 
   (kind, digest) = match status {
     :handled(item) => ("handled", sha256.sha256("{receipt}\n{item.reference}\n{item.cents}"))
@@ -54,6 +67,7 @@ spec fn first_mark(message: [u8]) -> ([u8], [u8])? {
 }
 
 pub spec fn without_marks(message: [u8]) -> [u8] {
+  claim result.size <= message.size
   decreases message.size
 
   if first_mark(message) is some((_, rest)) { without_marks(rest) } else { message }
@@ -75,6 +89,26 @@ pub proof fn reads_back(keyword: [u8], is_crlf: Bool, message: [u8], other: [u8]
 
   utf8_ascii(keyword)
   prove first_mark(marked) == (keyword, message)
+}
+
+pub spec fn with_marks(message: [u8], keywords: [Text], is_crlf: Bool) -> [u8] {
+  first = keywords.first() else return message
+  line_of(first, is_crlf) + with_marks(message, keywords[1..], is_crlf)
+}
+
+// The same goes for any number of lines.
+pub proof fn all_read_back(message: [u8], keywords: [Text], is_crlf: Bool, wanted: Str) {
+  require every keyword in keywords { is_plain(keyword) }
+
+  spec marked = with_marks(message, keywords, is_crlf)
+  claim without_marks(marked) == without_marks(message)
+  claim has_mark(marked, wanted)
+    == (has_mark(message, wanted) or any keyword in keywords { keyword == wanted })
+
+  if keywords.first() is some(first) {
+    all_read_back(message, keywords[1..], is_crlf, wanted)
+    reads_back(first, is_crlf, with_marks(message, keywords[1..], is_crlf), wanted)
+  }
 }
 
 // Returns the message without the lines that we put above it, and their keywords. A malformed

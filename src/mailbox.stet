@@ -12,9 +12,11 @@ pub type Message {
   pub readonly number: Int,  // counts from 1, in the order of the file
   pub readonly mail: Mail,
   pub readonly is_dismissed: Bool,  // the clerk has dealt with what's unmatched or unreadable in it
-  start: ProofOnly<Size>,           // the offset in the file at which the mbox reader found it
+  stored: ProofOnly<mbox.Message>,  // what the mbox reader returned
+  start: ProofOnly<Size>,           // the offset in the file at which it found that
   header_start: Size,
 }
+  claim read_mail(@stored) returns _ and identical((@mail, @is_dismissed), read_mail(@stored))
 
 pub type Mailbox { pub readonly file: [u8], pub readonly messages: List<Message> }
   claim every at, message in @messages { message.number == at + 1 }
@@ -73,6 +75,7 @@ pub fn read(file: [u8]) -> Mailbox {
       number: messages.size + 1,
       mail,
       is_dismissed,
+      stored: proof_only(stored),
       start: proof_only(start),
       header_start,
     })
@@ -91,33 +94,117 @@ fn end_of_separator(file: [u8], start: Size) -> Size {
     + 1
 }
 
+spec fn has_mark_of(stored: mbox.Message, receipt: Str, item: Item) -> Bool {
+  keyword.has_mark(stored.bytes, keyword.word_for(receipt, :handled(item)))
+}
+
 // Also returns whether the message has been dismissed.
 fn read_mail(stored: mbox.Message) -> (Mail, Bool) {
-  // Mail programs write the start of 1970 when they don't know the time.
-  stored_at = if stored.received_at == Moment.epoch() { none } else { stored.received_at }
+  // The lines on top decide nothing but which notices are handled.
+  spec original = read_unmarked(keyword.without_marks(stored.bytes), stored.received_at).0
+  claim result.0.receipt == original.receipt
+  claim every finding in result.0.findings {
+    if not finding.notice.is_handled {
+      (any source in original.findings { source.notice == finding.notice })
+        and not has_mark_of(stored, original.receipt, finding.notice.item)
+    }
+  }
+
+  claim every source in original.findings {
+    if has_mark_of(stored, original.receipt, source.notice.item) {
+      any finding in result.0.findings {
+        finding.notice == Notice { ..source.notice, is_handled: true }
+      }
+    }
+  }
+
   (bytes, own_keywords) = keyword.strip(stored.bytes)
-  var original = mbox.Message { bytes: copy bytes }, keywords = own_keywords
-  var found = mail.read(original.bytes, stored_at)
+  (unmarked, moved_keywords) = read_unmarked(bytes, stored.received_at)
+  var found = unmarked, keywords = own_keywords
+  keywords.extend(moved_keywords)
+  prove identical(found, original)
+  prove every item: Item {
+    if has_mark_of(stored, original.receipt, item) { marks_item(keywords, original.receipt, item) }
+  }
 
-  // Another mail program may have moved our keywords further down the header.
-  for moved in original.take_flags().keywords { keywords.add(moved.lower_ascii()) }
+  apply_marks(edit found, keywords)
+  prove every finding in found.findings {
+    if not finding.notice.is_handled {
+      (any source in original.findings { source.notice == finding.notice })
+        and not marks_item(keywords, original.receipt, finding.notice.item)
+    }
+  }
 
-  if keywords.is_empty() { return (Mail { ..found, other_readings: [] }, false) }
-
-  receipt = copy found.receipt
-  for edit finding in found.findings {
-    if keywords.has(keyword.make(receipt, :handled(finding.notice.item))) { finding.set_handled() }
+  prove every source in original.findings {
+    if marks_item(keywords, original.receipt, source.notice.item) {
+      any finding in found.findings {
+        finding.notice == Notice { ..source.notice, is_handled: true }
+      }
+    }
   }
 
   keep_older_marks(edit found, keywords)
-  (found, keywords.has(keyword.make(receipt, :dismissed)))
+  is_dismissed = has_keyword(keywords, found.receipt, :dismissed)
+  (found, is_dismissed)
+}
+
+// Also returns the header's keywords, since another mail program may have moved ours down there.
+fn read_unmarked(bytes: [u8], received_at: Moment?) -> (Mail, List<Text>) {
+  claim every finding in result.0.findings { not finding.notice.is_handled }
+
+  // Mail programs write the start of 1970 when they don't know the time.
+  stored_at = if received_at == Moment.epoch() { none } else { received_at }
+  var message = mbox.Message { bytes: copy bytes }
+  (mail.read(bytes, stored_at), message.take_flags().keywords.map(word => word.lower_ascii()))
+}
+
+spec fn marks_item(keywords: Set<Text>, receipt: Str, item: Item) -> Bool {
+  keywords.has(keyword.word_for(receipt, :handled(item)))
+}
+
+fn has_keyword(keywords: Set<Text>, receipt: Str, status: Status) -> Bool {
+  claim result == keywords.has(keyword.word_for(receipt, status))
+
+  not keywords.is_empty() and keywords.has(keyword.make(receipt, status))
+}
+
+fn apply_marks(edit found: Mail, keywords: Set<Text>) {
+  claim identical(found, Mail { ..old found, findings: found.findings })
+  claim found.findings.size == old found.findings.size
+  claim every at, source in old found.findings {
+    is_handled = source.notice.is_handled or marks_item(keywords, found.receipt, source.notice.item)
+    found.findings[at].notice == Notice { ..source.notice, is_handled }
+  }
+
+  for edit finding in found.findings {
+    if has_keyword(keywords, found.receipt, :handled(finding.notice.item)) { finding.set_handled() }
+  }
 }
 
 // Older versions read some notices differently, and marked the item that they read. That still
 // holds its deposit, and stands for the notice that's now read under another of its references.
 fn keep_older_marks(edit found: Mail, keywords: Set<Text>) {
+  claim found.receipt == old found.receipt
+
+  // All that's added is handled, and has its keyword.
+  claim every finding in found.findings {
+    (any source in old found.findings { source.notice == finding.notice })
+      or (finding.notice.is_handled and marks_item(keywords, found.receipt, finding.notice.item))
+  }
+
+  // No handled notice is dropped, and nor is any other unless there's an older mark.
+  claim every source in old found.findings {
+    if source.notice.is_handled or not any older in old found.other_readings {
+      marks_item(keywords, found.receipt, older.item)
+    } {
+      any finding in found.findings { finding.notice == source.notice }
+    }
+  }
+
   marked = replace(edit found.other_readings, [])
-    .filter(notice => keywords.has(keyword.make(found.receipt, :handled(notice.item))))
+    .filter(notice => has_keyword(keywords, found.receipt, :handled(notice.item)))
+  if marked.is_empty() { return }
+
   items = Set.of(marked.map(notice => notice.item))
   found.findings.retain(finding => {
     Notice { item, is_handled, .. } = finding.notice
@@ -137,7 +224,7 @@ pub fn Mailbox.insertions(self, marks: [Mark]) -> List<Insertion> {
   claim result.size == marks.size
   claim every at, mark in marks {
     message = @messages[mark.message - 1]
-    word = keyword.make(message.mail.receipt, mark.status)
+    word = keyword.word_for(message.mail.receipt, mark.status)
     ends_separator(@file, message.start, result[at].at)
       and result[at].text == keyword.line_of(word, @file[..result[at].at].ends_with("\r\n"))
   }
@@ -186,4 +273,33 @@ fn find_disturbed(file: [u8], marked: [u8], insertions: [Insertion]) -> Size? {
 
     if rest != expected.bytes or found.received_at != expected.received_at { return start }
   }
+}
+
+// A mark that one run writes is found by the next: a message that's stored with a new notice's
+// keyword on top, among any others, reads as having that notice, now handled.
+pub proof fn mark_is_found(
+  first: Message,
+  finding: Finding,
+  second: Message,
+  keywords: [Text],
+  is_crlf: Bool,
+) {
+  spec word = keyword.word_for(first.mail.receipt, :handled(finding.notice.item))
+
+  require first.mail.findings.has(finding), not finding.notice.is_handled
+  require keywords.has(word), every other in keywords { keyword.is_plain(other) }
+  require second.stored.bytes == keyword.with_marks(first.stored.bytes, keywords, is_crlf)
+  require second.stored.received_at == first.stored.received_at
+
+  claim any again in second.mail.findings {
+    again.notice == Notice { ..finding.notice, is_handled: true }
+  }
+
+  claim every again in second.mail.findings {
+    if again.notice.item == finding.notice.item { again.notice.is_handled }
+  }
+
+  keyword.all_read_back(first.stored.bytes, keywords, is_crlf, word)
+  prove second.mail.receipt == first.mail.receipt
+  prove has_mark_of(second.stored, first.mail.receipt, finding.notice.item)
 }

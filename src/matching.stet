@@ -290,3 +290,23 @@ pub fn match_notices(notices: [Notice], deposits: Deposits) -> List<Outcome> {
     :matched(deposit, timing(notice.arrival, deposit.deadline, timely.has(reference)))
   })
 }
+
+// A later run that finds a match's mark never matches that deposit again, whatever else has changed
+// in the mailbox or among the deposits.
+pub proof fn is_matched_once(
+  notices: [Notice],
+  deposits: Deposits,
+  at: Size,
+  later_notices: [Notice],
+  later_deposits: Deposits,
+) {
+  require at < notices.size and later_notices.has(Notice { ..notices[at], is_handled: true })
+
+  claim if match_notices(notices, deposits)[at] is :matched(deposit, _) {
+    every outcome in match_notices(later_notices, later_deposits) {
+      if outcome is :matched(again, _) {
+        not (again.item == deposit.item and again.presented_at == deposit.presented_at)
+      }
+    }
+  }
+}
