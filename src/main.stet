@@ -86,7 +86,7 @@ fn run(options: Options) {
   }
 
   // This comes first, so that the messages are out of memory before the report is laid out.
-  insertions = inbox.insertions(results.marks)
+  insertions = inbox.insertions(results.marks())
   io.write_stdout(report.format(results, bank)) catch e {
     fail Failure.unfinished("the report is incomplete, so nothing was marked: {e.unquoted()}")
   }

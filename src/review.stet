@@ -2,7 +2,7 @@
 import ./deposits { Deposits }
 import ./finding { Finding }
 import ./mailbox { Mailbox, Mark, Message }
-import ./matching { Outcome }
+import ./matching { Notice, Outcome }
 
 // `message` is the message's number. A duplicate's outcome gives a position in `Review.results`.
 pub data Result { message: Int, finding: Finding, outcome: Outcome, is_dismissed: Bool }
@@ -17,17 +17,119 @@ pub data NoSuchMessage { number: Int }
 // A message that a person has to read.
 pub data Query { message: Int, sender: Text, subject: Text, problems: List<Text> }
 
-// `marks` record in the mailbox what this run has dealt with.
 pub data Review {
   results: List<Result> = [],
   queries: List<Query> = [],
-  marks: List<Mark> = [],
   dismissed: List<Int> = [],  // the numbers of the messages that this run dismisses
+}
+
+// Whether a report that shows this result has dealt with it. An unmatched notice stays unmarked,
+// since its deposit may be in another week's file.
+spec fn Result.is_marked_by(self, mark: Mark) -> Bool {
+  @outcome is :matched(_, _) | :duplicate(_)
+    and mark.message == @message
+    and mark.status == :handled(@finding.notice.item)
+}
+
+// Returns what to record in the mailbox once the report is out, in the messages' order.
+pub fn Review.marks(self) -> List<Mark> {
+  // Only this run's matches, duplicates and dismissals are marked, and all of them are.
+  claim every mark in result {
+    (any handled in @results { handled.is_marked_by(mark) })
+      or (mark.status is :dismissed and @dismissed.has(mark.message))
+  }
+
+  claim every handled in @results {
+    if handled.outcome is :matched(_, _) | :duplicate(_) {
+      any mark in result { handled.is_marked_by(mark) }
+    }
+  }
+
+  claim every message in @dismissed { result.has(Mark { message, status: :dismissed }) }
+  claim every at in 1..result.size { result[at - 1].message <= result[at].message }
+
+  var marks = List<Mark>()
+  for handled in @results {
+    if handled.outcome is :matched(_, _) | :duplicate(_) {
+      marks.push(Mark { message: handled.message, status: :handled(handled.finding.notice.item) })
+    }
+  }
+
+  for message in @dismissed { marks.push(Mark { message, status: :dismissed }) }
+  marks.sort_by_int(mark => mark.message)
+  marks
+}
+
+spec fn notices_in(messages: [Message]) -> [Notice] {
+  messages.flat_map(message => message.mail.findings.map(finding => finding.notice))
+}
+
+proof fn notices_split(messages: [Message], at: Size) {
+  require at < messages.size
+
+  spec through = notices_in(messages[..at + 1])
+  claim through
+    == notices_in(messages[..at]) + messages[at].mail.findings.map(finding => finding.notice)
+  claim notices_in(messages) == through + notices_in(messages[at + 1..])
+
+  notices_join(messages[..at + 1], messages[at + 1..])
+  notices_join(messages[..at], [messages[at]])
+  prove identical(messages, messages[..at + 1] + messages[at + 1..])
+  prove identical(messages[..at + 1], messages[..at] + [messages[at]])
+}
+
+proof fn notices_join(a: [Message], b: [Message]) {
+  claim notices_in(a + b) == notices_in(a) + notices_in(b)
+}
+
+spec fn Result.is_from(self, message: Message) -> Bool {
+  @message == message.number
+    and @is_dismissed == message.is_dismissed
+    and any finding in message.mail.findings { identical(finding, @finding) }
+}
+
+spec fn Review.lists_problems_of(self, message: Message) -> Bool {
+  message.is_dismissed or message.mail.problems.is_empty() or any query in @queries {
+    query.message == message.number and message.mail.problems.is_prefix_of(query.problems)
+  }
 }
 
 // A message in `to_dismiss` is reported one last time, so that a mistyped number can't hide a
 // notice that nobody has seen.
 pub fn review(mailbox: Mailbox, deposits: Deposits, to_dismiss: [Int]) -> Review {
+  claim fails == any number in to_dismiss { not (1 <= number <= mailbox.messages.size) }
+  claim if succeeds {
+    every number in result.dismissed { to_dismiss.has(number) }
+  }
+
+  // There's a result for each notice of each message, in order, with the outcome of its matching.
+  spec all_notices = notices_in(mailbox.messages)
+  claim if succeeds {
+    result.results.size == all_notices.size and every at, found in result.results {
+      found.finding.notice == all_notices[at]
+        and found.outcome == matching.match_notices(all_notices, deposits)[at]
+    }
+  }
+
+  // Each names its own message, which is where its mark will go.
+  claim if succeeds {
+    every found in result.results {
+      any message in mailbox.messages { found.is_from(message) }
+    }
+  }
+
+  // What couldn't be read, such as amounts that differ, is listed until its message is dismissed.
+  claim if succeeds {
+    every message in mailbox.messages { result.lists_problems_of(message) }
+  }
+
+  // A deposit is matched only to fields that have its reference, and no amount but its own.
+  claim if succeeds {
+    every found in result.results {
+      if found.outcome is :matched(deposit, _) { found.finding.source.is_notice_of(deposit.item) }
+    }
+  }
+
   messages = mailbox.messages
   for number in to_dismiss {
     if not (1 <= number <= messages.size) { fail NoSuchMessage { number } }
@@ -37,47 +139,74 @@ pub fn review(mailbox: Mailbox, deposits: Deposits, to_dismiss: [Int]) -> Review
   outcomes = matching.match_notices(notices, deposits)
 
   var review = Review {}
-  for message in messages {
+  for count, message in messages {
+    invariant review.results.size == notices_in(messages[..count]).size
+    invariant review.results.size <= notices.size
+    invariant every at, found in review.results {
+      found.finding.notice == notices[at] and found.outcome == outcomes[at]
+    }
+
+    invariant every found in review.results {
+      any source in messages { found.is_from(source) }
+    }
+
+    invariant every done in messages[..count] { review.lists_problems_of(done) }
+
     first = review.results.size
-    review.add(message, outcomes[first..first + message.mail.findings.size])
+    proof notices_split(messages, count)
+    prove every at, finding in message.mail.findings { notices[first + at] == finding.notice }
+    review.add_results(message, outcomes[first..first + message.mail.findings.size])
+    if query_about(message, outcomes[first..review.results.size]) is some(query) {
+      review.queries.push(query)
+    }
+
     if to_dismiss.has(message.number) and not message.is_dismissed {
       review.dismissed.push(message.number)
-      review.marks.push(Mark { message: message.number, status: :dismissed })
     }
   }
 
   review
 }
 
-fn Review.add(edit self, message: Message, outcomes: [Outcome]) {
-  mail = message.mail
-  for at, finding in mail.findings {
+fn Review.add_results(edit self, message: Message, outcomes: [Outcome]) {
+  spec first = (old @results).size
+  claim identical(self, Review { ..old self, results: @results })
+  claim @results.size == first + message.mail.findings.size
+  claim every at in 0..first { identical(@results[at], (old @results)[at]) }
+  claim every at in first..@results.size {
+    found = @results[at]
+    found.is_from(message)
+      and found.finding.notice == message.mail.findings[at - first].notice
+      and outcomes.get(at - first) == found.outcome
+  }
+
+  for at, finding in message.mail.findings {
     @results.push(Result {
       message: message.number,
       finding,
       outcome: outcomes[at],
       is_dismissed: message.is_dismissed,
     })
+  }
+}
 
-    // An unmatched notice stays unmarked, since its deposit may be in another week's file.
-    if outcomes[at] is :matched(_, _) | :duplicate(_) {
-      @marks.push(Mark { message: message.number, status: :handled(finding.notice.item) })
-    }
+// Returns none if nobody has to read the message.
+fn query_about(message: Message, outcomes: [Outcome]) -> Query? {
+  claim if not (message.is_dismissed or message.mail.problems.is_empty()) {
+    result is some(query)
+      and query.message == message.number
+      and message.mail.problems.is_prefix_of(query.problems)
   }
 
-  if message.is_dismissed { return }
+  if message.is_dismissed { return none }
 
   // A file beside a notice is most often the check's picture, so it's named only with the notice.
+  mail = message.mail
   var problems = copy mail.problems
   if outcomes.is_empty() or outcomes.any(outcome => outcome is not :skipped) {
     for name in mail.unread_files { problems.push("the attachment {name} can't be read") }
   }
 
-  if problems.is_empty() { return }
-  @queries.push(Query {
-    message: message.number,
-    sender: mail.sender,
-    subject: mail.subject,
-    problems,
-  })
+  if problems.is_empty() { return none }
+  Query { message: message.number, sender: mail.sender, subject: mail.subject, problems }
 }

@@ -84,7 +84,7 @@ fn Week.deposits(self) -> Deposits {
 fn run_once(edit file: List<u8>, week: Deposits) -> List<Text> {
   inbox = mailbox.read(file)
   found = review(inbox, week, [])
-  file = mailbox.add_marks(file, inbox.insertions(found.marks))
+  file = mailbox.add_marks(file, inbox.insertions(found.marks()))
   found.results.map(result => match result.outcome {
     :skipped => "skipped"
     :matched(_, timing) => "{timing.name}"
