@@ -19,11 +19,11 @@ pub fn parse_amount(text: Str) -> Cents? {
   if amount.strip_suffix("cents") is some(cents) { return Cents.of(try parse_whole(cents.trim())) }
 
   number = amount.trim_prefix("usd").trim_prefix("us").trim_suffix("usd").trim().trim_prefix("$")
-  (dollars, fraction) = number.trim().cut('.')
+  (units, fraction) = number.trim().cut('.')
   digits = fraction else "00"
   if digits.size != 2 { return none }
 
-  whole = try (try parse_whole(dollars)).checked_mul(100)
+  whole = try (try parse_whole(units)).checked_mul(100)
   Cents.of(try whole.checked_add(try parse_whole(digits)))
 }
 
@@ -37,6 +37,13 @@ fn parse_whole(text: Str) -> Int? {
   number
 }
 
+// How a report shows an amount.
+pub spec fn dollars(cents: Int) -> [u8] {
+  "$".bytes + decimal_with_commas(cents / 100) + ".{cents % 100 / 10}{cents % 10}".bytes
+}
+
 pub fn format_dollars(cents: Cents) -> Text {
+  claim result == dollars(cents)
+
   "${(cents / 100).with_commas()}.{(cents % 100).zero_pad(2)}"
 }

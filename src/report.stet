@@ -2,7 +2,7 @@
 import unicode
 import zone { Zone }
 import ./calendar { Calendar }
-import ./item { format_dollars }
+import ./item { dollars, format_dollars }
 import ./matching { Arrival, Mismatch }
 import ./review { Query, Result, Review }
 
@@ -17,41 +17,92 @@ table Section | title: Str                   | tally: Str   | last_headings: Str
   duplicate   | "Duplicates"                 | "duplicate"  | "Repeats"
 }
 
-pub fn format(review: Review, calendar: Calendar) -> Text {
-  bank_zone = calendar.zone
-  var rows = Map<Section, List<List<Text>>>()
-  for result in review.results {
-    if result.is_settled() { continue }
-
-    (section, last_cells) = place(result, review, bank_zone)
-    rows.get_or_insert(section, []).push(notice_cells(result, bank_zone) + last_cells)
+// The claims' own wording of where a result is listed.
+spec fn is_listed_in(found: Result, section: Section) -> Bool {
+  match section {
+    :late => found.outcome is :matched(_, :late)
+    :unclear => found.outcome is :matched(_, :unclear)
+    :on_time => found.outcome is :matched(_, :on_time)
+    :unmatched => found.outcome is :unmatched(_) and not found.is_dismissed
+    :duplicate => found.outcome is :duplicate(_)
   }
+}
 
-  var report = "", tallies = List<Text>()
-  for section in Section.all {
-    tallies.push("{rows.get(section)?.size else 0} {section.tally}")
-    if rows.get(section) is some(body) {
-      headings = "Message,Reference,Amount,Arrived,{section.last_headings}"
-      report.add(format_section(section.title, headings, body, [:right, :left, :right]))
+// Whether the row begins with the result's message, reference and amount.
+spec fn is_row_of(row: [Text], found: Result) -> Bool {
+  item = found.finding.notice.item
+  row.size >= 3
+    and row[0] == signed_decimal(found.message)
+    and row[1] == item.reference
+    and row[2] == dollars(item.cents)
+}
+
+// Whether `report` has a table that was laid out with this title and a row for `found`.
+spec fn shows(report: [u8], section: Section, found: Result) -> Bool {
+  any format_section(title, _, body, _) returned text {
+    title == section.title and report.contains(text) and any row in body { is_row_of(row, found) }
+  }
+}
+
+pub fn format(review: Review, calendar: Calendar) -> Text {
+  // Every result that isn't settled has a row under the title for its outcome.
+  claim every found in review.results {
+    every section: Section {
+      if is_listed_in(found, section) { shows(result, section, found) }
     }
   }
 
+  var report = "", tallies = List<Text>()
+  for done, section in Section.all {
+    invariant every found in review.results {
+      every earlier: Section {
+        if Int(earlier) < done and is_listed_in(found, earlier) { shows(report, earlier, found) }
+      }
+    }
+
+    body = section_rows(review, section, calendar.zone)
+    tallies.push("{body.size} {section.tally}")
+    if not body.is_empty() {
+      headings = "Message,Reference,Amount,Arrived,{section.last_headings}"
+      append(edit report, format_section(section.title, headings, body, [:right, :left, :right]))
+    }
+  }
+
+  append(edit report, format_rest(review, calendar, tallies))
+  report
+}
+
+// Adds to the report, and loses nothing that's there.
+fn append(edit report: Text, part: Str) {
+  claim report.contains(part)
+  claim every earlier: Text {
+    if (old report).contains(earlier) { report.contains(earlier) }
+  }
+
+  spec start = report.size
+  report.add(part)
+  prove appears_at(report, part, start)
+}
+
+// Returns what follows the tables of notices.
+fn format_rest(review: Review, calendar: Calendar, tallies: [Text]) -> Text {
+  var rest = ""
   if not review.queries.is_empty() {
     body = review.queries.flat_map(query => query_rows(query))
-    report.add(format_section("To read by hand", "Message,From,Subject,Problem", body, [:right]))
+    rest.add(format_section("To read by hand", "Message,From,Subject,Problem", body, [:right]))
   }
 
   for year in years_without_holidays(review, calendar) {
-    report.add("Check the late returns: the calendar lists no holiday in {year}.\n")
+    rest.add("Check the late returns: the calendar lists no holiday in {year}.\n")
   }
 
   for number in review.dismissed {
-    report.add("Message {number} is dismissed after this report.\n")
+    rest.add("Message {number} is dismissed after this report.\n")
   }
 
   settled = review.results.count(result => result.is_settled())
-  report.add("{tallies.join(", ")}, {review.queries.size} to read, {settled} handled before.\n")
-  report
+  rest.add("{tallies.join(", ")}, {review.queries.size} to read, {settled} handled before.\n")
+  rest
 }
 
 // Last year's calendar would make a return look late after New Year's Day.
@@ -66,6 +117,10 @@ fn years_without_holidays(review: Review, calendar: Calendar) -> List<Int> {
   years.keys().filter(year => not calendar.has_holiday_in(year))
 }
 
+spec fn are_shortened(shown: [Text], row: [Text]) -> Bool {
+  shown.size == row.size and every at, cell in row { cell.size > 160 or shown[at] == cell }
+}
+
 // `format_table` also keeps a sender's control characters from reaching the terminal.
 fn format_section(
   title: Str,
@@ -73,6 +128,13 @@ fn format_section(
   body: [List<Text>],
   alignments: [unicode.Align],
 ) -> Text {
+  // Every row goes into the table, below the headings.
+  claim any unicode.format_table(shown, _) returned lines {
+    result == "{title}\n{lines}\n"
+      and shown.size == body.size + 1
+      and every at, row in body { are_shortened(shown[at + 1], row) }
+  }
+
   var rows: List<List<Text>> = [headings.split(',').map(heading => copy heading)]
   for row in body { rows.push(row.map(cell => shorten(cell))) }
   "{title}\n{unicode.format_table(rows, alignments)}\n"
@@ -91,28 +153,53 @@ fn query_rows(query: Query) -> List<List<Text>> {
   ])
 }
 
-fn notice_cells(result: Result, bank_zone: Zone) -> List<Text> {
-  notice = result.finding.notice
-  arrival = format_arrival(notice.arrival, bank_zone)
-  ["{result.message}", notice.item.reference, format_dollars(notice.item.cents), arrival]
+fn section_of(found: Result) -> Section? {
+  if found.is_settled() { return none }
+
+  match found.outcome {
+    :skipped => none
+    :matched(_, :on_time) => :on_time
+    :matched(_, :late) => :late
+    :matched(_, :unclear) => :unclear
+    :duplicate(_) => :duplicate
+    :unmatched(_) => :unmatched
+  }
 }
 
-// Returns a result's section and the cells that end its row.
-fn place(result: Result, review: Review, bank_zone: Zone) -> (Section, List<Text>) {
-  match result.outcome {
-    :skipped => panic("a settled notice has no row")
-    :matched(deposit, timing) => {
-      section: Section = match timing {
-        :on_time => :on_time
-        :late => :late
-        :unclear => :unclear
-      }
-
-      (section, ["{deposit.deadline.day}", result.finding.reason?.value else ""])
+fn section_rows(review: Review, section: Section, bank_zone: Zone) -> List<List<Text>> {
+  // There's a row for each result that belongs here, and for no other.
+  claim result.size == review.results.count(found => is_listed_in(found, section))
+  claim every found in review.results {
+    if is_listed_in(found, section) {
+      any row in result { is_row_of(row, found) }
     }
-    :duplicate(original) => (:duplicate, [name_original(result, review.results[original])])
-    :unmatched(why) => (:unmatched, [explain(why, bank_zone)])
   }
+
+  claim every row in result {
+    any found in review.results { is_listed_in(found, section) and is_row_of(row, found) }
+  }
+
+  var rows = List<List<Text>>()
+  for found in review.results {
+    if section_of(found) == section { rows.push(cells(found, review, bank_zone)) }
+  }
+
+  rows
+}
+
+fn cells(found: Result, review: Review, bank_zone: Zone) -> List<Text> {
+  claim is_row_of(result, found)
+
+  notice = found.finding.notice
+  arrival = format_arrival(notice.arrival, bank_zone)
+  last: List<Text> = match found.outcome {
+    :skipped => panic("a settled notice has no row")
+    :matched(deposit, _) => ["{deposit.deadline.day}", found.finding.reason?.value else ""]
+    :duplicate(original) => [name_original(found, review.results[original])]
+    :unmatched(why) => [explain(why, bank_zone)]
+  }
+
+  ["{found.message}", notice.item.reference, format_dollars(notice.item.cents), arrival] + last
 }
 
 // An earlier run may have called the original late, which an older notice puts in doubt.
