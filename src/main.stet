@@ -36,6 +36,12 @@ fn read_text(file: cli.File) -> Text {
 }
 
 fn read_calendar(options: Options) -> Calendar {
+  claim if succeeds {
+    tzdata.load(options.zone) is some(bank_zone)
+      and identical(result.zone, bank_zone)
+      and any calendar.parse_holidays(_) returned listed { result.holidays == listed }
+  }
+
   bank_zone = tzdata.load(options.zone)
     else fail Failure.bad_input("{options.zone} isn't a time zone, as America/New_York is")
   text = read_text(options.holidays)
@@ -51,6 +57,12 @@ fn read_deposits(file: cli.File, bank: Calendar) -> deposits.Deposits {
   deposits.parse(text, bank) catch e { fail Failure.bad_input("{file.text()}: {e}") }
 }
 
+spec fn has_printed(results: review.Review) -> Bool {
+  any report.format(shown, _) returned text {
+    identical(shown, results) and any io.write_stdout(printed) returned _ { printed == text.bytes }
+  }
+}
+
 fn run(options: Options) {
   // The mailbox is the only file that's written, and only once the whole report is out.
   claim never uses files except [
@@ -62,15 +74,30 @@ fn run(options: Options) {
   claim before file_changes.Snapshot.replace_if_unchanged(_, _, _, _) { io.write_stdout returned _ }
   claim if options.dry_run { file_changes.Snapshot.replace_if_unchanged never called }
 
-  // What's saved is what was read, with marks.
+  // There's one review, against deposits that have the deadlines of the clerk's calendar.
+  claim review.review.calls.size <= 1
+  claim before review.review(_, week, to_dismiss) {
+    to_dismiss == options.dismiss
+      and any read_calendar(_) returned bank { identical(week.calendar, bank) }
+  }
+
+  // What's saved is what was read, with the marks of the review whose report has been printed.
   claim before file_changes.Snapshot.replace_if_unchanged(seen, _, saved, _) {
-    any mailbox.add_marks(original, added) returned marked {
+    any review.review(inbox, _, _) returned results {
       seen.bytes is some(bytes)
-        and bytes == original
-        and saved == marked
-        and any mailbox.Mailbox.insertions(source, _) returned lines {
-          source.file == original and lines == added
-        }
+        and bytes == inbox.file
+        and saved == mailbox.add_marks(bytes, inbox.insertions(results.marks()))
+        and has_printed(results)
+    }
+  }
+
+  // A run that succeeds has printed its report, and unless it's a dry run, has saved its marks.
+  claim if succeeds {
+    any review.review(_, _, _) returned results {
+      has_printed(results)
+        and (options.dry_run
+          or results.marks().is_empty()
+          or file_changes.Snapshot.replace_if_unchanged returned _)
     }
   }
 
@@ -110,6 +137,8 @@ fn run(options: Options) {
 }
 
 fn main() -> u8 {
+  claim never uses files except [run]
+
   options = cli.read<Options>("match-returns") catch e { return cli.report(e) }
   run(options) catch failure {
     return match failure {
