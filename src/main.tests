@@ -356,3 +356,11 @@ test "marks that would make a wrong Content-Length fit aren't saved" with scenar
     expect saved_mailbox() == mail.bytes
   })
 }
+
+test "there's no run without a zone" with scenarios {
+  with_example(() => {
+    result = run_command("mail deposits holidays")
+    expect result.exit_code == 2 and result.stdout == "" and result.stderr.contains("--zone")
+    expect saved_mailbox() == example_mailbox
+  })
+}

@@ -1,0 +1,127 @@
+// Follows a mailbox over many runs, and holds the printed reports alone against the rules.
+import ./samples { new_york }
+import ./deposits
+import ./mailbox
+
+type Check = a | b | c
+
+// Every deposit is for $5.00, and is due by the end of Tuesday, January 5.
+table Amount  | fields: Str                                | shown: Str? {
+  right       | "Amount: $5.00"                            | "$5.00"
+  agreeing    | "Amount: $5.00\nAmount (cents): 500 (net)" | "$5.00"
+  cent_off    | "Amount: $5.01"                            | "$5.01"
+  disagreeing | "Amount: $5.00\nReturn amount: $5.01"      | none
+}
+
+data Slip { check: Check, amount: Amount }
+type Slips = List<Slip> where it.size <= 3
+data Letter { slips: Slips, is_late: Bool }
+
+// Each run has its own file of deposits.
+data Run { new_mail: List<Letter>, deposited: List<Check>, dismiss: u8? }
+type Runs = List<Run> where it.size <= 6
+
+fn Letter.text(self) -> Text {
+  body = @slips.map(slip => "Ref: {slip.check.name}\n{slip.amount.fields}\n\n").join("")
+  day = if @is_late { "Wed Jan  6" } else { "Tue Jan  5" }
+  "From a@b.example {day} 12:00:00 2027\nSubject: Return\n\n{body}\n"
+}
+
+data Row { message: Int, reference: Text, amount: Text }
+
+// Returns the rows that a report has to have for the message at some time.
+fn Letter.rows(self, message: Int) -> List<Row> {
+  Set.of(@slips.filter_map(slip => {
+    Row { message, reference: slip.check.name.upper_ascii(), amount: try slip.amount.shown }
+  })).keys()
+}
+
+fn lines_under(title: Str, report: Str) -> List<Text> {
+  rest = report.cut_text("{title}\n").1 else return []
+  rest.cut_text("\n\n").0.lines()[1..].map(line => line.words().list().join(" "))
+}
+
+fn rows_under(title: Str, report: Str) -> List<Row> {
+  lines_under(title, report).map(line => {
+    words = line.words().list()
+    Row {
+      message: words[0].to_int() else panic("not a row"),
+      reference: words[1],
+      amount: words[2],
+    }
+  })
+}
+
+// Marks the file, and returns the report.
+fn run_once(edit file: List<u8>, deposited: [Check], to_dismiss: [Int]) -> Text {
+  rows = Set.of(deposited).keys().map(check => "{check.name},500,2027-01-04\n").join("")
+  week = deposits.parse("reference,amount_cents,presented_at\n{rows}", new_york())
+  inbox = mailbox.read(file)
+  results = review.review(inbox, week, to_dismiss)
+  file = mailbox.add_marks(file, inbox.insertions(results.marks()))
+  format(results, new_york())
+}
+
+test "over many runs, no notice is lost or dealt with twice, and no deposit is matched twice" (
+  runs: Runs,
+) {
+  var file = List<u8>(), letters = List<Letter>(), dismissed = Set<Int>()
+  var waiting = Set<Row>(), matched = Set<Text>(), dealt_with = 0
+  for run in runs {
+    for letter in run.new_mail {
+      file.extend(letter.text())
+      letters.push(letter)
+      waiting.extend(letter.rows(letters.size))
+    }
+
+    var to_dismiss = List<Int>()
+    if run.dismiss is some(n) and letters.size > 0 { to_dismiss.push(Int(n) % letters.size + 1) }
+    report = run_once(edit file, run.deposited, to_dismiss)
+
+    late = rows_under("Late returns", report)
+    on_time = rows_under("Returns on time", report)
+    expect late.all(row => letters[row.message - 1].is_late)
+    expect on_time.all(row => not letters[row.message - 1].is_late)
+    for row in late + on_time {
+      expect row.amount == "$5.00" and not matched.has(row.reference)
+      matched.add(row.reference)
+    }
+
+    for row in late + on_time + rows_under("Duplicates", report) {
+      expect waiting.has(row) and matched.has(row.reference)
+      waiting.retain(other => other != row)
+      dealt_with += 1
+    }
+
+    // All that's left is listed as unmatched, and none of it has a deposit.
+    expect rows_under("Notices that match nothing", report)
+      == waiting.keys().filter(row => not dismissed.has(row.message))
+    for check in run.deposited {
+      expect not waiting.any(
+        row => row.reference == check.name.upper_ascii() and row.amount == "$5.00"
+      )
+    }
+
+    by_hand = lines_under("To read by hand", report)
+    for at, letter in letters {
+      for slip in letter.slips.filter(each_slip => each_slip.amount is :disagreeing) {
+        line =
+          "{at + 1} unknown Return item {slip.check.name.upper_ascii()} has amounts that differ"
+        expect by_hand.has(line) == not dismissed.has(at + 1)
+      }
+    }
+
+    dismissed.extend(to_dismiss)
+    expect file.utf8_lossy().count("X-Keywords: ") == dealt_with + dismissed.size
+  }
+}
+
+test "the report says when an arrival is unknown, or came before the deposit" {
+  notice = "\nRef: A\nAmount: $5.00\n\n"
+  var file = concat(["From -\n{notice}From a@b.example Sun Jan  3 12:00:00 2027\n{notice}"])
+  report = run_once(edit file, [:a], [])
+  expect lines_under("Returns that may be late", report) == ["1 A $5.00 unknown 2027-01-05"]
+  expect lines_under("Notices that match nothing", report) == [
+    "2 A $5.00 2027-01-03 07:00:00 EST the deposit was presented later, at 2027-01-04 00:00:00 EST",
+  ]
+}
