@@ -59,8 +59,8 @@ None is open. The owner has settled these five.
   that can't be read, only the first is listed.
 - A notice's amount is in dollars unless it or its label says cents, and has two decimals or none.
   A remark in parentheses after it is ignored.
-- A file that can't be read is named once if its message has a handled notice, and otherwise until
-  the message is dismissed. Signatures, and pictures that are part of the text, aren't named.
+- A file that can't be read is named until its message is dismissed, or has notices that have all
+  been handled. Signatures, and pictures that are part of the text, aren't named.
 - A dismissed notice is still matched if its deposit turns up.
 - The report warns if a late return was due in a year for which the calendar lists no holiday.
 - Messages are numbered from 1 in the file's order, leaving out empty ones and a folder's own data.

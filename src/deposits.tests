@@ -1,4 +1,4 @@
-import ./samples { moment, new_york }
+import ./samples { calendar_in, moment, new_york }
 
 fn parse_rows(rows: Str) -> Deposits {
   parse("reference,amount_cents,presented_at\n{rows}", new_york())
@@ -18,6 +18,14 @@ test "a time without an offset is on the bank's clocks" {
   deposits = parse_rows("A,1,2027-01-04 23:30\nB,1,2027-01-04\n").by_reference
   expect deposits["A"].presented_at == moment("2027-01-05T04:30:00Z")
   expect deposits["B"].presented_at == moment("2027-01-04T05:00:00Z")
+}
+
+test "a time that the clocks skip or repeat stays on the date that was written" {
+  // Havana's clocks skipped the first hour of March 10, and repeated that of November 3.
+  rows = "reference,amount_cents,presented_at\nA,1,2024-03-10T00:30\nB,1,2024-11-03T00:30\n"
+  deposits = parse(rows, calendar_in("America/Havana", "")).by_reference
+  expect deposits["A"].presented_at == moment("2024-03-10T01:30:00-04:00")
+  expect deposits["B"].presented_at == moment("2024-11-03T00:30:00-04:00")
 }
 
 test "an amount has to be whole cents" {

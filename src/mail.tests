@@ -133,6 +133,23 @@ test "an attached message's stamp is ignored if it's after its forward's" {
   expect summary(wednesday + with_parts([attached(original)])) == ["A 500 ?..Wed 09"]
 }
 
+test "an attached message's stamp beats its date, and may be the same as its forward's" {
+  original = "Date: 5 Jan 2027 10:00 +0000\n{wednesday}\n{slip}"
+  expect summary(wednesday + with_parts([attached(original)])) == ["A 500 Wed 09..Wed 09"]
+}
+
+test "a picture that's attached is named, even if it has an id as a logo does" {
+  scan = "Content-Type: image/png\nContent-ID: <1>\n"
+    + "Content-Disposition: attachment; filename=scan.png\n\nPNG"
+  expect summary(wednesday + with_parts([scan])) == ["no notice was found", "scan.png"]
+}
+
+test "a label that's left empty above a table takes no value from below it" {
+  mail = read("\nReason:\nRef | Amount | Payer\nB | $1.00 | Ann\n\nThank you\n{slip}", none)
+  expect mail.findings.map(finding => (finding.notice.item.reference, finding.reason?.value))
+    == [("B", none), ("A", none)]
+}
+
 test "files that aren't text are named, apart from logos and signatures" {
   logo = "Content-Type: image/png\nContent-ID: <logo>\n\nPNG"
   signature = "Content-Type: application/pkcs7-signature\n\nSigned"

@@ -237,8 +237,9 @@ pub fn Mailbox.insertions(self, marks: [Mark]) -> List<Insertion> {
   })
 }
 
-// The insertions have to be in the messages' order.
 pub fn add_marks(file: [u8], insertions: [Insertion]) -> List<u8> {
+  require splice.are_in_order(insertions, file.size)
+
   // Apart from the marks' lines, the result is the file byte for byte.
   claim if succeeds { splice.undo(result, insertions) == file }
 

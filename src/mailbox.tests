@@ -16,6 +16,11 @@ test "a folder's own data and empty messages aren't mail" {
   expect messages.map(message => message.mail.subject) == ["Return"]
 }
 
+test "only the first message can be a folder's own data" {
+  header = "Subject: DON'T DELETE THIS MESSAGE -- FOLDER INTERNAL DATA\nX-IMAP: 1 2\n"
+  expect handled("{separator}{notice}{separator}{header}{notice}") == [false, false]
+}
+
 test "a mailbox may be empty, but another kind of file is refused" {
   expect read("").messages.is_empty()
   expect read("reference,amount_cents\n") fails mbox.FormatError {}

@@ -161,12 +161,29 @@ test "a scan is named with its notice, and until it's dismissed if there's no no
   })
 }
 
+test "a scan is named again while one of its message's notices matches nothing" with scenarios {
+  mail = "{thursday}Content-Type: multipart/mixed; boundary=b\n\n"
+    + "--b\n\nRef: A1\nAmount: $100.00\nRef: X\nAmount: $7.00\n"
+    + "--b\nContent-Type: application/pdf; name=scan.pdf\n\n%PDF\n--b--\n"
+  with_mail(mail, () => {
+    _ = summary(command)
+    expect run_command(command).stdout.contains("the attachment scan.pdf can't be read")
+  })
+}
+
 test "the report says when a late verdict is in doubt" with scenarios {
   with_example(() => {
     write_file("holidays", "2026-12-25\n")
     expect run_command(command).stdout.contains("the calendar lists no holiday in 2027.\n")
     write_file("mail", concat([saved_mailbox(), new_mail]))
     expect run_command(command).stdout.contains("message 2, but arrived before it\n")
+  })
+}
+
+test "an old calendar is pointed out for a return that only may be late" with scenarios {
+  with_mail("{friday}\n> Ref: A1\n> Amount: $100.00\n", () => {
+    write_file("holidays", "2026-12-25\n")
+    expect run_command(command).stdout.contains("the calendar lists no holiday in 2027.\n")
   })
 }
 
@@ -323,6 +340,8 @@ test "an older mark still settles its notice and holds its deposit" with scenari
     ("Item reference: X\nTrace number: A1\nAmount: $100.00", 0, 0),
     ("Ref: A1\nCheck amount: $100.00\nReturn amount: $85.00", 0, 1),
     ("Ref: X\nCheck amount: $100.00\nReturn amount: $100.00\nRef: A1\nCheck amount: $7.00", 2, 0),
+    ("Ref: X\nAmount: $100.00\n\nRef: X\nTrace number: A1\nAmount: $100.00", 0, 0),
+    ("Ref: X\nTrace number: A1\nAmount: $7.00\n\nRef: Y\nTrace number: A1\nAmount: $100.00", 1, 0),
     ("Item reference: A1\nTrace number: X\nAmount in cents: 100 (net)", 1, 0),
   )
   marked = thursday.replace("Received:", "{older_mark}Received:")

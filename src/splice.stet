@@ -13,9 +13,13 @@ pub spec fn undo(bytes: [u8], insertions: [Insertion]) -> [u8]? {
   undo(bytes[..start] + bytes[end..], earlier)
 }
 
+pub fn are_in_order(insertions: [Insertion], file_size: Size) -> Bool {
+  (insertions.all(insertion => insertion.at <= file_size))
+    and (every i in 1..insertions.size { insertions[i - 1].at <= insertions[i].at })
+}
+
 pub fn insert(file: [u8], insertions: [Insertion]) -> List<u8> {
-  require every insertion in insertions { insertion.at <= file.size }
-  require every i in 1..insertions.size { insertions[i - 1].at <= insertions[i].at }
+  require are_in_order(insertions, file.size)
 
   // Apart from the insertions, the result is the file byte for byte.
   claim undo(result, insertions) == file
