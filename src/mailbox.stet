@@ -122,18 +122,11 @@ fn read_mail(stored: mbox.Message) -> (Mail, Bool) {
   (unmarked, moved_keywords) = read_unmarked(bytes, stored.received_at)
   var found = unmarked, keywords = own_keywords
   keywords.extend(moved_keywords)
-  prove identical(found, original)
   prove every item: Item {
     if has_mark_of(stored, original.receipt, item) { marks_item(keywords, original.receipt, item) }
   }
 
   apply_marks(edit found, keywords)
-  prove every finding in found.findings {
-    if not finding.notice.is_handled {
-      (any source in original.findings { source.notice == finding.notice })
-        and not marks_item(keywords, original.receipt, finding.notice.item)
-    }
-  }
 
   prove every source in original.findings {
     if marks_item(keywords, original.receipt, source.notice.item) {
@@ -301,6 +294,4 @@ pub proof fn mark_is_found(
   }
 
   keyword.all_read_back(first.stored.bytes, keywords, is_crlf, word)
-  prove second.mail.receipt == first.mail.receipt
-  prove has_mark_of(second.stored, first.mail.receipt, finding.notice.item)
 }

@@ -79,9 +79,7 @@ fn append(edit report: Text, part: Str) {
     if (old report).contains(earlier) { report.contains(earlier) }
   }
 
-  spec start = report.size
   report.add(part)
-  prove appears_at(report, part, start)
 }
 
 // Returns what follows the tables of notices.

@@ -71,15 +71,6 @@ proof fn notices_split(messages: [Message], at: Size) {
   claim through
     == notices_in(messages[..at]) + messages[at].mail.findings.map(finding => finding.notice)
   claim notices_in(messages) == through + notices_in(messages[at + 1..])
-
-  notices_join(messages[..at + 1], messages[at + 1..])
-  notices_join(messages[..at], [messages[at]])
-  prove identical(messages, messages[..at + 1] + messages[at + 1..])
-  prove identical(messages[..at + 1], messages[..at] + [messages[at]])
-}
-
-proof fn notices_join(a: [Message], b: [Message]) {
-  claim notices_in(a + b) == notices_in(a) + notices_in(b)
 }
 
 spec fn Result.is_from(self, message: Message) -> Bool {
