@@ -101,7 +101,8 @@ spec fn has_mark_of(stored: mbox.Message, receipt: Str, item: Item) -> Bool {
 // Also returns whether the message has been dismissed.
 fn read_mail(stored: mbox.Message) -> (Mail, Bool) {
   // The lines on top decide nothing but which notices are handled.
-  spec original = read_unmarked(keyword.without_marks(stored.bytes), stored.received_at).0
+  spec as_sent = read_unmarked(keyword.without_marks(stored.bytes), stored.received_at)
+  spec original = as_sent.0
   claim result.0.receipt == original.receipt
   claim every finding in result.0.findings {
     if not finding.notice.is_handled {
@@ -116,6 +117,12 @@ fn read_mail(stored: mbox.Message) -> (Mail, Bool) {
         finding.notice == Notice { ..source.notice, is_handled: true }
       }
     }
+  }
+
+  // A notice is never skipped unless its own keyword is on top of its message, or in the header.
+  claim every finding in result.0.findings {
+    word = keyword.word_for(original.receipt, :handled(finding.notice.item))
+    if finding.notice.is_handled { keyword.has_mark(stored.bytes, word) or as_sent.1.has(word) }
   }
 
   (bytes, own_keywords) = keyword.strip(stored.bytes)
