@@ -1,7 +1,13 @@
 # Notes
 
 ## Questions about the spec
-None is open. The owner has settled these five.
+One is open.
+- **Should a message's `Content-Length` be believed?** Mutt and Dovecot write it in place of quoting
+  `From ` lines, so we believe one that ends exactly at a separator or at the file's end.
+  But other programs pass on a sender's own, and a wrong one that fits hides the messages that it
+  covers, which can break rule 3. If the bank's export quotes those lines, it's safer to ignore it.
+
+The owner has settled these five.
 - **Where do the marks go, if the header mustn't change?** An mbox file keeps keywords in
   `X-Keywords` lines among a message's header fields. We take those lines to belong to the file and
   not to the notice. Marking adds such lines, and changes or removes no byte that was there.

@@ -65,30 +65,63 @@ A return is listed as one that **may be late** when the mailbox can't settle it,
 a quote or a forward that came after the deadline. Look up when the original came.
 
 ## What's proved
+The proofs start from what has been read: each deposit's reference, amount and time, the holidays,
+each message as the mbox library returns it, and each notice's fields and arrival time.
+
+**Deadlines**
 - A deadline's day is the first one after presentment that's neither a weekend nor a listed holiday,
   in the bank's time zone, and the deadline is the start of the day after it.
-- Given a notice's fields, it yields an item to match only if every one of its amounts reads as that
-  item's number of cents.
-- Given the deposits and the notices as they were read, with their arrival times and marks:
-  - A match is with the deposit filed under the notice's reference, and agrees with it to the cent.
-  - No deposit gets two matches in a run, or gets one when a notice that fits it is already marked.
-  - A notice that fits a deposit is never called unmatched, and only a marked notice is skipped.
-  - A return is called on time exactly when it had arrived by the deadline. It's called late only if
-    it arrived after that, and no notice of the item arrived between presentment and the deadline.
-- The mailbox that's saved is the one that was read with text inserted, and no other byte changed.
-  It's saved only after the report has been printed, and never in a dry run.
+- Each deposit is filed under its own reference, with that deadline for its own time of presentment.
+
+**Matches**
+- Every notice that's found gets a result. One that fits a deposit is never called unmatched.
+- A deposit is matched only to a notice that has its reference, at least one amount, and no amount
+  that differs from it by a cent. Turning a field's text into cents is only tested.
+- No deposit gets two matches in a run. The match is the first of its notices to arrive.
+- A later run that finds the match's mark doesn't match that deposit again.
+
+**Lateness**
+- A return is called on time exactly when it had arrived by the deadline.
+- It's called late exactly when it's known to have arrived after that, and no copy of it is dated by
+  the deadline. A notice that came before the presentment doesn't count as a copy.
+- If a deposit has notices, and all of them are new and known to be late, one is reported as late.
+
+**The report and the marks**
+- Each match and duplicate has a row under the right title, with its message, reference and amount.
+  So does each unmatched notice, until it's dismissed. The proof stops at the cells that are handed
+  to the library that lays out a table.
+- The marks are for that report's matches and duplicates, all of them, and for messages that were
+  named in `--dismiss`. They're saved only after that report has been printed, and never in a dry
+  run. Any other run that succeeds has saved them.
+- The mailbox that's saved is the one that was read, byte for byte, with one `X-Keywords` line for
+  each mark. That goes straight after its message's separator, which the proof takes to be the first
+  line with `From ` from where the mbox library says that the message starts.
+- A message with a notice's line on top is read as having that notice, handled. A notice is skipped
+  only if its message holds its keyword. Keywords are 64 bits of a hash, so two could be the same,
+  though that's most unlikely.
+
+## What's checked at run time
+Before it saves, each run divides the marked mailbox into messages again. It has to find the same
+ones, each with just its own marks on top. Otherwise it saves nothing, names the message's line, and
+exits with 3. The one known cause is a wrong `Content-Length` field, which you can delete.
+
+That check can't foresee mail that's added later. If a wrong `Content-Length` happens to end exactly
+where a later message does, they're read as one message, which arrived when the first did. A late
+return can then be called on time, or be matched a second time.
 
 ## What's only tested
-- Reading the three files: finding the notices, their amounts, arrival times and marks, and filing
-  each deposit under its reference with its deadline.
+- Reading the three files: the deposits' rows, the holidays, dividing the mailbox into messages, and
+  finding the notices, their amounts and their arrival times. That includes telling a quote or a
+  forward from a notice that was mailed to us.
 - Which fields belong to which notice, which reference and reason are taken, and that marks from
   older versions still count.
-- That a return which was mailed late is called late, and not just "may be late".
-- That the report shows every result, and that only handled notices are marked.
-- That the inserted text is just `X-Keywords` lines, each between a separator line and its header.
+- The report's other columns, its totals and warnings, and the list to read by hand.
+- That a dismissed message stays dismissed, and that a sound mailbox passes the check above.
 - That a crash or a failing disk leaves all of a run's marks or none, and that two runs at once, or
   mail that's added while the report prints, lose nothing.
 
-The tests compare generated mailboxes with a plain model over two runs, read generated notices back
-from twelve layouts, and run the built program on 100,000 messages. The whole mailbox is held in
-memory, which takes five to eight times its size, and more if it's mostly very short notices.
+The tests compare generated mailboxes with a plain model over two runs, hold the printed reports of
+up to six runs against the rules, mark mailboxes that are made of awkward lines, read generated
+notices back from twelve layouts, and run the built program on 100,000 messages. The whole mailbox
+is held in memory, which takes five to eight times its size, and more if it's mostly very short
+notices.
