@@ -383,3 +383,23 @@ test "there's no run without a zone" with scenarios {
     expect saved_mailbox() == example_mailbox
   })
 }
+
+test "a return in an HTML table is found when the plain version only shows a quoted one"
+    with scenarios {
+  mail = "{friday}Content-Type: multipart/alternative; boundary=b\n\n"
+    + "--b\n\nOne more:\nItem reference Amount\nA2 $200.00\n\n> Ref: A1\n> Amount: $100.00\n"
+    + "--b\nContent-Type: text/html\n\nOne more:<table><tr><td>Item reference<td>Amount"
+    + "<tr><td>A2<td>$200.00</table><blockquote>Ref: A1<br>Amount: $100.00</blockquote>\n--b--\n"
+  with_mail(mail, () => {
+    expect summary(command)
+      == "1 late, 1 maybe late, 0 on time, 0 unmatched, 0 duplicate, 0 to read, 0 handled before."
+  })
+}
+
+test "a slip that gives no notice is named, even beside a notice" with scenarios {
+  mail = "{friday}Content-Type: multipart/mixed; boundary=b\n\n--b\n\nRef: A1\nAmount: $100.00\n"
+    + "--b\nContent-Type: text/csv; name=more.csv\n\nItem,Amt\nA2,200.00\n--b--\n"
+  with_mail(mail, () => {
+    expect run_command(command).stdout.contains("the attachment more.csv can't be read")
+  })
+}
