@@ -226,3 +226,55 @@ test "a broken row after a blank line in HTML or CSV is still a problem" {
   )
   expect summary(wednesday + with_parts([part])) == ["item B-2 has no amount"]
 }
+
+// The ways in which a message can carry a notice. The last two are beyond the reader.
+type Carrier =
+  | both_versions
+  | quote_in_both
+  | html_table
+  | slip
+  | attached_message
+  | odd_slip
+  | attached_prose
+
+type Carriers = List<Carrier> where it.size <= 6
+
+test "each notice is found, or its file is named, whatever else its message has" (
+  carriers: Carriers,
+) {
+  var plain = "Hello\n", page = "Hello", files = List<Text>()
+  var found = List<Text>(), named = List<Text>()
+  for at, carrier in carriers {
+    (fields, name) = ("Ref: R{at}\nAmount: 5.00", "file{at}")
+    match carrier {
+      :both_versions => {
+        plain.add("\n{fields}\n")
+        page.add("<p>{fields.replace("\n", "<br>")}</p>")
+      }
+      :quote_in_both => {
+        plain.add("\n> {fields.replace("\n", "\n> ")}\n")
+        page.add("<div class=quote>{fields.replace("\n", "<br>")}</div>")
+      }
+      :html_table => {
+        plain.add("\nRef Amount\nR{at} 5.00\n")
+        page.add("<table><tr><td>Ref<td>Amount<tr><td>R{at}<td>5.00</table>")
+      }
+      :slip => files.push(file("{name}.txt", fields))
+      :attached_message => files.push(attached("{wednesday}\n{fields}"))
+      :odd_slip => files.push(file("{name}.csv", "Item,Amt\nR{at},5.00\n"))
+      :attached_prose => files.push(file("{name}.eml", "\nWe return R{at} for $5.00.\n"))
+    }
+
+    match carrier {
+      :odd_slip => named.push("{name}.csv")
+      :attached_prose => named.push("{name}.eml")
+      :quote_in_both => found.push("R{at} 500 ?..Wed 09")
+      else => found.push("R{at} 500 Wed 09..Wed 09")
+    }
+  }
+
+  versions = "Content-Type: multipart/alternative; boundary=v\n\n"
+    + "--v\n\n{plain}\n--v\nContent-Type: text/html\n\n{page}\n--v--"
+  if found.is_empty() { named.push("no notice was found") }
+  expect summary(wednesday + with_parts([versions] + files)).sorted() == (found + named).sorted()
+}
