@@ -65,8 +65,11 @@ The owner has settled these five.
   that can't be read, only the first is listed.
 - A notice's amount is in dollars unless it or its label says cents, and has two decimals or none.
   A remark in parentheses after it is ignored.
-- A file that can't be read is named until its message is dismissed, or has notices that have all
-  been handled. Signatures, and pictures that are part of the text, aren't named.
+- A message's plain and HTML versions are both read. For a notice that's in both, the plain one
+  decides the reason, whether it's quoted, and whether its amounts differ.
+- An attached file or message that gives no part of a notice counts as one that can't be read. It's
+  named until its message is dismissed, or has notices that have all been handled. Signatures, and
+  pictures that are part of the text, aren't named.
 - A dismissed notice is still matched if its deposit turns up.
 - The report warns if a late return was due in a year for which the calendar lists no holiday.
 - Messages are numbered from 1 in the file's order, leaving out empty ones and a folder's own data.

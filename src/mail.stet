@@ -4,12 +4,12 @@ import extra/mime { Headers, Part }
 import ./entry { Entry, older_readings }
 import ./finding { Finding }
 import ./html_text
-import ./item { Item }
+import ./item { Cents, Item, Reference }
 import ./matching { Arrival, Notice }
 import ./notice_text
 
 // `problems` says, in words for the clerk, where a notice may have been missed. `unread_files`
-// names the attachments that aren't text, such as scans.
+// names the attachments that gave nothing, such as scans.
 pub data Mail {
   sender: Text,
   subject: Text,
@@ -105,7 +105,7 @@ fn format_of(headers: Headers) -> Format {
 // that any of them gives.
 type Search {
   findings: Map<Item, Finding> = Map(),
-  entries_read: Int = 0,  // those with a reference and a readable amount, with repeats
+  entries_read: Int = 0,  // with repeats
   without_item: List<Entry> = [],
   older_items: Set<Item> = Set(),
   problems: Set<Text> = Set(),
@@ -128,25 +128,66 @@ fn Search.add_message(edit self, message: Part, arrival: Arrival) {
 
   // A forward carries the original's text and files, however its sender's program marks them.
   own = if is_forward(message.headers) { arrival.of_copy() } else { arrival }
-  read_before = @entries_read
-  for part in message.body_parts("text/plain") { @add_text(part, own) }
-
-  // The plain version may only tell the reader to look at the HTML.
-  if @entries_read == read_before {
-    for part in message.body_parts("text/html") { @add_text(part, own) }
-  }
+  @add_body(message, own)
 
   for part in message.attachments() {
+    news_before = @news()
     match format_of(part.headers) {
-      :text | :html | :csv => @add_text(part, own)
+      :text | :html | :csv => _ = @add_text(part, own)
       :message => {
         bytes = @decode(part)
         attached = @parse(bytes)
         @add_message(attached, arrival_of_attached(attached.headers, arrival))
       }
-      :decoration => {}
-      :other => @unread_files.push(part.headers.file_name() else part.headers.content_type())
+      :decoration => continue
+      :other => {}
     }
+
+    if @news() == news_before {
+      @unread_files.push(part.headers.file_name() else part.headers.content_type())
+    }
+  }
+}
+
+// Grows whenever a part gives something for the report.
+fn Search.news(self) -> Int { @entries_read + @problems.size + @unread_files.size }
+
+// What a message's plain version says, which its HTML version neither repeats nor overrules.
+type PlainVersion {
+  items: Set<Item> = Set(),
+
+  // These are from notices that have an amount, and another that isn't the same.
+  doubtful_references: Set<Reference> = Set(),
+  doubtful_amounts: Set<Cents> = Set(),
+}
+
+fn PlainVersion.add(edit self, entry: Entry) {
+  if entry.item() is some(found) {
+    @items.add(found)
+  } else if entry.reference() is some(reference) and not entry.readable_amounts().is_empty() {
+    @doubtful_references.add(reference)
+    @doubtful_amounts.add_all(entry.readable_amounts())
+  }
+}
+
+fn PlainVersion.covers(self, entry: Entry) -> Bool {
+  if entry.item() is some(found) {
+    return @items.has(found) or @doubtful_references.has(found.reference)
+  }
+
+  not entry.has(:reference) and @doubtful_amounts.has_any(entry.readable_amounts())
+}
+
+// The plain version shows best what's quoted, but may lack a table, or all of the text.
+fn Search.add_body(edit self, message: Part, arrival: Arrival) {
+  var plain = PlainVersion {}, starts = Set<Int>()
+  for part in message.body_parts("text/plain") {
+    starts.add(part.start)
+    for entry in @add_text(part, arrival) { plain.add(entry) }
+  }
+
+  for part in message.body_parts("text/html") {
+    if not starts.has(part.start) { _ = @add_text(part, arrival, plain) }
   }
 }
 
@@ -163,7 +204,13 @@ fn is_forward(headers: Headers) -> Bool {
     .any(word => word.starts_with("fw:") or word.starts_with("fwd:"))
 }
 
-fn Search.add_text(edit self, part: Part, arrival: Arrival) {
+// Returns the part's entries.
+fn Search.add_text(
+  edit self,
+  part: Part,
+  arrival: Arrival,
+  plain: PlainVersion = PlainVersion {},
+) -> List<Entry> {
   // A notice is checked with all of the fields that were read for it.
   claim before Finding.of(checked, _) {
     any notice_text.read(_) returned entries { entries.has(checked) }
@@ -174,19 +221,23 @@ fn Search.add_text(edit self, part: Part, arrival: Arrival) {
   text = match format_of(part.headers) {
     :html => html_text.to_text(source)
     :csv => notice_text.from_csv(source) catch error {
-      return @add_damage("in a CSV slip, {error}")
+      @add_damage("in a CSV slip, {error}")
+      return []
     }
     else => source
   }
 
   entries = notice_text.read(text)
-  for entry in entries { @add_entry(entry, arrival) }
+  for entry in entries {
+    if not plain.covers(entry) { @add_entry(entry, arrival) }
+  }
+
+  @entries_read += entries.size
   @older_items.extend(older_readings(entries))
+  entries
 }
 
 fn Search.add_entry(edit self, entry: Entry, arrival: Arrival) {
-  // One whose amounts differ counts too, or its HTML version might be matched in its place.
-  if entry.has(:reference) and not entry.readable_amounts().is_empty() { @entries_read += 1 }
   found = Finding.of(entry, arrival) else return @without_item.push(entry)
   if edit @findings.get(found.notice.item) is some(earlier) { return earlier.merge(found) }
   item = copy found.notice.item
