@@ -403,3 +403,12 @@ test "a slip that gives no notice is named, even beside a notice" with scenarios
     expect run_command(command).stdout.contains("the attachment more.csv can't be read")
   })
 }
+
+test "a notice that a reply quotes without > marks isn't called late" with scenarios {
+  reply = "{friday.replace("Return", "Re: Return")}\nDid we get this one?\n\n"
+    + "From: Ops <ops@x.example>\nDate: Thursday, January 14, 2027 at 10:00 AM\n"
+    + "To: Ann <ann@bank.example>\nSubject: Return\n\nRef: A1\nAmount: $100.00\n"
+  with_mail(reply, () => {
+    expect summary(command).starts_with("0 late, 1 maybe late, 0 on time, 0 unmatched,")
+  })
+}
