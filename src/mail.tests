@@ -278,3 +278,35 @@ test "each notice is found, or its file is named, whatever else its message has"
   if found.is_empty() { named.push("no notice was found") }
   expect summary(wednesday + with_parts([versions] + files)).sorted() == (found + named).sorted()
 }
+
+// What mail programs write above the message that a reply copies in.
+table Intro     | text: Str {
+  outlook       | "From: Ops\nSent: Tuesday\nTo: Ann\nSubject: Return"
+  outlook_mac   | "From: Ops\nDate: Tuesday\nTo: Ann\nSubject: Return"
+  wrapped       | "From: Ops On Behalf Of\nFirst Bank\nSent: Tuesday"
+  bold          | "*From:* Ops\n*Sent:* Tuesday\n*Subject:* Return"
+  notes         | "From:\tOps\n\nTo:\tAnn\n\nSubject:\tReturn"
+  notes_forward | "----- Forwarded by Ann/Bank on 01/06/2027 -----"
+  original      | "-----Original Message-----"
+  wrote         | "On Tuesday, January 5, 2027, Ops wrote:"
+  wrote_wrapped | "On Tuesday, January 5, 2027, First Bank Operations\nwrote:"
+}
+
+test "however a reply quotes a notice, only its own arrived with it" {
+  (intro, mark, gap) = (each(Intro.all).text, each("", "> "), each("\n", "\n\n"))
+  header = each("Subject: [EXTERNAL] RE: Return\n", "In-Reply-To: <1@x>\n", "References: <1@x>\n")
+  text = "{slip}\n{intro}{gap}{mark}Item reference: B\n{mark}Amount: 1.00\n"
+  body = each("\n{text}", "Content-Type: text/html\n\n{text.replace("\n", "<br>")}")
+  expect summary(wednesday + header + body) == ["A 500 Wed 09..Wed 09", "B 100 ?..Wed 09"]
+}
+
+test "a memo's heading, or a marked quote above it, doesn't make a notice a copy" {
+  (memo, reply) = ("From: First Bank\nTo: Returns\nSubject: Return\n\n{slip}", "Subject: Re: Hi\n")
+  message = each(
+    "Subject: Return\n\n{memo}",
+    reply + with_parts([file("slip.txt", memo)]),
+    "{reply}\nOn Tuesday, Ann wrote:\n\n> From: Ops\n> Subject: Any returns?\n\n{slip}",
+    "{reply}\nItem reference: A\nFrom: Ann Lee\nAmount: $5.00\n",
+  )
+  expect summary(wednesday + message) == ["A 500 Wed 09..Wed 09"]
+}
