@@ -43,7 +43,9 @@ The owner has settled these five.
   separator line, which is taken as UTC unless it gives an offset. Without that, it's unknown.
 - An attached message arrived no earlier than its own `Received` or `Date`, so it's late if that is.
   If any copy is dated by the deadline, a return that came after it only "may be late".
-- Everything in a message whose subject has `Fw:` or `Fwd:` counts as a copy.
+- Everything in a message whose subject has `Fw:` or `Fwd:` counts as a copy. So does text
+  with `>` marks, and all that follows a divider such as `-----Original Message-----`. In a reply's
+  own text, so does all that follows a copied header, or a `wrote:` with no `>` marks below it.
 - Of several notices for a deposit, the first to arrive is the match, and a tie goes to the first in
   the file. One that an earlier run handled keeps the deposit, even if an older one turns up.
 - A mark from an older version counts even if its notice now reads differently. The deposit that it

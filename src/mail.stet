@@ -180,14 +180,15 @@ fn PlainVersion.covers(self, entry: Entry) -> Bool {
 
 // The plain version shows best what's quoted, but may lack a table, or all of the text.
 fn Search.add_body(edit self, message: Part, arrival: Arrival) {
+  in_reply = is_reply(message.headers)
   var plain = PlainVersion {}, starts = Set<Int>()
   for part in message.body_parts("text/plain") {
     starts.add(part.start)
-    for entry in @add_text(part, arrival) { plain.add(entry) }
+    for entry in @add_text(part, arrival, in_reply) { plain.add(entry) }
   }
 
   for part in message.body_parts("text/html") {
-    if not starts.has(part.start) { _ = @add_text(part, arrival, plain) }
+    if not starts.has(part.start) { _ = @add_text(part, arrival, in_reply, plain) }
   }
 }
 
@@ -198,10 +199,19 @@ fn Search.decode(edit self, part: Part) -> List<u8> {
   }
 }
 
-fn is_forward(headers: Headers) -> Bool {
+fn subject_has(headers: Headers, tag: Str) -> Bool {
   subject = (headers.get_text("subject") else "").lower_ascii()
-  subject.split_in(ascii_set(" []"))
-    .any(word => word.starts_with("fw:") or word.starts_with("fwd:"))
+  subject.split_in(ascii_set(" []")).any(word => word.starts_with(tag))
+}
+
+fn is_forward(headers: Headers) -> Bool {
+  subject_has(headers, "fw:") or subject_has(headers, "fwd:")
+}
+
+fn is_reply(headers: Headers) -> Bool {
+  subject_has(headers, "re:")
+    or headers.get("in-reply-to") is not none
+    or headers.get("references") is not none
 }
 
 // Returns the part's entries.
@@ -209,11 +219,12 @@ fn Search.add_text(
   edit self,
   part: Part,
   arrival: Arrival,
+  in_reply: Bool = false,
   plain: PlainVersion = PlainVersion {},
 ) -> List<Entry> {
   // A notice is checked with all of the fields that were read for it.
   claim before Finding.of(checked, _) {
-    any notice_text.read(_) returned entries { entries.has(checked) }
+    any notice_text.read(_, _) returned entries { entries.has(checked) }
   }
 
   _ = @decode(part)  // This notes any damage, which `text_lossy` would hide.
@@ -227,7 +238,7 @@ fn Search.add_text(
     else => source
   }
 
-  entries = notice_text.read(text)
+  entries = notice_text.read(text, in_reply)
   for entry in entries {
     if not plain.covers(entry) { @add_entry(entry, arrival) }
   }

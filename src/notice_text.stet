@@ -158,7 +158,24 @@ fn begins_earlier_message(line: Str, previous: Str) -> Bool {
   words = line.trim_chars(ascii_set(" -:")).lower_ascii()
   words is "original message" | "forwarded message" | "begin forwarded message"
     or words.starts_with("forwarded message from ")
+    or line.starts_with("----- Forwarded by ")
     or (previous.starts_with("From:") and line.starts_with("Sent:"))
+}
+
+// The weaker signs of a message that's copied in without > marks: its header, or a line that says
+// who wrote it. They count only in a reply, since a notice may be headed like a memo.
+type ReplySigns { has_from: Bool = false, is_after_wrote: Bool = false }
+
+// Returns whether an earlier message has begun by this line.
+fn ReplySigns.add_line(edit self, line: Str, marks: Int) -> Bool {
+  if line.is_blank() and marks == 0 { return false }
+
+  is_after_wrote = replace(edit @is_after_wrote, marks == 0 and line.trim().ends_with("wrote:"))
+  if marks > 0 { return false }
+
+  field = line.trim_prefix("*")
+  if field.starts_with("From:") { @has_from = true }
+  is_after_wrote or (@has_from and (field.starts_with("Sent:") or field.starts_with("Subject:")))
 }
 
 // Stands for a blank line of an HTML or CSV file. It can divide two notices, but unlike a gap in
@@ -178,8 +195,9 @@ pub fn from_csv(text: Str) -> Text {
   lines
 }
 
-pub fn read(text: Str) -> List<Entry> {
+pub fn read(text: Str, is_reply: Bool = false) -> List<Entry> {
   var collector = Collector {}, earlier_messages = 0, previous = "", is_after_blank = false
+  var signs = ReplySigns {}
   for written in text.trim_prefix("\u{feff}").replace("\u{a0}", " ").lines() {
     indent = written.skip(0, ascii_set("> "))
     (marks, line) = (written[..indent].count(">"), written[indent..])
@@ -190,6 +208,7 @@ pub fn read(text: Str) -> List<Entry> {
 
     // Inside a marked quote, the marks already show where the earlier message ends.
     if marks == 0 and begins_earlier_message(line, previous) { earlier_messages += 1 }
+    if is_reply and signs.add_line(line, marks) { earlier_messages += 1 }
     collector.quote_depth = earlier_messages + marks
     collector.add_line(line, is_after_blank)
     (previous, is_after_blank) = (line, line.is_blank())
