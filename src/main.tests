@@ -412,3 +412,20 @@ test "a notice that a reply quotes without > marks isn't called late" with scena
     expect summary(command).starts_with("0 late, 1 maybe late, 0 on time, 0 unmatched,")
   })
 }
+
+test "a reference with a colon isn't cut short, and nor is a reason" with scenarios {
+  mail = "{friday}\nRef: A1:2\nAmount: $100.00\nReason: Refer to maker: no signature\n"
+  with_mail(mail, () => {
+    write_file(
+      "deposits",
+      "reference,amount_cents,presented_at\nA1,10000,2027-01-13\nA1:2,10000,2027-01-14\n",
+    )
+    expect_report("""
+      Returns on time
+      Message  Reference   Amount  Arrived                  Due by end of  Reason
+            1  A1:2       $100.00  2027-01-15 10:00:00 EST  2027-01-15     Refer to maker: no signature
+
+      0 late, 0 maybe late, 1 on time, 0 unmatched, 0 duplicate, 0 to read, 0 handled before.
+      """)
+  })
+}
