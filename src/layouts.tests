@@ -171,3 +171,27 @@ test "adding a trace number or a reason code to each notice changes nothing" (
     expect (layout, read_back(notices, layout)) == (layout, before)
   }
 }
+
+table Joiner | text: Str {
+  colon      | ":"
+  dash       | "-"
+  slash      | "/"
+  dot        | "."
+  space      | " "
+  hash       | "#"
+  bracket    | "("
+  apostrophe | "'"
+  accent     | "É"
+}
+
+test "a reference and a reason are read whole, whatever is inside them" (joiners: List<Joiner>) {
+  rest = joiners.map(joiner => "{joiner.text}7").join("")
+  fields = [
+    Field { label: :item_reference, value: "R{rest}" },
+    Field { label: :reason, value: "Why{rest}" },
+    Field { label: :amount, value: "$5.00" },
+  ]
+  for layout in Layout.all {
+    expect (layout, read_back([fields], layout)) == (layout, ["R{rest} 500 Why{rest}"])
+  }
+}
