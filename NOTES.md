@@ -62,7 +62,8 @@ The owner has settled these five.
 - In HTML, a blank line is an empty line or row, the start or end of a table, or the end of a
   paragraph that has several lines. Paragraphs of one line each are just lines.
 - A line of dashes isn't a blank line. Labels are the same if their words are, so `Ref #` is `Ref`
-  and `Ref no` isn't. A comma or a semicolon between a value and the next label is left out.
+  and `Ref no` isn't. A value runs to the end of its line or cell, or to the next label that we
+  know. A comma or a semicolon before that label is left out.
 - A notice with several amounts and no reference is listed by its first amount. Of several amounts
   that can't be read, only the first is listed.
 - A notice's amount is in dollars unless it or its label says cents, and has two decimals or none.

@@ -149,7 +149,29 @@ pub fn older_readings(entries: [Entry]) -> List<Item> {
     }
   }
 
+  // A third ended each value at its first colon.
+  for entry in entries {
+    if entry.fields.any(field => field.value.has(':'))
+        and entry.cut_at_colons().item() is some(misread) {
+      items.push(misread)
+    }
+  }
+
   items
+}
+
+fn Entry.cut_at_colons(self) -> Entry {
+  var shortened = Entry {}
+  for field in @fields {
+    match field.value.cut(':') {
+      (_, none) => shortened.fields.push(field)
+      (start, some(_)) => if Value.of(start.trim()) is some(value) {
+        shortened.add(field.label, value)
+      }
+    }
+  }
+
+  shortened
 }
 
 fn Entry.older_item(self) -> Item? {

@@ -343,6 +343,8 @@ test "an older mark still settles its notice and holds its deposit" with scenari
     ("Ref: X\nAmount: $100.00\n\nRef: X\nTrace number: A1\nAmount: $100.00", 0, 0),
     ("Ref: X\nTrace number: A1\nAmount: $7.00\n\nRef: Y\nTrace number: A1\nAmount: $100.00", 1, 0),
     ("Item reference: A1\nTrace number: X\nAmount in cents: 100 (net)", 1, 0),
+    ("Ref: A1:2\nAmount: $100.00", 1, 0),
+    ("Ref: A1\nAmount: $100.00: NSF", 0, 1),
   )
   marked = thursday.replace("Received:", "{older_mark}Received:")
   with_mail("{marked}\n{body}\n\n{friday}\nRef: A1\nAmount: $100.00\n", () => {

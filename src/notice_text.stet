@@ -94,15 +94,27 @@ fn Collector.add_value(edit self, written: Str) {
 fn Collector.add_cell(edit self, cell: Str, is_after_blank: Bool) {
   pieces = cell.split(':').list()
   label = parse_label(pieces[0])
-  if label is none and pieces.size == 1 { return @add_value(cell) }
 
-  // Between two colons are one field's value and the next one's label.
+  // Between two colons may be one field's value and the next one's label.
+  cuts = List.filled_by(pieces.size, at => {
+    if 0 < at < pieces.size - 1 { cut_last_label(pieces[at]) } else { none }
+  })
+
+  has_unknown_label = cell.contains(": ") or cell.ends_with(":")
+  if label is none and cuts.all(cut => cut is none) and not has_unknown_label {
+    return @add_value(cell)
+  }
+
+  // A value runs up to the next label, so any other colon is part of it.
   @await_value(label, is_after_blank)
+  var value = List<Str>()
   for at in 1..pieces.size {
-    has_next = at + 1 < pieces.size
-    next = if has_next { cut_last_label(pieces[at]) } else { none }
-    @add_value(next?.0 else pieces[at])
-    if has_next { @await_value(next?.1) }
+    value.push(cuts[at]?.0 else pieces[at])
+    if cuts[at] is none and at + 1 < pieces.size { continue }
+
+    @add_value(value.join(":").trim_chars(ascii_set(" :")))
+    value.clear()
+    if cuts[at] is some((_, next)) { @await_value(next) }
   }
 }
 
