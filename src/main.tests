@@ -431,3 +431,45 @@ test "a reference with a colon isn't cut short, and nor is a reason" with scenar
       """)
   })
 }
+
+// Each table follows a notice for A1, so nothing else would send its message to be read by hand.
+fn report_on_table(content_type: Str, rows: Str) -> Text {
+  write_file("mail", "{friday}Content-Type: {content_type}\n\nRef: A1 Amount: $100.00\n\n{rows}\n")
+  run_command(command).stdout
+}
+
+test "a table is read though a heading has a digit" with scenarios {
+  with_mail("", () => {
+    rows = "Account (last 4) | Ref | Amount | Reason\n1234 | A2 | $200.00 | NSF"
+    expect report_on_table("text/plain", rows).contains("\n2 late,")
+  })
+}
+
+test "a row that's too tight isn't lost because of a blank line above it" with scenarios {
+  with_mail("", () => {
+    rows = "Ref  Amount\n\nA3   $300.00\nDEP-2 $200.00"
+    expect report_on_table("text/plain", rows).contains("item DEP-2 $200.00 has no amount")
+  })
+}
+
+test "a payer isn't shown as the reason that a row left empty" with scenarios {
+  with_mail("", () => {
+    rows = "Ref  Amount   Reason  Payer\nA2   $200.00          Ann Lee"
+    report = report_on_table("text/plain", rows)
+    expect report.contains("\n2 late,") and not report.contains("Ann Lee")
+  })
+}
+
+test "a cell of several lines doesn't break an HTML row" with scenarios {
+  with_mail("", () => {
+    rows = "<table><tr><th>Ref<th>Payer<th>Amount<tr><td>A2<td>Ann Lee<br>1 Elm St<td>$200.00"
+    expect report_on_table("text/html", rows).contains("\n2 late,")
+  })
+}
+
+test "a reason below a row doesn't hide the rows after it" with scenarios {
+  with_mail("", () => {
+    rows = "Ref  Amount\nA2   $200.00\nReason: NSF\nA3   $300.00\nReason: Closed"
+    expect report_on_table("text/plain", rows).contains("\n3 late,")
+  })
+}
