@@ -2,6 +2,7 @@
 import csv
 import unicode
 import ./entry { Entry, Kind, Label, Value }
+import ./item
 
 // Case and punctuation don't count, so `- *Item Ref. #*` is a label.
 fn parse_label(text: Str) -> Label? {
@@ -35,16 +36,46 @@ fn split_cells(line: Str) -> List<Str> {
 
 fn has_digit(text: Str) -> Bool { text.bytes.any(byte => byte.is_digit()) }
 
+// Tells a value such as `A-1` or `USD 5` from a heading such as `Account (last 4)`.
+fn looks_like_value(cell: Str) -> Bool {
+  is_phrase = cell.has(' ') and cell[0].is_letter() and cell != cell.upper_ascii()
+  has_digit(cell) and (not is_phrase or item.parse_amount(cell) is not none)
+}
+
 // Returns the label of each column, if these cells are the headings of a table of notices.
 fn parse_headings(cells: [Str]) -> List<Label?>? {
-  if cells.any(cell => has_digit(cell)) { return none }
+  if cells.size < 2 { return none }
 
   columns = cells.map(cell => parse_label(cell))
   kinds: List<Kind> = columns.filter_map(column => column?.kind)
-  if kinds.has(:reference) and kinds.has(:amount) { columns } else { none }
+  if not (kinds.has(:reference) and kinds.has(:amount)) { return none }
+
+  // Labels that are followed by their values are a notice.
+  var previous: Kind? = none
+  for at, cell in cells {
+    if previous is some(:reference | :amount) and looks_like_value(cell) { return none }
+    if not cell.is_empty() { previous = columns[at]?.kind }
+  }
+
+  columns
 }
 
 type Table { columns: List<Label?>, is_after_gap: Bool = false }
+
+// Prose may follow a gap, so there a line that isn't divided into cells has to have its amount.
+fn Table.is_rough_row(self, line: Str, cells: [Str]) -> Bool {
+  if not has_digit(line) { return false }
+  if cells.size > 1 or not @is_after_gap { return true }
+
+  not line.has(':')
+    and line.words().list().find_where(word => is_money(word)) is some(at)
+    and at < @columns.size
+    and @columns[at]?.kind == Kind.amount
+}
+
+fn is_money(word: Str) -> Bool {
+  (word.has('$') or word.trim_suffix(".").has('.')) and item.parse_amount(word) is not none
+}
 
 // A label that has been read, and where it stood.
 type Opening { label: Label, quote_depth: Int, is_after_blank: Bool }
@@ -152,12 +183,17 @@ fn Collector.add_line(edit self, line: Str, is_after_blank: Bool) {
   }
 
   first = cells.first_where(cell => not cell.is_empty()) else ""
-  if parse_label(first.cut(':').0) is not none { @table = none }
-  if @table is some(table) {
+  first_kind = parse_label(first.cut(':').0)?.kind
+
+  // A labeled reference or amount ends a table, but a reason may come between its rows.
+  if first_kind is some(:reference | :amount) { @table = none }
+  if first_kind is none and edit @table is some(table) {
     if first.trim_suffix(":").lower_ascii() is "total" | "totals" { return }
 
-    is_rough_row = has_digit(line) and (cells.size > 1 or not table.is_after_gap)
-    if cells.size == table.columns.size or is_rough_row { return @add_row(table.columns, cells) }
+    if cells.size == table.columns.size or table.is_rough_row(line, cells) {
+      table.is_after_gap = false
+      return @add_row(table.columns, cells)
+    }
   }
 
   for at, cell in cells.filter(each_cell => not each_cell.is_empty()) {
