@@ -27,9 +27,10 @@ fn cut_last_label(text: Str) -> (Str, Label)? {
 
 const max_label_words = 3
 
+const dividers = ascii_set("\t|")
+
 // Splits a line at its tabs or bars, or if it has none, at its wide gaps.
 fn split_cells(line: Str) -> List<Str> {
-  dividers = ascii_set("\t|")
   if line.find_in(dividers) is not none { return line.split_in(dividers).map(cell => cell.trim()) }
   line.split_text("  ").map(cell => cell.trim()).filter(cell => not cell.is_empty())
 }
@@ -60,7 +61,42 @@ fn parse_headings(cells: [Str]) -> List<Label?>? {
   columns
 }
 
-type Table { columns: List<Label?>, is_after_gap: Bool = false }
+// Where a cell stands on the page, in characters.
+data Span { start: Int, end: Int }
+
+// A line that has tabs or bars has no spans, since those show its empty cells.
+fn spans_of(cells: [Str], line: Str, indent: Int) -> List<Span> {
+  var spans = List<Span>(), rest = line, column = indent
+  if line.find_in(dividers) is not none { return spans }
+
+  for cell in cells {
+    (gap, some(after)) = rest.cut_text(cell) else panic("the cells are from this line")
+    start = column + gap.char_count()
+    (column, rest) = (start + cell.char_count(), after)
+    spans.push(Span { start, end: column })
+  }
+
+  spans
+}
+
+type Table { columns: List<Label?>, headings: List<Span>, is_after_gap: Bool = false }
+
+// Gaps don't show which of a short row's cells are empty, but its place under the headings may.
+// Returns the label of each cell, if each stands under one heading and is flush with it.
+fn Table.labels_above(self, spans: [Span]) -> List<Label?>? {
+  if not (0 < spans.size < @headings.size) { return none }
+
+  var labels = List<Label?>()
+  for span in spans {
+    at = @headings.partition_point(heading => heading.end <= span.start)
+    heading = try @headings.get(at)
+    if span.start != heading.start and span.end != heading.end { return none }
+    if @headings.get(at + 1) is some(next) and next.start < span.end { return none }
+    labels.push(@columns[at])
+  }
+
+  labels
+}
 
 // Prose may follow a gap, so there a line that isn't divided into cells has to have its amount.
 fn Table.is_rough_row(self, line: Str, cells: [Str]) -> Bool {
@@ -151,7 +187,7 @@ fn Collector.add_cell(edit self, cell: Str, is_after_blank: Bool) {
 
 // A row is one notice. If its cells don't line up it still makes an entry, so that the clerk hears
 // of it.
-fn Collector.add_row(edit self, columns: [Label?], cells: [Str]) {
+fn Collector.add_row(edit self, columns: [Label?], cells: [Str], is_full: Bool) {
   @end_entry()
   @current.quote_depth = @quote_depth
   for at, cell in cells {
@@ -161,7 +197,7 @@ fn Collector.add_row(edit self, columns: [Label?], cells: [Str]) {
   }
 
   is_lost = not @current.has(:reference) and not @current.has(:amount)
-  if is_lost and cells.size != columns.size and parse_value(cells.join(" ")) is some(value) {
+  if is_lost and not is_full and parse_value(cells.join(" ")) is some(value) {
     @current.add(:reference, value)
   }
 
@@ -169,7 +205,7 @@ fn Collector.add_row(edit self, columns: [Label?], cells: [Str]) {
   @awaited = none
 }
 
-fn Collector.add_line(edit self, line: Str, is_after_blank: Bool) {
+fn Collector.add_line(edit self, line: Str, indent: Int, is_after_blank: Bool) {
   if line.trim_chars(ascii_set(" \t|-=+_:")).is_empty() {
     if line.is_blank() and edit @table is some(table) { table.is_after_gap = true }
     return
@@ -178,7 +214,7 @@ fn Collector.add_line(edit self, line: Str, is_after_blank: Bool) {
   cells = split_cells(line)
   if parse_headings(cells) is some(columns) {
     @end_entry()
-    @table = Table { columns }
+    @table = Table { columns, headings: spans_of(cells, line, indent) }
     return
   }
 
@@ -190,9 +226,14 @@ fn Collector.add_line(edit self, line: Str, is_after_blank: Bool) {
   if first_kind is none and edit @table is some(table) {
     if first.trim_suffix(":").lower_ascii() is "total" | "totals" { return }
 
-    if cells.size == table.columns.size or table.is_rough_row(line, cells) {
+    is_full = cells.size == table.columns.size
+    if is_full or table.is_rough_row(line, cells) {
       table.is_after_gap = false
-      return @add_row(table.columns, cells)
+      if table.labels_above(spans_of(cells, line, indent)) is some(labels) {
+        return @add_row(labels, cells, is_full)
+      }
+
+      return @add_row(table.columns, cells, is_full)
     }
   }
 
@@ -258,7 +299,7 @@ pub fn read(text: Str, is_reply: Bool = false) -> List<Entry> {
     if marks == 0 and begins_earlier_message(line, previous) { earlier_messages += 1 }
     if is_reply and signs.add_line(line, marks) { earlier_messages += 1 }
     collector.quote_depth = earlier_messages + marks
-    collector.add_line(line, is_after_blank)
+    collector.add_line(line, indent, is_after_blank)
     (previous, is_after_blank) = (line, line.is_blank())
   }
 
