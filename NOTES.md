@@ -61,6 +61,10 @@ The owner has settled these five.
   Leading zeros count. A deposits file that has a reference twice, or any bad row, is refused.
 - In HTML, a blank line is an empty line or row, the start or end of a table, or the end of a
   paragraph that has several lines. Paragraphs of one line each are just lines.
+- In a table, a row that starts with just `Total` or `Totals` is skipped, and a reason on a line
+  between rows isn't shown. An HTML cell's second line goes with its neighbors' second lines. Where
+  spaces divide the cells, a short row's cells go to the headings that they're flush with, or failing
+  that, to the first columns.
 - A line of dashes isn't a blank line. Labels are the same if their words are, so `Ref #` is `Ref`
   and `Ref no` isn't. A value runs to the end of its line or cell, or to the next label that we
   know. A comma or a semicolon before that label is left out.

@@ -6,6 +6,9 @@ import ./notice_text { soft_blank_line }
 // A line that's quoted more deeply gets no more marks, so that nesting can't blow up the text.
 const max_marks = 20
 
+// For the same reason, a row with more cells isn't laid out side by side.
+const max_cells = 50
+
 type Break = new_line | blank_line
 
 type Writer {
@@ -13,6 +16,7 @@ type Writer {
   line: Text = "",
   quote_depth: Size = 0,
   is_first_cell: Bool = true,
+  is_under_headings: Bool = false,  // here a break in a cell stays in `line` until the row ends
   paragraph_lines: Size = 0,
 
   // Outlook wraps each cell's text in a paragraph, which mustn't break the row. So a break counts
@@ -23,16 +27,37 @@ type Writer {
   is_hidden: Bool = false,
 }
 
+// Lays a row out as a browser does: the first line of each cell, then the second, and so on.
+fn side_by_side(row: Str) -> List<Text> {
+  cells = row.split('\t').map(cell => cell.split('\n').list())
+  if cells.size > max_cells { return row.split('\n').map(line => copy line) }
+
+  height = cells.map(lines => lines.size).max() else panic("a row has a cell")
+  List.filled_by(height, at => cells.map(lines => lines.get(at) else "").join("\t"))
+}
+
 fn Writer.end_line(edit self) {
-  if not @line.is_blank() {
-    @text.add("{"> ".repeat(min(@quote_depth, max_marks))}{@line}\n")
-  } else if not @line.is_empty() {
-    @add_blank_line()
+  for line in side_by_side(replace(edit @line, "")) {
+    if not line.is_blank() {
+      @text.add("{"> ".repeat(min(@quote_depth, max_marks))}{line}\n")
+      if line.has('\t') and notice_text.has_headings(line) { @is_under_headings = true }
+    } else if not line.is_empty() {
+      @add_blank_line()
+    }
   }
 
-  @line.clear()
   @cell_has_text = false
   @wanted_break = none
+}
+
+fn Writer.add_break(edit self, wanted: Break) {
+  if @is_under_headings {
+    @line.add(if wanted is :blank_line { "\n \n" } else { "\n" })
+    @wanted_break = none
+  } else {
+    @end_line()
+    if wanted is :blank_line { @add_blank_line() }
+  }
 }
 
 fn Writer.add_blank_line(edit self) { @text.add("{soft_blank_line}\n") }
@@ -56,7 +81,10 @@ fn Writer.add_tag(edit self, name: Str, is_start: Bool) {
     "tr" | "table" => {
       @end_line()
       @is_first_cell = true
-      if name == "table" { @text.push('\n') }
+      if name == "table" {
+        @text.push('\n')
+        @is_under_headings = false
+      }
     }
     "blockquote" => {
       @end_line()
@@ -88,12 +116,8 @@ fn Writer.add_text(edit self, text: Str) {
     } else if char is ' ' | '\t' | '\r' | '\n' and not @is_preformatted {
       if @cell_has_text and not @line.ends_with(" ") { @line.push(' ') }
     } else {
-      if @wanted_break is some(wanted) {
-        @end_line()
-        if wanted is :blank_line { @add_blank_line() }
-      }
-
-      if @line.is_empty() { @paragraph_lines += 1 }
+      if @wanted_break is some(wanted) { @add_break(wanted) }
+      if @line.is_empty() or @line.ends_with("\n") { @paragraph_lines += 1 }
       @line.push_char(char)
       @cell_has_text = true
     }
@@ -125,3 +149,6 @@ expect to_text("A<blockquote>B<blockquote>C</blockquote></blockquote></blockquot
   == "A\n> B\n> > C\nD\n"
 
 expect to_text("<pre>A  5\nB  6</pre>") == "A  5\nB  6\n{soft_blank_line}\n"
+
+expect to_text("<tr><td>Ref<td>Amount<tr><td>A<br>B<td>1<br>2<br>3</table>C<td>D<br>E")
+  == "Ref\tAmount\nA\t1\nB\t2\n\t3\n\nCD\nE\n"

@@ -61,6 +61,10 @@ fn parse_headings(cells: [Str]) -> List<Label?>? {
   columns
 }
 
+pub fn has_headings(line: Str) -> Bool {
+  parse_headings(split_cells(line.replace("\u{a0}", " "))) is not none
+}
+
 // Where a cell stands on the page, in characters.
 data Span { start: Int, end: Int }
 
