@@ -473,3 +473,10 @@ test "a reason below a row doesn't hide the rows after it" with scenarios {
     expect report_on_table("text/plain", rows).contains("\n3 late,")
   })
 }
+
+test "every holiday counts in a calendar whose lines end in CR" with scenarios {
+  with_mail("{friday}\nRef: A1\nAmount: $100.00\n", () => {
+    write_file("holidays", "2027-01-01,New Year's Day\r2027-01-14,Founders' Day\r")
+    expect summary(command).starts_with("0 late, 0 maybe late, 1 on time,")
+  })
+}
