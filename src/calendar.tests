@@ -43,3 +43,12 @@ test "a line that isn't a date is refused" {
   line = each("2027-02-30", "1/18/2027", "date", "2027-01-181")
   expect parse_holidays("2027-01-01\n{line}\n") fails BadHoliday { line: 2 }
 }
+
+type Day = Int where 0 <= it < 28
+
+test "every listed holiday is read, however its line ends" (days: List<Day>) {
+  (ending, name) = (each("\n", "\r\n", "\r", "\r\r\n"), each("", ",A day", " A day"))
+  lines = days.map(day => "1970-01-{(day + 1).zero_pad(2)}{name}{ending}").join("")
+  expect parse_holidays("Date,Name{ending}{lines}") == Set.of(days.map(day => DayNumber(day)))
+  expect parse_holidays("{lines}Easter") fails BadHoliday { line: days.size + 1 }
+}

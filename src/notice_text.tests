@@ -140,3 +140,9 @@ test "any jumble of labels gives entries that have something to show" (pieces: L
   entries = read(pieces.map(piece => piece.text).join(""))
   expect entries.all(entry => entry.has(:reference) or entry.has(:amount))
 }
+
+test "a text reads the same however its lines end" (pieces: List<Piece>) {
+  text =
+    "Notice\nRef: A\nTrace number: 7\nAmount: 1.00\n" + pieces.map(piece => piece.text).join("")
+  expect read(text.replace("\n", each("\r\n", "\r", "\r\r\n"))) == read(text)
+}
