@@ -1,6 +1,7 @@
 // The bank's business days, and the midnight deadline that follows from them.
 import time { Date, DayNumber }
 import zone { Zone }
+import ./line_endings
 
 pub data Calendar { zone: Zone, holidays: Set<DayNumber> }
 
@@ -16,7 +17,7 @@ BadHoliday is Shown {
 // Reads a date from each line. A name may follow it, and the first line may be a CSV header.
 pub fn parse_holidays(text: Str) -> Set<DayNumber> {
   var holidays = Set<DayNumber>()
-  for index, written in text.trim_prefix("\u{feff}").lines() {
+  for index, written in line_endings.split(text.trim_prefix("\u{feff}")) {
     line = written.trim()
     if line.is_empty() or line.starts_with("#") { continue }
 

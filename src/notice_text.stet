@@ -3,6 +3,7 @@ import csv
 import unicode
 import ./entry { Entry, Kind, Label, Value }
 import ./item
+import ./line_endings
 
 // Case and punctuation don't count, so `- *Item Ref. #*` is a label.
 fn parse_label(text: Str) -> Label? {
@@ -291,7 +292,7 @@ pub fn from_csv(text: Str) -> Text {
 pub fn read(text: Str, is_reply: Bool = false) -> List<Entry> {
   var collector = Collector {}, earlier_messages = 0, previous = "", is_after_blank = false
   var signs = ReplySigns {}
-  for written in text.trim_prefix("\u{feff}").replace("\u{a0}", " ").lines() {
+  for written in line_endings.split(text.trim_prefix("\u{feff}").replace("\u{a0}", " ")) {
     indent = written.skip(0, ascii_set("> "))
     (marks, line) = (written[..indent].count(">"), written[indent..])
     if line == soft_blank_line {
