@@ -480,3 +480,16 @@ test "every holiday counts in a calendar whose lines end in CR" with scenarios {
     expect summary(command).starts_with("0 late, 0 maybe late, 1 on time,")
   })
 }
+
+test "a Content-Length that takes in the next message is pointed out" with scenarios {
+  body = "Hello\n\n{friday}\nRef: A1\nAmount: $100.00\n"
+  with_mail("{thursday}Content-Length: {body.size}\n\n{body}\n", () => {
+    expect run_command(command).stdout.contains("its Content-Length may take in later messages")
+  })
+}
+
+test "a first message with a notice isn't taken for a folder's own data" with scenarios {
+  with_mail("{friday}X-IMAP: 1 2\n\nRef: A1\nAmount: $100.00\n", () => {
+    expect summary(command).starts_with("1 late,")
+  })
+}
