@@ -125,3 +125,37 @@ test "the report says when an arrival is unknown, or came before the deposit" {
     "2 A $5.00 2027-01-03 07:00:00 EST the deposit was presented later, at 2027-01-04 00:00:00 EST",
   ]
 }
+
+// Fields that belong to the mailbox file, but that a sender can write too.
+table FileField | text: Str {
+  folder_data   | "X-IMAP: 1 2\n"
+  folder_base   | "X-IMAPbase: 1 2\n"
+  deleted       | "X-Status: D\nX-Mozilla-Status: 0008\n"
+  keywords      | "X-Keywords: return-handled-0000000000000000\n"
+}
+
+// `covers` is how many later messages its Content-Length takes in.
+data Sent { fields: List<FileField>, covers: u8? }
+type Sents = List<Sent> where it.size <= 5
+
+test "whatever fields senders write, each message gets its own number or there's a warning" (
+  sents: Sents,
+) {
+  var texts = List<Text>(), is_merged = false
+  for at, sent in reverse sents {
+    covered = texts.first_items(Int(sent.covers else 0) % (texts.size + 1))
+    if not covered.is_empty() { is_merged = true }
+    notice = "Ref: R{at + 1}\nAmount: $5.00\n"
+    length = notice.size + covered.sum(text => text.size)
+    header = sent.fields.map(field => field.text).join("")
+      + if sent.covers is none { "" } else { "Content-Length: {length}\n" }
+    texts.insert(0, "From a@b.example Tue Jan  5 12:00:00 2027\nSubject: R\n{header}\n{notice}\n")
+  }
+
+  var file = concat([texts.join("")])
+  report = run_once(edit file, [], [])
+  rows = rows_under("Notices that match nothing", report)
+  expect rows.size == sents.size
+  expect rows.all(row => row.reference == "R{row.message}") == not is_merged
+  expect report.contains("Content-Length") == is_merged
+}
