@@ -5,7 +5,8 @@ One is open.
 - **Should a message's `Content-Length` be believed?** Mutt and Dovecot write it in place of quoting
   `From ` lines, so we believe one that ends exactly at a separator or at the file's end.
   But other programs pass on a sender's own, and a wrong one that fits hides the messages that it
-  covers, which can break rule 3. If the bank's export quotes those lines, it's safer to ignore it.
+  covers, which can break rule 3, or make a late return look on time. Such a message is listed to
+  read by hand. If the bank's export quotes those lines, it's safer to ignore the field.
 
 The owner has settled these five.
 - **Where do the marks go, if the header mustn't change?** An mbox file keeps keywords in

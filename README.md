@@ -107,7 +107,8 @@ exits with 3. The one known cause is a wrong `Content-Length` field, which you c
 
 That check can't foresee mail that's added later. If a wrong `Content-Length` happens to end exactly
 where a later message does, they're read as one message, which arrived when the first did. A late
-return can then be called on time, or be matched a second time.
+return can then be called on time, or be matched a second time. The report lists such a message under
+"To read by hand". Delete the field and run again, and the messages are judged separately.
 
 ## What's only tested
 - Reading the three files: the deposits' rows, the holidays, dividing the mailbox into messages, and

@@ -12,8 +12,9 @@ pub type Message {
   pub readonly number: Int,  // counts from 1, in the order of the file
   pub readonly mail: Mail,
   pub readonly is_dismissed: Bool,  // the clerk has dealt with what's unmatched or unreadable in it
+  pub readonly may_hide_mail: Bool,  // its Content-Length takes in a separator line
   stored: ProofOnly<mbox.Message>,  // what the mbox reader returned
-  start: ProofOnly<Size>,           // the offset in the file at which it found that
+  start: ProofOnly<Size>,  // the offset in the file at which it found that
   header_start: Size,
 }
   claim read_mail(@stored) returns _ and identical((@mail, @is_dismissed), read_mail(@stored))
@@ -67,14 +68,17 @@ pub fn read(file: [u8]) -> Mailbox {
   loop {
     start = splitter.reader.offset()
     stored = splitter.next() else break
-    if (start == 0 and stored.is_folder_data()) or stored.bytes.trim().is_empty() { continue }
+    if stored.bytes.trim().is_empty() { continue }
 
     header_start = end_of_separator(file, start)
     (mail, is_dismissed) = read_mail(stored)
+    if start == 0 and is_folder_data(stored, mail) { continue }
+
     messages.push(Message {
       number: messages.size + 1,
       mail,
       is_dismissed,
+      may_hide_mail: has_two_separators(file[start..splitter.reader.offset()]),
       stored: proof_only(stored),
       start: proof_only(start),
       header_start,
@@ -82,6 +86,23 @@ pub fn read(file: [u8]) -> Mailbox {
   }
 
   Mailbox { file, messages }
+}
+
+// The mbox library goes by one field, which any sender can write.
+fn is_folder_data(stored: mbox.Message, mail: Mail) -> Bool {
+  stored.is_folder_data()
+    and mail.subject.contains("FOLDER INTERNAL DATA")
+    and mail.findings.is_empty()
+}
+
+// `extent` is one message's part of the file, with its separator.
+fn has_two_separators(extent: [u8]) -> Bool {
+  if not extent.contains("\nFrom ") { return false }
+
+  var splitter = Splitter.new(extent)
+  splitter.reader.trusts_content_length = false
+  _ = splitter.next()
+  splitter.next() is not none
 }
 
 // The first message's separator may come after blank lines.

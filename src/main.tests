@@ -485,6 +485,8 @@ test "a Content-Length that takes in the next message is pointed out" with scena
   body = "Hello\n\n{friday}\nRef: A1\nAmount: $100.00\n"
   with_mail("{thursday}Content-Length: {body.size}\n\n{body}\n", () => {
     expect run_command(command).stdout.contains("its Content-Length may take in later messages")
+    write_file("mail", saved_mailbox().replace("Content-Length: {body.size}\n", ""))
+    expect summary(command).starts_with("1 late,")
   })
 }
 

@@ -194,6 +194,10 @@ fn query_about(message: Message, outcomes: [Outcome]) -> Query? {
   // A file beside a notice is most often the check's picture, so it's named only with the notice.
   mail = message.mail
   var problems = copy mail.problems
+  if message.may_hide_mail {
+    problems.push("its Content-Length may take in later messages; if so, delete that field")
+  }
+
   if outcomes.is_empty() or outcomes.any(outcome => outcome is not :skipped) {
     for name in mail.unread_files { problems.push("the attachment {name} can't be read") }
   }
