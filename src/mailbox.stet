@@ -146,6 +146,20 @@ fn read_mail(stored: mbox.Message) -> (Mail, Bool) {
     if finding.notice.is_handled { keyword.has_mark(stored.bytes, word) or as_sent.1.has(word) }
   }
 
+  // A message is dismissed exactly when it holds that keyword, and its problems are all kept.
+  spec dismissal = keyword.word_for(original.receipt, :dismissed)
+  claim result.1 == (keyword.has_mark(stored.bytes, dismissal) or as_sent.1.has(dismissal))
+  claim result.0.problems == original.problems
+
+  // No notice is dropped, unless the message holds an older version's mark.
+  claim every source in original.findings {
+    (any finding in result.0.findings { finding.notice.item == source.notice.item })
+      or any older in original.other_readings {
+        word = keyword.word_for(original.receipt, :handled(older.item))
+        keyword.has_mark(stored.bytes, word) or as_sent.1.has(word)
+      }
+  }
+
   (bytes, own_keywords) = keyword.strip(stored.bytes)
   (unmarked, moved_keywords) = read_unmarked(bytes, stored.received_at)
   var found = unmarked, keywords = own_keywords
@@ -205,7 +219,7 @@ fn apply_marks(edit found: Mail, keywords: Set<Text>) {
 // Older versions read some notices differently, and marked the item that they read. That still
 // holds its deposit, and stands for the notice that's now read under another of its references.
 fn keep_older_marks(edit found: Mail, keywords: Set<Text>) {
-  claim found.receipt == old found.receipt
+  claim found.receipt == old found.receipt and found.problems == old found.problems
 
   // All that's added is handled, and has its keyword.
   claim every finding in found.findings {
