@@ -1,12 +1,26 @@
 # Notes
 
 ## Questions about the spec
-One is open.
+Five are open.
+- **Can a check be presented again under the same reference and amount?** We can't tell its two
+  returns apart, so the second can go unjudged. It's marked as a duplicate if a run sees it with the
+  first week's deposits. A quote or a forward of the first that comes after the second presentment
+  takes the deposit, and can be called on time. Giving each presentment its own reference avoids
+  both. Otherwise the marks would have to name the presentment, and a copy couldn't be a match.
 - **Should a message's `Content-Length` be believed?** Mutt and Dovecot write it in place of quoting
   `From ` lines, so we believe one that ends exactly at a separator or at the file's end.
   But other programs pass on a sender's own, and a wrong one that fits hides the messages that it
   covers, which can break rule 3, or make a late return look on time. Such a message is listed to
   read by hand. If the bank's export quotes those lines, it's safer to ignore the field.
+- **Is a separator line's time in UTC?** We take it so when there's no usable `Received` field. Some
+  programs write local time there, or the time of the export, and the verdict is then wrong with no
+  warning. We could say "may be late" for all such mail.
+- **Should a remark change an amount or a holiday?** We ignore it, so `100 (cents)` and
+  `100.00 (CAD)` are both $100.00, and a second date on a holiday's line isn't a holiday. We could
+  refuse those instead.
+- **Should a file that can't be read be named until it's dismissed?** Beside a notice it's named
+  only until that's handled, since it's most often the check's picture, and an inline picture never
+  is. A scan of another return can be missed that way.
 
 The owner has settled these five.
 - **Where do the marks go, if the header mustn't change?** An mbox file keeps keywords in
@@ -53,19 +67,20 @@ The owner has settled these five.
   was for stays taken, and the notice isn't matched again under another of its references. If its
   amounts differ, it's also listed to read by hand, until it's dismissed.
 - A notice that arrived before its deposit was presented doesn't match it.
-- A copy of a handled notice is a duplicate even when its deposit is no longer in the file. Copies of
-  an unmatched notice are all unmatched.
+- A copy of a handled notice is a duplicate even when its deposit is no longer in the file. Copies
+  of an unmatched notice are all unmatched.
 - Matches, including those that may be late, and duplicates are marked, each with its own keyword.
 - The same reference and amount count once in a message, as when a slip repeats the cover note. A
   reason code is shown only if none of those copies has another reason.
-- References are compared without regard to ASCII case, a leading `#` or punctuation around them.
-  Leading zeros count. A deposits file that has a reference twice, or any bad row, is refused.
+- References are compared without regard to ASCII case, a leading `#`, or periods, commas and
+  semicolons around them. Quotes, brackets and leading zeros count. A deposits file that has a
+  reference twice, or any bad row, is refused.
 - In HTML, a blank line is an empty line or row, the start or end of a table, or the end of a
   paragraph that has several lines. Paragraphs of one line each are just lines.
 - In a table, a row that starts with just `Total` or `Totals` is skipped, and a reason on a line
   between rows isn't shown. An HTML cell's second line goes with its neighbors' second lines. Where
-  spaces divide the cells, a short row's cells go to the headings that they're flush with, or failing
-  that, to the first columns.
+  spaces divide the cells, a short row's cells go to the headings that they're flush with, or
+  failing that, to the first columns.
 - A line of dashes isn't a blank line. Labels are the same if their words are, so `Ref #` is `Ref`
   and `Ref no` isn't. A value runs to the end of its line or cell, or to the next label that we
   know. A comma or a semicolon before that label is left out.

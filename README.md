@@ -11,8 +11,8 @@ Build it with `stet build -o tmp/match-returns`. Then try it on a copy of the ex
     tmp/match-returns tmp/notices.mbox example/deposits.csv example/holidays.txt --zone America/New_York
 
 That prints [example/report.txt](example/report.txt). **Keep each report,** since the next run won't
-repeat what was handled. The marks are in the mailbox file, so add new mail to the end of that file:
-a fresh export starts with no marks.
+repeat what was handled. The marks are in the mailbox file, so add new mail to the end of that file,
+starting on a new line: a fresh export starts with no marks.
 
 | Option | Meaning |
 |-|-|
@@ -38,13 +38,13 @@ A notice is an item reference and an amount, with a reason if there is one:
 Similar labels work too, such as `Ref`, `Trace number` and `Check amount` (all are in
 src/entry.stet), and so do tables that have them as headings. A notice may be in plain text or
 HTML, quoted in a reply, forwarded, or in an attached text, HTML or CSV slip. PDFs, pictures and
-notices written as prose aren't read. A message with no notice, or with part of one, or with a file
-that can't be read, is listed under "To read by hand".
+notices written as prose aren't read. A message with no notice, or with part of one, or with an
+attachment in which none is found, is listed under "To read by hand".
 
 A notice may have several references, amounts or reasons under different labels:
-- **The next notice starts** at a label that this one already has, even if it was left empty. It also
-  starts at a reference or an amount whose label comes straight after a blank line, if this notice
-  already has a reference or an amount, respectively. A table's row is one notice. Quoted and
+- **The next notice starts** at a label that this one already has, even if it was left empty. It
+  also starts at a reference or an amount whose label comes straight after a blank line, if this
+  notice already has a reference or an amount, respectively. A table's row is one notice. Quoted and
   unquoted fields stay apart. Blank lines count in CSV and HTML too.
 - **The reference** is the one labeled `Item reference`, `Item ref` or `Deposit reference`. Failing
   that, it's any but `Trace number` and `Sequence number`, and failing that, one of those two. Among
@@ -62,11 +62,16 @@ labels and no blank line between them can be read as one. There may be no warnin
 the same amount, only one is reported.
 
 A return is listed as one that **may be late** when the mailbox can't settle it, as when there's only
-a quote or a forward that came after the deadline. Look up when the original came.
+a quote or a forward that came after the deadline. Look up when the original came. A quote is known
+by its `>` marks or the lines that mail programs put above it, so a notice that's pasted in without
+either counts as having arrived with that message.
+
+**Give each presentment its own reference.** If a check is presented again under the same one, its
+second return can be listed as a duplicate of the first, even when it's late.
 
 ## What's proved
 The proofs start from what has been read: each deposit's reference, amount and time, the holidays,
-each message as the mbox library returns it, and each notice's fields and arrival time.
+the messages that the mailbox was divided into, and each notice's fields and arrival time.
 
 **Deadlines**
 - A deadline's day is the first one after presentment that's neither a weekend nor a listed holiday,
@@ -74,7 +79,8 @@ each message as the mbox library returns it, and each notice's fields and arriva
 - Each deposit is filed under its own reference, with that deadline for its own time of presentment.
 
 **Matches**
-- Every notice that's found gets a result. One that fits a deposit is never called unmatched.
+- Every notice that's found gets a result, unless an older version's mark stands for it. One that
+  fits a deposit is never called unmatched.
 - A deposit is matched only to a notice that has its reference, at least one amount, and no amount
   that differs from it by a cent. Turning a field's text into cents is only tested.
 - No deposit gets two matches in a run. The match is the first of its notices to arrive.
@@ -83,7 +89,8 @@ each message as the mbox library returns it, and each notice's fields and arriva
 **Lateness**
 - A return is called on time exactly when it had arrived by the deadline.
 - It's called late exactly when it's known to have arrived after that, and no copy of it is dated by
-  the deadline. A notice that came before the presentment doesn't count as a copy.
+  the deadline. A message that came before the presentment doesn't count as a copy, but a later
+  forward of it does.
 - If a deposit has notices, and all of them are new and known to be late, one is reported as late.
 
 **The report and the marks**
@@ -97,8 +104,9 @@ each message as the mbox library returns it, and each notice's fields and arriva
   each mark. That goes straight after its message's separator, which the proof takes to be the first
   line with `From ` from where the mbox library says that the message starts.
 - A message with a notice's line on top is read as having that notice, handled. A notice is skipped
-  only if its message holds its keyword. Keywords are 64 bits of a hash, so two could be the same,
-  though that's most unlikely.
+  only if its message holds its keyword. A message is read as dismissed exactly when it holds the
+  keyword for that. Keywords are 64 bits of a hash, so two could be the same, though that's most
+  unlikely.
 
 ## What's checked at run time
 Before it saves, each run divides the marked mailbox into messages again. It has to find the same
@@ -107,8 +115,8 @@ exits with 3. The one known cause is a wrong `Content-Length` field, which you c
 
 That check can't foresee mail that's added later. If a wrong `Content-Length` happens to end exactly
 where a later message does, they're read as one message, which arrived when the first did. A late
-return can then be called on time, or be matched a second time. The report lists such a message under
-"To read by hand". Delete the field and run again, and the messages are judged separately.
+return can then be called on time, or be matched a second time. The report lists such a message
+under "To read by hand". Delete the field and run again, and the messages are judged separately.
 
 ## What's only tested
 - Reading the three files: the deposits' rows, the holidays, dividing the mailbox into messages, and
@@ -117,12 +125,12 @@ return can then be called on time, or be matched a second time. The report lists
 - Which fields belong to which notice, which reference and reason are taken, and that marks from
   older versions still count.
 - The report's other columns, its totals and warnings, and the list to read by hand.
-- That a dismissed message stays dismissed, and that a sound mailbox passes the check above.
+- That the next run finds a dismissal, and that a sound mailbox passes the check above.
 - That a crash or a failing disk leaves all of a run's marks or none, and that two runs at once, or
   mail that's added while the report prints, lose nothing.
 
 The tests compare generated mailboxes with a plain model over two runs, hold the printed reports of
 up to six runs against the rules, mark mailboxes that are made of awkward lines, read generated
-notices back from twelve layouts, and run the built program on 100,000 messages. The whole mailbox
-is held in memory, which takes five to eight times its size, and more if it's mostly very short
-notices.
+notices back from twelve layouts, five styles of table and any mix of a message's parts, and run the
+built program on 100,000 messages. The whole mailbox is held in memory, which takes five to eight
+times its size, and more if it's mostly very short notices.
