@@ -495,3 +495,84 @@ test "a first message with a notice isn't taken for a folder's own data" with sc
     expect summary(command).starts_with("1 late,")
   })
 }
+
+const a1 = "\nRef: A1\nAmount: $100.00\nReason: NSF\n\n"
+const a2 = "\nRef: A2\nAmount: $200.00\nReason: Closed\n\n"
+const a3 = "\nRef: A3\nAmount: $300.00\nReason: Stop payment\n\n"
+
+// The start of a message that has no Received field.
+fn unstamped(separator: Str, date: Str? = none) -> Text {
+  "From {separator}\nFrom: ops@x.example\nSubject: Return\n"
+    + (date.map(written => "Date: {written}\n") else "")
+}
+
+test "without a Received field, only a message's date can make it late" with scenarios {
+  mail = unstamped("- Mon Jan 25 09:00:00 2027", "Thu, 14 Jan 2027 10:00:00 -0500")
+    + a1
+    + unstamped("- Fri Jan 15 01:00:00 2027", "Fri, 15 Jan 2027 00:59:00 -0500")
+    + a2
+    + unstamped("- Mon Jan 25 09:00:00 2027")
+    + a3
+  with_mail(mail, () => expect_report("""
+    Late returns
+    Message  Reference   Amount  Arrived                     Due by end of  Reason
+          2  A2         $200.00  by 2027-01-15 01:00:00 EST  2027-01-14     Closed
+
+    Returns that may be late
+    Message  Reference   Amount  Arrived                     Due by end of  Reason
+          1  A1         $100.00  by 2027-01-25 09:00:00 EST  2027-01-14     NSF
+          3  A3         $300.00  by 2027-01-25 09:00:00 EST  2027-01-14     Stop payment
+
+    1 late, 2 maybe late, 0 on time, 0 unmatched, 0 duplicate, 0 to read, 0 handled before.
+    """))
+}
+
+test "a separator's offset is believed, and a date after its time tells nothing" with scenarios {
+  mail = unstamped("- Fri Jan 15 00:00:00 2027")
+    + a1
+    + unstamped("17@xxx Fri Jan 15 01:00:00 +0000 2027")
+    + a2
+    + unstamped("- Fri Jan 15 00:00:01 2027", "Wed, 20 Jan 2027 10:00:00 -0500")
+    + a3
+  with_mail(mail, () => expect_report("""
+    Returns that may be late
+    Message  Reference   Amount  Arrived                     Due by end of  Reason
+          3  A3         $300.00  by 2027-01-15 00:00:01 EST  2027-01-14     Stop payment
+
+    Returns on time
+    Message  Reference   Amount  Arrived                     Due by end of  Reason
+          1  A1         $100.00  by 2027-01-15 00:00:00 EST  2027-01-14     NSF
+          2  A2         $200.00  by 2027-01-14 20:00:00 EST  2027-01-14     Closed
+
+    0 late, 1 maybe late, 2 on time, 0 unmatched, 0 duplicate, 0 to read, 0 handled before.
+    """))
+}
+
+test "east of Greenwich, a separator's latest reading is UTC" with scenarios {
+  mail = unstamped("- Thu Jan 14 15:00:00 2027") + a1 + unstamped("- Thu Jan 14 13:00:00 2027") + a2
+  with_mail(mail, () => {
+    expect run_command("mail deposits holidays --zone Pacific/Guam").stdout == """
+      Returns that may be late
+      Message  Reference   Amount  Arrived                      Due by end of  Reason
+            1  A1         $100.00  by 2027-01-15 01:00:00 ChST  2027-01-14     NSF
+
+      Returns on time
+      Message  Reference   Amount  Arrived                      Due by end of  Reason
+            2  A2         $200.00  by 2027-01-14 23:00:00 ChST  2027-01-14     Closed
+
+      0 late, 1 maybe late, 1 on time, 0 unmatched, 0 duplicate, 0 to read, 0 handled before.
+
+      """
+  })
+}
+
+test "a mark that was made when a separator's time was taken for UTC still counts" with scenarios {
+  marked = unstamped("- Thu Jan 14 15:00:00 2027\nX-Keywords: return-handled-a9aa71ac28d935ba")
+  with_mail(marked + a1 + friday + a1, () => expect_report("""
+    Duplicates
+    Message  Reference   Amount  Arrived                  Repeats
+          2  A1         $100.00  2027-01-15 10:00:00 EST  message 1
+
+    0 late, 0 maybe late, 0 on time, 0 unmatched, 1 duplicate, 0 to read, 1 handled before.
+    """))
+}
