@@ -1,0 +1,106 @@
+// Draws mail with no Received field, as exports write it, and holds the verdicts against what
+// really happened and against a plain model. Times are hours after the deadline.
+import time
+import zone
+import ./deposits
+import ./mailbox
+import ./matching { Timing }
+import ./review
+import ./samples { calendar_in, moment }
+
+type Hour = Int where -16 <= it <= 16
+type Delay = Int where 0 <= it <= 16
+
+table Bank   | zone: Str            | offset: Int {
+  honolulu   | "Pacific/Honolulu"   | -10
+  new_york   | "America/New_York"   | -5
+  utc        | "UTC"                | 0
+  guam       | "Pacific/Guam"       | 10
+  kiritimati | "Pacific/Kiritimati" | 14
+}
+
+// How a separator gives its time. An offset of none means the bank's clocks.
+table Style   | pattern: Str           | offset: Int? | has_zone: Bool {
+  utc         | "%a %b %e %T %Y"       | 0            | false
+  local       | "%a %b %e %T %Y"       | none         | false
+  takeout     | "%a %b %d %T +0000 %Y" | 0            | true
+  offset_last | "%a %b %e %T %Y +0900" | 9            | true
+  imap        | "%d-%b-%Y %T -0800"    | -8           | true
+  zulu        | "%a %b %e %T Z %Y"     | 0            | true
+  zone_name   | "%a %b %e %T EST %Y"   | -5           | true
+  name_last   | "%a %b %e %T %Y GMT"   | 0            | true
+}
+
+type Date = missing | unusable | without_zone | at(Hour)
+
+// The separator has the time of the export, which is `stored_after` the message `came`.
+data Letter { came: Hour, stored_after: Delay, style: Style?, date: Date }
+type Letters = List<Letter> where 1 <= it.size <= 3
+
+// Formats the hour as a clock shows it that's `offset` hours ahead of UTC.
+fn Bank.clock(self, pattern: Str, hour: Int, offset: Int) -> Text {
+  zone.format(pattern, moment("2027-01-15T00:00:00Z") + 1h * (hour - @offset + offset))
+}
+
+fn Letter.text(self, bank: Bank) -> Text {
+  stored = @style.map(style => {
+    bank.clock(style.pattern, @came + @stored_after, style.offset else bank.offset)
+  })
+
+  date = match @date {
+    :missing => ""
+    :unusable => "Date: soon\n"
+    :without_zone => "Date: {bank.clock("%d %b %Y %T", @came, 0)}\n"
+    :at(hour) => "Date: {bank.clock("%d %b %Y %T +0000", hour, 0)}\n"
+  }
+
+  "From - {stored else ""}\n{date}\nRef: A\nAmount: $5.00\n\n"
+}
+
+// The latest reading of the separator's time.
+fn Letter.by(self, bank: Bank) -> Int? {
+  style = try @style
+  stored = @came + @stored_after
+  if style.has_zone { return stored }
+
+  as_utc = stored + (style.offset else bank.offset)
+  max(as_utc, as_utc - bank.offset)
+}
+
+fn Letter.usable_date(self, bank: Bank) -> Int? {
+  if @date is :at(hour) and hour <= try @by(bank) { hour } else { none }
+}
+
+fn model(letters: [Letter], bank: Bank) -> Timing {
+  first = letters
+      .filter(letter => letter.style is not none)
+      .min_by(letter => letter.by(bank) else 0)
+    else return :unclear
+  if first.by(bank) is some(hour) and hour <= 0 { return :on_time }
+  if letters.any(letter => letter.usable_date(bank) is some(hour) and hour <= 0) { return :unclear }
+  if first.usable_date(bank) is none { :unclear } else { :late }
+}
+
+// The deposit is due by the end of Thursday, January 14.
+fn verdicts(letters: [Letter], bank: Bank) -> List<Timing> {
+  rows = "reference,amount_cents,presented_at\nA,500,2027-01-13\n"
+  week = deposits.parse(rows, calendar_in(bank.zone, ""))
+  file = letters.map(letter => letter.text(bank)).join("")
+  review.review(mailbox.read(file), week, []).results.filter_map(result => {
+    if result.outcome is :matched(_, timing) { timing } else { none }
+  })
+}
+
+test "whatever clock an export uses, no verdict is wrong" (letter: Letter, bank: Bank) {
+  // A sender who dates a notice after it came has only themselves to blame.
+  is_postdated = letter.date is :at(hour) and hour > letter.came
+  match verdicts([letter], bank) {
+    [:on_time] => expect letter.came <= 0
+    [:late] => expect letter.date is :at(_) and (letter.came > 0 or is_postdated)
+    other => expect other == [:unclear]
+  }
+}
+
+test "the verdict on mail with no Received field is the model's" (letters: Letters, bank: Bank) {
+  expect verdicts(letters, bank) == [model(letters, bank)]
+}
