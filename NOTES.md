@@ -1,7 +1,7 @@
 # Notes
 
 ## Questions about the spec
-Five are open.
+Four are open.
 - **Can a check be presented again under the same reference and amount?** We can't tell its two
   returns apart, so the second can go unjudged. It's marked as a duplicate if a run sees it with the
   first week's deposits. A quote or a forward of the first that comes after the second presentment
@@ -12,9 +12,6 @@ Five are open.
   But other programs pass on a sender's own, and a wrong one that fits hides the messages that it
   covers, which can break rule 3, or make a late return look on time. Such a message is listed to
   read by hand. If the bank's export quotes those lines, it's safer to ignore the field.
-- **Is a separator line's time in UTC?** We take it so when there's no usable `Received` field. Some
-  programs write local time there, or the time of the export, and the verdict is then wrong with no
-  warning. We could say "may be late" for all such mail.
 - **Should a remark change an amount or a holiday?** We ignore it, so `100 (cents)` and
   `100.00 (CAD)` are both $100.00, and a second date on a holiday's line isn't a holiday. We could
   refuse those instead.
@@ -51,11 +48,17 @@ The owner has settled these five.
 8. If those notices have an item reference and a reason, adding a trace number or a reason code to
    each changes nothing in the report.
 9. A notice whose amounts disagree is never matched.
+10. A separator's time alone never makes a return late.
+11. Every mark that an earlier run made on a message still counts, whatever zone is given.
 
 ## Other rules
 - A notice that arrives at 00:00:00 exactly isn't after midnight, so it's on time.
-- The arrival time is that of the first `Received` field. Without a usable one, it's the time on the
-  separator line, which is taken as UTC unless it gives an offset. Without that, it's unknown.
+- The arrival time is that of the first `Received` field. Without a usable one, a message came by
+  its separator's time, and no earlier than its `Date`, unless that has no zone or is after that
+  time. With no usable time on the separator, its arrival is unknown, whatever its `Date`.
+- A separator's time with no offset or zone is read as UTC and as the bank's time, and the latest
+  reading counts. A zone may be a name such as `EST`. One that's unknown or ambiguous, such as
+  `IST`, makes the time unusable, as the start of 1970 is.
 - An attached message arrived no earlier than its own `Received` or `Date`, so it's late if that is.
   If any copy is dated by the deadline, a return that came after it only "may be late".
 - Everything in a message whose subject has `Fw:` or `Fwd:` counts as a copy. So does text
@@ -66,7 +69,9 @@ The owner has settled these five.
 - A mark from an older version counts even if its notice now reads differently. The deposit that it
   was for stays taken, and the notice isn't matched again under another of its references. If its
   amounts differ, it's also listed to read by hand, until it's dismissed.
-- A notice that arrived before its deposit was presented doesn't match it.
+- A notice that arrived before its deposit was presented doesn't match it. But a handled one holds
+  the deposit if another zone could have put it after that: by up to 14 hours, plus any that the
+  bank is behind UTC. It always does if it's timed by a separator that names its zone.
 - A copy of a handled notice is a duplicate even when its deposit is no longer in the file. Copies
   of an unmatched notice are all unmatched.
 - Matches, including those that may be late, and duplicates are marked, each with its own keyword.

@@ -66,6 +66,10 @@ a quote or a forward that came after the deadline. Look up when the original cam
 by its `>` marks or the lines that mail programs put above it, so a notice that's pasted in without
 either counts as having arrived with that message.
 
+A message with no usable `Received` field is shown as having come `by` the time on its separator
+line, which may be the time of the export. It's on time if that's by the deadline, and late only if
+its `Date` is after the deadline.
+
 **Give each presentment its own reference.** If a check is presented again under the same one, its
 second return can be listed as a duplicate of the first, even when it's late.
 
@@ -84,13 +88,15 @@ the messages that the mailbox was divided into, and each notice's fields and arr
 - A deposit is matched only to a notice that has its reference, at least one amount, and no amount
   that differs from it by a cent. Turning a field's text into cents is only tested.
 - No deposit gets two matches in a run. The match is the first of its notices to arrive.
-- A later run that finds the match's mark doesn't match that deposit again.
+- A later run with the same zone that finds the match's mark doesn't match that deposit again.
 
 **Lateness**
 - A return is called on time exactly when it had arrived by the deadline.
 - It's called late exactly when it's known to have arrived after that, and no copy of it is dated by
   the deadline. A message that came before the presentment doesn't count as a copy, but a later
   forward of it does.
+- The time from which a message is known to have come is its `Received` field's or its `Date`'s,
+  and never its separator's. Passing that time on to its notices is only tested.
 - If a deposit has notices, and all of them are new and known to be late, one is reported as late.
 
 **The report and the marks**
@@ -103,10 +109,10 @@ the messages that the mailbox was divided into, and each notice's fields and arr
 - The mailbox that's saved is the one that was read, byte for byte, with one `X-Keywords` line for
   each mark. That goes straight after its message's separator, which the proof takes to be the first
   line with `From ` from where the mbox library says that the message starts.
-- A message with a notice's line on top is read as having that notice, handled. A notice is skipped
-  only if its message holds its keyword. A message is read as dismissed exactly when it holds the
-  keyword for that. Keywords are 64 bits of a hash, so two could be the same, though that's most
-  unlikely.
+- With the same zone, a message with a notice's line on top is read as having that notice, handled.
+  A notice is skipped only if its message holds its keyword. A message is read as dismissed exactly
+  when it holds the keyword for that. Keywords are 64 bits of a hash, so two could be the same,
+  though that's most unlikely.
 
 ## What's checked at run time
 Before it saves, each run divides the marked mailbox into messages again. It has to find the same
@@ -123,7 +129,7 @@ under "To read by hand". Delete the field and run again, and the messages are ju
   finding the notices, their amounts and their arrival times. That includes telling a quote or a
   forward from a notice that was mailed to us.
 - Which fields belong to which notice, which reference and reason are taken, and that marks from
-  older versions still count.
+  older versions, or from a run with another zone, still count.
 - The report's other columns, its totals and warnings, and the list to read by hand.
 - That the next run finds a dismissal, and that a sound mailbox passes the check above.
 - That a crash or a failing disk leaves all of a run's marks or none, and that two runs at once, or

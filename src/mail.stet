@@ -20,15 +20,19 @@ pub data Mail {
   unread_files: List<Text>,
 }
 
-// `stored_at` is the time on the message's separator line.
-pub fn read(bytes: [u8], stored_at: Moment?) -> Mail {
+// `stored_by` is what the message's separator line shows of its arrival. `stored_at` is that line's
+// time as the mbox library reads it, which goes into keywords since no zone changes it.
+pub fn read(
+  bytes: [u8],
+  stored_at: Moment?,
+  stored_by: Arrival = Arrival { earliest: none, latest: none },
+) -> Mail {
   claim never uses Finding.of except [Search.add_text]
   claim every finding in result.findings { not finding.notice.is_handled }
 
   var search = Search {}
   message = search.parse(bytes)
-  arrived_at = received_at(message.headers) else stored_at
-  arrival = Arrival { earliest: arrived_at, latest: arrived_at }
+  arrival = arrival_of(message.headers, stored_by)
   search.add_message(message, arrival) catch TooDeep {} {
     search.add_damage("attached messages are nested too deeply")
   }
@@ -47,6 +51,15 @@ pub fn read(bytes: [u8], stored_at: Moment?) -> Mail {
   }
 }
 
+fn arrival_of(headers: Headers, stored_by: Arrival) -> Arrival {
+  // Only the header can show that a message came after some time, and so make a return late.
+  claim if result.earliest is some(time) { time == (received_at(headers) else sent_at(headers)) }
+
+  if received_at(headers) is some(stamp) { return Arrival { earliest: stamp, latest: stamp } }
+  if stored_by.latest is none { return stored_by.of_copy() }
+  arrival_within(headers, stored_by)
+}
+
 // Each server puts its Received field above the others, so only the first is our own server's.
 fn received_at(headers: Headers) -> Moment? {
   field = try headers.get_text("received")
@@ -59,12 +72,12 @@ fn receipt(headers: Headers, stored_at: Moment?) -> Text {
   field.words().list().join(" ")
 }
 
-// An attached message can't have reached us before its own last stamp. But that may be another
-// bank's stamp, so it doesn't show that we had the message then.
-fn arrival_of_attached(headers: Headers, outer: Arrival) -> Arrival {
+// A message that's attached, or that we didn't stamp, can't have reached us before its own last
+// stamp or its date. But those may be another bank's, so they don't show that we had it then.
+fn arrival_within(headers: Headers, outer: Arrival) -> Arrival {
   stamp = received_at(headers) else sent_at(headers) else return outer.of_copy()
   if outer.latest is some(latest) and stamp > latest { return outer.of_copy() }
-  Arrival { earliest: stamp, latest: outer.latest }
+  Arrival { ..outer, earliest: stamp }
 }
 
 fn sent_at(headers: Headers) -> Moment? {
@@ -137,7 +150,7 @@ fn Search.add_message(edit self, message: Part, arrival: Arrival) {
       :message => {
         bytes = @decode(part)
         attached = @parse(bytes)
-        @add_message(attached, arrival_of_attached(attached.headers, arrival))
+        @add_message(attached, arrival_within(attached.headers, arrival))
       }
       :decoration => continue
       :other => {}

@@ -8,7 +8,7 @@ fn hour(time: Moment?) -> Text { time.map(known => zone.format("%a %H", known)) 
 
 // Lists each notice with the bounds of its arrival, and then the problems.
 fn summary(text: Str, stored_at: Moment? = none) -> List<Text> {
-  mail = read(text, stored_at)
+  mail = read(text, stored_at, Arrival { earliest: none, latest: stored_at, source: :separator })
   notices = mail.findings.map(finding => {
     Notice { item, arrival, .. } = finding.notice
     "{item.reference} {item.cents} {hour(arrival.earliest)}..{hour(arrival.latest)}"
@@ -25,10 +25,26 @@ test "a notice arrived when our server stamped it, whatever its sender wrote" {
   expect summary(text, moment("2027-01-08T12:00:00Z")) == ["A 500 Wed 09..Wed 09"]
 }
 
-test "without that stamp, the separator line gives the time" {
-  header = each("Date: Tue, 5 Jan 2027 10:00:00 +0000\n", "Received: by mx; soon\n{wednesday}")
-  expect summary("{header}\n{slip}", moment("2027-01-08T12:00:00Z")) == ["A 500 Fri 12..Fri 12"]
+test "without that stamp, a notice came between its date and its separator's time" {
+  (header, earliest) = each(
+    ("Date: Tue, 5 Jan 2027 10:00:00 +0000\n", "Tue 10"),
+    ("Received: by mx; soon\n{wednesday}", "?"),
+    ("Received: by mx; soon\nDate: Fri, 8 Jan 2027 12:00:00 +0000\n", "Fri 12"),
+    ("Date: Fri, 8 Jan 2027 12:00:01 +0000\n", "?"),
+  )
+  expect summary("{header}\n{slip}", moment("2027-01-08T12:00:00Z")) == ["A 500 {earliest}..Fri 12"]
   expect summary("{header}\n{slip}") == ["A 500 ?..?"]
+}
+
+test "a message's date says nothing of what it quotes, forwards or has attached" {
+  (rest, earliest) = each(
+    ("\n> Ref: A\n> Amount: $5.00\n", "?"),
+    ("Subject: Fwd: Return\n\n{slip}", "?"),
+    (with_parts([attached("\n{slip}")]), "?"),
+    (with_parts([attached("Date: 5 Jan 2027 10:00 +0000\n\n{slip}")]), "Tue 10"),
+  )
+  expect summary("Date: 7 Jan 2027 10:00 +0000\n{rest}", moment("2027-01-08T12:00:00Z"))
+    == ["A 500 {earliest}..Fri 12"]
 }
 
 test "the header and the body are decoded" {

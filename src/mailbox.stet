@@ -1,11 +1,13 @@
 // Reads the messages of an mbox file, and the keywords that mark their notices as handled.
 import system
+import zone { Zone }
 import extra/mbox
 import ./finding { Finding }
 import ./item { Item }
 import ./keyword { Status }
 import ./mail { Mail }
-import ./matching { Notice }
+import ./matching { Arrival, Notice }
+import ./stored_time
 import ./splice { Insertion }
 
 pub type Message {
@@ -14,10 +16,12 @@ pub type Message {
   pub readonly is_dismissed: Bool,  // the clerk has dealt with what's unmatched or unreadable in it
   pub readonly may_hide_mail: Bool,  // its Content-Length takes in a separator line
   stored: ProofOnly<mbox.Message>,  // what the mbox reader returned
+  stored_by: ProofOnly<Arrival>,  // what the separator line shows
   start: ProofOnly<Size>,  // the offset in the file at which it found that
   header_start: Size,
 }
-  claim read_mail(@stored) returns _ and identical((@mail, @is_dismissed), read_mail(@stored))
+  claim read_mail(@stored, @stored_by) returns _
+    and identical((@mail, @is_dismissed), read_mail(@stored, @stored_by))
 
 pub type Mailbox { pub readonly file: [u8], pub readonly messages: List<Message> }
   claim every at, message in @messages { message.number == at + 1 }
@@ -61,7 +65,7 @@ fn Splitter.next(edit self) -> mbox.Message? {
   })
 }
 
-pub fn read(file: [u8]) -> Mailbox {
+pub fn read(file: [u8], bank_zone: Zone) -> Mailbox {
   claim if succeeds { result.file == file }
 
   var splitter = Splitter.new(file), messages = List<Message>()
@@ -71,7 +75,8 @@ pub fn read(file: [u8]) -> Mailbox {
     if stored.bytes.trim().is_empty() { continue }
 
     header_start = end_of_separator(file, start)
-    (mail, is_dismissed) = read_mail(stored)
+    stored_by = stored_time.arrival(file[start..header_start], stored.received_at, bank_zone)
+    (mail, is_dismissed) = read_mail(stored, stored_by)
     if start == 0 and is_folder_data(stored, mail) { continue }
 
     messages.push(Message {
@@ -80,6 +85,7 @@ pub fn read(file: [u8]) -> Mailbox {
       is_dismissed,
       may_hide_mail: has_two_separators(file[start..splitter.reader.offset()]),
       stored: proof_only(stored),
+      stored_by: proof_only(stored_by),
       start: proof_only(start),
       header_start,
     })
@@ -120,9 +126,9 @@ spec fn has_mark_of(stored: mbox.Message, receipt: Str, item: Item) -> Bool {
 }
 
 // Also returns whether the message has been dismissed.
-fn read_mail(stored: mbox.Message) -> (Mail, Bool) {
+fn read_mail(stored: mbox.Message, stored_by: Arrival) -> (Mail, Bool) {
   // The lines on top decide nothing but which notices are handled.
-  spec as_sent = read_unmarked(keyword.without_marks(stored.bytes), stored.received_at)
+  spec as_sent = read_unmarked(keyword.without_marks(stored.bytes), stored.received_at, stored_by)
   spec original = as_sent.0
   claim result.0.receipt == original.receipt
   claim every finding in result.0.findings {
@@ -161,7 +167,7 @@ fn read_mail(stored: mbox.Message) -> (Mail, Bool) {
   }
 
   (bytes, own_keywords) = keyword.strip(stored.bytes)
-  (unmarked, moved_keywords) = read_unmarked(bytes, stored.received_at)
+  (unmarked, moved_keywords) = read_unmarked(bytes, stored.received_at, stored_by)
   var found = unmarked, keywords = own_keywords
   keywords.extend(moved_keywords)
   prove every item: Item {
@@ -184,13 +190,12 @@ fn read_mail(stored: mbox.Message) -> (Mail, Bool) {
 }
 
 // Also returns the header's keywords, since another mail program may have moved ours down there.
-fn read_unmarked(bytes: [u8], received_at: Moment?) -> (Mail, List<Text>) {
+fn read_unmarked(bytes: [u8], received_at: Moment?, stored_by: Arrival) -> (Mail, List<Text>) {
   claim every finding in result.0.findings { not finding.notice.is_handled }
 
-  // Mail programs write the start of 1970 when they don't know the time.
-  stored_at = if received_at == Moment.epoch() { none } else { received_at }
+  found = mail.read(bytes, stored_time.known(received_at), stored_by)
   var message = mbox.Message { bytes: copy bytes }
-  (mail.read(bytes, stored_at), message.take_flags().keywords.map(word => word.lower_ascii()))
+  (found, message.take_flags().keywords.map(word => word.lower_ascii()))
 }
 
 spec fn marks_item(keywords: Set<Text>, receipt: Str, item: Item) -> Bool {
@@ -326,6 +331,7 @@ pub proof fn mark_is_found(
   require keywords.has(word), every other in keywords { keyword.is_plain(other) }
   require second.stored.bytes == keyword.with_marks(first.stored.bytes, keywords, is_crlf)
   require second.stored.received_at == first.stored.received_at
+  require second.stored_by == first.stored_by
 
   claim any again in second.mail.findings {
     again.notice == Notice { ..finding.notice, is_handled: true }

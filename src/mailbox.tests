@@ -1,10 +1,11 @@
 import ./samples { moment }
 
+const utc = Zone.new_utc()
 const separator = "From returns@first.example Tue Jan  5 10:00:00 2027\n"
 const notice = "Subject: Return\n\nItem reference: A\nAmount: $5.00\n\n"
 
 test "messages are numbered, and have the time of their separator line" {
-  messages = read("{separator}{notice}From - Thu Jan  1 00:00:00 1970\n{notice}").messages
+  messages = read("{separator}{notice}From - Thu Jan  1 00:00:00 1970\n{notice}", utc).messages
   expect messages.map(message => (message.number, message.mail.findings[0].notice.arrival.latest))
     == [(1, moment("2027-01-05T10:00:00Z")), (2, none)]
 }
@@ -12,7 +13,7 @@ test "messages are numbered, and have the time of their separator line" {
 test "a folder's own data and empty messages aren't mail" {
   folder_data =
     "Subject: DON'T DELETE THIS MESSAGE -- FOLDER INTERNAL DATA\nX-IMAP: 1 2\n\nData\n\n"
-  messages = read("{separator}{folder_data}{separator}{notice}{separator}").messages
+  messages = read("{separator}{folder_data}{separator}{notice}{separator}", utc).messages
   expect messages.map(message => message.mail.subject) == ["Return"]
 }
 
@@ -22,12 +23,12 @@ test "only the first message can be a folder's own data" {
 }
 
 test "a mailbox may be empty, but another kind of file is refused" {
-  expect read("").messages.is_empty()
-  expect read("reference,amount_cents\n") fails mbox.FormatError {}
+  expect read("", utc).messages.is_empty()
+  expect read("reference,amount_cents\n", utc) fails mbox.FormatError {}
 }
 
 fn mark_all(file: [u8]) -> List<u8> {
-  mailbox = read(file)
+  mailbox = read(file, utc)
   marks = mailbox.messages.flat_map(message => {
     message.mail.findings.map(finding => {
       Mark { message: message.number, status: :handled(finding.notice.item) }
@@ -38,7 +39,7 @@ fn mark_all(file: [u8]) -> List<u8> {
 }
 
 fn handled(file: [u8]) -> List<Bool> {
-  read(file).messages
+  read(file, utc).messages
     .flat_map(message => message.mail.findings.map(finding => finding.notice.is_handled))
 }
 
@@ -88,7 +89,7 @@ test "blank lines before the first message, and a last line with no ending, are 
 test "a keyword survives being moved by a mail program, but doesn't mark another delivery" {
   received = "Received: by mx id 1; Tue, 5 Jan 2027 10:00:00 +0000\n"
   mark = Mark { message: 1, status: :handled(Item { reference: "A", cents: 500 }) }
-  line = read(separator + received + notice).insertions([mark])[0].text
+  line = read(separator + received + notice, utc).insertions([mark])[0].text
   field = line.upper_ascii().replace(": ", ": $Label1 ")
   expect handled("From -\n{received.replace("; ", ";\n\t")}{field}{notice}") == [true]
   folded = "{line.trim_end()} $Label1\n $Label2\n"
@@ -109,7 +110,7 @@ test "the keywords that have been written so far still count" {
   file = "{from}{added_by_mail_program}X-Keywords: return-handled-{handled_digest}\n"
     + "X-Keywords: return-dismissed-{dismissed_digest}\n{received}\nRef: A1\nAmount: 100\n"
   expect handled(file) == [true]
-  expect read(file).messages[0].is_dismissed
+  expect read(file, utc).messages[0].is_dismissed
 }
 
 test "the check finds a line that's in a body, a byte that's changed and a message that's lost" {
@@ -155,7 +156,7 @@ test "whatever lines a mailbox has, the next run finds just the marks that were 
   choices: u16,
 ) {
   file = separator + lines.map(line => "{line.text}").join("")
-  before = read(file)
+  before = read(file, utc)
   var expected = notices(before), marks = List<Mark>(), dismissed = List<Bool>()
   var bit = 0
   for at, edit group in expected {
@@ -172,7 +173,7 @@ test "whatever lines a mailbox has, the next run finds just the marks that were 
   }
 
   marked = add_marks(file, before.insertions(marks))
-  after = read(marked)
+  after = read(marked, utc)
   expect notices(after) == expected
   expect after.messages.map(message => message.is_dismissed) == dismissed
 }

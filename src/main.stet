@@ -106,7 +106,7 @@ fn run(options: Options) {
   (path, name) = (options.mailbox.path(), options.mailbox.text())
   snapshot = file_changes.snapshot(path) catch e { fail Failure.bad_input("{e.unquoted()}") }
   file = snapshot.bytes else fail Failure.bad_input("{name}: no such file or folder")
-  inbox = mailbox.read(file) catch e { fail Failure.bad_input("{name}: {e}") }
+  inbox = mailbox.read(file, bank.zone) catch e { fail Failure.bad_input("{name}: {e}") }
 
   results = review.review(inbox, week, options.dismiss) catch e {
     fail Failure.bad_input("{name} has no message {e.number}")

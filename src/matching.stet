@@ -3,9 +3,15 @@ import ./calendar { Deadline }
 import ./deposits { Deposit, Deposits }
 import ./item { Item, Reference }
 
-// What's known of when a notice first reached the bank. For one that was mailed to us, the bounds
-// are the same. A quote or a forward only shows that the original had come by then.
-pub data Arrival { earliest: Moment?, latest: Moment? }
+// What gave the time by which a message had come.
+pub type Source =
+  | stamp  // our server's Received field
+  | separator
+  | zone_name  // a separator whose time older versions couldn't read, as it names its zone
+
+// What's known of when a notice first reached the bank. For one that our server stamped, the bounds
+// are the same. A quote, a forward or a separator only shows that the original had come by then.
+pub data Arrival { earliest: Moment?, latest: Moment?, source: Source = :stamp }
   where not (earliest is some(low) and latest is some(high) and low > high)
 
 // `is_handled` means that an earlier run has reported the notice, as a match or a duplicate.
@@ -22,7 +28,7 @@ pub type Outcome =
   | unmatched(Mismatch)
 
 // Returns the arrival of a notice of which this message has only a copy.
-pub fn Arrival.of_copy(self) -> Arrival { Arrival { earliest: none, latest: @latest } }
+pub fn Arrival.of_copy(self) -> Arrival { Arrival { ..self, earliest: none } }
 
 fn Arrival.is_surely_by(self, limit: Moment) -> Bool { @latest is some(time) and time <= limit }
 
@@ -45,7 +51,13 @@ fn Notice.is_ahead_of(self, other: Notice) -> Bool {
 spec fn fits(notice: Notice, deposits: Deposits) -> Bool {
   deposits.by_reference.get(notice.item.reference) is some(deposit)
     and deposit.item.cents == notice.item.cents
-    and not (notice.arrival.latest is some(time) and time < deposit.presented_at)
+    and if notice.is_handled {
+      notice.arrival.source is :zone_name
+        or not (notice.arrival.latest is some(time)
+          and time < deposit.presented_at - zone_leeway(deposit, deposits))
+    } else {
+      not (notice.arrival.latest is some(time) and time < deposit.presented_at)
+    }
 }
 
 // The claims' own wording of a notice that may have been sent for the deposit by its deadline.
@@ -59,13 +71,27 @@ spec fn Arrival.is_surely_after(self, limit: Moment) -> Bool {
   @earliest is some(time) and time > limit
 }
 
+// How far a run with another zone can have moved a notice and a presentment towards each other,
+// where either has no offset. No zone is more than 14 hours from UTC.
+fn zone_leeway(deposit: Deposit, deposits: Deposits) -> Duration {
+  claim result >= 14h
+
+  seconds_behind_utc = -deposits.calendar.zone.offset_at(deposit.presented_at).seconds
+  14h + Duration.from_seconds(max(seconds_behind_utc, 0))
+}
+
+// The run that handled a notice may have read the times differently, and its mark still counts.
+fn Notice.is_too_early(self, deposit: Deposit, deposits: Deposits) -> Bool {
+  time = @arrival.latest else return false
+  if not @is_handled { return time < deposit.presented_at }
+  @arrival.source is not :zone_name and time < deposit.presented_at - zone_leeway(deposit, deposits)
+}
+
 // Returns why the notice can't be a return of any deposit, or none if it can.
 fn mismatch(notice: Notice, deposits: Deposits) -> Mismatch? {
   deposit = deposits.by_reference.get(notice.item.reference) else return :no_deposit
   if deposit.item.cents != notice.item.cents { return :other_amount(deposit) }
-  if notice.arrival.latest is some(time) and time < deposit.presented_at {
-    return :before_presentment(deposit)
-  }
+  if notice.is_too_early(deposit, deposits) { return :before_presentment(deposit) }
 
   none
 }

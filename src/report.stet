@@ -217,7 +217,10 @@ fn explain(mismatch: Mismatch, bank_zone: Zone) -> Text {
 
 fn format_arrival(arrival: Arrival, bank_zone: Zone) -> Text {
   latest = arrival.latest else return "unknown"
-  if arrival.earliest == latest { return format_time(latest, bank_zone) }
+  if arrival.earliest == latest and arrival.source is :stamp {
+    return format_time(latest, bank_zone)
+  }
+
   "by {format_time(latest, bank_zone)}"
 }
 

@@ -24,7 +24,7 @@ type Runs = List<Run> where it.size <= 6
 fn Letter.text(self) -> Text {
   body = @slips.map(slip => "Ref: {slip.check.name}\n{slip.amount.fields}\n\n").join("")
   day = if @is_late { "Wed Jan  6" } else { "Tue Jan  5" }
-  "From a@b.example {day} 12:00:00 2027\nSubject: Return\n\n{body}\n"
+  "From a@b.example {day} 12:00:00 2027\nDate: {day} 12:00:00 2027 +0000\nSubject: Return\n\n{body}\n"
 }
 
 data Row { message: Int, reference: Text, amount: Text }
@@ -56,7 +56,7 @@ fn rows_under(title: Str, report: Str) -> List<Row> {
 fn run_once(edit file: List<u8>, deposited: [Check], to_dismiss: [Int]) -> Text {
   rows = Set.of(deposited).keys().map(check => "{check.name},500,2027-01-04\n").join("")
   week = deposits.parse("reference,amount_cents,presented_at\n{rows}", new_york())
-  inbox = mailbox.read(file)
+  inbox = mailbox.read(file, week.calendar.zone)
   results = review.review(inbox, week, to_dismiss)
   file = mailbox.add_marks(file, inbox.insertions(results.marks()))
   format(results, new_york())
@@ -122,7 +122,7 @@ test "the report says when an arrival is unknown, or came before the deposit" {
   report = run_once(edit file, [:a], [])
   expect lines_under("Returns that may be late", report) == ["1 A $5.00 unknown 2027-01-05"]
   expect lines_under("Notices that match nothing", report) == [
-    "2 A $5.00 2027-01-03 07:00:00 EST the deposit was presented later, at 2027-01-04 00:00:00 EST",
+    "2 A $5.00 by 2027-01-03 12:00:00 EST the deposit was presented later, at 2027-01-04 00:00:00 EST",
   ]
 }
 

@@ -82,7 +82,7 @@ fn Week.deposits(self) -> Deposits {
 
 // Marks the file, and returns a word for each notice.
 fn run_once(edit file: List<u8>, week: Deposits) -> List<Text> {
-  inbox = mailbox.read(file)
+  inbox = mailbox.read(file, week.calendar.zone)
   found = review(inbox, week, [])
   file = mailbox.add_marks(file, inbox.insertions(found.marks()))
   found.results.map(result => match result.outcome {
@@ -112,8 +112,8 @@ test "a damaged mailbox is refused, or else is settled by one run" (changes: Lis
     if new_byte is some(byte) { file[at] = byte } else if file.size > 1 { _ = file.remove(at) }
   }
 
-  _ = mailbox.read(file) catch _ { return }
   week = deposits.parse(example_deposits, samples.new_york())
+  _ = mailbox.read(file, week.calendar.zone) catch _ { return }
   first = run_once(edit file, week)
   expect run_once(edit file, week).map(word => word[..])
     == first.map(word => if word == "unmatched" { "unmatched" } else { "skipped" })

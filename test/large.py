@@ -21,7 +21,8 @@ batch.set_content("This week's returns are attached.")
 rows = "".join(f"D{n},{100 * n + 100}\n" for n in range(COUNT))
 batch.add_attachment(f"reference,amount_cents\n{rows}", subtype="csv", filename="a.csv", cte="base64")
 original = b"".join(
-    separator(12 + n % 2) + f"Subject: Return\n\nRef: D{n}\nAmount: ${n + 1:,}.00\n\n".encode()
+    separator(12 + n % 2)
+    + f"Date: {12 + n % 2} Jan 2027 11:00 +0000\nSubject: Return\n\nRef: D{n}\nAmount: ${n + 1:,}.00\n\n".encode()
     for n in range(COUNT)
 ) + separator(14) + batch.as_bytes()
 Path("mail").write_bytes(original)
