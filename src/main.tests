@@ -576,3 +576,24 @@ test "a mark that was made when a separator's time was taken for UTC still count
     0 late, 0 maybe late, 0 on time, 0 unmatched, 1 duplicate, 0 to read, 1 handled before.
     """))
 }
+
+test "a calendar with a second date on a holiday's line is refused" with scenarios {
+  with_mail(friday + a1, () => {
+    write_file("holidays", "2027-01-18\n2027-01-01, 2027-01-14\n")
+    expect run_command(command)
+      == refusal("holidays: line 2: expected one date, so give each holiday its own line")
+    expect saved_mailbox() == (friday + a1).bytes
+
+    write_file(
+      "holidays",
+      "# 2027-01-01 to 2027-12-31\n2027-01-14,2027-01-14,Snow day (Jan 15 is open)\n",
+    )
+    expect_report("""
+      Returns on time
+      Message  Reference   Amount  Arrived                  Due by end of  Reason
+            1  A1         $100.00  2027-01-15 10:00:00 EST  2027-01-15     NSF
+
+      0 late, 0 maybe late, 1 on time, 0 unmatched, 0 duplicate, 0 to read, 0 handled before.
+      """)
+  })
+}
