@@ -52,3 +52,45 @@ test "every listed holiday is read, however its line ends" (days: List<Day>) {
   expect parse_holidays("Date,Name{ending}{lines}") == Set.of(days.map(day => DayNumber(day)))
   expect parse_holidays("{lines}Easter") fails BadHoliday { line: days.size + 1 }
 }
+
+// What may stand between the dates on a line.
+table Gap  | text: Str {
+  comma    | ","
+  spaces   | " \t "
+  range    | " to "
+  dash     | "-"
+  slash    | "/"
+  remark   | ",Fête (observed "
+  quoted   | ",\""
+  word     | " and"
+  comment  | " # was "
+  midnight | " 00:00;"
+}
+
+data Listing { day: Day, others: List<(Gap, Day)>, is_comment: Bool }
+
+fn written(day: Day) -> Text { "1970-01-{(day + 1).zero_pad(2)}" }
+
+fn Listing.text(self) -> Text {
+  others = @others.map(((gap, day)) => "{gap.text}{written(day)}").join("")
+  "{if @is_comment { "# " } else { "" }}{written(@day)},{others}\n"
+}
+
+test "every date in a calendar is a holiday, or else its line is refused" (lines: List<Listing>) {
+  text = lines.map(line => line.text()).join("")
+  crowded = lines.find_where(line => {
+    not line.is_comment and line.others.any(((_, day)) => day != line.day)
+  })
+
+  if crowded is some(at) {
+    expect parse_holidays(text) fails BadHoliday { line: at + 1 }
+  } else {
+    listed = lines.filter(line => not line.is_comment).map(line => DayNumber(line.day))
+    expect parse_holidays(text) == Set.of(listed)
+  }
+}
+
+test "a date in another form is part of the name" {
+  name = each("1/14/1970", "Jan 14, 1970", "1970-1-14", "19700114", "11970-01-14", "1970-01-141")
+  expect parse_holidays("1970-01-01 {name}") == Set.of<DayNumber>([0])
+}
