@@ -12,9 +12,8 @@ Four are open.
   But other programs pass on a sender's own, and a wrong one that fits hides the messages that it
   covers, which can break rule 3, or make a late return look on time. Such a message is listed to
   read by hand. If the bank's export quotes those lines, it's safer to ignore the field.
-- **Should a remark change an amount or a holiday?** We ignore it, so `100 (cents)` and
-  `100.00 (CAD)` are both $100.00, and a second date on a holiday's line isn't a holiday. We could
-  refuse those instead.
+- **Should a remark change an amount?** We ignore it, so `100 (cents)` and
+  `100.00 (CAD)` are both $100.00. We could refuse those instead.
 - **Should a file that can't be read be named until it's dismissed?** Beside a notice it's named
   only until that's handled, since it's most often the check's picture, and an inline picture never
   is. A scan of another return can be missed that way.
@@ -99,6 +98,7 @@ The owner has settled these five.
   named until its message is dismissed, or has notices that have all been handled. Signatures, and
   pictures that are part of the text, aren't named.
 - A dismissed notice is still matched if its deposit turns up.
+- After a holiday's date, one that doesn't exist or runs on into more digits is part of the name.
 - The report warns if a late return was due in a year for which the calendar lists no holiday.
 - Messages are numbered from 1 in the file's order, leaving out empty ones and a folder's own data.
 - The report shortens a cell after 160 bytes.

@@ -27,7 +27,9 @@ report couldn't be printed or the marks couldn't be saved.
 - **The mailbox** is an mbox file. Use an export, and not a file that mail is being delivered to.
 - **The deposits** are CSV, with the columns `reference`, `amount_cents` and `presented_at`. A time
   looks like `2027-01-13T10:15:00-05:00`, and is the bank's own if it has no offset.
-- **The holidays** are a date such as `2027-01-18` on each line. A name may follow it.
+- **The holidays** are a date such as `2027-01-18` on each line. A name may follow it, and a line
+  that starts with `#` is skipped. A line with a second, different date in that form is refused.
+  A date in any other form, such as `Jan 19`, is part of the name, and isn't a holiday.
 
 A notice is an item reference and an amount, with a reason if there is one:
 

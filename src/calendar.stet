@@ -8,10 +8,15 @@ pub data Calendar { zone: Zone, holidays: Set<DayNumber> }
 // A return is due by `midnight`, which ends `day` in the bank's time zone.
 pub data Deadline { day: Date, midnight: Moment }
 
-pub data BadHoliday { line: Int }
+pub table Fault | message: LogLine {
+  no_date       | "expected a date such as 2027-01-18"
+  several_dates | "expected one date, so give each holiday its own line"
+}
+
+pub data BadHoliday { line: Int, fault: Fault }
 
 BadHoliday is Shown {
-  fn text(self) -> LogLine { "line {@line}: expected a date such as 2027-01-18" }
+  fn text(self) -> LogLine { "line {@line}: {@fault.message}" }
 }
 
 // Reads a date from each line. A name may follow it, and the first line may be a CSV header.
@@ -24,11 +29,24 @@ pub fn parse_holidays(text: Str) -> Set<DayNumber> {
     first_word = line[..line.find_in(ascii_set(", \t")) else line.size]
     if index == 0 and first_word.equals_no_case_ascii("date") { continue }
 
-    date = Date.parse(first_word) else fail BadHoliday { line: index + 1 }
+    if dates_in(line).size > 1 { fail BadHoliday { line: index + 1, fault: :several_dates } }
+    date = Date.parse(first_word) else fail BadHoliday { line: index + 1, fault: :no_date }
     holidays.add(date.day_number())
   }
 
   holidays
+}
+
+// Finds the dates that are written like 2027-01-14, and aren't part of a longer number.
+fn dates_in(line: [u8]) -> Set<DayNumber> {
+  var dates = Set<DayNumber>()
+  for start in 0..line.size {
+    end = start + "2027-01-14".size
+    date = Date.parse(line.slice(start, end) else break) else continue
+    if not [start - 1, end].any(at => line.get(at) is '0'..='9') { dates.add(date.day_number()) }
+  }
+
+  dates
 }
 
 pub fn Calendar.has_holiday_in(self, year: Int) -> Bool {

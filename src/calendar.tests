@@ -41,7 +41,7 @@ test "holidays may have names, comments and a header" {
 
 test "a line that isn't a date is refused" {
   line = each("2027-02-30", "1/18/2027", "date", "2027-01-181")
-  expect parse_holidays("2027-01-01\n{line}\n") fails BadHoliday { line: 2 }
+  expect parse_holidays("2027-01-01\n{line}\n") fails BadHoliday { line: 2, fault: :no_date }
 }
 
 type Day = Int where 0 <= it < 28
@@ -50,7 +50,7 @@ test "every listed holiday is read, however its line ends" (days: List<Day>) {
   (ending, name) = (each("\n", "\r\n", "\r", "\r\r\n"), each("", ",A day", " A day"))
   lines = days.map(day => "1970-01-{(day + 1).zero_pad(2)}{name}{ending}").join("")
   expect parse_holidays("Date,Name{ending}{lines}") == Set.of(days.map(day => DayNumber(day)))
-  expect parse_holidays("{lines}Easter") fails BadHoliday { line: days.size + 1 }
+  expect parse_holidays("{lines}Easter") fails BadHoliday { line: days.size + 1, fault: :no_date }
 }
 
 // What may stand between the dates on a line.
@@ -83,11 +83,17 @@ test "every date in a calendar is a holiday, or else its line is refused" (lines
   })
 
   if crowded is some(at) {
-    expect parse_holidays(text) fails BadHoliday { line: at + 1 }
+    expect parse_holidays(text) fails BadHoliday { line: at + 1, fault: :several_dates }
   } else {
     listed = lines.filter(line => not line.is_comment).map(line => DayNumber(line.day))
     expect parse_holidays(text) == Set.of(listed)
   }
+}
+
+test "a range is refused for its second date, but a header may have one" {
+  range = "1970-01-01{each("/", "..", ";", "–")}1970-01-14"
+  expect parse_holidays(range) fails BadHoliday { line: 1, fault: :several_dates }
+  expect parse_holidays("Date,Name ({range})").is_empty()
 }
 
 test "a date in another form is part of the name" {
