@@ -597,3 +597,32 @@ test "a calendar with a second date on a holiday's line is refused" with scenari
       """)
   })
 }
+
+const unjudged = "its notices weren't judged: its Content-Length may take in later messages; "
+  + "if so, delete that field"
+
+test "a message whose length takes in a separator isn't judged, but its neighbor is"
+    with scenarios {
+  mail = "{thursday}Content-Length: 219\n{a1}{friday}{a2}"
+    + "{friday}Content-Length: 93\n\nFrom the desk of Ops\n\nFrom now on, please call.{a3}"
+  with_mail(mail, () => {
+    expect_report("""
+      Late returns
+      Message  Reference   Amount  Arrived                  Due by end of  Reason
+            2  A3         $300.00  2027-01-15 10:00:00 EST  2027-01-14     Stop payment
+
+      To read by hand
+      Message  From           Subject  Problem
+            1  ops@x.example  Return   {unjudged}
+
+      1 late, 0 maybe late, 0 on time, 0 unmatched, 0 duplicate, 1 to read, 0 handled before.
+      """)
+    expect_report("""
+      To read by hand
+      Message  From           Subject  Problem
+            1  ops@x.example  Return   {unjudged}
+
+      0 late, 0 maybe late, 0 on time, 0 unmatched, 0 duplicate, 1 to read, 1 handled before.
+      """)
+  })
+}
