@@ -159,3 +159,72 @@ test "whatever fields senders write, each message gets its own number or there's
   expect rows.all(row => row.reference == "R{row.message}") == not is_merged
   expect report.contains("Content-Length") == is_merged
 }
+
+// A notice of $5.00, which an earlier run may have marked.
+data Single { check: Check, is_late: Bool, is_marked: Bool }
+
+fn Single.text(self) -> Text {
+  letter = Letter { slips: [Slip { check: @check, amount: :right }], is_late: @is_late }
+  var file = concat([letter.text()])
+  if @is_marked { _ = run_once(edit file, [@check], []) }
+  file.utf8_lossy()
+}
+
+// The first message has a Content-Length, which takes in the others.
+data Span { first: Single, others: Few<Single>, is_dismissed: Bool }
+type Few<T> = List<T> where it.size <= 2
+type Spans = List<Span> where it.size <= 4
+
+fn Span.text(self) -> Text {
+  (header, some(own)) = @first.text().cut_text("\n\n") else panic("there's no body")
+  body = own + @others.map(other => other.text()).join("")
+  "{header}\nContent-Length: {body.size - 1}\n\n{body}"
+}
+
+test "a message that takes in others gets no verdict and sways none, but its marks all count" (
+  spans: Spans,
+) {
+  var held = Set<Check>(), handled = 0, to_dismiss = List<Int>()
+  var judged = List<(Row, Single)>(), to_read = List<Text>()
+  for at, span in spans {
+    marked = ([span.first] + span.others).filter(single => single.is_marked)
+    checks = Set.of(marked.map(single => single.check))
+    held.add_all(checks)
+    handled += checks.size
+    if span.is_dismissed { to_dismiss.push(at + 1) }
+    if span.others.is_empty() {
+      row = Row { message: at + 1, reference: span.first.check.name.upper_ascii(), amount: "$5.00" }
+      if not span.first.is_marked { judged.push((row, span.first)) }
+    } else if not span.is_dismissed {
+      to_read.push("{at + 1} unknown Return its notices weren't judged")
+    }
+  }
+
+  var late = List<Row>(), on_time = List<Row>(), duplicates = List<Row>()
+  for (row, single) in judged {
+    rivals = judged.filter(((_, other)) => other.check == single.check)
+    if held.has(single.check) or rivals.min_by(((_, other)) => other.is_late)?.0 != row {
+      duplicates.push(row)
+    } else if single.is_late {
+      late.push(row)
+    } else {
+      on_time.push(row)
+    }
+  }
+
+  // The dismissals' marks come straight from the mailbox, so that no run judges anything first.
+  unmarked = spans.map(span => span.text()).join("")
+  bank = new_york()
+  dismissals = to_dismiss.map(message => mailbox.Mark { message, status: :dismissed })
+  var file = mailbox.add_marks(unmarked, mailbox.read(unmarked, bank.zone).insertions(dismissals))
+  marks_before = file.utf8_lossy().count("X-Keywords: ")
+
+  report = run_once(edit file, Check.all, [])
+  expect rows_under("Late returns", report) == late
+  expect rows_under("Returns on time", report) == on_time
+  expect rows_under("Duplicates", report) == duplicates
+  expect lines_under("To read by hand", report).map(line => copy line.cut(':').0) == to_read
+  expect report.contains(" 0 maybe late,") and report.contains(" 0 unmatched,")
+  expect report.ends_with(" {handled} handled before.\n")
+  expect file.utf8_lossy().count("X-Keywords: ") == marks_before + judged.size
+}
