@@ -1,17 +1,12 @@
 # Notes
 
 ## Questions about the spec
-Four are open.
+Three are open.
 - **Can a check be presented again under the same reference and amount?** We can't tell its two
   returns apart, so the second can go unjudged. It's marked as a duplicate if a run sees it with the
   first week's deposits. A quote or a forward of the first that comes after the second presentment
   takes the deposit, and can be called on time. Giving each presentment its own reference avoids
   both. Otherwise the marks would have to name the presentment, and a copy couldn't be a match.
-- **Should a message's `Content-Length` be believed?** Mutt and Dovecot write it in place of quoting
-  `From ` lines, so we believe one that ends exactly at a separator or at the file's end.
-  But other programs pass on a sender's own, and a wrong one that fits hides the messages that it
-  covers, which can break rule 3, or make a late return look on time. Such a message is listed to
-  read by hand. If the bank's export quotes those lines, it's safer to ignore the field.
 - **Should a remark change an amount?** We ignore it, so `100 (cents)` and
   `100.00 (CAD)` are both $100.00. We could refuse those instead.
 - **Should a file that can't be read be named until it's dismissed?** Beside a notice it's named
@@ -49,6 +44,7 @@ The owner has settled these five.
 9. A notice whose amounts disagree is never matched.
 10. A separator's time alone never makes a return late.
 11. Every mark that an earlier run made on a message still counts, whatever zone is given.
+12. No new verdict is given on a notice in a message whose length takes in a separator.
 
 ## Other rules
 - A notice that arrives at 00:00:00 exactly isn't after midnight, so it's on time.
@@ -97,6 +93,11 @@ The owner has settled these five.
 - An attached file or message that gives no part of a notice counts as one that can't be read. It's
   named until its message is dismissed, or has notices that have all been handled. Signatures, and
   pictures that are part of the text, aren't named.
+- A `Content-Length` is believed if it ends exactly at a separator or at the file's end. If it takes
+  in a separator, the message's new notices have no bearing on any others, and aren't counted in the
+  totals. Marks on the messages that it takes in count as its own.
+- Once that field is deleted, each mark and dismissal counts only for the message that it stands on.
+  So a notice that an older version judged as part of the wrong message is judged again.
 - A dismissed notice is still matched if its deposit turns up.
 - After a holiday's date, one that doesn't exist or runs on into more digits is part of the name.
 - The report warns if a late return was due in a year for which the calendar lists no holiday.

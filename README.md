@@ -72,6 +72,11 @@ A message with no usable `Received` field is shown as having come `by` the time 
 line, which may be the time of the export. It's on time if that's by the deadline, and late only if
 its `Date` is after the deadline.
 
+**If a wrong `Content-Length` ends exactly where a later message does,** they're read as one message.
+Its notices get no row and no mark, and it's listed under "To read by hand". Delete the field and
+run again, and the messages are judged separately. Dismissing it only ends the listing. Its notices
+that an earlier run handled still hold their deposits.
+
 **Give each presentment its own reference.** If a check is presented again under the same one, its
 second return can be listed as a duplicate of the first, even when it's late.
 
@@ -85,8 +90,11 @@ the messages that the mailbox was divided into, and each notice's fields and arr
 - Each deposit is filed under its own reference, with that deadline for its own time of presentment.
 
 **Matches**
-- Every notice that's found gets a result, unless an older version's mark stands for it. One that
-  fits a deposit is never called unmatched.
+- Every notice that's found gets a result, unless an older version's mark stands for it, or it's new
+  and its message's length takes in a separator. One that fits a deposit is never called unmatched.
+- Where a length is found to take in a separator, the message gets no new verdict, keeps its handled
+  notices, and is among those to read by hand until it's dismissed. Finding that separator, and the
+  marks of the messages that were taken in, is only tested.
 - A deposit is matched only to a notice that has its reference, at least one amount, and no amount
   that differs from it by a cent. Turning a field's text into cents is only tested.
 - No deposit gets two matches in a run. The match is the first of its notices to arrive.
@@ -112,19 +120,14 @@ the messages that the mailbox was divided into, and each notice's fields and arr
   each mark. That goes straight after its message's separator, which the proof takes to be the first
   line with `From ` from where the mbox library says that the message starts.
 - With the same zone, a message with a notice's line on top is read as having that notice, handled.
-  A notice is skipped only if its message holds its keyword. A message is read as dismissed exactly
-  when it holds the keyword for that. Keywords are 64 bits of a hash, so two could be the same,
-  though that's most unlikely.
+  A notice is read as handled only if its message holds its keyword. A message is read as dismissed
+  exactly when it holds the keyword for that. Keywords are 64 bits of a hash, so two could be the
+  same, though that's most unlikely.
 
 ## What's checked at run time
 Before it saves, each run divides the marked mailbox into messages again. It has to find the same
 ones, each with just its own marks on top. Otherwise it saves nothing, names the message's line, and
 exits with 3. The one known cause is a wrong `Content-Length` field, which you can delete.
-
-That check can't foresee mail that's added later. If a wrong `Content-Length` happens to end exactly
-where a later message does, they're read as one message, which arrived when the first did. A late
-return can then be called on time, or be matched a second time. The report lists such a message
-under "To read by hand". Delete the field and run again, and the messages are judged separately.
 
 ## What's only tested
 - Reading the three files: the deposits' rows, the holidays, dividing the mailbox into messages, and
@@ -138,7 +141,8 @@ under "To read by hand". Delete the field and run again, and the messages are ju
   mail that's added while the report prints, lose nothing.
 
 The tests compare generated mailboxes with a plain model over two runs, hold the printed reports of
-up to six runs against the rules, mark mailboxes that are made of awkward lines, read generated
-notices back from twelve layouts, five styles of table and any mix of a message's parts, and run the
-built program on 100,000 messages. The whole mailbox is held in memory, which takes five to eight
-times its size, and more if it's mostly very short notices.
+up to six runs against the rules, judge mail with eight styles of separator in five zones, mark
+mailboxes that are made of awkward lines, read generated notices back from twelve layouts, five
+styles of table and any mix of a message's parts, and run the built program on 100,000 messages. The
+whole mailbox is held in memory, which takes five to eight times its size, and more if it's mostly
+very short notices.

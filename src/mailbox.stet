@@ -15,6 +15,7 @@ pub type Message {
   pub readonly mail: Mail,
   pub readonly is_dismissed: Bool,  // the clerk has dealt with what's unmatched or unreadable in it
   pub readonly may_hide_mail: Bool,  // its Content-Length takes in a separator line
+  held: List<Finding>,  // if so, the notices in it that an earlier run handled
   stored: ProofOnly<mbox.Message>,  // what the mbox reader returned
   stored_by: ProofOnly<Arrival>,  // what the separator line shows
   start: ProofOnly<Size>,  // the offset in the file at which it found that
@@ -22,6 +23,30 @@ pub type Message {
 }
   claim read_mail(@stored, @stored_by) returns _
     and identical((@mail, @is_dismissed), read_mail(@stored, @stored_by))
+  claim every finding in @held { finding.notice.is_handled }
+  claim every finding in @mail.findings {
+    if @may_hide_mail and finding.notice.is_handled {
+      any kept in @held { kept.notice == finding.notice }
+    }
+  }
+
+// Returns the notices to set against the deposits. In a message that may hide others, we can't tell
+// when a new one came.
+pub fn Message.findings(self) -> [Finding] {
+  claim if @may_hide_mail {
+    every finding in result { finding.notice.is_handled }
+  } else {
+    identical(result, @mail.findings[..])
+  }
+
+  claim every finding in @mail.findings {
+    if finding.notice.is_handled {
+      any kept in result { kept.notice == finding.notice }
+    }
+  }
+
+  if @may_hide_mail { @held } else { @mail.findings }
+}
 
 pub type Mailbox { pub readonly file: [u8], pub readonly messages: List<Message> }
   claim every at, message in @messages { message.number == at + 1 }
@@ -51,9 +76,10 @@ spec fn ends_separator(file: [u8], start: Int, end: Int) -> Bool {
 // Divides a file into its messages, as they're stored.
 type Splitter { reader: mbox.Reader, unread: [u8] }
 
-fn Splitter.new(file: [u8]) -> Splitter {
+fn Splitter.new(file: [u8], trusts_content_length: Bool = true) -> Splitter {
   var reader = mbox.Reader.new()
   reader.max_message_bytes = system.no_limit
+  reader.trusts_content_length = trusts_content_length
   Splitter { reader, unread: file }
 }
 
@@ -77,13 +103,17 @@ pub fn read(file: [u8], bank_zone: Zone) -> Mailbox {
     header_start = end_of_separator(file, start)
     stored_by = stored_time.arrival(file[start..header_start], stored.received_at, bank_zone)
     (mail, is_dismissed) = read_mail(stored, stored_by)
-    if start == 0 and is_folder_data(stored, mail) { continue }
+    extent = file[start..splitter.reader.offset()]
+    may_hide_mail = has_two_separators(extent)
+    if start == 0 and is_folder_data(stored, mail) and not may_hide_mail { continue }
 
+    held: List<Finding> = if may_hide_mail { handled_within(extent, mail, bank_zone) } else { [] }
     messages.push(Message {
       number: messages.size + 1,
       mail,
       is_dismissed,
-      may_hide_mail: has_two_separators(file[start..splitter.reader.offset()]),
+      may_hide_mail,
+      held,
       stored: proof_only(stored),
       stored_by: proof_only(stored_by),
       start: proof_only(start),
@@ -105,10 +135,45 @@ fn is_folder_data(stored: mbox.Message, mail: Mail) -> Bool {
 fn has_two_separators(extent: [u8]) -> Bool {
   if not extent.contains("\nFrom ") { return false }
 
-  var splitter = Splitter.new(extent)
-  splitter.reader.trusts_content_length = false
+  var splitter = Splitter.new(extent, trusts_content_length: false)
   _ = splitter.next()
   splitter.next() is not none
+}
+
+// `whole` was read from `extent`. A length can come to fit when mail is added, and then takes in
+// messages that have marks of their own.
+fn handled_within(extent: [u8], whole: Mail, bank_zone: Zone) -> List<Finding> {
+  claim if succeeds {
+    every finding in result { finding.notice.is_handled }
+  }
+
+  claim if succeeds {
+    every finding in whole.findings {
+      if finding.notice.is_handled {
+        any kept in result { kept.notice == finding.notice }
+      }
+    }
+  }
+
+  var handled = whole.findings.filter(finding => finding.notice.is_handled)
+  var items = Set.of(handled.map(finding => finding.notice.item))
+  var splitter = Splitter.new(extent, trusts_content_length: false)
+  loop {
+    start = splitter.reader.offset()
+    stored = splitter.next() else break
+    if stored.bytes.trim().is_empty() { continue }
+
+    line = extent[start..end_of_separator(extent, start)]
+    (part, _) = read_mail(stored, stored_time.arrival(line, stored.received_at, bank_zone))
+    for finding in part.findings {
+      if finding.notice.is_handled and not items.has(finding.notice.item) {
+        items.add(finding.notice.item)
+        handled.push(finding)
+      }
+    }
+  }
+
+  handled
 }
 
 // The first message's separator may come after blank lines.

@@ -17,6 +17,13 @@ test "a folder's own data and empty messages aren't mail" {
   expect messages.map(message => message.mail.subject) == ["Return"]
 }
 
+test "a folder's own data is listed if its length takes in other mail" {
+  body = "Data\n\n{separator}\nHello\n"
+  header = "Subject: FOLDER INTERNAL DATA\nX-IMAP: 1 2\nContent-Length: {body.size}\n"
+  expect read("{separator}{header}\n{body}", utc).messages.map(message => message.may_hide_mail)
+    == [true]
+}
+
 test "only the first message can be a folder's own data" {
   header = "Subject: DON'T DELETE THIS MESSAGE -- FOLDER INTERNAL DATA\nX-IMAP: 1 2\n"
   expect handled("{separator}{notice}{separator}{header}{notice}") == [false, false]

@@ -626,3 +626,26 @@ test "a message whose length takes in a separator isn't judged, but its neighbor
       """)
   })
 }
+
+test "dismissing a message that isn't judged only ends its listing" with scenarios {
+  with_mail("{thursday}Content-Length: 219\n{a1}{friday}{a2}", () => {
+    expect run_command("{command} --dismiss 1").stdout.contains(unjudged)
+    expect_report(
+      "0 late, 0 maybe late, 0 on time, 0 unmatched, 0 duplicate, 0 to read, 0 handled before."
+    )
+    write_file("mail", saved_mailbox().replace("Content-Length: 219\n", ""))
+    expect summary(command)
+      == "1 late, 0 maybe late, 1 on time, 0 unmatched, 0 duplicate, 0 to read, 0 handled before."
+  })
+}
+
+test "a scan is still named while a notice beside it hasn't been judged" with scenarios {
+  body = "--b\n{a1}{friday}{a2}--b\nContent-Type: application/pdf; name=scan.pdf\n\n%PDF\n--b--\n"
+  header = thursday.replace("Received:", "{older_mark}Received:")
+    + "Content-Type: multipart/mixed; boundary=b\nContent-Length: {body.size}\n"
+  with_mail("{header}\n{body}", () => {
+    report = run_command(command).stdout
+    expect report.contains(unjudged) and report.contains("the attachment scan.pdf can't be read")
+    expect report.ends_with("0 on time, 0 unmatched, 0 duplicate, 1 to read, 1 handled before.\n")
+  })
+}

@@ -141,10 +141,10 @@ type Sents = List<Sent> where it.size <= 5
 test "whatever fields senders write, each message gets its own number or there's a warning" (
   sents: Sents,
 ) {
-  var texts = List<Text>(), is_merged = false
+  var texts = List<Text>(), ends = List<Int>()
   for at, sent in reverse sents {
     covered = texts.first_items(Int(sent.covers else 0) % (texts.size + 1))
-    if not covered.is_empty() { is_merged = true }
+    ends.insert(0, at + 1 + covered.size)
     notice = "Ref: R{at + 1}\nAmount: $5.00\n"
     length = notice.size + covered.sum(text => text.size)
     header = sent.fields.map(field => field.text).join("")
@@ -154,10 +154,20 @@ test "whatever fields senders write, each message gets its own number or there's
 
   var file = concat([texts.join("")])
   report = run_once(edit file, [], [])
-  rows = rows_under("Notices that match nothing", report)
-  expect rows.size == sents.size
-  expect rows.all(row => row.reference == "R{row.message}") == not is_merged
-  expect report.contains("Content-Length") == is_merged
+  var expected = List<Row>(), warned = List<Text>(), next = 0
+  while next < sents.size {
+    message = expected.size + warned.size + 1
+    if ends[next] == next + 1 {
+      expected.push(Row { message, reference: "R{next + 1}", amount: "$5.00" })
+    } else {
+      warned.push("{message} unknown R its notices weren't judged")
+    }
+
+    next = ends[next]
+  }
+
+  expect rows_under("Notices that match nothing", report) == expected
+  expect lines_under("To read by hand", report).map(line => copy line.cut(':').0) == warned
 }
 
 // A notice of $5.00, which an earlier run may have marked.

@@ -61,7 +61,7 @@ pub fn Review.marks(self) -> List<Mark> {
 }
 
 spec fn notices_in(messages: [Message]) -> [Notice] {
-  messages.flat_map(message => message.mail.findings.map(finding => finding.notice))
+  messages.flat_map(message => message.findings().map(finding => finding.notice))
 }
 
 proof fn notices_split(messages: [Message], at: Size) {
@@ -69,18 +69,19 @@ proof fn notices_split(messages: [Message], at: Size) {
 
   spec through = notices_in(messages[..at + 1])
   claim through
-    == notices_in(messages[..at]) + messages[at].mail.findings.map(finding => finding.notice)
+    == notices_in(messages[..at]) + messages[at].findings().map(finding => finding.notice)
   claim notices_in(messages) == through + notices_in(messages[at + 1..])
 }
 
 spec fn Result.is_from(self, message: Message) -> Bool {
   @message == message.number
     and @is_dismissed == message.is_dismissed
-    and any finding in message.mail.findings { identical(finding, @finding) }
+    and any finding in message.findings() { identical(finding, @finding) }
 }
 
 spec fn Review.lists_problems_of(self, message: Message) -> Bool {
-  message.is_dismissed or message.mail.problems.is_empty() or any query in @queries {
+  is_sound = message.mail.problems.is_empty() and not message.may_hide_mail
+  message.is_dismissed or is_sound or any query in @queries {
     query.message == message.number and message.mail.problems.is_prefix_of(query.problems)
   }
 }
@@ -93,7 +94,7 @@ pub fn review(mailbox: Mailbox, deposits: Deposits, to_dismiss: [Int]) -> Review
     every number in result.dismissed { to_dismiss.has(number) }
   }
 
-  // There's a result for each notice of each message, in order, with the outcome of its matching.
+  // There's a result for each notice that a message offers, in order, with its matching's outcome.
   spec all_notices = notices_in(mailbox.messages)
   claim if succeeds {
     result.results.size == all_notices.size and every at, found in result.results {
@@ -109,7 +110,14 @@ pub fn review(mailbox: Mailbox, deposits: Deposits, to_dismiss: [Int]) -> Review
     }
   }
 
-  // What couldn't be read, such as amounts that differ, is listed until its message is dismissed.
+  // A message that may hide others gets no new verdict, and so no row and no notice's mark.
+  claim if succeeds {
+    every found in result.results {
+      if mailbox.messages[found.message - 1].may_hide_mail { found.outcome is :skipped }
+    }
+  }
+
+  // Such a message is listed until it's dismissed, and so is what couldn't be read in any other.
   claim if succeeds {
     every message in mailbox.messages { result.lists_problems_of(message) }
   }
@@ -126,7 +134,7 @@ pub fn review(mailbox: Mailbox, deposits: Deposits, to_dismiss: [Int]) -> Review
     if not (1 <= number <= messages.size) { fail NoSuchMessage { number } }
   }
 
-  notices = messages.flat_map(message => message.mail.findings.map(finding => finding.notice))
+  notices = messages.flat_map(message => message.findings().map(finding => finding.notice))
   outcomes = matching.match_notices(notices, deposits)
 
   var review = Review {}
@@ -145,11 +153,9 @@ pub fn review(mailbox: Mailbox, deposits: Deposits, to_dismiss: [Int]) -> Review
 
     first = review.results.size
     proof notices_split(messages, count)
-    prove every at, finding in message.mail.findings { notices[first + at] == finding.notice }
-    review.add_results(message, outcomes[first..first + message.mail.findings.size])
-    if query_about(message, outcomes[first..review.results.size]) is some(query) {
-      review.queries.push(query)
-    }
+    prove every at, finding in message.findings() { notices[first + at] == finding.notice }
+    review.add_results(message, outcomes[first..first + message.findings().size])
+    if query_about(message) is some(query) { review.queries.push(query) }
 
     if to_dismiss.has(message.number) and not message.is_dismissed {
       review.dismissed.push(message.number)
@@ -162,16 +168,16 @@ pub fn review(mailbox: Mailbox, deposits: Deposits, to_dismiss: [Int]) -> Review
 fn Review.add_results(edit self, message: Message, outcomes: [Outcome]) {
   spec first = (old @results).size
   claim identical(self, Review { ..old self, results: @results })
-  claim @results.size == first + message.mail.findings.size
+  claim @results.size == first + message.findings().size
   claim every at in 0..first { identical(@results[at], (old @results)[at]) }
   claim every at in first..@results.size {
     found = @results[at]
     found.is_from(message)
-      and found.finding.notice == message.mail.findings[at - first].notice
+      and found.finding.notice == message.findings()[at - first].notice
       and outcomes.get(at - first) == found.outcome
   }
 
-  for at, finding in message.mail.findings {
+  for at, finding in message.findings() {
     @results.push(Result {
       message: message.number,
       finding,
@@ -182,8 +188,9 @@ fn Review.add_results(edit self, message: Message, outcomes: [Outcome]) {
 }
 
 // Returns none if nobody has to read the message.
-fn query_about(message: Message, outcomes: [Outcome]) -> Query? {
-  claim if not (message.is_dismissed or message.mail.problems.is_empty()) {
+fn query_about(message: Message) -> Query? {
+  claim if not message.is_dismissed
+      and (message.may_hide_mail or not message.mail.problems.is_empty()) {
     result is some(query)
       and query.message == message.number
       and message.mail.problems.is_prefix_of(query.problems)
@@ -195,10 +202,13 @@ fn query_about(message: Message, outcomes: [Outcome]) -> Query? {
   mail = message.mail
   var problems = copy mail.problems
   if message.may_hide_mail {
-    problems.push("its Content-Length may take in later messages; if so, delete that field")
+    problems.push(
+      "its notices weren't judged: its Content-Length may take in later messages; "
+        + "if so, delete that field"
+    )
   }
 
-  if outcomes.is_empty() or outcomes.any(outcome => outcome is not :skipped) {
+  if mail.findings.is_empty() or mail.findings.any(finding => not finding.notice.is_handled) {
     for name in mail.unread_files { problems.push("the attachment {name} can't be read") }
   }
 
