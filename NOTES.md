@@ -1,19 +1,20 @@
 # Notes
 
 ## Questions about the spec
-Three are open.
-- **Can a check be presented again under the same reference and amount?** We can't tell its two
-  returns apart, so the second can go unjudged. It's marked as a duplicate if a run sees it with the
-  first week's deposits. A quote or a forward of the first that comes after the second presentment
-  takes the deposit, and can be called on time. Giving each presentment its own reference avoids
-  both. Otherwise the marks would have to name the presentment, and a copy couldn't be a match.
-- **Should a remark change an amount?** We ignore it, so `100 (cents)` and
-  `100.00 (CAD)` are both $100.00. We could refuse those instead.
-- **Should a file that can't be read be named until it's dismissed?** Beside a notice it's named
-  only until that's handled, since it's most often the check's picture, and an inline picture never
-  is. A scan of another return can be missed that way.
+One is open.
+- **Should a mark hold a deposit that was presented just after its notice came?** Where a time has
+  no offset, another zone can change which of the two reads as first, and marks have to count
+  whatever zone is given. So we say yes, within the hours that a zone can explain: 19 in New York in
+  winter. A check that's presented again that soon under its old reference has its second return
+  listed as a duplicate. If the zone never changes, that allowance could go.
 
-The owner has settled these five.
+The owner has settled these.
+- **Can a check be presented again under the same reference and amount?** No: a reference names one
+  presentment. We couldn't tell its two returns apart, so the second could go unjudged.
+- **Should a remark change an amount?** No, it's ignored, so `100 (cents)` and `100.00 (CAD)` are
+  both $100.00.
+- **Should a file that can't be read be named until it's dismissed?** Beside a notice it's named
+  only until that's handled, since it's most often the check's picture.
 - **Where do the marks go, if the header mustn't change?** An mbox file keeps keywords in
   `X-Keywords` lines among a message's header fields. We take those lines to belong to the file and
   not to the notice. Marking adds such lines, and changes or removes no byte that was there.

@@ -59,14 +59,10 @@ A notice may have several references, amounts or reasons under different labels:
 
 **No rule can read every layout.** These keep notices apart when all of a message's notices have the
 same labels, each once, with no blank line inside a notice. Otherwise a field can go to the notice
-before or after its own, a blank line can split one notice in two, and two notices with different
-labels and no blank line between them can be read as one. There may be no warning: if those two have
-the same amount, only one is reported.
+before or after its own, and a blank line can split one notice in two.
 
 A return is listed as one that **may be late** when the mailbox can't settle it, as when there's only
-a quote or a forward that came after the deadline. Look up when the original came. A quote is known
-by its `>` marks or the lines that mail programs put above it, so a notice that's pasted in without
-either counts as having arrived with that message.
+a quote or a forward that came after the deadline. Look up when the original came.
 
 A message with no usable `Received` field is shown as having come `by` the time on its separator
 line, which may be the time of the export. It's on time if that's by the deadline, and late only if
@@ -79,6 +75,17 @@ that an earlier run handled still hold their deposits.
 
 **Give each presentment its own reference.** If a check is presented again under the same one, its
 second return can be listed as a duplicate of the first, even when it's late.
+
+## Limits
+The report may give no warning of these.
+- Two notices with different labels and no blank line between them can be read as one. If they have
+  the same amount, only one is reported.
+- Mail that's appended with no line break before it joins the last message, and takes its time.
+- A table's row that starts with just `Total` is skipped, even if that's the payer.
+- A quote with no `>` marks, and no introduction such as mail programs write, counts as a new notice
+  that arrived with its message.
+- A notice of unknown arrival doesn't excuse a late one for the same deposit.
+- A hard-linked mailbox is marked under one name only, the one that's given.
 
 ## What's proved
 The proofs start from what has been read: each deposit's reference, amount and time, the holidays,
