@@ -61,17 +61,17 @@ A notice may have several references, amounts or reasons under different labels:
 same labels, each once, with no blank line inside a notice. Otherwise a field can go to the notice
 before or after its own, and a blank line can split one notice in two.
 
-A return is listed as one that **may be late** when the mailbox can't settle it, as when there's only
-a quote or a forward that came after the deadline. Look up when the original came.
+A return is listed as one that **may be late** when the mailbox can't settle it, as when there's
+only a quote or a forward that came after the deadline. Look up when the original came.
 
 A message with no usable `Received` field is shown as having come `by` the time on its separator
 line, which may be the time of the export. It's on time if that's by the deadline, and late only if
-its `Date` is after the deadline.
+its `Date` is after the deadline, and no copy is dated by then.
 
-**If a wrong `Content-Length` ends exactly where a later message does,** they're read as one message.
-Its notices get no row and no mark, and it's listed under "To read by hand". Delete the field and
-run again, and the messages are judged separately. Dismissing it only ends the listing. Its notices
-that an earlier run handled still hold their deposits.
+**If a wrong `Content-Length` ends exactly where a later message does,** they're read as one
+message. Its notices get no row and no mark, and it's listed under "To read by hand". Delete the
+field and run again, and the messages are judged separately. Dismissing it only ends the listing.
+Its notices that an earlier run handled still hold their deposits.
 
 **Give each presentment its own reference.** If a check is presented again under the same one, its
 second return can be listed as a duplicate of the first, even when it's late.
