@@ -2,13 +2,15 @@
 
 ## Questions about the spec
 One is open.
-- **Should a mark hold a deposit that was presented just after its notice came?** Where a time has
-  no offset, another zone can change which of the two reads as first, and marks have to count
-  whatever zone is given. So we say yes, within the hours that a zone can explain: 19 in New York in
-  winter. A check that's presented again that soon under its old reference has its second return
-  listed as a duplicate. If the zone never changes, that allowance could go.
+- **Should a colleague's cover note date a correspondent's notice that's attached to it?** A notice
+  counts once in a message, with the earliest date that any of its places gives, and the list only
+  names it. So if the attached message has no date at all, and a late cover note that isn't a `Fwd:`
+  repeats its fields, the return is late, as it is without a list. It could be "may be late".
 
 The owner has settled these.
+- **Should a mark hold a deposit that was presented just after its notice came?** Yes, within the
+  hours that another zone can explain: 19 in New York in winter. A check that's presented again that
+  soon under its old reference has its second return listed as a duplicate.
 - **Can a check be presented again under the same reference and amount?** No: a reference names one
   presentment. We couldn't tell its two returns apart, so the second could go unjudged.
 - **Should a remark change an amount?** No, it's ignored, so `100 (cents)` and `100.00 (CAD)` are
@@ -19,7 +21,7 @@ The owner has settled these.
   `X-Keywords` lines among a message's header fields. We take those lines to belong to the file and
   not to the notice. Marking adds such lines, and changes or removes no byte that was there.
 - **What does a notice look like?** The spec gives no layout, so we read labeled item references and
-  amounts. Any such pair in this mailbox counts as a return.
+  amounts. Without a list of correspondents, any such pair in this mailbox counts as a return.
 - **When did a notice arrive?** When the last mail server stamped it, and not when its sender dated
   it. A quote or a forward only shows that the notice had come by then, so it can leave the timing
   unclear, and we say so and don't guess. A delay between the bank's own servers counts against the
@@ -46,6 +48,9 @@ The owner has settled these.
 10. A separator's time alone never makes a return late.
 11. Every mark that an earlier run made on a message still counts, whatever zone is given.
 12. No new verdict is given on a notice in a message whose length takes in a separator.
+13. With a list, no deposit is matched to a notice that has no correspondent.
+14. Each correspondent's counts and amounts are those of its matches in that report, to the cent.
+15. Changing the list between runs, or leaving it out, never gets a deposit matched twice.
 
 ## Other rules
 - A notice that arrives at 00:00:00 exactly isn't after midnight, so it's on time.
@@ -61,7 +66,16 @@ The owner has settled these.
   with `>` marks, and all that follows a divider such as `-----Original Message-----`. In a reply's
   own text, so does all that follows a copied header, or a `wrote:` with no `>` marks below it.
 - Of several notices for a deposit, the first to arrive is the match, and a tie goes to the first in
-  the file. One that an earlier run handled keeps the deposit, even if an older one turns up.
+  the file. With a list, that's among those that have a correspondent. One that an earlier run
+  handled keeps the deposit, whoever sent it, even if an older one turns up.
+- A notice with no correspondent is a duplicate only if a correspondent's notice would be one too,
+  or has the deposit. A mark from before the presentment isn't enough, since marking this notice
+  would then keep the deposit from its real return.
+- A From field with several addresses counts by its first. An address's domain follows its last `@`.
+- The list's columns may be in any order or case, and other columns, blank rows and spaces around a
+  cell are ignored. Names are compared exactly, there and in `--credit`. A list may have no rows.
+- `--credit` is divided at its first `=`, and may give a message the same name twice. It changes
+  nothing for a message that isn't judged, or a notice that an earlier run handled.
 - A mark from an older version counts even if its notice now reads differently. The deposit that it
   was for stays taken, and the notice isn't matched again under another of its references. If its
   amounts differ, it's also listed to read by hand, until it's dismissed.
@@ -99,8 +113,10 @@ The owner has settled these.
   totals. Marks on the messages that it takes in count as its own.
 - Once that field is deleted, each mark and dismissal counts only for the message that it stands on.
   So a notice that an older version judged as part of the wrong message is judged again.
-- A dismissed notice is still matched if its deposit turns up.
+- A dismissed notice is still matched if its deposit turns up, or its sender is listed or credited.
+  It's still listed as a duplicate once a correspondent's notice has its deposit.
 - After a holiday's date, one that doesn't exist or runs on into more digits is part of the name.
 - The report warns if a late return was due in a year for which the calendar lists no holiday.
+- "By correspondent" comes after "To read by hand", and before the warnings and the totals.
 - Messages are numbered from 1 in the file's order, leaving out empty ones and a folder's own data.
 - The report shortens a cell after 160 bytes.
