@@ -105,7 +105,9 @@ the messages that the mailbox was divided into, and each notice's fields and arr
 - A deposit is matched only to a notice that has its reference, at least one amount, and no amount
   that differs from it by a cent. Turning a field's text into cents is only tested.
 - No deposit gets two matches in a run. The match is the first of its notices to arrive.
-- A later run with the same zone that finds the match's mark doesn't match that deposit again.
+- A later run that finds the match's mark doesn't match that deposit again, even if its zone puts
+  the notice earlier against the presentment, by up to 14 hours plus any that the bank is behind
+  UTC. That no zone moves them further is only tested.
 
 **Lateness**
 - A return is called on time exactly when it had arrived by the deadline.
@@ -126,10 +128,10 @@ the messages that the mailbox was divided into, and each notice's fields and arr
 - The mailbox that's saved is the one that was read, byte for byte, with one `X-Keywords` line for
   each mark. That goes straight after its message's separator, which the proof takes to be the first
   line with `From ` from where the mbox library says that the message starts.
-- With the same zone, a message with a notice's line on top is read as having that notice, handled.
-  A notice is read as handled only if its message holds its keyword. A message is read as dismissed
-  exactly when it holds the keyword for that. Keywords are 64 bits of a hash, so two could be the
-  same, though that's most unlikely.
+- Whatever zone the next run is given, a message with a notice's line on top is read as having that
+  notice, handled. A notice is read as handled only if its message holds its keyword. A message is
+  read as dismissed exactly when it holds the keyword for that. Keywords are 64 bits of a hash, so
+  two could be the same, though that's most unlikely.
 
 ## What's checked at run time
 Before it saves, each run divides the marked mailbox into messages again. It has to find the same
@@ -141,7 +143,7 @@ exits with 3. The one known cause is a wrong `Content-Length` field, which you c
   finding the notices, their amounts and their arrival times. That includes telling a quote or a
   forward from a notice that was mailed to us.
 - Which fields belong to which notice, which reference and reason are taken, and that marks from
-  older versions, or from a run with another zone, still count.
+  older versions still count.
 - The report's other columns, its totals and warnings, and the list to read by hand.
 - That the next run finds a dismissal, and that a sound mailbox passes the check above.
 - That a crash or a failing disk leaves all of a run's marks or none, and that two runs at once, or

@@ -4,8 +4,13 @@ import ./entry { Entry, Field, better }
 import ./item { Reference }
 import ./matching { Arrival, Notice }
 
+// What a text is to the message that we were sent: its own words, or a copy of an earlier message.
+// That can't have reached us before its `date`.
+pub type Origin = own | copied(date: Moment?)
+
 pub type Finding {
   pub readonly notice: Notice,
+  pub readonly is_own: Bool = false,  // it's in the writer's own words, so came with its message
   pub readonly reason: Field? = none,
   pub readonly other_references: List<Reference> = [],
   pub readonly source: ProofOnly<Entry>,  // the fields that the notice was read from
@@ -13,26 +18,26 @@ pub type Finding {
   // A handled notice is never matched, and may stand for a mark that an older version wrote.
   claim @notice.is_handled or @source.is_notice_of(@notice.item)
 
-// `arrival` is that of the text that the entry is in.
-pub fn Finding.of(entry: Entry, arrival: Arrival) -> Finding? {
+// Until `set_arrival`, the notice's arrival has only the date of a copy.
+pub fn Finding.of(entry: Entry, origin: Origin) -> Finding? {
   claim (result is none) == (entry.item() is none)
   claim if result is some(found) {
     identical(found.source, entry) and not found.notice.is_handled
   }
 
-  // A notice in the writer's own words came with its message, and a quoted one by then.
+  // A quoted notice is neither the writer's own, nor as new as the text that quotes it.
   claim if result is some(found) {
-    found.notice.arrival.latest == arrival.latest
+    found.is_own == (origin is :own and entry.quote_depth <= 0)
       and found.notice.arrival.earliest
-        == if entry.quote_depth > 0 { none } else { arrival.earliest }
+        == if origin is :copied(date) and entry.quote_depth <= 0 { date } else { none }
   }
 
   item = try entry.item()
+  seen_as: Origin = if entry.quote_depth > 0 { :copied(none) } else { origin }
+  earliest = if seen_as is :copied(date) { date } else { none }
   Finding {
-    notice: Notice {
-      item,
-      arrival: if entry.quote_depth > 0 { arrival.of_copy() } else { arrival },
-    },
+    notice: Notice { item, arrival: Arrival { earliest, latest: none } },
+    is_own: seen_as is :own,
     reason: entry.reason(),
     other_references: entry.references_other_than(item.reference),
     source: proof_only(entry),
@@ -53,12 +58,29 @@ pub fn Finding.merge(edit self, take other: Finding) {
       == ((old @notice).arrival.is_dated_by(limit) or (old other).notice.arrival.is_dated_by(limit))
   }
 
-  if other.notice.arrival.earliest is some(time) and not @notice.arrival.is_dated_by(time) {
-    @notice.arrival = other.notice.arrival
-  }
+  claim @is_own == (old @is_own or (old other).is_own)
 
+  @notice.arrival = @notice.arrival.or_if_older(other.notice.arrival)
+  @is_own = @is_own or other.is_own
   @reason = better(@reason, other.reason)
   @other_references.append(take other.other_references)
 }
+
+// `delivery` is the arrival of the message that the notice is in.
+pub fn Finding.arrival_in(self, delivery: Arrival) -> Arrival {
+  // A notice in the writer's own words came with its message, and any other by then.
+  claim result.latest == delivery.latest and result.source == delivery.source
+  claim every limit: Moment {
+    is_copy_dated = @notice.arrival.earliest is some(date)
+      and date <= limit
+      and not (delivery.latest is some(latest) and date > latest)
+    result.is_dated_by(limit) == (is_copy_dated or (@is_own and delivery.is_dated_by(limit)))
+  }
+
+  of_copy = delivery.dated(@notice.arrival.earliest)
+  if @is_own { of_copy.or_if_older(delivery) } else { of_copy }
+}
+
+pub fn Finding.set_arrival(edit self, delivery: Arrival) { @notice.arrival = @arrival_in(delivery) }
 
 pub fn Finding.set_handled(edit self) { @notice.is_handled = true }

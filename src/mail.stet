@@ -2,7 +2,7 @@
 import zone
 import extra/mime { Headers, Part }
 import ./entry { Entry, older_readings }
-import ./finding { Finding }
+import ./finding { Finding, Origin }
 import ./html_text
 import ./item { Cents, Item, Reference }
 import ./matching { Arrival, Notice }
@@ -30,19 +30,24 @@ pub fn read(
   claim never uses Finding.of except [Search.add_text]
   claim every finding in result.findings { not finding.notice.is_handled }
 
-  var search = Search {}
-  message = search.parse(bytes)
-  arrival = arrival_of(message.headers, stored_by)
-  search.add_message(message, arrival) catch TooDeep {} {
-    search.add_damage("attached messages are nested too deeply")
+  // The zone that gave `stored_by` changes only when the notices arrived.
+  spec searched = search_message(bytes)
+  claim result.receipt == receipt(searched.1, stored_at)
+  claim result.findings.size == searched.0.findings.size
+  claim every at, found in searched.0.findings.values() {
+    result.findings[at].notice
+      == Notice { ..found.notice, arrival: found.arrival_in(arrival_of(searched.1, stored_by)) }
   }
 
-  senders = mime.parse_mailboxes_lossy(message.headers.get("from") else [])
+  (search, headers) = search_message(bytes)
+  arrival = arrival_of(headers, stored_by)
+
+  senders = mime.parse_mailboxes_lossy(headers.get("from") else [])
   Mail {
     sender: senders.first()?.address else "unknown",
-    subject: message.headers.get_text("subject") else "",
-    receipt: receipt(message.headers, stored_at),
-    findings: search.findings.values(),
+    subject: headers.get_text("subject") else "",
+    receipt: receipt(headers, stored_at),
+    findings: arrived(search.findings.values(), arrival),
     other_readings: search.older_items
       .filter(older => not search.findings.has(older))
       .map(older => Notice { item: older, arrival: arrival.of_copy() }),
@@ -51,13 +56,49 @@ pub fn read(
   }
 }
 
+fn arrived(take findings: List<Finding>, delivery: Arrival) -> List<Finding> {
+  claim result.size == old findings.size
+  claim every at, found in old findings {
+    result[at].notice == Notice { ..found.notice, arrival: found.arrival_in(delivery) }
+  }
+
+  for edit finding in findings { finding.set_arrival(delivery) }
+  findings
+}
+
+// However its separator's time is read, a message has the same receipt and the same items. If our
+// server stamped it, they have the same arrivals too.
+pub proof fn reads_alike(bytes: [u8], stored_at: Moment?, first: Arrival, second: Arrival) {
+  claim if read(bytes, stored_at, first) returns one
+      and read(bytes, stored_at, second) returns other {
+    one.receipt == other.receipt
+      and one.findings.size == other.findings.size
+      and every at, finding in one.findings {
+        again = other.findings[at].notice
+        again.item == finding.notice.item
+          and if finding.notice.arrival.source != first.source { again == finding.notice }
+      }
+  }
+}
+
+// Also returns the message's header.
+fn search_message(bytes: [u8]) -> (Search, Headers) {
+  var search = Search {}
+  message = search.parse(bytes)
+  search.add_message(message, :own) catch TooDeep {} {
+    search.add_damage("attached messages are nested too deeply")
+  }
+
+  (search, take message.headers)
+}
+
 fn arrival_of(headers: Headers, stored_by: Arrival) -> Arrival {
   // Only the header can show that a message came after some time, and so make a return late.
   claim if result.earliest is some(time) { time == (received_at(headers) else sent_at(headers)) }
 
   if received_at(headers) is some(stamp) { return Arrival { earliest: stamp, latest: stamp } }
   if stored_by.latest is none { return stored_by.of_copy() }
-  arrival_within(headers, stored_by)
+  stored_by.dated(date_of(headers))
 }
 
 // Each server puts its Received field above the others, so only the first is our own server's.
@@ -74,11 +115,7 @@ fn receipt(headers: Headers, stored_at: Moment?) -> Text {
 
 // A message that's attached, or that we didn't stamp, can't have reached us before its own last
 // stamp or its date. But those may be another bank's, so they don't show that we had it then.
-fn arrival_within(headers: Headers, outer: Arrival) -> Arrival {
-  stamp = received_at(headers) else sent_at(headers) else return outer.of_copy()
-  if outer.latest is some(latest) and stamp > latest { return outer.of_copy() }
-  Arrival { ..outer, earliest: stamp }
-}
+fn date_of(headers: Headers) -> Moment? { received_at(headers) else sent_at(headers) }
 
 fn sent_at(headers: Headers) -> Moment? {
   (try zone.parse_email_date(try headers.get_text("date"))).moment()
@@ -136,21 +173,21 @@ fn Search.parse(edit self, bytes: [u8]) -> Part {
   message
 }
 
-fn Search.add_message(edit self, message: Part, arrival: Arrival) {
+fn Search.add_message(edit self, message: Part, origin: Origin) {
   max_depth 100  // The MIME parser has this limit too, but starts again in an encoded message.
 
   // A forward carries the original's text and files, however its sender's program marks them.
-  own = if is_forward(message.headers) { arrival.of_copy() } else { arrival }
-  @add_body(message, own)
+  of_text: Origin = if is_forward(message.headers) { :copied(none) } else { origin }
+  @add_body(message, of_text)
 
   for part in message.attachments() {
     news_before = @news()
     match format_of(part.headers) {
-      :text | :html | :csv => _ = @add_text(part, own)
+      :text | :html | :csv => _ = @add_text(part, of_text)
       :message => {
         bytes = @decode(part)
         attached = @parse(bytes)
-        @add_message(attached, arrival_within(attached.headers, arrival))
+        @add_message(attached, :copied(date_of(attached.headers)))
       }
       :decoration => continue
       :other => {}
@@ -192,16 +229,16 @@ fn PlainVersion.covers(self, entry: Entry) -> Bool {
 }
 
 // The plain version shows best what's quoted, but may lack a table, or all of the text.
-fn Search.add_body(edit self, message: Part, arrival: Arrival) {
+fn Search.add_body(edit self, message: Part, origin: Origin) {
   in_reply = is_reply(message.headers)
   var plain = PlainVersion {}, starts = Set<Int>()
   for part in message.body_parts("text/plain") {
     starts.add(part.start)
-    for entry in @add_text(part, arrival, in_reply) { plain.add(entry) }
+    for entry in @add_text(part, origin, in_reply) { plain.add(entry) }
   }
 
   for part in message.body_parts("text/html") {
-    if not starts.has(part.start) { _ = @add_text(part, arrival, in_reply, plain) }
+    if not starts.has(part.start) { _ = @add_text(part, origin, in_reply, plain) }
   }
 }
 
@@ -231,7 +268,7 @@ fn is_reply(headers: Headers) -> Bool {
 fn Search.add_text(
   edit self,
   part: Part,
-  arrival: Arrival,
+  origin: Origin,
   in_reply: Bool = false,
   plain: PlainVersion = PlainVersion {},
 ) -> List<Entry> {
@@ -253,7 +290,7 @@ fn Search.add_text(
 
   entries = notice_text.read(text, in_reply)
   for entry in entries {
-    if not plain.covers(entry) { @add_entry(entry, arrival) }
+    if not plain.covers(entry) { @add_entry(entry, origin) }
   }
 
   @entries_read += entries.size
@@ -261,8 +298,8 @@ fn Search.add_text(
   entries
 }
 
-fn Search.add_entry(edit self, entry: Entry, arrival: Arrival) {
-  found = Finding.of(entry, arrival) else return @without_item.push(entry)
+fn Search.add_entry(edit self, entry: Entry, origin: Origin) {
+  found = Finding.of(entry, origin) else return @without_item.push(entry)
   if edit @findings.get(found.notice.item) is some(earlier) { return earlier.merge(found) }
   item = copy found.notice.item
   @findings[item] = found

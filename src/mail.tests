@@ -1,5 +1,6 @@
 import codec
 import ./samples { moment }
+import ./stored_time
 
 const slip = "Item reference: A\nAmount: $5.00\n"
 const wednesday = "Received: by mx.bank.example; Wed, 6 Jan 2027 09:00:00 +0000\n"
@@ -152,6 +153,21 @@ test "an attached message's stamp is ignored if it's after its forward's" {
 test "an attached message's stamp beats its date, and may be the same as its forward's" {
   original = "Date: 5 Jan 2027 10:00 +0000\n{wednesday}\n{slip}"
   expect summary(wednesday + with_parts([attached(original)])) == ["A 500 Wed 09..Wed 09"]
+}
+
+test "a notice in several places has the earliest of their dates that can be true" {
+  (date, stored_at, bounds) = each(
+    ("5 Jan", moment("2027-01-08T12:00:00Z"), "Tue 10..Fri 12"),
+    ("7 Jan", moment("2027-01-08T12:00:00Z"), "Wed 10..Fri 12"),
+    ("9 Jan", moment("2027-01-08T12:00:00Z"), "Wed 10..Fri 12"),
+    ("5 Jan", moment("2027-01-05T12:00:00Z"), "Tue 10..Tue 12"),
+    ("7 Jan", moment("2027-01-05T12:00:00Z"), "?..Tue 12"),
+    ("7 Jan", moment("1970-01-01T00:00:00Z"), "Thu 10..?"),
+  )
+  (own, original) = (file("slip.txt", slip), attached("Date: {date} 2027 10:00 +0000\n\n{slip}"))
+  parts: List<Text> = each([own, original], [original, own])
+  expect summary("Date: 6 Jan 2027 10:00 +0000\n{with_parts(parts)}", stored_time.known(stored_at))
+    == ["A 500 {bounds}"]
 }
 
 test "a picture that's attached is named, even if it has an id as a logo does" {

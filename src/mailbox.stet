@@ -23,6 +23,7 @@ pub type Message {
 }
   claim read_mail(@stored, @stored_by) returns _
     and identical((@mail, @is_dismissed), read_mail(@stored, @stored_by))
+  claim @stored_by.source is not :stamp
   claim every finding in @held { finding.notice.is_handled }
   claim every finding in @mail.findings {
     if @may_hide_mail and finding.notice.is_handled {
@@ -382,7 +383,8 @@ fn find_disturbed(file: [u8], marked: [u8], insertions: [Insertion]) -> Size? {
 }
 
 // A mark that one run writes is found by the next: a message that's stored with a new notice's
-// keyword on top, among any others, reads as having that notice, now handled.
+// keyword on top, among any others, reads as having that notice, now handled. The runs may have
+// different zones, and so read the separator's time differently.
 pub proof fn mark_is_found(
   first: Message,
   finding: Finding,
@@ -396,10 +398,16 @@ pub proof fn mark_is_found(
   require keywords.has(word), every other in keywords { keyword.is_plain(other) }
   require second.stored.bytes == keyword.with_marks(first.stored.bytes, keywords, is_crlf)
   require second.stored.received_at == first.stored.received_at
-  require second.stored_by == first.stored_by
 
   claim any again in second.mail.findings {
-    again.notice == Notice { ..finding.notice, is_handled: true }
+    again.notice.item == finding.notice.item and again.notice.is_handled
+  }
+
+  // If they read that time alike, or our server stamped the message, its arrival is the same too.
+  claim if second.stored_by == first.stored_by or finding.notice.arrival.source is :stamp {
+    any again in second.mail.findings {
+      again.notice == Notice { ..finding.notice, is_handled: true }
+    }
   }
 
   claim every again in second.mail.findings {
@@ -407,4 +415,20 @@ pub proof fn mark_is_found(
   }
 
   keyword.all_read_back(first.stored.bytes, keywords, is_crlf, word)
+  spec bytes = keyword.without_marks(first.stored.bytes)
+  spec stored_at = stored_time.known(first.stored.received_at)
+  spec one = mail.read(bytes, stored_at, first.stored_by)
+  spec other = mail.read(bytes, stored_at, second.stored_by)
+  prove mail.read(bytes, stored_at, first.stored_by) returns _
+  prove mail.read(bytes, stored_at, second.stored_by) returns _
+  mail.reads_alike(bytes, stored_at, first.stored_by, second.stored_by)
+  prove one.receipt == first.mail.receipt and other.receipt == one.receipt
+  prove has_mark_of(second.stored, other.receipt, finding.notice.item)
+  prove any source in one.findings { source.notice == finding.notice }
+  prove any source in other.findings {
+    source.notice.item == finding.notice.item
+      and if second.stored_by == first.stored_by or finding.notice.arrival.source is :stamp {
+        source.notice == finding.notice
+      }
+  }
 }

@@ -53,6 +53,8 @@ fn read_calendar(options: Options) -> Calendar {
 }
 
 fn read_deposits(file: cli.File, bank: Calendar) -> deposits.Deposits {
+  claim if succeeds { identical(result.calendar, bank) }
+
   text = read_text(file)
   deposits.parse(text, bank) catch e { fail Failure.bad_input("{file.text()}: {e}") }
 }

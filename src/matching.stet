@@ -30,6 +30,18 @@ pub type Outcome =
 // Returns the arrival of a notice of which this message has only a copy.
 pub fn Arrival.of_copy(self) -> Arrival { Arrival { ..self, earliest: none } }
 
+// Returns the arrival of something that had come by the same time, and not before `date`. A date
+// after that time can't be true, and so tells nothing.
+pub fn Arrival.dated(self, date: Moment?) -> Arrival {
+  if date is some(time) and @latest is some(latest) and time > latest { return @of_copy() }
+  Arrival { ..self, earliest: date }
+}
+
+// Returns whichever of two copies' arrivals has the earlier date.
+pub fn Arrival.or_if_older(self, other: Arrival) -> Arrival {
+  if other.earliest is some(time) and not @is_dated_by(time) { other } else { self }
+}
+
 fn Arrival.is_surely_by(self, limit: Moment) -> Bool { @latest is some(time) and time <= limit }
 
 // Whether a mail server or a sender dated the notice at or before `limit`.
@@ -317,21 +329,38 @@ pub fn match_notices(notices: [Notice], deposits: Deposits) -> List<Outcome> {
   })
 }
 
+// Whether another zone could explain how much earlier a notice reads against its presentment than
+// it did when it was matched.
+spec fn is_within_leeway(
+  was: Notice,
+  deposit: Deposit,
+  now: Notice,
+  again: Deposit,
+  deposits: Deposits,
+) -> Bool {
+  time = now.arrival.latest else return true
+  was.arrival.latest is some(then)
+    and (then - deposit.presented_at) - (time - again.presented_at) <= zone_leeway(again, deposits)
+}
+
 // A later run that finds a match's mark never matches that deposit again, whatever else has changed
-// in the mailbox or among the deposits.
+// in the mailbox or among the deposits, and even if its zone has moved their times.
 pub proof fn is_matched_once(
   notices: [Notice],
   deposits: Deposits,
   at: Size,
   later_notices: [Notice],
   later_deposits: Deposits,
+  marked: Notice,
 ) {
-  require at < notices.size and later_notices.has(Notice { ..notices[at], is_handled: true })
+  require at < notices.size and later_notices.has(marked)
+  require marked.item == notices[at].item and marked.is_handled
 
   claim if match_notices(notices, deposits)[at] is :matched(deposit, _) {
     every outcome in match_notices(later_notices, later_deposits) {
       if outcome is :matched(again, _) {
-        not (again.item == deposit.item and again.presented_at == deposit.presented_at)
+        not (again.item == deposit.item
+          and is_within_leeway(notices[at], deposit, marked, again, later_deposits))
       }
     }
   }
