@@ -8,6 +8,9 @@ import ./item { Cents, Item, Reference }
 import ./matching { Arrival, Notice }
 import ./notice_text
 
+// A message that's attached, at any depth. `items` includes those of the messages attached to it.
+pub data Attached { sender: Text, items: List<Item> = [] }
+
 // `problems` says, in words for the clerk, where a notice may have been missed. `unread_files`
 // names the attachments that gave nothing, such as scans.
 pub data Mail {
@@ -15,6 +18,7 @@ pub data Mail {
   subject: Text,
   receipt: Text,  // what our own side recorded of this delivery
   findings: List<Finding>,
+  attached: List<Attached>,      // in the order in which they start
   other_readings: List<Notice>,  // any other item that an older version may have marked
   problems: List<Text>,
   unread_files: List<Text>,
@@ -42,12 +46,12 @@ pub fn read(
   (search, headers) = search_message(bytes)
   arrival = arrival_of(headers, stored_by)
 
-  senders = mime.parse_mailboxes_lossy(headers.get("from") else [])
   Mail {
-    sender: senders.first()?.address else "unknown",
+    sender: sender_of(headers),
     subject: headers.get_text("subject") else "",
     receipt: receipt(headers, stored_at),
     findings: arrived(search.findings.values(), arrival),
+    attached: search.attached,
     other_readings: search.older_items
       .filter(older => not search.findings.has(older))
       .map(older => Notice { item: older, arrival: arrival.of_copy() }),
@@ -90,6 +94,10 @@ fn search_message(bytes: [u8]) -> (Search, Headers) {
   }
 
   (search, take message.headers)
+}
+
+fn sender_of(headers: Headers) -> Text {
+  mime.parse_mailboxes_lossy(headers.get("from") else []).first()?.address else "unknown"
 }
 
 fn arrival_of(headers: Headers, stored_by: Arrival) -> Arrival {
@@ -155,7 +163,9 @@ fn format_of(headers: Headers) -> Format {
 // that any of them gives.
 type Search {
   findings: Map<Item, Finding> = Map(),
-  entries_read: Int = 0,  // with repeats
+  attached: List<Attached> = [],
+  inside: List<Size> = [],  // the positions in `attached` of those that are being read
+  entries_read: Int = 0,    // with repeats
   without_item: List<Entry> = [],
   older_items: Set<Item> = Set(),
   problems: Set<Text> = Set(),
@@ -187,7 +197,10 @@ fn Search.add_message(edit self, message: Part, origin: Origin) {
       :message => {
         bytes = @decode(part)
         attached = @parse(bytes)
+        @inside.push(@attached.size)
+        @attached.push(Attached { sender: sender_of(attached.headers) })
         @add_message(attached, :copied(date_of(attached.headers)))
+        _ = @inside.pop()
       }
       :decoration => continue
       :other => {}
@@ -300,6 +313,8 @@ fn Search.add_text(
 
 fn Search.add_entry(edit self, entry: Entry, origin: Origin) {
   found = Finding.of(entry, origin) else return @without_item.push(entry)
+  for at in @inside { @attached[at].items.push(found.notice.item) }
+
   if edit @findings.get(found.notice.item) is some(earlier) { return earlier.merge(found) }
   item = copy found.notice.item
   @findings[item] = found

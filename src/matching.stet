@@ -1,5 +1,6 @@
 // Decides which notice belongs to each deposit, and whether it came in time.
 import ./calendar { Deadline }
+import ./correspondents { Name }
 import ./deposits { Deposit, Deposits }
 import ./item { Item, Reference }
 
@@ -14,8 +15,11 @@ pub type Source =
 pub data Arrival { earliest: Moment?, latest: Moment?, source: Source = :stamp }
   where not (earliest is some(low) and latest is some(high) and low > high)
 
+// Who a notice is from. Without a list of correspondents, that's `anyone`.
+pub type Sender = anyone | listed(Name) | unlisted
+
 // `is_handled` means that an earlier run has reported the notice, as a match or a duplicate.
-pub data Notice { item: Item, arrival: Arrival, is_handled: Bool = false }
+pub data Notice { item: Item, arrival: Arrival, is_handled: Bool = false, sender: Sender = :anyone }
 
 pub type Timing = on_time | late | unclear
 

@@ -1,0 +1,62 @@
+// Decides which correspondent each of a message's notices is from.
+import ./correspondents { Correspondents, Name }
+import ./item { Item }
+import ./mail { Attached }
+import ./mailbox { Message }
+import ./matching { Notice, Sender }
+
+// The claims' own wording of the first listed sender among the attached messages that hold an item.
+spec fn first_listed(attached: [Attached], item: Item, list: Correspondents) -> Name? {
+  claim if result is some(name) { list.names.has(name) }
+
+  last = attached.last() else return none
+  if first_listed(attached[..attached.size - 1], item, list) is some(name) { return name }
+  if last.items.has(item) { list.find(last.sender) } else { none }
+}
+
+pub spec fn sender_of(item: Item, message: Message, correspondents: Correspondents?) -> Sender {
+  list = correspondents else return :anyone
+  if list.find(message.mail.sender) is some(name) { return :listed(name) }
+  if first_listed(message.mail.attached, item, list) is some(name) { return :listed(name) }
+  :unlisted
+}
+
+// Returns the notices to set against the deposits, each with its sender.
+pub fn notices_of(message: Message, correspondents: Correspondents?) -> List<Notice> {
+  claim result == message.findings().map(finding => {
+    Notice { ..finding.notice, sender: sender_of(finding.notice.item, message, correspondents) }
+  })
+
+  list = correspondents
+    else return message.findings().map(finding => Notice { ..finding.notice, sender: :anyone })
+
+  own = list.find(message.mail.sender)
+  inner = name_items(message.mail.attached, list)
+  message.findings().map(finding => {
+    name = own else inner.get(finding.notice.item)
+    Notice {
+      ..finding.notice,
+      sender: if name is some(found) { :listed(found) } else { :unlisted },
+    }
+  })
+}
+
+// A message starts before those that are attached to it, so the first to name an item is the
+// outermost listed one around the first of its places that has any.
+fn name_items(attached: [Attached], list: Correspondents) -> Map<Item, Name> {
+  claim every item: Item { result.get(item) == first_listed(attached, item, list) }
+
+  var names = Map<Item, Name>()
+  for count, message in attached {
+    invariant every item: Item {
+      names.get(item) == first_listed(attached[..count], item, list)
+    }
+
+    name = list.find(message.sender) else continue
+    for item in message.items {
+      if not names.has(item) { names[item] = name }
+    }
+  }
+
+  names
+}
