@@ -23,7 +23,11 @@ pub data Notice { item: Item, arrival: Arrival, is_handled: Bool = false, sender
 
 pub type Timing = on_time | late | unclear
 
-pub type Mismatch = no_deposit | other_amount(Deposit) | before_presentment(Deposit)
+pub type Mismatch =
+  | no_deposit
+  | other_amount(Deposit)
+  | before_presentment(Deposit)
+  | unlisted_sender
 
 pub type Outcome =
   | skipped
@@ -76,11 +80,19 @@ spec fn fits(notice: Notice, deposits: Deposits) -> Bool {
     }
 }
 
+// The claims' own wording of a notice that may have its deposit. One with no correspondent may only
+// keep it, from an earlier run.
+spec fn is_candidate(notice: Notice, deposits: Deposits) -> Bool {
+  fits(notice, deposits) and (notice.is_handled or notice.sender is :anyone | :listed(_))
+}
+
 // The claims' own wording of a notice that may have been sent for the deposit by its deadline.
 spec fn is_timely_copy(notice: Notice, deposits: Deposits) -> Bool {
-  fits(notice, deposits)
-    and notice.arrival.earliest is some(time)
-    and time <= deposits.by_reference[notice.item.reference].deadline.midnight
+  if not fits(notice, deposits) { return false }
+
+  midnight = deposits.by_reference[notice.item.reference].deadline.midnight
+  (notice.arrival.earliest is some(date) and date <= midnight)
+    or (notice.sender is :unlisted and notice.arrival.latest is some(time) and time <= midnight)
 }
 
 spec fn Arrival.is_surely_after(self, limit: Moment) -> Bool {
@@ -112,7 +124,7 @@ fn mismatch(notice: Notice, deposits: Deposits) -> Mismatch? {
   none
 }
 
-// `has_timely_copy` says that some copy of the notice is dated by the deadline.
+// `has_timely_copy` says that some copy of the notice may have been sent by the deadline.
 fn timing(arrival: Arrival, deadline: Deadline, has_timely_copy: Bool) -> Timing {
   if arrival.is_surely_by(deadline.midnight) { return :on_time }
   if arrival.earliest is none or has_timely_copy { return :unclear }
@@ -130,10 +142,10 @@ spec fn are_firsts(
     and (every reference, first in firsts {
       first < count
         and notices[first].item.reference == reference
-        and fits(notices[first], deposits)
+        and is_candidate(notices[first], deposits)
     })
     and (every at in 0..count {
-      if fits(notices[at], deposits) {
+      if is_candidate(notices[at], deposits) {
         firsts.get(notices[at].item.reference) is some(first)
           and first < count
           and not notices[at].is_ahead_of(notices[first])
@@ -142,7 +154,7 @@ spec fn are_firsts(
     })
 }
 
-// For each deposit that has notices, finds the position of the one that's ahead of the rest.
+// For each deposit that has candidates, finds the position of the one that's ahead of the rest.
 fn first_notices(notices: [Notice], deposits: Deposits) -> Map<Reference, Size> {
   claim are_firsts(result, notices, notices.size, deposits)
 
@@ -151,6 +163,7 @@ fn first_notices(notices: [Notice], deposits: Deposits) -> Map<Reference, Size> 
     invariant are_firsts(firsts, notices, at, deposits)
 
     if mismatch(notice, deposits) is not none { continue }
+    if notice.sender is :unlisted and not notice.is_handled { continue }
     if firsts.get(notice.item.reference) is some(first) and not notice.is_ahead_of(notices[first]) {
       continue
     }
@@ -161,7 +174,8 @@ fn first_notices(notices: [Notice], deposits: Deposits) -> Map<Reference, Size> 
   firsts
 }
 
-// Finds the deposits that have a notice which is dated by their deadline.
+// Finds the deposits that have a notice which is dated by their deadline. One with no correspondent
+// also counts if it had come by then, since it isn't the match but the list may be incomplete.
 fn with_timely_copies(notices: [Notice], deposits: Deposits) -> Set<Reference> {
   claim every notice in notices {
     if is_timely_copy(notice, deposits) { result.has(notice.item.reference) }
@@ -175,10 +189,12 @@ fn with_timely_copies(notices: [Notice], deposits: Deposits) -> Set<Reference> {
 
   var references = Set<Reference>()
   for notice in notices {
-    reference = notice.item.reference
-    if mismatch(notice, deposits) is none
-        and notice.arrival.is_dated_by(deposits.by_reference[reference].deadline.midnight) {
-      references.add(reference)
+    if mismatch(notice, deposits) is not none { continue }
+
+    midnight = deposits.by_reference[notice.item.reference].deadline.midnight
+    if notice.arrival.is_dated_by(midnight)
+        or (notice.sender is :unlisted and notice.arrival.is_surely_by(midnight)) {
+      references.add(notice.item.reference)
     }
   }
 
@@ -232,12 +248,26 @@ pub fn match_notices(notices: [Notice], deposits: Deposits) -> List<Outcome> {
     }
   }
 
-  // A notice that fits a deposit is never called unmatched, and a duplicate repeats a notice that
-  // has been dealt with.
+  // No deposit is matched to a notice that has no correspondent.
   claim every at, notice in notices {
-    if result[at] is :unmatched(_) { not fits(notice, deposits) }
+    if result[at] is :matched(_, _) { notice.sender is not :unlisted }
   }
 
+  // A notice that fits a deposit is called unmatched only for its sender, and exactly when no other
+  // can have that deposit.
+  claim every at, notice in notices {
+    if result[at] is :unmatched(why) { (why is :unlisted_sender) == fits(notice, deposits) }
+  }
+
+  claim every at, notice in notices {
+    (result[at] is :unmatched(:unlisted_sender))
+      == (notice.sender is :unlisted and fits(notice, deposits) and every other in notices {
+        not (other.item == notice.item and is_candidate(other, deposits))
+      })
+  }
+
+  // A duplicate repeats a notice that has been dealt with, so its mark can't keep a deposit from
+  // its real return.
   claim every at, notice in notices {
     if result[at] is :duplicate(original) {
       original < notices.size
@@ -268,7 +298,7 @@ pub fn match_notices(notices: [Notice], deposits: Deposits) -> List<Outcome> {
     }
   }
 
-  // A return that came after midnight is called late, unless a copy of it is dated in time.
+  // A return that came after midnight is called late, unless a copy of it may have been in time.
   claim every at, notice in notices {
     if result[at] is :matched(deposit, verdict) {
       (verdict is :late)
@@ -279,21 +309,22 @@ pub fn match_notices(notices: [Notice], deposits: Deposits) -> List<Outcome> {
   }
 
   // No late return goes unreported: if all of a deposit's notices are new and came after midnight,
-  // one of them is listed as late.
+  // and one may be its match, one of them is listed as late.
   claim every notice in notices {
-    if fits(notice, deposits) and are_all_new_and_late(notice.item, notices, deposits) {
+    if is_candidate(notice, deposits) and are_all_new_and_late(notice.item, notices, deposits) {
       any at, other in notices {
         other.item == notice.item and result[at] is :matched(_, :late)
       }
     }
   }
 
-  // The match is the first of the deposit's notices to arrive, and a tie goes to the first listed.
+  // The match is the first of the deposit's candidates to arrive, and a tie goes to the first
+  // listed.
   claim every at, notice in notices {
     every other_at, other in notices {
       if result[at] is :matched(_, _)
           and other.item == notice.item
-          and fits(other, deposits)
+          and is_candidate(other, deposits)
           and other.arrival.latest is some(other_time) {
         notice.arrival.latest is some(time)
           and (time < other_time or (time == other_time and at <= other_at))
@@ -301,7 +332,7 @@ pub fn match_notices(notices: [Notice], deposits: Deposits) -> List<Outcome> {
     }
   }
 
-  // No bank is blamed for a late return when any of its notices for the deposit came in time.
+  // No bank is blamed for a late return when anyone's notice for the deposit came in time.
   claim every at, notice in notices {
     every other in notices {
       if result[at] is :matched(deposit, :late)
@@ -326,7 +357,8 @@ pub fn match_notices(notices: [Notice], deposits: Deposits) -> List<Outcome> {
       return if is_of_earlier_week { :duplicate(original) } else { :unmatched(why) }
     }
 
-    if firsts[reference] != at { return :duplicate(firsts[reference]) }
+    first = firsts.get(reference) else return :unmatched(:unlisted_sender)
+    if first != at { return :duplicate(first) }
 
     deposit = deposits.by_reference[reference]
     :matched(deposit, timing(notice.arrival, deposit.deadline, timely.has(reference)))
@@ -348,7 +380,7 @@ spec fn is_within_leeway(
 }
 
 // A later run that finds a match's mark never matches that deposit again, whatever else has changed
-// in the mailbox or among the deposits, and even if its zone has moved their times.
+// in the mailbox, the deposits or the correspondents, and even if its zone has moved their times.
 pub proof fn is_matched_once(
   notices: [Notice],
   deposits: Deposits,

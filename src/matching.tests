@@ -81,3 +81,56 @@ test "a notice from before the presentment stays unmatched once another is handl
   expect match_notices([handled, notice_of_a(exactly(-168h))], week())
     == [:skipped, :unmatched(:before_presentment(deposit_a()))]
 }
+
+fn listed(arrival: Arrival) -> Notice {
+  Notice { ..notice_of_a(arrival), sender: :listed("First") }
+}
+
+fn unlisted(arrival: Arrival) -> Notice { Notice { ..notice_of_a(arrival), sender: :unlisted } }
+
+test "a notice with no correspondent is never the match" {
+  expect match_notices([unlisted(exactly(-2h)), unlisted(exactly(1h))], week())
+    == [:unmatched(:unlisted_sender), :unmatched(:unlisted_sender)]
+  expect match_notices([unlisted(exactly(-2h)), listed(exactly(0s)), listed(exactly(-1h))], week())
+    == [:duplicate(2), :duplicate(2), match_of_a(:on_time)]
+}
+
+test "one that would match nothing anyway keeps its reason, and excuses nobody" {
+  cent_off = Notice { ..unlisted(exactly(-2h)), item: Item { reference: "A", cents: 101 } }
+  unknown = Notice { ..unlisted(exactly(-2h)), item: Item { reference: "C", cents: 100 } }
+  notices = [cent_off, unknown, unlisted(exactly(-38h - 1s)), listed(exactly(1h))]
+  expect match_notices(notices, week()) == [
+    :unmatched(:other_amount(deposit_a())),
+    :unmatched(:no_deposit),
+    :unmatched(:before_presentment(deposit_a())),
+    match_of_a(:late),
+  ]
+}
+
+test "one that had come by the deadline, or is dated by then, puts a late return in doubt" {
+  (arrival, verdict) = each(
+    (exactly(-38h), Timing.unclear),
+    (exactly(0s), Timing.unclear),
+    (exactly(0s).of_copy(), Timing.unclear),
+    (Arrival { earliest: midnight(), latest: midnight() + 2h }, Timing.unclear),
+    (exactly(1s), Timing.late),
+    (exactly(1s).of_copy(), Timing.late),
+    (Arrival { earliest: none, latest: none }, Timing.late),
+  )
+  expect match_notices([unlisted(arrival), listed(exactly(1h))], week())
+    == [:duplicate(1), match_of_a(verdict)]
+}
+
+test "one that an earlier run handled still holds its deposit" {
+  handled = Notice { ..unlisted(exactly(1h)), is_handled: true }
+  notices = [handled, listed(exactly(-1h)), unlisted(exactly(-1h))]
+  expect match_notices(notices, each(week(), parse_rows("")))
+    == [:skipped, :duplicate(0), :duplicate(0)]
+}
+
+// As a duplicate it would be marked, and would then keep this week's deposit from its real return.
+test "one for a reference that's used again doesn't repeat last week's return" {
+  last_week = Notice { ..listed(exactly(-168h)), is_handled: true }
+  expect match_notices([last_week, unlisted(exactly(0s))], week())
+    == [:skipped, :unmatched(:unlisted_sender)]
+}

@@ -212,6 +212,7 @@ fn explain(mismatch: Mismatch, bank_zone: Zone) -> Text {
     :other_amount(deposit) => "the deposit is for {format_dollars(deposit.item.cents)}"
     :before_presentment(deposit) =>
       "the deposit was presented later, at {format_time(deposit.presented_at, bank_zone)}"
+    :unlisted_sender => "the sender isn't listed"
   }
 }
 
