@@ -2,7 +2,7 @@
 // matching without the check on its amounts.
 import ./entry { Entry, Field, better }
 import ./item { Reference }
-import ./matching { Arrival, Notice }
+import ./matching { Arrival, Notice, Sender }
 
 // What a text is to the message that we were sent: its own words, or a copy of an earlier message.
 // That can't have reached us before its `date`.
@@ -84,3 +84,7 @@ pub fn Finding.arrival_in(self, delivery: Arrival) -> Arrival {
 pub fn Finding.set_arrival(edit self, delivery: Arrival) { @notice.arrival = @arrival_in(delivery) }
 
 pub fn Finding.set_handled(edit self) { @notice.is_handled = true }
+
+pub fn Finding.sent_by(self, sender: Sender) -> Finding {
+  Finding { ..self, notice: Notice { ..@notice, sender } }
+}

@@ -1,10 +1,11 @@
-// The command: reads the three files, prints the report, and then marks the mailbox.
+// The command: reads the files, prints the report, and then marks the mailbox.
 import cli
 import file_changes
 import io
 import system
 import tzdata
 import ./calendar { Calendar }
+import ./correspondents { Correspondents }
 import ./deposits
 import ./mailbox
 import ./report
@@ -12,12 +13,13 @@ import ./review
 
 // Matches emailed return notices to deposits, and reports the ones that missed the deadline.
 data Options {
-  mailbox: cli.File,   // the notices, as an mbox file
-  deposits: cli.File,  // CSV with the columns reference, amount_cents and presented_at
-  holidays: cli.File,  // a date such as 2027-01-18 on each line
-  zone: Text,          // the bank's time zone, such as America/New_York
-  dry_run: Bool,       // print the report, but mark nothing
-  dismiss: List<Int>,  // stop listing what's unmatched or unreadable in message N
+  mailbox: cli.File,          // the notices, as an mbox file
+  deposits: cli.File,         // CSV with the columns reference, amount_cents and presented_at
+  holidays: cli.File,         // a date such as 2027-01-18 on each line
+  zone: Text,                 // the bank's time zone, such as America/New_York
+  dry_run: Bool,              // print the report, but mark nothing
+  dismiss: List<Int>,         // stop listing what's unmatched or unreadable in message N
+  correspondents: cli.File?,  // CSV with the columns name and address; only their notices match
 }
 
 Options is cli.Cli {
@@ -25,7 +27,8 @@ Options is cli.Cli {
   deposits as "DEPOSITS",
   holidays as "HOLIDAYS",
   zone as "--zone ZONE",
-  dismiss as "--dismiss N"
+  dismiss as "--dismiss N",
+  correspondents as "--correspondents FILE"
 }
 
 // Each case holds the message for the clerk.
@@ -59,6 +62,14 @@ fn read_deposits(file: cli.File, bank: Calendar) -> deposits.Deposits {
   deposits.parse(text, bank) catch e { fail Failure.bad_input("{file.text()}: {e}") }
 }
 
+fn read_correspondents(options: Options) -> Correspondents? {
+  claim if succeeds { (result is none) == (options.correspondents is none) }
+
+  file = try options.correspondents
+  text = read_text(file)
+  correspondents.parse(text) catch e { fail Failure.bad_input("{file.text()}: {e}") }
+}
+
 spec fn has_printed(results: review.Review) -> Bool {
   any report.format(shown, _) returned text {
     identical(shown, results) and any io.write_stdout(printed) returned _ { printed == text.bytes }
@@ -76,16 +87,18 @@ fn run(options: Options) {
   claim before file_changes.Snapshot.replace_if_unchanged(_, _, _, _) { io.write_stdout returned _ }
   claim if options.dry_run { file_changes.Snapshot.replace_if_unchanged never called }
 
-  // There's one review, against deposits that have the deadlines of the clerk's calendar.
+  // There's one review, against deposits that have the deadlines of the clerk's calendar, and with
+  // a list if the clerk gave one.
   claim review.review.calls.size <= 1
-  claim before review.review(_, week, to_dismiss) {
+  claim before review.review(_, week, to_dismiss, list) {
     to_dismiss == options.dismiss
+      and (list is none) == (options.correspondents is none)
       and any read_calendar(_) returned bank { identical(week.calendar, bank) }
   }
 
   // What's saved is what was read, with the marks of the review whose report has been printed.
   claim before file_changes.Snapshot.replace_if_unchanged(seen, _, saved, _) {
-    any review.review(inbox, _, _) returned results {
+    any review.review(inbox, _, _, _) returned results {
       seen.bytes is some(bytes)
         and bytes == inbox.file
         and saved == mailbox.add_marks(bytes, inbox.insertions(results.marks()))
@@ -95,7 +108,7 @@ fn run(options: Options) {
 
   // A run that succeeds has printed its report, and unless it's a dry run, has saved its marks.
   claim if succeeds {
-    any review.review(_, _, _) returned results {
+    any review.review(_, _, _, _) returned results {
       has_printed(results)
         and (options.dry_run
           or results.marks().is_empty()
@@ -105,12 +118,13 @@ fn run(options: Options) {
 
   bank = read_calendar(options)
   week = read_deposits(options.deposits, bank)
+  list = read_correspondents(options)
   (path, name) = (options.mailbox.path(), options.mailbox.text())
   snapshot = file_changes.snapshot(path) catch e { fail Failure.bad_input("{e.unquoted()}") }
   file = snapshot.bytes else fail Failure.bad_input("{name}: no such file or folder")
   inbox = mailbox.read(file, bank.zone) catch e { fail Failure.bad_input("{name}: {e}") }
 
-  results = review.review(inbox, week, options.dismiss) catch e {
+  results = review.review(inbox, week, options.dismiss, list) catch e {
     fail Failure.bad_input("{name} has no message {e.number}")
   }
 

@@ -649,3 +649,124 @@ test "a scan is still named while a notice beside it hasn't been judged" with sc
     expect report.ends_with("0 on time, 0 unmatched, 0 duplicate, 1 to read, 1 handled before.\n")
   })
 }
+
+// The tests below have a list of correspondents, and two more deposits.
+const listed_command = "{command} --correspondents banks"
+
+fn with_list(mail: Str, scene: fn()) {
+  with_mail(mail, () => {
+    write_file(
+      "deposits",
+      """
+        reference,amount_cents,presented_at
+        A1,10000,2027-01-13T10:00:00
+        A2,20000,2027-01-13T10:00:00
+        A3,30000,2027-01-13T10:00:00
+        A4,125050,2027-01-13T10:00:00
+        A5,8999,2027-01-13T10:00:00
+        """,
+    )
+    write_file(
+      "banks",
+      """
+        name,address
+        Harbor Bank,@harbor.example
+        First Clearing,notices@first.example
+        Coast Trust,coast@harbor.example
+        Idle Bank,@idle.example
+        Harbor Bank,returns@harbor-mail.example
+        """,
+    )
+    scene()
+  })
+}
+
+// `at` is a time in New York, such as "Thu, 14 Jan 2027 10:00".
+fn stamped(id: Int, at: Str, from: Str, subject: Str = "Return") -> Text {
+  "Received: by mx.bank.example id {id}; {at}:00 -0500\nFrom: {from}\nSubject: {subject}\n"
+}
+
+fn delivered(id: Int, at: Str, from: Str, subject: Str = "Return") -> Text {
+  "From -\n{stamped(id, at, from, subject)}"
+}
+
+const thu = "Thu, 14 Jan 2027"
+const fri = "Fri, 15 Jan 2027"
+const ann = "ann@bank.example"
+const harbor = "ops@harbor.example"
+const quoted_a2 = "\nSeen?\n\n> Ref: A2\n> Amount: $200.00\n> Reason: Closed\n\n"
+
+fn expect_listed(report: Str, options: Str = "") {
+  expect run_command("{listed_command}{options}") == CommandResult { stdout: "{report}\n" }
+}
+
+test "a list that can't be used is refused, and nothing is marked" with scenarios {
+  (list, problem) = each(
+    (
+      "name,address\nHarbor Bank,ops@harbor.example\nCoast Trust,OPS@harbor.example\n",
+      "line 3: an earlier row has the same address",
+    ),
+    ("name\nHarbor Bank\n", "line 1: expected the columns name and address"),
+    ("name,address\n,ops@harbor.example\n", "line 2: the name is empty"),
+    (
+      "name,address\nHarbor Bank,harbor.example\n",
+      "line 2: expected an address such as ops@harbor.example or @harbor.example",
+    ),
+  )
+  mail = delivered(25, "{thu} 09:00", harbor) + a1
+  with_list(mail, () => {
+    write_file("banks", list)
+    expect run_command(listed_command) == refusal("banks: {problem}")
+    expect run_command("{command} --correspondents gone") == refusal("gone: no such file or folder")
+    expect saved_mailbox() == mail.bytes
+  })
+}
+
+test "a colleague's notice that was handled holds its deposit, and a new one can be dismissed"
+    with scenarios {
+  mail = "From -\nX-Keywords: return-handled-cb0be8fef9ce8195\n"
+    + stamped(19, "{thu} 10:00", ann, "Has this one come back?")
+    + "\nRef: A1\nAmount: $100.00\n\n"
+    + delivered(20, "{fri} 10:00", harbor)
+    + a1
+    + delivered(21, "{thu} 11:00", ann, "Re: Return")
+    + quoted_a2
+  with_list(mail, () => {
+    expect_listed(
+      """
+        Notices that match nothing
+        Message  Reference   Amount  From              Arrived                     Why
+              3  A2         $200.00  ann@bank.example  by 2027-01-14 11:00:00 EST  the sender isn't listed
+
+        Duplicates
+        Message  Reference   Amount  From         Arrived                  Repeats
+              2  A1         $100.00  Harbor Bank  2027-01-15 10:00:00 EST  message 1
+
+        Message 3 is dismissed after this report.
+        0 late, 0 maybe late, 0 on time, 1 unmatched, 1 duplicate, 0 to read, 1 handled before.
+        """,
+      " --dismiss 3",
+    )
+    expect_listed(
+      "0 late, 0 maybe late, 0 on time, 0 unmatched, 0 duplicate, 0 to read, 3 handled before."
+    )
+
+    // The dismissed quote still puts a late return in doubt.
+    write_file("mail", concat([saved_mailbox(), delivered(22, "{fri} 11:00", harbor), a2]))
+    expect summary(listed_command)
+      == "0 late, 1 maybe late, 0 on time, 0 unmatched, 1 duplicate, 0 to read, 2 handled before."
+  })
+}
+
+test "an address that isn't listed is shown as it is among the messages to read" with scenarios {
+  (field, shown): (Text, Text) = each(
+    ("", "unknown"),
+    ("From: Ann <ANN@Bank.example>\n", "ANN@Bank.example"),
+    ("From: {"x".repeat(500)}@bank.example\n", "{"x".repeat(160)}..."),
+  )
+  with_list("From -\n{field}Subject: Hi\n{a1}Ref: A2\n", () => {
+    report = run_command(listed_command).stdout
+    expect report.contains("$100.00  {shown}  unknown  the sender isn't listed\n")
+    expect report.contains(" 1  {shown}  Hi ")
+  })
+}

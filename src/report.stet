@@ -28,13 +28,14 @@ spec fn is_listed_in(found: Result, section: Section) -> Bool {
   }
 }
 
-// Whether the row begins with the result's message, reference and amount.
+// Whether the row begins with the result's message, reference, amount and any correspondent.
 spec fn is_row_of(row: [Text], found: Result) -> Bool {
   item = found.finding.notice.item
   row.size >= 3
     and row[0] == signed_decimal(found.message)
     and row[1] == item.reference
     and row[2] == dollars(item.cents)
+    and if found.finding.notice.sender is :listed(name) { row.size >= 4 and row[3] == name }
 }
 
 // Whether `report` has a table that was laid out with this title and a row for `found`.
@@ -63,7 +64,8 @@ pub fn format(review: Review, calendar: Calendar) -> Text {
     body = section_rows(review, section, calendar.zone)
     tallies.push("{body.size} {section.tally}")
     if not body.is_empty() {
-      headings = "Message,Reference,Amount,Arrived,{section.last_headings}"
+      from = if review.correspondents is none { "" } else { "From," }
+      headings = "Message,Reference,Amount,{from}Arrived,{section.last_headings}"
       append(edit report, format_section(section.title, headings, body, [:right, :left, :right]))
     }
   }
@@ -197,7 +199,19 @@ fn cells(found: Result, review: Review, bank_zone: Zone) -> List<Text> {
     :unmatched(why) => [explain(why, bank_zone)]
   }
 
-  ["{found.message}", notice.item.reference, format_dollars(notice.item.cents), arrival] + last
+  var row: List<Text> = [
+    "{found.message}",
+    notice.item.reference,
+    format_dollars(notice.item.cents),
+  ]
+  match notice.sender {
+    :anyone => {}
+    :listed(name) => row.push(name)
+    :unlisted => row.push(shorten(review.addresses[found.message - 1]))
+  }
+
+  row.push(arrival)
+  row + last
 }
 
 // An earlier run may have called the original late, which an older notice puts in doubt.

@@ -1,8 +1,10 @@
 // Sets a mailbox against the deposits, and gathers what this run has to report.
+import ./correspondents { Correspondents, Name }
 import ./deposits { Deposits }
 import ./finding { Finding }
 import ./mailbox { Mailbox, Mark, Message }
 import ./matching { Notice, Outcome }
+import ./senders
 
 // `message` is the message's number. A duplicate's outcome gives a position in `Review.results`.
 pub data Result { message: Int, finding: Finding, outcome: Outcome, is_dismissed: Bool }
@@ -20,7 +22,9 @@ pub data Query { message: Int, sender: Text, subject: Text, problems: List<Text>
 pub data Review {
   results: List<Result> = [],
   queries: List<Query> = [],
-  dismissed: List<Int> = [],  // the numbers of the messages that this run dismisses
+  dismissed: List<Int> = [],          // the numbers of the messages that this run dismisses
+  correspondents: Set<Name>? = none,  // the list's names, if there is one
+  addresses: List<Text> = [],         // with a list, each message's From address
 }
 
 // Whether a report that shows this result has dealt with it. An unmatched notice stays unmarked,
@@ -60,23 +64,26 @@ pub fn Review.marks(self) -> List<Mark> {
   marks
 }
 
-spec fn notices_in(messages: [Message]) -> [Notice] {
-  messages.flat_map(message => message.findings().map(finding => finding.notice))
+spec fn notices_in(messages: [Message], list: Correspondents?) -> [Notice] {
+  claim every notice in result { senders.is_possible(notice.sender, list) }
+
+  messages.flat_map(message => senders.notices_in(message, list))
 }
 
-proof fn notices_split(messages: [Message], at: Size) {
+proof fn notices_split(messages: [Message], at: Size, list: Correspondents?) {
   require at < messages.size
 
-  spec through = notices_in(messages[..at + 1])
-  claim through
-    == notices_in(messages[..at]) + messages[at].findings().map(finding => finding.notice)
-  claim notices_in(messages) == through + notices_in(messages[at + 1..])
+  spec through = notices_in(messages[..at + 1], list)
+  claim through == notices_in(messages[..at], list) + senders.notices_in(messages[at], list)
+  claim notices_in(messages, list) == through + notices_in(messages[at + 1..], list)
 }
 
 spec fn Result.is_from(self, message: Message) -> Bool {
   @message == message.number
     and @is_dismissed == message.is_dismissed
-    and any finding in message.findings() { identical(finding, @finding) }
+    and any finding in message.findings() {
+      identical(finding.sent_by(@finding.notice.sender), @finding)
+    }
 }
 
 spec fn Review.lists_problems_of(self, message: Message) -> Bool {
@@ -88,14 +95,20 @@ spec fn Review.lists_problems_of(self, message: Message) -> Bool {
 
 // A message in `to_dismiss` is reported one last time, so that a mistyped number can't hide a
 // notice that nobody has seen.
-pub fn review(mailbox: Mailbox, deposits: Deposits, to_dismiss: [Int]) -> Review {
+pub fn review(
+  mailbox: Mailbox,
+  deposits: Deposits,
+  to_dismiss: [Int],
+  list: Correspondents? = none,
+) -> Review {
   claim fails == any number in to_dismiss { not (1 <= number <= mailbox.messages.size) }
   claim if succeeds {
     every number in result.dismissed { to_dismiss.has(number) }
   }
 
-  // There's a result for each notice that a message offers, in order, with its matching's outcome.
-  spec all_notices = notices_in(mailbox.messages)
+  // There's a result for each notice that a message offers, in order, with its sender and its
+  // matching's outcome.
+  spec all_notices = notices_in(mailbox.messages, list)
   claim if succeeds {
     result.results.size == all_notices.size and every at, found in result.results {
       found.finding.notice == all_notices[at]
@@ -129,18 +142,32 @@ pub fn review(mailbox: Mailbox, deposits: Deposits, to_dismiss: [Int]) -> Review
     }
   }
 
+  // With a list, each match is from a correspondent that the list names, as does the review.
+  claim if succeeds and list is some(listed) {
+    identical(result.correspondents, some(listed.names)) and every found in result.results {
+      if found.outcome is :matched(_, _) {
+        found.finding.notice.sender is :listed(name) and listed.names.has(name)
+      }
+    }
+  }
+
   messages = mailbox.messages
   for number in to_dismiss {
     if not (1 <= number <= messages.size) { fail NoSuchMessage { number } }
   }
 
-  notices = messages.flat_map(message => message.findings().map(finding => finding.notice))
+  notices = messages.flat_map(message => senders.notices_of(message, list))
   outcomes = matching.match_notices(notices, deposits)
 
-  var review = Review {}
+  var review = Review { correspondents: list?.names }
+  if list is not none {
+    review.addresses = messages.map(message => message.mail.sender)
+  }
+
   for count, message in messages {
-    invariant review.results.size == notices_in(messages[..count]).size
+    invariant review.results.size == notices_in(messages[..count], list).size
     invariant review.results.size <= notices.size
+    invariant identical(review.correspondents, list?.names)
     invariant every at, found in review.results {
       found.finding.notice == notices[at] and found.outcome == outcomes[at]
     }
@@ -152,9 +179,13 @@ pub fn review(mailbox: Mailbox, deposits: Deposits, to_dismiss: [Int]) -> Review
     invariant every done in messages[..count] { review.lists_problems_of(done) }
 
     first = review.results.size
-    proof notices_split(messages, count)
-    prove every at, finding in message.findings() { notices[first + at] == finding.notice }
-    review.add_results(message, outcomes[first..first + message.findings().size])
+    end = first + message.findings().size
+    proof notices_split(messages, count, list)
+    prove every at, finding in message.findings() {
+      notices[first + at] == Notice { ..finding.notice, sender: notices[first + at].sender }
+    }
+
+    review.add_results(message, notices[first..end], outcomes[first..end])
     if query_about(message) is some(query) { review.queries.push(query) }
 
     if to_dismiss.has(message.number) and not message.is_dismissed {
@@ -165,7 +196,7 @@ pub fn review(mailbox: Mailbox, deposits: Deposits, to_dismiss: [Int]) -> Review
   review
 }
 
-fn Review.add_results(edit self, message: Message, outcomes: [Outcome]) {
+fn Review.add_results(edit self, message: Message, notices: [Notice], outcomes: [Outcome]) {
   spec first = (old @results).size
   claim identical(self, Review { ..old self, results: @results })
   claim @results.size == first + message.findings().size
@@ -173,14 +204,16 @@ fn Review.add_results(edit self, message: Message, outcomes: [Outcome]) {
   claim every at in first..@results.size {
     found = @results[at]
     found.is_from(message)
-      and found.finding.notice == message.findings()[at - first].notice
+      and notices.get(at - first) is some(notice)
+      and found.finding.notice
+        == Notice { ..message.findings()[at - first].notice, sender: notice.sender }
       and outcomes.get(at - first) == found.outcome
   }
 
   for at, finding in message.findings() {
     @results.push(Result {
       message: message.number,
-      finding,
+      finding: finding.sent_by(notices[at].sender),
       outcome: outcomes[at],
       is_dismissed: message.is_dismissed,
     })

@@ -14,18 +14,33 @@ spec fn first_listed(attached: [Attached], item: Item, list: Correspondents) -> 
   if last.items.has(item) { list.find(last.sender) } else { none }
 }
 
-pub spec fn sender_of(item: Item, message: Message, correspondents: Correspondents?) -> Sender {
+spec fn sender_of(item: Item, message: Message, correspondents: Correspondents?) -> Sender {
   list = correspondents else return :anyone
   if list.find(message.mail.sender) is some(name) { return :listed(name) }
   if first_listed(message.mail.attached, item, list) is some(name) { return :listed(name) }
   :unlisted
 }
 
-// Returns the notices to set against the deposits, each with its sender.
-pub fn notices_of(message: Message, correspondents: Correspondents?) -> List<Notice> {
-  claim result == message.findings().map(finding => {
+// Whether a notice can have this sender in a run with this list, or with none.
+pub spec fn is_possible(sender: Sender, correspondents: Correspondents?) -> Bool {
+  match sender {
+    :anyone => correspondents is none
+    :listed(name) => correspondents is some(list) and list.names.has(name)
+    :unlisted => correspondents is not none
+  }
+}
+
+pub spec fn notices_in(message: Message, correspondents: Correspondents?) -> [Notice] {
+  claim every notice in result { is_possible(notice.sender, correspondents) }
+
+  message.findings().map(finding => {
     Notice { ..finding.notice, sender: sender_of(finding.notice.item, message, correspondents) }
   })
+}
+
+// Returns the notices to set against the deposits, each with its sender.
+pub fn notices_of(message: Message, correspondents: Correspondents?) -> List<Notice> {
+  claim result == notices_in(message, correspondents)
 
   list = correspondents
     else return message.findings().map(finding => Notice { ..finding.notice, sender: :anyone })
