@@ -47,3 +47,12 @@ pub fn format_dollars(cents: Cents) -> Text {
 
   "${(cents / 100).with_commas()}.{(cents % 100).zero_pad(2)}"
 }
+
+// Like `format_dollars`, for a sum, which may be zero or too large for an Int.
+pub fn format_total(cents: i128) -> Text {
+  require cents >= 0
+
+  claim result == dollars(cents)
+
+  "${(cents / 100).text().with_commas()}.{Int(cents % 100).zero_pad(2)}"
+}

@@ -770,3 +770,188 @@ test "an address that isn't listed is shown as it is among the messages to read"
     expect report.contains(" 1  {shown}  Hi ")
   })
 }
+
+test "each return shows its correspondent, and each correspondent its totals" with scenarios {
+  mail = delivered(1, "{thu} 09:00", "notices@first.example")
+    + a1
+    + delivered(2, "{thu} 11:00", "coast@harbor.example")
+    + a2
+    + delivered(3, "{fri} 09:00", "Harbor Ops <OPS@Harbor.Example>", "Returns")
+    + "\nRef: A4\nAmount: $1,250.50\nReason: NSF\n{a1}"
+    + delivered(4, "{fri} 10:00", "returns@harbor-mail.example")
+    + "\nRef: A5\nAmount: $89.99\nReason: Stale date\n\n"
+    + delivered(5, "{fri} 11:00", harbor, "Re: Return")
+    + "\nAs we told you:\n\n> Ref: A3\n> Amount: $300.00\n> Reason: Stop payment\n\n"
+    + delivered(6, "{fri} 12:00", harbor, "New phone number")
+    + "\nPlease call 555-0100.\n\n"
+  with_list(mail, () => expect_listed("""
+    Late returns
+    Message  Reference     Amount  From         Arrived                  Due by end of  Reason
+          3  A4         $1,250.50  Harbor Bank  2027-01-15 09:00:00 EST  2027-01-14     NSF
+          4  A5            $89.99  Harbor Bank  2027-01-15 10:00:00 EST  2027-01-14     Stale date
+
+    Returns that may be late
+    Message  Reference   Amount  From         Arrived                     Due by end of  Reason
+          5  A3         $300.00  Harbor Bank  by 2027-01-15 11:00:00 EST  2027-01-14     Stop payment
+
+    Returns on time
+    Message  Reference   Amount  From            Arrived                  Due by end of  Reason
+          1  A1         $100.00  First Clearing  2027-01-14 09:00:00 EST  2027-01-14     NSF
+          2  A2         $200.00  Coast Trust     2027-01-14 11:00:00 EST  2027-01-14     Closed
+
+    Duplicates
+    Message  Reference   Amount  From         Arrived                  Repeats
+          3  A1         $100.00  Harbor Bank  2027-01-15 09:00:00 EST  message 1
+
+    To read by hand
+    Message  From                Subject           Problem
+          6  ops@harbor.example  New phone number  no notice was found
+
+    By correspondent
+    From            Returns     Amount  Late  Late amount
+    Harbor Bank           3  $1,640.49     2    $1,340.49
+    First Clearing        1    $100.00     0        $0.00
+    Coast Trust           1    $200.00     0        $0.00
+
+    2 late, 1 maybe late, 2 on time, 0 unmatched, 1 duplicate, 1 to read, 0 handled before.
+    """))
+}
+
+fn mail_from_strangers() -> Text {
+  delivered(7, "{thu} 10:00", ann, "Has this one come back?")
+    + "\nRef: A1\nAmount: $100.00\n\n"
+    + delivered(8, "{fri} 08:00", ann, "And this one?")
+    + "\nRef: A2\nAmount: $200.00\n\n"
+    + delivered(9, "{fri} 10:00", harbor, "Returns")
+    + "\nRef: A1\nAmount: $100.00\nReason: NSF\n{a2}"
+    + delivered(10, "{thu} 12:00", "ops@east.harbor.example")
+    + "\nRef: A3\nAmount: $300.00\nReason: NSF\n\n"
+    + delivered(11, "{fri} 13:00", "\"notices@first.example\" <desk@other.example>", "Returns")
+    + "\nRef: A4\nAmount: $1,250.50\nReason: NSF\n\nRef: A5\nAmount: $98.99\nReason: NSF\n\n"
+}
+
+test "a colleague's question isn't the match, and nor is a look-alike's notice" with scenarios {
+  with_list(mail_from_strangers(), () => expect_listed("""
+    Late returns
+    Message  Reference   Amount  From         Arrived                  Due by end of  Reason
+          3  A2         $200.00  Harbor Bank  2027-01-15 10:00:00 EST  2027-01-14     Closed
+
+    Returns that may be late
+    Message  Reference   Amount  From         Arrived                  Due by end of  Reason
+          3  A1         $100.00  Harbor Bank  2027-01-15 10:00:00 EST  2027-01-14     NSF
+
+    Notices that match nothing
+    Message  Reference     Amount  From                     Arrived                  Why
+          4  A3           $300.00  ops@east.harbor.example  2027-01-14 12:00:00 EST  the sender isn't listed
+          5  A4         $1,250.50  desk@other.example       2027-01-15 13:00:00 EST  the sender isn't listed
+          5  A5            $98.99  desk@other.example       2027-01-15 13:00:00 EST  the deposit is for $89.99
+
+    Duplicates
+    Message  Reference   Amount  From              Arrived                  Repeats
+          1  A1         $100.00  ann@bank.example  2027-01-14 10:00:00 EST  message 3, but arrived before it
+          2  A2         $200.00  ann@bank.example  2027-01-15 08:00:00 EST  message 3, but arrived before it
+
+    By correspondent
+    From         Returns   Amount  Late  Late amount
+    Harbor Bank        2  $300.00     1      $200.00
+
+    1 late, 1 maybe late, 0 on time, 3 unmatched, 2 duplicate, 0 to read, 0 handled before.
+    """))
+}
+
+// Returns the end of a header, and a body with a cover note and an attached message.
+fn forwarding(cover: Str, original: Str) -> Text {
+  "Content-Type: multipart/mixed; boundary=b\n\n--b\n\n{cover}\n"
+    + "--b\nContent-Type: message/rfc822\n\n{original.trim_end()}\n--b--\n\n"
+}
+
+test "a forward is from the first listed sender on the way in to each notice" with scenarios {
+  first = "notices@first.example"
+  mail = delivered(13, "{thu} 15:00", ann, "Fwd: Return")
+    + forwarding(
+      "This came to me.\n\nRef: A1\nAmount: $100.00\n",
+      stamped(12, "{thu} 09:00", first) + a1,
+    )
+    + delivered(15, "{fri} 15:00", harbor, "Fwd: Return")
+    + forwarding("See the attached.", stamped(14, "{fri} 09:00", first) + a2)
+    + delivered(16, "{thu} 16:00", ann, "Fwd: Return")
+    + "\nFYI\n\n---------- Forwarded message ---------\nFrom: {harbor}\n"
+    + "\nRef: A3\nAmount: $300.00\nReason: NSF\n\n"
+    + delivered(18, "{thu} 17:00", ann, "Fwd: Two things")
+    + forwarding(
+      "I also wonder about this one.\n\nRef: A5\nAmount: $89.99\n",
+      stamped(17, "{thu} 10:00", "coast@harbor.example")
+        + "\nRef: A4\nAmount: $1,250.50\nReason: NSF",
+    )
+  with_list(mail, () => expect_listed("""
+    Late returns
+    Message  Reference   Amount  From         Arrived                     Due by end of  Reason
+          2  A2         $200.00  Harbor Bank  by 2027-01-15 15:00:00 EST  2027-01-14     Closed
+
+    Returns on time
+    Message  Reference     Amount  From            Arrived                     Due by end of  Reason
+          1  A1           $100.00  First Clearing  by 2027-01-14 15:00:00 EST  2027-01-14     NSF
+          4  A4         $1,250.50  Coast Trust     by 2027-01-14 17:00:00 EST  2027-01-14     NSF
+
+    Notices that match nothing
+    Message  Reference   Amount  From              Arrived                     Why
+          3  A3         $300.00  ann@bank.example  by 2027-01-14 16:00:00 EST  the sender isn't listed
+          4  A5          $89.99  ann@bank.example  by 2027-01-14 17:00:00 EST  the sender isn't listed
+
+    By correspondent
+    From            Returns     Amount  Late  Late amount
+    Harbor Bank           1    $200.00     1      $200.00
+    First Clearing        1    $100.00     0        $0.00
+    Coast Trust           1  $1,250.50     0        $0.00
+
+    1 late, 0 maybe late, 2 on time, 2 unmatched, 0 duplicate, 0 to read, 0 handled before.
+    """))
+}
+
+test "a colleague's quote casts doubt, but mail from before the presentment doesn't"
+    with scenarios {
+  mail = delivered(22, "{thu} 11:00", ann, "Re: Return")
+    + quoted_a2
+    + delivered(23, "Wed, 13 Jan 2027 09:00", ann, "Going out today")
+    + "\nRef: A3\nAmount: $300.00\n\n"
+    + delivered(24, "{fri} 10:00", "notices@first.example", "Returns")
+    + "{a2}Ref: A3\nAmount: $300.00\nReason: NSF\n\n"
+  with_list(mail, () => expect_listed("""
+    Late returns
+    Message  Reference   Amount  From            Arrived                  Due by end of  Reason
+          3  A3         $300.00  First Clearing  2027-01-15 10:00:00 EST  2027-01-14     NSF
+
+    Returns that may be late
+    Message  Reference   Amount  From            Arrived                  Due by end of  Reason
+          3  A2         $200.00  First Clearing  2027-01-15 10:00:00 EST  2027-01-14     Closed
+
+    Notices that match nothing
+    Message  Reference   Amount  From              Arrived                  Why
+          2  A3         $300.00  ann@bank.example  2027-01-13 09:00:00 EST  the deposit was presented later, at 2027-01-13 10:00:00 EST
+
+    Duplicates
+    Message  Reference   Amount  From              Arrived                     Repeats
+          1  A2         $200.00  ann@bank.example  by 2027-01-14 11:00:00 EST  message 3, but arrived before it
+
+    By correspondent
+    From            Returns   Amount  Late  Late amount
+    First Clearing        2  $500.00     1      $300.00
+
+    1 late, 1 maybe late, 0 on time, 1 unmatched, 1 duplicate, 0 to read, 0 handled before.
+    """))
+}
+
+test "totals are exact, even for the largest amounts" with scenarios {
+  most = "9223372036854775807"
+  with_list("", () => {
+    notices = ["A", "B"].map(reference => "Ref: {reference}\nAmount: {most} cents\n").join("")
+    write_file("mail", "{delivered(1, "{fri} 10:00", harbor)}\n{notices}")
+    write_file(
+      "deposits",
+      "reference,amount_cents,presented_at\nA,{most},2027-01-13\nB,{most},2027-01-13\n",
+    )
+    total = "$184,467,440,737,095,516.14"
+    expect run_command(listed_command).stdout
+      .contains("\nHarbor Bank        2  {total}     2  {total}\n")
+  })
+}

@@ -2,9 +2,11 @@
 import unicode
 import zone { Zone }
 import ./calendar { Calendar }
-import ./item { dollars, format_dollars }
+import ./correspondents { Name }
+import ./item { dollars, format_dollars, format_total }
 import ./matching { Arrival, Mismatch }
 import ./review { Query, Result, Review }
+import ./totals { cents_of, count_of }
 
 // Every row is as wide as the widest, so one sender's endless subject would spoil a whole table.
 const max_cell_bytes = 160
@@ -45,12 +47,44 @@ spec fn shows(report: [u8], section: Section, found: Result) -> Bool {
   }
 }
 
+// Whether the row has the counts and amounts of the correspondent's matches among `results`.
+spec fn is_total_row(row: [Text], name: Name, results: [Result]) -> Bool {
+  row.size == 5
+    and row[0] == name
+    and row[1] == signed_decimal(count_of(results, name, is_late_only: false))
+    and row[2] == dollars(cents_of(results, name, is_late_only: false))
+    and row[3] == signed_decimal(count_of(results, name, is_late_only: true))
+    and row[4] == dollars(cents_of(results, name, is_late_only: true))
+}
+
+spec fn with_matches(names: [Name], results: [Result]) -> [Name] {
+  names.filter(name => count_of(results, name, is_late_only: false) > 0)
+}
+
+// Whether there's a row for each of `names` that has a match, in order, and for no other.
+spec fn are_total_rows(rows: [List<Text>], names: [Name], results: [Result]) -> Bool {
+  shown = with_matches(names, results)
+  rows.size == shown.size and every at, name in shown { is_total_row(rows[at], name, results) }
+}
+
+// Whether `report` has a table of these totals, if there are any.
+spec fn shows_totals(report: [u8], names: [Name], results: [Result]) -> Bool {
+  with_matches(names, results).is_empty() or any format_section(title, _, body, _) returned text {
+    title == "By correspondent" and report.contains(text) and are_total_rows(body, names, results)
+  }
+}
+
 pub fn format(review: Review, calendar: Calendar) -> Text {
   // Every result that isn't settled has a row under the title for its outcome.
   claim every found in review.results {
     every section: Section {
       if is_listed_in(found, section) { shows(result, section, found) }
     }
+  }
+
+  // Each correspondent's counts and amounts are those of its matches in this report.
+  claim if review.correspondents is some(names) {
+    shows_totals(result, names.keys(), review.results)
   }
 
   var report = "", tallies = List<Text>()
@@ -70,6 +104,22 @@ pub fn format(review: Review, calendar: Calendar) -> Text {
     }
   }
 
+  if not review.queries.is_empty() {
+    body = review.queries.flat_map(query => query_rows(query))
+    append(edit report, format_section("To read by hand", "Message,From,Subject,Problem", body, [
+      :right,
+    ]))
+  }
+
+  if review.correspondents is some(names) {
+    body = total_rows(names.keys(), review.results)
+    if not body.is_empty() {
+      headings = "From,Returns,Amount,Late,Late amount"
+      alignments: [unicode.Align; 5] = [:left, :right, :right, :right, :right]
+      append(edit report, format_section("By correspondent", headings, body, alignments))
+    }
+  }
+
   append(edit report, format_rest(review, calendar, tallies))
   report
 }
@@ -84,14 +134,9 @@ fn append(edit report: Text, part: Str) {
   report.add(part)
 }
 
-// Returns what follows the tables of notices.
+// Returns what follows the tables.
 fn format_rest(review: Review, calendar: Calendar, tallies: [Text]) -> Text {
   var rest = ""
-  if not review.queries.is_empty() {
-    body = review.queries.flat_map(query => query_rows(query))
-    rest.add(format_section("To read by hand", "Message,From,Subject,Problem", body, [:right]))
-  }
-
   for year in years_without_holidays(review, calendar) {
     rest.add("Check the late returns: the calendar lists no holiday in {year}.\n")
   }
@@ -151,6 +196,27 @@ fn query_rows(query: Query) -> List<List<Text>> {
     shorten(query.subject),
     problem,
   ])
+}
+
+fn total_rows(names: [Name], results: [Result]) -> List<List<Text>> {
+  claim are_total_rows(result, names, results)
+
+  by_name = totals.by_correspondent(results)
+  var rows = List<List<Text>>()
+  for count, name in names {
+    invariant are_total_rows(rows, names[..count], results)
+
+    totals.Totals { all, late } = by_name.get(name) else continue
+    rows.push([
+      name,
+      "{all.count}",
+      format_total(all.cents),
+      "{late.count}",
+      format_total(late.cents),
+    ])
+  }
+
+  rows
 }
 
 fn section_of(found: Result) -> Section? {
