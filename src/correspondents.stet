@@ -6,9 +6,12 @@ pub type Name = Text where not it.is_empty()
 
 pub type Correspondents {
   pub readonly names: Set<Name> = Set(),  // in the order in which the list first has them
-  by_address: Map<Text, Name> = Map(),    // in lower case, and a domain starts with its @
+  // by the number of a message that the clerk vouches for
+  pub readonly credits: Map<Int, Name> = Map(),
+  by_address: Map<Text, Name> = Map(),  // in lower case, and a domain starts with its @
 }
   claim every _, name in @by_address { @names.has(name) }
+  claim every _, name in @credits { @names.has(name) }
 
 pub table Fault    | message: LogLine {
   missing_column   | "expected the columns name and address"
@@ -63,4 +66,32 @@ pub fn Correspondents.find(self, sender: Str) -> Name? {
 
   address = sender.lower_ascii()
   @by_address.get(address) else @by_address.get(address[try address.find_last('@')..])
+}
+
+pub type BadCredit = malformed | no_such_name(Text) | other_name(message: Int, Name)
+
+BadCredit is Shown {
+  fn text(self) -> Text {
+    match self {
+      :malformed => "expected a message's number and a name, such as 4=Harbor Bank"
+      :no_such_name(name) => "the list has no correspondent named \"{name}\""
+      :other_name(message, name) => "message {message} is already credited to {name}"
+    }
+  }
+}
+
+// Takes the clerk's word, written as N=NAME, for who sent a message.
+pub fn Correspondents.credit(edit self, written: Str) {
+  // A credit is never replaced by another.
+  claim every message, name in old @credits { @credits.get(message) == name }
+
+  (number, some(rest)) = written.cut('=') else fail BadCredit.malformed
+  message = number.trim().to_int() else fail BadCredit.malformed
+  name = unicode.trim(rest)
+  if name.is_empty() or not @names.has(name) { fail BadCredit.no_such_name(name) }
+  if @credits.get(message) is some(other) and other != name {
+    fail BadCredit.other_name(message, other)
+  }
+
+  @credits[message] = name
 }

@@ -59,3 +59,12 @@ test "other faults are refused with their line" {
   expect parse_rows(" ,@a.example\n") fails BadCorrespondent { line: 2, fault: :no_name }
   expect parse_rows("Lee, Ann,@a.example\n") fails csv.ParseError { line: 2, .. }
 }
+
+test "a message is credited to one name in the list" {
+  var list = parse_rows("Harbor Bank,@harbor.example\nA=B,@a.example\n")
+  for written in ["4=Harbor Bank", "5=A=B", "04 = Harbor Bank"] { list.credit(written) }
+  expect list.credit(each("4", "Harbor Bank", "=A=B", "four=A=B", "")) fails :malformed
+  expect list.credit(each("6=", "6=harbor bank", "6=@a.example")) fails :no_such_name(_)
+  expect list.credit("4=A=B") fails :other_name(4, "Harbor Bank")
+  expect list.credits.map((message, name) => "{message} {name}") == ["4 Harbor Bank", "5 A=B"]
+}

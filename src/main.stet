@@ -13,13 +13,14 @@ import ./review
 
 // Matches emailed return notices to deposits, and reports the ones that missed the deadline.
 data Options {
-  mailbox: cli.File,          // the notices, as an mbox file
-  deposits: cli.File,         // CSV with the columns reference, amount_cents and presented_at
-  holidays: cli.File,         // a date such as 2027-01-18 on each line
-  zone: Text,                 // the bank's time zone, such as America/New_York
-  dry_run: Bool,              // print the report, but mark nothing
-  dismiss: List<Int>,         // stop listing what's unmatched or unreadable in message N
+  mailbox: cli.File,  // the notices, as an mbox file
+  deposits: cli.File,  // CSV with the columns reference, amount_cents and presented_at
+  holidays: cli.File,  // a date such as 2027-01-18 on each line
+  zone: Text,  // the bank's time zone, such as America/New_York
+  dry_run: Bool,  // print the report, but mark nothing
+  dismiss: List<Int>,  // stop listing what's unmatched or unreadable in message N
   correspondents: cli.File?,  // CSV with the columns name and address; only their notices match
+  credit: List<Text>,  // in this run, message N's notices that have no correspondent are NAME's
 }
 
 Options is cli.Cli {
@@ -28,7 +29,8 @@ Options is cli.Cli {
   holidays as "HOLIDAYS",
   zone as "--zone ZONE",
   dismiss as "--dismiss N",
-  correspondents as "--correspondents FILE"
+  correspondents as "--correspondents FILE",
+  credit as "--credit N=NAME"
 }
 
 // Each case holds the message for the clerk.
@@ -65,9 +67,18 @@ fn read_deposits(file: cli.File, bank: Calendar) -> deposits.Deposits {
 fn read_correspondents(options: Options) -> Correspondents? {
   claim if succeeds { (result is none) == (options.correspondents is none) }
 
-  file = try options.correspondents
+  file = options.correspondents else {
+    if options.credit.is_empty() { return none }
+    fail Failure.bad_input("--credit needs a list, so give --correspondents too")
+  }
+
   text = read_text(file)
-  correspondents.parse(text) catch e { fail Failure.bad_input("{file.text()}: {e}") }
+  var list = correspondents.parse(text) catch e { fail Failure.bad_input("{file.text()}: {e}") }
+  for written in options.credit {
+    list.credit(written) catch e { fail Failure.bad_input("--credit {written}: {e}") }
+  }
+
+  list
 }
 
 spec fn has_printed(results: review.Review) -> Bool {

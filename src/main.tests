@@ -955,3 +955,68 @@ test "totals are exact, even for the largest amounts" with scenarios {
       .contains("\nHarbor Bank        2  {total}     2  {total}\n")
   })
 }
+
+test "the clerk can vouch for messages that an earlier run left unmatched" with scenarios {
+  with_list(mail_from_strangers(), () => {
+    _ = summary(listed_command)
+    expect_listed(
+      """
+        Late returns
+        Message  Reference     Amount  From            Arrived                  Due by end of  Reason
+              5  A4         $1,250.50  First Clearing  2027-01-15 13:00:00 EST  2027-01-14     NSF
+
+        Returns on time
+        Message  Reference   Amount  From         Arrived                  Due by end of  Reason
+              4  A3         $300.00  Harbor Bank  2027-01-14 12:00:00 EST  2027-01-14     NSF
+
+        Notices that match nothing
+        Message  Reference  Amount  From            Arrived                  Why
+              5  A5         $98.99  First Clearing  2027-01-15 13:00:00 EST  the deposit is for $89.99
+
+        By correspondent
+        From            Returns     Amount  Late  Late amount
+        Harbor Bank           1    $300.00     0        $0.00
+        First Clearing        1  $1,250.50     1    $1,250.50
+
+        1 late, 0 maybe late, 1 on time, 1 unmatched, 0 duplicate, 0 to read, 4 handled before.
+        """,
+      " --credit '4=Harbor Bank' --credit '5=First Clearing'",
+    )
+
+    // A credit is for one run, but its matches stay handled.
+    report = run_command(listed_command).stdout
+    expect report.contains("$98.99  desk@other.example ")
+    expect report.ends_with(" 1 unmatched, 0 duplicate, 0 to read, 6 handled before.\n")
+  })
+}
+
+test "a credit that can't be used is refused, and nothing is marked" with scenarios {
+  (options, problem) = each(
+    ("--credit '1=Harbor Bank'", "--credit needs a list, so give --correspondents too"),
+    ("--correspondents banks --credit '2=Harbor Bank'", "mail has no message 2"),
+    ("--correspondents banks --credit '0=Harbor Bank'", "mail has no message 0"),
+    (
+      "--correspondents banks --credit 1=Nowhere",
+      "--credit 1=Nowhere: the list has no correspondent named \"Nowhere\"",
+    ),
+    (
+      "--correspondents banks --credit '1=Idle Bank' --credit '1=Coast Trust'",
+      "--credit 1=Coast Trust: message 1 is already credited to Idle Bank",
+    ),
+    (
+      "--correspondents banks --credit 1",
+      "--credit 1: expected a message's number and a name, such as 4=Harbor Bank",
+    ),
+  )
+  mail = delivered(25, "{thu} 09:00", harbor) + a1
+  with_list(mail, () => {
+    expect run_command("{command} {options}") == refusal(problem)
+    expect saved_mailbox() == mail.bytes
+  })
+}
+
+test "two runs at once, with a list and without, act as if one ran after the other" with scenarios {
+  with_list(mail_from_strangers(), () => {
+    check_concurrent("{listed_command} --credit '4=Idle Bank'", command, busy: ["marking failed"])
+  })
+}

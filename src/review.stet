@@ -101,7 +101,10 @@ pub fn review(
   to_dismiss: [Int],
   list: Correspondents? = none,
 ) -> Review {
-  claim fails == any number in to_dismiss { not (1 <= number <= mailbox.messages.size) }
+  claim fails
+    == ((any number in to_dismiss { not (1 <= number <= mailbox.messages.size) })
+      or (list is some(listed)
+        and any number, _ in listed.credits { not (1 <= number <= mailbox.messages.size) }))
   claim if succeeds {
     every number in result.dismissed { to_dismiss.has(number) }
   }
@@ -152,7 +155,8 @@ pub fn review(
   }
 
   messages = mailbox.messages
-  for number in to_dismiss {
+  credited: List<Int> = list?.credits.keys() else []
+  for number in to_dismiss + credited {
     if not (1 <= number <= messages.size) { fail NoSuchMessage { number } }
   }
 

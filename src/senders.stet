@@ -18,6 +18,7 @@ spec fn sender_of(item: Item, message: Message, correspondents: Correspondents?)
   list = correspondents else return :anyone
   if list.find(message.mail.sender) is some(name) { return :listed(name) }
   if first_listed(message.mail.attached, item, list) is some(name) { return :listed(name) }
+  if list.credits.get(message.number) is some(name) { return :listed(name) }
   :unlisted
 }
 
@@ -48,7 +49,7 @@ pub fn notices_of(message: Message, correspondents: Correspondents?) -> List<Not
   own = list.find(message.mail.sender)
   inner = name_items(message.mail.attached, list)
   message.findings().map(finding => {
-    name = own else inner.get(finding.notice.item)
+    name = own else inner.get(finding.notice.item) else list.credits.get(message.number)
     Notice {
       ..finding.notice,
       sender: if name is some(found) { :listed(found) } else { :unlisted },

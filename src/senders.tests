@@ -1,7 +1,8 @@
 import zone { Zone }
 import ./mailbox
 
-const list_text = "name,address\nHarbor,@harbor.example\nCoast,coast@harbor.example\n"
+const list_text =
+  "name,address\nHarbor,@harbor.example\nCoast,coast@harbor.example\nIdle,@idle.example\n"
 
 // Lists each of the message's notices with its sender.
 fn senders_in(message: Str, list: Correspondents? = correspondents.parse(list_text)) -> List<Text> {
@@ -57,6 +58,7 @@ type Steps = List<Step> where it.size <= 12
 test "a notice is from the first listed sender on the way in to its first place that has one" (
   writer: Writer,
   steps: Steps,
+  is_credited: Bool,
 ) {
   var text = "{writer.field}Content-Type: multipart/mixed; boundary=b1-\n\n"
   var way_in: List<Writer> = [writer], names = Map<Check, Text?>()
@@ -81,6 +83,9 @@ test "a notice is from the first listed sender on the way in to its first place 
   }
 
   for depth in reverse 1..=way_in.size { text.add("--b{depth}---\n") }
-  expect senders_in(text)
-    == names.map((check, name) => "{check.name.upper_ascii()} {name else "unlisted"}")
+  var list = correspondents.parse(list_text)
+  list.credit(if is_credited { "1=Idle" } else { "2=Idle" })
+  other = if is_credited { "Idle" } else { "unlisted" }
+  expect senders_in(text, list)
+    == names.map((check, name) => "{check.name.upper_ascii()} {name else other}")
 }
