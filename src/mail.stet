@@ -8,8 +8,9 @@ import ./item { Cents, Item, Reference }
 import ./matching { Arrival, Notice }
 import ./notice_text
 
-// A message that's attached, at any depth. `items` includes those of the messages attached to it.
-pub data Attached { sender: Text, items: List<Item> = [] }
+// A message that's attached, at any depth. Its items, with those of the messages attached to it,
+// are `attached_items[start..end]`.
+pub data Attached { sender: Text, start: Size, end: Size }
 
 // `problems` says, in words for the clerk, where a notice may have been missed. `unread_files`
 // names the attachments that gave nothing, such as scans.
@@ -18,7 +19,8 @@ pub data Mail {
   subject: Text,
   receipt: Text,  // what our own side recorded of this delivery
   findings: List<Finding>,
-  attached: List<Attached>,      // in the order in which they start
+  attached: List<Attached>,  // in the order in which they start
+  attached_items: List<Item>,
   other_readings: List<Notice>,  // any other item that an older version may have marked
   problems: List<Text>,
   unread_files: List<Text>,
@@ -52,6 +54,7 @@ pub fn read(
     receipt: receipt(headers, stored_at),
     findings: arrived(search.findings.values(), arrival),
     attached: search.attached,
+    attached_items: search.attached_items,
     other_readings: search.older_items
       .filter(older => not search.findings.has(older))
       .map(older => Notice { item: older, arrival: arrival.of_copy() }),
@@ -164,6 +167,7 @@ fn format_of(headers: Headers) -> Format {
 type Search {
   findings: Map<Item, Finding> = Map(),
   attached: List<Attached> = [],
+  attached_items: List<Item> = [],
   inside: List<Size> = [],  // the positions in `attached` of those that are being read
   entries_read: Int = 0,    // with repeats
   without_item: List<Entry> = [],
@@ -198,7 +202,8 @@ fn Search.add_message(edit self, message: Part, origin: Origin) {
         bytes = @decode(part)
         attached = @parse(bytes)
         @inside.push(@attached.size)
-        @attached.push(Attached { sender: sender_of(attached.headers) })
+        start = @attached_items.size
+        @attached.push(Attached { sender: sender_of(attached.headers), start, end: start })
         @add_message(attached, :copied(date_of(attached.headers)))
         _ = @inside.pop()
       }
@@ -313,7 +318,8 @@ fn Search.add_text(
 
 fn Search.add_entry(edit self, entry: Entry, origin: Origin) {
   found = Finding.of(entry, origin) else return @without_item.push(entry)
-  for at in @inside { @attached[at].items.push(found.notice.item) }
+  if not @inside.is_empty() { @attached_items.push(found.notice.item) }
+  for at in @inside { @attached[at].end = @attached_items.size }
 
   if edit @findings.get(found.notice.item) is some(earlier) { return earlier.merge(found) }
   item = copy found.notice.item

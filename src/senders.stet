@@ -6,18 +6,28 @@ import ./mailbox { Message }
 import ./matching { Notice, Sender }
 
 // The claims' own wording of the first listed sender among the attached messages that hold an item.
-spec fn first_listed(attached: [Attached], item: Item, list: Correspondents) -> Name? {
+spec fn first_listed(
+  attached: [Attached],
+  items: [Item],
+  item: Item,
+  list: Correspondents,
+) -> Name? {
   claim if result is some(name) { list.names.has(name) }
 
   last = attached.last() else return none
-  if first_listed(attached[..attached.size - 1], item, list) is some(name) { return name }
-  if last.items.has(item) { list.find(last.sender) } else { none }
+  if first_listed(attached[..attached.size - 1], items, item, list) is some(name) { return name }
+  is_held = any at in last.start..last.end { items.get(at) == item }
+  if is_held { list.find(last.sender) } else { none }
 }
 
 spec fn sender_of(item: Item, message: Message, correspondents: Correspondents?) -> Sender {
   list = correspondents else return :anyone
-  if list.find(message.mail.sender) is some(name) { return :listed(name) }
-  if first_listed(message.mail.attached, item, list) is some(name) { return :listed(name) }
+  mail = message.mail
+  if list.find(mail.sender) is some(name) { return :listed(name) }
+  if first_listed(mail.attached, mail.attached_items, item, list) is some(name) {
+    return :listed(name)
+  }
+
   if list.credits.get(message.number) is some(name) { return :listed(name) }
   :unlisted
 }
@@ -47,7 +57,7 @@ pub fn notices_of(message: Message, correspondents: Correspondents?) -> List<Not
     else return message.findings().map(finding => Notice { ..finding.notice, sender: :anyone })
 
   own = list.find(message.mail.sender)
-  inner = name_items(message.mail.attached, list)
+  inner = name_items(message.mail.attached, message.mail.attached_items, list)
   message.findings().map(finding => {
     name = own else inner.get(finding.notice.item) else list.credits.get(message.number)
     Notice {
@@ -59,18 +69,20 @@ pub fn notices_of(message: Message, correspondents: Correspondents?) -> List<Not
 
 // A message starts before those that are attached to it, so the first to name an item is the
 // outermost listed one around the first of its places that has any.
-fn name_items(attached: [Attached], list: Correspondents) -> Map<Item, Name> {
-  claim every item: Item { result.get(item) == first_listed(attached, item, list) }
+fn name_items(attached: [Attached], items: [Item], list: Correspondents) -> Map<Item, Name> {
+  claim every item: Item {
+    result.get(item) == first_listed(attached, items, item, list)
+  }
 
   var names = Map<Item, Name>()
   for count, message in attached {
     invariant every item: Item {
-      names.get(item) == first_listed(attached[..count], item, list)
+      names.get(item) == first_listed(attached[..count], items, item, list)
     }
 
     name = list.find(message.sender) else continue
-    for item in message.items {
-      if not names.has(item) { names[item] = name }
+    for at in message.start..message.end {
+      if not names.has(items[at]) { names[items[at]] = name }
     }
   }
 

@@ -41,6 +41,13 @@ test "only the first address in the From field counts" {
   expect senders_in(start + slip) == ["A unlisted"]
 }
 
+test "a notice keeps its correspondent when what follows it is nested too deeply" {
+  layer = "Content-Type: message/rfc822\nContent-Transfer-Encoding: quoted-printable\n\n"
+  inner = "From: ops@harbor.example\nContent-Type: multipart/mixed; boundary=b\n\n"
+    + "--b\n{slip}--b\n{layer.repeat(200)}\nHello\n--b--\n"
+  expect senders_in("Content-Type: message/rfc822\n\n{inner}") == ["A Harbor"]
+}
+
 table Writer | field: Str                      | listed_as: Str? {
   harbor     | "From: ops@harbor.example\n"    | "Harbor"
   coast      | "From: coast@harbor.example\n"  | "Coast"

@@ -72,3 +72,28 @@ assert summary() == (
 assert summary() == (
     f"0 late, 0 maybe late, 0 on time, 0 unmatched, 0 duplicate, 1 to read, {COUNT} handled before."
 )
+
+# A long list has a bank for each pair of deposits, and a colleague forwards the second of each.
+Path("banks").write_text("name,address\n" + "".join(f"B{n},@b{n}.example\n" for n in range(COUNT // 2)))
+COMMAND += ["--correspondents", "banks", "--dry-run"]
+forward = "From: ann@bank.example\nContent-Type: message/rfc822\n\n"
+Path("mail").write_bytes(b"".join(
+    separator(12 + n % 2)
+    + (forward * (n % 2) + f"From: ops@b{n // 2}.example\nDate: {12 + n % 2} Jan 2027 11:00 +0000\n\n"
+       f"Ref: D{n}\nAmount: {n + 1}\n\n").encode()
+    for n in range(COUNT)
+))
+report = subprocess.run(COMMAND, check=True, capture_output=True, text=True).stdout
+assert [line.split() for line in report.split("By correspondent\n")[1].splitlines()[1:-2]] == [
+    [f"B{n}", "2", f"${4 * n + 3:,}.00", "1", f"${2 * n + 2:,}.00"] for n in range(COUNT // 2)
+]
+
+# One message has every notice, from a very long address that isn't listed.
+Path("mail").write_bytes(separator(12) + f"From: {'x' * 50_000}@bank.example\n\n{notices}".encode())
+assert summary() == (
+    f"0 late, 0 maybe late, 0 on time, {COUNT} unmatched, 0 duplicate, 0 to read, 0 handled before."
+)
+COMMAND += ["--credit", "1=B7"]
+assert summary() == (
+    f"0 late, 0 maybe late, {COUNT} on time, 0 unmatched, 0 duplicate, 0 to read, 0 handled before."
+)
