@@ -19,6 +19,8 @@ starting on a new line: a fresh export starts with no marks.
 | `--zone ZONE` | The bank's time zone, which decides when midnight is. It's required. |
 | `--dry-run` | Print the report, but mark nothing. |
 | `--dismiss N` | You've dealt with message N by hand. After this report, stop listing what's unmatched or unreadable in it. It can be repeated. |
+| `--correspondents FILE` | Match only these banks' notices, and say which sent each return. |
+| `--credit N=NAME` | Vouch for message N: in this run, its notices that have no correspondent are NAME's. It needs a list that has NAME, and can be repeated. |
 
 The exit code is 0 after a full run, whatever it found, 2 for input that can't be used, and 3 if the
 report couldn't be printed or the marks couldn't be saved.
@@ -30,6 +32,10 @@ report couldn't be printed or the marks couldn't be saved.
 - **The holidays** are a date such as `2027-01-18` on each line. A name may follow it, and a line
   that starts with `#` is skipped. A line with a second, different date in that form is refused.
   A date in any other form, such as `Jan 19`, is part of the name, and isn't a holiday.
+- **The correspondents,** if you give them, are CSV with the columns `name` and `address`. An
+  address is whole (`ops@harbor.example`) or a domain (`@harbor.example`, without its subdomains).
+  Addresses ignore ASCII case, and a whole one beats a domain. A name may have several rows, but an
+  address only one.
 
 A notice is an item reference and an amount, with a reason if there is one:
 
@@ -76,6 +82,28 @@ Its notices that an earlier run handled still hold their deposits.
 **Give each presentment its own reference.** If a check is presented again under the same one, its
 second return can be listed as a duplicate of the first, even when it's late.
 
+## Correspondents
+Without a list, anyone's mail counts. With one, a notice's correspondent is the first listed sender
+on the way in to it: its message's From address, and then that of each attached message that holds
+it. Display names, and From lines in the text, don't count. If a message has the notice in several
+places, the first place with a correspondent names it.
+
+**A From can be forged.** The program takes it as written, and checks no signature. Look at the
+message before you claim against a bank.
+
+The match is the first to arrive of the notices that have a correspondent. One that has none:
+- Is a duplicate if its deposit is matched, in this run or an earlier one.
+- Otherwise matches nothing. If it fits a deposit, that's because `the sender isn't listed`. It isn't
+  marked, so you can add its sender to the list, `--credit` its message or `--dismiss` it.
+- Turns a correspondent's late return into one that may be late, if it had come by the deadline or
+  is dated by then, since the list may be incomplete. That holds even if it's dismissed, but not if
+  it came before the presentment.
+- Still holds its deposit if an earlier run handled it.
+
+Each table of notices then has a From column, with the correspondent or else the message's address.
+A last table, "By correspondent", adds up each one's matches in this report, including those that
+may be late. Its Late and Late amount cover only those under "Late returns".
+
 ## Limits
 The report may give no warning of these.
 - Two notices with different labels and no blank line between them can be read as one. If they have
@@ -89,7 +117,8 @@ The report may give no warning of these.
 
 ## What's proved
 The proofs start from what has been read: each deposit's reference, amount and time, the holidays,
-the messages that the mailbox was divided into, and each notice's fields and arrival time.
+the list and the credits, the messages that the mailbox was divided into, their From addresses, and
+each notice's fields, arrival time and the attached messages that hold it.
 
 **Deadlines**
 - A deadline's day is the first one after presentment that's neither a weekend nor a listed holiday,
@@ -98,30 +127,40 @@ the messages that the mailbox was divided into, and each notice's fields and arr
 
 **Matches**
 - Every notice that's found gets a result, unless an older version's mark stands for it, or it's new
-  and its message's length takes in a separator. One that fits a deposit is never called unmatched.
+  and its message's length takes in a separator. One that fits a deposit is called unmatched exactly
+  when it has no correspondent, and no notice that's handled or has one fits that deposit.
 - Where a length is found to take in a separator, the message gets no new verdict, keeps its handled
   notices, and is among those to read by hand until it's dismissed. Finding that separator, and the
   marks of the messages that were taken in, is only tested.
 - A deposit is matched only to a notice that has its reference, at least one amount, and no amount
   that differs from it by a cent. Turning a field's text into cents is only tested.
-- No deposit gets two matches in a run. The match is the first of its notices to arrive.
-- A later run that finds the match's mark doesn't match that deposit again, even if its zone puts
-  the notice earlier against the presentment, by up to 14 hours plus any that the bank is behind
-  UTC. That no zone moves them further is only tested.
+- No deposit gets two matches in a run. The match is the first of its notices to arrive, leaving out
+  any that have no correspondent.
+- A later run that finds the match's mark doesn't match that deposit again, with any list or none.
+  That holds even if its zone puts the notice earlier against the presentment, by up to 14 hours
+  plus any that the bank is behind UTC. That no zone moves them further is only tested.
+
+**Correspondents**
+- With a list, every match has a correspondent that the list names.
+- That's the one for its message's address, or else for the first attached message that holds it and
+  has one, or else the one that its message is credited to. Looking up an address is only tested.
+- "By correspondent" has a row for each one that has a match, and for no other, in the list's order.
+  Its counts and amounts are those of its matches in that report, to the cent.
 
 **Lateness**
 - A return is called on time exactly when it had arrived by the deadline.
-- It's called late exactly when it's known to have arrived after that, and no copy of it is dated by
-  the deadline. A message that came before the presentment doesn't count as a copy, but a later
-  forward of it does.
+- It's called late exactly when it's known to have arrived after that, no copy of it is dated by the
+  deadline, and none without a correspondent had come by then. A message that came before the
+  presentment doesn't count as a copy, but a later forward of it does.
 - The time from which a message is known to have come is its `Received` field's or its `Date`'s,
   and never its separator's. Passing that time on to its notices is only tested.
 - If a deposit has notices, and all of them are new and known to be late, one is reported as late.
+  With a list, one of them has to have a correspondent.
 
 **The report and the marks**
-- Each match and duplicate has a row under the right title, with its message, reference and amount.
-  So does each unmatched notice, until it's dismissed. The proof stops at the cells that are handed
-  to the library that lays out a table.
+- Each match and duplicate has a row under the right title, with its message, reference, amount and
+  any correspondent. So does each unmatched notice, until it's dismissed. For every table, the proof
+  stops at the cells that are handed to the library that lays it out.
 - The marks are for that report's matches and duplicates, all of them, and for messages that were
   named in `--dismiss`. They're saved only after that report has been printed, and never in a dry
   run. Any other run that succeeds has saved them.
@@ -139,19 +178,21 @@ ones, each with just its own marks on top. Otherwise it saves nothing, names the
 exits with 3. The one known cause is a wrong `Content-Length` field, which you can delete.
 
 ## What's only tested
-- Reading the three files: the deposits' rows, the holidays, dividing the mailbox into messages, and
-  finding the notices, their amounts and their arrival times. That includes telling a quote or a
-  forward from a notice that was mailed to us.
+- Reading the files and `--credit`: the rows of the deposits and the list, the holidays, dividing
+  the mailbox into messages, and finding the notices, their amounts, their arrival times and the
+  From addresses around them. That includes telling a quote or a forward from a notice that was
+  mailed to us.
 - Which fields belong to which notice, which reference and reason are taken, and that marks from
   older versions still count.
-- The report's other columns, its totals and warnings, and the list to read by hand.
+- The report's other columns, its last line and warnings, and the list to read by hand.
 - That the next run finds a dismissal, and that a sound mailbox passes the check above.
 - That a crash or a failing disk leaves all of a run's marks or none, and that two runs at once, or
   mail that's added while the report prints, lose nothing.
 
-The tests compare generated mailboxes with a plain model over two runs, hold the printed reports of
-up to six runs against the rules, judge mail with eight styles of separator in five zones, mark
-mailboxes that are made of awkward lines, read generated notices back from twelve layouts, five
-styles of table and any mix of a message's parts, and run the built program on 100,000 messages. The
-whole mailbox is held in memory, which takes five to eight times its size, and more if it's mostly
-very short notices.
+The tests compare generated mailboxes with a plain model over two runs, and over up to five whose
+lists and credits change. They hold the printed reports of up to six runs against the rules, judge
+mail with eight styles of separator in five zones, mark mailboxes that are made of awkward lines,
+read generated notices back from twelve layouts, five styles of table and any mix of a message's
+parts, find the correspondents in generated nests of forwards, and run the built program on 100,000
+messages. The whole mailbox is held in memory, which takes five to nine times its size, and more if
+it's mostly very short notices.
