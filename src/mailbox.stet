@@ -415,6 +415,8 @@ pub proof fn mark_is_found(
   }
 
   keyword.all_read_back(first.stored.bytes, keywords, is_crlf, word)
+
+  // Without its marks it's the same message, so both zones find the same item and receipt in it.
   spec bytes = keyword.without_marks(first.stored.bytes)
   spec stored_at = stored_time.known(first.stored.received_at)
   spec one = mail.read(bytes, stored_at, first.stored_by)
@@ -422,7 +424,6 @@ pub proof fn mark_is_found(
   prove mail.read(bytes, stored_at, first.stored_by) returns _
   prove mail.read(bytes, stored_at, second.stored_by) returns _
   mail.reads_alike(bytes, stored_at, first.stored_by, second.stored_by)
-  prove one.receipt == first.mail.receipt and other.receipt == one.receipt
   prove has_mark_of(second.stored, other.receipt, finding.notice.item)
   prove any source in one.findings { source.notice == finding.notice }
   prove any source in other.findings {

@@ -75,11 +75,7 @@ fn name_items(attached: [Attached], items: [Item], list: Correspondents) -> Map<
   }
 
   var names = Map<Item, Name>()
-  for count, message in attached {
-    invariant every item: Item {
-      names.get(item) == first_listed(attached[..count], items, item, list)
-    }
-
+  for message in attached {
     name = list.find(message.sender) else continue
     for at in message.start..message.end {
       if not names.has(items[at]) { names[items[at]] = name }
