@@ -68,9 +68,9 @@ The owner has settled these.
 - Of several notices for a deposit, the first to arrive is the match, and a tie goes to the first in
   the file. With a list, that's among those that have a correspondent. One that an earlier run
   handled keeps the deposit, whoever sent it, even if an older one turns up.
-- A notice with no correspondent is a duplicate only if a correspondent's notice would be one too,
-  or has the deposit. A mark from before the presentment isn't enough, since marking this notice
-  would then keep the deposit from its real return.
+- A notice with no correspondent that fits a deposit is a duplicate only if another notice has that
+  deposit. A mark for its item from well before the presentment isn't enough, since marking this
+  notice would then keep the deposit from its real return.
 - A From field with several addresses counts by its first. An address's domain follows its last `@`.
 - The list's columns may be in any order or case, and other columns, blank rows and spaces around a
   cell are ignored. Names are compared exactly, there and in `--credit`. A list may have no rows.

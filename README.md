@@ -93,8 +93,8 @@ message before you claim against a bank.
 
 The match is the first to arrive of the notices that have a correspondent. One that has none:
 - Is a duplicate if its deposit is matched, in this run or an earlier one.
-- Otherwise matches nothing. If it fits a deposit, that's because `the sender isn't listed`. It isn't
-  marked, so you can add its sender to the list, `--credit` its message or `--dismiss` it.
+- Otherwise matches nothing. If it fits a deposit, that's because `the sender isn't listed`. It
+  isn't marked, so you can add its sender to the list, `--credit` its message or `--dismiss` it.
 - Turns a correspondent's late return into one that may be late, if it had come by the deadline or
   is dated by then, since the list may be incomplete. That holds even if it's dismissed, but not if
   it came before the presentment.
