@@ -1,13 +1,21 @@
 # Notes
 
 ## Questions about the spec
-One is open.
-- **Should a colleague's cover note date a correspondent's notice that's attached to it?** A notice
-  counts once in a message, with the earliest date that any of its places gives, and the list only
-  names it. So if the attached message has no date at all, and a late cover note that isn't a `Fwd:`
-  repeats its fields, the return is late, as it is without a list. It could be "may be late".
+Three are open, all about `--only`.
+- **Should a duplicate be marked when its match is another bank's, and hasn't been reported?** We say
+  no. Its mark would hold the deposit, and the real return, even a late one, would be called a
+  duplicate. So it's listed again until a run has marked that match.
+- **Should `--dismiss` work on a message that the report leaves out, or shows only part of?** We say
+  no, by rule 6, since it could hide a notice that no report has shown. The run goes on, and tells
+  the clerk on standard error.
+- **Who hears of a scan beside NAME's notice, in a message that isn't from NAME's address?** The
+  report can't list it, and once the notice is handled no later one will. So the run names it on
+  standard error, with that message's other problems.
 
 The owner has settled these.
+- **Should a colleague's cover note date a correspondent's notice that's attached to it?** Yes, since
+  real mail has a `Date`. A notice counts once in a message, with the earliest date that any of its
+  places gives, and the list only names it.
 - **Should a mark hold a deposit that was presented just after its notice came?** Yes, within the
   hours that another zone can explain: 19 in New York in winter. A check that's presented again that
   soon under its old reference has its second return listed as a duplicate.
@@ -51,6 +59,10 @@ The owner has settled these.
 13. With a list, no deposit is matched to a notice that has no correspondent.
 14. Each correspondent's counts and amounts are those of its matches in that report, to the cent.
 15. Changing the list between runs, or leaving it out, never gets a deposit matched twice.
+16. Each row in a report for one correspondent says what it would in the full report, for the same
+    files and options.
+17. That report has no row for another correspondent's notice.
+18. Its marks never keep a deposit from a match that it leaves out.
 
 ## Other rules
 - A notice that arrives at 00:00:00 exactly isn't after midnight, so it's on time.
@@ -73,9 +85,12 @@ The owner has settled these.
   notice would then keep the deposit from its real return.
 - A From field with several addresses counts by its first. An address's domain follows its last `@`.
 - The list's columns may be in any order or case, and other columns, blank rows and spaces around a
-  cell are ignored. Names are compared exactly, there and in `--credit`. A list may have no rows.
+  cell are ignored. Names are compared exactly, there and in `--credit` and `--only`. A list may
+  have no rows.
 - `--credit` is divided at its first `=`, and may give a message the same name twice. It changes
-  nothing for a message that isn't judged, or a notice that an earlier run handled.
+  no verdict for a message that isn't judged, or a notice that an earlier run handled.
+- With `--only`, "handled before" goes by this run's list and credits, and not by those of the run
+  that handled the notice.
 - A mark from an older version counts even if its notice now reads differently. The deposit that it
   was for stays taken, and the notice isn't matched again under another of its references. If its
   amounts differ, it's also listed to read by hand, until it's dismissed.
@@ -85,6 +100,7 @@ The owner has settled these.
 - A copy of a handled notice is a duplicate even when its deposit is no longer in the file. Copies
   of an unmatched notice are all unmatched.
 - Matches, including those that may be late, and duplicates are marked, each with its own keyword.
+  With `--only`, a duplicate isn't while a match for its reference and amount is left out.
 - The same reference and amount count once in a message, as when a slip repeats the cover note. A
   reason code is shown only if none of those copies has another reason.
 - References are compared without regard to ASCII case, a leading `#`, or periods, commas and

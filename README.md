@@ -112,6 +112,8 @@ The report may give no warning of these.
 - A table's row that starts with just `Total` is skipped, even if that's the payer.
 - A quote with no `>` marks, and no introduction such as mail programs write, counts as a new notice
   that arrived with its message.
+- If a correspondent's attached message has no date, and a colleague's cover note that isn't a `Fwd:`
+  repeats its fields, the notice takes the note's time. So a late note makes the return late.
 - A notice of unknown arrival doesn't excuse a late one for the same deposit.
 - A hard-linked mailbox is marked under one name only, the one that's given.
 
