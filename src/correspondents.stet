@@ -68,13 +68,28 @@ pub fn Correspondents.find(self, sender: Str) -> Name? {
   @by_address.get(address) else @by_address.get(address[try address.find_last('@')..])
 }
 
-pub type BadCredit = malformed | no_such_name(Text) | other_name(message: Int, Name)
+pub data NoSuchName { name: Text }
+
+NoSuchName is Shown {
+  fn text(self) -> Text { "the list has no correspondent named \"{@name}\"" }
+}
+
+// Finds the correspondent that the clerk names on the command line.
+pub fn Correspondents.named(self, written: Str) -> Name {
+  claim if succeeds { @names.has(result) and result == unicode.trim(written) }
+
+  name = unicode.trim(written)
+  if name.is_empty() or not @names.has(name) { fail NoSuchName { name } }
+  name
+}
+
+pub type BadCredit = malformed | no_such_name(NoSuchName) | other_name(message: Int, Name)
 
 BadCredit is Shown {
   fn text(self) -> Text {
     match self {
       :malformed => "expected a message's number and a name, such as 4=Harbor Bank"
-      :no_such_name(name) => "the list has no correspondent named \"{name}\""
+      :no_such_name(error) => "{error}"
       :other_name(message, name) => "message {message} is already credited to {name}"
     }
   }
@@ -87,8 +102,7 @@ pub fn Correspondents.credit(edit self, written: Str) {
 
   (number, some(rest)) = written.cut('=') else fail BadCredit.malformed
   message = number.trim().to_int() else fail BadCredit.malformed
-  name = unicode.trim(rest)
-  if name.is_empty() or not @names.has(name) { fail BadCredit.no_such_name(name) }
+  name = @named(rest) catch error { fail BadCredit.no_such_name(error) }
   if @credits.get(message) is some(other) and other != name {
     fail BadCredit.other_name(message, other)
   }

@@ -5,8 +5,9 @@ import io
 import system
 import tzdata
 import ./calendar { Calendar }
-import ./correspondents { Correspondents }
+import ./correspondents { Correspondents, Name }
 import ./deposits
+import ./excerpt
 import ./mailbox
 import ./report
 import ./review
@@ -21,6 +22,7 @@ data Options {
   dismiss: List<Int>,  // stop listing what's unmatched or unreadable in message N
   correspondents: cli.File?,  // CSV with the columns name and address; only their notices match
   credit: List<Text>,  // in this run, message N's notices that have no correspondent are NAME's
+  only: Text?,  // report and mark only this correspondent's notices
 }
 
 Options is cli.Cli {
@@ -30,7 +32,8 @@ Options is cli.Cli {
   zone as "--zone ZONE",
   dismiss as "--dismiss N",
   correspondents as "--correspondents FILE",
-  credit as "--credit N=NAME"
+  credit as "--credit N=NAME",
+  only as "--only NAME"
 }
 
 // Each case holds the message for the clerk.
@@ -79,6 +82,13 @@ fn read_correspondents(options: Options) -> Correspondents? {
   }
 
   list
+}
+
+fn chosen_name(options: Options, correspondents: Correspondents?) -> Name? {
+  written = options.only else return none
+  list =
+    correspondents else fail Failure.bad_input("--only needs a list, so give --correspondents too")
+  list.named(written) catch e { fail Failure.bad_input("--only: {e}") }
 }
 
 spec fn has_printed(results: review.Review) -> Bool {
@@ -130,14 +140,17 @@ fn run(options: Options) {
   bank = read_calendar(options)
   week = read_deposits(options.deposits, bank)
   list = read_correspondents(options)
+  only = chosen_name(options, list)
   (path, name) = (options.mailbox.path(), options.mailbox.text())
   snapshot = file_changes.snapshot(path) catch e { fail Failure.bad_input("{e.unquoted()}") }
   file = snapshot.bytes else fail Failure.bad_input("{name}: no such file or folder")
   inbox = mailbox.read(file, bank.zone) catch e { fail Failure.bad_input("{name}: {e}") }
 
-  results = review.review(inbox, week, options.dismiss, list) catch e {
+  whole = review.review(inbox, week, options.dismiss, list) catch e {
     fail Failure.bad_input("{name} has no message {e.number}")
   }
+
+  results = excerpt.narrow(whole, only, list)
 
   // This comes first, so that the messages are out of memory before the report is laid out.
   insertions = inbox.insertions(results.marks())

@@ -771,8 +771,8 @@ test "an address that isn't listed is shown as it is among the messages to read"
   })
 }
 
-test "each return shows its correspondent, and each correspondent its totals" with scenarios {
-  mail = delivered(1, "{thu} 09:00", "notices@first.example")
+fn mail_from_three_banks() -> Text {
+  delivered(1, "{thu} 09:00", "notices@first.example")
     + a1
     + delivered(2, "{thu} 11:00", "coast@harbor.example")
     + a2
@@ -784,7 +784,10 @@ test "each return shows its correspondent, and each correspondent its totals" wi
     + "\nAs we told you:\n\n> Ref: A3\n> Amount: $300.00\n> Reason: Stop payment\n\n"
     + delivered(6, "{fri} 12:00", harbor, "New phone number")
     + "\nPlease call 555-0100.\n\n"
-  with_list(mail, () => expect_listed("""
+}
+
+test "each return shows its correspondent, and each correspondent its totals" with scenarios {
+  with_list(mail_from_three_banks(), () => expect_listed("""
     Late returns
     Message  Reference     Amount  From         Arrived                  Due by end of  Reason
           3  A4         $1,250.50  Harbor Bank  2027-01-15 09:00:00 EST  2027-01-14     NSF
@@ -1018,5 +1021,152 @@ test "a credit that can't be used is refused, and nothing is marked" with scenar
 test "two runs at once, with a list and without, act as if one ran after the other" with scenarios {
   with_list(mail_from_strangers(), () => {
     check_concurrent("{listed_command} --credit '4=Idle Bank'", command, busy: ["marking failed"])
+  })
+}
+
+const only_harbor = " --only 'Harbor Bank'"
+
+fn expect_only(name: Str, report: Str, options: Str = "") {
+  expect_listed(report, " --only '{name}'{options}")
+}
+
+test "a report for one correspondent has just its rows, as the full report has them"
+    with scenarios {
+  with_list(mail_from_three_banks(), () => {
+    expect_only(
+      "Harbor Bank",
+      """
+        Late returns
+        Message  Reference     Amount  From         Arrived                  Due by end of  Reason
+              3  A4         $1,250.50  Harbor Bank  2027-01-15 09:00:00 EST  2027-01-14     NSF
+              4  A5            $89.99  Harbor Bank  2027-01-15 10:00:00 EST  2027-01-14     Stale date
+
+        Returns that may be late
+        Message  Reference   Amount  From         Arrived                     Due by end of  Reason
+              5  A3         $300.00  Harbor Bank  by 2027-01-15 11:00:00 EST  2027-01-14     Stop payment
+
+        Duplicates
+        Message  Reference   Amount  From         Arrived                  Repeats
+              3  A1         $100.00  Harbor Bank  2027-01-15 09:00:00 EST  message 1
+
+        To read by hand
+        Message  From                Subject           Problem
+              6  ops@harbor.example  New phone number  no notice was found
+
+        By correspondent
+        From         Returns     Amount  Late  Late amount
+        Harbor Bank        3  $1,640.49     2    $1,340.49
+
+        2 late, 1 maybe late, 0 on time, 0 unmatched, 1 duplicate, 1 to read, 0 handled before.
+        """,
+      " --dry-run",
+    )
+    expect saved_mailbox() == mail_from_three_banks().bytes
+  })
+}
+
+test "other banks' returns give no warning and no count" with scenarios {
+  with_list(mail_from_three_banks(), () => {
+    write_file("holidays", "2026-12-25\n")
+    expect_only(
+      "Coast Trust",
+      """
+        Returns on time
+        Message  Reference   Amount  From         Arrived                  Due by end of  Reason
+              2  A2         $200.00  Coast Trust  2027-01-14 11:00:00 EST  2027-01-14     Closed
+
+        By correspondent
+        From         Returns   Amount  Late  Late amount
+        Coast Trust        1  $200.00     0        $0.00
+
+        0 late, 0 maybe late, 1 on time, 0 unmatched, 0 duplicate, 0 to read, 0 handled before.
+        """,
+      " --dry-run",
+    )
+    expect run_command("{listed_command}{only_harbor}").stdout.contains("no holiday in 2027.\n")
+    expect_only(
+      each("Idle Bank", " Idle Bank "),
+      "0 late, 0 maybe late, 0 on time, 0 unmatched, 0 duplicate, 0 to read, 0 handled before.",
+    )
+  })
+}
+
+test "a correspondent's report has what's credited to it, and no stranger's notice" with scenarios {
+  with_list(mail_from_strangers(), () => {
+    expect_only(
+      "First Clearing",
+      """
+        Late returns
+        Message  Reference     Amount  From            Arrived                  Due by end of  Reason
+              5  A4         $1,250.50  First Clearing  2027-01-15 13:00:00 EST  2027-01-14     NSF
+
+        Notices that match nothing
+        Message  Reference  Amount  From            Arrived                  Why
+              5  A5         $98.99  First Clearing  2027-01-15 13:00:00 EST  the deposit is for $89.99
+
+        By correspondent
+        From            Returns     Amount  Late  Late amount
+        First Clearing        1  $1,250.50     1    $1,250.50
+
+        1 late, 0 maybe late, 0 on time, 1 unmatched, 0 duplicate, 0 to read, 0 handled before.
+        """,
+      " --credit '5=First Clearing' --dry-run",
+    )
+  })
+}
+
+test "the next run skips the matches that a correspondent's report listed" with scenarios {
+  mail = delivered(3, "{fri} 09:00", "Harbor Ops <OPS@Harbor.Example>", "Returns")
+    + "\nRef: A4\nAmount: $1,250.50\nReason: NSF\n{a1}"
+    + delivered(4, "{fri} 10:00", "returns@harbor-mail.example")
+    + "\nRef: A5\nAmount: $89.99\nReason: Stale date\n\n"
+  with_list(mail, () => {
+    expect_only(
+      "Harbor Bank",
+      """
+        Late returns
+        Message  Reference     Amount  From         Arrived                  Due by end of  Reason
+              1  A4         $1,250.50  Harbor Bank  2027-01-15 09:00:00 EST  2027-01-14     NSF
+              1  A1           $100.00  Harbor Bank  2027-01-15 09:00:00 EST  2027-01-14     NSF
+              2  A5            $89.99  Harbor Bank  2027-01-15 10:00:00 EST  2027-01-14     Stale date
+
+        By correspondent
+        From         Returns     Amount  Late  Late amount
+        Harbor Bank        3  $1,440.49     3    $1,440.49
+
+        3 late, 0 maybe late, 0 on time, 0 unmatched, 0 duplicate, 0 to read, 0 handled before.
+        """,
+    )
+    expect_only(
+      "Harbor Bank",
+      "0 late, 0 maybe late, 0 on time, 0 unmatched, 0 duplicate, 0 to read, 3 handled before.",
+    )
+  })
+}
+
+test "what a correspondent's report leaves out isn't marked" with scenarios {
+  with_list(mail_from_three_banks(), () => {
+    _ = summary("{listed_command} --only 'Coast Trust'")
+    expect summary(listed_command)
+      == "2 late, 1 maybe late, 1 on time, 0 unmatched, 1 duplicate, 1 to read, 1 handled before."
+  })
+}
+
+test "a name that isn't in a list is refused, and nothing is marked" with scenarios {
+  (options, problem) = each(
+    ("--only 'Harbor Bank'", "--only needs a list, so give --correspondents too"),
+    (
+      "--correspondents banks --only Nowhere",
+      "--only: the list has no correspondent named \"Nowhere\"",
+    ),
+    (
+      "--correspondents banks --only 'harbor bank'",
+      "--only: the list has no correspondent named \"harbor bank\"",
+    ),
+    ("--correspondents banks --only ''", "--only: the list has no correspondent named \"\""),
+  )
+  with_list(mail_from_three_banks(), () => {
+    expect run_command("{command} {options}") == refusal(problem)
+    expect saved_mailbox() == mail_from_three_banks().bytes
   })
 }

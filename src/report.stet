@@ -20,7 +20,9 @@ table Section | title: Str                   | tally: Str   | last_headings: Str
 }
 
 // The claims' own wording of where a result is listed.
-spec fn is_listed_in(found: Result, section: Section) -> Bool {
+spec fn is_listed_in(found: Result, section: Section, only: Name?) -> Bool {
+  if only is some(name) and found.finding.notice.sender != :listed(name) { return false }
+
   match section {
     :late => found.outcome is :matched(_, :late)
     :unclear => found.outcome is :matched(_, :unclear)
@@ -75,10 +77,10 @@ spec fn shows_totals(report: [u8], names: [Name], results: [Result]) -> Bool {
 }
 
 pub fn format(review: Review, calendar: Calendar) -> Text {
-  // Every result that isn't settled has a row under the title for its outcome.
+  // Every result that's covered and isn't settled has a row under the title for its outcome.
   claim every found in review.results {
     every section: Section {
-      if is_listed_in(found, section) { shows(result, section, found) }
+      if is_listed_in(found, section, review.only) { shows(result, section, found) }
     }
   }
 
@@ -91,7 +93,9 @@ pub fn format(review: Review, calendar: Calendar) -> Text {
   for done, section in Section.all {
     invariant every found in review.results {
       every earlier: Section {
-        if Int(earlier) < done and is_listed_in(found, earlier) { shows(report, earlier, found) }
+        if Int(earlier) < done and is_listed_in(found, earlier, review.only) {
+          shows(report, earlier, found)
+        }
       }
     }
 
@@ -145,7 +149,7 @@ fn format_rest(review: Review, calendar: Calendar, tallies: [Text]) -> Text {
     rest.add("Message {number} is dismissed after this report.\n")
   }
 
-  settled = review.results.count(result => result.is_settled())
+  settled = review.results.count(result => review.covers(result) and result.is_settled())
   rest.add("{tallies.join(", ")}, {review.queries.size} to read, {settled} handled before.\n")
   rest
 }
@@ -154,7 +158,7 @@ fn format_rest(review: Review, calendar: Calendar, tallies: [Text]) -> Text {
 fn years_without_holidays(review: Review, calendar: Calendar) -> List<Int> {
   var years = Set<Int>()
   for result in review.results {
-    if result.outcome is :matched(deposit, :late | :unclear) {
+    if review.covers(result) and result.outcome is :matched(deposit, :late | :unclear) {
       years.add(deposit.deadline.day.year)
     }
   }
@@ -234,20 +238,24 @@ fn section_of(found: Result) -> Section? {
 
 fn section_rows(review: Review, section: Section, bank_zone: Zone) -> List<List<Text>> {
   // There's a row for each result that belongs here, and for no other.
-  claim result.size == review.results.count(found => is_listed_in(found, section))
+  claim result.size == review.results.count(found => is_listed_in(found, section, review.only))
   claim every found in review.results {
-    if is_listed_in(found, section) {
+    if is_listed_in(found, section, review.only) {
       any row in result { is_row_of(row, found) }
     }
   }
 
   claim every row in result {
-    any found in review.results { is_listed_in(found, section) and is_row_of(row, found) }
+    any found in review.results {
+      is_listed_in(found, section, review.only) and is_row_of(row, found)
+    }
   }
 
   var rows = List<List<Text>>()
   for found in review.results {
-    if section_of(found) == section { rows.push(cells(found, review, bank_zone)) }
+    if review.covers(found) and section_of(found) == section {
+      rows.push(cells(found, review, bank_zone))
+    }
   }
 
   rows

@@ -23,8 +23,18 @@ pub data Review {
   results: List<Result> = [],
   queries: List<Query> = [],
   dismissed: List<Int> = [],          // the numbers of the messages that this run dismisses
-  correspondents: Set<Name>? = none,  // the list's names, if there is one
+  correspondents: Set<Name>? = none,  // with a list, the names that may have totals
   addresses: List<Text> = [],         // with a list, each message's From address
+  only: Name? = none,                 // the correspondent that the report is for
+}
+
+// The results that a report leaves out stay in its review, since a duplicate may repeat one.
+pub fn Review.covers(self, found: Result) -> Bool {
+  claim result
+    == if @only is some(name) { found.finding.notice.sender == :listed(name) } else { true }
+
+  wanted = @only else return true
+  found.finding.notice.sender is :listed(sender) and sender == wanted
 }
 
 // Whether a report that shows this result has dealt with it. An unmatched notice stays unmarked,
@@ -37,14 +47,14 @@ spec fn Result.is_marked_by(self, mark: Mark) -> Bool {
 
 // Returns what to record in the mailbox once the report is out, in the messages' order.
 pub fn Review.marks(self) -> List<Mark> {
-  // Only this run's matches, duplicates and dismissals are marked, and all of them are.
+  // Only this report's matches, duplicates and dismissals are marked, and all of them are.
   claim every mark in result {
-    (any handled in @results { handled.is_marked_by(mark) })
+    (any handled in @results { @covers(handled) and handled.is_marked_by(mark) })
       or (mark.status is :dismissed and @dismissed.has(mark.message))
   }
 
   claim every handled in @results {
-    if handled.outcome is :matched(_, _) | :duplicate(_) {
+    if @covers(handled) and handled.outcome is :matched(_, _) | :duplicate(_) {
       any mark in result { handled.is_marked_by(mark) }
     }
   }
@@ -54,7 +64,7 @@ pub fn Review.marks(self) -> List<Mark> {
 
   var marks = List<Mark>()
   for handled in @results {
-    if handled.outcome is :matched(_, _) | :duplicate(_) {
+    if @covers(handled) and handled.outcome is :matched(_, _) | :duplicate(_) {
       marks.push(Mark { message: handled.message, status: :handled(handled.finding.notice.item) })
     }
   }
