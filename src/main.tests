@@ -1170,3 +1170,43 @@ test "a name that isn't in a list is refused, and nothing is marked" with scenar
     expect saved_mailbox() == mail_from_three_banks().bytes
   })
 }
+
+test "a duplicate isn't marked until another bank's match has been reported" with scenarios {
+  mail = delivered(1, "{fri} 09:00", "notices@first.example")
+    + a1
+    + delivered(2, "{fri} 10:00", harbor)
+    + a1
+  with_list(mail, () => {
+    repeated =
+      "0 late, 0 maybe late, 0 on time, 0 unmatched, 1 duplicate, 0 to read, 0 handled before."
+    expect summary("{listed_command}{only_harbor}") == repeated
+    expect saved_mailbox() == mail.bytes
+    expect summary("{listed_command} --only 'First Clearing'").starts_with("1 late,")
+    expect summary("{listed_command}{only_harbor}") == repeated
+    expect summary("{listed_command}{only_harbor}")
+      .ends_with(" 0 duplicate, 0 to read, 1 handled before.")
+  })
+}
+
+test "nor is a copy of last week's notice, whose mark would hold this week's deposit"
+    with scenarios {
+  with_list(delivered(1, "Tue, 5 Jan 2027 09:00", harbor) + a1, () => {
+    write_file("last_week", "reference,amount_cents,presented_at\nA1,10000,2027-01-04\n")
+    _ = summary("mail last_week holidays --zone America/New_York")
+    write_file("mail", concat([
+      saved_mailbox(),
+      delivered(2, "Wed, 13 Jan 2027 09:00", harbor) + a1,
+      delivered(3, "{fri} 09:00", "notices@first.example") + a1,
+    ]))
+    expect summary("{listed_command}{only_harbor}").contains(" 1 duplicate,")
+    expect summary(listed_command).starts_with("1 late,")
+  })
+}
+
+test "a duplicate of the correspondent's own match is marked with it" with scenarios {
+  mail = delivered(1, "{fri} 09:00", harbor) + a1 + delivered(2, "{fri} 10:00", harbor) + a1
+  with_list(mail, () => {
+    _ = summary("{listed_command}{only_harbor}")
+    expect summary(listed_command).ends_with(" 0 duplicate, 0 to read, 2 handled before.")
+  })
+}

@@ -2,6 +2,7 @@
 import ./correspondents { Correspondents, Name }
 import ./deposits { Deposits }
 import ./finding { Finding }
+import ./item { Item }
 import ./mailbox { Mailbox, Mark, Message }
 import ./matching { Notice, Outcome }
 import ./senders
@@ -45,16 +46,39 @@ spec fn Result.is_marked_by(self, mark: Mark) -> Bool {
     and mark.status == :handled(@finding.notice.item)
 }
 
+// Whether the item's deposit has a match that the report leaves out.
+spec fn Review.withholds(self, item: Item) -> Bool {
+  any found in @results {
+    found.outcome is :matched(_, _) and not @covers(found) and found.finding.notice.item == item
+  }
+}
+
+fn Review.withheld_items(self) -> Set<Item> {
+  claim every item: Item { result.has(item) == @withholds(item) }
+
+  var items = Set<Item>()
+  for found in @results {
+    if found.outcome is :matched(_, _) and not @covers(found) {
+      items.add(found.finding.notice.item)
+    }
+  }
+
+  items
+}
+
 // Returns what to record in the mailbox once the report is out, in the messages' order.
 pub fn Review.marks(self) -> List<Mark> {
-  // Only this report's matches, duplicates and dismissals are marked, and all of them are.
+  // Only this report's matches, duplicates and dismissals are marked.
   claim every mark in result {
     (any handled in @results { @covers(handled) and handled.is_marked_by(mark) })
       or (mark.status is :dismissed and @dismissed.has(mark.message))
   }
 
+  // All of them are, unless a match for the same item is left out.
   claim every handled in @results {
-    if @covers(handled) and handled.outcome is :matched(_, _) | :duplicate(_) {
+    if @covers(handled)
+        and handled.outcome is :matched(_, _) | :duplicate(_)
+        and not @withholds(handled.finding.notice.item) {
       any mark in result { handled.is_marked_by(mark) }
     }
   }
@@ -62,10 +86,19 @@ pub fn Review.marks(self) -> List<Mark> {
   claim every message in @dismissed { result.has(Mark { message, status: :dismissed }) }
   claim every at in 1..result.size { result[at - 1].message <= result[at].message }
 
+  // Any mark for such an item could hold its deposit, and turn that match into a duplicate.
+  claim every mark in result {
+    if mark.status is :handled(item) { not @withholds(item) }
+  }
+
+  withheld = @withheld_items()
   var marks = List<Mark>()
   for handled in @results {
     if @covers(handled) and handled.outcome is :matched(_, _) | :duplicate(_) {
-      marks.push(Mark { message: handled.message, status: :handled(handled.finding.notice.item) })
+      item = handled.finding.notice.item
+      if not withheld.has(item) {
+        marks.push(Mark { message: handled.message, status: :handled(item) })
+      }
     }
   }
 
