@@ -1,7 +1,7 @@
 // Cuts a run's review down to one correspondent's part. All of the mail has been judged by then,
 // so what's left out still bears on the verdicts that are shown.
 import ./correspondents { Correspondents, Name }
-import ./review { Review }
+import ./review { Query, Review }
 
 // Returns the review as it is if there's no name.
 pub fn narrow(take whole: Review, only: Name?, correspondents: Correspondents?) -> Review {
@@ -11,6 +11,32 @@ pub fn narrow(take whole: Review, only: Name?, correspondents: Correspondents?) 
   var part = whole
   part.only = name
   part.correspondents = Set.of([name])
+  others = part.queries.filter(query => list.find(query.sender) != name)
   part.queries.retain(query => list.find(query.sender) == name)
+  limit_dismissals(edit part, others)
   part
+}
+
+// A dismissal covers a whole message, so it could hide a notice that no report has shown. `others`
+// are the queries that the report leaves out.
+fn limit_dismissals(edit part: Review, others: [Query]) {
+  var own = Set.of(part.queries.map(query => query.message))
+  var left_out = Set.of(others.map(query => query.message))
+  for found in part.results {
+    if part.covers(found) {
+      own.add(found.message)
+    } else if not found.is_settled() {
+      left_out.add(found.message)
+    }
+  }
+
+  for number in replace(edit part.dismissed, []) {
+    if own.has(number) and not left_out.has(number) {
+      part.dismissed.push(number)
+    } else {
+      part.warnings.push(
+        "message {number} isn't dismissed, since this report doesn't cover all of it"
+      )
+    }
+  }
 }

@@ -158,6 +158,7 @@ fn run(options: Options) {
     fail Failure.unfinished("the report is incomplete, so nothing was marked: {e.unquoted()}")
   }
 
+  for warning in results.warnings { Log.line("match-returns: {system.unquoted_line(warning)}") }
   if options.dry_run { return }
 
   {

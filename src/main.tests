@@ -1210,3 +1210,34 @@ test "a duplicate of the correspondent's own match is marked with it" with scena
     expect summary(listed_command).ends_with(" 0 duplicate, 0 to read, 2 handled before.")
   })
 }
+
+const unknown_item = "\nRef: X\nAmount: $7.00\n\n"
+
+test "a correspondent's own message can be dismissed in its report" with scenarios {
+  body = each(unknown_item, "\nHello\n")
+  with_list(delivered(1, "{fri} 09:00", harbor) + body, () => {
+    result = run_command("{listed_command}{only_harbor} --dismiss 1")
+    expect result.stdout.contains("Message 1 is dismissed") and result.stderr == ""
+    expect summary(listed_command).contains(" 0 unmatched, 0 duplicate, 0 to read,")
+  })
+}
+
+test "a message that the report doesn't wholly cover isn't dismissed" with scenarios {
+  from_harbor = stamped(2, "{fri} 08:00", harbor) + unknown_item
+  (from, rest) = each(
+    ("coast@harbor.example", unknown_item),
+    ("coast@harbor.example", a1),
+    (ann, "\nHello\n"),
+    (ann, forwarding("Ref: Y\nAmount: $8.00\n", from_harbor)),
+  )
+  mail = delivered(1, "{fri} 09:00", from) + rest
+  with_list(mail, () => {
+    report = run_command("{listed_command}{only_harbor}").stdout
+    expect run_command("{listed_command}{only_harbor} --dismiss 1") == CommandResult {
+      stdout: report,
+      stderr: "match-returns: message 1 isn't dismissed, since this report doesn't cover all of it\n",
+    }
+
+    expect saved_mailbox() == mail.bytes
+  })
+}

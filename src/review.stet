@@ -27,6 +27,7 @@ pub data Review {
   correspondents: Set<Name>? = none,  // with a list, the names that may have totals
   addresses: List<Text> = [],         // with a list, each message's From address
   only: Name? = none,                 // the correspondent that the report is for
+  warnings: List<Text> = [],          // for the clerk, about what that report leaves out
 }
 
 // The results that a report leaves out stay in its review, since a duplicate may repeat one.
