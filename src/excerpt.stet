@@ -14,7 +14,19 @@ pub fn narrow(take whole: Review, only: Name?, correspondents: Correspondents?) 
   others = part.queries.filter(query => list.find(query.sender) != name)
   part.queries.retain(query => list.find(query.sender) == name)
   limit_dismissals(edit part, others)
+  part.warnings.append(problems_beside_rows(part, others))
   part
+}
+
+// A scan is named only until the notices beside it are handled, so no later report may name it.
+fn problems_beside_rows(part: Review, others: [Query]) -> List<Text> {
+  with_rows = Set.of(part.results.filter_map(found => {
+    if part.covers(found) and not found.is_settled() { found.message } else { none }
+  }))
+
+  others.filter(query => with_rows.has(query.message)).flat_map(query => {
+    query.problems.map(problem => "read message {query.message} by hand: {problem}")
+  })
 }
 
 // A dismissal covers a whole message, so it could hide a notice that no report has shown. `others`

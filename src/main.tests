@@ -1241,3 +1241,20 @@ test "a message that the report doesn't wholly cover isn't dismissed" with scena
     expect saved_mailbox() == mail.bytes
   })
 }
+
+test "the clerk hears of a scan that the report can't list, before its notice is handled"
+    with scenarios {
+  (writer, options) = each((harbor, ""), (ann, " --credit '1=Harbor Bank'"))
+  original = stamped(2, "{fri} 08:00", writer) + a1
+  scan = "--b\nContent-Type: application/pdf; name=scan.pdf\n\n%PDF\n--b--"
+  mail = delivered(1, "{fri} 09:00", ann) + forwarding("FYI", original).replace("--b--", scan)
+  with_list(mail, () => {
+    expect run_command("{listed_command}{options} --only 'Idle Bank'").stderr == ""
+
+    result = run_command("{listed_command}{options}{only_harbor}")
+    expect result.stdout.contains("\n1 late,") and not result.stdout.contains("To read by hand")
+    expect result.stderr
+      == "match-returns: read message 1 by hand: the attachment scan.pdf can't be read\n"
+    expect summary(listed_command).ends_with(" 0 to read, 1 handled before.")
+  })
+}
