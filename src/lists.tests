@@ -1,7 +1,8 @@
 // Follows a mailbox over runs whose lists, credits and deposits all change, and compares each
 // report with a plain model. Deposits are presented on Wednesday, and due by the end of Thursday.
-import ./correspondents { Correspondents }
+import ./correspondents { Correspondents, Name }
 import ./deposits
+import ./excerpt
 import ./mailbox
 import ./report
 import ./review
@@ -26,7 +27,7 @@ data Letter { check: Check, writer: Writer, day: Day, is_quote: Bool }
 type Letters = List<Letter> where it.size <= 4
 
 // A writer with no bank isn't listed. `credit` and `dismiss` choose a message.
-data Listing { ops: Bank?, desk: Bank?, credit: u8? }
+data Listing { ops: Bank?, desk: Bank?, credit: u8?, only: Bank? }
 data Run { new_mail: Letters, listing: Listing?, lacks_b: Bool, dismiss: u8? }
 type Runs = List<Run> where it.size <= 5
 
@@ -50,13 +51,17 @@ fn Listing.read(self, letters: [Letter]) -> Correspondents {
   list
 }
 
+fn Run.only(self) -> Bank? { (try @listing).only }
+
 // Marks the file, and returns the report.
 fn Run.perform(self, edit file: List<u8>, letters: [Letter]) -> Text {
   rows = "A,101,2027-01-13\n" + if @lacks_b { "" } else { "B,250,2027-01-13\n" }
   week = deposits.parse("reference,amount_cents,presented_at\n{rows}", new_york())
   inbox = mailbox.read(file, week.calendar.zone)
   to_dismiss: List<Int> = if pick(@dismiss, letters) is some(message) { [message] } else { [] }
-  found = review.review(inbox, week, to_dismiss, @listing.map(listing => listing.read(letters)))
+  list = @listing.map(listing => listing.read(letters))
+  only = @only().map(bank => Name.of(bank.name) else panic("a bank has a name"))
+  found = excerpt.narrow(review.review(inbox, week, to_dismiss, list), only, list)
   file = mailbox.add_marks(file, inbox.insertions(found.marks()))
   report.format(found, new_york())
 }
@@ -83,6 +88,10 @@ fn Run.bank_of(self, at: Int, letters: [Letter]) -> Bank? {
   }
 
   if own is none and pick(listing.credit, letters) == at + 1 { :coast } else { own }
+}
+
+fn Run.covers(self, at: Int, letters: [Letter]) -> Bool {
+  @only() is none or @bank_of(at, letters) == @only()
 }
 
 // `matched` has the checks that earlier runs matched.
@@ -129,16 +138,26 @@ test "however the list changes, each report is the model's, and no deposit is ma
       .map(at => (at, run.model(at, letters, matched)))
       .filter(((at, verdict)) => not (verdict is :unmatched and dismissed.has(at + 1)))
 
+    withheld = verdicts
+      .filter(
+        ((at, verdict)) => verdict is :late | :unclear | :on_time and not run.covers(at, letters)
+      )
+      .map(((at, _)) => letters[at].check)
+    shown = verdicts.filter(((at, _)) => run.covers(at, letters))
+    covered =
+      List.filled_by(letters.size, at => run.covers(at, letters)).count(is_covered => is_covered)
+    expect printed.ends_with(" {covered - shown.size} handled before.\n")
+
     var matches = List<(Bank?, Check, Verdict)>()
     for verdict in Verdict.all {
       rows = rows_under(verdict.title, printed)
-      positions = verdicts.filter(found => found.1 == verdict).map(found => found.0)
+      positions = shown.filter(found => found.1 == verdict).map(found => found.0)
       expect rows.map(row => row[0]) == positions.map(at => "{at + 1}")
       for index, at in positions {
         (letter, bank) = (letters[at], run.bank_of(at, letters))
         from = bank.map(known => "{known.name}") else "{letter.writer.name}@x.example"
         expect (rows[index][3] == from) == (run.listing is not none)
-        if verdict is not :unmatched { handled.add(at) }
+        if verdict is not :unmatched and not withheld.has(letter.check) { handled.add(at) }
         if verdict is :unmatched | :duplicate { continue }
 
         expect not matched.has(letter.check) and (run.listing is none or bank is not none)
@@ -155,7 +174,46 @@ test "however the list changes, each report is the model's, and no deposit is ma
         "{bank.name} {count_and_amount(own.map(found => found.1))} {count_and_amount(late)}"
       })
 
-    if pick(run.dismiss, letters) is some(message) { dismissed.add(message) }
+    if pick(run.dismiss, letters) is some(message) and run.covers(message - 1, letters) {
+      dismissed.add(message)
+    }
+
     expect file.utf8_lossy().count("X-Keywords: ") == handled.size + dismissed.size
+  }
+}
+
+fn Run.for_bank(self, only: Bank?) -> Run {
+  Run { ..self, listing: @listing.map(listing => Listing { ..listing, only }) }
+}
+
+// Marks nothing.
+fn Run.full_report(self, file: [u8], letters: [Letter]) -> Text {
+  var scratch = copy file
+  @for_bank(none).perform(edit scratch, letters)
+}
+
+data Week { earlier: Run, new_mail: Letters, listing: Listing }
+
+test "a bank's rows are the full report's, and settling with each in turn loses no match" (
+  week: Week,
+  is_harbor_first: Bool,
+) {
+  var file = concat([week.earlier.new_mail.map(letter => letter.text()).join("")])
+  _ = week.earlier.perform(edit file, week.earlier.new_mail)
+  for letter in week.new_mail { file.extend(letter.text()) }
+
+  letters = week.earlier.new_mail + week.new_mail
+  run = Run { new_mail: [], listing: week.listing, lacks_b: false, dismiss: none }
+  full = run.full_report(file, letters)
+  for bank in if is_harbor_first { [Bank.harbor, Bank.coast] } else { [Bank.coast, Bank.harbor] } {
+    full_now = run.full_report(file, letters)
+    printed = run.for_bank(bank).perform(edit file, letters)
+    for verdict in Verdict.all {
+      rows = rows_under(verdict.title, printed)
+      expect rows == rows_under(verdict.title, full_now).filter(row => row[3] == bank.name)
+      if verdict is :late | :unclear | :on_time {
+        expect rows == rows_under(verdict.title, full).filter(row => row[3] == bank.name)
+      }
+    }
   }
 }

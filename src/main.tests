@@ -1258,3 +1258,10 @@ test "the clerk hears of a scan that the report can't list, before its notice is
     expect summary(listed_command).ends_with(" 0 to read, 1 handled before.")
   })
 }
+
+test "runs for two banks at once act as if one ran after the other" with scenarios {
+  with_list(mail_from_three_banks(), () => {
+    first = "{listed_command} --only 'First Clearing'"
+    check_concurrent("{listed_command}{only_harbor}", first, busy: ["marking failed"])
+  })
+}
