@@ -39,8 +39,8 @@ assert process.returncode == 3 and b"marking failed" in errors, errors
 assert Path("mail").read_bytes() == original
 
 
-def summary():
-    return subprocess.run(COMMAND, check=True, capture_output=True, text=True).stdout.splitlines()[-1]
+def summary(*options):
+    return subprocess.run([*COMMAND, *options], check=True, capture_output=True, text=True).stdout.splitlines()[-1]
 
 
 assert summary() == (
@@ -87,6 +87,21 @@ report = subprocess.run(COMMAND, check=True, capture_output=True, text=True).std
 assert [line.split() for line in report.split("By correspondent\n")[1].splitlines()[1:-2]] == [
     [f"B{n}", "2", f"${4 * n + 3:,}.00", "1", f"${2 * n + 2:,}.00"] for n in range(COUNT // 2)
 ]
+
+assert summary("--only", "B7") == (
+    "1 late, 0 maybe late, 1 on time, 0 unmatched, 0 duplicate, 0 to read, 0 handled before."
+)
+
+# One bank repeats all of another's returns. Its duplicates are marked only after those matches.
+Path("mail").write_bytes(b"".join(
+    separator(12 + bank) + f"From: ops@b{bank}.example\n\nRef: D{n}\nAmount: {n + 1}\n\n".encode()
+    for n in range(COUNT // 2)
+    for bank in range(2)
+))
+for name, marks in [("B1", 0), ("B0", COUNT // 2), ("B1", COUNT)]:
+    marking = [word for word in COMMAND if word != "--dry-run"]
+    subprocess.run([*marking, "--only", name], check=True, capture_output=True)
+    assert Path("mail").read_bytes().count(b"X-Keywords: ") == marks
 
 # One message has every notice, from a very long address that isn't listed.
 Path("mail").write_bytes(separator(12) + f"From: {'x' * 50_000}@bank.example\n\n{notices}".encode())
