@@ -4,6 +4,7 @@ import file_changes
 import io
 import system
 import tzdata
+import unicode
 import ./calendar { Calendar }
 import ./correspondents { Correspondents, Name }
 import ./deposits
@@ -85,6 +86,17 @@ fn read_correspondents(options: Options) -> Correspondents? {
 }
 
 fn chosen_name(options: Options, correspondents: Correspondents?) -> Name? {
+  claim if succeeds {
+    if options.only is some(written) {
+      result is some(name)
+        and name == unicode.trim(written)
+        and correspondents is some(list)
+        and list.names.has(name)
+    } else {
+      result is none
+    }
+  }
+
   written = options.only else return none
   list =
     correspondents else fail Failure.bad_input("--only needs a list, so give --correspondents too")
@@ -117,19 +129,34 @@ fn run(options: Options) {
       and any read_calendar(_) returned bank { identical(week.calendar, bank) }
   }
 
+  // That review is cut down to the correspondent that the clerk named, if any, by the same list.
+  claim excerpt.narrow.calls.size <= 1
+  claim before excerpt.narrow(given, only, list) {
+    (any review.review(_, _, _, used) returned whole {
+      identical(given, whole) and identical(list, used)
+    })
+      and if options.only is some(written) {
+        only is some(name) and name == unicode.trim(written) and list is not none
+      } else {
+        only is none
+      }
+  }
+
   // What's saved is what was read, with the marks of the review whose report has been printed.
   claim before file_changes.Snapshot.replace_if_unchanged(seen, _, saved, _) {
-    any review.review(inbox, _, _, _) returned results {
-      seen.bytes is some(bytes)
-        and bytes == inbox.file
-        and saved == mailbox.add_marks(bytes, inbox.insertions(results.marks()))
-        and has_printed(results)
+    any review.review(inbox, _, _, _) returned _ {
+      any excerpt.narrow(_, _, _) returned results {
+        seen.bytes is some(bytes)
+          and bytes == inbox.file
+          and saved == mailbox.add_marks(bytes, inbox.insertions(results.marks()))
+          and has_printed(results)
+      }
     }
   }
 
   // A run that succeeds has printed its report, and unless it's a dry run, has saved its marks.
   claim if succeeds {
-    any review.review(_, _, _, _) returned results {
+    any excerpt.narrow(_, _, _) returned results {
       has_printed(results)
         and (options.dry_run
           or results.marks().is_empty()
