@@ -2,7 +2,8 @@
 import unicode
 import zone { Zone }
 import ./calendar { Calendar }
-import ./correspondents { Name }
+import ./correspondents { Correspondents, Name }
+import ./excerpt
 import ./item { dollars, format_dollars, format_total }
 import ./matching { Arrival, Mismatch }
 import ./review { Query, Result, Review }
@@ -87,6 +88,18 @@ pub fn format(review: Review, calendar: Calendar) -> Text {
   // Each correspondent's counts and amounts are those of its matches in this report.
   claim if review.correspondents is some(names) {
     shows_totals(result, names.keys(), review.results)
+  }
+
+  // No table has any other rows.
+  claim before format_section(title, _, body, _) {
+    (any section: Section {
+      title == section.title and body == section_rows(review, section, calendar.zone)
+    })
+      or (title == "To read by hand"
+        and body == review.queries.flat_map(query => query_rows(query)))
+      or (title == "By correspondent"
+        and review.correspondents is some(names)
+        and are_total_rows(body, names.keys(), review.results))
   }
 
   var report = "", tallies = List<Text>()
@@ -251,17 +264,50 @@ fn section_rows(review: Review, section: Section, bank_zone: Zone) -> List<List<
     }
   }
 
+  // What a row says doesn't depend on who the report is for.
+  claim every found in review.results {
+    if is_listed_in(found, section, review.only) {
+      result.has(cells(found, review.results, review.addresses, bank_zone))
+    }
+  }
+
+  claim every row in result {
+    any found in review.results {
+      is_listed_in(found, section, review.only)
+        and row == cells(found, review.results, review.addresses, bank_zone)
+    }
+  }
+
   var rows = List<List<Text>>()
   for found in review.results {
     if review.covers(found) and section_of(found) == section {
-      rows.push(cells(found, review, bank_zone))
+      rows.push(cells(found, review.results, review.addresses, bank_zone))
     }
   }
 
   rows
 }
 
-fn cells(found: Result, review: Review, bank_zone: Zone) -> List<Text> {
+// Each row in a table of notices for one correspondent is that correspondent's, and is in the same
+// table of the full report, cell for cell.
+pub proof fn rows_are_from_full_report(
+  whole: Review,
+  name: Name,
+  list: Correspondents,
+  bank_zone: Zone,
+) {
+  require whole.only is none
+
+  claim every section: Section {
+    if excerpt.narrow(whole, name, list) returns part
+        and section_rows(part, section, bank_zone) returns rows
+        and section_rows(whole, section, bank_zone) returns full_rows {
+      every row in rows { row.size >= 4 and row[3] == name and full_rows.has(row) }
+    }
+  }
+}
+
+fn cells(found: Result, results: [Result], addresses: [Text], bank_zone: Zone) -> List<Text> {
   claim is_row_of(result, found)
 
   notice = found.finding.notice
@@ -269,7 +315,7 @@ fn cells(found: Result, review: Review, bank_zone: Zone) -> List<Text> {
   last: List<Text> = match found.outcome {
     :skipped => panic("a settled notice has no row")
     :matched(deposit, _) => ["{deposit.deadline.day}", found.finding.reason?.value else ""]
-    :duplicate(original) => [name_original(found, review.results[original])]
+    :duplicate(original) => [name_original(found, results[original])]
     :unmatched(why) => [explain(why, bank_zone)]
   }
 
@@ -281,7 +327,7 @@ fn cells(found: Result, review: Review, bank_zone: Zone) -> List<Text> {
   match notice.sender {
     :anyone => {}
     :listed(name) => row.push(name)
-    :unlisted => row.push(shorten(review.addresses[found.message - 1]))
+    :unlisted => row.push(shorten(addresses[found.message - 1]))
   }
 
   row.push(arrival)

@@ -153,6 +153,8 @@ pub fn review(
     every number in result.dismissed { to_dismiss.has(number) }
   }
 
+  claim if succeeds { result.only is none }
+
   // There's a result for each notice that a message offers, in order, with its sender and its
   // matching's outcome.
   spec all_notices = notices_in(mailbox.messages, list)
