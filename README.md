@@ -21,6 +21,7 @@ starting on a new line: a fresh export starts with no marks.
 | `--dismiss N` | You've dealt with message N by hand. After this report, stop listing what's unmatched or unreadable in it. It can be repeated. |
 | `--correspondents FILE` | Match only these banks' notices, and say which sent each return. |
 | `--credit N=NAME` | Vouch for message N: in this run, its notices that have no correspondent are NAME's. It needs a list that has NAME, and can be repeated. |
+| `--only NAME` | Report and mark only NAME's notices, so that you can send the report to that bank. It needs a list that has NAME. |
 
 The exit code is 0 after a full run, whatever it found, 2 for input that can't be used, and 3 if the
 report couldn't be printed or the marks couldn't be saved.
@@ -104,6 +105,24 @@ Each table of notices then has a From column, with the correspondent or else the
 A last table, "By correspondent", adds up each one's matches in this report, including those that
 may be late. Its Late and Late amount cover only those under "Late returns".
 
+## A report for one correspondent
+With `--only NAME`, all of the mail is judged as usual, and the report is then cut down:
+- The tables of notices have NAME's rows, with those that are credited to it. Each says what it would
+  in the full report, so a duplicate may repeat a message that isn't shown.
+- "To read by hand" has the messages whose own From address is NAME's, and "By correspondent" has
+  NAME's row. The warning about holidays and the last line cover only NAME's notices and those
+  messages.
+
+What's left out isn't marked, and waits for its own bank's report or a full one. Use the same
+deposits for each bank, and **end with a full report,** since no other shows the notices that have no
+correspondent.
+- NAME's matches are marked, and so are its duplicates. But a duplicate of another bank's return is
+  listed again until a run has marked that return.
+- `--dismiss N` works only if message N has something of NAME's, and the report leaves out nothing
+  that the full one lists for it. Otherwise the run says so on standard error, and goes on.
+- If one of NAME's rows is from someone else's message, such as a colleague's forward, anything to
+  read by hand in it is named on standard error. A scan there may not be named again.
+
 ## Limits
 The report may give no warning of these.
 - Two notices with different labels and no blank line between them can be read as one. If they have
@@ -115,6 +134,8 @@ The report may give no warning of these.
 - If a correspondent's attached message has no date, and a colleague's cover note that isn't a `Fwd:`
   repeats its fields, the notice takes the note's time. So a late note makes the return late.
 - A notice of unknown arrival doesn't excuse a late one for the same deposit.
+- With `--only`, messages that a wrong `Content-Length` has joined go by the first one's From address,
+  in "To read by hand" and in "handled before". Delete the field before you send that report.
 - A hard-linked mailbox is marked under one name only, the one that's given.
 
 ## What's proved
@@ -132,8 +153,8 @@ each notice's fields, arrival time and the attached messages that hold it.
   and its message's length takes in a separator. One that fits a deposit is called unmatched exactly
   when it has no correspondent, and no notice that's handled or has one fits that deposit.
 - Where a length is found to take in a separator, the message gets no new verdict, keeps its handled
-  notices, and is among those to read by hand until it's dismissed. Finding that separator, and the
-  marks of the messages that were taken in, is only tested.
+  notices, and is in the full report's list to read by hand until it's dismissed. Finding that
+  separator, and the marks of the messages that were taken in, is only tested.
 - A deposit is matched only to a notice that has its reference, at least one amount, and no amount
   that differs from it by a cent. Turning a field's text into cents is only tested.
 - No deposit gets two matches in a run. The match is the first of its notices to arrive, leaving out
@@ -146,8 +167,15 @@ each notice's fields, arrival time and the attached messages that hold it.
 - With a list, every match has a correspondent that the list names.
 - That's the one for its message's address, or else for the first attached message that holds it and
   has one, or else the one that its message is credited to. Looking up an address is only tested.
-- "By correspondent" has a row for each one that has a match, and for no other, in the list's order.
-  Its counts and amounts are those of its matches in that report, to the cent.
+- In a full report, "By correspondent" has a row for each one that has a match, and for no other, in
+  the list's order. Its counts and amounts are those of its matches in that report, to the cent.
+
+**A report for one correspondent**
+- Each row in its tables of notices is NAME's, and is in the same table of the full report, cell for
+  cell. Its totals and its messages to read are the full report's for NAME, and no table has any
+  other rows.
+- It marks no notice that it leaves out, and none with the reference and amount of a match that it
+  leaves out. It dismisses no message of which it leaves out a row.
 
 **Lateness**
 - A return is called on time exactly when it had arrived by the deadline.
@@ -157,15 +185,17 @@ each notice's fields, arrival time and the attached messages that hold it.
 - The time from which a message is known to have come is its `Received` field's or its `Date`'s,
   and never its separator's. Passing that time on to its notices is only tested.
 - If a deposit has notices, and all of them are new and known to be late, one is reported as late.
-  With a list, one of them has to have a correspondent.
+  With a list, one of them has to have a correspondent, and `--only` shows it just to that one.
 
 **The report and the marks**
 - Each match and duplicate has a row under the right title, with its message, reference, amount and
-  any correspondent. So does each unmatched notice, until it's dismissed. For every table, the proof
-  stops at the cells that are handed to the library that lays it out.
-- The marks are for that report's matches and duplicates, all of them, and for messages that were
-  named in `--dismiss`. They're saved only after that report has been printed, and never in a dry
-  run. Any other run that succeeds has saved them.
+  any correspondent. So does each unmatched notice, until it's dismissed. With `--only`, that's said
+  of NAME's. For every table, the proof stops at the cells that are handed to the library that lays
+  it out.
+- The marks are for that report's matches and duplicates, all of them but the duplicates that wait
+  for another bank's report, and for messages that were named in `--dismiss`. They're saved only
+  after that report has been printed, and never in a dry run. Any other run that succeeds has saved
+  them.
 - The mailbox that's saved is the one that was read, byte for byte, with one `X-Keywords` line for
   each mark. That goes straight after its message's separator, which the proof takes to be the first
   line with `From ` from where the mbox library says that the message starts.
@@ -187,14 +217,15 @@ exits with 3. The one known cause is a wrong `Content-Length` field, which you c
 - Which fields belong to which notice, which reference and reason are taken, and that marks from
   older versions still count.
 - The report's other columns, its last line and warnings, and the list to read by hand.
+- With `--only`, that NAME's own messages can be dismissed, and what's said on standard error.
 - That the next run finds a dismissal, and that a sound mailbox passes the check above.
 - That a crash or a failing disk leaves all of a run's marks or none, and that two runs at once, or
   mail that's added while the report prints, lose nothing.
 
 The tests compare generated mailboxes with a plain model over two runs, and over up to five whose
-lists and credits change. They hold the printed reports of up to six runs against the rules, judge
-mail with eight styles of separator in five zones, mark mailboxes that are made of awkward lines,
-read generated notices back from twelve layouts, five styles of table and any mix of a message's
-parts, find the correspondents in generated nests of forwards, and run the built program on 100,000
-messages. The whole mailbox is held in memory, which takes five to nine times its size, and more if
-it's mostly very short notices.
+lists, credits and `--only` change. They hold the printed reports of up to six runs against the
+rules, judge mail with eight styles of separator in five zones, mark mailboxes that are made of
+awkward lines, read generated notices back from twelve layouts, five styles of table and any mix of
+a message's parts, find the correspondents in generated nests of forwards, and run the built program
+on 100,000 messages. The whole mailbox is held in memory, which takes five to nine times its size,
+and more if it's mostly very short notices.
