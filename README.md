@@ -141,7 +141,11 @@ The report may give no warning of these.
 ## What's proved
 The proofs start from what has been read: each deposit's reference, amount and time, the holidays,
 the list and the credits, the messages that the mailbox was divided into, their From addresses, and
-each notice's fields, arrival time and the attached messages that hold it.
+each notice's fields, arrival time and the attached messages that hold it. So a notice that's missed
+or misread can still make a report wrong.
+
+They end at the cells of the report's tables, before a library lays those out. For "To read by hand"
+they end sooner, at the choice of messages: that it's printed, with the right senders, is only tested.
 
 **Deadlines**
 - A deadline's day is the first one after presentment that's neither a weekend nor a listed holiday,
@@ -149,60 +153,63 @@ each notice's fields, arrival time and the attached messages that hold it.
 - Each deposit is filed under its own reference, with that deadline for its own time of presentment.
 
 **Matches**
-- Every notice that's found gets a result, unless an older version's mark stands for it, or it's new
-  and its message's length takes in a separator. One that fits a deposit is called unmatched exactly
-  when it has no correspondent, and no notice that's handled or has one fits that deposit.
-- Where a length is found to take in a separator, the message gets no new verdict, keeps its handled
-  notices, and is in the full report's list to read by hand until it's dismissed. Finding that
-  separator, and the marks of the messages that were taken in, is only tested.
+- Every new notice that's found is judged, unless an older version's mark stands for it, or a wrong
+  `Content-Length` has joined its message to others.
+- A joined message gets no new verdict, and keeps its handled notices. A full report chooses it for
+  "To read by hand" until it's dismissed. Noticing that messages are joined, and finding the marks of
+  the later ones, is only tested.
+- A notice that fits a deposit is called unmatched exactly when it has no correspondent, and no other
+  notice can have that deposit.
 - A deposit is matched only to a notice that has its reference, at least one amount, and no amount
   that differs from it by a cent. Turning a field's text into cents is only tested.
 - No deposit gets two matches in a run. The match is the first of its notices to arrive, leaving out
   any that have no correspondent.
 - A later run that finds the match's mark doesn't match that deposit again, with any list or none.
-  That holds even if its zone puts the notice earlier against the presentment, by up to 14 hours
-  plus any that the bank is behind UTC. That no zone moves them further is only tested.
+  That holds even if another `--zone` moves the notice's time against the presentment's, by up to 14
+  hours plus any that the bank is behind UTC. That no zone moves it further is only tested.
 
 **Correspondents**
 - With a list, every match has a correspondent that the list names.
-- That's the one for its message's address, or else for the first attached message that holds it and
-  has one, or else the one that its message is credited to. Looking up an address is only tested.
-- In a full report, "By correspondent" has a row for each one that has a match, and for no other, in
-  the list's order. Its counts and amounts are those of its matches in that report, to the cent.
+- A notice's correspondent is its message's sender, if that's listed. Otherwise it's the first listed
+  sender of an attached message that holds it, and failing that, the one given by `--credit`. Looking
+  up an address is only tested.
+- In a full report, "By correspondent" has a row for each bank that has a match, and for no other, in
+  the list's order. A row's counts and amounts are those of its matches in that report, to the cent.
 
 **A report for one correspondent**
 - Each row in its tables of notices is NAME's, and is in the same table of the full report, cell for
-  cell. Its totals and its messages to read are the full report's for NAME, and no table has any
-  other rows.
+  cell.
+- "By correspondent" has only NAME's row, as in the full report. "To read by hand" keeps just those
+  of the full report's messages that it shows as from one of NAME's addresses.
 - It marks no notice that it leaves out, and none with the reference and amount of a match that it
   leaves out. It dismisses no message of which it leaves out a row.
 
 **Lateness**
-- A return is called on time exactly when it had arrived by the deadline.
+- A return is called on time exactly when it's known to have arrived by the deadline.
 - It's called late exactly when it's known to have arrived after that, no copy of it is dated by the
   deadline, and none without a correspondent had come by then. A message that came before the
-  presentment doesn't count as a copy, but a later forward of it does.
-- The time from which a message is known to have come is its `Received` field's or its `Date`'s,
-  and never its separator's. Passing that time on to its notices is only tested.
+  presentment doesn't count as a copy, but a later forward of it does. A copy that couldn't be read,
+  or is new and in a joined message, doesn't count either, and `--only` may not mention it.
+- Only a message's `Received` or `Date` field can show that it came after the deadline. Its separator
+  line never does. Passing that time on to its notices is only tested.
 - If a deposit has notices, and all of them are new and known to be late, one is reported as late.
-  With a list, one of them has to have a correspondent, and `--only` shows it just to that one.
+  With a list, that needs a notice that has a correspondent, and `--only` shows it just in that
+  bank's report.
 
 **The report and the marks**
 - Each match and duplicate has a row under the right title, with its message, reference, amount and
-  any correspondent. So does each unmatched notice, until it's dismissed. With `--only`, that's said
-  of NAME's. For every table, the proof stops at the cells that are handed to the library that lays
-  it out.
-- The marks are for that report's matches and duplicates, all of them but the duplicates that wait
-  for another bank's report, and for messages that were named in `--dismiss`. They're saved only
-  after that report has been printed, and never in a dry run. Any other run that succeeds has saved
-  them.
+  any correspondent. So does each unmatched notice, until it's dismissed. With `--only`, this covers
+  NAME's notices.
+- Each of the report's matches and duplicates is marked, except a duplicate that waits for another
+  bank's report. No other notice is marked, and no message is dismissed unless `--dismiss` names it.
+- Marks are saved only after the report has been printed, and never in a dry run. Any other run that
+  succeeds has saved them.
 - The mailbox that's saved is the one that was read, byte for byte, with one `X-Keywords` line for
   each mark. That goes straight after its message's separator, which the proof takes to be the first
   line with `From ` from where the mbox library says that the message starts.
-- Whatever zone the next run is given, a message with a notice's line on top is read as having that
-  notice, handled. A notice is read as handled only if its message holds its keyword. A message is
-  read as dismissed exactly when it holds the keyword for that. Keywords are 64 bits of a hash, so
-  two could be the same, though that's most unlikely.
+- The next run reads a marked notice as handled, whatever its zone, and reads no unmarked notice as
+  handled. It reads a message as dismissed exactly when it has the mark for that. A mark is 64 bits
+  of a hash, so two could be the same, though that's most unlikely.
 
 ## What's checked at run time
 Before it saves, each run divides the marked mailbox into messages again. It has to find the same
@@ -216,9 +223,10 @@ exits with 3. The one known cause is a wrong `Content-Length` field, which you c
   mailed to us.
 - Which fields belong to which notice, which reference and reason are taken, and that marks from
   older versions still count.
-- The report's other columns, its last line and warnings, and the list to read by hand.
-- With `--only`, that NAME's own messages can be dismissed, and what's said on standard error.
-- That the next run finds a dismissal, and that a sound mailbox passes the check above.
+- The report's other columns, its last line and warnings, and which problems a message has.
+- That `--dismiss` marks its message, with `--only` or without, and that the next run finds that mark.
+- What `--only` says on standard error.
+- That a sound mailbox passes the check above.
 - That a crash or a failing disk leaves all of a run's marks or none, and that two runs at once, or
   mail that's added while the report prints, lose nothing.
 
