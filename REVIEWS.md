@@ -109,3 +109,121 @@ These are stated in README.md or NOTES.md, and behave as stated, with no warning
   cover note on an undated attachment; an original of unknown arrival; a second holiday on a line,
   written as `Jan 15`.
 - `100.00 (CAD)` matches $100.00, and a hard link's other name gets no marks.
+
+## 2027-01-07, a second review, of 41be5cd
+The code is the same as above, so those bugs are still open, and aren't repeated here.
+
+**What I tried,** on the built program: about 200 hand-made cases, on text above a notice, wrapped
+lines, HTML tables, character sets, digests, odd deposits, holidays, zones and options, an output that
+is closed or full, and evidence that comes after a verdict. These found nothing:
+- 202,398 returns within a second of their deadlines, in 553 zones, checked against Python's zoneinfo.
+- 300 mailboxes of nested mail that Python's `email` wrote, each run twice. Every notice was matched
+  once, and only marks were added.
+- 12,000 damaged mailboxes, with no panic and no byte changed.
+- 30 oversized or awkward inputs, up to 300 MB. Each took under 3 seconds, except 300,000 deposits
+  with years of unbroken holidays, which took 11.
+
+### Bugs, worst first
+All are in reading notices. The zone, the deposits and the message are as in the review above, so each
+return is late. Every run exits with 0.
+
+**1. A line above the notices gives each one its neighbor's reason or amount.** The body is:
+
+    Note: each item is returned for the following reason:
+
+    Item reference: DEP-1
+    Amount: $100.00
+    Reason: NSF
+
+    Item reference: DEP-2
+    Amount: $200.00
+    Reason: Forgery
+
+- Right: DEP-1 is NSF and DEP-2 is Forgery, as they are without `Note:`. The notices have the same
+  labels and no blank line inside, so NOTES.md's rule 7 and README.md both promise that.
+- Got: DEP-1 has no reason and DEP-2 has NSF. Both are marked, with "0 to read", and Forgery is in no
+  report. A sentence that wraps to leave `reason.` alone on a line does the same. A forward's copied
+  `Subject: Returned items, reason: various` shifts them too.
+- With `Items returned: 2, total amount: $300.00` as the first line, the amounts shift. DEP-1 is shown
+  for $300.00 and DEP-2 for $100.00, both unmatched, and $200.00 is left to read by hand.
+- That can make a match whose amounts disagree, which the spec rules out. Keep that first line with
+  $220.00, and let the notices say $200.00 for DEP-1 and $20.00 for DEP-2. DEP-2 is matched to its
+  $200.00 deposit, called late and marked.
+- Two notices side by side break rule 7 too. With `Ref: DEP-1  Ref: DEP-2` above
+  `Amount: $100.00  Amount: $200.00`, DEP-2 is shown as unmatched for $100.00, though with a warning.
+
+**2. Two more kinds of row are dropped without a word.** In the first, DEP-2's deposit is for
+$1,200.00, and its cells fill their columns. The second is HTML, whose cells hold tables.
+
+    Payer      Ref    Amount
+    Al         DEP-1  100.00
+
+    Bob Smiths DEP-2 1200.00
+
+Or:
+
+    <table><tr><th>Ref<th>Amount
+    <tr><td>DEP-1<td>100.00
+    <tr><td><table><tr><td>DEP-2</table><td><table><tr><td>200.00</table>
+    </table>
+
+- Right: two late returns, or else the message under "To read by hand". The first is listed there if
+  the blank line is taken out, or if the payer is one word.
+- Got: DEP-1 alone, and "0 to read". DEP-2 is in no report.
+
+**3. Merged cells in HTML put values under the wrong headings.** The body is:
+
+    <table><tr><th>Ref<th>Amount<th>Payer<th>Reason<th>Branch
+    <tr><td>DEP-1<td>100.00<td rowspan=2>Bob<td>NSF<td>Main St
+    <tr><td>DEP-2<td>200.00<td>Forgery<td>Elm St</table>
+
+- Right: DEP-2's reason is Forgery, which is what any mail program shows under Reason.
+- Got: its reason is `Elm St`, and it's marked, with no warning.
+- With the headings `<th>Ref<th colspan=2>Payer<th>Amount` and the cells DEP-1, Bob, 4471 and 100.00,
+  the late return is shown as an unmatched notice for $4,471.00, with nothing to read by hand.
+- A bar in a cell shifts the row too: the payer `Smith | Jones LLC` gives the reason `Jones LLC`.
+
+**4. A value that wraps to the next line is lost if another label follows it.** The body is:
+
+    Trace number: 091000019, Amount: $100.00, Item reference:
+    DEP-1, Reason: NSF
+
+- Right: DEP-1 is late, as it is when `Reason: NSF` has its own line. NOTES.md says that a value runs
+  to the next label, and README.md that the item reference beats the trace number.
+- Got: an unmatched notice for `091000019`, with "0 to read". The report doesn't mention DEP-1.
+
+**5. Asterisks are cut from a notice's reference, but not from a deposit's.** The body is
+`Ref: ****1234` and `Amount: $100.00`, and there's a $100.00 deposit with the reference `****1234`.
+- Right: a late return. The references are identical, and NOTES.md doesn't list `*` as ignored.
+- Got: an unmatched notice for `1234`. If the deposit's reference is `1234` instead, they match.
+
+The first review's bug 2 also happens with no attachment. In a reply whose text a picture divides into
+two parts, a notice in the second is called late though `-----Original Message-----` is in the first.
+
+### Gaps for the owner to decide
+I saw each of these, and the program gave no warning unless I say so.
+- **Proof that a late return was timely is shown as a plain duplicate.** After a run has marked DEP-1
+  as late, Harbor forwards its original, which our server stamped on the 14th. The row just says
+  `message 1`, and is marked. In one run, the same two messages give "may be late". This is the likely
+  answer to a late claim, so should the row say that the verdict is in doubt?
+- **"Repeats" can name a duplicate, and not the match.** In later runs it names the handled copy that
+  came first, such as a colleague's question. A bank's timely original that came after that question,
+  but turns up after its late copy was marked, then lacks "but arrived before it".
+- **A new return is lost if it can't be read and its message quotes an old one.** A reply that says
+  "We are also returning DEP-2 for $200.00" above a quote of DEP-1 gives one duplicate and "0 to
+  read". An inline scan.jpg with a `Content-Id` isn't named either, even if the text is plain.
+- **Last year's calendar gets no warning if it ends with New Year's Day.** With just 2026-12-25 and
+  2027-01-01 listed, a return on 19 January for a deposit of the 15th is called late.
+- **A colleague's redirect makes a timely notice late.** It has `Resent-From`, and our own stamp from
+  the 14th below the new one. So does a timely message that's attached as mail.txt.
+- **A correct `Content-Length` stops a notice from being judged** if its body has a line such as
+  `From 09:00 on 14 Jan 2027 our desk has a new number.`, which mutt and Dovecot store unquoted. It's
+  listed to read by hand. If the clerk then deletes the field, the message is split in two, the late
+  return only "may be late", and its mark is written into the body.
+- A mark on mail with no `Received` stops counting if its separator's time is rewritten, as an export
+  may do. The deposit is then matched again.
+- A plain version that shows a link, as `Ref: DEP-1<https://...>`, adds an unmatched notice beside the
+  HTML version's match.
+- HTML that's struck out or has `display:none` counts as a return, and all that follows
+  `<svg><title/></svg>` is skipped.
+- `--dry-run --dismiss 1` prints "Message 1 is dismissed after this report", though it isn't.
