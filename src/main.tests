@@ -1265,3 +1265,86 @@ test "runs for two banks at once act as if one ran after the other" with scenari
     check_concurrent("{listed_command}{only_harbor}", first, busy: ["marking failed"])
   })
 }
+
+// The tests below have seven deposits, from DEP-1 for $100.00 to DEP-7 for $700.00.
+fn with_seven(messages: [Text], scene: fn()) {
+  rows = List.filled_by(7, at => "DEP-{at + 1},{at + 1}0000,2027-01-13T10:15:00-05:00\n")
+  with_mail(messages.join(""), () => {
+    write_file("deposits", "reference,amount_cents,presented_at\n{rows.join("")}")
+    scene()
+  })
+}
+
+const on_friday = "Fri, 15 Jan 2027 09:00"
+
+// `rest` is the end of the header, and the body.
+fn from_harbor(rest: Str, subject: Str = "Returned item", at: Str = on_friday) -> Text {
+  "{delivered(1, at, harbor, subject)}{rest}\n"
+}
+
+fn slip_for(number: Int, reason: Str = "NSF") -> Text {
+  "Item reference: DEP-{number}\nAmount: ${number}00.00\nReason: {reason}\n"
+}
+
+test "a line above the notices doesn't shift their reasons" with scenarios {
+  mail = [
+    from_harbor(
+      "\nNote: each item is returned for the following reason:\n\n"
+        + "{slip_for(1)}\n{slip_for(2, "Forgery")}"
+    ),
+    from_harbor(
+      "\n---------- Forwarded message ---------\nSubject: Returned items, reason: various\n\n"
+        + "{slip_for(3, "Stop payment")}\n{slip_for(4, "Account closed")}",
+      "Fwd: Returned items",
+    ),
+    from_harbor(
+      "\nReason: Stale date\n\nItem reference: DEP-5\nAmount: $500.00\n\n"
+        + "Reason: Altered\n\nItem reference: DEP-6\nAmount: $600.00\n"
+    ),
+  ]
+  with_seven(mail, () => expect_report("""
+    Late returns
+    Message  Reference   Amount  Arrived                  Due by end of  Reason
+          1  DEP-1      $100.00  2027-01-15 09:00:00 EST  2027-01-14     NSF
+          1  DEP-2      $200.00  2027-01-15 09:00:00 EST  2027-01-14     Forgery
+          3  DEP-5      $500.00  2027-01-15 09:00:00 EST  2027-01-14     Stale date
+          3  DEP-6      $600.00  2027-01-15 09:00:00 EST  2027-01-14     Altered
+
+    Returns that may be late
+    Message  Reference   Amount  Arrived                     Due by end of  Reason
+          2  DEP-3      $300.00  by 2027-01-15 09:00:00 EST  2027-01-14     Stop payment
+          2  DEP-4      $400.00  by 2027-01-15 09:00:00 EST  2027-01-14     Account closed
+
+    4 late, 2 maybe late, 0 on time, 0 unmatched, 0 duplicate, 0 to read, 0 handled before.
+    """))
+}
+
+test "a total above the notices doesn't shift their amounts" with scenarios {
+  mail = [
+    from_harbor(
+      "\nItems returned: 2, total amount: $220.00\n\n{slip_for(1).replace("$100", "$200")}\n"
+        + slip_for(2, "Forgery").replace("$200", "$20")
+    ),
+    from_harbor(
+      "\nItems returned: 2, total amount: $700.00\n\n{slip_for(3)}\n{slip_for(4, "Forgery")}"
+    ),
+  ]
+  with_seven(mail, () => expect_report("""
+    Late returns
+    Message  Reference   Amount  Arrived                  Due by end of  Reason
+          2  DEP-3      $300.00  2027-01-15 09:00:00 EST  2027-01-14     NSF
+          2  DEP-4      $400.00  2027-01-15 09:00:00 EST  2027-01-14     Forgery
+
+    Notices that match nothing
+    Message  Reference   Amount  Arrived                  Why
+          1  DEP-1      $200.00  2027-01-15 09:00:00 EST  the deposit is for $100.00
+          1  DEP-2       $20.00  2027-01-15 09:00:00 EST  the deposit is for $200.00
+
+    To read by hand
+    Message  From                Subject        Problem
+          1  ops@harbor.example  Returned item  the amount $220.00 has no item reference
+          2  ops@harbor.example  Returned item  the amount $700.00 has no item reference
+
+    2 late, 0 maybe late, 0 on time, 2 unmatched, 0 duplicate, 2 to read, 0 handled before.
+    """))
+}
