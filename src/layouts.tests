@@ -80,11 +80,10 @@ fn Layout.write(self, fields: [Field]) -> Text {
 }
 
 // Lists the notices that are found in a message, and then its problems.
-fn read_back(notices: [List<Field>], layout: Layout) -> List<Text> {
-  var body = if layout.has_rows {
-    layout.row(notices[0].map(field => "{field.label.text}"))
-  } else {
-    ""
+fn read_back(notices: [List<Field>], layout: Layout, above: Str = "") -> List<Text> {
+  var body = copy above
+  if layout.has_rows {
+    body.add(layout.row(notices[0].map(field => "{field.label.text}")))
   }
 
   for notice in notices { body.add(layout.write(notice)) }
@@ -193,5 +192,61 @@ test "a reference and a reason are read whole, whatever is inside them" (joiners
   ]
   for layout in Layout.all {
     expect (layout, read_back([fields], layout)) == (layout, ["R{rest} 500 Why{rest}"])
+  }
+}
+
+// What a bank may write above its notices.
+type Remark =
+  | prose
+  | blank_line
+  | field(Label)
+  | empty_field(Label)
+  | sentence(Label)
+  | lead_in(Label)
+
+fn Remark.text(self) -> Text {
+  match self {
+    :prose => "Good morning"
+    :blank_line => ""
+    :field(label) => "{label.text}: 999"
+    :empty_field(label) => "{label.text}:"
+    :sentence(label) => "Items returned: 2, total {label.text}: 999"
+    :lead_in(label) => "Note: each has the following {label.text}:"
+  }
+}
+
+// Ends with a blank line.
+fn Layout.above(self, lines: [Text]) -> Text {
+  match @content_type {
+    "text/html" => "<div>{lines.map(line => "{line}&nbsp;").join("<br>")}<br>&nbsp;</div>"
+    "text/csv" => "{lines.map(line => "\"{line}\"\n").join("")}\n"
+    else => "{lines.join("\n")}\n\n"
+  }
+}
+
+test "text above a blank line never changes a notice's own reference, amount or reason" (
+  remarks: List<Remark>,
+  more: List<Label>,
+  reference: Reference,
+  amount: Amount,
+  batch: Batch,
+) {
+  labels = Set.of(more + [reference, amount]).keys()
+  for layout in Layout.all {
+    notices = List.filled_by(batch.size, at => {
+      quirks = Quirks { ..batch[at], left_empty: none, one_cent_more: none }
+      make_notice(at + 1, labels, quirks, layout)
+    })
+
+    // A notice that has no reason may take one from above.
+    found = read_back(notices, layout, layout.above(remarks.map(remark => remark.text())))
+      .filter(line => line.starts_with("R"))
+      .map(line => if labels.any(label => label.role is :reason | :code) {
+        line
+      } else {
+        line.replace(" 999", " -")
+      })
+
+    expect (layout, found) == (layout, model(notices))
   }
 }
