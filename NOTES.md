@@ -1,7 +1,7 @@
 # Notes
 
 ## Questions about the spec
-Three are open, all about `--only`.
+None is open. The owner has settled these.
 - **Should a duplicate be marked when its match is another bank's, and hasn't been reported?** We say
   no. Its mark would hold the deposit, and the real return, even a late one, would be called a
   duplicate. So it's listed again until a run has marked that match.
@@ -11,8 +11,6 @@ Three are open, all about `--only`.
 - **Who hears of a scan beside NAME's notice, in a message that isn't from NAME's address?** The
   report can't list it, and once the notice is handled no later one will. So the run names it on
   standard error, with that message's other problems.
-
-The owner has settled these.
 - **Should a colleague's cover note date a correspondent's notice that's attached to it?** Yes, since
   real mail has a `Date`. A notice counts once in a message, with the earliest date that any of its
   places gives, and the list only names it.
@@ -63,6 +61,7 @@ The owner has settled these.
     files and options.
 17. That report has no row for another correspondent's notice.
 18. Its marks never keep a deposit from a match that it leaves out.
+19. Text above a blank line never changes a complete notice's own reference, amount or reason.
 
 ## Other rules
 - A notice that arrives at 00:00:00 exactly isn't after midnight, so it's on time.
@@ -107,7 +106,8 @@ The owner has settled these.
   semicolons around them. Quotes, brackets and leading zeros count. A deposits file that has a
   reference twice, or any bad row, is refused.
 - In HTML, a blank line is an empty line or row, the start or end of a table, or the end of a
-  paragraph that has several lines. Paragraphs of one line each are just lines.
+  paragraph that has several lines. Paragraphs of one line each are just lines. But one that has a
+  reference and an amount is read as if it followed a blank line, unless a reference is above it.
 - In a table, a row that starts with just `Total` or `Totals` is skipped, and a reason on a line
   between rows isn't shown. An HTML cell's second line goes with its neighbors' second lines. Where
   spaces divide the cells, a short row's cells go to the headings that they're flush with, or

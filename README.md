@@ -55,6 +55,9 @@ A notice may have several references, amounts or reasons under different labels:
   also starts at a reference or an amount whose label comes straight after a blank line, if this
   notice already has a reference or an amount, respectively. A table's row is one notice. Quoted and
   unquoted fields stay apart. Blank lines count in CSV and HTML too.
+- **A paragraph with its own reference and amount** takes no amount from above it, and no reason
+  unless it has none. A spare amount above it is listed under "To read by hand". So is a reference
+  with no amount, unless the paragraph's own would be chosen over it.
 - **The reference** is the one labeled `Item reference`, `Item ref` or `Deposit reference`. Failing
   that, it's any but `Trace number` and `Sequence number`, and failing that, one of those two. Among
   equals, the first written wins. The others aren't reported.
@@ -66,7 +69,8 @@ A notice may have several references, amounts or reasons under different labels:
 
 **No rule can read every layout.** These keep notices apart when all of a message's notices have the
 same labels, each once, with no blank line inside a notice. Otherwise a field can go to the notice
-before or after its own, and a blank line can split one notice in two.
+before or after its own, and a blank line can split one notice in two. A line such as `Items: 2,
+total amount: $220.00` needs a blank line below it, or it's read as part of the first notice.
 
 A return is listed as one that **may be late** when the mailbox can't settle it, as when there's
 only a quote or a forward that came after the deadline. Look up when the original came.

@@ -50,7 +50,12 @@ pub fn Field.cents(self) -> Cents? {
 
 // The fields are in the order they were written, and a kind may be missing. `quote_depth` is 0 for
 // the writer's own words, and more for an earlier message that's quoted or forwarded in the text.
-pub data Entry { fields: List<Field> = [], quote_depth: Int = 0 }
+pub data Entry {
+  fields: List<Field> = [],
+  quote_depth: Int = 0,
+  // any others that an older version took for this notice's
+  older_references: List<Reference> = [],
+}
 
 pub fn Entry.add(edit self, label: Label, written: Value) {
   value: Value = match label {
@@ -86,8 +91,14 @@ pub fn Entry.reference(self) -> Reference? { @best(:reference)?.value }
 
 pub fn Entry.reason(self) -> Field? { @best(:reason) }
 
+// Whether this would keep its reference if it came after the other's fields.
+pub fn Entry.reference_outranks(self, other: Entry) -> Bool {
+  rival = other.best(:reference) else return true
+  @best(:reference) is some(own) and own.label.rank < rival.label.rank
+}
+
 pub fn Entry.references_other_than(self, chosen: Reference) -> List<Reference> {
-  @fields.filter_map(field => {
+  @older_references.filter(reference => reference != chosen) + @fields.filter_map(field => {
     if field.label.kind is :reference and field.value != chosen {
       Reference.of(field.value)
     } else {
@@ -154,6 +165,13 @@ pub fn older_readings(entries: [Entry]) -> List<Item> {
     if entry.fields.any(field => field.value.has(':'))
         and entry.cut_at_colons().item() is some(misread) {
       items.push(misread)
+    }
+  }
+
+  // A fourth let a notice run on into a paragraph that has its own reference and amount.
+  for at in 1..entries.size {
+    if entries[at - 1].reference() is some(reference) and entries[at].item() is some(next) {
+      items.push(Item { ..next, reference })
     }
   }
 

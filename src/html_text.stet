@@ -1,7 +1,7 @@
 // Turns HTML mail into the plain text that notice_text reads. A table's row becomes a line with
 // tabs between its cells, and a blockquote's lines get > marks.
 import html
-import ./notice_text { soft_blank_line }
+import ./notice_text { block_start, soft_blank_line }
 
 // A line that's quoted more deeply gets no more marks, so that nesting can't blow up the text.
 const max_marks = 20
@@ -9,7 +9,7 @@ const max_marks = 20
 // For the same reason, a row with more cells isn't laid out side by side.
 const max_cells = 50
 
-type Break = new_line | blank_line
+type Break = new_line | new_paragraph | blank_line  // from the weakest to the strongest
 
 type Writer {
   text: Text = "",
@@ -56,19 +56,24 @@ fn Writer.add_break(edit self, wanted: Break) {
     @wanted_break = none
   } else {
     @end_line()
-    if wanted is :blank_line { @add_blank_line() }
+    match wanted {
+      :new_line => {}
+      :new_paragraph => @text.add("{block_start}\n")
+      :blank_line => @add_blank_line()
+    }
   }
 }
 
 fn Writer.add_blank_line(edit self) { @text.add("{soft_blank_line}\n") }
 
 fn Writer.want_break(edit self, wanted: Break) {
-  if @cell_has_text and @wanted_break is not :blank_line { @wanted_break = wanted }
+  is_weaker = @wanted_break is some(earlier) and Int(wanted) < Int(earlier)
+  if @cell_has_text and not is_weaker { @wanted_break = wanted }
 }
 
 // Many programs write each line as a paragraph, so only a longer one has a blank line after it.
 fn Writer.end_paragraph(edit self) -> Break {
-  if replace(edit @paragraph_lines, 0) > 1 { :blank_line } else { :new_line }
+  if replace(edit @paragraph_lines, 0) > 1 { :blank_line } else { :new_paragraph }
 }
 
 fn Writer.add_tag(edit self, name: Str, is_start: Bool) {

@@ -232,6 +232,7 @@ test "text above a blank line never changes a notice's own reference, amount or 
   batch: Batch,
 ) {
   labels = Set.of(more + [reference, amount]).keys()
+  has_reason = labels.any(label => label.role is :reason | :code)
   for layout in Layout.all {
     notices = List.filled_by(batch.size, at => {
       quirks = Quirks { ..batch[at], left_empty: none, one_cent_more: none }
@@ -241,12 +242,7 @@ test "text above a blank line never changes a notice's own reference, amount or 
     // A notice that has no reason may take one from above.
     found = read_back(notices, layout, layout.above(remarks.map(remark => remark.text())))
       .filter(line => line.starts_with("R"))
-      .map(line => if labels.any(label => label.role is :reason | :code) {
-        line
-      } else {
-        line.replace(" 999", " -")
-      })
-
+      .map(line => if has_reason { line } else { "{line.words().list()[..2].join(" ")} -" })
     expect (layout, found) == (layout, model(notices))
   }
 }

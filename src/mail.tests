@@ -244,11 +244,27 @@ test "a blank line divides notices in HTML and CSV too" {
 test "HTML that only starts a new line doesn't divide a notice" {
   page = each(
     "<p>Ref: A</p><p>Trace number: 7</p><p>Amount: 5.00</p>",
+    "<p>Ref: A</p><p>Trace number: 7<br>Amount: 5.00</p>",
     "<div>Ref: A<br>Amount: 5.00<br></div><div>Trace number: 7</div>",
     "<pre>Ref: A</pre><pre>Trace number: 7</pre><pre>Amount: 5.00</pre>",
     "<tr><td>Ref<td>A<tr><td>Payer<td><p>Ann<br>Elm St</p><tr><td>Trace number<td>7<tr><td>Amount<td>5",
   )
   expect summary("{wednesday}Content-Type: text/html\n\n{page}") == ["A 500 Wed 09..Wed 09"]
+}
+
+test "an HTML paragraph takes no amount or reason from a line above it" {
+  notices = each(
+    "<p>Ref: A<br>Amount: 5.00<br>Reason: NSF</p><p>Ref: B<br>Amount: 1.00</p>",
+    "<p>Ref: A, Amount: 5.00, Reason: NSF<div><p>Ref: B, Amount: 1.00",
+    "<p>&nbsp;<p>Ref: A<p>Amount: 5.00<p>Reason: NSF<p>Ref: B<p>Amount: 1.00",
+  )
+  mail = read(
+    "Content-Type: text/html\n\n<p>Items: 2, total amount: 6.00, reason: any</p>{notices}",
+    none,
+  )
+  expect mail.findings.map(finding => (finding.notice.item.cents, finding.reason?.value))
+    == [(500, "NSF"), (100, none)]
+  expect mail.problems == ["the amount 6.00 has no item reference"]
 }
 
 test "a broken row after a blank line in HTML or CSV is still a problem" {

@@ -2,6 +2,7 @@
 import csv
 import unicode
 import ./entry { Entry, Kind, Label, Value }
+import ./grouping { Grouping, Labeled }
 import ./item
 import ./line_endings
 
@@ -118,49 +119,41 @@ fn is_money(word: Str) -> Bool {
   (word.has('$') or word.trim_suffix(".").has('.')) and item.parse_amount(word) is not none
 }
 
-// A label that has been read, and where it stood.
-type Opening { label: Label, quote_depth: Int, is_after_blank: Bool }
-
 type Collector {
   table: Table? = none,
-  entries: List<Entry> = [],
-  current: Entry = Entry {},
-  labels: List<Label> = [],  // those of the current notice, even if they were left empty
-  awaited: Opening? = none,  // a label whose value is yet to come
-  quote_depth: Int = 0,      // that of the line that's being read
-}
+  grouping: Grouping = Grouping.new(),
+  awaited: Labeled? = none,    // a label whose value is yet to come
+  is_in_remark: Bool = false,  // that label is in a cell that doesn't start with one of ours
+  quote_depth: Int = 0,        // that of the line that's being read
 
-fn Collector.end_entry(edit self) {
-  ended = replace(edit @current, Entry {})
-  if ended.has(:reference) or ended.has(:amount) { @entries.push(ended) }
-  @labels.clear()
-}
-
-// A field begins a new notice if the current one has its label already, or is from another message.
-// After a blank line, so does any second reference or second amount.
-fn Collector.begin_field(edit self, opening: Opening) {
-  Opening { label, quote_depth, is_after_blank } = opening
-  is_second = label.kind is not :reason and @current.has(label.kind)
-  if @labels.has(label) or @current.quote_depth != quote_depth or (is_after_blank and is_second) {
-    @end_entry()
-  }
-
-  @current.quote_depth = quote_depth
-  @labels.push(label)
+  // Whether a blank line, or the start of an HTML paragraph, has come since the last label.
+  is_new_paragraph: Bool = true,
+  is_new_block: Bool = false,
 }
 
 // Ends the wait for the last label's value, and starts one for `next` if that's a label.
 fn Collector.await_value(edit self, next: Label?, is_after_blank: Bool = false) {
-  if @awaited.take() is some(left_empty) { @begin_field(left_empty) }
-  @awaited = next.map(label => Opening { label, quote_depth: @quote_depth, is_after_blank })
+  if @awaited.take() is some(left_empty) {
+    // A sentence such as `Note: it's for this reason:` only leads in to the next paragraph.
+    is_lead_in = @is_in_remark and @is_new_paragraph and left_empty.starts_paragraph
+    if not is_lead_in { @grouping.add(left_empty) }
+  }
+
+  label = next else return
+  @awaited = Labeled {
+    label,
+    quote_depth: @quote_depth,
+    is_after_blank,
+    starts_paragraph: replace(edit @is_new_paragraph, false),
+    starts_block: replace(edit @is_new_block, false),
+  }
 }
 
 // A field is quoted only if its value is, since a reply may fill in a quoted form.
 fn Collector.add_value(edit self, written: Str) {
   value = parse_value(written) else return
-  opening = @awaited.take() else return
-  @begin_field(Opening { ..opening, quote_depth: @quote_depth })
-  @current.add(opening.label, value)
+  field = @awaited.take() else return
+  @grouping.add(Labeled { ..field, value, quote_depth: @quote_depth })
 }
 
 fn Collector.add_cell(edit self, cell: Str, is_after_blank: Bool) {
@@ -179,6 +172,7 @@ fn Collector.add_cell(edit self, cell: Str, is_after_blank: Bool) {
 
   // A value runs up to the next label, so any other colon is part of it.
   @await_value(label, is_after_blank)
+  @is_in_remark = label is none
   var value = List<Str>()
   for at in 1..pieces.size {
     value.push(cuts[at]?.0 else pieces[at])
@@ -193,20 +187,19 @@ fn Collector.add_cell(edit self, cell: Str, is_after_blank: Bool) {
 // A row is one notice. If its cells don't line up it still makes an entry, so that the clerk hears
 // of it.
 fn Collector.add_row(edit self, columns: [Label?], cells: [Str], is_full: Bool) {
-  @end_entry()
-  @current.quote_depth = @quote_depth
+  var row = Entry { quote_depth: @quote_depth }
   for at, cell in cells {
     if at < columns.size and columns[at] is some(label) and parse_value(cell) is some(value) {
-      @current.add(label, value)
+      row.add(label, value)
     }
   }
 
-  is_lost = not @current.has(:reference) and not @current.has(:amount)
+  is_lost = not row.has(:reference) and not row.has(:amount)
   if is_lost and not is_full and parse_value(cells.join(" ")) is some(value) {
-    @current.add(:reference, value)
+    row.add(:reference, value)
   }
 
-  @end_entry()
+  @grouping.add_entry(row)
   @awaited = none
 }
 
@@ -218,7 +211,7 @@ fn Collector.add_line(edit self, line: Str, indent: Int, is_after_blank: Bool) {
 
   cells = split_cells(line)
   if parse_headings(cells) is some(columns) {
-    @end_entry()
+    @grouping.divide()
     @table = Table { columns, headings: spans_of(cells, line, indent) }
     return
   }
@@ -276,6 +269,9 @@ fn ReplySigns.add_line(edit self, line: Str, marks: Int) -> Bool {
 // plain text it doesn't suggest that a table has ended.
 pub const soft_blank_line = "\u{c}"
 
+// A line that stands for the start of an HTML paragraph, where there's no blank line.
+pub const block_start = "\u{1d}"
+
 // Rewrites a CSV file with tabs between its cells, which is a layout that `read` knows.
 pub fn from_csv(text: Str) -> Text {
   var reader = csv.reader_with_blank_lines(text.trim_prefix("\u{feff}"), csv.guess_separator(text))
@@ -295,6 +291,11 @@ pub fn read(text: Str, is_reply: Bool = false) -> List<Entry> {
   for written in line_endings.split(text.trim_prefix("\u{feff}").replace("\u{a0}", " ")) {
     indent = written.skip(0, ascii_set("> "))
     (marks, line) = (written[..indent].count(">"), written[indent..])
+    if line == block_start {
+      collector.is_new_block = true
+      continue
+    }
+
     if line == soft_blank_line {
       is_after_blank = true
       continue
@@ -304,10 +305,11 @@ pub fn read(text: Str, is_reply: Bool = false) -> List<Entry> {
     if marks == 0 and begins_earlier_message(line, previous) { earlier_messages += 1 }
     if is_reply and signs.add_line(line, marks) { earlier_messages += 1 }
     collector.quote_depth = earlier_messages + marks
+    if is_after_blank { collector.is_new_paragraph = true }
     collector.add_line(line, indent, is_after_blank)
     (previous, is_after_blank) = (line, line.is_blank())
   }
 
-  collector.end_entry()
-  collector.entries
+  collector.await_value(none)
+  collector.grouping.finish()
 }

@@ -55,6 +55,31 @@ test "a label that's left empty still shows where the next notice starts" {
     == ["A / 1.00 / ?", "B / 2.00 / NSF"]
 }
 
+test "a paragraph with a reference and an amount takes from above only what changes neither" {
+  notice = "\n\nAmount: 1.00\nRef: A"
+  expect found("Trace number: 7{notice}") == ["A / 1.00 / ?"]
+  expect found("Subject: Returns, reason: NSF{notice}") == ["A / 1.00 / NSF"]
+  expect found("Reason: NSF{notice}\nReason code: C") == ["A / 1.00 / C"]
+  expect found("Amount: 9.00\nReason: NSF\n\nRef: A\nAmount: 1.00")
+    == ["? / 9.00 / ?", "A / 1.00 / NSF"]
+  expect found("Amount: 9.00\nReason: NSF{notice}") == ["? / 9.00 / NSF", "A / 1.00 / ?"]
+  expect found("Item ref: X\nReason: NSF{notice}") == ["X / ? / NSF", "A / 1.00 / ?"]
+  expect found("Ref: X\nAmount: 9.00\n\nReason: NSF\nRef: A\nAmount: 1.00")
+    == ["X / 9.00 / ?", "A / 1.00 / NSF"]
+}
+
+test "nor does a paragraph take an amount that it left empty, or pass on its reason" {
+  expect found("Amount: 9.00\n\nRef: A\nAmount:") == ["? / 9.00 / ?", "A / ? / ?"]
+  expect found("Reason: Any\n\nRef: A\nAmount:\nReason: NSF\n\nRef: B\nAmount: 2.00")
+    == ["A / ? / NSF", "B / 2.00 / ?"]
+}
+
+test "a sentence that ends in a label isn't a reason that was left empty" {
+  notices = "\n\nRef: A\nAmount: 1.00\n\nReason: NSF\n\nRef: B\nAmount: 2.00"
+  expect found("Note: it's for this reason:{notices}") == ["A / 1.00 / NSF", "B / 2.00 / ?"]
+  expect found("Reason:{notices}") == ["A / 1.00 / ?", "B / 2.00 / NSF"]
+}
+
 test "other labels are passed over" {
   expect found("Our reference: 77\nRef: A\nFee amount: $15.00\nAmount: $5.00\n")
     == ["A / $5.00 / ?"]
