@@ -1349,3 +1349,67 @@ test "a total above the notices doesn't shift their amounts" with scenarios {
     2 late, 0 maybe late, 0 on time, 2 unmatched, 0 duplicate, 2 to read, 0 handled before.
     """))
 }
+
+test "rows under other headings aren't returns" with scenarios {
+  mail = [
+    from_harbor(
+      "\nReturned:\nRef    Amount   Reason\nDEP-1  $100.00  NSF\n\n"
+        + "These were paid, and are not returned:\nCheck  Paid\nDEP-2  $200.00\n"
+    ),
+    from_harbor(
+      "Content-Type: text/html\n\n<table><tr><th>Ref</th><th>Amount</th><th>Reason</th></tr>\n"
+        + "<tr><td>DEP-3</td><td>$300.00</td><td>Forgery</td></tr></table>\n<p>These were paid:</p>\n"
+        + "<table><tr><th>Check</th><th>Paid</th></tr>\n<tr><td>DEP-4</td><td>$400.00</td></tr></table>\n"
+    ),
+    from_harbor("\n{slip_for(2, "Stop payment")}", at: "Tue, 19 Jan 2027 09:00"),
+    from_harbor(
+      "\nRef    Amount   Reason\nDEP-5  $500.00  NSF\n\nDEP-6  $600.00  Altered\n\n"
+        + "Regards,\nHarbor returns desk\n"
+    ),
+  ]
+  to_read = """
+    To read by hand
+    Message  From                Subject        Problem
+          1  ops@harbor.example  Returned item  a table can't be read
+          2  ops@harbor.example  Returned item  a table can't be read
+    """
+  with_seven(mail, () => {
+    expect_report("""
+      Late returns
+      Message  Reference   Amount  Arrived                  Due by end of  Reason
+            1  DEP-1      $100.00  2027-01-15 09:00:00 EST  2027-01-14     NSF
+            2  DEP-3      $300.00  2027-01-15 09:00:00 EST  2027-01-14     Forgery
+            3  DEP-2      $200.00  2027-01-19 09:00:00 EST  2027-01-14     Stop payment
+            4  DEP-5      $500.00  2027-01-15 09:00:00 EST  2027-01-14     NSF
+            4  DEP-6      $600.00  2027-01-15 09:00:00 EST  2027-01-14     Altered
+
+      {to_read}
+
+      5 late, 0 maybe late, 0 on time, 0 unmatched, 0 duplicate, 2 to read, 0 handled before.
+      """)
+    expect_report(
+      "{to_read}\n\n0 late, 0 maybe late, 0 on time, 0 unmatched, 0 duplicate, 2 to read, 5 handled before."
+    )
+    _ = summary("{command} --dismiss 1 --dismiss 2")
+    expect summary(command).ends_with(" 0 to read, 5 handled before.")
+  })
+}
+
+test "a reply that quotes our report has no notice but the report's" with scenarios {
+  with_list(delivered(1, "{fri} 09:00", harbor) + a1, () => {
+    quote = run_command("{listed_command}{only_harbor}").stdout.replace("\n", "\n> ")
+    reply = "{delivered(2, "{fri} 15:00", harbor, "Re: Report")}\nNoted.\n\n> {quote}\n"
+    write_file("mail", concat([saved_mailbox(), reply]))
+    expect_listed("""
+      Duplicates
+      Message  Reference   Amount  From         Arrived                     Repeats
+            2  A1         $100.00  Harbor Bank  by 2027-01-15 15:00:00 EST  message 1
+
+      To read by hand
+      Message  From                Subject     Problem
+            2  ops@harbor.example  Re: Report  a table can't be read
+
+      0 late, 0 maybe late, 0 on time, 0 unmatched, 1 duplicate, 1 to read, 1 handled before.
+      """)
+  })
+}
