@@ -81,3 +81,52 @@ test "a row that's too tight to be read is listed" (order: List<Column>, rows: A
   listed = read_back(body, :left_aligned).join("\n")
   for at in 0..rows.size { expect listed.contains("R{at}X") }
 }
+
+// The columns of a table that isn't one of notices. Some have our labels.
+table Other | heading: Str | cell: Str {
+  check     | "Check"      | "P7"
+  paid      | "Paid"       | "$7.00"
+  amount    | "Amount"     | "$7.00"
+  reference | "Reference"  | "P7"
+  reason    | "Reason"     | "R01"
+  phone     | "Phone"      | "555-0100"
+  city      | "City"       | "Boston"
+}
+
+type Between = blank_line | caption | new_table
+
+fn Style.between(self, between: Between) -> Text {
+  match between {
+    :blank_line => if self is :html { "<tr><td>&nbsp;" } else { "\n" }
+    :caption => @line(["These were paid"])
+    :new_table => if self is :html { "</table>Paid:<table>" } else { "\nPaid:\n" }
+  }
+}
+
+test "only rows under our headings are notices, and other amounts are listed" (
+  order: List<Column>,
+  more: List<Other>,
+  between: Between,
+  is_followed: Bool,
+) {
+  columns = Set.of(order + [:reference, :amount, :reason]).keys()
+  var others = Set.of(more + [:check, :city]).keys()
+  if others.has(:reference) { others.retain(other => other is not :amount) }
+
+  row = Row { left_empty: [], has_address: false, above: :nothing }
+  for style in Style.all {
+    headings = style.line(columns.map(column => "{column.heading}"))
+    var body = headings + style.line(columns.map(column => row.cell(1, column, style)))
+    body.add(style.between(between) + style.line(others.map(other => "{other.heading}")))
+    body.add(style.line(others.map(other => "{other.cell}")).repeat(2))
+
+    var expected: List<Text> = ["R1 100 Why 1"]
+    if is_followed {
+      body.add(headings + style.line(columns.map(column => row.cell(2, column, style))))
+      expected.push("R2 200 Why 2")
+    }
+
+    if others.any(other => other is :paid | :amount) { expected.push("a table can't be read") }
+    expect (style, read_back(body, style)) == (style, expected)
+  }
+}
