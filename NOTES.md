@@ -112,6 +112,10 @@ None is open. The owner has settled these.
   between rows isn't shown. An HTML cell's second line goes with its neighbors' second lines. Where
   spaces divide the cells, a short row's cells go to the headings that they're flush with, or
   failing that, to the first columns.
+- A sentence, a remark with a colon and the second line of a table's headings or of a row aren't other
+  headings. A line that could be either those or a row ends the table, and is listed to read by hand.
+- Under other headings, an amount has a unit or decimals, or is in a line that would be a row of the
+  table above, with a digit in its reference. A table with none of notices above it isn't listed.
 - A line of dashes isn't a blank line. Labels are the same if their words are, so `Ref #` is `Ref`
   and `Ref no` isn't. A value runs to the end of its line or cell, or to the next label that we
   know. A comma or a semicolon before that label is left out.

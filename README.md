@@ -72,6 +72,11 @@ same labels, each once, with no blank line inside a notice. Otherwise a field ca
 before or after its own, and a blank line can split one notice in two. A line such as `Items: 2,
 total amount: $220.00` needs a blank line below it, or it's read as part of the first notice.
 
+**Other headings end a table,** and the rows under them aren't returns. If one of those has an
+amount, the message is listed with `a table can't be read` until it's dismissed. Headings are a line
+of two or more cells that are all words, such as `Check  Paid`. So a caption alone, as in `These were
+paid:`, doesn't end a table, and nor does a line with a cell such as `2027`.
+
 A return is listed as one that **may be late** when the mailbox can't settle it, as when there's
 only a quote or a forward that came after the deadline. Look up when the original came.
 

@@ -69,6 +69,9 @@ pub fn Entry.add(edit self, label: Label, written: Value) {
 
 pub fn Entry.has(self, kind: Kind) -> Bool { @fields.any(field => field.label.kind == kind) }
 
+// Whether it has no part of an item, whatever reason it has.
+pub fn Entry.is_blank(self) -> Bool { not @has(:reference) and not @has(:amount) }
+
 // Chooses between two fields of a kind. Among equals, the first written wins.
 pub fn better(first: Field?, second: Field?) -> Field? {
   some(earlier) = first else return second

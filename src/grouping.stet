@@ -102,7 +102,7 @@ pub fn Grouping.finish(take self) -> List<Entry> {
 
 fn Grouping.end_entry(edit self) {
   ended = replace(edit @current, Draft {}).entry
-  if ended.has(:reference) or ended.has(:amount) { @entries.push(ended) }
+  if not ended.is_blank() { @entries.push(ended) }
 }
 
 fn Grouping.end_paragraph(edit self) {

@@ -292,7 +292,7 @@ fn Search.add_text(
 ) -> List<Entry> {
   // A notice is checked with all of the fields that were read for it.
   claim before Finding.of(checked, _) {
-    any notice_text.read(_, _) returned entries { entries.has(checked) }
+    any notice_text.read(_, _) returned reading { reading.entries.has(checked) }
   }
 
   _ = @decode(part)  // This notes any damage, which `text_lossy` would hide.
@@ -306,13 +306,14 @@ fn Search.add_text(
     else => source
   }
 
-  entries = notice_text.read(text, in_reply)
+  notice_text.Reading { entries, has_unread_table, older_items } = notice_text.read(text, in_reply)
+  if has_unread_table { @problems.add("a table can't be read") }
   for entry in entries {
     if not plain.covers(entry) { @add_entry(entry, origin) }
   }
 
   @entries_read += entries.size
-  @older_items.extend(older_readings(entries))
+  @older_items.extend(older_readings(entries) + older_items)
   entries
 }
 

@@ -345,6 +345,7 @@ test "an older mark still settles its notice and holds its deposit" with scenari
     ("Item reference: A1\nTrace number: X\nAmount in cents: 100 (net)", 1, 0),
     ("Ref: A1:2\nAmount: $100.00", 1, 0),
     ("Ref: A1\nAmount: $100.00: NSF", 0, 1),
+    ("Ref  Amount\n\nMain  Branch\nA1  $100.00", 0, 1),
     ("Ref: A1\n\nPayer: Bob\nTrace number: X\nAmount: $100.00", 0, 1),
   )
   marked = thursday.replace("Received:", "{older_mark}Received:")

@@ -3,7 +3,7 @@ import csv
 import unicode
 import ./entry { Entry, Kind, Label, Value }
 import ./grouping { Grouping, Labeled }
-import ./item
+import ./item { Item }
 import ./line_endings
 
 // Case and punctuation don't count, so `- *Item Ref. #*` is a label.
@@ -85,7 +85,20 @@ fn spans_of(cells: [Str], line: Str, indent: Int) -> List<Span> {
   spans
 }
 
-type Table { columns: List<Label?>, headings: List<Span>, is_after_gap: Bool = false }
+// What has come since a table's last row, or its headings.
+type Since {
+  has_gap: Bool = false,    // a blank line in plain text, or the edge of an HTML table
+  has_blank: Bool = false,  // any blank line
+  has_text: Bool = false,
+}
+
+type Table {
+  columns: List<Label?>,
+  headings: List<Span>,
+  has_rows: Bool = false,
+  has_ended: Bool = false,  // other headings have come, so no more rows are notices
+  since: Since = Since {},
+}
 
 // Gaps don't show which of a short row's cells are empty, but its place under the headings may.
 // Returns the label of each cell, if each stands under one heading and is flush with it.
@@ -107,7 +120,7 @@ fn Table.labels_above(self, spans: [Span]) -> List<Label?>? {
 // Prose may follow a gap, so there a line that isn't divided into cells has to have its amount.
 fn Table.is_rough_row(self, line: Str, cells: [Str]) -> Bool {
   if not has_digit(line) { return false }
-  if cells.size > 1 or not @is_after_gap { return true }
+  if cells.size > 1 or not @since.has_gap { return true }
 
   not line.has(':')
     and line.words().list().find_where(word => is_money(word)) is some(at)
@@ -119,7 +132,78 @@ fn is_money(word: Str) -> Bool {
   (word.has('$') or word.trim_suffix(".").has('.')) and item.parse_amount(word) is not none
 }
 
+// A bare number could be anything, so this needs a unit or decimals.
+fn is_plainly_amount(cell: Str) -> Bool {
+  if item.parse_amount(cell) is not none { return not cell.bytes.all(byte => byte.is_digit()) }
+  not cell.ends_with(".") and cell.words().any(word => is_money(word))
+}
+
+// Returns the fields that a line has if it's a row.
+fn Table.read_row(self, cells: [Str], spans: [Span], quote_depth: Int) -> Entry {
+  labels = @labels_above(spans) else @columns
+  var row = Entry { quote_depth }
+  for at, cell in cells {
+    if at < labels.size and labels[at] is some(label) and parse_value(cell) is some(value) {
+      row.add(label, value)
+    }
+  }
+
+  row
+}
+
+// Whether a row could hardly be anything else, such as `Account | 1234`.
+fn is_sure_row(row: Entry) -> Bool { row.item() is some(found) and has_digit(found.reference) }
+
+fn could_be_heading(cell: Str) -> Bool {
+  is_sentence = cell.words().count() > 2 and cell[cell.size - 1] is '.' | '!' | '?'
+  is_wording = not has_digit(cell) or (cell[0].is_letter() and cell.has(' '))
+  is_wording and not is_sentence and not cell.contains(": ") and not is_plainly_amount(cell)
+}
+
+// `cells` leaves out the empty ones.
+fn Table.is_ended_by(self, cells: [Str], row: Entry, is_full: Bool) -> Bool {
+  if cells.size < 2 or not cells.all(cell => could_be_heading(cell)) { return false }
+  if cells[0].ends_with(":") and not cells[1].ends_with(":") { return false }
+  if @since.has_gap or @since.has_text { return true }
+
+  // Straight below a line of the table, this may be the rest of its cells, or a row's reason.
+  if @since.has_blank { return not (is_full and row.is_blank()) }
+  @has_rows and not row.is_blank() and not (cells.size == 2 and first_kind(cells) is some(:reason))
+}
+
+// The kind of the label that these cells start with, if they do.
+fn first_kind(cells: [Str]) -> Kind? {
+  first = try cells.first_where(cell => not cell.is_empty())
+  parse_label(first.cut(':').0)?.kind
+}
+
+// Tells other headings from the start of a notice, such as `Payer | Bob` or `Ref | ABC`, by the
+// next of the lines `below`.
+fn heads_rows(cells: [Str], below: [Str]) -> Bool {
+  line = below.first_where(written => not is_filler(unquoted(written))) else ""
+  next = split_cells(unquoted(line)).filter(cell => not cell.is_empty())
+  if first_kind(next) is not none { return false }
+
+  first_kind(cells) is none
+    or (next.size > 1 and (has_digit(next[0]) or next.any(cell => is_plainly_amount(cell))))
+}
+
+const quote_marks = ascii_set("> ")
+
+fn unquoted(line: Str) -> Str { line.trim_start_chars(quote_marks) }
+
+fn is_filler(line: Str) -> Bool {
+  line.trim_chars(ascii_set(" \t|-=+_:\u{c}\u{1d}")).is_empty()
+}
+
+pub data Reading {
+  entries: List<Entry> = [],
+  has_unread_table: Bool = false,
+  older_items: List<Item> = [],  // those of lines that older versions took for rows
+}
+
 type Collector {
+  reading: Reading = Reading {},
   table: Table? = none,
   grouping: Grouping = Grouping.new(),
   awaited: Labeled? = none,    // a label whose value is yet to come
@@ -186,16 +270,8 @@ fn Collector.add_cell(edit self, cell: Str, is_after_blank: Bool) {
 
 // A row is one notice. If its cells don't line up it still makes an entry, so that the clerk hears
 // of it.
-fn Collector.add_row(edit self, columns: [Label?], cells: [Str], is_full: Bool) {
-  var row = Entry { quote_depth: @quote_depth }
-  for at, cell in cells {
-    if at < columns.size and columns[at] is some(label) and parse_value(cell) is some(value) {
-      row.add(label, value)
-    }
-  }
-
-  is_lost = not row.has(:reference) and not row.has(:amount)
-  if is_lost and not is_full and parse_value(cells.join(" ")) is some(value) {
+fn Collector.add_row(edit self, take row: Entry, cells: [Str], is_full: Bool) {
+  if row.is_blank() and not is_full and parse_value(cells.join(" ")) is some(value) {
     row.add(:reference, value)
   }
 
@@ -203,11 +279,59 @@ fn Collector.add_row(edit self, columns: [Label?], cells: [Str], is_full: Bool) 
   @awaited = none
 }
 
-fn Collector.add_line(edit self, line: Str, indent: Int, is_after_blank: Bool) {
-  if line.trim_chars(ascii_set(" \t|-=+_:")).is_empty() {
-    if line.is_blank() and edit @table is some(table) { table.is_after_gap = true }
-    return
+// Returns whether the line is part of a table, and so has no labeled fields.
+fn Collector.add_to_table(edit self, line: Str, cells: [Str], indent: Int, below: [Str]) -> Bool {
+  edit table = @table else return false
+  filled = cells.filter(cell => not cell.is_empty())
+  first = filled.first() else return true
+  if first.trim_suffix(":").lower_ascii() is "total" | "totals" { return true }
+
+  row = table.read_row(cells, spans_of(cells, line, indent), @quote_depth)
+  is_full = cells.size == table.columns.size
+  kind = first_kind(filled)
+  if table.is_ended_by(filled, row, is_full) {
+    // These may be a row whose values can't be read.
+    is_under_row = is_full and table.since == Since {}
+    if kind is none and not table.has_ended and (is_under_row or has_digit(line)) {
+      @reading.has_unread_table = true
+    }
+
+    (table.has_ended, table.since) = (true, Since {})
+    return heads_rows(filled, below)
   }
+
+  // A labeled reference or amount ends a table, but a reason may come between its rows.
+  if kind is some(:reference | :amount) {
+    @table = none
+    return false
+  }
+
+  if kind is not none or not (is_full or table.is_rough_row(line, cells)) {
+    table.since.has_text = true
+    return false
+  }
+
+  (table.has_rows, table.since) = (true, Since {})
+  if table.has_ended {
+    if row.item() is some(found) { @reading.older_items.push(found) }
+    if is_sure_row(row) or filled.any(cell => is_plainly_amount(cell)) {
+      @reading.has_unread_table = true
+    }
+  } else {
+    @add_row(row, cells, is_full)
+  }
+
+  true
+}
+
+// `below` are the lines that follow, as they were written.
+fn Collector.add_line(edit self, line: Str, indent: Int, is_after_blank: Bool, below: [Str]) {
+  if edit @table is some(table) {
+    if is_after_blank { table.since.has_blank = true }
+    if line.is_blank() { table.since.has_gap = true }
+  }
+
+  if is_filler(line) { return }
 
   cells = split_cells(line)
   if parse_headings(cells) is some(columns) {
@@ -216,25 +340,7 @@ fn Collector.add_line(edit self, line: Str, indent: Int, is_after_blank: Bool) {
     return
   }
 
-  first = cells.first_where(cell => not cell.is_empty()) else ""
-  first_kind = parse_label(first.cut(':').0)?.kind
-
-  // A labeled reference or amount ends a table, but a reason may come between its rows.
-  if first_kind is some(:reference | :amount) { @table = none }
-  if first_kind is none and edit @table is some(table) {
-    if first.trim_suffix(":").lower_ascii() is "total" | "totals" { return }
-
-    is_full = cells.size == table.columns.size
-    if is_full or table.is_rough_row(line, cells) {
-      table.is_after_gap = false
-      if table.labels_above(spans_of(cells, line, indent)) is some(labels) {
-        return @add_row(labels, cells, is_full)
-      }
-
-      return @add_row(table.columns, cells, is_full)
-    }
-  }
-
+  if @add_to_table(line, cells, indent, below) { return }
   for at, cell in cells.filter(each_cell => not each_cell.is_empty()) {
     @add_cell(cell, is_after_blank and at == 0)
   }
@@ -285,11 +391,13 @@ pub fn from_csv(text: Str) -> Text {
   lines
 }
 
-pub fn read(text: Str, is_reply: Bool = false) -> List<Entry> {
+pub fn read(text: Str, is_reply: Bool = false) -> Reading {
   var collector = Collector {}, earlier_messages = 0, previous = "", is_after_blank = false
   var signs = ReplySigns {}
-  for written in line_endings.split(text.trim_prefix("\u{feff}").replace("\u{a0}", " ")) {
-    indent = written.skip(0, ascii_set("> "))
+  cleaned = text.trim_prefix("\u{feff}").replace("\u{a0}", " ")
+  lines = line_endings.split(cleaned)
+  for at, written in lines {
+    indent = written.skip(0, quote_marks)
     (marks, line) = (written[..indent].count(">"), written[indent..])
     if line == block_start {
       collector.is_new_block = true
@@ -306,10 +414,10 @@ pub fn read(text: Str, is_reply: Bool = false) -> List<Entry> {
     if is_reply and signs.add_line(line, marks) { earlier_messages += 1 }
     collector.quote_depth = earlier_messages + marks
     if is_after_blank { collector.is_new_paragraph = true }
-    collector.add_line(line, indent, is_after_blank)
+    collector.add_line(line, indent, is_after_blank, lines[at + 1..])
     (previous, is_after_blank) = (line, line.is_blank())
   }
 
   collector.await_value(none)
-  collector.grouping.finish()
+  Reading { ..collector.reading, entries: collector.grouping.finish() }
 }

@@ -1,7 +1,7 @@
 import ./item { Item }
 
 fn found(text: Str) -> List<Text> {
-  read(text).map(entry => {
+  read(text).entries.map(entry => {
     amounts = if entry.has(:amount) {
       entry.amounts().map(amount => amount.value).join(" & ")
     } else {
@@ -89,10 +89,11 @@ test "other labels are passed over" {
 test "a notice that lacks a field is kept, and has no item" {
   text = "Ref: A\nAmount:\nAccount: 12\nRef: B\nAmount: $2.00\nAmount: $3.00\n"
   expect found(text) == ["A / ? / ?", "B / $2.00 / ?", "? / $3.00 / ?"]
-  expect read(text).map(entry => entry.item()) == [none, Item { reference: "B", cents: 200 }, none]
+  expect read(text).entries.map(entry => entry.item())
+    == [none, Item { reference: "B", cents: 200 }, none]
 }
 
-fn depths(text: Str) -> List<Int> { read(text).map(entry => entry.quote_depth) }
+fn depths(text: Str) -> List<Int> { read(text).entries.map(entry => entry.quote_depth) }
 
 test "notices are read at any depth of quoting, and their fields aren't mixed" {
   text = "Amount: 9.00\n> Ref: A\n> Amount: 1.00\n> > Ref: B\n>>Amount: 2.00\nRef: C\nAmount: 3.00"
@@ -138,6 +139,31 @@ test "labeled fields end a table, and aren't taken for its headings" {
   expect found(text) == ["A-1 / 1.00 / ?", "B-2 / 2.00 / ?", "C-3 / 3.00 / ?"]
 }
 
+test "a table goes on past a remark, or the second line of its headings or of a row" {
+  (top, first) = ("Ref | Amount | Payer | Reason\n", "A-1 | 1.00 | Ann\n")
+  start = each(
+    "{top}\t\t(name)\t(if any)\n{first}",
+    "{top}{first}\t\tElm St\tfunds\n",
+    "{top}{first}Reason | NSF\n",
+    "{top}{first}\nNote:  see below\n",
+    "{top}{first}\nThat was all.  Now there are more.\n",
+  )
+  text = "{start}B-2 | 2.00 | Bob | NSF"
+  expect found(text) == ["A-1 / 1.00 / ?", "B-2 / 2.00 / NSF"] and not read(text).has_unread_table
+}
+
+test "a line that may be headings or a row is listed, and so is a row with a bare number below it" {
+  rest = each("Pending  Unknown", "\nDep 2  Unknown", "\nCheck  Paid\nB-2  200")
+  text = "Ref  Amount\nA-1  1.00\n{rest}"
+  expect found(text) == ["A-1 / 1.00 / ?"] and read(text).has_unread_table
+}
+
+test "labeled fields with no digits aren't lost as other headings" {
+  notice = each("Ref | B\nAmount | 2.00\nReason | NSF", "Reason | NSF\nRef | B\nAmount | 2.00")
+  text = "Ref  Amount\nA-1  1.00\n\n{notice}"
+  expect found(text) == ["A-1 / 1.00 / ?", "B / 2.00 / NSF"] and not read(text).has_unread_table
+}
+
 test "a row that doesn't line up isn't dropped" {
   expect found("Ref  Amount\nA-1 1.00\n") == ["A-1 1.00 / ? / ?"]
   expect found("Date  Ref  Amount\n1/5 A-1 1.00\n") == ["1/5 A-1 1.00 / ? / ?"]
@@ -162,7 +188,7 @@ table Piece | text: Str {
 }
 
 test "any jumble of labels gives entries that have something to show" (pieces: List<Piece>) {
-  entries = read(pieces.map(piece => piece.text).join(""))
+  entries = read(pieces.map(piece => piece.text).join("")).entries
   expect entries.all(entry => entry.has(:reference) or entry.has(:amount))
 }
 
