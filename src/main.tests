@@ -1414,3 +1414,41 @@ test "a reply that quotes our report has no notice but the report's" with scenar
       """)
   })
 }
+
+test "no return vanishes from a table" with scenarios {
+  mail = [
+    "\nRef    Amount   Reason\nDEP-1  $100.00  NSF\n  Item ref: DEP-1\nDEP-2  $200.00  Closed\n",
+    "\nReason           | Ref   | Amount\nNSF              | DEP-3 | 300.00\n"
+      + "Reason code: R01 | DEP-4 | 400.00\n",
+    "\nItem reference | DEP-5   | DEP-6\nAmount         | $500.00 | $600.00\n",
+    "\nItem reference | DEP-7   | Branch  | 12\nAmount         | $700.00 | Account | 4471\n",
+  ]
+  with_seven(mail.map(body => from_harbor(body)), () => expect_report("""
+    Late returns
+    Message  Reference   Amount  Arrived                  Due by end of  Reason
+          1  DEP-1      $100.00  2027-01-15 09:00:00 EST  2027-01-14     NSF
+          1  DEP-2      $200.00  2027-01-15 09:00:00 EST  2027-01-14     Closed
+          2  DEP-3      $300.00  2027-01-15 09:00:00 EST  2027-01-14     NSF
+          2  DEP-4      $400.00  2027-01-15 09:00:00 EST  2027-01-14     Reason code: R01
+          3  DEP-5      $500.00  2027-01-15 09:00:00 EST  2027-01-14
+          4  DEP-7      $700.00  2027-01-15 09:00:00 EST  2027-01-14
+
+    To read by hand
+    Message  From                Subject        Problem
+          3  ops@harbor.example  Returned item  a table can't be read
+
+    6 late, 0 maybe late, 0 on time, 0 unmatched, 0 duplicate, 1 to read, 0 handled before.
+    """))
+}
+
+test "nor does a tight row after a blank line, or a row whose cells hold tables" with scenarios {
+  rest = each(
+    "\nPayer      Ref    Amount\nAl         DEP-1  100.00\n\nBob Smiths DEP-2 1200.00\n",
+    "Content-Type: text/html\n\n<table><tr><th>Ref<th>Amount\n<tr><td>DEP-1<td>100.00\n"
+      + "<tr><td><table><tr><td>DEP-2</table><td><table><tr><td>200.00</table>\n</table>\n",
+  )
+  with_seven([from_harbor(rest)], () => {
+    expect summary(command)
+      == "1 late, 0 maybe late, 0 on time, 0 unmatched, 0 duplicate, 1 to read, 0 handled before."
+  })
+}
