@@ -11,8 +11,8 @@ table Column | heading: Str {
 }
 
 type Style = left_aligned | right_aligned | bars | html | csv
-type Above = nothing | blank_line | remark
-data Row { left_empty: List<Column>, has_address: Bool, above: Above }
+type Above = nothing | blank_line | remark | reference_note | reference_pair
+data Row { left_empty: List<Column>, has_address: Bool, has_code: Bool = false, above: Above }
 type Rows = List<Row> where 1 <= it.size <= 4
 
 fn Row.cell(self, number: Int, column: Column, style: Style) -> Text {
@@ -20,7 +20,7 @@ fn Row.cell(self, number: Int, column: Column, style: Style) -> Text {
     :reference => "R{number}"
     :amount => "${number}.00"
     _ if @left_empty.has(column) => ""
-    :reason => "Why {number}"
+    :reason => if @has_code { "Reason code: R0{number}" } else { "Why {number}" }
     :account => "123{number}"
     :payer => if @has_address and style is :html { "Zoë Lee<br>1 Elm St" } else { "Zoë Lee" }
   }
@@ -41,6 +41,8 @@ fn Style.write(self, above: Above) -> Text {
     :nothing => ""
     :blank_line => "\n"
     :remark => @line(["Reason: see above"])
+    :reference_note => @line(["Item ref: R1"])
+    :reference_pair => @line(["Item ref", "R1"])
   }
 }
 
@@ -68,7 +70,8 @@ test "every row is read with its own fields" (order: List<Column>, rows: Rows) {
   }
 }
 
-type Aboves = List<Above> where 1 <= it.size <= 4
+type Aboves = List<Above>
+  where 1 <= it.size <= 4 and it.all(above => above is :nothing | :blank_line | :remark)
 
 test "a row that's too tight to be read is listed" (order: List<Column>, rows: Aboves) {
   columns = Set.of(order + [:reference, :amount]).keys()
@@ -129,4 +132,47 @@ test "only rows under our headings are notices, and other amounts are listed" (
     if others.any(other => other is :paid | :amount) { expected.push("a table can't be read") }
     expect (style, read_back(body, style)) == (style, expected)
   }
+}
+
+type Flaw = sound | tight | no_amount | bad_amount
+
+// A message that's listed for one row would excuse the loss of another, so this has just one odd
+// row.
+test "a row is reported, or its message is listed, whatever is wrong with it or above it" (
+  order: List<Column>,
+  row: Row,
+  also_above: Above,
+  flaw: Flaw,
+) {
+  columns = Set.of(order + [:reference, :amount]).keys()
+  first = Row { left_empty: [], has_address: false, above: :nothing }
+  for style in Style.all {
+    cells = columns.map(column => match (column, flaw) {
+      (:amount, :no_amount) => ""
+      (:amount, :bad_amount) => "unknown"
+      else => row.cell(2, column, style)
+    })
+
+    if flaw is :no_amount and cells.count(cell => not cell.is_empty()) == 1 { continue }
+    var body = style.line(columns.map(column => "{column.heading}"))
+    body.add(style.line(columns.map(column => first.cell(1, column, style))))
+    body.add(style.write(also_above) + style.write(row.above))
+    body.add(style.line(if flaw is :tight { [cells.join(" ").replace("  ", " ")] } else { cells }))
+    expect (style, read_back(body, style).size > 1) == (style, true)
+  }
+}
+
+test "a table on its side gives its first notice, and is listed if it has more" {
+  (style, count, unit) = (each(Style.all), each(1..=3), each("$", ""))
+  references = List.filled_by(count, at => "R{at + 1}")
+  amounts =
+    List.filled_by(count, at => if at > 0 and each(false, true) { "" } else { "{unit}{at + 1}" })
+  lines: List<Text> = [
+    style.line(["Item reference"] + references),
+    style.line(["Amount"] + amounts),
+  ]
+  body =
+    each("", "{style.line(["Ref", "Amount", "Reason"])}\n") + each(lines, lines.reversed()).join("")
+  problems: List<Text> = if count > 1 { ["a table can't be read"] } else { [] }
+  expect read_back(body, style) == ["R1 100 "] + problems
 }
