@@ -62,6 +62,8 @@ None is open. The owner has settled these.
 17. That report has no row for another correspondent's notice.
 18. Its marks never keep a deposit from a match that it leaves out.
 19. Text above a blank line never changes a complete notice's own reference, amount or reason.
+20. Every row in a table of notices, except a total, is reported, or its message is listed to read by
+    hand. README.md's limits say which lines aren't known for rows.
 
 ## Other rules
 - A notice that arrives at 00:00:00 exactly isn't after midnight, so it's on time.
@@ -116,6 +118,8 @@ None is open. The owner has settled these.
   headings. A line that could be either those or a row ends the table, and is listed to read by hand.
 - Under other headings, an amount has a unit or decimals, or is in a line that would be a row of the
   table above, with a digit in its reference. A table with none of notices above it isn't listed.
+- Below a blank line and a labeled reference or amount, a table's next row needs a digit in its
+  reference and an amount that can be read. Any other that has either is listed to read by hand.
 - A line of dashes isn't a blank line. Labels are the same if their words are, so `Ref #` is `Ref`
   and `Ref no` isn't. A value runs to the end of its line or cell, or to the next label that we
   know. A comma or a semicolon before that label is left out.

@@ -77,6 +77,11 @@ amount, the message is listed with `a table can't be read` until it's dismissed.
 of two or more cells that are all words, such as `Check  Paid`. So a caption alone, as in `These were
 paid:`, doesn't end a table, and nor does a line with a cell such as `2027`.
 
+**A table goes on past labeled lines,** such as `Item ref: DEP-1`. A line among them that may be a row,
+but can't be read as one, gets its message listed. So does a table on its side, of which only the first
+notice is read. It's known by a second amount straight after an amount, or a second reference that
+differs from the first only in its digits.
+
 A return is listed as one that **may be late** when the mailbox can't settle it, as when there's
 only a quote or a forward that came after the deadline. Look up when the original came.
 
@@ -138,6 +143,10 @@ The report may give no warning of these.
   the same amount, only one is reported.
 - Mail that's appended with no line break before it joins the last message, and takes its time.
 - A table's row that starts with just `Total` is skipped, even if that's the payer.
+- A row with no amount that can be read may pass for other text. That happens if it has no digit, or
+  if it follows a gap or a labeled line and has only single spaces between its cells.
+- A row with single spaces between its cells passes for prose there too, if it ends with a period or
+  has a colon that isn't a reason's.
 - A quote with no `>` marks, and no introduction such as mail programs write, counts as a new notice
   that arrived with its message.
 - If a correspondent's attached message has no date, and a colleague's cover note that isn't a `Fwd:`

@@ -199,6 +199,7 @@ test "a reference and a reason are read whole, whatever is inside them" (joiners
 type Remark =
   | prose
   | blank_line
+  | empty_table
   | field(Label)
   | empty_field(Label)
   | sentence(Label)
@@ -208,6 +209,7 @@ fn Remark.text(self) -> Text {
   match self {
     :prose => "Good morning"
     :blank_line => ""
+    :empty_table => "Ref | Amount"
     :field(label) => "{label.text}: 999"
     :empty_field(label) => "{label.text}:"
     :sentence(label) => "Items returned: 2, total {label.text}: 999"
@@ -241,7 +243,7 @@ test "text above a blank line never changes a notice's own reference, amount or 
 
     // A notice that has no reason may take one from above.
     found = read_back(notices, layout, layout.above(remarks.map(remark => remark.text())))
-      .filter(line => line.starts_with("R"))
+      .filter(line => line[0] == 'R' and line[1].is_digit())
       .map(line => if has_reason { line } else { "{line.words().list()[..2].join(" ")} -" })
     expect (layout, found) == (layout, model(notices))
   }

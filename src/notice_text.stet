@@ -1,7 +1,7 @@
 // Finds return notices in plain text, by the labels on their fields or above their columns.
 import csv
 import unicode
-import ./entry { Entry, Kind, Label, Value }
+import ./entry { Entry, Field, Kind, Label, Value }
 import ./grouping { Grouping, Labeled }
 import ./item { Item }
 import ./line_endings
@@ -38,6 +38,8 @@ fn split_cells(line: Str) -> List<Str> {
 }
 
 fn has_digit(text: Str) -> Bool { text.bytes.any(byte => byte.is_digit()) }
+
+fn count_numbers(line: Str) -> Int { line.words().list().count(word => has_digit(word)) }
 
 // Tells a value such as `A-1` or `USD 5` from a heading such as `Account (last 4)`.
 fn looks_like_value(cell: Str) -> Bool {
@@ -90,7 +92,12 @@ type Since {
   has_gap: Bool = false,    // a blank line in plain text, or the edge of an HTML table
   has_blank: Bool = false,  // any blank line
   has_text: Bool = false,
+  has_fields: Bool = false,  // a labeled reference or amount
+  has_pairs: Bool = false,   // in this paragraph, a label with no colon, as in `Ref | A-1`
 }
+
+// Whether this may be a notice of its own, or what follows one, and not a note on a row.
+fn Since.has_notice(self) -> Bool { @has_fields and @has_blank }
 
 type Table {
   columns: List<Label?>,
@@ -117,15 +124,44 @@ fn Table.labels_above(self, spans: [Span]) -> List<Label?>? {
   labels
 }
 
-// Prose may follow a gap, so there a line that isn't divided into cells has to have its amount.
+// Prose may follow a gap or a field, so there a line that isn't divided into cells has to have its
+// amount.
 fn Table.is_rough_row(self, line: Str, cells: [Str]) -> Bool {
-  if not has_digit(line) { return false }
-  if cells.size > 1 or not @since.has_gap { return true }
+  has_digit(line)
+    and (cells.size > 1 or not (@since.has_gap or @since.has_fields) or @is_tight_row(line))
+}
 
-  not line.has(':')
-    and line.words().list().find_where(word => is_money(word)) is some(at)
-    and at < @columns.size
-    and @columns[at]?.kind == Kind.amount
+fn Table.column_of(self, kind: Kind) -> Size? {
+  @columns.find_where(column => column?.kind == kind)
+}
+
+// Whether a line has the words of a row, with only a space between its cells.
+fn Table.is_tight_row(self, line: Str) -> Bool {
+  if line.cut_text(": ") is (start, some(_))
+      and not (@column_of(:reason) is not none
+        and cut_last_label(" {start}")?.1.kind == Kind.reason) {
+    return false
+  }
+
+  words = line.words().list()
+  (some(reference), some(amount)) =
+    (@column_of(:reference), @column_of(:amount)) else panic("a table has both columns")
+  numbers = count_numbers(line)
+  for at, word in words {
+    if is_money(word) {
+      if at < @columns.size and @columns[at]?.kind == Kind.amount { return true }
+      if numbers > 1 and not line.trim().ends_with(".") and not line.starts_with("Total") {
+        return true
+      }
+    } else if item.parse_amount(word) is not none
+        and words.get(at - amount + reference) is some(other) {
+      if has_digit(other) and other[0].is_letter() and not line.trim().ends_with(".") {
+        return true
+      }
+    }
+  }
+
+  false
 }
 
 fn is_money(word: Str) -> Bool {
@@ -134,8 +170,11 @@ fn is_money(word: Str) -> Bool {
 
 // A bare number could be anything, so this needs a unit or decimals.
 fn is_plainly_amount(cell: Str) -> Bool {
-  if item.parse_amount(cell) is not none { return not cell.bytes.all(byte => byte.is_digit()) }
-  not cell.ends_with(".") and cell.words().any(word => is_money(word))
+  item.parse_amount(cell) is not none and not cell.bytes.all(byte => byte.is_digit())
+}
+
+fn has_amount(cell: Str) -> Bool {
+  is_plainly_amount(cell) or (not cell.ends_with(".") and cell.words().any(word => is_money(word)))
 }
 
 // Returns the fields that a line has if it's a row.
@@ -152,12 +191,16 @@ fn Table.read_row(self, cells: [Str], spans: [Span], quote_depth: Int) -> Entry 
 }
 
 // Whether a row could hardly be anything else, such as `Account | 1234`.
-fn is_sure_row(row: Entry) -> Bool { row.item() is some(found) and has_digit(found.reference) }
+fn is_sure_row(row: Entry) -> Bool { has_numbered_reference(row) and row.item() is not none }
+
+fn has_numbered_reference(row: Entry) -> Bool {
+  row.reference() is some(reference) and has_digit(reference)
+}
 
 fn could_be_heading(cell: Str) -> Bool {
   is_sentence = cell.words().count() > 2 and cell[cell.size - 1] is '.' | '!' | '?'
   is_wording = not has_digit(cell) or (cell[0].is_letter() and cell.has(' '))
-  is_wording and not is_sentence and not cell.contains(": ") and not is_plainly_amount(cell)
+  is_wording and not is_sentence and not cell.contains(": ") and not has_amount(cell)
 }
 
 // `cells` leaves out the empty ones.
@@ -177,6 +220,91 @@ fn first_kind(cells: [Str]) -> Kind? {
   parse_label(first.cut(':').0)?.kind
 }
 
+// Whether a cell starts with one of our labels, or with other words and a colon.
+fn is_labeled(cell: Str) -> Bool {
+  (name, rest) = cell.cut(':')
+  parse_label(name) is not none
+    or (rest is some(value)
+      and not has_digit(name)
+      and (value.is_empty() or value.starts_with(" ")))
+}
+
+// Whether any of these cells has the label of a reference or an amount.
+fn has_item_label(cells: [Str]) -> Bool {
+  for at, cell in cells {
+    pieces = cell.split(':').list()
+    is_last_word = at > 0 and at + 1 == cells.size and pieces.size == 1
+    if not is_last_word and parse_label(pieces[0])?.kind is some(:reference | :amount) {
+      return true
+    }
+
+    for middle in 1..pieces.size - 1 {
+      if cut_last_label(pieces[middle])?.1.kind is some(:reference | :amount) { return true }
+    }
+  }
+
+  false
+}
+
+fn has_label_and_value(cell: Str) -> Bool {
+  is_labeled(cell) and cell.has(':') and not cell.ends_with(":")
+}
+
+// Whether a line among a table's rows is labeled fields, and not the `row` that it would make.
+// `cells` leaves out the empty ones, and `is_awaited` says that a reference or an amount has no
+// value yet.
+fn Table.is_field_line(self, cells: [Str], row: Entry, is_full: Bool, is_awaited: Bool) -> Bool {
+  kind = first_kind(cells)
+  is_apart = @has_ended or @since.has_blank or @since.has_fields
+  if kind is none and not is_apart { return false }
+
+  values = row.fields.filter(field => field.label.kind is not :reason)
+  has_values =
+    values.any(field => has_digit(field.value)) and not values.any(field => is_labeled(field.value))
+  is_sure = has_values and is_sure_row(row)
+  if kind is some(:reference | :amount) {
+    return not (is_sure and is_full and has_label_and_value(cells[0]))
+  }
+
+  if is_sure { return false }
+  if is_awaited or has_item_label(cells) { return true }
+  if is_labeled(cells[0]) { return not (has_values and has_label_and_value(cells[0])) }
+
+  @since.has_pairs and not has_digit(cells[0]) and not has_numbered_reference(row)
+}
+
+// Whether a line of fields may be a row all the same.
+fn Table.may_hide_row(self, cells: [Str], row: Entry) -> Bool {
+  line = cells.join(" ")
+  if count_numbers(line) > 1 and not has_item_label(cells) and @is_tight_row(line) { return true }
+
+  has_label_and_value(cells[0])
+    and not cells[1..].any(cell => is_labeled(cell))
+    and not row.readable_amounts().is_empty()
+}
+
+fn Since.add_fields(edit self, cells: [Str]) {
+  @has_text = true
+  if has_item_label(cells) { @has_fields = true }
+  if cells.size > 1 and parse_label(cells[0]) is not none and (@has_fields or @has_blank) {
+    @has_pairs = true
+  }
+}
+
+// Whether the cell after a field's value is another of its kind, as in a table that's on its side.
+fn is_second_value(field: Field, cell: Str) -> Bool {
+  is_alike = has_digit(cell)
+    and has_digit(field.value)
+    and without_digits(cell) == without_digits(field.value)
+  match field.label.kind {
+    :reference => is_alike
+    :amount => item.parse_amount(field.value) is not none and (is_alike or is_plainly_amount(cell))
+    :reason => false
+  }
+}
+
+fn without_digits(text: Str) -> List<u8> { text.bytes.filter(byte => not byte.is_digit()) }
+
 // Tells other headings from the start of a notice, such as `Payer | Bob` or `Ref | ABC`, by the
 // next of the lines `below`.
 fn heads_rows(cells: [Str], below: [Str]) -> Bool {
@@ -185,7 +313,7 @@ fn heads_rows(cells: [Str], below: [Str]) -> Bool {
   if first_kind(next) is not none { return false }
 
   first_kind(cells) is none
-    or (next.size > 1 and (has_digit(next[0]) or next.any(cell => is_plainly_amount(cell))))
+    or (next.size > 1 and (has_digit(next[0]) or next.any(cell => has_amount(cell))))
 }
 
 const quote_marks = ascii_set("> ")
@@ -208,6 +336,7 @@ type Collector {
   grouping: Grouping = Grouping.new(),
   awaited: Labeled? = none,    // a label whose value is yet to come
   is_in_remark: Bool = false,  // that label is in a cell that doesn't start with one of ours
+  last_field: Field? = none,   // the one that the last cell ended with, in this line
   quote_depth: Int = 0,        // that of the line that's being read
 
   // Whether a blank line, or the start of an HTML paragraph, has come since the last label.
@@ -223,6 +352,7 @@ fn Collector.await_value(edit self, next: Label?, is_after_blank: Bool = false) 
     if not is_lead_in { @grouping.add(left_empty) }
   }
 
+  @last_field = none
   label = next else return
   @awaited = Labeled {
     label,
@@ -237,6 +367,7 @@ fn Collector.await_value(edit self, next: Label?, is_after_blank: Bool = false) 
 fn Collector.add_value(edit self, written: Str) {
   value = parse_value(written) else return
   field = @awaited.take() else return
+  @last_field = Field { label: field.label, value }
   @grouping.add(Labeled { ..field, value, quote_depth: @quote_depth })
 }
 
@@ -251,6 +382,10 @@ fn Collector.add_cell(edit self, cell: Str, is_after_blank: Bool) {
 
   has_unknown_label = cell.contains(": ") or cell.ends_with(":")
   if label is none and cuts.all(cut => cut is none) and not has_unknown_label {
+    if @last_field.take() is some(field) and is_second_value(field, cell) {
+      @reading.has_unread_table = true
+    }
+
     return @add_value(cell)
   }
 
@@ -275,6 +410,10 @@ fn Collector.add_row(edit self, take row: Entry, cells: [Str], is_full: Bool) {
     row.add(:reference, value)
   }
 
+  if row.is_blank() and cells.any(cell => is_plainly_amount(cell)) {
+    @reading.has_unread_table = true
+  }
+
   @grouping.add_entry(row)
   @awaited = none
 }
@@ -288,46 +427,67 @@ fn Collector.add_to_table(edit self, line: Str, cells: [Str], indent: Int, below
 
   row = table.read_row(cells, spans_of(cells, line, indent), @quote_depth)
   is_full = cells.size == table.columns.size
-  kind = first_kind(filled)
   if table.is_ended_by(filled, row, is_full) {
     // These may be a row whose values can't be read.
     is_under_row = is_full and table.since == Since {}
-    if kind is none and not table.has_ended and (is_under_row or has_digit(line)) {
+    if first_kind(filled) is none
+        and not table.has_ended
+        and not table.since.has_notice()
+        and (is_under_row or has_digit(line)) {
       @reading.has_unread_table = true
     }
 
-    (table.has_ended, table.since) = (true, Since {})
-    return heads_rows(filled, below)
-  }
-
-  // A labeled reference or amount ends a table, but a reason may come between its rows.
-  if kind is some(:reference | :amount) {
-    @table = none
-    return false
-  }
-
-  if kind is not none or not (is_full or table.is_rough_row(line, cells)) {
-    table.since.has_text = true
-    return false
-  }
-
-  (table.has_rows, table.since) = (true, Since {})
-  if table.has_ended {
-    if row.item() is some(found) { @reading.older_items.push(found) }
-    if is_sure_row(row) or filled.any(cell => is_plainly_amount(cell)) {
-      @reading.has_unread_table = true
+    table.has_ended = true
+    if not table.since.has_pairs and heads_rows(filled, below) {
+      table.since = Since {}
+      return true
     }
-  } else {
+
+    table.since.add_fields(filled)
+    return false
+  }
+
+  is_awaited = @awaited?.label.kind is some(:reference | :amount)
+  is_fields = table.is_field_line(filled, row, is_full, is_awaited)
+  is_row = not is_fields and (is_full or table.is_rough_row(line, cells))
+  if is_row and not table.has_ended and (is_sure_row(row) or not table.since.has_notice()) {
+    (table.has_rows, table.since) = (true, Since {})
     @add_row(row, cells, is_full)
+    return true
   }
 
-  true
+  if row.item() is some(found) { @reading.older_items.push(found) }
+  is_unread = if is_fields {
+    table.may_hide_row(filled, row)
+  } else if not is_row {
+    (not table.since.has_gap and has_amount(line))
+      or (not table.since.has_notice() and item.parse_amount(line.trim()) is not none)
+  } else if table.has_ended {
+    is_sure_row(row) or filled.any(cell => has_amount(cell))
+  } else {
+    filled.size == 1
+      or has_numbered_reference(row)
+      or not row.readable_amounts().is_empty()
+      or filled.any(cell => has_amount(cell))
+  }
+
+  if is_unread { @reading.has_unread_table = true }
+  if is_row and table.has_ended {
+    table.since = Since {}
+    return true
+  }
+
+  table.since.add_fields(filled)
+  false
 }
 
 // `below` are the lines that follow, as they were written.
 fn Collector.add_line(edit self, line: Str, indent: Int, is_after_blank: Bool, below: [Str]) {
   if edit @table is some(table) {
-    if is_after_blank { table.since.has_blank = true }
+    if is_after_blank {
+      (table.since.has_blank, table.since.has_pairs) = (true, false)
+    }
+
     if line.is_blank() { table.since.has_gap = true }
   }
 
@@ -341,6 +501,8 @@ fn Collector.add_line(edit self, line: Str, indent: Int, is_after_blank: Bool, b
   }
 
   if @add_to_table(line, cells, indent, below) { return }
+
+  @last_field = none
   for at, cell in cells.filter(each_cell => not each_cell.is_empty()) {
     @add_cell(cell, is_after_blank and at == 0)
   }

@@ -164,6 +164,25 @@ test "labeled fields with no digits aren't lost as other headings" {
   expect found(text) == ["A-1 / 1.00 / ?", "B / 2.00 / NSF"] and not read(text).has_unread_table
 }
 
+test "a notice's other fields aren't rows of a table above it" {
+  top = each("Ref  Amount", "Ref  Amount  Reason")
+  notice = each(
+    "Reason:  NSF\nAccount:  1234\nRef:  B-2\nAmount:  2.00\nFee:  $15.00",
+    "Ref | B-2\nAccount | 1234\nPayer | Bob\nAmount | 2.00\nFee | $15.00\nReason | NSF",
+    "Ref\nB-2\nAmount\n2.00\nReason\nNSF",
+    "Date: 1/5  Ref: B-2\nAmount: 2.00  Reason: NSF",
+  )
+  text =
+    "{top}\nA-1  1.00\n\n{notice}\n\nA fee of $15.00 is due.\nAnn Lee  555-0100\nBoston MA 02110"
+  expect found(text) == ["A-1 / 1.00 / ?", "B-2 / 2.00 / NSF"] and not read(text).has_unread_table
+}
+
+test "a row that's tight, or broken in two, is listed below a blank line or a note" {
+  rest = each("\nBob Smith B-2 200", "Item ref: A-1\n$2.00 Bob\n1 Elm St B-2")
+  text = "Payer  Ref  Amount\nAnn  A-1  1.00\n{rest}"
+  expect read(text).has_unread_table or found(text).any(line => line.contains("B-2"))
+}
+
 test "a row that doesn't line up isn't dropped" {
   expect found("Ref  Amount\nA-1 1.00\n") == ["A-1 1.00 / ? / ?"]
   expect found("Date  Ref  Amount\n1/5 A-1 1.00\n") == ["1/5 A-1 1.00 / ? / ?"]
