@@ -1,7 +1,8 @@
 // Turns HTML mail into the plain text that notice_text reads. A table's row becomes a line with
 // tabs between its cells, and a blockquote's lines get > marks.
 import html
-import ./notice_text { block_start, soft_blank_line }
+import ./cells { block_start, soft_blank_line }
+import ./table_text
 
 // A line that's quoted more deeply gets no more marks, so that nesting can't blow up the text.
 const max_marks = 20
@@ -40,7 +41,7 @@ fn Writer.end_line(edit self) {
   for line in side_by_side(replace(edit @line, "")) {
     if not line.is_blank() {
       @text.add("{"> ".repeat(min(@quote_depth, max_marks))}{line}\n")
-      if line.has('\t') and notice_text.has_headings(line) { @is_under_headings = true }
+      if line.has('\t') and table_text.has_headings(line) { @is_under_headings = true }
     } else if not line.is_empty() {
       @add_blank_line()
     }

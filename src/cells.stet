@@ -1,0 +1,104 @@
+// Divides a line into cells, and tells what a cell has: a label, a value or an amount.
+import unicode
+import ./entry { Kind, Label, Value }
+import ./item
+
+// Case and punctuation don't count, so `- *Item Ref. #*` is a label.
+pub fn parse_label(text: Str) -> Label? {
+  lower = text.lower_ascii()
+  words = lower.split_in(ascii_set(" _-*.#()")).filter(word => not word.is_empty())
+  Label.from_name(words.join("_"))
+}
+
+pub fn parse_value(text: Str) -> Value? { Value.of(unicode.trim(text.trim_chars(ascii_set(" *")))) }
+
+// Splits `A-1, Amount` into the value `A-1` and the label that follows it.
+pub fn cut_last_label(text: Str) -> (Str, Label)? {
+  words = text.split(' ').list()
+  for count in reverse 1..min(words.size, max_label_words + 1) {
+    ending = words.last_items(count).join(" ")
+    label = parse_label(ending) else continue
+    return (text[..text.size - ending.size].trim_chars(ascii_set(" ,;")), label)
+  }
+
+  none
+}
+
+const max_label_words = 3
+
+pub const dividers = ascii_set("\t|")
+
+// Splits a line at its tabs or bars, or if it has none, at its wide gaps.
+pub fn split_cells(line: Str) -> List<Str> {
+  if line.find_in(dividers) is not none { return line.split_in(dividers).map(cell => cell.trim()) }
+  line.split_text("  ").map(cell => cell.trim()).filter(cell => not cell.is_empty())
+}
+
+pub fn has_digit(text: Str) -> Bool { text.bytes.any(byte => byte.is_digit()) }
+
+pub fn count_numbers(line: Str) -> Int { line.words().list().count(word => has_digit(word)) }
+
+pub fn is_money(word: Str) -> Bool {
+  (word.has('$') or word.trim_suffix(".").has('.')) and item.parse_amount(word) is not none
+}
+
+// A bare number could be anything, so this needs a unit or decimals.
+pub fn is_plainly_amount(cell: Str) -> Bool {
+  item.parse_amount(cell) is not none and not cell.bytes.all(byte => byte.is_digit())
+}
+
+pub fn has_amount(cell: Str) -> Bool {
+  is_plainly_amount(cell) or (not cell.ends_with(".") and cell.words().any(word => is_money(word)))
+}
+
+// The kind of the label that these cells start with, if they do.
+pub fn first_kind(cells: [Str]) -> Kind? {
+  first = try cells.first_where(cell => not cell.is_empty())
+  parse_label(first.cut(':').0)?.kind
+}
+
+// Whether a cell starts with one of our labels, or with other words and a colon.
+pub fn is_labeled(cell: Str) -> Bool {
+  (name, rest) = cell.cut(':')
+  parse_label(name) is not none
+    or (rest is some(value)
+      and not has_digit(name)
+      and (value.is_empty() or value.starts_with(" ")))
+}
+
+// Whether any of these cells has the label of a reference or an amount.
+pub fn has_item_label(cells: [Str]) -> Bool {
+  for at, cell in cells {
+    pieces = cell.split(':').list()
+    is_last_word = at > 0 and at + 1 == cells.size and pieces.size == 1
+    if not is_last_word and parse_label(pieces[0])?.kind is some(:reference | :amount) {
+      return true
+    }
+
+    for middle in 1..pieces.size - 1 {
+      if cut_last_label(pieces[middle])?.1.kind is some(:reference | :amount) { return true }
+    }
+  }
+
+  false
+}
+
+pub fn has_label_and_value(cell: Str) -> Bool {
+  is_labeled(cell) and cell.has(':') and not cell.ends_with(":")
+}
+
+pub const quote_marks = ascii_set("> ")
+
+// Stands for a blank line of an HTML or CSV file. It can divide two notices, but unlike a gap in
+// plain text it doesn't suggest that a table has ended.
+pub const soft_blank_line = "\u{c}"
+
+// A line that stands for the start of an HTML paragraph, where there's no blank line.
+pub const block_start = "\u{1d}"
+
+// Whether a line is blank, or only draws a rule.
+pub fn is_filler(line: Str) -> Bool {
+  line == soft_blank_line
+    or line == block_start
+    or line.trim_chars(ascii_set(" \t|-=+_:")).is_empty()
+}

@@ -1,0 +1,339 @@
+// Follows a table of notices down the page, and decides what each line below its headings is.
+import ./cells {
+  count_numbers, cut_last_label, dividers, first_kind, has_amount, has_digit, has_item_label,
+  has_label_and_value, is_filler, is_labeled, is_money, is_plainly_amount, parse_label, parse_value,
+  quote_marks, split_cells,
+}
+import ./entry { Entry, Field, Kind, Label }
+import ./item { Item }
+
+// Tells a value such as `A-1` or `USD 5` from a heading such as `Account (last 4)`.
+fn looks_like_value(cell: Str) -> Bool {
+  is_phrase = cell.has(' ') and cell[0].is_letter() and cell != cell.upper_ascii()
+  has_digit(cell) and (not is_phrase or item.parse_amount(cell) is not none)
+}
+
+// Returns the label of each column, if these cells are the headings of a table of notices.
+fn parse_headings(cells: [Str]) -> List<Label?>? {
+  if cells.size < 2 { return none }
+
+  columns = cells.map(cell => parse_label(cell))
+  kinds: List<Kind> = columns.filter_map(column => column?.kind)
+  if not (kinds.has(:reference) and kinds.has(:amount)) { return none }
+
+  // Labels that are followed by their values are a notice.
+  var previous: Kind? = none
+  for at, cell in cells {
+    if previous is some(:reference | :amount) and looks_like_value(cell) { return none }
+    if not cell.is_empty() { previous = columns[at]?.kind }
+  }
+
+  columns
+}
+
+pub fn has_headings(line: Str) -> Bool {
+  parse_headings(split_cells(line.replace("\u{a0}", " "))) is not none
+}
+
+// Where a cell stands on the page, in characters.
+data Span { start: Int, end: Int }
+
+// A line that has tabs or bars has no spans, since those show its empty cells.
+fn spans_of(cells: [Str], line: Str, indent: Int) -> List<Span> {
+  var spans = List<Span>(), rest = line, column = indent
+  if line.find_in(dividers) is not none { return spans }
+
+  for cell in cells {
+    (gap, some(after)) = rest.cut_text(cell) else panic("the cells are from this line")
+    start = column + gap.char_count()
+    (column, rest) = (start + cell.char_count(), after)
+    spans.push(Span { start, end: column })
+  }
+
+  spans
+}
+
+// What has come since a table's last row, or the last headings.
+type Since {
+  has_gap: Bool = false,    // a blank line in plain text, or the edge of an HTML table
+  has_blank: Bool = false,  // any blank line
+  has_text: Bool = false,
+  has_fields: Bool = false,  // a labeled reference or amount
+  has_pairs: Bool = false,   // in this paragraph, a label with no colon, as in `Ref | A-1`
+}
+
+// Whether the fields may be a notice of their own, and not a note on a row.
+fn Since.has_notice(self) -> Bool { @has_fields and @has_blank }
+
+fn Since.add_text(edit self, cells: [Str]) {
+  @has_text = true
+  if has_item_label(cells) { @has_fields = true }
+  if cells.size > 1 and parse_label(cells[0]) is not none and (@has_fields or @has_blank) {
+    @has_pairs = true
+  }
+}
+
+pub type Table {
+  columns: List<Label?>,
+  headings: List<Span>,
+  amount_offset: Int,  // how many columns the amount is to the right of the reference
+  has_reasons: Bool,
+  has_rows: Bool = false,
+  has_ended: Bool = false,  // other headings have come, so no more rows are notices
+  since: Since = Since {},
+}
+
+// Returns none unless the line has the headings of a table of notices.
+pub fn Table.start(line: Str, cells: [Str], indent: Int) -> Table? {
+  columns = try parse_headings(cells)
+  reference = try columns.find_where(column => column?.kind == Kind.reference)
+  amount = try columns.find_where(column => column?.kind == Kind.amount)
+  Table {
+    headings: spans_of(cells, line, indent),
+    amount_offset: amount - reference,
+    has_reasons: columns.any(column => column?.kind == Kind.reason),
+    columns,
+  }
+}
+
+// A line below a table's headings. `cells` leaves out the empty ones, and `row` has the fields that
+// the line gives if it's a row.
+pub type Line { text: Str, cells: List<Str>, row: Entry, is_full: Bool } where not cells.is_empty()
+
+// Gaps don't show which of a short row's cells are empty, but its place under the headings may.
+// Returns the label of each cell, if each stands under one heading and is flush with it.
+fn Table.labels_above(self, spans: [Span]) -> List<Label?>? {
+  if not (0 < spans.size < @headings.size) { return none }
+
+  var labels = List<Label?>()
+  for span in spans {
+    at = @headings.partition_point(heading => heading.end <= span.start)
+    heading = try @headings.get(at)
+    if span.start != heading.start and span.end != heading.end { return none }
+    if @headings.get(at + 1) is some(next) and next.start < span.end { return none }
+    labels.push(@columns[at])
+  }
+
+  labels
+}
+
+fn read_row(labels: [Label?], cells: [Str]) -> Entry {
+  var row = Entry {}
+  for at, cell in cells {
+    if at < labels.size and labels[at] is some(label) and parse_value(cell) is some(value) {
+      row.add(label, value)
+    }
+  }
+
+  row
+}
+
+pub fn Table.line(self, text: Str, cells: [Str], indent: Int) -> Line {
+  require cells.any(cell => not cell.is_empty())
+
+  row = if @labels_above(spans_of(cells, text, indent)) is some(labels) {
+    read_row(labels, cells)
+  } else {
+    read_row(@columns, cells)
+  }
+
+  Line {
+    text,
+    cells: cells.filter(cell => not cell.is_empty()),
+    row,
+    is_full: cells.size == @columns.size,
+  }
+}
+
+fn Line.has_numbered_reference(self) -> Bool {
+  @row.reference() is some(reference) and has_digit(reference)
+}
+
+// Whether it could hardly be anything but a row, as `Account | 1234` could.
+fn Line.is_sure_row(self) -> Bool { @has_numbered_reference() and @row.item() is not none }
+
+fn Line.shows_amount(self) -> Bool { @cells.any(cell => has_amount(cell)) }
+
+pub fn Table.add_blank_line(edit self, is_gap: Bool) {
+  (@since.has_blank, @since.has_pairs) = (true, false)
+  if is_gap { @since.has_gap = true }
+}
+
+// `text` may have labeled fields, and what's `skipped` has none.
+pub type Role = row(Entry) | skipped | text
+
+// `is_doubtful` means that the line may have a return that won't be reported. `older_item` is what
+// older versions read in it, if they took it for a row.
+pub data Verdict { role: Role, is_doubtful: Bool = false, older_item: Item? = none }
+
+// `is_awaited` says that a labeled reference or amount has no value yet. `below` are the lines that
+// follow, as they were written.
+pub fn Table.add_line(edit self, line: Line, is_awaited: Bool, below: [Str]) -> Verdict {
+  if line.cells[0].trim_suffix(":").lower_ascii() is "total" | "totals" {
+    return Verdict { role: :skipped }
+  }
+
+  if @is_ended_by(line) { return @add_other_headings(line, below) }
+  if @is_field_line(line, is_awaited) { return @add_text(line, @may_hide_row(line)) }
+  if not @has_shape_of_row(line) {
+    // An HTML row is broken into lines if its cells hold tables.
+    is_lone_amount = item.parse_amount(line.text.trim()) is not none and not @since.has_notice()
+    return @add_text(line, is_lone_amount or (line.shows_amount() and not @since.has_gap))
+  }
+
+  if @has_ended {
+    @since = Since {}
+    is_doubtful = line.is_sure_row() or line.shows_amount()
+    return Verdict { role: :skipped, is_doubtful, older_item: line.row.item() }
+  }
+
+  // Taking this for a row could split the notice that it's in.
+  if @since.has_notice() and not line.is_sure_row() {
+    has_values = line.has_numbered_reference() or not line.row.readable_amounts().is_empty()
+    return @add_text(line, has_values or line.shows_amount() or line.cells.size == 1)
+  }
+
+  @add_row(line)
+}
+
+fn Table.add_text(edit self, line: Line, is_doubtful: Bool) -> Verdict {
+  @since.add_text(line.cells)
+  Verdict { role: :text, is_doubtful, older_item: line.row.item() }
+}
+
+// A row is one notice. If its cells don't line up it still makes an entry, so that the clerk hears
+// of it.
+fn Table.add_row(edit self, line: Line) -> Verdict {
+  (@has_rows, @since) = (true, Since {})
+  var row = copy line.row
+  if row.is_blank() and not line.is_full and parse_value(line.cells.join(" ")) is some(value) {
+    row.add(:reference, value)
+  }
+
+  is_doubtful = row.is_blank() and line.cells.any(cell => is_plainly_amount(cell))
+  Verdict { role: :row(row), is_doubtful }
+}
+
+fn Table.add_other_headings(edit self, line: Line, below: [Str]) -> Verdict {
+  // These may be a row whose values can't be read.
+  is_doubtful = (has_digit(line.text) or (line.is_full and @since == Since {}))
+    and first_kind(line.cells) is none
+    and not (@has_ended or @since.has_notice())
+
+  @has_ended = true
+  if @since.has_pairs or not heads_rows(line.cells, below) { return @add_text(line, is_doubtful) }
+
+  @since = Since {}
+  Verdict { role: :skipped, is_doubtful }
+}
+
+fn could_be_heading(cell: Str) -> Bool {
+  is_sentence = cell.words().count() > 2 and cell[cell.size - 1] is '.' | '!' | '?'
+  is_wording = not has_digit(cell) or (cell[0].is_letter() and cell.has(' '))
+  is_wording and not is_sentence and not cell.contains(": ") and not has_amount(cell)
+}
+
+fn Table.is_ended_by(self, line: Line) -> Bool {
+  cells = line.cells
+  if cells.size < 2 or not cells.all(cell => could_be_heading(cell)) { return false }
+  if cells[0].ends_with(":") and not cells[1].ends_with(":") { return false }
+  if @since.has_gap or @since.has_text { return true }
+
+  // Straight below a line of the table, this may be the rest of its cells, or a row's reason.
+  if @since.has_blank { return not (line.is_full and line.row.is_blank()) }
+  is_reason = cells.size == 2 and first_kind(cells) is some(:reason)
+  @has_rows and not line.row.is_blank() and not is_reason
+}
+
+// Tells other headings from the start of a notice, such as `Payer | Bob` or `Ref | ABC`, by the
+// next of the lines `below`.
+fn heads_rows(cells: [Str], below: [Str]) -> Bool {
+  line = below.first_where(written => not is_filler(unquoted(written))) else ""
+  next = split_cells(unquoted(line)).filter(cell => not cell.is_empty())
+  if first_kind(next) is not none { return false }
+
+  first_kind(cells) is none
+    or (next.size > 1 and (has_digit(next[0]) or next.any(cell => has_amount(cell))))
+}
+
+fn unquoted(line: Str) -> Str { line.trim_start_chars(quote_marks) }
+
+// Whether a line among a table's rows is labeled fields.
+fn Table.is_field_line(self, line: Line, is_awaited: Bool) -> Bool {
+  (first, kind) = (line.cells[0], first_kind(line.cells))
+  if kind is none and not (@has_ended or @since.has_blank or @since.has_fields) { return false }
+
+  values = line.row.fields.filter(field => field.label.kind is not :reason)
+  has_values =
+    values.any(field => has_digit(field.value)) and not values.any(field => is_labeled(field.value))
+  is_sure_row = has_values and line.is_sure_row()
+  if kind is some(:reference | :amount) {
+    return not (is_sure_row and line.is_full and has_label_and_value(first))
+  }
+
+  if is_sure_row { return false }
+  if is_awaited or has_item_label(line.cells) { return true }
+  if is_labeled(first) { return not (has_values and has_label_and_value(first)) }
+
+  @since.has_pairs and not has_digit(first) and not line.has_numbered_reference()
+}
+
+// Whether a line of fields may be a row all the same.
+fn Table.may_hide_row(self, line: Line) -> Bool {
+  Line { cells, row, .. } = line
+  tight = cells.join(" ")
+  if count_numbers(tight) > 1 and not has_item_label(cells) and @is_tight_row(tight) { return true }
+
+  has_label_and_value(cells[0])
+    and not cells[1..].any(cell => is_labeled(cell))
+    and not row.readable_amounts().is_empty()
+}
+
+// Prose may follow a gap or a field, so there a line that isn't divided into cells has to have its
+// amount.
+fn Table.has_shape_of_row(self, line: Line) -> Bool {
+  if line.is_full { return true }
+
+  is_divided = line.cells.size > 1 or line.text.find_in(dividers) is not none
+  has_digit(line.text)
+    and (is_divided or not (@since.has_gap or @since.has_fields) or @is_tight_row(line.text))
+}
+
+// Whether a line has the words of a row, with only a space between its cells.
+fn Table.is_tight_row(self, text: Str) -> Bool {
+  if text.cut_text(": ") is (start, some(_))
+      and not (@has_reasons and cut_last_label(" {start}")?.1.kind == Kind.reason) {
+    return false
+  }
+
+  words = text.words().list()
+  is_sentence = text.trim().ends_with(".")
+  has_reference =
+    count_numbers(text) > 1 and (not text.starts_with("Total") or words.any(word => is_code(word)))
+  for at, word in words {
+    if is_money(word) {
+      if at < @columns.size and @columns[at]?.kind == Kind.amount { return true }
+      if has_reference and not is_sentence { return true }
+    } else if item.parse_amount(word) is not none and not is_sentence {
+      if words.get(at - @amount_offset) is some(other) and is_code(other) { return true }
+    }
+  }
+
+  false
+}
+
+fn is_code(word: Str) -> Bool { has_digit(word) and word[0].is_letter() }
+
+// Whether the cell after a field's value is another of its kind, as in a table that's on its side.
+pub fn is_second_value(field: Field, cell: Str) -> Bool {
+  is_alike = has_digit(cell)
+    and has_digit(field.value)
+    and without_digits(cell) == without_digits(field.value)
+  match field.label.kind {
+    :reference => is_alike
+    :amount => item.parse_amount(field.value) is not none and (is_alike or is_plainly_amount(cell))
+    :reason => false
+  }
+}
+
+fn without_digits(text: Str) -> List<u8> { text.bytes.filter(byte => not byte.is_digit()) }
