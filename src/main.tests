@@ -1452,3 +1452,56 @@ test "nor does a tight row after a blank line, or a row whose cells hold tables"
       == "1 late, 0 maybe late, 0 on time, 0 unmatched, 0 duplicate, 1 to read, 0 handled before."
   })
 }
+
+// Returns the end of a header, and a body that has these parts.
+fn mixed(parts: [Text]) -> Text {
+  "Content-Type: multipart/mixed; boundary=B\n\n{parts.map(part => "--B\n{part}\n").join("")}--B--\n"
+}
+
+fn text_part(text: Str) -> Text { "Content-Type: text/plain\n\n{text}" }
+
+fn attached_slip(number: Int) -> Text {
+  "Content-Type: text/plain\nContent-Disposition: attachment; filename=slip.txt\n\n{slip_for(number)}"
+}
+
+test "a forward's slip only may be late" with scenarios {
+  cover = "The slip is attached."
+  forward =
+    "---------- Forwarded message ---------\nDate: Thu, 14 Jan 2027 16:00:00 -0500\n\n{cover}"
+  original = "\n\n-----Original Message-----\nFrom: returns@bank.example\nSubject: Returns\n"
+  logo = "Content-Type: image/png\nContent-Disposition: inline\nContent-Id: <logo@harbor.example>\n"
+    + "Content-Transfer-Encoding: base64\n\niVBORw0KGgo="
+  mail = [
+    from_harbor(mixed([text_part(forward), attached_slip(1)]), "Second copy"),
+    from_harbor(mixed([text_part(cover), attached_slip(2)]), "RE:FW: Return"),
+    from_harbor(mixed([text_part(cover), attached_slip(3)]), "Return (fwd)"),
+    from_harbor(
+      mixed([text_part("See below.{original}"), logo, text_part(slip_for(4))]),
+      "Re: Returns",
+    ),
+    from_harbor(
+      mixed([
+        text_part("Yes, its slip is attached.{original}\nAre there any more?"),
+        attached_slip(5),
+      ]),
+      "Re: Returns",
+    ),
+    from_harbor(mixed([text_part("{slip_for(6)}\n{forward}"), attached_slip(7)]), "Two returns"),
+  ]
+  with_seven(mail, () => expect_report("""
+    Late returns
+    Message  Reference   Amount  Arrived                  Due by end of  Reason
+          5  DEP-5      $500.00  2027-01-15 09:00:00 EST  2027-01-14     NSF
+          6  DEP-6      $600.00  2027-01-15 09:00:00 EST  2027-01-14     NSF
+
+    Returns that may be late
+    Message  Reference   Amount  Arrived                     Due by end of  Reason
+          1  DEP-1      $100.00  by 2027-01-15 09:00:00 EST  2027-01-14     NSF
+          2  DEP-2      $200.00  by 2027-01-15 09:00:00 EST  2027-01-14     NSF
+          3  DEP-3      $300.00  by 2027-01-15 09:00:00 EST  2027-01-14     NSF
+          4  DEP-4      $400.00  by 2027-01-15 09:00:00 EST  2027-01-14     NSF
+          6  DEP-7      $700.00  by 2027-01-15 09:00:00 EST  2027-01-14     NSF
+
+    2 late, 5 maybe late, 0 on time, 0 unmatched, 0 duplicate, 0 to read, 0 handled before.
+    """))
+}
