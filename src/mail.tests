@@ -358,3 +358,59 @@ test "a memo's heading, or a marked quote above it, doesn't make a notice a copy
   )
   expect summary(wednesday + message) == ["A 500 Wed 09..Wed 09"]
 }
+
+table Subject  | text: Str             | is_forward: Bool | is_reply: Bool {
+  plain        | "Second copy"         | false            | false
+  airport      | "DFW: returns"        | false            | false
+  reply        | "Re: Return"          | false            | true
+  tagged_reply | "EXTERNAL:RE: Return" | false            | true
+  chained      | "RE:FW: Return"       | true             | true
+  bracketed    | "(Fwd: Return)"       | true             | false
+  suffixed     | "Return (fwd)"        | true             | false
+}
+
+table Divider | text: Str                                | is_forward: Bool {
+  gmail       | "---------- Forwarded message ---------" | true
+  apple       | "Begin forwarded message:"               | true
+  notes       | "----- Forwarded by Ann/Bank -----"      | true
+  original    | "-----Original Message-----"             | false
+  outlook     | "From: Ops\nSent: Tuesday"               | false
+}
+
+type Holder = text | html | both_versions | file
+data Piece { holder: Holder, divider: Divider? }
+type Pieces = List<Piece> where 1 <= it.size <= 4
+
+// Each piece has a notice above its divider, and another below.
+test "a notice arrived with its message exactly if no divider or subject makes it a copy" (
+  subject: Subject,
+  pieces: Pieces,
+) {
+  var parts = List<Text>(), expected = List<Text>()
+  var is_text_copy = subject.is_forward, is_file_copy = subject.is_forward
+  for at, piece in pieces {
+    (above, below) = ("Ref: A{at}\nAmount: 5.00\n", "Ref: B{at}\nAmount: 5.00\n")
+    text = "{above}\n{piece.divider?.text else ""}\n\n{below}"
+    page = "Content-Type: text/html\n\n{text.replace("\n", "<br>")}"
+    parts.push(match piece.holder {
+      :text => "\n{text}"
+      :html => page
+      :both_versions =>
+        "Content-Type: multipart/alternative; boundary=v\n\n--v\n\n{text}\n--v\n{page}\n--v--"
+      :file => file("slip.txt", text)
+    })
+
+    is_copy = if piece.holder is :file { is_file_copy } else { is_text_copy }
+    expected.push("A{at} 500 {if is_copy { "?" } else { "Wed 09" }}..Wed 09")
+    expected.push(
+      "B{at} 500 {if is_copy or piece.divider is not none { "?" } else { "Wed 09" }}..Wed 09"
+    )
+    if piece.divider is some(divider) {
+      is_text_copy = true
+      if divider.is_forward or not subject.is_reply { is_file_copy = true }
+    }
+  }
+
+  expect summary("{wednesday}Subject: {subject.text}\n{with_parts(parts)}").sorted()
+    == expected.sorted()
+}
