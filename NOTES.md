@@ -64,6 +64,7 @@ None is open. The owner has settled these.
 19. Text above a blank line never changes a complete notice's own reference, amount or reason.
 20. Every row in a table of notices, except a total, is reported, or its message is listed to read by
     hand. README.md's limits say which lines aren't known for rows.
+21. A notice that follows a forward's divider is never called late just because the forward was.
 
 ## Other rules
 - A notice that arrives at 00:00:00 exactly isn't after midnight, so it's on time.
@@ -75,9 +76,12 @@ None is open. The owner has settled these.
   `IST`, makes the time unusable, as the start of 1970 is.
 - An attached message arrived no earlier than its own `Received` or `Date`, so it's late if that is.
   If any copy is dated by the deadline, a return that came after it only "may be late".
-- Everything in a message whose subject has `Fw:` or `Fwd:` counts as a copy. So does text
+- Everything in a message whose subject has `Fw:`, `Fwd:` or `(fwd)` counts as a copy. So does text
   with `>` marks, and all that follows a divider such as `-----Original Message-----`. In a reply's
   own text, so does all that follows a copied header, or a `wrote:` with no `>` marks below it.
+- A divider reaches later parts and files of its own message, but not the other version of its text.
+  A reply's files stay its own unless the divider is a forward's. A forward's divider with `>` marks
+  reaches only the files, and not in a reply. An attached message keeps its own date.
 - Of several notices for a deposit, the first to arrive is the match, and a tie goes to the first in
   the file. With a list, that's among those that have a correspondent. One that an earlier run
   handled keeps the deposit, whoever sent it, even if an older one turns up.

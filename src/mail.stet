@@ -1,6 +1,7 @@
 // Finds the return notices in one message, and works out when they arrived.
 import zone
 import extra/mime { Headers, Part }
+import ./dividers
 import ./entry { Entry, older_readings }
 import ./finding { Finding, Origin }
 import ./html_text
@@ -187,17 +188,79 @@ fn Search.parse(edit self, bytes: [u8]) -> Part {
   message
 }
 
+// A message's parts, and for each kind, the start of the first part whose divider makes the later
+// ones copies.
+type Layout {
+  is_reply: Bool,
+  plain: List<Part>,  // this version of the text and the next may have parts in common
+  html: List<Part>,
+  files: List<Part>,
+  plain_divided_at: Size? = none,
+  html_divided_at: Size? = none,
+  files_divided_at: Size? = none,
+}
+
+fn Layout.of(message: Part) -> Layout {
+  var layout = Layout {
+    is_reply: is_reply(message.headers),
+    plain: message.body_parts("text/plain"),
+    html: message.body_parts("text/html"),
+    files: message.attachments(),
+  }
+
+  slips = layout.files.filter(part => format_of(part.headers) is :text | :html | :csv)
+  if slips.is_empty() and layout.plain.size <= 1 and layout.html.size <= 1 { return layout }
+
+  // A divider in one version of the text says nothing of the other, and nothing follows the last
+  // part.
+  end = [layout.plain.last()?.start, layout.html.last()?.start, slips.last()?.start]
+      .filter_map(start => start)
+      .max()
+    else 0
+  (plain, after_plain) = find_dividers(layout.plain, end, layout.is_reply, layout.is_reply)
+  (html, after_html) = find_dividers(layout.html, end, layout.is_reply, layout.is_reply)
+  (slip, after_slip) = find_dividers(slips, end, false, layout.is_reply)
+  layout.plain_divided_at = earliest([plain, slip])
+  layout.html_divided_at = earliest([html, slip])
+  layout.files_divided_at = earliest([after_plain, after_html, after_slip])
+  layout
+}
+
+// Returns the start of the first part before `end` whose divider makes later text a copy, and the
+// same for later files. Those of a reply are its own, unless it's also a forward.
+fn find_dividers(parts: [Part], end: Size, are_reply_text: Bool, in_reply: Bool) -> (Size?, Size?) {
+  var for_text: Size? = none
+  for part in parts {
+    if part.start == end { break }
+
+    found = dividers.find(text_of(part) catch _ { continue }, are_reply_text)
+    if for_text is none and found.ends_in_copy() { for_text = part.start }
+    if found.has_forward or (found.ends_in_copy() and not in_reply) {
+      return (for_text, part.start)
+    }
+  }
+
+  (for_text, none)
+}
+
+fn earliest(starts: [Size?]) -> Size? { starts.filter_map(start => start).min() }
+
+fn origin_of(part: Part, divided_at: Size?, otherwise: Origin) -> Origin {
+  if divided_at is some(start) and start < part.start { :copied(none) } else { otherwise }
+}
+
 fn Search.add_message(edit self, message: Part, origin: Origin) {
   max_depth 100  // The MIME parser has this limit too, but starts again in an encoded message.
 
   // A forward carries the original's text and files, however its sender's program marks them.
   of_text: Origin = if is_forward(message.headers) { :copied(none) } else { origin }
-  @add_body(message, of_text)
+  layout = Layout.of(message)
+  @add_body(layout, of_text)
 
-  for part in message.attachments() {
+  for part in layout.files {
     news_before = @news()
     match format_of(part.headers) {
-      :text | :html | :csv => _ = @add_text(part, of_text)
+      :text | :html | :csv => _ = @add_text(part, origin_of(part, layout.files_divided_at, of_text))
       :message => {
         bytes = @decode(part)
         attached = @parse(bytes)
@@ -247,16 +310,21 @@ fn PlainVersion.covers(self, entry: Entry) -> Bool {
 }
 
 // The plain version shows best what's quoted, but may lack a table, or all of the text.
-fn Search.add_body(edit self, message: Part, origin: Origin) {
-  in_reply = is_reply(message.headers)
+fn Search.add_body(edit self, layout: Layout, origin: Origin) {
+  in_html = Set.of(layout.html.map(part => part.start))
+  in_either = earliest([layout.plain_divided_at, layout.html_divided_at])
   var plain = PlainVersion {}, starts = Set<Int>()
-  for part in message.body_parts("text/plain") {
+  for part in layout.plain {
     starts.add(part.start)
-    for entry in @add_text(part, origin, in_reply) { plain.add(entry) }
+    divided_at = if in_html.has(part.start) { in_either } else { layout.plain_divided_at }
+    for entry in @add_text(part, origin_of(part, divided_at, origin), layout.is_reply) {
+      plain.add(entry)
+    }
   }
 
-  for part in message.body_parts("text/html") {
-    if not starts.has(part.start) { _ = @add_text(part, origin, in_reply, plain) }
+  for part in layout.html {
+    if starts.has(part.start) { continue }
+    _ = @add_text(part, origin_of(part, layout.html_divided_at, origin), layout.is_reply, plain)
   }
 }
 
@@ -267,19 +335,33 @@ fn Search.decode(edit self, part: Part) -> List<u8> {
   }
 }
 
+// The tag may come anywhere but at the end of a longer word.
 fn subject_has(headers: Headers, tag: Str) -> Bool {
   subject = (headers.get_text("subject") else "").lower_ascii()
-  subject.split_in(ascii_set(" []")).any(word => word.starts_with(tag))
+  pieces = subject.split_text(tag).list()
+  pieces[..pieces.size - 1].any(
+    before => not (before.bytes.last() is some(byte) and byte.is_letter())
+  )
 }
 
 fn is_forward(headers: Headers) -> Bool {
-  subject_has(headers, "fw:") or subject_has(headers, "fwd:")
+  subject_has(headers, "fw:") or subject_has(headers, "fwd:") or subject_has(headers, "fwd)")
 }
 
 fn is_reply(headers: Headers) -> Bool {
   subject_has(headers, "re:")
     or headers.get("in-reply-to") is not none
     or headers.get("references") is not none
+}
+
+// Fails only for a CSV file.
+fn text_of(part: Part) -> Text {
+  source = part.text_lossy()
+  match format_of(part.headers) {
+    :html => html_text.to_text(source)
+    :csv => notice_text.from_csv(source)
+    else => source
+  }
 }
 
 // Returns the part's entries.
@@ -296,14 +378,9 @@ fn Search.add_text(
   }
 
   _ = @decode(part)  // This notes any damage, which `text_lossy` would hide.
-  source = part.text_lossy()
-  text = match format_of(part.headers) {
-    :html => html_text.to_text(source)
-    :csv => notice_text.from_csv(source) catch error {
-      @add_damage("in a CSV slip, {error}")
-      return []
-    }
-    else => source
+  text = text_of(part) catch error {
+    @add_damage("in a CSV slip, {error}")
+    return []
   }
 
   notice_text.Reading { entries, has_unread_table, older_items } = notice_text.read(text, in_reply)

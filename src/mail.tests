@@ -414,3 +414,32 @@ test "a notice arrived with its message exactly if no divider or subject makes i
   expect summary("{wednesday}Subject: {subject.text}\n{with_parts(parts)}").sorted()
     == expected.sorted()
 }
+
+test "a divider in one version of the text makes copies of what follows both, and not of the other" {
+  versions = "Content-Type: multipart/alternative; boundary=v\n\n--v\n\n{each("Forwarded message", "Hello")}\n"
+    + "--v\nContent-Type: text/html\n\nRef: B<br>Amount: 1.00<br>Forwarded message\n--v--"
+  expect summary(wednesday + with_parts([versions, each("\n{slip}", file("slip.txt", slip))]))
+      .sorted()
+    == ["A 500 ?..Wed 09", "B 100 Wed 09..Wed 09"]
+}
+
+test "a reply's weaker signs reach its later text, but not its files" {
+  intro = each(Intro.wrote, Intro.outlook_mac).text
+  parts = with_parts(["\n{intro}\n", "\nRef: B\nAmount: 1.00\n", file("slip.txt", slip)])
+  expect summary("{wednesday}Subject: Re: Return\n{parts}")
+    == ["B 100 ?..Wed 09", "A 500 Wed 09..Wed 09"]
+}
+
+test "a divider with marks makes a file a copy, unless it's what a reply quotes" {
+  (subject, earliest) = each(("Return", "?"), ("Re: Return", "Wed 09"))
+  parts = with_parts(["\n> Begin forwarded message:\n", file("slip.txt", slip)])
+  expect summary("{wednesday}Subject: {subject}\n{parts}") == ["A 500 {earliest}..Wed 09"]
+}
+
+test "an attached message keeps its own date after a divider, and its divider stays inside it" {
+  original = "Date: 5 Jan 2027 10:00 +0000\n\nRef: B\nAmount: 1.00\nForwarded message\n"
+  expect summary(wednesday + with_parts([attached(original), file("slip.txt", slip)]))
+    == ["B 100 Tue 10..Wed 09", "A 500 Wed 09..Wed 09"]
+  expect summary(wednesday + with_parts(["\nForwarded message\n", attached(original)]))
+    == ["B 100 Tue 10..Wed 09"]
+}

@@ -4,6 +4,7 @@ import ./cells {
   block_start, cut_last_label, is_filler, parse_label, parse_value, quote_marks, soft_blank_line,
   split_cells,
 }
+import ./dividers { Dividers }
 import ./entry { Entry, Field, Label }
 import ./grouping { Grouping, Labeled }
 import ./item { Item }
@@ -127,31 +128,6 @@ fn Collector.add_line(edit self, line: Str, indent: Int, is_after_blank: Bool, b
   }
 }
 
-// Whether a mail program puts this line above a message that it copies in without > marks.
-fn begins_earlier_message(line: Str, previous: Str) -> Bool {
-  words = line.trim_chars(ascii_set(" -:")).lower_ascii()
-  words is "original message" | "forwarded message" | "begin forwarded message"
-    or words.starts_with("forwarded message from ")
-    or line.starts_with("----- Forwarded by ")
-    or (previous.starts_with("From:") and line.starts_with("Sent:"))
-}
-
-// The weaker signs of a message that's copied in without > marks: its header, or a line that says
-// who wrote it. They count only in a reply, since a notice may be headed like a memo.
-type ReplySigns { has_from: Bool = false, is_after_wrote: Bool = false }
-
-// Returns whether an earlier message has begun by this line.
-fn ReplySigns.add_line(edit self, line: Str, marks: Int) -> Bool {
-  if line.is_blank() and marks == 0 { return false }
-
-  is_after_wrote = replace(edit @is_after_wrote, marks == 0 and line.trim().ends_with("wrote:"))
-  if marks > 0 { return false }
-
-  field = line.trim_prefix("*")
-  if field.starts_with("From:") { @has_from = true }
-  is_after_wrote or (@has_from and (field.starts_with("Sent:") or field.starts_with("Subject:")))
-}
-
 // Rewrites a CSV file with tabs between its cells, which is a layout that `read` knows.
 pub fn from_csv(text: Str) -> Text {
   var reader = csv.reader_with_blank_lines(text.trim_prefix("\u{feff}"), csv.guess_separator(text))
@@ -166,8 +142,7 @@ pub fn from_csv(text: Str) -> Text {
 }
 
 pub fn read(text: Str, is_reply: Bool = false) -> Reading {
-  var collector = Collector {}, earlier_messages = 0, previous = "", is_after_blank = false
-  var signs = ReplySigns {}
+  var collector = Collector {}, dividers = Dividers.new(is_reply), is_after_blank = false
   cleaned = text.trim_prefix("\u{feff}").replace("\u{a0}", " ")
   lines = line_endings.split(cleaned)
   for at, written in lines {
@@ -183,13 +158,11 @@ pub fn read(text: Str, is_reply: Bool = false) -> Reading {
       continue
     }
 
-    // Inside a marked quote, the marks already show where the earlier message ends.
-    if marks == 0 and begins_earlier_message(line, previous) { earlier_messages += 1 }
-    if is_reply and signs.add_line(line, marks) { earlier_messages += 1 }
-    collector.quote_depth = earlier_messages + marks
+    dividers.add_line(line, marks)
+    collector.quote_depth = dividers.count + marks
     if is_after_blank { collector.is_new_paragraph = true }
     collector.add_line(line, indent, is_after_blank, lines[at + 1..])
-    (previous, is_after_blank) = (line, line.is_blank())
+    is_after_blank = line.is_blank()
   }
 
   collector.await_value(none)

@@ -1,0 +1,61 @@
+// Finds where a text goes on to an earlier message that's copied in without > marks.
+import ./cells { block_start, quote_marks, soft_blank_line }
+import ./line_endings
+
+pub type Dividers {
+  is_reply: Bool,  // the text is a reply's own
+  pub readonly count: Int = 0,
+  pub readonly has_forward: Bool = false,  // one is a forward's, which brings the original's files
+  is_after_from: Bool = false,
+
+  // These are weaker signs, which count only in a reply, since a notice may be headed like a memo.
+  has_from: Bool = false,
+  is_after_wrote: Bool = false,
+}
+
+pub fn Dividers.new(is_reply: Bool) -> Dividers { Dividers { is_reply } }
+
+// Takes the next line, without its `marks`.
+pub fn Dividers.add_line(edit self, line: Str, marks: Int) {
+  words = line.trim_chars(ascii_set(" -:")).lower_ascii()
+  is_forward = words is "forwarded message" | "begin forwarded message"
+    or words.starts_with("forwarded message from ")
+    or line.starts_with("----- Forwarded by ")
+  is_original = words == "original message" or (@is_after_from and line.starts_with("Sent:"))
+  @is_after_from = line.starts_with("From:")
+
+  // Apple Mail puts marks on its divider too. In a reply, that would be part of what's quoted.
+  if is_forward and (marks == 0 or not @is_reply) { @has_forward = true }
+
+  // Inside a marked quote, the marks already show where the earlier message ends.
+  if marks == 0 and (is_forward or is_original) { @count += 1 }
+  if @is_reply and @add_to_reply(line, marks) { @count += 1 }
+}
+
+// Returns whether a copied header, or a line that says who wrote it, has begun an earlier message.
+fn Dividers.add_to_reply(edit self, line: Str, marks: Int) -> Bool {
+  if line.is_blank() and marks == 0 { return false }
+
+  is_after_wrote = replace(edit @is_after_wrote, marks == 0 and line.trim().ends_with("wrote:"))
+  if marks > 0 { return false }
+
+  field = line.trim_prefix("*")
+  if field.starts_with("From:") { @has_from = true }
+  is_after_wrote or (@has_from and (field.starts_with("Sent:") or field.starts_with("Subject:")))
+}
+
+// Whether any more text would be part of an earlier message.
+pub fn Dividers.ends_in_copy(self) -> Bool { @count > 0 or @is_after_wrote }
+
+pub fn find(text: Str, is_reply: Bool) -> Dividers {
+  var dividers = Dividers.new(is_reply)
+  for written in line_endings.split(text.trim_prefix("\u{feff}").replace("\u{a0}", " ")) {
+    indent = written.skip(0, quote_marks)
+    line = written[indent..]
+    if line != soft_blank_line and line != block_start {
+      dividers.add_line(line, written[..indent].count(">"))
+    }
+  }
+
+  dividers
+}
