@@ -1505,3 +1505,42 @@ test "a forward's slip only may be late" with scenarios {
     2 late, 5 maybe late, 0 on time, 0 unmatched, 0 duplicate, 0 to read, 0 handled before.
     """))
 }
+
+const on_thursday = "Thu, 14 Jan 2027 16:00"
+const unseparated = "its notices weren't judged: later mail may have been added without a separator"
+
+// A message as an .eml file has it.
+fn saved_message(number: Int, at: Str) -> Text {
+  "{stamped(number, at, harbor, "Returned item")}\n{slip_for(number)}\n"
+}
+
+test "mail that's added without a good separator doesn't take the time of the message before it"
+    with scenarios {
+  mail = [
+    from_harbor("\n{slip_for(1)}", at: on_thursday) + saved_message(2, on_friday),
+    from_harbor(mixed([text_part(slip_for(3))]), at: on_thursday)
+      + "\u{feff}From ops@harbor.example Fri Jan 15 14:00:00 2027\n{saved_message(4, on_friday)}",
+    from_harbor("\n{slip_for(5)}") + "From MAILER-DAEMON\n{saved_message(6, on_thursday)}",
+    from_harbor("\nReceived: by our branch on 13 January\n{slip_for(7)}", at: on_thursday),
+  ]
+  with_seven(mail, () => expect_report("""
+    Late returns
+    Message  Reference   Amount  Arrived                  Due by end of  Reason
+          3  DEP-5      $500.00  2027-01-15 09:00:00 EST  2027-01-14     NSF
+
+    Returns that may be late
+    Message  Reference   Amount  Arrived                     Due by end of  Reason
+          3  DEP-6      $600.00  by 2027-01-15 09:00:00 EST  2027-01-14     NSF
+
+    Returns on time
+    Message  Reference   Amount  Arrived                  Due by end of  Reason
+          4  DEP-7      $700.00  2027-01-14 16:00:00 EST  2027-01-14     NSF
+
+    To read by hand
+    Message  From                Subject        Problem
+          1  ops@harbor.example  Returned item  {unseparated}
+          2  ops@harbor.example  Returned item  {unseparated}
+
+    1 late, 1 maybe late, 1 on time, 0 unmatched, 0 duplicate, 2 to read, 0 handled before.
+    """))
+}
