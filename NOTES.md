@@ -53,7 +53,8 @@ None is open. The owner has settled these.
 9. A notice whose amounts disagree is never matched.
 10. A separator's time alone never makes a return late.
 11. Every mark that an earlier run made on a message still counts, whatever zone is given.
-12. No new verdict is given on a notice in a message whose length takes in a separator.
+12. No new verdict is given on a notice in a message whose length takes in a separator, or whose
+    body has a later `Received` line.
 13. With a list, no deposit is matched to a notice that has no correspondent.
 14. Each correspondent's counts and amounts are those of its matches in that report, to the cent.
 15. Changing the list between runs, or leaving it out, never gets a deposit matched twice.
@@ -139,7 +140,10 @@ None is open. The owner has settled these.
 - A `Content-Length` is believed if it ends exactly at a separator or at the file's end. If it takes
   in a separator, the message's new notices have no bearing on any others, and aren't counted in the
   totals. Marks on the messages that it takes in count as its own.
-- Once that field is deleted, each mark and dismissal counts only for the message that it stands on.
+- A `Received` line in a body is a mail server's if it ends in a semicolon and a time with a zone. It's
+  later only if the message is known to have come before that. One that's no later counts as a forward's
+  divider, unless another divider is above it.
+- Once joined messages are separated, each mark and dismissal counts only for the message that it stands on.
   So a notice that an older version judged as part of the wrong message is judged again.
 - A dismissed notice is still matched if its deposit turns up, or its sender is listed or credited.
   It's still listed as a duplicate once a correspondent's notice has its deposit.

@@ -12,7 +12,7 @@ Build it with `stet build -o tmp/match-returns`. Then try it on a copy of the ex
 
 That prints [example/report.txt](example/report.txt). **Keep each report,** since the next run won't
 repeat what was handled. The marks are in the mailbox file, so add new mail to the end of that file,
-starting on a new line: a fresh export starts with no marks.
+each message under its `From ` line: a fresh export starts with no marks.
 
 | Option | Meaning |
 |-|-|
@@ -94,6 +94,12 @@ message. Its notices get no row and no mark, and it's listed under "To read by h
 field and run again, and the messages are judged separately. Dismissing it only ends the listing.
 Its notices that an earlier run handled still hold their deposits.
 
+**Mail that's added without a good separator,** such as a saved .eml file, is read as part of the
+message before it. It's known by a mail server's `Received` line in that message's body, unquoted and
+outside its attachments. If that's later than the message's own arrival, the message is treated as a
+joined one above. Put a line such as `From -` above the added mail's header, and run again. If the
+line is no later, it's a divider, and what follows is a copy.
+
 **Give each presentment its own reference.** If a check is presented again under the same one, its
 second return can be listed as a duplicate of the first, even when it's late.
 
@@ -141,7 +147,10 @@ correspondent.
 The report may give no warning of these.
 - Two notices with different labels and no blank line between them can be read as one. If they have
   the same amount, only one is reported.
-- Mail that's appended with no line break before it joins the last message, and takes its time.
+- Mail that's added with no good separator takes the time of the message before it, if it has no
+  `Received` line or no line break before that. It does too if that message is just one attached file.
+- If such mail came no later than that message, it's read as more of its text, so a notice that's
+  encoded in it can be missed. If it came later, and that message was dismissed, neither is listed.
 - A table's row that starts with just `Total` is skipped, even if that's the payer.
 - A row with no amount that can be read may pass for other text. That happens if it has no digit, or
   if it follows a gap or a labeled line and has only single spaces between its cells.
@@ -152,8 +161,8 @@ The report may give no warning of these.
 - If a correspondent's attached message has no date, and a colleague's cover note that isn't a `Fwd:`
   repeats its fields, the notice takes the note's time. So a late note makes the return late.
 - A notice of unknown arrival doesn't excuse a late one for the same deposit.
-- With `--only`, messages that a wrong `Content-Length` has joined go by the first one's From address,
-  in "To read by hand" and in "handled before". Delete the field before you send that report.
+- With `--only`, joined messages go by the first one's From address, in "To read by hand" and in
+  "handled before". Separate them before you send that report.
 - A hard-linked mailbox is marked under one name only, the one that's given.
 
 ## What's proved
@@ -171,8 +180,8 @@ they end sooner, at the choice of messages: that it's printed, with the right se
 - Each deposit is filed under its own reference, with that deadline for its own time of presentment.
 
 **Matches**
-- Every new notice that's found is judged, unless an older version's mark stands for it, or a wrong
-  `Content-Length` has joined its message to others.
+- Every new notice that's found is judged, unless an older version's mark stands for it, or its
+  message is joined to others, by a wrong `Content-Length` or a later `Received` line.
 - A joined message gets no new verdict, and keeps its handled notices. A full report chooses it for
   "To read by hand" until it's dismissed. Noticing that messages are joined, and finding the marks of
   the later ones, is only tested.

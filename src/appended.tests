@@ -87,3 +87,18 @@ test "a later stamp that's quoted or attached doesn't stop a message from being 
   body = Body.multipart.text().replace("--b--", "--b\n{part}\n--b--")
   expect verdicts("From -\n{Day.thursday.header(:one_line)}{body}") == ["A on_time"]
 }
+
+test "with no stamp of its own, a message goes by its separator's time, if it has one" {
+  added = "\nRef: A\nAmount: 1.00\n\n{Day.friday.header(:one_line)}\nRef: B\nAmount: 2.00\n"
+  expect verdicts("From - Thu Jan 14 12:00:00 2027\n{added}") == ["to read"]
+  expect verdicts("From -{each(" Sat Jan 16 12:00:00 2027", "")}\n{added}")
+    == ["A unclear", "B unclear"]
+}
+
+test "a stamp counts in a body that's encoded" {
+  (day, expected): (Day, List<Text>) = each((:saturday, ["to read"]), (:thursday, ["B unclear"]))
+  text = codec.base64("{day.header(:folded)}\nRef: B\nAmount: 2.00\n")
+  expect verdicts(
+    "From -\n{Day.friday.header(:one_line)}Content-Transfer-Encoding: base64\n\n{text}\n"
+  ) == expected
+}

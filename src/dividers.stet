@@ -1,11 +1,16 @@
 // Finds where a text goes on to an earlier message that's copied in without > marks.
 import ./cells { block_start, quote_marks, soft_blank_line }
 import ./line_endings
+import ./stamps
+
+// What a text is in its message.
+pub type Place = file | body | reply_body
 
 pub type Dividers {
-  is_reply: Bool,  // the text is a reply's own
+  place: Place,
   pub readonly count: Int = 0,
   pub readonly has_forward: Bool = false,  // one is a forward's, which brings the original's files
+  pub readonly stamps: List<Moment> = [],  // the times of those that are Received fields
   is_after_from: Bool = false,
 
   // These are weaker signs, which count only in a reply, since a notice may be headed like a memo.
@@ -13,7 +18,7 @@ pub type Dividers {
   is_after_wrote: Bool = false,
 }
 
-pub fn Dividers.new(is_reply: Bool) -> Dividers { Dividers { is_reply } }
+pub fn Dividers.new(place: Place) -> Dividers { Dividers { place } }
 
 // Takes the next line, without its `marks`.
 pub fn Dividers.add_line(edit self, line: Str, marks: Int) {
@@ -25,11 +30,18 @@ pub fn Dividers.add_line(edit self, line: Str, marks: Int) {
   @is_after_from = line.starts_with("From:")
 
   // Apple Mail puts marks on its divider too. In a reply, that would be part of what's quoted.
-  if is_forward and (marks == 0 or not @is_reply) { @has_forward = true }
+  if is_forward and (marks == 0 or @place is not :reply_body) { @has_forward = true }
 
   // Inside a marked quote, the marks already show where the earlier message ends.
   if marks == 0 and (is_forward or is_original) { @count += 1 }
-  if @is_reply and @add_to_reply(line, marks) { @count += 1 }
+  if @place is :reply_body and @add_to_reply(line, marks) { @count += 1 }
+
+  // Below another divider, a stamp is only part of that message's header.
+  if marks == 0 and @place is not :file and stamps.parse(line) is some(time) {
+    if @count == 0 { @has_forward = true }
+    @count += 1
+    @stamps.push(time)
+  }
 }
 
 // Returns whether a copied header, or a line that says who wrote it, has begun an earlier message.
@@ -47,8 +59,8 @@ fn Dividers.add_to_reply(edit self, line: Str, marks: Int) -> Bool {
 // Whether any more text would be part of an earlier message.
 pub fn Dividers.ends_in_copy(self) -> Bool { @count > 0 or @is_after_wrote }
 
-pub fn find(text: Str, is_reply: Bool) -> Dividers {
-  var dividers = Dividers.new(is_reply)
+pub fn find(text: Str, place: Place) -> Dividers {
+  var dividers = Dividers.new(place)
   for written in line_endings.split(text.trim_prefix("\u{feff}").replace("\u{a0}", " ")) {
     indent = written.skip(0, quote_marks)
     line = written[indent..]

@@ -134,3 +134,20 @@ pub fn strip(message: [u8]) -> ([u8], Set<Text>) {
 
   (rest, keywords)
 }
+
+// Returns each stretch of a message that starts with our lines, other than at its top.
+pub fn marked_within(message: [u8]) -> List<List<u8>> {
+  var stretches = List<List<u8>>(), was_mark = true
+  for text in message.split('\n') {
+    is_mark = text.starts_with("{field}{prefix}")
+    if is_mark and not was_mark { stretches.push([]) }
+    if edit stretches.last() is some(stretch) {
+      stretch.extend(text)
+      stretch.push('\n')
+    }
+
+    was_mark = is_mark
+  }
+
+  stretches
+}

@@ -1,13 +1,14 @@
 // Finds the return notices in one message, and works out when they arrived.
 import zone
 import extra/mime { Headers, Part }
-import ./dividers
+import ./dividers { Place }
 import ./entry { Entry, older_readings }
 import ./finding { Finding, Origin }
 import ./html_text
 import ./item { Cents, Item, Reference }
 import ./matching { Arrival, Notice }
 import ./notice_text
+import ./stamps
 
 // A message that's attached, at any depth. Its items, with those of the messages attached to it,
 // are `attached_items[start..end]`.
@@ -25,6 +26,7 @@ pub data Mail {
   other_readings: List<Notice>,  // any other item that an older version may have marked
   problems: List<Text>,
   unread_files: List<Text>,
+  has_later_stamp: Bool,  // its body has a Received field from after it came, as added mail does
 }
 
 // `stored_by` is what the message's separator line shows of its arrival. `stored_at` is that line's
@@ -61,8 +63,11 @@ pub fn read(
       .map(older => Notice { item: older, arrival: arrival.of_copy() }),
     problems: search.all_problems(),
     unread_files: search.unread_files,
+    has_later_stamp: search.stamps.any(stamp => is_after(stamp, arrival.latest)),
   }
 }
+
+fn is_after(stamp: Moment, arrival: Moment?) -> Bool { arrival is some(time) and stamp > time }
 
 fn arrived(take findings: List<Finding>, delivery: Arrival) -> List<Finding> {
   claim result.size == old findings.size
@@ -93,11 +98,33 @@ pub proof fn reads_alike(bytes: [u8], stored_at: Moment?, first: Arrival, second
 fn search_message(bytes: [u8]) -> (Search, Headers) {
   var search = Search {}
   message = search.parse(bytes)
+  search.received_at = received_at(message.headers)
+  search.stamps = stamps_as_sent(message)
   search.add_message(message, :own) catch TooDeep {} {
     search.add_damage("attached messages are nested too deeply")
   }
 
   (search, take message.headers)
+}
+
+// Mail that's added to a body isn't in that body's encoding, and may follow its last part. So this
+// looks at all of it as it's stored, apart from its attachments.
+fn stamps_as_sent(message: Part) -> List<Moment> {
+  found = stamps.find(message.body)
+  if found.is_empty() { return [] }
+
+  // A body that's in one piece is the message's own, whatever its type, unless it's a named file.
+  files = message.attachments().filter(part => {
+    part.start != message.start
+      or part.headers.file_name() is not none
+      or format_of(part.headers) is :message
+  })
+
+  found.filter_map(stamp => {
+    at = message.body_start + stamp.start
+    next = files.get(files.partition_point(part => part.end <= at))
+    if next is some(part) and part.start <= at { none } else { stamp.time }
+  })
 }
 
 fn sender_of(headers: Headers) -> Text {
@@ -114,10 +141,7 @@ fn arrival_of(headers: Headers, stored_by: Arrival) -> Arrival {
 }
 
 // Each server puts its Received field above the others, so only the first is our own server's.
-fn received_at(headers: Headers) -> Moment? {
-  field = try headers.get_text("received")
-  (try zone.parse_email_date((try field.cut_last(';').1).trim())).moment()
-}
+fn received_at(headers: Headers) -> Moment? { stamps.time_of(try headers.get_text("received")) }
 
 // Another export may fold the field differently, so its whitespace doesn't count.
 fn receipt(headers: Headers, stored_at: Moment?) -> Text {
@@ -175,6 +199,8 @@ type Search {
   older_items: Set<Item> = Set(),
   problems: Set<Text> = Set(),
   unread_files: List<Text> = [],
+  received_at: Moment? = none,
+  stamps: List<Moment> = [],  // those in the outermost message's body
 }
   claim every item, finding in @findings {
     finding.notice.item == item and not finding.notice.is_handled
@@ -191,7 +217,7 @@ fn Search.parse(edit self, bytes: [u8]) -> Part {
 // A message's parts, and for each kind, the start of the first part whose divider makes the later
 // ones copies.
 type Layout {
-  is_reply: Bool,
+  place: Place,       // that of the text
   plain: List<Part>,  // this version of the text and the next may have parts in common
   html: List<Part>,
   files: List<Part>,
@@ -202,7 +228,7 @@ type Layout {
 
 fn Layout.of(message: Part) -> Layout {
   var layout = Layout {
-    is_reply: is_reply(message.headers),
+    place: if is_reply(message.headers) { :reply_body } else { :body },
     plain: message.body_parts("text/plain"),
     html: message.body_parts("text/html"),
     files: message.attachments(),
@@ -217,9 +243,10 @@ fn Layout.of(message: Part) -> Layout {
       .filter_map(start => start)
       .max()
     else 0
-  (plain, after_plain) = find_dividers(layout.plain, end, layout.is_reply, layout.is_reply)
-  (html, after_html) = find_dividers(layout.html, end, layout.is_reply, layout.is_reply)
-  (slip, after_slip) = find_dividers(slips, end, false, layout.is_reply)
+  in_reply = layout.place is :reply_body
+  (plain, after_plain) = find_dividers(layout.plain, end, layout.place, in_reply)
+  (html, after_html) = find_dividers(layout.html, end, layout.place, in_reply)
+  (slip, after_slip) = find_dividers(slips, end, :file, in_reply)
   layout.plain_divided_at = earliest([plain, slip])
   layout.html_divided_at = earliest([html, slip])
   layout.files_divided_at = earliest([after_plain, after_html, after_slip])
@@ -228,12 +255,12 @@ fn Layout.of(message: Part) -> Layout {
 
 // Returns the start of the first part before `end` whose divider makes later text a copy, and the
 // same for later files. Those of a reply are its own, unless it's also a forward.
-fn find_dividers(parts: [Part], end: Size, are_reply_text: Bool, in_reply: Bool) -> (Size?, Size?) {
+fn find_dividers(parts: [Part], end: Size, place: Place, in_reply: Bool) -> (Size?, Size?) {
   var for_text: Size? = none
   for part in parts {
     if part.start == end { break }
 
-    found = dividers.find(text_of(part) catch _ { continue }, are_reply_text)
+    found = dividers.find(text_of(part) catch _ { continue }, place)
     if for_text is none and found.ends_in_copy() { for_text = part.start }
     if found.has_forward or (found.ends_in_copy() and not in_reply) {
       return (for_text, part.start)
@@ -278,6 +305,21 @@ fn Search.add_message(edit self, message: Part, origin: Origin) {
       @unread_files.push(part.headers.file_name() else part.headers.content_type())
     }
   }
+
+  if @inside.is_empty() and added_mail(message, @received_at) is some(bytes) {
+    added = @parse(bytes)
+    @add_message(added, :copied(none))
+  }
+}
+
+// Returns any earlier mail that was added after the message's last part, where it's in no text.
+fn added_mail(message: Part, arrival: Moment?) -> [u8]? {
+  if not message.is_multipart { return none }
+
+  rest = message.body[(try message.parts.last()).end - message.body_start..]
+  stamp = try stamps.find(rest).first()
+  if is_after(stamp.time, arrival) { return none }
+  rest[stamp.start..].strip_prefix("\u{feff}") else rest[stamp.start..]
 }
 
 // Grows whenever a part gives something for the report.
@@ -317,14 +359,14 @@ fn Search.add_body(edit self, layout: Layout, origin: Origin) {
   for part in layout.plain {
     starts.add(part.start)
     divided_at = if in_html.has(part.start) { in_either } else { layout.plain_divided_at }
-    for entry in @add_text(part, origin_of(part, divided_at, origin), layout.is_reply) {
+    for entry in @add_text(part, origin_of(part, divided_at, origin), layout.place) {
       plain.add(entry)
     }
   }
 
   for part in layout.html {
     if starts.has(part.start) { continue }
-    _ = @add_text(part, origin_of(part, layout.html_divided_at, origin), layout.is_reply, plain)
+    _ = @add_text(part, origin_of(part, layout.html_divided_at, origin), layout.place, plain)
   }
 }
 
@@ -358,9 +400,9 @@ fn is_reply(headers: Headers) -> Bool {
 fn text_of(part: Part) -> Text {
   source = part.text_lossy()
   match format_of(part.headers) {
-    :html => html_text.to_text(source)
+    :html => html_text.to_text(stamps.unfold(source, "<br>"))
     :csv => notice_text.from_csv(source)
-    else => source
+    else => stamps.unfold(source, "")
   }
 }
 
@@ -369,7 +411,7 @@ fn Search.add_text(
   edit self,
   part: Part,
   origin: Origin,
-  in_reply: Bool = false,
+  place: Place = :file,
   plain: PlainVersion = PlainVersion {},
 ) -> List<Entry> {
   // A notice is checked with all of the fields that were read for it.
@@ -383,7 +425,9 @@ fn Search.add_text(
     return []
   }
 
-  notice_text.Reading { entries, has_unread_table, older_items } = notice_text.read(text, in_reply)
+  reading = notice_text.read(text, place)
+  notice_text.Reading { entries, has_unread_table, older_items, .. } = reading
+  if @inside.is_empty() and part.headers.file_name() is none { @stamps.extend(reading.stamps) }
   if has_unread_table { @problems.add("a table can't be read") }
   for entry in entries {
     if not plain.covers(entry) { @add_entry(entry, origin) }

@@ -443,3 +443,9 @@ test "an attached message keeps its own date after a divider, and its divider st
   expect summary(wednesday + with_parts(["\nForwarded message\n", attached(original)]))
     == ["B 100 Tue 10..Wed 09"]
 }
+
+test "a stamp is a forward's divider, unless it's in the header of what a reply copies" {
+  (above, earliest) = each(("", "?"), ("-----Original Message-----\n", "Wed 09"))
+  parts = with_parts(["\n{above}{wednesday}", file("slip.txt", slip)])
+  expect summary("{wednesday}Subject: Re: Return\n{parts}") == ["A 500 {earliest}..Wed 09"]
+}

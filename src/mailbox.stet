@@ -14,7 +14,8 @@ pub type Message {
   pub readonly number: Int,  // counts from 1, in the order of the file
   pub readonly mail: Mail,
   pub readonly is_dismissed: Bool,  // the clerk has dealt with what's unmatched or unreadable in it
-  pub readonly may_hide_mail: Bool,  // its Content-Length takes in a separator line
+  pub readonly has_wrong_length: Bool,  // its Content-Length takes in a separator line
+  pub readonly may_hide_mail: Bool,  // it has that, or a later message's stamp
   held: List<Finding>,  // if so, the notices in it that an earlier run handled
   stored: ProofOnly<mbox.Message>,  // what the mbox reader returned
   stored_by: ProofOnly<Arrival>,  // what the separator line shows
@@ -24,6 +25,7 @@ pub type Message {
   claim read_mail(@stored, @stored_by) returns _
     and identical((@mail, @is_dismissed), read_mail(@stored, @stored_by))
   claim @stored_by.source is not :stamp
+  claim @may_hide_mail == (@has_wrong_length or @mail.has_later_stamp)
   claim every finding in @held { finding.notice.is_handled }
   claim every finding in @mail.findings {
     if @may_hide_mail and finding.notice.is_handled {
@@ -105,7 +107,8 @@ pub fn read(file: [u8], bank_zone: Zone) -> Mailbox {
     stored_by = stored_time.arrival(file[start..header_start], stored.received_at, bank_zone)
     (mail, is_dismissed) = read_mail(stored, stored_by)
     extent = file[start..splitter.reader.offset()]
-    may_hide_mail = has_two_separators(extent)
+    has_wrong_length = has_two_separators(extent)
+    may_hide_mail = has_wrong_length or mail.has_later_stamp
     if start == 0 and is_folder_data(stored, mail) and not may_hide_mail { continue }
 
     held: List<Finding> = if may_hide_mail { handled_within(extent, mail, bank_zone) } else { [] }
@@ -113,6 +116,7 @@ pub fn read(file: [u8], bank_zone: Zone) -> Mailbox {
       number: messages.size + 1,
       mail,
       is_dismissed,
+      has_wrong_length,
       may_hide_mail,
       held,
       stored: proof_only(stored),
@@ -142,7 +146,7 @@ fn has_two_separators(extent: [u8]) -> Bool {
 }
 
 // `whole` was read from `extent`. A length can come to fit when mail is added, and then takes in
-// messages that have marks of their own.
+// messages that have marks of their own. So may mail that's added with no separator.
 fn handled_within(extent: [u8], whole: Mail, bank_zone: Zone) -> List<Finding> {
   claim if succeeds {
     every finding in result { finding.notice.is_handled }
@@ -165,8 +169,13 @@ fn handled_within(extent: [u8], whole: Mail, bank_zone: Zone) -> List<Finding> {
     if stored.bytes.trim().is_empty() { continue }
 
     line = extent[start..end_of_separator(extent, start)]
-    (part, _) = read_mail(stored, stored_time.arrival(line, stored.received_at, bank_zone))
-    for finding in part.findings {
+    stored_by = stored_time.arrival(line, stored.received_at, bank_zone)
+    var findings = read_mail(stored, stored_by).0.findings
+    for bytes in keyword.marked_within(stored.bytes) {
+      findings.extend(read_mail(mbox.Message { bytes }, stored_by.of_copy()).0.findings)
+    }
+
+    for finding in findings {
       if finding.notice.is_handled and not items.has(finding.notice.item) {
         items.add(finding.notice.item)
         handled.push(finding)

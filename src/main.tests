@@ -1544,3 +1544,26 @@ test "mail that's added without a good separator doesn't take the time of the me
     1 late, 1 maybe late, 1 on time, 0 unmatched, 0 duplicate, 2 to read, 0 handled before.
     """))
 }
+
+test "marks hold their deposits while mail lacks its separator, and it's judged once it has one"
+    with scenarios {
+  first = from_harbor("\n{slip_for(1)}", at: on_thursday)
+  with_seven([first, "From -\n{saved_message(2, on_friday)}"], () => {
+    _ = summary(command)
+    repeats = from_harbor("\n{slip_for(1)}\n{slip_for(2)}", at: "Sat, 16 Jan 2027 09:00")
+    joined = saved_mailbox().replace("\nFrom -\n", "\nFrom MAILER-DAEMON\n")
+    write_file("mail", concat([joined, saved_message(3, on_friday), repeats]))
+    expect summary(command)
+      == "0 late, 0 maybe late, 0 on time, 0 unmatched, 2 duplicate, 1 to read, 2 handled before."
+    expect summary("{command} --dismiss 1").ends_with(" 1 to read, 4 handled before.")
+    expect summary(command).ends_with(" 0 to read, 4 handled before.")
+
+    third = "Received: by mx.bank.example id 3;"
+    write_file(
+      "mail",
+      saved_mailbox().replace("MAILER-DAEMON", "-").replace(third, "From -\n{third}"),
+    )
+    expect summary(command)
+      == "1 late, 0 maybe late, 0 on time, 0 unmatched, 0 duplicate, 0 to read, 4 handled before."
+  })
+}

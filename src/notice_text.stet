@@ -4,7 +4,7 @@ import ./cells {
   block_start, cut_last_label, is_filler, parse_label, parse_value, quote_marks, soft_blank_line,
   split_cells,
 }
-import ./dividers { Dividers }
+import ./dividers { Dividers, Place }
 import ./entry { Entry, Field, Label }
 import ./grouping { Grouping, Labeled }
 import ./item { Item }
@@ -15,6 +15,7 @@ pub data Reading {
   entries: List<Entry> = [],
   has_unread_table: Bool = false,
   older_items: List<Item> = [],  // those of lines that older versions took for rows
+  stamps: List<Moment> = [],     // the times of any Received fields that aren't quoted
 }
 
 type Collector {
@@ -141,8 +142,8 @@ pub fn from_csv(text: Str) -> Text {
   lines
 }
 
-pub fn read(text: Str, is_reply: Bool = false) -> Reading {
-  var collector = Collector {}, dividers = Dividers.new(is_reply), is_after_blank = false
+pub fn read(text: Str, place: Place = :file) -> Reading {
+  var collector = Collector {}, dividers = Dividers.new(place), is_after_blank = false
   cleaned = text.trim_prefix("\u{feff}").replace("\u{a0}", " ")
   lines = line_endings.split(cleaned)
   for at, written in lines {
@@ -166,5 +167,5 @@ pub fn read(text: Str, is_reply: Bool = false) -> Reading {
   }
 
   collector.await_value(none)
-  Reading { ..collector.reading, entries: collector.grouping.finish() }
+  Reading { ..collector.reading, entries: collector.grouping.finish(), stamps: dividers.stamps }
 }

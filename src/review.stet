@@ -284,11 +284,13 @@ fn query_about(message: Message) -> Query? {
   // A file beside a notice is most often the check's picture, so it's named only with the notice.
   mail = message.mail
   var problems = copy mail.problems
-  if message.may_hide_mail {
+  if message.has_wrong_length {
     problems.push(
       "its notices weren't judged: its Content-Length may take in later messages; "
         + "if so, delete that field"
     )
+  } else if message.may_hide_mail {
+    problems.push("its notices weren't judged: later mail may have been added without a separator")
   }
 
   if mail.findings.is_empty() or mail.findings.any(finding => not finding.notice.is_handled) {
