@@ -1567,3 +1567,21 @@ test "marks hold their deposits while mail lacks its separator, and it's judged 
       == "1 late, 0 maybe late, 0 on time, 0 unmatched, 0 duplicate, 0 to read, 4 handled before."
   })
 }
+
+test "a field that we don't know isn't part of the reference or the amount before it"
+    with scenarios {
+  mail = [
+    "\nRef: DEP-1, Account: 1234, Amount: $100.00\n",
+    "\nRef: DEP-2; Amount: $200.00; Payer name: Bob Smith; Reason: NSF\n",
+    "\nRef: DEP-3, Amount: $300.00, Reason: Refer to maker, see also: our letter\n",
+  ]
+  with_seven(mail.map(body => from_harbor(body)), () => expect_report("""
+    Late returns
+    Message  Reference   Amount  Arrived                  Due by end of  Reason
+          1  DEP-1      $100.00  2027-01-15 09:00:00 EST  2027-01-14
+          2  DEP-2      $200.00  2027-01-15 09:00:00 EST  2027-01-14     NSF
+          3  DEP-3      $300.00  2027-01-15 09:00:00 EST  2027-01-14     Refer to maker, see also: our letter
+
+    3 late, 0 maybe late, 0 on time, 0 unmatched, 0 duplicate, 0 to read, 0 handled before.
+    """))
+}
