@@ -248,3 +248,44 @@ test "text above a blank line never changes a notice's own reference, amount or 
     expect (layout, found) == (layout, model(notices))
   }
 }
+
+table Unknown | text: Str {
+  account     | "Account: 1234"
+  payer       | "Payer's name: Smith, Jones"
+  last_four   | "Acct # (last 4): 1234"
+  no_space    | "Branch:12"
+  left_empty  | "Memo:"
+  time        | "Heure de dépôt: 10:15"
+  starred     | "*Line 1:* x"
+}
+
+table Comma | text: Str {
+  comma     | ", "
+  semicolon | "; "
+  tight     | ","
+  spaced    | " ; "
+}
+
+test "fields that we don't know change no reference or amount that they follow" (
+  after_reference: List<(Comma, Unknown)>,
+  after_amount: List<(Comma, Unknown)>,
+) {
+  (first, second) = (unknown_fields(after_reference), unknown_fields(after_amount))
+  fields = [
+    Field { label: :item_reference, value: "R1,2{first}" },
+    Field { label: :amount, value: "$1,250.00{second}" },
+    Field { label: :reason, value: "Why, see: this" },
+  ]
+
+  // A cell with a comma would need quotes in CSV, and a reason with a colon has to follow its
+  // label.
+  for layout in Layout.all.filter(layout => layout is not :csv_table) {
+    count = if layout is :values_below | :bars | :html_cells { 2 } else { 3 }
+    reason = if count == 3 { fields[2].value } else { "-" }
+    expect (layout, read_back([fields[..count]], layout)) == (layout, ["R1,2 125000 {reason}"])
+  }
+}
+
+fn unknown_fields(fields: [(Comma, Unknown)]) -> Text {
+  fields.map(((mark, field)) => "{mark.text}{field.text}").join("")
+}
