@@ -128,6 +128,7 @@ None is open. The owner has settled these.
 - A line of dashes isn't a blank line. Labels are the same if their words are, so `Ref #` is `Ref`
   and `Ref no` isn't. A value runs to the end of its line or cell, or to the next label that we
   know. A comma or a semicolon before that label is left out.
+- After a comma or a semicolon, words start with a letter. With no space there, the first has no digit.
 - A notice with several amounts and no reference is listed by its first amount. Of several amounts
   that can't be read, only the first is listed.
 - A notice's amount is in dollars unless it or its label says cents, and has two decimals or none.

@@ -61,6 +61,9 @@ A notice may have several references, amounts or reasons under different labels:
 - **The reference** is the one labeled `Item reference`, `Item ref` or `Deposit reference`. Failing
   that, it's any but `Trace number` and `Sequence number`, and failing that, one of those two. Among
   equals, the first written wins. The others aren't reported.
+- **A reference or an amount ends** at a comma or a semicolon that's followed by words and a colon, as
+  in `Ref: DEP-1, Account: 1234`. So a reference such as `A,B:2` is cut short. In the middle of a line,
+  words that end in one of our labels count as that label, so `Fee amount:` there gives an amount.
 - **Amounts** that agree to the cent count as one. If they differ, or one can't be read, the notice
   is neither matched nor marked, and its message is listed under "To read by hand". The message's
   other notices are handled as usual.

@@ -26,6 +26,27 @@ pub fn cut_last_label(text: Str) -> (Str, Label)? {
 
 const max_label_words = 3
 
+// Returns what comes before a comma or a semicolon that's followed by words and a colon, if one is.
+pub fn before_next_field(text: Str) -> Str? {
+  var comma: Size? = none
+  for at, byte in text.bytes {
+    if byte is ',' | ';' { comma = at }
+    if byte == ':' and comma.take() is some(end) and starts_with_word(text[end + 1..at]) {
+      return text[..end]
+    }
+  }
+
+  none
+}
+
+// Straight after a comma, `B2` is more likely the rest of a reference.
+fn starts_with_word(text: Str) -> Bool {
+  word = text.trim_start_chars(ascii_set(" *#(")).cut(' ').0
+  word.char_list().first() is some(first)
+    and unicode.is_letter(first)
+    and (text.starts_with(" ") or not has_digit(word))
+}
+
 pub const dividers = ascii_set("\t|")
 
 // Splits a line at its tabs or bars, or if it has none, at its wide gaps.
@@ -37,6 +58,12 @@ pub fn split_cells(line: Str) -> List<Str> {
 pub fn has_digit(text: Str) -> Bool { text.bytes.any(byte => byte.is_digit()) }
 
 pub fn count_numbers(line: Str) -> Int { line.words().list().count(word => has_digit(word)) }
+
+// Tells a value such as `A-1` or `USD 5` from a heading such as `Account (last 4)`.
+pub fn looks_like_value(cell: Str) -> Bool {
+  is_phrase = cell.has(' ') and cell[0].is_letter() and cell != cell.upper_ascii()
+  has_digit(cell) and (not is_phrase or item.parse_amount(cell) is not none)
+}
 
 pub fn is_money(word: Str) -> Bool {
   (word.has('$') or word.trim_suffix(".").has('.')) and item.parse_amount(word) is not none

@@ -57,7 +57,14 @@ pub data Entry {
   older_references: List<Reference> = [],
 }
 
-pub fn Entry.add(edit self, label: Label, written: Value) {
+// `uncut` is the value with the unknown fields that follow it, as older versions read it.
+pub fn Entry.add(edit self, label: Label, written: Value, uncut: Value? = none) {
+  if label.kind is :reference and uncut is some(whole) {
+    @older_references.extend(
+      [whole[..], whole.cut(':').0].filter_map(text => item.parse_reference(text))
+    )
+  }
+
   value: Value = match label {
     _ if label.is_in_cents() => "{written} cents"
     _ if label.kind is :reference => item.parse_reference(written) else return
@@ -171,7 +178,16 @@ pub fn older_readings(entries: [Entry]) -> List<Item> {
     }
   }
 
-  // A fourth let a notice run on into a paragraph that has its own reference and amount.
+  // Some chose another of a notice's references, or read more into one.
+  for entry in entries {
+    if entry.item() is some(found) {
+      for reference in entry.references_other_than(found.reference) {
+        items.push(Item { ..found, reference })
+      }
+    }
+  }
+
+  // The last let a notice run on into a paragraph that has its own reference and amount.
   for at in 1..entries.size {
     if entries[at - 1].reference() is some(reference) and entries[at].item() is some(next) {
       items.push(Item { ..next, reference })

@@ -5,6 +5,7 @@ import ./entry { Entry, Kind, Label, Value }
 pub data Labeled {
   label: Label,
   value: Value? = none,
+  uncut: Value? = none,  // the same, with any fields after it that we don't know
   quote_depth: Int,
   is_after_blank: Bool,    // nothing comes between it and a blank line
   starts_paragraph: Bool,  // no other label does
@@ -17,7 +18,7 @@ type Draft { entry: Entry = Entry {}, labels: List<Label> = [] }
 fn Draft.add(edit self, field: Labeled) {
   @entry.quote_depth = field.quote_depth
   @labels.push(field.label)
-  if field.value is some(value) { @entry.add(field.label, value) }
+  if field.value is some(value) { @entry.add(field.label, value, field.uncut) }
 }
 
 // A field begins a new notice if this one has its label already, or is from another message. After

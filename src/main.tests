@@ -356,6 +356,15 @@ test "an older mark still settles its notice and holds its deposit" with scenari
   })
 }
 
+test "a mark still counts if its reference had an unknown field in it" with scenarios {
+  digest = each("730aa0c0fdff04fb", "b76458faadb23256")  // for `A1, ACCOUNT:12` and `A1, ACCOUNT`
+  marked = thursday.replace("Received:", "X-Keywords: return-handled-{digest}\nReceived:")
+  with_mail("{marked}\nRef: A1, Account: 12, Amount: $100.00\n", () => {
+    expect summary(command)
+      .ends_with(" 0 on time, 0 unmatched, 0 duplicate, 0 to read, 1 handled before.")
+  })
+}
+
 test "a notice's mark doesn't settle another that has its reference as a trace number"
     with scenarios {
   mail = "{thursday}\nRef: A1\nAmount: $100.00\n\nRef: X\nTrace number: A1\nAmount: $100.00\n"

@@ -1,8 +1,8 @@
 // Finds return notices in plain text, by the labels on their fields or above their columns.
 import csv
 import ./cells {
-  block_start, cut_last_label, is_filler, parse_label, parse_value, quote_marks, soft_blank_line,
-  split_cells,
+  before_next_field, block_start, cut_last_label, is_filler, looks_like_value, parse_label,
+  parse_value, quote_marks, soft_blank_line, split_cells,
 }
 import ./dividers { Dividers, Place }
 import ./entry { Entry, Field, Label }
@@ -51,12 +51,25 @@ fn Collector.await_value(edit self, next: Label?, is_after_blank: Bool = false) 
   }
 }
 
-// A field is quoted only if its value is, since a reply may fill in a quoted form.
-fn Collector.add_value(edit self, written: Str) {
+fn Collector.awaits_item(self) -> Bool { @awaited?.label.kind is some(:reference | :amount) }
+
+// `in_full` is `written` with any label that follows it, and that label's colon. A field is quoted
+// only if its value is, since a reply may fill in a quoted form.
+fn Collector.add_value(edit self, written: Str, in_full: Str) {
   value = parse_value(written) else return
-  field = @awaited.take() else return
-  @last_field = Field { label: field.label, value }
-  @grouping.add(Labeled { ..field, value, quote_depth: @quote_depth })
+  start = if @awaits_item() { before_next_field(in_full) } else { none }
+  awaited = @awaited.take() else return
+  field = Labeled { ..awaited, quote_depth: @quote_depth }
+  if start is some(own) {
+    @grouping.add(Labeled {
+      ..field,
+      value: parse_value(own.trim_chars(ascii_set(" :,;"))),
+      uncut: value,
+    })
+  } else {
+    @last_field = Field { label: field.label, value }
+    @grouping.add(Labeled { ..field, value })
+  }
 }
 
 fn Collector.add_cell(edit self, cell: Str, is_after_blank: Bool) {
@@ -74,7 +87,18 @@ fn Collector.add_cell(edit self, cell: Str, is_after_blank: Bool) {
       @reading.has_unread_table = true
     }
 
-    return @add_value(cell)
+    return @add_value(cell, cell)
+  }
+
+  // A value may have wrapped onto the next line, or be in the next cell, with more fields after it.
+  if label is none
+      and @awaits_item()
+      and not @is_new_paragraph
+      and before_next_field(cell) is some(start)
+      and looks_like_value(start)
+      and not start.has(':') {
+    @add_value(start, start)
+    return @add_cell(cell[start.size + 1..].trim(), is_after_blank: false)
   }
 
   // A value runs up to the next label, so any other colon is part of it.
@@ -85,7 +109,9 @@ fn Collector.add_cell(edit self, cell: Str, is_after_blank: Bool) {
     value.push(cuts[at]?.0 else pieces[at])
     if cuts[at] is none and at + 1 < pieces.size { continue }
 
-    @add_value(value.join(":").trim_chars(ascii_set(" :")))
+    to_last_colon = pieces[at + 1 - value.size..at + 1].join(":")
+      + if cuts[at] is none { "" } else { ":" }
+    @add_value(value.join(":").trim_chars(ascii_set(" :")), to_last_colon)
     value.clear()
     if cuts[at] is some((_, next)) { @await_value(next) }
   }
@@ -107,8 +133,8 @@ fn Collector.add_line(edit self, line: Str, indent: Int, is_after_blank: Bool, b
     return
   }
 
+  is_awaited = @awaits_item()
   if edit @table is some(table) {
-    is_awaited = @awaited?.label.kind is some(:reference | :amount)
     verdict = table.add_line(table.line(line, cells, indent), is_awaited, below)
     if verdict.is_doubtful { @reading.has_unread_table = true }
     if verdict.older_item is some(older) { @reading.older_items.push(older) }

@@ -80,6 +80,16 @@ test "a sentence that ends in a label isn't a reason that was left empty" {
   expect found("Reason:{notices}") == ["A / 1.00 / ?", "B / 2.00 / NSF"]
 }
 
+test "a comma ends a reference or an amount only if words and a colon follow it" {
+  expect found("Ref: A,B2:3, 10:15\nAmount: $1,250.00 Payer: Bob")
+    == ["A,B2:3, 10:15 / $1,250.00 Payer: Bob / ?"]
+  expect found("Ref: , Account: 12\nB\nAmount: 1.00, Fee:  2.00") == ["? / 1.00 / ?"]
+  expect found("Trace number: 7, Amount: 1.00, Item reference:\nA-1, Reason: NSF")
+    == ["A-1 / 1.00 / NSF"]
+  expect found("Trace number: 7, Amount: 1.00, Item reference:\nOn 5 May, Bob wrote:")
+    == ["7 / 1.00 / ?"]
+}
+
 test "other labels are passed over" {
   expect found("Our reference: 77\nRef: A\nFee amount: $15.00\nAmount: $5.00\n")
     == ["A / $5.00 / ?"]

@@ -1,17 +1,11 @@
 // Follows a table of notices down the page, and decides what each line below its headings is.
 import ./cells {
-  count_numbers, cut_last_label, dividers, first_kind, has_amount, has_digit, has_item_label,
-  has_label_and_value, is_filler, is_labeled, is_money, is_plainly_amount, parse_label, parse_value,
-  quote_marks, split_cells,
+  before_next_field, count_numbers, cut_last_label, dividers, first_kind, has_amount, has_digit,
+  has_item_label, has_label_and_value, is_filler, is_labeled, is_money, is_plainly_amount,
+  looks_like_value, parse_label, parse_value, quote_marks, split_cells,
 }
 import ./entry { Entry, Field, Kind, Label }
 import ./item { Item }
-
-// Tells a value such as `A-1` or `USD 5` from a heading such as `Account (last 4)`.
-fn looks_like_value(cell: Str) -> Bool {
-  is_phrase = cell.has(' ') and cell[0].is_letter() and cell != cell.upper_ascii()
-  has_digit(cell) and (not is_phrase or item.parse_amount(cell) is not none)
-}
 
 // Returns the label of each column, if these cells are the headings of a table of notices.
 fn parse_headings(cells: [Str]) -> List<Label?>? {
@@ -121,7 +115,11 @@ fn read_row(labels: [Label?], cells: [Str]) -> Entry {
   var row = Entry {}
   for at, cell in cells {
     if at < labels.size and labels[at] is some(label) and parse_value(cell) is some(value) {
-      row.add(label, value)
+      if label.kind is not :reason and before_next_field(value) is some(start) {
+        if parse_value(start) is some(own) { row.add(label, own, uncut: value) }
+      } else {
+        row.add(label, value)
+      }
     }
   }
 
