@@ -121,8 +121,8 @@ None is open. The owner has settled these.
   failing that, to the first columns.
 - A sentence, a remark with a colon and the second line of a table's headings or of a row aren't other
   headings. A line that could be either those or a row ends the table, and is listed to read by hand.
-- Under other headings, an amount has a unit or decimals, or is in a line that would be a row of the
-  table above, with a digit in its reference. A table with none of notices above it isn't listed.
+- Under other headings, a bare number counts as an amount only beside a cell such as `DEP-2`, or where
+  the table above has its amount and the reference has a digit. A table with none of notices above it isn't listed.
 - Below a blank line and a labeled reference or amount, a table's next row needs a digit in its
   reference and an amount that can be read. Any other that has either is listed to read by hand.
 - A line of dashes isn't a blank line. Labels are the same if their words are, so `Ref #` is `Ref`

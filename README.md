@@ -77,8 +77,9 @@ total amount: $220.00` needs a blank line below it, or it's read as part of the 
 
 **Other headings end a table,** and the rows under them aren't returns. If one of those has an
 amount, the message is listed with `a table can't be read` until it's dismissed. Headings are a line
-of two or more cells that are all words, such as `Check  Paid`. So a caption alone, as in `These were
-paid:`, doesn't end a table, and nor does a line with a cell such as `2027`.
+of two or more cells that are all words, such as `Check  Paid`, or the heading cells that start an
+HTML table. So a caption alone, as in `These were paid:`, doesn't end a table, and nor does a line of
+text with a cell such as `2027`. The rows below those count as returns.
 
 **A table goes on past labeled lines,** such as `Item ref: DEP-1`. A line among them that may be a row,
 but can't be read as one, gets its message listed. So does a table on its side, of which only the first

@@ -123,9 +123,15 @@ pub const soft_blank_line = "\u{c}"
 // A line that stands for the start of an HTML paragraph, where there's no blank line.
 pub const block_start = "\u{1d}"
 
+// One that comes before the headings that an HTML table starts with.
+pub const headings_start = "\u{1e}"
+
+// Whether the line stands for something in an HTML or CSV file, and is no part of its text.
+pub fn is_sign(line: Str) -> Bool {
+  line == soft_blank_line or line == block_start or line == headings_start
+}
+
 // Whether a line is blank, or only draws a rule.
 pub fn is_filler(line: Str) -> Bool {
-  line == soft_blank_line
-    or line == block_start
-    or line.trim_chars(ascii_set(" \t|-=+_:")).is_empty()
+  is_sign(line) or line.trim_chars(ascii_set(" \t|-=+_:")).is_empty()
 }

@@ -1,5 +1,5 @@
 // Finds where a text goes on to an earlier message that's copied in without > marks.
-import ./cells { block_start, quote_marks, soft_blank_line }
+import ./cells { is_sign, quote_marks }
 import ./line_endings
 import ./stamps
 
@@ -64,9 +64,7 @@ pub fn find(text: Str, place: Place) -> Dividers {
   for written in line_endings.split(text.trim_prefix("\u{feff}").replace("\u{a0}", " ")) {
     indent = written.skip(0, quote_marks)
     line = written[indent..]
-    if line != soft_blank_line and line != block_start {
-      dividers.add_line(line, written[..indent].count(">"))
-    }
+    if not is_sign(line) { dividers.add_line(line, written[..indent].count(">")) }
   }
 
   dividers

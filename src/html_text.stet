@@ -1,7 +1,7 @@
 // Turns HTML mail into the plain text that notice_text reads. A table's row becomes a line with
 // tabs between its cells, and a blockquote's lines get > marks.
 import html
-import ./cells { block_start, soft_blank_line }
+import ./cells { block_start, headings_start, soft_blank_line }
 import ./table_text
 
 // A line that's quoted more deeply gets no more marks, so that nesting can't blow up the text.
@@ -17,6 +17,7 @@ type Writer {
   line: Text = "",
   quote_depth: Size = 0,
   is_first_cell: Bool = true,
+  is_new_table: Bool = false,       // it has no cell yet
   is_under_headings: Bool = false,  // here a break in a cell stays in `line` until the row ends
   paragraph_lines: Size = 0,
 
@@ -80,6 +81,7 @@ fn Writer.end_paragraph(edit self) -> Break {
 fn Writer.add_tag(edit self, name: Str, is_start: Bool) {
   match name {
     "td" | "th" => if is_start {
+      if replace(edit @is_new_table, false) and name == "th" { @text.add("{headings_start}\n") }
       if @line.ends_with(" ") { _ = @line.pop() }
       if not @is_first_cell { @line.push('\t') }
       (@is_first_cell, @cell_has_text, @wanted_break) = (false, false, none)
@@ -89,7 +91,7 @@ fn Writer.add_tag(edit self, name: Str, is_start: Bool) {
       @is_first_cell = true
       if name == "table" {
         @text.push('\n')
-        @is_under_headings = false
+        (@is_under_headings, @is_new_table) = (false, is_start)
       }
     }
     "blockquote" => {

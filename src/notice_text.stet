@@ -1,8 +1,8 @@
 // Finds return notices in plain text, by the labels on their fields or above their columns.
 import csv
 import ./cells {
-  before_next_field, block_start, cut_last_label, is_filler, looks_like_value, parse_label,
-  parse_value, quote_marks, soft_blank_line, split_cells,
+  before_next_field, block_start, cut_last_label, headings_start, is_filler, is_sign,
+  looks_like_value, parse_label, parse_value, quote_marks, soft_blank_line, split_cells,
 }
 import ./dividers { Dividers, Place }
 import ./entry { Entry, Field, Label }
@@ -175,15 +175,10 @@ pub fn read(text: Str, place: Place = :file) -> Reading {
   for at, written in lines {
     indent = written.skip(0, quote_marks)
     (marks, line) = (written[..indent].count(">"), written[indent..])
-    if line == block_start {
-      collector.is_new_block = true
-      continue
-    }
-
-    if line == soft_blank_line {
-      is_after_blank = true
-      continue
-    }
+    if line == soft_blank_line { is_after_blank = true }
+    if line == block_start { collector.is_new_block = true }
+    if line == headings_start and edit collector.table is some(table) { table.end() }
+    if is_sign(line) { continue }
 
     dividers.add_line(line, marks)
     collector.quote_depth = dividers.count + marks

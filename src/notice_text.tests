@@ -163,7 +163,12 @@ test "a table goes on past a remark, or the second line of its headings or of a 
 }
 
 test "a line that may be headings or a row is listed, and so is a row with a bare number below it" {
-  rest = each("Pending  Unknown", "\nDep 2  Unknown", "\nCheck  Paid\nB-2  200")
+  rest = each(
+    "Pending  Unknown",
+    "\nDep 2  Unknown",
+    "\nCheck  Paid\nB-2  200",
+    "\nCheck  Date  Paid\nB-2  1/5  200",
+  )
   text = "Ref  Amount\nA-1  1.00\n{rest}"
   expect found(text) == ["A-1 / 1.00 / ?"] and read(text).has_unread_table
 }

@@ -152,10 +152,18 @@ fn Line.is_sure_row(self) -> Bool { @has_numbered_reference() and @row.item() is
 
 fn Line.shows_amount(self) -> Bool { @cells.any(cell => has_amount(cell)) }
 
+// A bare number may be an amount if it's beside something like `DEP-2`.
+fn Line.has_code_and_number(self) -> Bool {
+  @cells.any(cell => is_code(cell) and not cell.has(' '))
+    and @cells.any(cell => item.parse_amount(cell) is not none)
+}
+
 pub fn Table.add_blank_line(edit self, is_gap: Bool) {
   (@since.has_blank, @since.has_pairs) = (true, false)
   if is_gap { @since.has_gap = true }
 }
+
+pub fn Table.end(edit self) { @has_ended = true }
 
 // `text` may have labeled fields, and what's `skipped` has none.
 pub type Role = row(Entry) | skipped | text
@@ -181,7 +189,7 @@ pub fn Table.add_line(edit self, line: Line, is_awaited: Bool, below: [Str]) -> 
 
   if @has_ended {
     @since = Since {}
-    is_doubtful = line.is_sure_row() or line.shows_amount()
+    is_doubtful = line.is_sure_row() or line.shows_amount() or line.has_code_and_number()
     return Verdict { role: :skipped, is_doubtful, older_item: line.row.item() }
   }
 

@@ -176,3 +176,11 @@ test "a table on its side gives its first notice, and is listed if it has more" 
   problems: List<Text> = if count > 1 { ["a table can't be read"] } else { [] }
   expect read_back(body, style) == ["R1 100 "] + problems
 }
+
+test "an HTML table's own headings end the one above, whatever they say" {
+  first = "<table><tr><th>Ref<th>Amount<tr><td>R1<td>1.00</table><table><tr>"
+  row = "<tr><td>R2<td>2.00</table>"
+  headings = each("<th colspan=2>Paid", "<th>Q1<th>2027")
+  expect read_back(first + headings + row, :html) == ["R1 100 ", "a table can't be read"]
+  expect read_back(first + each("", "<th>Ref<th>Amount") + row, :html) == ["R1 100 ", "R2 200 "]
+}
