@@ -112,3 +112,25 @@ COMMAND += ["--credit", "1=B7"]
 assert summary() == (
     f"0 late, 0 maybe late, {COUNT} on time, 0 unmatched, 0 duplicate, 0 to read, 0 handled before."
 )
+
+# One message has as many notices under a total, with fields that we don't know.
+COMMAND = COMMAND[:6] + ["--dry-run"]
+all_on_time = f"0 late, 0 maybe late, {COUNT} on time, 0 unmatched, 0 duplicate, 1 to read, 0 handled before."
+paragraphs = "".join(f"Ref: D{n}, Account: 7, Amount: {n + 1}; Payer: Bob\n\n" for n in range(COUNT))
+Path("mail").write_bytes(separator(12) + f"\nItems: {COUNT}, total amount: 5\n\n{paragraphs}".encode())
+assert summary() == all_on_time
+
+# A very wide table has a note below each row, and as many rows under other headings.
+noted = "".join(f"D{n}\t{n + 1}\n  Item ref: D{n}\n" for n in range(COUNT))
+paid = "".join(f"Check\tPaid\nP{n}\t$1.00\n" for n in range(COUNT))
+Path("mail").write_bytes(separator(12) + ("\nRef\tAmount" + "\tMemo" * COUNT + f"\n{noted}\n{paid}").encode())
+assert summary() == all_on_time
+
+# As many messages are added to one with no separators. They're copies unless one came after it.
+added = "".join(
+    f"Received: by mx;\n 12 Jan 2027 09:00 +0000\n\nRef: D{n}\nAmount: {n + 1}\n" for n in range(COUNT)
+)
+Path("mail").write_bytes(separator(12) + f"\n{added}".encode())
+assert summary() == all_on_time.replace("1 to read", "0 to read")
+Path("mail").write_bytes(separator(11) + f"\n{added}".encode())
+assert summary() == all_on_time.replace(f"{COUNT} on time", "0 on time")
