@@ -5,6 +5,8 @@ import ./item
 
 // Case and punctuation don't count, so `- *Item Ref. #*` is a label.
 pub fn parse_label(text: Str) -> Label? {
+  if has_digit(text) { return none }  // Most values are ruled out here, which saves time.
+
   lower = text.lower_ascii()
   words = lower.split_in(ascii_set(" _-*.#()")).filter(word => not word.is_empty())
   Label.from_name(words.join("_"))

@@ -180,7 +180,8 @@ pub fn older_readings(entries: [Entry]) -> List<Item> {
 
   // Some chose another of a notice's references, or read more into one.
   for entry in entries {
-    if entry.item() is some(found) {
+    references = entry.fields.count(field => field.label.kind is :reference)
+    if references + entry.older_references.size > 1 and entry.item() is some(found) {
       for reference in entry.references_other_than(found.reference) {
         items.push(Item { ..found, reference })
       }
@@ -189,8 +190,10 @@ pub fn older_readings(entries: [Entry]) -> List<Item> {
 
   // The last let a notice run on into a paragraph that has its own reference and amount.
   for at in 1..entries.size {
-    if entries[at - 1].reference() is some(reference) and entries[at].item() is some(next) {
-      items.push(Item { ..next, reference })
+    (above, below) = (entries[at - 1], entries[at])
+    if above.has(:amount) and below.fields[0].label.kind is :reference { continue }
+    if above.reference() is some(reference) and below.readable_amounts().keys() is [cents] {
+      items.push(Item { reference, cents })
     }
   }
 

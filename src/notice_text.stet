@@ -94,25 +94,25 @@ fn Collector.add_cell(edit self, cell: Str, is_after_blank: Bool) {
   if label is none
       and @awaits_item()
       and not @is_new_paragraph
-      and before_next_field(cell) is some(start)
-      and looks_like_value(start)
-      and not start.has(':') {
-    @add_value(start, start)
-    return @add_cell(cell[start.size + 1..].trim(), is_after_blank: false)
+      and before_next_field(cell) is some(wrapped)
+      and looks_like_value(wrapped)
+      and not wrapped.has(':') {
+    @add_value(wrapped, wrapped)
+    return @add_cell(cell[wrapped.size + 1..].trim(), is_after_blank: false)
   }
 
   // A value runs up to the next label, so any other colon is part of it.
   @await_value(label, is_after_blank)
   @is_in_remark = label is none
-  var value = List<Str>()
+  var value = List<Str>(), start = pieces[0].size + 1, end = start
   for at in 1..pieces.size {
     value.push(cuts[at]?.0 else pieces[at])
+    end += pieces[at].size + 1
     if cuts[at] is none and at + 1 < pieces.size { continue }
 
-    to_last_colon = pieces[at + 1 - value.size..at + 1].join(":")
-      + if cuts[at] is none { "" } else { ":" }
-    @add_value(value.join(":").trim_chars(ascii_set(" :")), to_last_colon)
+    @add_value(value.join(":").trim_chars(ascii_set(" :")), cell[start..].first_bytes(end - start))
     value.clear()
+    start = end
     if cuts[at] is some((_, next)) { @await_value(next) }
   }
 }
