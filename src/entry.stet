@@ -188,13 +188,39 @@ pub fn older_readings(entries: [Entry]) -> List<Item> {
     }
   }
 
-  // The last let a notice run on into a paragraph that has its own reference and amount.
-  for at in 1..entries.size {
-    (above, below) = (entries[at - 1], entries[at])
-    if above.has(:amount) and below.fields[0].label.kind is :reference { continue }
-    if above.reference() is some(reference) and below.readable_amounts().keys() is [cents] {
+  items + across_divisions(entries)
+}
+
+// Older versions let a notice run on past a paragraph's start, a table's row or a Received line. So
+// the last reference or amount that's now left over may have gone with a later one.
+fn across_divisions(entries: [Entry]) -> List<Item> {
+  var items = List<Item>(), spare_reference: Reference? = none, spare_cents: Cents? = none
+  for at, entry in entries {
+    if spare_cents is some(cents) and entry.reference() is some(reference) {
       items.push(Item { reference, cents })
     }
+
+    // If a paragraph starts with its amount, that may have gone with the notice above.
+    above = if at > 0 and entry.fields[0].label.kind is :amount {
+      entries[at - 1].reference()
+    } else {
+      none
+    }
+
+    for rival in [above, spare_reference] {
+      if rival is some(reference) and entry.readable_amounts().keys() is [cents] {
+        items.push(Item { reference, cents })
+      }
+    }
+
+    if not entry.has(:amount) {
+      spare_reference = entry.reference()
+      if at > 0 and spare_reference is some(reference) and entries[at - 1].item() is some(found) {
+        items.push(Item { ..found, reference })
+      }
+    }
+
+    if not entry.has(:reference) { spare_cents = entry.readable_amounts().keys().first() }
   }
 
   items

@@ -345,6 +345,9 @@ test "an older mark still settles its notice and holds its deposit" with scenari
     ("Item reference: A1\nTrace number: X\nAmount in cents: 100 (net)", 1, 0),
     ("Ref: A1:2\nAmount: $100.00", 1, 0),
     ("Ref: A1\nAmount: $100.00: NSF", 0, 1),
+    ("Amount: $100.00\nReceived: by mx; 5 Jan 2027 10:00 +0000\nTrace number: X\nRef: A1", 0, 1),
+    ("Amount: $100.00\nTrace number: X\nReceived: by mx; 5 Jan 2027 10:00 +0000\nRef: A1", 1, 1),
+    ("Ref  Amount\nItem ref: A1\nX-1  $7.00\nAmount: $100.00", 1, 1),
     ("Ref  Amount\n\nMain  Branch\nA1  $100.00", 0, 1),
     ("Ref: A1\n\nPayer: Bob\nTrace number: X\nAmount: $100.00", 0, 1),
   )
