@@ -192,6 +192,11 @@ test "a notice's other fields aren't rows of a table above it" {
   expect found(text) == ["A-1 / 1.00 / ?", "B-2 / 2.00 / NSF"] and not read(text).has_unread_table
 }
 
+test "a line that may be a field or a row is listed, and doesn't split its notice" {
+  text = "Ref  Amount\nA-1  1.00{each("\n", "\n\n")}Ref: B-2\nAccount  1234\nAmount: 2.00"
+  expect found(text) == ["A-1 / 1.00 / ?", "B-2 / 2.00 / ?"] and read(text).has_unread_table
+}
+
 test "a row that's tight, or broken in two, is listed below a blank line or a note" {
   rest = each("\nBob Smith B-2 200", "Item ref: A-1\n$2.00 Bob\n1 Elm St B-2")
   text = "Payer  Ref  Amount\nAnn  A-1  1.00\n{rest}"

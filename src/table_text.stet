@@ -194,7 +194,9 @@ pub fn Table.add_line(edit self, line: Line, is_awaited: Bool, below: [Str]) -> 
   }
 
   // Taking this for a row could split the notice that it's in.
-  if @since.has_notice() and not line.is_sure_row() {
+  may_be_pair =
+    line.cells.size == 2 and not line.has_numbered_reference() and not line.shows_amount()
+  if @since.has_fields and (@since.has_blank or may_be_pair) and not line.is_sure_row() {
     has_values = line.has_numbered_reference() or not line.row.readable_amounts().is_empty()
     return @add_text(line, has_values or line.shows_amount() or line.cells.size == 1)
   }
