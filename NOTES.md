@@ -1,7 +1,12 @@
 # Notes
 
 ## Questions about the spec
-None is open. The owner has settled these.
+One is open.
+- **Should mail that's added without a separator be listed, if the message before it was already
+  dismissed?** We say no, since a joined message is listed only until it's dismissed, and every mark
+  still counts. But then a notice in that mail is in no report until it's given a separator.
+
+The owner has settled these.
 - **Should a duplicate be marked when its match is another bank's, and hasn't been reported?** We say
   no. Its mark would hold the deposit, and the real return, even a late one, would be called a
   duplicate. So it's listed again until a run has marked that match.
@@ -52,7 +57,8 @@ None is open. The owner has settled these.
    each changes nothing in the report.
 9. A notice whose amounts disagree is never matched.
 10. A separator's time alone never makes a return late.
-11. Every mark that an earlier run made on a message still counts, whatever zone is given.
+11. Every mark that an earlier run made on a message still counts, whatever zone is given. Only one
+    for a misread amount or a made-up notice may lapse.
 12. No new verdict is given on a notice in a message whose length takes in a separator, or whose
     body has a later `Received` line.
 13. With a list, no deposit is matched to a notice that has no correspondent.
@@ -63,8 +69,8 @@ None is open. The owner has settled these.
 17. That report has no row for another correspondent's notice.
 18. Its marks never keep a deposit from a match that it leaves out.
 19. Text above a blank line never changes a complete notice's own reference, amount or reason.
-20. Every row in a table of notices, except a total, is reported, or its message is listed to read by
-    hand. README.md's limits say which lines aren't known for rows.
+20. Every row in a table of notices, except a total, is reported, or its message is listed to read
+    by hand. README.md's limits say which lines aren't known for rows.
 21. A notice that follows a forward's divider is never called late just because the forward was.
 
 ## Other rules
@@ -119,16 +125,20 @@ None is open. The owner has settled these.
   between rows isn't shown. An HTML cell's second line goes with its neighbors' second lines. Where
   spaces divide the cells, a short row's cells go to the headings that they're flush with, or
   failing that, to the first columns.
-- A sentence, a remark with a colon and the second line of a table's headings or of a row aren't other
-  headings. A line that could be either those or a row ends the table, and is listed to read by hand.
-- Under other headings, a bare number counts as an amount only beside a cell such as `DEP-2`, or where
-  the table above has its amount and the reference has a digit. A table with none of notices above it isn't listed.
+- A sentence, a remark with a colon and the second line of a table's headings or of a row aren't
+  other headings. A line that could be either headings or a row ends the table, and is listed to
+  read by hand.
+- Under other headings, a bare number counts as an amount only beside a cell such as `DEP-2`, or
+  where the table above has its amount and the reference has a digit. A table with none of notices
+  above it isn't listed.
 - Below a blank line and a labeled reference or amount, a table's next row needs a digit in its
-  reference and an amount that can be read. Any other that has either is listed to read by hand.
+  reference and an amount that can be read. A line with just one of those is listed to read by hand.
+  With no blank line, so is a word beside a bare number, as in `Account  1234`.
 - A line of dashes isn't a blank line. Labels are the same if their words are, so `Ref #` is `Ref`
   and `Ref no` isn't. A value runs to the end of its line or cell, or to the next label that we
   know. A comma or a semicolon before that label is left out.
-- After a comma or a semicolon, words start with a letter. With no space there, the first has no digit.
+- The words that end a reference or an amount at a comma or a semicolon start with a letter. If no
+  space comes before the first, it has no digit.
 - A notice with several amounts and no reference is listed by its first amount. Of several amounts
   that can't be read, only the first is listed.
 - A notice's amount is in dollars unless it or its label says cents, and has two decimals or none.
@@ -141,11 +151,11 @@ None is open. The owner has settled these.
 - A `Content-Length` is believed if it ends exactly at a separator or at the file's end. If it takes
   in a separator, the message's new notices have no bearing on any others, and aren't counted in the
   totals. Marks on the messages that it takes in count as its own.
-- A `Received` line in a body is a mail server's if it ends in a semicolon and a time with a zone. It's
-  later only if the message is known to have come before that. One that's no later counts as a forward's
-  divider, unless another divider is above it.
-- Once joined messages are separated, each mark and dismissal counts only for the message that it stands on.
-  So a notice that an older version judged as part of the wrong message is judged again.
+- A `Received` line in a body is a mail server's if it ends in a semicolon and a time with a zone.
+  It's later only if the message is known to have come before that. One that's no later counts as a
+  forward's divider, unless another divider is above it.
+- Once joined messages are separated, each mark and dismissal counts only for the message that it
+  stands on. So a notice that an older version judged as part of the wrong message is judged again.
 - A dismissed notice is still matched if its deposit turns up, or its sender is listed or credited.
   It's still listed as a duplicate once a correspondent's notice has its deposit.
 - After a holiday's date, one that doesn't exist or runs on into more digits is part of the name.

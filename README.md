@@ -61,9 +61,10 @@ A notice may have several references, amounts or reasons under different labels:
 - **The reference** is the one labeled `Item reference`, `Item ref` or `Deposit reference`. Failing
   that, it's any but `Trace number` and `Sequence number`, and failing that, one of those two. Among
   equals, the first written wins. The others aren't reported.
-- **A reference or an amount ends** at a comma or a semicolon that's followed by words and a colon, as
-  in `Ref: DEP-1, Account: 1234`. So a reference such as `A,B:2` is cut short. In the middle of a line,
-  words that end in one of our labels count as that label, so `Fee amount:` there gives an amount.
+- **A reference or an amount ends** at a comma or a semicolon that's followed by words and a colon,
+  as in `Ref: DEP-1, Account: 1234`. So a reference such as `A,B:2` is cut short. In the middle of a
+  line, words that end in one of our labels count as that label, so `Fee amount:` there gives an
+  amount.
 - **Amounts** that agree to the cent count as one. If they differ, or one can't be read, the notice
   is neither matched nor marked, and its message is listed under "To read by hand". The message's
   other notices are handled as usual.
@@ -72,19 +73,20 @@ A notice may have several references, amounts or reasons under different labels:
 
 **No rule can read every layout.** These keep notices apart when all of a message's notices have the
 same labels, each once, with no blank line inside a notice. Otherwise a field can go to the notice
-before or after its own, and a blank line can split one notice in two. A line such as `Items: 2,
-total amount: $220.00` needs a blank line below it, or it's read as part of the first notice.
+before or after its own, and a blank line can split one notice in two. A summary above the notices,
+such as `Items: 2, total amount: $220.00`, needs a blank line below it, or it's read as part of the
+first.
 
 **Other headings end a table,** and the rows under them aren't returns. If one of those has an
 amount, the message is listed with `a table can't be read` until it's dismissed. Headings are a line
 of two or more cells that are all words, such as `Check  Paid`, or the heading cells that start an
-HTML table. So a caption alone, as in `These were paid:`, doesn't end a table, and nor does a line of
-text with a cell such as `2027`. The rows below those count as returns.
+HTML table. So a caption alone, as in `These were paid:`, doesn't end a table, and nor does a line
+of text with a cell such as `2027`. The rows below those count as returns.
 
-**A table goes on past labeled lines,** such as `Item ref: DEP-1`. A line among them that may be a row,
-but can't be read as one, gets its message listed. So does a table on its side, of which only the first
-notice is read. It's known by a second amount straight after an amount, or a second reference that
-differs from the first only in its digits.
+**A table goes on past labeled lines,** such as `Item ref: DEP-1`. A line among them that may be a
+row, but can't be read as one, gets its message listed. So does a table on its side, of which only
+the first notice is read. It's known by a second amount straight after an amount, or a second
+reference that differs from the first only in its digits.
 
 A return is listed as one that **may be late** when the mailbox can't settle it, as when there's
 only a quote or a forward that came after the deadline. Look up when the original came.
@@ -99,10 +101,10 @@ field and run again, and the messages are judged separately. Dismissing it only 
 Its notices that an earlier run handled still hold their deposits.
 
 **Mail that's added without a good separator,** such as a saved .eml file, is read as part of the
-message before it. It's known by a mail server's `Received` line in that message's body, unquoted and
-outside its attachments. If that's later than the message's own arrival, the message is treated as a
-joined one above. Put a line such as `From -` above the added mail's header, and run again. If the
-line is no later, it's a divider, and what follows is a copy.
+message before it. It's known by a mail server's `Received` line in that message's body, unquoted
+and outside its attachments. If that's later than the message's own arrival, the message is listed
+and not judged, as it is with a wrong `Content-Length`. Put a line such as `From -` above the added
+mail's header, and run again. If the line is no later, it's a divider, and what follows is a copy.
 
 **Give each presentment its own reference.** If a check is presented again under the same one, its
 second return can be listed as a duplicate of the first, even when it's late.
@@ -152,10 +154,13 @@ The report may give no warning of these.
 - Two notices with different labels and no blank line between them can be read as one. If they have
   the same amount, only one is reported.
 - Mail that's added with no good separator takes the time of the message before it, if it has no
-  `Received` line or no line break before that. It does too if that message is just one attached file.
+  `Received` line or no line break before that. It does too if that message is just one attached
+  file.
 - If such mail came no later than that message, it's read as more of its text, so a notice that's
   encoded in it can be missed. If it came later, and that message was dismissed, neither is listed.
 - A table's row that starts with just `Total` is skipped, even if that's the payer.
+- A table ends with its part of the message, so rows below a picture that divides the text are
+  missed.
 - A row with no amount that can be read may pass for other text. That happens if it has no digit, or
   if it follows a gap or a labeled line and has only single spaces between its cells.
 - A row with single spaces between its cells passes for prose there too, if it ends with a period or
@@ -252,8 +257,8 @@ exits with 3. The one known cause is a wrong `Content-Length` field, which you c
   the mailbox into messages, and finding the notices, their amounts, their arrival times and the
   From addresses around them. That includes telling a quote or a forward from a notice that was
   mailed to us.
-- Which fields belong to which notice, which reference and reason are taken, and that marks from
-  older versions still count.
+- Which fields belong to which notice, which lines are a table's rows, which reference and reason
+  are taken, and that marks from older versions still count.
 - The report's other columns, its last line and warnings, and which problems a message has.
 - That `--dismiss` marks its message, with `--only` or without, and that the next run finds that mark.
 - What `--only` says on standard error.
@@ -265,6 +270,7 @@ The tests compare generated mailboxes with a plain model over two runs, and over
 lists, credits and `--only` change. They hold the printed reports of up to six runs against the
 rules, judge mail with eight styles of separator in five zones, mark mailboxes that are made of
 awkward lines, read generated notices back from twelve layouts, five styles of table and any mix of
-a message's parts, find the correspondents in generated nests of forwards, and run the built program
-on 100,000 messages. The whole mailbox is held in memory, which takes five to nine times its size,
-and more if it's mostly very short notices.
+a message's parts and dividers, put other text and other tables around them, add mail with no good
+separator, find the correspondents in generated nests of forwards, and run the built program on
+100,000 messages. The whole mailbox is held in memory, which takes five to nine times its size, and
+more if it's mostly very short notices.
