@@ -14,6 +14,9 @@ That prints [example/report.txt](example/report.txt). **Keep each report,** sinc
 repeat what was handled. The marks are in the mailbox file, so add new mail to the end of that file,
 each message under its `From ` line: a fresh export starts with no marks.
 
+A notice that matches nothing isn't marked, since its deposit may be in another week's file. Each
+run lists it again, until it matches or you dismiss it.
+
 | Option | Meaning |
 |-|-|
 | `--zone ZONE` | The bank's time zone, which decides when midnight is. It's required. |
@@ -32,7 +35,8 @@ report couldn't be printed or the marks couldn't be saved.
   looks like `2027-01-13T10:15:00-05:00`, and is the bank's own if it has no offset.
 - **The holidays** are a date such as `2027-01-18` on each line. A name may follow it, and a line
   that starts with `#` is skipped. A line with a second, different date in that form is refused.
-  A date in any other form, such as `Jan 19`, is part of the name, and isn't a holiday.
+  A date in any other form, such as `Jan 19`, is part of the name, and isn't a holiday. The
+  report warns if a return that is or may be late was due in a year that has no listed holiday.
 - **The correspondents,** if you give them, are CSV with the columns `name` and `address`. An
   address is whole (`ops@harbor.example`) or a domain (`@harbor.example`, without its subdomains).
   Addresses ignore ASCII case, and a whole one beats a domain. A name may have several rows, but an
@@ -158,7 +162,7 @@ The report may give no warning of these.
   file.
 - If such mail came no later than that message, it's read as more of its text, so a notice that's
   encoded in it can be missed. If it came later, and that message was dismissed, neither is listed.
-- A table's row that starts with just `Total` is skipped, even if that's the payer.
+- A table's row that starts with just `Total` or `Totals` is skipped, even if that's the payer.
 - A table ends with its part of the message, so rows below a picture that divides the text are
   missed.
 - A row with no amount that can be read may pass for other text. That happens if it has no digit, or
