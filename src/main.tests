@@ -1,4 +1,5 @@
 // These tests run the real main on a simulated machine, with the files in example/.
+import codec
 import server/scenarios {
   CommandResult, check_all_or_nothing, check_concurrent, read_file_bytes, run_command,
   start_command, write_file,
@@ -1595,5 +1596,211 @@ test "a field that we don't know isn't part of the reference or the amount befor
           3  DEP-3      $300.00  2027-01-15 09:00:00 EST  2027-01-14     Refer to maker, see also: our letter
 
     3 late, 0 maybe late, 0 on time, 0 unmatched, 0 duplicate, 0 to read, 0 handled before.
+    """))
+}
+
+test "a CSV slip is read, and a scan is named until the notices beside it are handled"
+    with scenarios {
+  rows = "Payer,Item reference,Amount in cents,Reason\r\n\"Smith, Al\",DEP-1,10000,NSF\r\n"
+    + "Bob,DEP-2,20000,\"Closed, by the bank\"\r\n"
+  slip = encoded_file("text/csv", "returns.csv", rows)
+  checks = encoded_file("application/pdf", "checks.pdf", "%PDF-1.4\n")
+  scan = encoded_file("application/pdf", "slip.pdf", "%PDF-1.4\n")
+  mail = [
+    from_harbor(mixed(["\nToday's returns are attached.", slip, checks]), at: on_thursday),
+    from_harbor(mixed(["\nSee the scan.", scan])),
+  ]
+  with_seven(mail, () => {
+    expect_report("""
+      Returns on time
+      Message  Reference   Amount  Arrived                  Due by end of  Reason
+            1  DEP-1      $100.00  2027-01-14 16:00:00 EST  2027-01-14     NSF
+            1  DEP-2      $200.00  2027-01-14 16:00:00 EST  2027-01-14     Closed, by the bank
+
+      To read by hand
+      Message  From                Subject        Problem
+            1  ops@harbor.example  Returned item  the attachment checks.pdf can't be read
+            2  ops@harbor.example  Returned item  no notice was found
+            2  ops@harbor.example  Returned item  the attachment slip.pdf can't be read
+
+      0 late, 0 maybe late, 2 on time, 0 unmatched, 0 duplicate, 2 to read, 0 handled before.
+      """)
+    expect_report("""
+      To read by hand
+      Message  From                Subject        Problem
+            2  ops@harbor.example  Returned item  no notice was found
+            2  ops@harbor.example  Returned item  the attachment slip.pdf can't be read
+
+      0 late, 0 maybe late, 0 on time, 0 unmatched, 0 duplicate, 1 to read, 2 handled before.
+      """)
+  })
+}
+
+fn encoded_file(content_type: Str, name: Str, contents: Str) -> Text {
+  "Content-Type: {content_type}\nContent-Disposition: attachment; filename={name}\n"
+    + "Content-Transfer-Encoding: base64\n\n{codec.base64(contents)}"
+}
+
+test "after a long weekend, a return at midnight is on time, and one a second later is late"
+    with scenarios {
+  at_midnight = from_harbor("\n{slip_for(1)}", at: "Wed, 20 Jan 2027 00:00")
+  just_after =
+    from_harbor("\n{slip_for(2)}", at: "Wed, 20 Jan 2027 00:00").replace(":00 -", ":01 -")
+  with_seven([(at_midnight + just_after).replace("\n", "\r\n")], () => {
+    write_file(
+      "deposits",
+      "Presented_At, Branch, Reference, Amount_Cents\r\n2027-01-15T23:59:59,Main,DEP-1,10000\r\n"
+        + "2027-01-16T04:30:00Z,Elm,DEP-2,20000\r\n,,,\r\n",
+    )
+    expect_report("""
+      Late returns
+      Message  Reference   Amount  Arrived                  Due by end of  Reason
+            2  DEP-2      $200.00  2027-01-20 00:00:01 EST  2027-01-19     NSF
+
+      Returns on time
+      Message  Reference   Amount  Arrived                  Due by end of  Reason
+            1  DEP-1      $100.00  2027-01-20 00:00:00 EST  2027-01-19     NSF
+
+      1 late, 0 maybe late, 1 on time, 0 unmatched, 0 duplicate, 0 to read, 0 handled before.
+      """)
+  })
+}
+
+test "one report shows an unknown arrival, a shortened subject and an old calendar" with scenarios {
+  mail = [
+    from_harbor("\n{slip_for(1)}"),
+    "From -\nFrom: {harbor}\nSubject: Returned item\n\n{slip_for(2)}\n",
+    from_harbor("\nPlease call us.\n", "Returned items {"x".repeat(160)}"),
+  ]
+  shortened = "Returned items {"x".repeat(145)}..."
+  with_seven(mail, () => {
+    write_file("holidays", "2026-12-25 Christmas\n")
+    expect_report("""
+      Late returns
+      Message  Reference   Amount  Arrived                  Due by end of  Reason
+            1  DEP-1      $100.00  2027-01-15 09:00:00 EST  2027-01-14     NSF
+
+      Returns that may be late
+      Message  Reference   Amount  Arrived  Due by end of  Reason
+            2  DEP-2      $200.00  unknown  2027-01-14     NSF
+
+      To read by hand
+      Message  From                {"Subject".pad_end(shortened.size)}  Problem
+            3  ops@harbor.example  {shortened}  no notice was found
+
+      Check the late returns: the calendar lists no holiday in 2027.
+      1 late, 1 maybe late, 0 on time, 0 unmatched, 0 duplicate, 1 to read, 0 handled before.
+      """)
+  })
+}
+
+test "marks for a trace number, for cents read as dollars and for a cut reference all hold"
+    with scenarios {
+  marked = [
+    (1, "e9ba3b52e2f44794", "Item reference: X-9\nTrace number: DEP-1\nAmount: $100.00"),
+    (2, "7cfc61f858d7b4a0", "Item reference: DEP-2\nAmount in cents: 200 (net)"),
+    (3, "877762176558b6f8", "Ref: DEP-3:A\nAmount: $300.00"),
+  ].map(((id, digest, body)) => {
+    "From -\nX-Keywords: return-handled-{digest}\n{stamped(id, on_thursday, harbor)}\n{body}\n\n"
+  })
+
+  repeats = from_harbor("\n{slip_for(1)}\n{slip_for(2)}\n{slip_for(3)}\n{slip_for(4)}")
+  with_seven(marked + [repeats], () => expect_report("""
+    Late returns
+    Message  Reference   Amount  Arrived                  Due by end of  Reason
+          4  DEP-4      $400.00  2027-01-15 09:00:00 EST  2027-01-14     NSF
+
+    Notices that match nothing
+    Message  Reference   Amount  Arrived                  Why
+          2  DEP-2        $2.00  2027-01-14 16:00:00 EST  the deposit is for $200.00
+          3  DEP-3:A    $300.00  2027-01-14 16:00:00 EST  no deposit has this reference
+
+    Duplicates
+    Message  Reference   Amount  Arrived                  Repeats
+          4  DEP-1      $100.00  2027-01-15 09:00:00 EST  message 1
+          4  DEP-2      $200.00  2027-01-15 09:00:00 EST  message 2
+          4  DEP-3      $300.00  2027-01-15 09:00:00 EST  message 3
+
+    1 late, 0 maybe late, 0 on time, 2 unmatched, 3 duplicate, 0 to read, 3 handled before.
+    """))
+}
+
+test "a wrapped cell, a total and a signature aren't rows, and a broken row is listed"
+    with scenarios {
+  mail = [
+    "\nRef    Amount   Payer       Reason\n-----  -------  ----------  ------\n"
+      + "DEP-1  $100.00  Acme Steel  NSF\n                Company\n"
+      + "DEP-2  $200.00              Closed\nTotal  $300.00\n\n"
+      + "Regards,\nJane Doe | Returns Desk\nHarbor Bank | 212-555-0100\n",
+    "\nPayer      Ref    Amount\nAl         DEP-3  300.00\n\nBob Smiths DEP-4 400.00\n",
+    "Content-Type: text/html\n\n<table><tr><th>Ref<th>Amount<tr><td>DEP-5<td>500.00"
+      + "<tr><td><table><tr><td>DEP-6</table><td><table><tr><td>600.00</table></table>\n",
+  ]
+  with_seven(mail.map(rest => from_harbor(rest)), () => expect_report("""
+    Late returns
+    Message  Reference   Amount  Arrived                  Due by end of  Reason
+          1  DEP-1      $100.00  2027-01-15 09:00:00 EST  2027-01-14     NSF
+          1  DEP-2      $200.00  2027-01-15 09:00:00 EST  2027-01-14     Closed
+          2  DEP-3      $300.00  2027-01-15 09:00:00 EST  2027-01-14
+          3  DEP-5      $500.00  2027-01-15 09:00:00 EST  2027-01-14
+
+    To read by hand
+    Message  From                Subject        Problem
+          2  ops@harbor.example  Returned item  item BOB SMITHS DEP-4 400.00 has no amount
+          3  ops@harbor.example  Returned item  a table can't be read
+
+    4 late, 0 maybe late, 0 on time, 0 unmatched, 0 duplicate, 2 to read, 0 handled before.
+    """))
+}
+
+test "what a reply quotes only may be late, but a notice that's headed like a memo is late"
+    with scenarios {
+  reply = "Re: Returned item"
+  mail = [
+    from_harbor("\n{slip_for(1)}\nOn Thursday, Ann wrote:\n{slip_for(2, "Closed")}", reply),
+    from_harbor(
+      "Content-Type: text/html\nContent-Transfer-Encoding: quoted-printable\n\n<p>Any news?</p>"
+        + "<blockquote>Ref: DEP-3<br>Amount: $300.00<br>Reason: Stop pay=\nment</blockquote>\n",
+      reply,
+    ),
+    from_harbor("\nFrom: Returns Desk\nSubject: Your deposit\n\n{slip_for(4)}"),
+  ]
+  with_seven(mail, () => expect_report("""
+    Late returns
+    Message  Reference   Amount  Arrived                  Due by end of  Reason
+          1  DEP-1      $100.00  2027-01-15 09:00:00 EST  2027-01-14     NSF
+          3  DEP-4      $400.00  2027-01-15 09:00:00 EST  2027-01-14     NSF
+
+    Returns that may be late
+    Message  Reference   Amount  Arrived                     Due by end of  Reason
+          1  DEP-2      $200.00  by 2027-01-15 09:00:00 EST  2027-01-14     Closed
+          2  DEP-3      $300.00  by 2027-01-15 09:00:00 EST  2027-01-14     Stop payment
+
+    2 late, 2 maybe late, 0 on time, 0 unmatched, 0 duplicate, 0 to read, 0 handled before.
+    """))
+}
+
+test "an amount is in the unit that it or its label gives, and is listed if it can't be"
+    with scenarios {
+  mail = [
+    "\nRef: DEP-1\nAmount in cents: 10000 (net)\n\nRef: DEP-2\nAmount: 20,000 cents\n\n"
+      + "Ref: DEP-3\nAmount: USD 300\n",
+    "\nTrace number: 091000019, Amount: $400.00, Item reference:\nDEP-4, Reason: NSF\n",
+    "\nRef: DEP-5\nAmount in cents: 500.00\n\nRef: DEP-6\nAmount: 600,00\n",
+  ]
+  with_seven(mail.map(body => from_harbor(body, at: on_thursday)), () => expect_report("""
+    Returns on time
+    Message  Reference   Amount  Arrived                  Due by end of  Reason
+          1  DEP-1      $100.00  2027-01-14 16:00:00 EST  2027-01-14
+          1  DEP-2      $200.00  2027-01-14 16:00:00 EST  2027-01-14
+          1  DEP-3      $300.00  2027-01-14 16:00:00 EST  2027-01-14
+          2  DEP-4      $400.00  2027-01-14 16:00:00 EST  2027-01-14     NSF
+
+    To read by hand
+    Message  From                Subject        Problem
+          3  ops@harbor.example  Returned item  item DEP-5 has an amount that can't be read: 500.00 cents
+          3  ops@harbor.example  Returned item  item DEP-6 has an amount that can't be read: 600,00
+
+    0 late, 0 maybe late, 4 on time, 0 unmatched, 0 duplicate, 1 to read, 0 handled before.
     """))
 }
