@@ -34,18 +34,24 @@ pub table Label     | kind: Kind | rank: Int {
 }
 
 pub type Value = Text where not it.is_empty()
+
+// An amount's value is as it was written. Any unit that its label gives stays in the label.
 pub data Field { label: Label, value: Value }
 
-fn Label.is_in_cents(self) -> Bool { self is :amount_cents | :amount_in_cents }
+pub fn Label.is_in_cents(self) -> Bool { self is :amount_cents | :amount_in_cents }
 
-// Reads an amount. `Entry.add` puts a label's unit at the end of the value, where a remark in
-// parentheses would hide it.
+// Reads an amount, leaving out any remark in parentheses.
 pub fn Field.cents(self) -> Cents? {
-  if @label.is_in_cents() and @value.cut('(') is (number, some(_)) {
-    return item.parse_amount("{number} cents")
+  if @label.is_in_cents() {
+    item.parse_amount("{@value.cut('(').0} cents")
+  } else {
+    item.parse_amount(@value)
   }
+}
 
-  item.parse_amount(@value)
+// The value as it's shown apart from its label, such as `500 cents` for `Amount in cents: 500`.
+pub fn Field.with_unit(self) -> Text {
+  if @label.is_in_cents() { "{@value} cents" } else { @value }
 }
 
 // The fields are in the order they were written, and a kind may be missing. `quote_depth` is 0 for
@@ -65,10 +71,10 @@ pub fn Entry.add(edit self, label: Label, written: Value, uncut: Value? = none) 
     )
   }
 
-  value: Value = match label {
-    _ if label.is_in_cents() => "{written} cents"
-    _ if label.kind is :reference => item.parse_reference(written) else return
-    else => written
+  value: Value = if label.kind is :reference {
+    item.parse_reference(written) else return
+  } else {
+    written
   }
 
   @fields.push(Field { label, value })
@@ -242,5 +248,6 @@ fn Entry.cut_at_colons(self) -> Entry {
 
 fn Entry.older_item(self) -> Item? {
   amount = try @fields.first_where(field => field.label.kind is :amount)
-  Item { reference: try @reference(), cents: try item.parse_amount(amount.value) }
+  cents = if amount.value.has('(') { item.parse_amount(amount.value) } else { amount.cents() }
+  Item { reference: try @reference(), cents: try cents }
 }

@@ -454,7 +454,7 @@ fn Search.all_problems(self) -> List<Text> {
   for entry in @without_item {
     amounts = entry.amounts()
     reference = entry.reference() else {
-      problems.add("the amount {amounts[0].value} has no item reference")
+      problems.add("the amount {amounts[0].with_unit()} has no item reference")
       continue
     }
 
@@ -468,7 +468,7 @@ fn Search.all_problems(self) -> List<Text> {
     }
 
     if amounts.first_where(field => field.cents() is none) is some(amount) {
-      problems.add("item {reference} has an amount that can't be read: {amount.value}")
+      problems.add("item {reference} has an amount that can't be read: {amount.with_unit()}")
     }
   }
 

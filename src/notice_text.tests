@@ -3,7 +3,7 @@ import ./item { Item }
 fn found(text: Str) -> List<Text> {
   read(text).entries.map(entry => {
     amounts = if entry.has(:amount) {
-      entry.amounts().map(amount => amount.value).join(" & ")
+      entry.amounts().map(amount => amount.with_unit()).join(" & ")
     } else {
       "?"
     }

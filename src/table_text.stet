@@ -272,8 +272,8 @@ fn Table.is_field_line(self, line: Line, is_awaited: Bool) -> Bool {
   if kind is none and not (@has_ended or @since.has_blank or @since.has_fields) { return false }
 
   values = line.row.fields.filter(field => field.label.kind is not :reason)
-  has_values =
-    values.any(field => has_digit(field.value)) and not values.any(field => is_labeled(field.value))
+  has_values = values.any(field => has_digit(field.value))
+    and not values.any(field => is_labeled(field.with_unit()))
   is_sure_row = has_values and line.is_sure_row()
   if kind is some(:reference | :amount) {
     return not (is_sure_row and line.is_full and has_label_and_value(first))
