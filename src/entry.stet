@@ -59,18 +59,10 @@ pub fn Field.with_unit(self) -> Text {
 pub data Entry {
   fields: List<Field> = [],
   quote_depth: Int = 0,
-  // any others that an older version took for this notice's
-  older_references: List<Reference> = [],
+  misread_references: List<Reference> = [],  // only for misreadings.stet
 }
 
-// `uncut` is the value with the unknown fields that follow it, as older versions read it.
-pub fn Entry.add(edit self, label: Label, written: Value, uncut: Value? = none) {
-  if label.kind is :reference and uncut is some(whole) {
-    @older_references.extend(
-      [whole[..], whole.cut(':').0].filter_map(text => item.parse_reference(text))
-    )
-  }
-
+pub fn Entry.add(edit self, label: Label, written: Value) {
   value: Value = if label.kind is :reference {
     item.parse_reference(written) else return
   } else {
@@ -113,16 +105,6 @@ pub fn Entry.reference_outranks(self, other: Entry) -> Bool {
   @best(:reference) is some(own) and own.label.rank < rival.label.rank
 }
 
-pub fn Entry.references_other_than(self, chosen: Reference) -> List<Reference> {
-  @older_references.filter(reference => reference != chosen) + @fields.filter_map(field => {
-    if field.label.kind is :reference and field.value != chosen {
-      Reference.of(field.value)
-    } else {
-      none
-    }
-  })
-}
-
 pub fn Entry.amounts(self) -> List<Field> { @fields.filter(field => field.label.kind is :amount) }
 
 // Amounts that agree to the cent count as one.
@@ -155,99 +137,4 @@ pub fn Entry.item(self) -> Item? {
   cents = try (try amounts.first())
   if amounts.any(other => other != cents) { return none }
   Item { reference: try @reference(), cents }
-}
-
-// Returns the items that an older version may have read here, and so may have marked.
-pub fn older_readings(entries: [Entry]) -> List<Item> {
-  // One paired each reference with any amount next to it, even if that was in another notice.
-  fields = entries.flat_map(entry => entry.fields.filter(field => field.label.kind is not :reason))
-  var items = List<Item>()
-  for at in 1..fields.size {
-    if Entry { fields: [fields[at - 1], fields[at]] }.older_item() is some(pair) {
-      items.push(pair)
-    }
-  }
-
-  // Another took cents for dollars if a remark followed them.
-  for entry in entries {
-    if entry.fields.any(field => field.label.is_in_cents() and field.value.has('('))
-        and entry.older_item() is some(misread) {
-      items.push(misread)
-    }
-  }
-
-  // A third ended each value at its first colon.
-  for entry in entries {
-    if entry.fields.any(field => field.value.has(':'))
-        and entry.cut_at_colons().item() is some(misread) {
-      items.push(misread)
-    }
-  }
-
-  // Some chose another of a notice's references, or read more into one.
-  for entry in entries {
-    references = entry.fields.count(field => field.label.kind is :reference)
-    if references + entry.older_references.size > 1 and entry.item() is some(found) {
-      for reference in entry.references_other_than(found.reference) {
-        items.push(Item { ..found, reference })
-      }
-    }
-  }
-
-  items + across_divisions(entries)
-}
-
-// Older versions let a notice run on past a paragraph's start, a table's row or a Received line. So
-// the last reference or amount that's now left over may have gone with a later one.
-fn across_divisions(entries: [Entry]) -> List<Item> {
-  var items = List<Item>(), spare_reference: Reference? = none, spare_cents: Cents? = none
-  for at, entry in entries {
-    if spare_cents is some(cents) and entry.reference() is some(reference) {
-      items.push(Item { reference, cents })
-    }
-
-    // If a paragraph starts with its amount, that may have gone with the notice above.
-    above = if at > 0 and entry.fields[0].label.kind is :amount {
-      entries[at - 1].reference()
-    } else {
-      none
-    }
-
-    for rival in [above, spare_reference] {
-      if rival is some(reference) and entry.readable_amounts().keys() is [cents] {
-        items.push(Item { reference, cents })
-      }
-    }
-
-    if not entry.has(:amount) {
-      spare_reference = entry.reference()
-      if at > 0 and spare_reference is some(reference) and entries[at - 1].item() is some(found) {
-        items.push(Item { ..found, reference })
-      }
-    }
-
-    if not entry.has(:reference) { spare_cents = entry.readable_amounts().keys().first() }
-  }
-
-  items
-}
-
-fn Entry.cut_at_colons(self) -> Entry {
-  var shortened = Entry {}
-  for field in @fields {
-    match field.value.cut(':') {
-      (_, none) => shortened.fields.push(field)
-      (start, some(_)) => if Value.of(start.trim()) is some(value) {
-        shortened.add(field.label, value)
-      }
-    }
-  }
-
-  shortened
-}
-
-fn Entry.older_item(self) -> Item? {
-  amount = try @fields.first_where(field => field.label.kind is :amount)
-  cents = if amount.value.has('(') { item.parse_amount(amount.value) } else { amount.cents() }
-  Item { reference: try @reference(), cents: try cents }
 }

@@ -3,6 +3,7 @@
 import ./entry { Entry, Field, better }
 import ./item { Reference }
 import ./matching { Arrival, Notice, Sender }
+import ./misreadings
 
 // What a text is to the message that we were sent: its own words, or a copy of an earlier message.
 // That can't have reached us before its `date`.
@@ -12,10 +13,10 @@ pub type Finding {
   pub readonly notice: Notice,
   pub readonly is_own: Bool = false,  // it's in the writer's own words, so came with its message
   pub readonly reason: Field? = none,
-  pub readonly other_references: List<Reference> = [],
+  pub readonly misread_references: List<Reference> = [],  // only for misreadings.stet
   pub readonly source: ProofOnly<Entry>,  // the fields that the notice was read from
 }
-  // A handled notice is never matched, and may stand for a mark that an older version wrote.
+  // A handled notice is never matched, and may be a misreading that has a mark.
   claim @notice.is_handled or @source.is_notice_of(@notice.item)
 
 // Until `set_arrival`, the notice's arrival has only the date of a copy.
@@ -39,12 +40,12 @@ pub fn Finding.of(entry: Entry, origin: Origin) -> Finding? {
     notice: Notice { item, arrival: Arrival { earliest, latest: none } },
     is_own: seen_as is :own,
     reason: entry.reason(),
-    other_references: entry.references_other_than(item.reference),
+    misread_references: misreadings.other_references(entry, item.reference),
     source: proof_only(entry),
   }
 }
 
-pub fn Finding.of_older_mark(notice: Notice) -> Finding {
+pub fn Finding.of_misreading(notice: Notice) -> Finding {
   claim result.notice == Notice { ..notice, is_handled: true }
 
   Finding { notice: Notice { ..notice, is_handled: true }, source: proof_only(Entry {}) }
@@ -63,7 +64,7 @@ pub fn Finding.merge(edit self, take other: Finding) {
   @notice.arrival = @notice.arrival.or_if_older(other.notice.arrival)
   @is_own = @is_own or other.is_own
   @reason = better(@reason, other.reason)
-  @other_references.append(take other.other_references)
+  @misread_references.append(take other.misread_references)
 }
 
 // `delivery` is the arrival of the message that the notice is in.

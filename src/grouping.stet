@@ -1,15 +1,17 @@
 // Decides which of a text's labeled fields belong to one notice.
 import ./entry { Entry, Kind, Label, Value }
+import ./item { Reference }
+import ./misreadings
 
 // A label, where it stood, and its value unless it was left empty.
 pub data Labeled {
   label: Label,
   value: Value? = none,
-  uncut: Value? = none,  // the same, with any fields after it that we don't know
   quote_depth: Int,
-  is_after_blank: Bool,    // nothing comes between it and a blank line
-  starts_paragraph: Bool,  // no other label does
-  starts_block: Bool,      // it's the first in an HTML paragraph
+  is_after_blank: Bool,                      // nothing comes between it and a blank line
+  starts_paragraph: Bool,                    // no other label does
+  starts_block: Bool,                        // it's the first in an HTML paragraph
+  misread_references: List<Reference> = [],  // only for misreadings.stet
 }
 
 // `labels` includes those that were left empty.
@@ -18,7 +20,9 @@ type Draft { entry: Entry = Entry {}, labels: List<Label> = [] }
 fn Draft.add(edit self, field: Labeled) {
   @entry.quote_depth = field.quote_depth
   @labels.push(field.label)
-  if field.value is some(value) { @entry.add(field.label, value, field.uncut) }
+  value = field.value else return
+  @entry.add(field.label, value)
+  @entry.misread_references.extend(field.misread_references)
 }
 
 // A field begins a new notice if this one has its label already, or is from another message. After
@@ -47,10 +51,7 @@ fn Draft.stands_alone(self, above: Draft) -> Bool {
 // together.
 fn Draft.take_from(edit self, edit above: Draft) {
   if above.is_complete() or not @entry.reference_outranks(above.entry) {
-    if not @shares_label(above) and above.entry.reference() is some(reference) {
-      @entry.older_references.push(reference)
-    }
-
+    if not @shares_label(above) { misreadings.add_reference_above(edit @entry, above.entry) }
     return
   }
 

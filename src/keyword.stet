@@ -151,3 +151,13 @@ pub fn marked_within(message: [u8]) -> List<List<u8>> {
 
   stretches
 }
+
+pub spec fn marks_item(keywords: Set<Text>, receipt: Str, item: Item) -> Bool {
+  keywords.has(word_for(receipt, :handled(item)))
+}
+
+pub fn is_among(keywords: Set<Text>, receipt: Str, status: Status) -> Bool {
+  claim result == keywords.has(word_for(receipt, status))
+
+  not keywords.is_empty() and keywords.has(make(receipt, status))
+}

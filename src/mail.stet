@@ -2,7 +2,7 @@
 import zone
 import extra/mime { Headers, Part }
 import ./dividers { Place }
-import ./entry { Entry, older_readings }
+import ./entry { Entry }
 import ./finding { Finding, Origin }
 import ./html_text
 import ./item { Cents, Item, Reference }
@@ -23,7 +23,7 @@ pub data Mail {
   findings: List<Finding>,
   attached: List<Attached>,  // in the order in which they start
   attached_items: List<Item>,
-  other_readings: List<Notice>,  // any other item that an older version may have marked
+  misread_notices: List<Notice>,  // only for misreadings.stet
   problems: List<Text>,
   unread_files: List<Text>,
   has_later_stamp: Bool,  // its body has a Received field from after it came, as added mail does
@@ -58,9 +58,9 @@ pub fn read(
     findings: arrived(search.findings.values(), arrival),
     attached: search.attached,
     attached_items: search.attached_items,
-    other_readings: search.older_items
-      .filter(older => not search.findings.has(older))
-      .map(older => Notice { item: older, arrival: arrival.of_copy() }),
+    misread_notices: search.misread_items
+      .filter(misread => not search.findings.has(misread))
+      .map(misread => Notice { item: misread, arrival: arrival.of_copy() }),
     problems: search.all_problems(),
     unread_files: search.unread_files,
     has_later_stamp: search.stamps.any(stamp => is_after(stamp, arrival.latest)),
@@ -196,7 +196,7 @@ type Search {
   inside: List<Size> = [],  // the positions in `attached` of those that are being read
   entries_read: Int = 0,    // with repeats
   without_item: List<Entry> = [],
-  older_items: Set<Item> = Set(),
+  misread_items: Set<Item> = Set(),
   problems: Set<Text> = Set(),
   unread_files: List<Text> = [],
   received_at: Moment? = none,
@@ -426,7 +426,7 @@ fn Search.add_text(
   }
 
   reading = notice_text.read(text, place)
-  notice_text.Reading { entries, has_unread_table, older_items, .. } = reading
+  notice_text.Reading { entries, has_unread_table, misread_items, .. } = reading
   if @inside.is_empty() and part.headers.file_name() is none { @stamps.extend(reading.stamps) }
   if has_unread_table { @problems.add("a table can't be read") }
   for entry in entries {
@@ -434,7 +434,7 @@ fn Search.add_text(
   }
 
   @entries_read += entries.size
-  @older_items.extend(older_readings(entries) + older_items)
+  @misread_items.extend(misread_items)
   entries
 }
 

@@ -7,6 +7,7 @@ import ./item { Item }
 import ./keyword { Status }
 import ./mail { Mail }
 import ./matching { Arrival, Notice }
+import ./misreadings
 import ./stored_time
 import ./splice { Insertion }
 
@@ -232,11 +233,11 @@ fn read_mail(stored: mbox.Message, stored_by: Arrival) -> (Mail, Bool) {
   claim result.1 == (keyword.has_mark(stored.bytes, dismissal) or as_sent.1.has(dismissal))
   claim result.0.problems == original.problems
 
-  // No notice is dropped, unless the message holds an older version's mark.
+  // No notice is dropped, unless the message has a misreading's mark.
   claim every source in original.findings {
     (any finding in result.0.findings { finding.notice.item == source.notice.item })
-      or any older in original.other_readings {
-        word = keyword.word_for(original.receipt, :handled(older.item))
+      or any misread in original.misread_notices {
+        word = keyword.word_for(original.receipt, :handled(misread.item))
         keyword.has_mark(stored.bytes, word) or as_sent.1.has(word)
       }
   }
@@ -246,21 +247,23 @@ fn read_mail(stored: mbox.Message, stored_by: Arrival) -> (Mail, Bool) {
   var found = unmarked, keywords = own_keywords
   keywords.extend(moved_keywords)
   prove every item: Item {
-    if has_mark_of(stored, original.receipt, item) { marks_item(keywords, original.receipt, item) }
+    if has_mark_of(stored, original.receipt, item) {
+      keyword.marks_item(keywords, original.receipt, item)
+    }
   }
 
   apply_marks(edit found, keywords)
 
   prove every source in original.findings {
-    if marks_item(keywords, original.receipt, source.notice.item) {
+    if keyword.marks_item(keywords, original.receipt, source.notice.item) {
       any finding in found.findings {
         finding.notice == Notice { ..source.notice, is_handled: true }
       }
     }
   }
 
-  keep_older_marks(edit found, keywords)
-  is_dismissed = has_keyword(keywords, found.receipt, :dismissed)
+  misreadings.keep_marks(edit found, keywords)
+  is_dismissed = keyword.is_among(keywords, found.receipt, :dismissed)
   (found, is_dismissed)
 }
 
@@ -273,61 +276,20 @@ fn read_unmarked(bytes: [u8], received_at: Moment?, stored_by: Arrival) -> (Mail
   (found, message.take_flags().keywords.map(word => word.lower_ascii()))
 }
 
-spec fn marks_item(keywords: Set<Text>, receipt: Str, item: Item) -> Bool {
-  keywords.has(keyword.word_for(receipt, :handled(item)))
-}
-
-fn has_keyword(keywords: Set<Text>, receipt: Str, status: Status) -> Bool {
-  claim result == keywords.has(keyword.word_for(receipt, status))
-
-  not keywords.is_empty() and keywords.has(keyword.make(receipt, status))
-}
-
 fn apply_marks(edit found: Mail, keywords: Set<Text>) {
   claim identical(found, Mail { ..old found, findings: found.findings })
   claim found.findings.size == old found.findings.size
   claim every at, source in old found.findings {
-    is_handled = source.notice.is_handled or marks_item(keywords, found.receipt, source.notice.item)
+    is_handled =
+      source.notice.is_handled or keyword.marks_item(keywords, found.receipt, source.notice.item)
     found.findings[at].notice == Notice { ..source.notice, is_handled }
   }
 
   for edit finding in found.findings {
-    if has_keyword(keywords, found.receipt, :handled(finding.notice.item)) { finding.set_handled() }
-  }
-}
-
-// Older versions read some notices differently, and marked the item that they read. That still
-// holds its deposit, and stands for the notice that's now read under another of its references.
-fn keep_older_marks(edit found: Mail, keywords: Set<Text>) {
-  claim found.receipt == old found.receipt and found.problems == old found.problems
-
-  // All that's added is handled, and has its keyword.
-  claim every finding in found.findings {
-    (any source in old found.findings { source.notice == finding.notice })
-      or (finding.notice.is_handled and marks_item(keywords, found.receipt, finding.notice.item))
-  }
-
-  // No handled notice is dropped, and nor is any other unless there's an older mark.
-  claim every source in old found.findings {
-    if source.notice.is_handled or not any older in old found.other_readings {
-      marks_item(keywords, found.receipt, older.item)
-    } {
-      any finding in found.findings { finding.notice == source.notice }
+    if keyword.is_among(keywords, found.receipt, :handled(finding.notice.item)) {
+      finding.set_handled()
     }
   }
-
-  marked = replace(edit found.other_readings, [])
-    .filter(notice => has_keyword(keywords, found.receipt, :handled(notice.item)))
-  if marked.is_empty() { return }
-
-  items = Set.of(marked.map(notice => notice.item))
-  found.findings.retain(finding => {
-    Notice { item, is_handled, .. } = finding.notice
-    is_handled
-      or not finding.other_references.any(reference => items.has(Item { ..item, reference }))
-  })
-
-  for notice in marked { found.findings.push(Finding.of_older_mark(notice)) }
 }
 
 // `mbox.Message.set_flags` and `mbox.write` won't do, because they drop some fields, and rewrite

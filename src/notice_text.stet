@@ -9,13 +9,14 @@ import ./entry { Entry, Field, Label }
 import ./grouping { Grouping, Labeled }
 import ./item { Item }
 import ./line_endings
+import ./misreadings
 import ./table_text { Table, is_second_value }
 
 pub data Reading {
   entries: List<Entry> = [],
   has_unread_table: Bool = false,
-  older_items: List<Item> = [],  // those of lines that older versions took for rows
-  stamps: List<Moment> = [],     // the times of any Received fields that aren't quoted
+  misread_items: List<Item> = [],  // only for misreadings.stet
+  stamps: List<Moment> = [],       // the times of any Received fields that aren't quoted
 }
 
 type Collector {
@@ -64,7 +65,7 @@ fn Collector.add_value(edit self, written: Str, in_full: Str) {
     @grouping.add(Labeled {
       ..field,
       value: parse_value(own.trim_chars(ascii_set(" :,;"))),
-      uncut: value,
+      misread_references: misreadings.run_on_references(field.label, value),
     })
   } else {
     @last_field = Field { label: field.label, value }
@@ -137,7 +138,7 @@ fn Collector.add_line(edit self, line: Str, indent: Int, is_after_blank: Bool, b
   if edit @table is some(table) {
     verdict = table.add_line(table.line(line, cells, indent), is_awaited, below)
     if verdict.is_doubtful { @reading.has_unread_table = true }
-    if verdict.older_item is some(older) { @reading.older_items.push(older) }
+    if verdict.misread_item is some(misread) { @reading.misread_items.push(misread) }
     match take verdict.role {
       :row(row) => {
         @grouping.add_entry(Entry { ..row, quote_depth: @quote_depth })
@@ -188,5 +189,12 @@ pub fn read(text: Str, place: Place = :file) -> Reading {
   }
 
   collector.await_value(none)
-  Reading { ..collector.reading, entries: collector.grouping.finish(), stamps: dividers.stamps }
+  var reading = Reading {
+    ..collector.reading,
+    entries: collector.grouping.finish(),
+    stamps: dividers.stamps,
+  }
+
+  misreadings.add_items(edit reading.misread_items, reading.entries)
+  reading
 }

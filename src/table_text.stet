@@ -6,6 +6,7 @@ import ./cells {
 }
 import ./entry { Entry, Field, Kind, Label }
 import ./item { Item }
+import ./misreadings
 
 // Returns the label of each column, if these cells are the headings of a table of notices.
 fn parse_headings(cells: [Str]) -> List<Label?>? {
@@ -116,7 +117,8 @@ fn read_row(labels: [Label?], cells: [Str]) -> Entry {
   for at, cell in cells {
     if at < labels.size and labels[at] is some(label) and parse_value(cell) is some(value) {
       if label.kind is not :reason and before_next_field(value) is some(start) {
-        if parse_value(start) is some(own) { row.add(label, own, uncut: value) }
+        row.add(label, parse_value(start) else continue)
+        row.misread_references.append(misreadings.run_on_references(label, value))
       } else {
         row.add(label, value)
       }
@@ -168,9 +170,9 @@ pub fn Table.end(edit self) { @has_ended = true }
 // `text` may have labeled fields, and what's `skipped` has none.
 pub type Role = row(Entry) | skipped | text
 
-// `is_doubtful` means that the line may have a return that won't be reported. `older_item` is what
-// older versions read in it, if they took it for a row.
-pub data Verdict { role: Role, is_doubtful: Bool = false, older_item: Item? = none }
+// `is_doubtful` means that the line may have a return that won't be reported. `misread_item` is
+// only for misreadings.stet.
+pub data Verdict { role: Role, is_doubtful: Bool = false, misread_item: Item? = none }
 
 // `is_awaited` says that a labeled reference or amount has no value yet. `below` are the lines that
 // follow, as they were written.
@@ -190,7 +192,7 @@ pub fn Table.add_line(edit self, line: Line, is_awaited: Bool, below: [Str]) -> 
   if @has_ended {
     @since = Since {}
     is_doubtful = line.is_sure_row() or line.shows_amount() or line.has_code_and_number()
-    return Verdict { role: :skipped, is_doubtful, older_item: line.row.item() }
+    return Verdict { role: :skipped, is_doubtful, misread_item: line.row.item() }
   }
 
   // Taking this for a row could split the notice that it's in.
@@ -206,7 +208,7 @@ pub fn Table.add_line(edit self, line: Line, is_awaited: Bool, below: [Str]) -> 
 
 fn Table.add_text(edit self, line: Line, is_doubtful: Bool) -> Verdict {
   @since.add_text(line.cells)
-  Verdict { role: :text, is_doubtful, older_item: line.row.item() }
+  Verdict { role: :text, is_doubtful, misread_item: line.row.item() }
 }
 
 // A row is one notice. If its cells don't line up it still makes an entry, so that the clerk hears
