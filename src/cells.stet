@@ -49,11 +49,14 @@ fn starts_with_word(text: Str) -> Bool {
     and (text.starts_with(" ") or not has_digit(word))
 }
 
-pub const dividers = ascii_set("\t|")
+pub const tabs_and_bars = ascii_set("\t|")
 
 // Splits a line at its tabs or bars, or if it has none, at its wide gaps.
 pub fn split_cells(line: Str) -> List<Str> {
-  if line.find_in(dividers) is not none { return line.split_in(dividers).map(cell => cell.trim()) }
+  if line.find_in(tabs_and_bars) is not none {
+    return line.split_in(tabs_and_bars).map(cell => cell.trim())
+  }
+
   line.split_text("  ").map(cell => cell.trim()).filter(cell => not cell.is_empty())
 }
 
@@ -67,17 +70,25 @@ pub fn looks_like_value(cell: Str) -> Bool {
   has_digit(cell) and (not is_phrase or item.parse_amount(cell) is not none)
 }
 
-pub fn is_money(word: Str) -> Bool {
+// A bare number such as `1250` reads as an amount, but could be an account or a date. The next
+// three functions ask for more than that, of a word, of a whole cell and of any part of one.
+
+// Whether a word is an amount with a dollar sign or decimals. Among other words, `1,250` isn't
+// enough.
+pub fn is_dollar_figure(word: Str) -> Bool {
   (word.has('$') or word.trim_suffix(".").has('.')) and item.parse_amount(word) is not none
 }
 
-// A bare number could be anything, so this needs a unit or decimals.
-pub fn is_plainly_amount(cell: Str) -> Bool {
+// Whether a whole cell is an amount, and more than a bare number, as `1,250` and `USD 5` are.
+pub fn is_unmistakable_amount(cell: Str) -> Bool {
   item.parse_amount(cell) is not none and not cell.bytes.all(byte => byte.is_digit())
 }
 
-pub fn has_amount(cell: Str) -> Bool {
-  is_plainly_amount(cell) or (not cell.ends_with(".") and cell.words().any(word => is_money(word)))
+// Whether a cell is such an amount, or has a dollar figure among its words, as `Fee $5.00` does. A
+// sentence doesn't count.
+pub fn mentions_amount(cell: Str) -> Bool {
+  is_unmistakable_amount(cell)
+    or (not cell.ends_with(".") and cell.words().any(word => is_dollar_figure(word)))
 }
 
 // The kind of the label that these cells start with, if they do.

@@ -1,8 +1,8 @@
 // Follows a table of notices down the page, and decides what each line below its headings is.
 import ./cells {
-  before_next_field, count_numbers, cut_last_label, dividers, first_kind, has_amount, has_digit,
-  has_item_label, has_label_and_value, is_filler, is_labeled, is_money, is_plainly_amount,
-  looks_like_value, parse_label, parse_value, quote_marks, split_cells,
+  before_next_field, count_numbers, cut_last_label, tabs_and_bars, first_kind, mentions_amount,
+  has_digit, has_item_label, has_label_and_value, is_filler, is_labeled, is_dollar_figure,
+  is_unmistakable_amount, looks_like_value, parse_label, parse_value, quote_marks, split_cells,
 }
 import ./entry { Entry, Field, Kind, Label }
 import ./item { Item }
@@ -36,7 +36,7 @@ data Span { start: Int, end: Int }
 // A line that has tabs or bars has no spans, since those show its empty cells.
 fn spans_of(cells: [Str], line: Str, indent: Int) -> List<Span> {
   var spans = List<Span>(), rest = line, column = indent
-  if line.find_in(dividers) is not none { return spans }
+  if line.find_in(tabs_and_bars) is not none { return spans }
 
   for cell in cells {
     (gap, some(after)) = rest.cut_text(cell) else panic("the cells are from this line")
@@ -152,7 +152,7 @@ fn Line.has_numbered_reference(self) -> Bool {
 // Whether it could hardly be anything but a row, as `Account | 1234` could.
 fn Line.is_sure_row(self) -> Bool { @has_numbered_reference() and @row.item() is not none }
 
-fn Line.shows_amount(self) -> Bool { @cells.any(cell => has_amount(cell)) }
+fn Line.mentions_amount(self) -> Bool { @cells.any(cell => mentions_amount(cell)) }
 
 // A bare number may be an amount if it's beside something like `DEP-2`.
 fn Line.has_code_and_number(self) -> Bool {
@@ -186,21 +186,21 @@ pub fn Table.add_line(edit self, line: Line, is_awaited: Bool, below: [Str]) -> 
   if not @has_shape_of_row(line) {
     // An HTML row is broken into lines if its cells hold tables.
     is_lone_amount = item.parse_amount(line.text.trim()) is not none and not @since.has_notice()
-    return @add_text(line, is_lone_amount or (line.shows_amount() and not @since.has_gap))
+    return @add_text(line, is_lone_amount or (line.mentions_amount() and not @since.has_gap))
   }
 
   if @has_ended {
     @since = Since {}
-    is_doubtful = line.is_sure_row() or line.shows_amount() or line.has_code_and_number()
+    is_doubtful = line.is_sure_row() or line.mentions_amount() or line.has_code_and_number()
     return Verdict { role: :skipped, is_doubtful, misread_item: line.row.item() }
   }
 
   // Taking this for a row could split the notice that it's in.
   may_be_pair =
-    line.cells.size == 2 and not line.has_numbered_reference() and not line.shows_amount()
+    line.cells.size == 2 and not line.has_numbered_reference() and not line.mentions_amount()
   if @since.has_fields and (@since.has_blank or may_be_pair) and not line.is_sure_row() {
     has_values = line.has_numbered_reference() or not line.row.readable_amounts().is_empty()
-    return @add_text(line, has_values or line.shows_amount() or line.cells.size == 1)
+    return @add_text(line, has_values or line.mentions_amount() or line.cells.size == 1)
   }
 
   @add_row(line)
@@ -220,7 +220,7 @@ fn Table.add_row(edit self, line: Line) -> Verdict {
     row.add(:reference, value)
   }
 
-  is_doubtful = row.is_blank() and line.cells.any(cell => is_plainly_amount(cell))
+  is_doubtful = row.is_blank() and line.cells.any(cell => is_unmistakable_amount(cell))
   Verdict { role: :row(row), is_doubtful }
 }
 
@@ -240,7 +240,7 @@ fn Table.add_other_headings(edit self, line: Line, below: [Str]) -> Verdict {
 fn could_be_heading(cell: Str) -> Bool {
   is_sentence = cell.words().count() > 2 and cell[cell.size - 1] is '.' | '!' | '?'
   is_wording = not has_digit(cell) or (cell[0].is_letter() and cell.has(' '))
-  is_wording and not is_sentence and not cell.contains(": ") and not has_amount(cell)
+  is_wording and not is_sentence and not cell.contains(": ") and not mentions_amount(cell)
 }
 
 fn Table.is_ended_by(self, line: Line) -> Bool {
@@ -263,7 +263,7 @@ fn heads_rows(cells: [Str], below: [Str]) -> Bool {
   if first_kind(next) is not none { return false }
 
   first_kind(cells) is none
-    or (next.size > 1 and (has_digit(next[0]) or next.any(cell => has_amount(cell))))
+    or (next.size > 1 and (has_digit(next[0]) or next.any(cell => mentions_amount(cell))))
 }
 
 fn unquoted(line: Str) -> Str { line.trim_start_chars(quote_marks) }
@@ -304,7 +304,7 @@ fn Table.may_hide_row(self, line: Line) -> Bool {
 fn Table.has_shape_of_row(self, line: Line) -> Bool {
   if line.is_full { return true }
 
-  is_divided = line.cells.size > 1 or line.text.find_in(dividers) is not none
+  is_divided = line.cells.size > 1 or line.text.find_in(tabs_and_bars) is not none
   has_digit(line.text)
     and (is_divided or not (@since.has_gap or @since.has_fields) or @is_tight_row(line.text))
 }
@@ -321,7 +321,7 @@ fn Table.is_tight_row(self, text: Str) -> Bool {
   has_reference =
     count_numbers(text) > 1 and (not text.starts_with("Total") or words.any(word => is_code(word)))
   for at, word in words {
-    if is_money(word) {
+    if is_dollar_figure(word) {
       if at < @columns.size and @columns[at]?.kind == Kind.amount { return true }
       if has_reference and not is_sentence { return true }
     } else if item.parse_amount(word) is not none and not is_sentence {
@@ -341,7 +341,8 @@ pub fn is_second_value(field: Field, cell: Str) -> Bool {
     and without_digits(cell) == without_digits(field.value)
   match field.label.kind {
     :reference => is_alike
-    :amount => item.parse_amount(field.value) is not none and (is_alike or is_plainly_amount(cell))
+    :amount =>
+      item.parse_amount(field.value) is not none and (is_alike or is_unmistakable_amount(cell))
     :reason => false
   }
 }
