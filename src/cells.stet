@@ -1,6 +1,6 @@
 // Divides a line into cells, and tells what a cell has: a label, a value or an amount.
 import unicode
-import ./entry { Kind, Label, Value }
+import ./entry { Field, Kind, Label, Value }
 import ./item
 
 // Case and punctuation don't count, so `- *Item Ref. #*` is a label.
@@ -64,6 +64,9 @@ pub fn has_digit(text: Str) -> Bool { text.bytes.any(byte => byte.is_digit()) }
 
 pub fn count_numbers(line: Str) -> Int { line.words().list().count(word => has_digit(word)) }
 
+// Whether a word looks like a reference such as `DEP-2`.
+pub fn is_code(word: Str) -> Bool { has_digit(word) and word[0].is_letter() }
+
 // Tells a value such as `A-1` or `USD 5` from a heading such as `Account (last 4)`.
 pub fn looks_like_value(cell: Str) -> Bool {
   is_phrase = cell.has(' ') and cell[0].is_letter() and cell != cell.upper_ascii()
@@ -90,6 +93,21 @@ pub fn mentions_amount(cell: Str) -> Bool {
   is_unmistakable_amount(cell)
     or (not cell.ends_with(".") and cell.words().any(word => is_dollar_figure(word)))
 }
+
+// Whether the cell after a field's value is another of its kind, as in a table that's on its side.
+pub fn is_second_value(field: Field, cell: Str) -> Bool {
+  is_alike = has_digit(cell)
+    and has_digit(field.value)
+    and without_digits(cell) == without_digits(field.value)
+  match field.label.kind {
+    :reference => is_alike
+    :amount =>
+      item.parse_amount(field.value) is not none and (is_alike or is_unmistakable_amount(cell))
+    :reason => false
+  }
+}
+
+fn without_digits(text: Str) -> List<u8> { text.bytes.filter(byte => not byte.is_digit()) }
 
 // The kind of the label that these cells start with, if they do.
 pub fn first_kind(cells: [Str]) -> Kind? {

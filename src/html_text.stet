@@ -2,7 +2,7 @@
 // tabs between its cells, and a blockquote's lines get > marks.
 import html
 import ./cells { block_start, headings_start, soft_blank_line }
-import ./table_text
+import ./table_columns
 
 // A line that's quoted more deeply gets no more marks, so that nesting can't blow up the text.
 const max_marks = 20
@@ -42,7 +42,7 @@ fn Writer.end_line(edit self) {
   for line in side_by_side(replace(edit @line, "")) {
     if not line.is_blank() {
       @text.add("{"> ".repeat(min(@quote_depth, max_marks))}{line}\n")
-      if line.has('\t') and table_text.has_headings(line) { @is_under_headings = true }
+      if line.has('\t') and table_columns.has_headings(line) { @is_under_headings = true }
     } else if not line.is_empty() {
       @add_blank_line()
     }

@@ -1,8 +1,8 @@
 // Finds return notices in plain text, by the labels on their fields or above their columns.
 import csv
 import ./cells {
-  before_next_field, block_start, cut_last_label, headings_start, is_filler, is_sign,
-  looks_like_value, parse_label, parse_value, quote_marks, soft_blank_line, split_cells,
+  before_next_field, block_start, cut_last_label, headings_start, is_filler, is_second_value,
+  is_sign, looks_like_value, parse_label, parse_value, quote_marks, soft_blank_line, split_cells,
 }
 import ./dividers { Dividers, Place }
 import ./entry { Entry, Field, Label }
@@ -10,7 +10,7 @@ import ./grouping { Grouping, Labeled }
 import ./item { Item }
 import ./line_endings
 import ./misreadings
-import ./table_text { Table, is_second_value }
+import ./table_text { Table }
 
 pub data Reading {
   entries: List<Entry> = [],

@@ -1,52 +1,12 @@
 // Follows a table of notices down the page, and decides what each line below its headings is.
 import ./cells {
-  before_next_field, count_numbers, cut_last_label, tabs_and_bars, first_kind, mentions_amount,
-  has_digit, has_item_label, has_label_and_value, is_filler, is_labeled, is_dollar_figure,
-  is_unmistakable_amount, looks_like_value, parse_label, parse_value, quote_marks, split_cells,
+  count_numbers, is_code, tabs_and_bars, first_kind, mentions_amount, has_digit, has_item_label,
+  has_label_and_value, is_filler, is_labeled, is_unmistakable_amount, parse_label, parse_value,
+  quote_marks, split_cells,
 }
-import ./entry { Entry, Field, Kind, Label }
+import ./entry { Entry }
 import ./item { Item }
-import ./misreadings
-
-// Returns the label of each column, if these cells are the headings of a table of notices.
-fn parse_headings(cells: [Str]) -> List<Label?>? {
-  if cells.size < 2 { return none }
-
-  columns = cells.map(cell => parse_label(cell))
-  kinds: List<Kind> = columns.filter_map(column => column?.kind)
-  if not (kinds.has(:reference) and kinds.has(:amount)) { return none }
-
-  // Labels that are followed by their values are a notice.
-  var previous: Kind? = none
-  for at, cell in cells {
-    if previous is some(:reference | :amount) and looks_like_value(cell) { return none }
-    if not cell.is_empty() { previous = columns[at]?.kind }
-  }
-
-  columns
-}
-
-pub fn has_headings(line: Str) -> Bool {
-  parse_headings(split_cells(line.replace("\u{a0}", " "))) is not none
-}
-
-// Where a cell stands on the page, in characters.
-data Span { start: Int, end: Int }
-
-// A line that has tabs or bars has no spans, since those show its empty cells.
-fn spans_of(cells: [Str], line: Str, indent: Int) -> List<Span> {
-  var spans = List<Span>(), rest = line, column = indent
-  if line.find_in(tabs_and_bars) is not none { return spans }
-
-  for cell in cells {
-    (gap, some(after)) = rest.cut_text(cell) else panic("the cells are from this line")
-    start = column + gap.char_count()
-    (column, rest) = (start + cell.char_count(), after)
-    spans.push(Span { start, end: column })
-  }
-
-  spans
-}
+import ./table_columns { Columns }
 
 // What has come since a table's last row, or the last headings.
 type Since {
@@ -69,10 +29,7 @@ fn Since.add_text(edit self, cells: [Str]) {
 }
 
 pub type Table {
-  columns: List<Label?>,
-  headings: List<Span>,
-  amount_offset: Int,  // how many columns the amount is to the right of the reference
-  has_reasons: Bool,
+  columns: Columns,
   has_rows: Bool = false,
   has_ended: Bool = false,  // other headings have come, so no more rows are notices
   since: Since = Since {},
@@ -80,68 +37,21 @@ pub type Table {
 
 // Returns none unless the line has the headings of a table of notices.
 pub fn Table.start(line: Str, cells: [Str], indent: Int) -> Table? {
-  columns = try parse_headings(cells)
-  reference = try columns.find_where(column => column?.kind == Kind.reference)
-  amount = try columns.find_where(column => column?.kind == Kind.amount)
-  Table {
-    headings: spans_of(cells, line, indent),
-    amount_offset: amount - reference,
-    has_reasons: columns.any(column => column?.kind == Kind.reason),
-    columns,
-  }
+  Table { columns: try Columns.of(line, cells, indent) }
 }
 
 // A line below a table's headings. `cells` leaves out the empty ones, and `row` has the fields that
 // the line gives if it's a row.
 pub type Line { text: Str, cells: List<Str>, row: Entry, is_full: Bool } where not cells.is_empty()
 
-// Gaps don't show which of a short row's cells are empty, but its place under the headings may.
-// Returns the label of each cell, if each stands under one heading and is flush with it.
-fn Table.labels_above(self, spans: [Span]) -> List<Label?>? {
-  if not (0 < spans.size < @headings.size) { return none }
-
-  var labels = List<Label?>()
-  for span in spans {
-    at = @headings.partition_point(heading => heading.end <= span.start)
-    heading = try @headings.get(at)
-    if span.start != heading.start and span.end != heading.end { return none }
-    if @headings.get(at + 1) is some(next) and next.start < span.end { return none }
-    labels.push(@columns[at])
-  }
-
-  labels
-}
-
-fn read_row(labels: [Label?], cells: [Str]) -> Entry {
-  var row = Entry {}
-  for at, cell in cells {
-    if at < labels.size and labels[at] is some(label) and parse_value(cell) is some(value) {
-      if label.kind is not :reason and before_next_field(value) is some(start) {
-        row.add(label, parse_value(start) else continue)
-        row.misread_references.append(misreadings.run_on_references(label, value))
-      } else {
-        row.add(label, value)
-      }
-    }
-  }
-
-  row
-}
-
 pub fn Table.line(self, text: Str, cells: [Str], indent: Int) -> Line {
   require cells.any(cell => not cell.is_empty())
-
-  row = if @labels_above(spans_of(cells, text, indent)) is some(labels) {
-    read_row(labels, cells)
-  } else {
-    read_row(@columns, cells)
-  }
 
   Line {
     text,
     cells: cells.filter(cell => not cell.is_empty()),
-    row,
-    is_full: cells.size == @columns.size,
+    row: @columns.read_row(text, cells, indent),
+    is_full: cells.size == @columns.size(),
   }
 }
 
@@ -292,7 +202,9 @@ fn Table.is_field_line(self, line: Line, is_awaited: Bool) -> Bool {
 fn Table.may_hide_row(self, line: Line) -> Bool {
   Line { cells, row, .. } = line
   tight = cells.join(" ")
-  if count_numbers(tight) > 1 and not has_item_label(cells) and @is_tight_row(tight) { return true }
+  if count_numbers(tight) > 1 and not has_item_label(cells) and @columns.is_tight_row(tight) {
+    return true
+  }
 
   has_label_and_value(cells[0])
     and not cells[1..].any(cell => is_labeled(cell))
@@ -306,45 +218,7 @@ fn Table.has_shape_of_row(self, line: Line) -> Bool {
 
   is_divided = line.cells.size > 1 or line.text.find_in(tabs_and_bars) is not none
   has_digit(line.text)
-    and (is_divided or not (@since.has_gap or @since.has_fields) or @is_tight_row(line.text))
+    and (is_divided
+      or not (@since.has_gap or @since.has_fields)
+      or @columns.is_tight_row(line.text))
 }
-
-// Whether a line has the words of a row, with only a space between its cells.
-fn Table.is_tight_row(self, text: Str) -> Bool {
-  if text.cut_text(": ") is (start, some(_))
-      and not (@has_reasons and cut_last_label(" {start}")?.1.kind == Kind.reason) {
-    return false
-  }
-
-  words = text.words().list()
-  is_sentence = text.trim().ends_with(".")
-  has_reference =
-    count_numbers(text) > 1 and (not text.starts_with("Total") or words.any(word => is_code(word)))
-  for at, word in words {
-    if is_dollar_figure(word) {
-      if at < @columns.size and @columns[at]?.kind == Kind.amount { return true }
-      if has_reference and not is_sentence { return true }
-    } else if item.parse_amount(word) is not none and not is_sentence {
-      if words.get(at - @amount_offset) is some(other) and is_code(other) { return true }
-    }
-  }
-
-  false
-}
-
-fn is_code(word: Str) -> Bool { has_digit(word) and word[0].is_letter() }
-
-// Whether the cell after a field's value is another of its kind, as in a table that's on its side.
-pub fn is_second_value(field: Field, cell: Str) -> Bool {
-  is_alike = has_digit(cell)
-    and has_digit(field.value)
-    and without_digits(cell) == without_digits(field.value)
-  match field.label.kind {
-    :reference => is_alike
-    :amount =>
-      item.parse_amount(field.value) is not none and (is_alike or is_unmistakable_amount(cell))
-    :reason => false
-  }
-}
-
-fn without_digits(text: Str) -> List<u8> { text.bytes.filter(byte => not byte.is_digit()) }
