@@ -13,6 +13,7 @@ import ./item { Cents, Item, Reference }
 import ./keyword
 import ./mail { Mail }
 import ./matching { Notice }
+import ./table_text { Line, LineKind }
 
 // A marked misreading counts as a handled notice, and so holds its deposit. It also stands for the
 // notice that's now read under another of its references, which would otherwise be matched again.
@@ -62,6 +63,13 @@ pub fn run_on_references(label: Label, whole: Str) -> List<Reference> {
 // was read as one notice, for X-9.
 pub fn add_reference_above(edit entry: Entry, above: Entry) {
   if above.reference() is some(reference) { entry.misread_references.push(reference) }
+}
+
+// Nearly any line below a table's headings was taken for a row. So
+// `Ref | Amount / A-1 | 1.00 / / Check | Paid / B-2 | 2.00` gave B-2 for $2.00.
+pub fn add_as_row(edit items: List<Item>, line: Line, kind: LineKind) {
+  if kind is :row | :total | :other_headings { return }
+  if line.row.item() is some(misread) { items.push(misread) }
 }
 
 // Returns each reference but `chosen` under which the entry may have been marked.

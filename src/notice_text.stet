@@ -10,7 +10,7 @@ import ./grouping { Grouping, Labeled }
 import ./item { Item }
 import ./line_endings
 import ./misreadings
-import ./table_text { Table }
+import ./table_text { Table, Verdict }
 
 pub data Reading {
   entries: List<Entry> = [],
@@ -136,17 +136,18 @@ fn Collector.add_line(edit self, line: Str, indent: Int, is_after_blank: Bool, b
 
   is_awaited = @awaits_item()
   if edit @table is some(table) {
-    verdict = table.add_line(table.line(line, cells, indent), is_awaited, below)
-    if verdict.is_doubtful { @reading.has_unread_table = true }
-    if verdict.misread_item is some(misread) { @reading.misread_items.push(misread) }
-    match take verdict.role {
-      :row(row) => {
-        @grouping.add_entry(Entry { ..row, quote_depth: @quote_depth })
+    table_line = table.line(line, cells, indent)
+    Verdict { kind, is_doubtful } = table.add_line(table_line, is_awaited, below)
+    if is_doubtful { @reading.has_unread_table = true }
+    misreadings.add_as_row(edit @reading.misread_items, table_line, kind)
+    match kind {
+      :row => {
+        @grouping.add_entry(Entry { ..table_line.as_notice(), quote_depth: @quote_depth })
         @awaited = none
         return
       }
-      :skipped => return
-      :text => {}
+      :total | :other_headings | :other_row => return
+      :headings_or_fields | :fields | :prose | :field_or_row => {}
     }
   }
 
