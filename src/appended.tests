@@ -1,10 +1,9 @@
 // Draws a message with mail added to its end, under anything that isn't a separator, and holds the
 // verdicts against when each notice really came. Deposits are due by the end of Thursday.
 import codec
-import ./deposits
 import ./mailbox
 import ./review
-import ./samples { new_york }
+import ./samples { deposits_of }
 
 table Day   | date: Int {
   wednesday | 13
@@ -43,8 +42,7 @@ fn Body.text(self) -> Text {
 
 // Lists each notice's verdict, and then whether there's anything to read by hand.
 fn verdicts(file: Str) -> List<Text> {
-  rows = "reference,amount_cents,presented_at\nA,100,2027-01-13\nB,200,2027-01-13\n"
-  week = deposits.parse(rows, new_york())
+  week = deposits_of("A,100,2027-01-13\nB,200,2027-01-13\n")
   found = review.review(mailbox.read(file, week.calendar.zone), week, [])
   found.results.map(result => {
     verdict = if result.outcome is :matched(_, timing) { timing.name } else { "other" }

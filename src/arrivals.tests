@@ -1,11 +1,8 @@
 // Draws mail with no Received field, as exports write it, and holds the verdicts against what
 // really happened and against a plain model. Times are hours after the deadline.
 import zone
-import ./deposits
-import ./mailbox
 import ./matching { Outcome, Timing }
-import ./review
-import ./samples { calendar_in, moment }
+import ./samples { calendar_in, deposits_of, moment, run_once }
 
 type Hour = Int where -16 <= it <= 16
 type Delay = Int where 0 <= it <= 16
@@ -81,19 +78,15 @@ fn model(letters: [Letter], bank: Bank) -> Timing {
 }
 
 // Marks the file, and returns what became of each notice.
-fn run_once(edit file: List<u8>, bank: Bank, presented_at: Str) -> List<Outcome> {
-  rows = "reference,amount_cents,presented_at\nA,500,{presented_at}\n"
-  week = deposits.parse(rows, calendar_in(bank.zone, ""))
-  inbox = mailbox.read(file, week.calendar.zone)
-  found = review.review(inbox, week, [])
-  file = mailbox.add_marks(file, inbox.insertions(found.marks()))
-  found.results.map(result => result.outcome)
+fn outcomes(edit file: List<u8>, bank: Bank, presented_at: Str) -> List<Outcome> {
+  week = deposits_of("A,500,{presented_at}\n", calendar_in(bank.zone, ""))
+  run_once(edit file, week).results.map(result => result.outcome)
 }
 
 // The deposit is due by the end of Thursday, January 14.
 fn verdicts(letters: [Letter], bank: Bank) -> List<Timing> {
   var file = concat([letters.map(letter => letter.text(bank)).join("")])
-  run_once(edit file, bank, "2027-01-13").filter_map(outcome => {
+  outcomes(edit file, bank, "2027-01-13").filter_map(outcome => {
     if outcome is :matched(_, timing) { timing } else { none }
   })
 }
@@ -122,17 +115,17 @@ test "a mark holds its deposit whatever zone the next run is given" (
 ) {
   presented_at = "2027-01-15T00:00{each("", "Z")}"
   var file = concat([letter.text(first)])
-  if run_once(edit file, first, presented_at) is [:unmatched(_)] { return }
+  if outcomes(edit file, first, presented_at) is [:unmatched(_)] { return }
 
   file.extend(repeat)
-  expect run_once(edit file, second, presented_at) == [:skipped, :duplicate(0)]
+  expect outcomes(edit file, second, presented_at) == [:skipped, :duplicate(0)]
 }
 
 test "a stamped notice's mark holds a deposit whose time the next run's zone moves" {
   var file = concat([repeat, "\n"])
-  expect run_once(edit file, :kiritimati, "2027-01-23") is [:matched(_, :on_time)]
+  expect outcomes(edit file, :kiritimati, "2027-01-23") is [:matched(_, :on_time)]
   file.extend(repeat.replace("22 Jan", "29 Jan"))
-  expect run_once(edit file, each(Bank.all), "2027-01-23") == [:skipped, :duplicate(0)]
+  expect outcomes(edit file, each(Bank.all), "2027-01-23") == [:skipped, :duplicate(0)]
 }
 
 test "a mark that was made when a zone's name couldn't be read holds its deposit" {
@@ -140,12 +133,12 @@ test "a mark that was made when a zone's name couldn't be read holds its deposit
     "From - Mon Jan  4 10:00:00 EST 2027\nX-Keywords: return-handled-be45d6715472207a\n",
     "\nRef: A\nAmount: $5.00\n\n{repeat}",
   ])
-  expect run_once(edit file, each(Bank.all), "2027-01-13") == [:skipped, :duplicate(0)]
+  expect outcomes(edit file, each(Bank.all), "2027-01-13") == [:skipped, :duplicate(0)]
 }
 
 test "a mark from the day before doesn't hold a deposit that has its reference" {
   var file = concat(["From - Tue Jan 12 10:00:00 2027\n\nRef: A\nAmount: $5.00\n\n"])
-  expect run_once(edit file, :new_york, "2027-01-11") is [:matched(_, :on_time)]
+  expect outcomes(edit file, :new_york, "2027-01-11") is [:matched(_, :on_time)]
   file.extend(repeat)
-  expect run_once(edit file, :new_york, "2027-01-13T10:00") is [:skipped, :matched(_, :late)]
+  expect outcomes(edit file, :new_york, "2027-01-13T10:00") is [:skipped, :matched(_, :late)]
 }

@@ -1,8 +1,4 @@
-import ./samples { calendar_in, moment, new_york }
-
-fn parse_rows(rows: Str) -> Deposits {
-  parse("reference,amount_cents,presented_at\n{rows}", new_york())
-}
+import ./samples { calendar_in, deposits_of, moment, new_york }
 
 test "columns are found by name, and others are ignored" {
   text = "\u{feff}Presented_At,customer, Reference ,amount_cents\r\n"
@@ -15,7 +11,7 @@ test "columns are found by name, and others are ignored" {
 }
 
 test "a time without an offset is on the bank's clocks" {
-  deposits = parse_rows("A,1,2027-01-04 23:30\nB,1,2027-01-04\n").by_reference
+  deposits = deposits_of("A,1,2027-01-04 23:30\nB,1,2027-01-04\n").by_reference
   expect deposits["A"].presented_at == moment("2027-01-05T04:30:00Z")
   expect deposits["B"].presented_at == moment("2027-01-04T05:00:00Z")
 }
@@ -30,7 +26,7 @@ test "a time that the clocks skip or repeat stays on the date that was written" 
 
 test "an amount has to be whole cents" {
   amount = each("12.50", "0", "-5", "", "9223372036854775808")
-  expect parse_rows("A,{amount},2027-01-04\n") fails BadDeposit { line: 2, fault: :bad_amount }
+  expect deposits_of("A,{amount},2027-01-04\n") fails BadDeposit { line: 2, fault: :bad_amount }
 }
 
 test "other faults are refused with their line" {
@@ -39,13 +35,13 @@ test "other faults are refused with their line" {
     fault: :missing_column,
   }
 
-  expect parse_rows(" ,1,2027-01-04\n") fails BadDeposit { line: 2, fault: :no_reference }
-  expect parse_rows("A,1,1/4/2027\n") fails BadDeposit { line: 2, fault: :bad_time }
-  expect parse_rows("A,1,9999-12-31\n") fails BadDeposit { line: 2, fault: :no_deadline }
-  expect parse_rows("A,1,2027-01-04\na,2,2027-01-05\n") fails BadDeposit {
+  expect deposits_of(" ,1,2027-01-04\n") fails BadDeposit { line: 2, fault: :no_reference }
+  expect deposits_of("A,1,1/4/2027\n") fails BadDeposit { line: 2, fault: :bad_time }
+  expect deposits_of("A,1,9999-12-31\n") fails BadDeposit { line: 2, fault: :no_deadline }
+  expect deposits_of("A,1,2027-01-04\na,2,2027-01-05\n") fails BadDeposit {
     line: 3,
     fault: :repeated_reference,
   }
 
-  expect parse_rows("A,1,250,2027-01-04\n") fails csv.ParseError { line: 2, .. }
+  expect deposits_of("A,1,250,2027-01-04\n") fails csv.ParseError { line: 2, .. }
 }

@@ -1,5 +1,6 @@
 // Draws notices with any mix of labels, writes them in each layout, and checks what's read back.
 import ./mail
+import ./samples { with_parts }
 
 type Role = item_reference | other_reference | trace | dollars | cents | reason | code
 
@@ -88,7 +89,7 @@ fn read_back(notices: [List<Field>], layout: Layout, above: Str = "") -> List<Te
 
   for notice in notices { body.add(layout.write(notice)) }
   slip = "Content-Type: {layout.content_type}\nContent-Disposition: attachment\n\n{body}"
-  found = mail.read("Content-Type: multipart/mixed; boundary=b\n\n--b\n{slip}\n--b--\n", none)
+  found = mail.read(with_parts([slip]), none)
   found.findings.map(finding => {
     "{finding.notice.item.reference} {finding.notice.item.cents} {finding.reason?.value else "-"}"
   }) + found.problems

@@ -1,12 +1,8 @@
 // Follows a mailbox over runs whose lists, credits and deposits all change, and compares each
 // report with a plain model. Deposits are presented on Wednesday, and due by the end of Thursday.
 import ./correspondents { Correspondents, Name }
-import ./deposits
-import ./excerpt
-import ./mailbox
 import ./report
-import ./review
-import ./samples { new_york }
+import ./samples { deposits_of, new_york, rows_under, run_once }
 
 table Check | cents: Int {
   a         | 101
@@ -56,19 +52,10 @@ fn Run.only(self) -> Bank? { (try @listing).only }
 // Marks the file, and returns the report.
 fn Run.perform(self, edit file: List<u8>, letters: [Letter]) -> Text {
   rows = "A,101,2027-01-13\n" + if @lacks_b { "" } else { "B,250,2027-01-13\n" }
-  week = deposits.parse("reference,amount_cents,presented_at\n{rows}", new_york())
-  inbox = mailbox.read(file, week.calendar.zone)
   to_dismiss: List<Int> = if pick(@dismiss, letters) is some(message) { [message] } else { [] }
   list = @listing.map(listing => listing.read(letters))
   only = @only().map(bank => Name.of(bank.name) else panic("a bank has a name"))
-  found = excerpt.narrow(review.review(inbox, week, to_dismiss, list), only, list)
-  file = mailbox.add_marks(file, inbox.insertions(found.marks()))
-  report.format(found, new_york())
-}
-
-fn rows_under(title: Str, printed: Str) -> List<List<Text>> {
-  rest = printed.cut_text("{title}\n").1 else return []
-  rest.cut_text("\n\n").0.lines()[1..].map(line => line.words().map(word => copy word))
+  report.format(run_once(edit file, deposits_of(rows), to_dismiss, list, only), new_york())
 }
 
 table Verdict | title: Str {

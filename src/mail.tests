@@ -1,5 +1,5 @@
 import codec
-import ./samples { moment }
+import ./samples { moment, with_parts }
 import ./stored_time
 
 const slip = "Item reference: A\nAmount: $5.00\n"
@@ -41,8 +41,8 @@ test "a message's date says nothing of what it quotes, forwards or has attached"
   (rest, earliest) = each(
     ("\n> Ref: A\n> Amount: $5.00\n", "?"),
     ("Subject: Fwd: Return\n\n{slip}", "?"),
-    (with_parts([attached("\n{slip}")]), "?"),
-    (with_parts([attached("Date: 5 Jan 2027 10:00 +0000\n\n{slip}")]), "Tue 10"),
+    (with_cover([attached("\n{slip}")]), "?"),
+    (with_cover([attached("Date: 5 Jan 2027 10:00 +0000\n\n{slip}")]), "Tue 10"),
   )
   expect summary("Date: 7 Jan 2027 10:00 +0000\n{rest}", moment("2027-01-08T12:00:00Z"))
     == ["A 500 {earliest}..Fri 12"]
@@ -113,12 +113,7 @@ test "a reply's own notice arrived with the reply" {
 }
 
 // Returns the end of a header, and a body with a cover note and these parts.
-fn with_parts(parts: [Text]) -> Text {
-  boundary = "part-{parts.sum(part => part.size)}-"
-  body = parts.map(part => "--{boundary}\n{part}\n").join("")
-  "Content-Type: multipart/mixed; boundary={boundary}\n\n"
-    + "--{boundary}\n\nPlease see the attachment.\n{body}--{boundary}--\n"
-}
+fn with_cover(parts: [Text]) -> Text { with_parts(["\nPlease see the attachment."] + parts) }
 
 fn file(name: Str, contents: [u8]) -> Text {
   "Content-Type: application/octet-stream; name={name}\nContent-Transfer-Encoding: base64\n\n"
@@ -128,31 +123,31 @@ fn file(name: Str, contents: [u8]) -> Text {
 fn attached(message: Str) -> Text { "Content-Type: message/rfc822\n\n{message}" }
 
 test "an attached slip arrived with its message, unless that's a forward" {
-  parts = with_parts([file("SLIP.TXT", slip)])
+  parts = with_cover([file("SLIP.TXT", slip)])
   expect summary(wednesday + parts) == ["A 500 Wed 09..Wed 09"]
   expect summary("{wednesday}Subject: FW: Return\n{parts}") == ["A 500 ?..Wed 09"]
 }
 
 test "an attached message arrived between its own stamp and its forward's" {
   header = each("Received: by mx; 5 Jan 2027 10:00 +0000\n", "Date: 5 Jan 2027 10:00 +0000\n")
-  original = header + with_parts([file("slip.txt", slip)])
+  original = header + with_cover([file("slip.txt", slip)])
   part = each(
     attached(original),
     file("notice.eml", original),
-    attached(with_parts([attached(original)])),
+    attached(with_cover([attached(original)])),
   )
-  expect summary("{wednesday}Subject: Fwd: Return\n{with_parts([part])}")
+  expect summary("{wednesday}Subject: Fwd: Return\n{with_cover([part])}")
     == ["A 500 Tue 10..Wed 09"]
 }
 
 test "an attached message's stamp is ignored if it's after its forward's" {
   original = "Date: 5 Jan 2037 10:00 +0000\n\n{slip}"
-  expect summary(wednesday + with_parts([attached(original)])) == ["A 500 ?..Wed 09"]
+  expect summary(wednesday + with_cover([attached(original)])) == ["A 500 ?..Wed 09"]
 }
 
 test "an attached message's stamp beats its date, and may be the same as its forward's" {
   original = "Date: 5 Jan 2027 10:00 +0000\n{wednesday}\n{slip}"
-  expect summary(wednesday + with_parts([attached(original)])) == ["A 500 Wed 09..Wed 09"]
+  expect summary(wednesday + with_cover([attached(original)])) == ["A 500 Wed 09..Wed 09"]
 }
 
 test "a notice in several places has the earliest of their dates that can be true" {
@@ -166,14 +161,14 @@ test "a notice in several places has the earliest of their dates that can be tru
   )
   (own, original) = (file("slip.txt", slip), attached("Date: {date} 2027 10:00 +0000\n\n{slip}"))
   parts: List<Text> = each([own, original], [original, own])
-  expect summary("Date: 6 Jan 2027 10:00 +0000\n{with_parts(parts)}", stored_time.known(stored_at))
+  expect summary("Date: 6 Jan 2027 10:00 +0000\n{with_cover(parts)}", stored_time.known(stored_at))
     == ["A 500 {bounds}"]
 }
 
 test "a picture that's attached is named, even if it has an id as a logo does" {
   scan = "Content-Type: image/png\nContent-ID: <1>\n"
     + "Content-Disposition: attachment; filename=scan.png\n\nPNG"
-  expect summary(wednesday + with_parts([scan])) == ["no notice was found", "scan.png"]
+  expect summary(wednesday + with_cover([scan])) == ["no notice was found", "scan.png"]
 }
 
 test "a label that's left empty above a table takes no value from below it" {
@@ -185,12 +180,12 @@ test "a label that's left empty above a table takes no value from below it" {
 test "files that aren't text are named, apart from logos and signatures" {
   logo = "Content-Type: image/png\nContent-ID: <logo>\n\nPNG"
   signature = "Content-Type: application/pkcs7-signature\n\nSigned"
-  expect summary(wednesday + with_parts([logo, file("scan.pdf", "%PDF"), signature]))
+  expect summary(wednesday + with_cover([logo, file("scan.pdf", "%PDF"), signature]))
     == ["no notice was found", "scan.pdf"]
 }
 
 test "a message that's cut off or nested without end is a problem" {
-  cut_off = wednesday + with_parts([file("slip.txt", slip)]).trim_suffix("--\n")
+  cut_off = wednesday + with_cover([file("slip.txt", slip)]).trim_suffix("--\n")
   expect summary(cut_off).any(line => line.starts_with("the message is damaged"))
 
   layer = "Content-Type: message/rfc822\nContent-Transfer-Encoding: quoted-printable\n\n"
@@ -199,9 +194,9 @@ test "a message that's cut off or nested without end is a problem" {
 }
 
 test "a slip may be a CSV file" {
-  expect summary(wednesday + with_parts([file("slip.csv", "reference,amount_cents\nA,500\nB,7\n")]))
+  expect summary(wednesday + with_cover([file("slip.csv", "reference,amount_cents\nA,500\nB,7\n")]))
     == ["A 500 Wed 09..Wed 09", "B 7 Wed 09..Wed 09"]
-  problems = summary(wednesday + with_parts([file("slip.csv", "reference,amount\nA,\"5.00\n")]))
+  problems = summary(wednesday + with_cover([file("slip.csv", "reference,amount\nA,\"5.00\n")]))
   expect problems.size == 1 and problems[0].starts_with("the message is damaged: in a CSV slip")
 }
 
@@ -212,7 +207,7 @@ test "a notice is read from HTML, if the plain version has none" {
   body = each(
     page,
     "Content-Type: multipart/alternative; boundary=b\n\n--b\n\nSee the HTML.\n--b\n{page}--b--\n",
-    with_parts(["Content-Disposition: attachment; filename=slip.html\n{page}"]),
+    with_cover(["Content-Disposition: attachment; filename=slip.html\n{page}"]),
   )
   expect summary(wednesday + body) == ["A 500 Wed 09..Wed 09", "B 100 ?..Wed 09"]
 }
@@ -221,7 +216,7 @@ test "a reason code is shown only if no part of the message gives another reason
   (code, reason) = ("{slip}Reason code: A\n", "{slip}Reason: NSF\n")
   slips: List<Text> =
     each([code, reason], [reason, code], [code, slip, reason, "{slip}Reason: Stale\n"])
-  mail = read(with_parts(slips.map(text => file("slip.txt", text))), none)
+  mail = read(with_cover(slips.map(text => file("slip.txt", text))), none)
   expect mail.findings.map(finding => finding.reason?.value) == ["NSF"]
 }
 
@@ -238,7 +233,7 @@ test "a blank line divides notices in HTML and CSV too" {
     file("slip.html", "<pre>{a}\n\n{b}</pre>"),
     file("slip.html", "<pre>{a}</pre><pre>{b}</pre>"),
   )
-  expect summary(wednesday + with_parts([part])) == ["A 500 Wed 09..Wed 09", "B 500 Wed 09..Wed 09"]
+  expect summary(wednesday + with_cover([part])) == ["A 500 Wed 09..Wed 09", "B 500 Wed 09..Wed 09"]
 }
 
 test "HTML that only starts a new line doesn't divide a notice" {
@@ -272,7 +267,7 @@ test "a broken row after a blank line in HTML or CSV is still a problem" {
     file("slip.csv", "ref,amount\n\nB-2\n"),
     file("slip.html", "<tr><td>Ref<td>Amount<tr><td>&nbsp;<tr><td>B-2"),
   )
-  expect summary(wednesday + with_parts([part])) == ["item B-2 has no amount"]
+  expect summary(wednesday + with_cover([part])) == ["item B-2 has no amount"]
 }
 
 // The ways in which a message can carry a notice. The last two are beyond the reader.
@@ -324,7 +319,7 @@ test "each notice is found, or its file is named, whatever else its message has"
   versions = "Content-Type: multipart/alternative; boundary=v\n\n"
     + "--v\n\n{plain}\n--v\nContent-Type: text/html\n\n{page}\n--v--"
   if found.is_empty() { named.push("no notice was found") }
-  expect summary(wednesday + with_parts([versions] + files)).sorted() == (found + named).sorted()
+  expect summary(wednesday + with_cover([versions] + files)).sorted() == (found + named).sorted()
 }
 
 // What mail programs write above the message that a reply copies in.
@@ -352,7 +347,7 @@ test "a memo's heading, or a marked quote above it, doesn't make a notice a copy
   (memo, reply) = ("From: First Bank\nTo: Returns\nSubject: Return\n\n{slip}", "Subject: Re: Hi\n")
   message = each(
     "Subject: Return\n\n{memo}",
-    reply + with_parts([file("slip.txt", memo)]),
+    reply + with_cover([file("slip.txt", memo)]),
     "{reply}\nOn Tuesday, Ann wrote:\n\n> From: Ops\n> Subject: Any returns?\n\n{slip}",
     "{reply}\nItem reference: A\nFrom: Ann Lee\nAmount: $5.00\n",
   )
@@ -411,41 +406,41 @@ test "a notice arrived with its message exactly if no divider or subject makes i
     }
   }
 
-  expect summary("{wednesday}Subject: {subject.text}\n{with_parts(parts)}").sorted()
+  expect summary("{wednesday}Subject: {subject.text}\n{with_cover(parts)}").sorted()
     == expected.sorted()
 }
 
 test "a divider in one version of the text makes copies of what follows both, and not of the other" {
   versions = "Content-Type: multipart/alternative; boundary=v\n\n--v\n\n{each("Forwarded message", "Hello")}\n"
     + "--v\nContent-Type: text/html\n\nRef: B<br>Amount: 1.00<br>Forwarded message\n--v--"
-  expect summary(wednesday + with_parts([versions, each("\n{slip}", file("slip.txt", slip))]))
+  expect summary(wednesday + with_cover([versions, each("\n{slip}", file("slip.txt", slip))]))
       .sorted()
     == ["A 500 ?..Wed 09", "B 100 Wed 09..Wed 09"]
 }
 
 test "a reply's weaker signs reach its later text, but not its files" {
   intro = each(Intro.wrote, Intro.outlook_mac).text
-  parts = with_parts(["\n{intro}\n", "\nRef: B\nAmount: 1.00\n", file("slip.txt", slip)])
+  parts = with_cover(["\n{intro}\n", "\nRef: B\nAmount: 1.00\n", file("slip.txt", slip)])
   expect summary("{wednesday}Subject: Re: Return\n{parts}")
     == ["B 100 ?..Wed 09", "A 500 Wed 09..Wed 09"]
 }
 
 test "a divider with marks makes a file a copy, unless it's what a reply quotes" {
   (subject, earliest) = each(("Return", "?"), ("Re: Return", "Wed 09"))
-  parts = with_parts(["\n> Begin forwarded message:\n", file("slip.txt", slip)])
+  parts = with_cover(["\n> Begin forwarded message:\n", file("slip.txt", slip)])
   expect summary("{wednesday}Subject: {subject}\n{parts}") == ["A 500 {earliest}..Wed 09"]
 }
 
 test "an attached message keeps its own date after a divider, and its divider stays inside it" {
   original = "Date: 5 Jan 2027 10:00 +0000\n\nRef: B\nAmount: 1.00\nForwarded message\n"
-  expect summary(wednesday + with_parts([attached(original), file("slip.txt", slip)]))
+  expect summary(wednesday + with_cover([attached(original), file("slip.txt", slip)]))
     == ["B 100 Tue 10..Wed 09", "A 500 Wed 09..Wed 09"]
-  expect summary(wednesday + with_parts(["\nForwarded message\n", attached(original)]))
+  expect summary(wednesday + with_cover(["\nForwarded message\n", attached(original)]))
     == ["B 100 Tue 10..Wed 09"]
 }
 
 test "a stamp is a forward's divider, unless it's in the header of what a reply copies" {
   (above, earliest) = each(("", "?"), ("-----Original Message-----\n", "Wed 09"))
-  parts = with_parts(["\n{above}{wednesday}", file("slip.txt", slip)])
+  parts = with_cover(["\n{above}{wednesday}", file("slip.txt", slip)])
   expect summary("{wednesday}Subject: Re: Return\n{parts}") == ["A 500 {earliest}..Wed 09"]
 }

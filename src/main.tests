@@ -4,6 +4,7 @@ import server/scenarios {
   CommandResult, check_all_or_nothing, check_concurrent, read_file_bytes, run_command,
   start_command, write_file,
 }
+import ./samples { with_parts }
 
 const example_mailbox: [u8] = embed "../example/notices.mbox"
 const example_deposits: [u8] = embed "../example/deposits.csv"
@@ -1466,11 +1467,6 @@ test "nor does a tight row after a blank line, or a row whose cells hold tables"
   })
 }
 
-// Returns the end of a header, and a body that has these parts.
-fn mixed(parts: [Text]) -> Text {
-  "Content-Type: multipart/mixed; boundary=B\n\n{parts.map(part => "--B\n{part}\n").join("")}--B--\n"
-}
-
 fn text_part(text: Str) -> Text { "Content-Type: text/plain\n\n{text}" }
 
 fn attached_slip(number: Int) -> Text {
@@ -1485,21 +1481,24 @@ test "a forward's slip only may be late" with scenarios {
   logo = "Content-Type: image/png\nContent-Disposition: inline\nContent-Id: <logo@harbor.example>\n"
     + "Content-Transfer-Encoding: base64\n\niVBORw0KGgo="
   mail = [
-    from_harbor(mixed([text_part(forward), attached_slip(1)]), "Second copy"),
-    from_harbor(mixed([text_part(cover), attached_slip(2)]), "RE:FW: Return"),
-    from_harbor(mixed([text_part(cover), attached_slip(3)]), "Return (fwd)"),
+    from_harbor(with_parts([text_part(forward), attached_slip(1)]), "Second copy"),
+    from_harbor(with_parts([text_part(cover), attached_slip(2)]), "RE:FW: Return"),
+    from_harbor(with_parts([text_part(cover), attached_slip(3)]), "Return (fwd)"),
     from_harbor(
-      mixed([text_part("See below.{original}"), logo, text_part(slip_for(4))]),
+      with_parts([text_part("See below.{original}"), logo, text_part(slip_for(4))]),
       "Re: Returns",
     ),
     from_harbor(
-      mixed([
+      with_parts([
         text_part("Yes, its slip is attached.{original}\nAre there any more?"),
         attached_slip(5),
       ]),
       "Re: Returns",
     ),
-    from_harbor(mixed([text_part("{slip_for(6)}\n{forward}"), attached_slip(7)]), "Two returns"),
+    from_harbor(
+      with_parts([text_part("{slip_for(6)}\n{forward}"), attached_slip(7)]),
+      "Two returns",
+    ),
   ]
   with_seven(mail, () => expect_report("""
     Late returns
@@ -1531,7 +1530,7 @@ test "mail that's added without a good separator doesn't take the time of the me
     with scenarios {
   mail = [
     from_harbor("\n{slip_for(1)}", at: on_thursday) + saved_message(2, on_friday),
-    from_harbor(mixed([text_part(slip_for(3))]), at: on_thursday)
+    from_harbor(with_parts([text_part(slip_for(3))]), at: on_thursday)
       + "\u{feff}From ops@harbor.example Fri Jan 15 14:00:00 2027\n{saved_message(4, on_friday)}",
     from_harbor("\n{slip_for(5)}") + "From MAILER-DAEMON\n{saved_message(6, on_thursday)}",
     from_harbor("\nReceived: by our branch on 13 January\n{slip_for(7)}", at: on_thursday),
@@ -1607,8 +1606,8 @@ test "a CSV slip is read, and a scan is named until the notices beside it are ha
   checks = encoded_file("application/pdf", "checks.pdf", "%PDF-1.4\n")
   scan = encoded_file("application/pdf", "slip.pdf", "%PDF-1.4\n")
   mail = [
-    from_harbor(mixed(["\nToday's returns are attached.", slip, checks]), at: on_thursday),
-    from_harbor(mixed(["\nSee the scan.", scan])),
+    from_harbor(with_parts(["\nToday's returns are attached.", slip, checks]), at: on_thursday),
+    from_harbor(with_parts(["\nSee the scan.", scan])),
   ]
   with_seven(mail, () => {
     expect_report("""

@@ -1,7 +1,6 @@
 // Follows a mailbox over many runs, and holds the printed reports alone against the rules.
-import ./samples { new_york }
-import ./deposits
 import ./mailbox
+import ./samples { deposits_of, new_york, rows_under, run_once }
 
 type Check = a | b | c
 
@@ -37,29 +36,21 @@ fn Letter.rows(self, message: Int) -> List<Row> {
 }
 
 fn lines_under(title: Str, report: Str) -> List<Text> {
-  rest = report.cut_text("{title}\n").1 else return []
-  rest.cut_text("\n\n").0.lines()[1..].map(line => line.words().list().join(" "))
+  rows_under(title, report).map(words => words.join(" "))
 }
 
-fn rows_under(title: Str, report: Str) -> List<Row> {
-  lines_under(title, report).map(line => {
-    words = line.words().list()
-    Row {
-      message: words[0].to_int() else panic("not a row"),
-      reference: words[1],
-      amount: words[2],
-    }
+fn notices_under(title: Str, report: Str) -> List<Row> {
+  rows_under(title, report).map(words => Row {
+    message: words[0].to_int() else panic("not a row"),
+    reference: words[1],
+    amount: words[2],
   })
 }
 
 // Marks the file, and returns the report.
-fn run_once(edit file: List<u8>, deposited: [Check], to_dismiss: [Int]) -> Text {
+fn report_on(edit file: List<u8>, deposited: [Check], to_dismiss: [Int]) -> Text {
   rows = Set.of(deposited).keys().map(check => "{check.name},500,2027-01-04\n").join("")
-  week = deposits.parse("reference,amount_cents,presented_at\n{rows}", new_york())
-  inbox = mailbox.read(file, week.calendar.zone)
-  results = review.review(inbox, week, to_dismiss)
-  file = mailbox.add_marks(file, inbox.insertions(results.marks()))
-  format(results, new_york())
+  format(run_once(edit file, deposits_of(rows), to_dismiss), new_york())
 }
 
 test "over many runs, no notice is lost or dealt with twice, and no deposit is matched twice" (
@@ -76,10 +67,10 @@ test "over many runs, no notice is lost or dealt with twice, and no deposit is m
 
     var to_dismiss = List<Int>()
     if run.dismiss is some(n) and letters.size > 0 { to_dismiss.push(Int(n) % letters.size + 1) }
-    report = run_once(edit file, run.deposited, to_dismiss)
+    report = report_on(edit file, run.deposited, to_dismiss)
 
-    late = rows_under("Late returns", report)
-    on_time = rows_under("Returns on time", report)
+    late = notices_under("Late returns", report)
+    on_time = notices_under("Returns on time", report)
     expect late.all(row => letters[row.message - 1].is_late)
     expect on_time.all(row => not letters[row.message - 1].is_late)
     for row in late + on_time {
@@ -87,14 +78,14 @@ test "over many runs, no notice is lost or dealt with twice, and no deposit is m
       matched.add(row.reference)
     }
 
-    for row in late + on_time + rows_under("Duplicates", report) {
+    for row in late + on_time + notices_under("Duplicates", report) {
       expect waiting.has(row) and matched.has(row.reference)
       waiting.retain(other => other != row)
       dealt_with += 1
     }
 
     // All that's left is listed as unmatched, and none of it has a deposit.
-    expect rows_under("Notices that match nothing", report)
+    expect notices_under("Notices that match nothing", report)
       == waiting.keys().filter(row => not dismissed.has(row.message))
     for check in run.deposited {
       expect not waiting.any(
@@ -119,7 +110,7 @@ test "over many runs, no notice is lost or dealt with twice, and no deposit is m
 test "the report says when an arrival is unknown, or came before the deposit" {
   notice = "\nRef: A\nAmount: $5.00\n\n"
   var file = concat(["From -\n{notice}From a@b.example Sun Jan  3 12:00:00 2027\n{notice}"])
-  report = run_once(edit file, [:a], [])
+  report = report_on(edit file, [:a], [])
   expect lines_under("Returns that may be late", report) == ["1 A $5.00 unknown 2027-01-05"]
   expect lines_under("Notices that match nothing", report) == [
     "2 A $5.00 by 2027-01-03 12:00:00 EST the deposit was presented later, at 2027-01-04 00:00:00 EST",
@@ -153,7 +144,7 @@ test "whatever fields senders write, each message gets its own number or there's
   }
 
   var file = concat([texts.join("")])
-  report = run_once(edit file, [], [])
+  report = report_on(edit file, [], [])
   var expected = List<Row>(), warned = List<Text>(), next = 0
   while next < sents.size {
     message = expected.size + warned.size + 1
@@ -166,7 +157,7 @@ test "whatever fields senders write, each message gets its own number or there's
     next = ends[next]
   }
 
-  expect rows_under("Notices that match nothing", report) == expected
+  expect notices_under("Notices that match nothing", report) == expected
   expect lines_under("To read by hand", report).map(line => copy line.cut(':').0) == warned
 }
 
@@ -176,7 +167,7 @@ data Single { check: Check, is_late: Bool, is_marked: Bool }
 fn Single.text(self) -> Text {
   letter = Letter { slips: [Slip { check: @check, amount: :right }], is_late: @is_late }
   var file = concat([letter.text()])
-  if @is_marked { _ = run_once(edit file, [@check], []) }
+  if @is_marked { _ = report_on(edit file, [@check], []) }
   file.utf8_lossy()
 }
 
@@ -229,10 +220,10 @@ test "a message that takes in others gets no verdict and sways none, but its mar
   var file = mailbox.add_marks(unmarked, mailbox.read(unmarked, bank.zone).insertions(dismissals))
   marks_before = file.utf8_lossy().count("X-Keywords: ")
 
-  report = run_once(edit file, Check.all, [])
-  expect rows_under("Late returns", report) == late
-  expect rows_under("Returns on time", report) == on_time
-  expect rows_under("Duplicates", report) == duplicates
+  report = report_on(edit file, Check.all, [])
+  expect notices_under("Late returns", report) == late
+  expect notices_under("Returns on time", report) == on_time
+  expect notices_under("Duplicates", report) == duplicates
   expect lines_under("To read by hand", report).map(line => copy line.cut(':').0) == to_read
   expect report.contains(" 0 maybe late,") and report.contains(" 0 unmatched,")
   expect report.ends_with(" {handled} handled before.\n")

@@ -1,6 +1,6 @@
 // Compares two runs over a growing mailbox with a plain model of the spec, and tries damaged mail.
 import zone
-import ./samples { calendar_in, moment }
+import ./samples { calendar_in, deposits_of, moment, run_once }
 
 // The model counts in hours and days from the start of Monday, January 11, 2027 in New York.
 type Day = Int where 0 <= it < 10
@@ -77,15 +77,12 @@ fn Week.deposits(self) -> Deposits {
   bank = calendar_in("America/New_York", @holidays.map(day => "2027-01-{11 + day}\n").join(""))
   rows =
     [Check.a, Check.b].map(check => "{check.name},100000,2027-01-{11 + @presented(check)}T10:00\n")
-  deposits.parse("reference,amount_cents,presented_at\n{rows.join("")}", bank)
+  deposits_of(rows.join(""), bank)
 }
 
 // Marks the file, and returns a word for each notice.
-fn run_once(edit file: List<u8>, week: Deposits) -> List<Text> {
-  inbox = mailbox.read(file, week.calendar.zone)
-  found = review(inbox, week, [])
-  file = mailbox.add_marks(file, inbox.insertions(found.marks()))
-  found.results.map(result => match result.outcome {
+fn verdicts_on(edit file: List<u8>, week: Deposits) -> List<Text> {
+  run_once(edit file, week).results.map(result => match result.outcome {
     :skipped => "skipped"
     :matched(_, timing) => "{timing.name}"
     :duplicate(_) => "duplicate"
@@ -96,10 +93,10 @@ fn run_once(edit file: List<u8>, week: Deposits) -> List<Text> {
 test "two runs agree with the model" (week: Week, first: List<Letter>, second: List<Letter>) {
   var file = List<u8>()
   for letter in first { file.extend(letter.text()) }
-  expect run_once(edit file, week.deposits()) == week.model([], first)
+  expect verdicts_on(edit file, week.deposits()) == week.model([], first)
 
   for letter in second { file.extend(letter.text()) }
-  expect run_once(edit file, week.deposits()) == week.model(first, second)
+  expect verdicts_on(edit file, week.deposits()) == week.model(first, second)
 }
 
 const example_mailbox: [u8] = embed "../example/notices.mbox"
@@ -114,7 +111,7 @@ test "a damaged mailbox is refused, or else is settled by one run" (changes: Lis
 
   week = deposits.parse(example_deposits, samples.new_york())
   _ = mailbox.read(file, week.calendar.zone) catch _ { return }
-  first = run_once(edit file, week)
-  expect run_once(edit file, week).map(word => word[..])
+  first = verdicts_on(edit file, week)
+  expect verdicts_on(edit file, week).map(word => word[..])
     == first.map(word => if word == "unmatched" { "unmatched" } else { "skipped" })
 }

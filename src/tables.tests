@@ -1,6 +1,7 @@
 // Draws tables as banks lay them out, with columns and lines that aren't part of any notice, and
 // checks that every row is read back.
 import ./mail
+import ./samples { with_parts }
 
 table Column | heading: Str {
   reference  | "Item reference"
@@ -50,7 +51,7 @@ fn Style.write(self, above: Above) -> Text {
 fn read_back(body: Str, style: Style) -> List<Text> {
   kind = if style is :html | :csv { style.name } else { "plain" }
   slip = "Content-Type: text/{kind}\nContent-Disposition: attachment\n\n{body}"
-  found = mail.read("Content-Type: multipart/mixed; boundary=b\n\n--b\n{slip}\n--b--\n", none)
+  found = mail.read(with_parts([slip]), none)
   found.findings.map(finding => {
     "{finding.notice.item.reference} {finding.notice.item.cents} {finding.reason?.value else ""}"
   }) + found.problems
