@@ -1,4 +1,4 @@
-// These tests run the real main on a simulated machine, with the files in example/.
+// These tests run the real main on a simulated machine.
 import codec
 import server/scenarios {
   CommandResult, check_all_or_nothing, check_concurrent, read_file_bytes, run_command,
@@ -11,7 +11,10 @@ const example_deposits: [u8] = embed "../example/deposits.csv"
 const example_holidays: [u8] = embed "../example/holidays.txt"
 const example_report: Str = embed "../example/report.txt"
 const command = "mail deposits holidays --zone America/New_York"
+const listed_command = "{command} --correspondents banks"
+const only_harbor = "{listed_command} --only 'Harbor Bank'"
 
+// Runs a scene on the files in example/.
 fn with_example(scene: fn()) {
   scenarios.run(
     main,
@@ -25,6 +28,40 @@ fn with_example(scene: fn()) {
   )
 }
 
+// Runs a scene on this mail, with a list of correspondents called `banks`. Every deposit is due by
+// the end of Thursday, January 14, 2027.
+fn with_mail(mail: Str, scene: fn()) {
+  week = """
+    reference,amount_cents,presented_at
+    A1,10000,2027-01-13T10:00:00
+    A2,20000,2027-01-13T10:00:00
+    A3,30000,2027-01-13T10:00:00
+    A4,125050,2027-01-13T10:00:00
+    A5,8999,2027-01-13T10:00:00
+    DEP-1,10000,2027-01-13T10:15:00-05:00
+    DEP-2,20000,2027-01-13T10:15:00-05:00
+    DEP-3,30000,2027-01-13T10:15:00-05:00
+    DEP-4,40000,2027-01-13T10:15:00-05:00
+    DEP-5,50000,2027-01-13T10:15:00-05:00
+    DEP-6,60000,2027-01-13T10:15:00-05:00
+    DEP-7,70000,2027-01-13T10:15:00-05:00
+    """
+  banks = """
+    name,address
+    Harbor Bank,@harbor.example
+    First Clearing,notices@first.example
+    Coast Trust,coast@harbor.example
+    Idle Bank,@idle.example
+    Harbor Bank,returns@harbor-mail.example
+    """
+  with_example(() => {
+    write_file("mail", mail)
+    write_file("deposits", week)
+    write_file("banks", banks)
+    scene()
+  })
+}
+
 fn saved_mailbox() -> List<u8> { read_file_bytes("mail") else panic("the mailbox is gone") }
 
 fn summary(arguments: Str) -> Text {
@@ -33,8 +70,45 @@ fn summary(arguments: Str) -> Text {
   result.stdout.lines().last() else panic("there's no report")
 }
 
+fn expect_report(report: Str, arguments: Str = command) {
+  expect run_command(arguments) == CommandResult { stdout: "{report}\n" }
+}
+
 fn refusal(message: Str) -> CommandResult {
   CommandResult { exit_code: 2, stderr: "match-returns: {message}\n" }
+}
+
+const harbor = "ops@harbor.example"
+const ann = "ann@bank.example"  // a colleague
+
+// These are times in New York, on the day of the deadline and the day after it.
+fn thursday(time: Str = "10:00") -> Text { "Thu, 14 Jan 2027 {time}" }
+
+fn friday(time: Str = "10:00") -> Text { "Fri, 15 Jan 2027 {time}" }
+
+// The start of a header that our server stamped at this time.
+fn stamped(at: Str, from: Str = harbor, subject: Str = "Returned item", id: Int? = none) -> Text {
+  "Received: by mx.bank.example{id.map(number => " id {number}") else ""}; {at}:00 -0500\n"
+    + "From: {from}\nSubject: {subject}\n"
+}
+
+// The same, under a separator that has the time of a later export.
+fn delivered(at: Str, from: Str = harbor, subject: Str = "Returned item") -> Text {
+  "From {harbor} Wed Jan 20 15:00:00 2027\n{stamped(at, from, subject)}"
+}
+
+// A whole message. `rest` is the end of its header, and its body.
+fn from_harbor(rest: Str, subject: Str = "Returned item", at: Str = friday("09:00")) -> Text {
+  "{delivered(at, harbor, subject)}{rest}\n"
+}
+
+// Each of these ends a header, and is a body with one notice.
+const a1 = "\nRef: A1\nAmount: $100.00\nReason: NSF\n\n"
+const a2 = "\nRef: A2\nAmount: $200.00\nReason: Closed\n\n"
+const a3 = "\nRef: A3\nAmount: $300.00\nReason: Stop payment\n\n"
+
+fn slip_for(number: Int, reason: Str = "NSF") -> Text {
+  "Item reference: DEP-{number}\nAmount: ${number}00.00\nReason: {reason}\n"
 }
 
 test "the example's report" with scenarios {
@@ -164,7 +238,7 @@ test "a scan is named with its notice, and until it's dismissed if there's no no
 }
 
 test "a scan is named again while one of its message's notices matches nothing" with scenarios {
-  mail = "{thursday}Content-Type: multipart/mixed; boundary=b\n\n"
+  mail = "{delivered(thursday())}Content-Type: multipart/mixed; boundary=b\n\n"
     + "--b\n\nRef: A1\nAmount: $100.00\nRef: X\nAmount: $7.00\n"
     + "--b\nContent-Type: application/pdf; name=scan.pdf\n\n%PDF\n--b--\n"
   with_mail(mail, () => {
@@ -183,7 +257,7 @@ test "the report says when a late verdict is in doubt" with scenarios {
 }
 
 test "an old calendar is pointed out for a return that only may be late" with scenarios {
-  with_mail("{friday}\n> Ref: A1\n> Amount: $100.00\n", () => {
+  with_mail("{delivered(friday())}\n> Ref: A1\n> Amount: $100.00\n", () => {
     write_file("holidays", "2026-12-25\n")
     expect run_command(command).stdout.contains("the calendar lists no holiday in 2027.\n")
   })
@@ -196,33 +270,11 @@ test "a very long subject is shortened" with scenarios {
   })
 }
 
-// The tests below have mail of their own, about deposits that are due by the end of Thursday.
-fn with_mail(mail: Str, scene: fn()) {
-  week = "reference,amount_cents,presented_at\nA1,10000,2027-01-13T10:00:00\n"
-    + "A2,20000,2027-01-13T10:00:00\nA3,30000,2027-01-13T10:00:00\n"
-  with_example(() => {
-    write_file("mail", mail)
-    write_file("deposits", week)
-    scene()
-  })
-}
-
-const thursday = "From ops@x.example Thu Jan 14 15:00:00 2027\n"
-  + "Received: by mx.bank.example; Thu, 14 Jan 2027 10:00:00 -0500\n"
-  + "From: ops@x.example\nSubject: Return\n"
-
-const friday = "From ops@x.example Fri Jan 15 15:00:00 2027\n"
-  + "Received: by mx.bank.example; Fri, 15 Jan 2027 10:00:00 -0500\n"
-  + "From: ops@x.example\nSubject: Return\n"
-
-fn expect_report(report: Str) {
-  expect run_command(command) == CommandResult { stdout: "{report}\n" }
-}
-
 test "a trace number beside our reference doesn't hide a return" with scenarios {
-  mail = "{thursday}\nItem reference: A1\nTrace number: 0210000212345\nAmount: $100.00\n"
-    + "Reason: NSF\n\n{friday}\nTrace number: 0210000212346\nRef: A2\nAmount: $200.00\n"
-    + "Item number: 4417\nReason: Closed\n\n"
+  mail =
+    "{delivered(thursday())}\nItem reference: A1\nTrace number: 0210000212345\nAmount: $100.00\n"
+      + "Reason: NSF\n\n{delivered(friday())}\nTrace number: 0210000212346\nRef: A2\nAmount: $200.00\n"
+      + "Item number: 4417\nReason: Closed\n\n"
   with_mail(mail, () => expect_report("""
     Late returns
     Message  Reference   Amount  Arrived                  Due by end of  Reason
@@ -237,9 +289,10 @@ test "a trace number beside our reference doesn't hide a return" with scenarios 
 }
 
 test "a row with two references and two reasons is one return" with scenarios {
-  mail = "{friday}\nItem reference  Sequence number  Amount   Reason code  Return reason\n"
-    + "A1              99887            $100.00  A            NSF\n"
-    + "A2              99888            $200.00  D            Closed\n\n"
+  mail =
+    "{delivered(friday())}\nItem reference  Sequence number  Amount   Reason code  Return reason\n"
+      + "A1              99887            $100.00  A            NSF\n"
+      + "A2              99888            $200.00  D            Closed\n\n"
   with_mail(mail, () => expect_report("""
     Late returns
     Message  Reference   Amount  Arrived                  Due by end of  Reason
@@ -251,7 +304,7 @@ test "a row with two references and two reasons is one return" with scenarios {
 }
 
 test "each return shows its own reason, and its code only if it has no other" with scenarios {
-  mail = "{thursday}\nRef: A1\nAmount: $100.00\nReason code: A\nReturn reason: NSF\n\n"
+  mail = "{delivered(thursday())}\nRef: A1\nAmount: $100.00\nReason code: A\nReturn reason: NSF\n\n"
     + "Ref: A2\nAmount: $200.00\nReason code: D\nReturn reason: Closed\n\n"
     + "Ref: A3\nAmount: $300.00\nReason code: C\n\n"
   with_mail(mail, () => expect_report("""
@@ -266,7 +319,7 @@ test "each return shows its own reason, and its code only if it has no other" wi
 }
 
 test "amounts that agree count as one" with scenarios {
-  mail = "{thursday}\nRef: A1\nCheck amount: $100.00\nReturn amount: $100.00\n"
+  mail = "{delivered(thursday())}\nRef: A1\nCheck amount: $100.00\nReturn amount: $100.00\n"
     + "Ref: A2\nCheck amount: $200.00\nReturn amount: USD 200\n\n"
   with_mail(mail, () => expect_report("""
     Returns on time
@@ -279,7 +332,7 @@ test "amounts that agree count as one" with scenarios {
 }
 
 test "a notice whose amounts differ is neither matched nor marked" with scenarios {
-  mail = "{thursday}\nRef: A1\nCheck amount: $100.00\nReturn amount: $85.00\nReason: NSF\n\n"
+  mail = "{delivered(thursday())}\nRef: A1\nCheck amount: $100.00\nReturn amount: $85.00\nReason: NSF\n\n"
     + "Ref: A2\nCheck amount: $200.00\nReturn amount: $200.00\nReason: Closed\n\n"
   with_mail(mail, () => {
     expect_report("""
@@ -288,15 +341,15 @@ test "a notice whose amounts differ is neither matched nor marked" with scenario
             1  A2         $200.00  2027-01-14 10:00:00 EST  2027-01-14     Closed
 
       To read by hand
-      Message  From           Subject  Problem
-            1  ops@x.example  Return   item A1 has amounts that differ
+      Message  From                Subject        Problem
+            1  ops@harbor.example  Returned item  item A1 has amounts that differ
 
       0 late, 0 maybe late, 1 on time, 0 unmatched, 0 duplicate, 1 to read, 0 handled before.
       """)
     expect_report("""
       To read by hand
-      Message  From           Subject  Problem
-            1  ops@x.example  Return   item A1 has amounts that differ
+      Message  From                Subject        Problem
+            1  ops@harbor.example  Returned item  item A1 has amounts that differ
 
       0 late, 0 maybe late, 0 on time, 0 unmatched, 0 duplicate, 1 to read, 1 handled before.
       """)
@@ -304,7 +357,7 @@ test "a notice whose amounts differ is neither matched nor marked" with scenario
 }
 
 test "a blank line divides notices whose labels differ" with scenarios {
-  mail = "{thursday}\nRef: A1\nAmount: $100.00\n\nTrace number: A2\nCheck amount: $200.00\n\n"
+  mail = "{delivered(thursday())}\nRef: A1\nAmount: $100.00\n\nTrace number: A2\nCheck amount: $200.00\n\n"
     + "Item reference: A3\nReturn amount: $300.00\n\n"
   with_mail(mail, () => expect_report("""
     Returns on time
@@ -318,7 +371,7 @@ test "a blank line divides notices whose labels differ" with scenarios {
 }
 
 test "an HTML notice with three references is a return of its item reference" with scenarios {
-  mail = "{thursday}Content-Type: text/html\n\n<table>\n"
+  mail = "{delivered(thursday())}Content-Type: text/html\n\n<table>\n"
     + "<tr><td>Reference</td><td>RTN-77</td></tr>\n<tr><td>Item reference</td><td>A3</td></tr>\n"
     + "<tr><td>Amount</td><td>$300.00</td></tr>\n"
     + "<tr><td>Trace number</td><td>0210000212347</td></tr>\n"
@@ -353,8 +406,8 @@ test "an older mark still settles its notice and holds its deposit" with scenari
     ("Ref  Amount\n\nMain  Branch\nA1  $100.00", 0, 1),
     ("Ref: A1\n\nPayer: Bob\nTrace number: X\nAmount: $100.00", 0, 1),
   )
-  marked = thursday.replace("Received:", "{older_mark}Received:")
-  with_mail("{marked}\n{body}\n\n{friday}\nRef: A1\nAmount: $100.00\n", () => {
+  marked = delivered(thursday()).replace("Received:", "{older_mark}Received:")
+  with_mail("{marked}\n{body}\n\n{delivered(friday())}\nRef: A1\nAmount: $100.00\n", () => {
     expect summary(command)
       == "0 late, 0 maybe late, 0 on time, {unmatched} unmatched, "
         + "1 duplicate, {to_read} to read, 1 handled before."
@@ -363,7 +416,8 @@ test "an older mark still settles its notice and holds its deposit" with scenari
 
 test "a mark still counts if its reference had an unknown field in it" with scenarios {
   digest = each("730aa0c0fdff04fb", "b76458faadb23256")  // for `A1, ACCOUNT:12` and `A1, ACCOUNT`
-  marked = thursday.replace("Received:", "X-Keywords: return-handled-{digest}\nReceived:")
+  marked =
+    delivered(thursday()).replace("Received:", "X-Keywords: return-handled-{digest}\nReceived:")
   with_mail("{marked}\nRef: A1, Account: 12, Amount: $100.00\n", () => {
     expect summary(command)
       .ends_with(" 0 on time, 0 unmatched, 0 duplicate, 0 to read, 1 handled before.")
@@ -372,7 +426,7 @@ test "a mark still counts if its reference had an unknown field in it" with scen
 
 test "a notice's mark doesn't settle another that has its reference as a trace number"
     with scenarios {
-  mail = "{thursday}\nRef: A1\nAmount: $100.00\n\nRef: X\nTrace number: A1\nAmount: $100.00\n"
+  mail = "{delivered(thursday())}\nRef: A1\nAmount: $100.00\n\nRef: X\nTrace number: A1\nAmount: $100.00\n"
   with_mail(mail, () => {
     _ = summary(command)
     expect summary(command)
@@ -382,8 +436,8 @@ test "a notice's mark doesn't settle another that has its reference as a trace n
 
 test "marks that would make a wrong Content-Length fit aren't saved" with scenarios {
   // The length is right for a body that runs on through the next message, once that has its mark.
-  body = "Hello\n\n{friday}\nRef: A1\nAmount: $100.00\n"
-  mail = "{thursday}Content-Length: {body.size + older_mark.size}\n\n{body}\n"
+  body = "Hello\n\n{delivered(friday())}\nRef: A1\nAmount: $100.00\n"
+  mail = "{delivered(thursday())}Content-Length: {body.size + older_mark.size}\n\n{body}\n"
   with_mail(mail, () => {
     result = run_command(command)
     expect result.exit_code == 3 and result.stdout.starts_with("Late returns")
@@ -404,7 +458,7 @@ test "there's no run without a zone" with scenarios {
 
 test "a return in an HTML table is found when the plain version only shows a quoted one"
     with scenarios {
-  mail = "{friday}Content-Type: multipart/alternative; boundary=b\n\n"
+  mail = "{delivered(friday())}Content-Type: multipart/alternative; boundary=b\n\n"
     + "--b\n\nOne more:\nItem reference Amount\nA2 $200.00\n\n> Ref: A1\n> Amount: $100.00\n"
     + "--b\nContent-Type: text/html\n\nOne more:<table><tr><td>Item reference<td>Amount"
     + "<tr><td>A2<td>$200.00</table><blockquote>Ref: A1<br>Amount: $100.00</blockquote>\n--b--\n"
@@ -415,7 +469,7 @@ test "a return in an HTML table is found when the plain version only shows a quo
 }
 
 test "a slip that gives no notice is named, even beside a notice" with scenarios {
-  mail = "{friday}Content-Type: multipart/mixed; boundary=b\n\n--b\n\nRef: A1\nAmount: $100.00\n"
+  mail = "{delivered(friday())}Content-Type: multipart/mixed; boundary=b\n\n--b\n\nRef: A1\nAmount: $100.00\n"
     + "--b\nContent-Type: text/csv; name=more.csv\n\nItem,Amt\nA2,200.00\n--b--\n"
   with_mail(mail, () => {
     expect run_command(command).stdout.contains("the attachment more.csv can't be read")
@@ -423,7 +477,7 @@ test "a slip that gives no notice is named, even beside a notice" with scenarios
 }
 
 test "a notice that a reply quotes without > marks isn't called late" with scenarios {
-  reply = "{friday.replace("Return", "Re: Return")}\nDid we get this one?\n\n"
+  reply = "{delivered(friday(), subject: "Re: Return")}\nDid we get this one?\n\n"
     + "From: Ops <ops@x.example>\nDate: Thursday, January 14, 2027 at 10:00 AM\n"
     + "To: Ann <ann@bank.example>\nSubject: Return\n\nRef: A1\nAmount: $100.00\n"
   with_mail(reply, () => {
@@ -432,7 +486,7 @@ test "a notice that a reply quotes without > marks isn't called late" with scena
 }
 
 test "a reference with a colon isn't cut short, and nor is a reason" with scenarios {
-  mail = "{friday}\nRef: A1:2\nAmount: $100.00\nReason: Refer to maker: no signature\n"
+  mail = "{delivered(friday())}\nRef: A1:2\nAmount: $100.00\nReason: Refer to maker: no signature\n"
   with_mail(mail, () => {
     write_file(
       "deposits",
@@ -450,7 +504,10 @@ test "a reference with a colon isn't cut short, and nor is a reason" with scenar
 
 // Each table follows a notice for A1, so nothing else would send its message to be read by hand.
 fn report_on_table(content_type: Str, rows: Str) -> Text {
-  write_file("mail", "{friday}Content-Type: {content_type}\n\nRef: A1 Amount: $100.00\n\n{rows}\n")
+  write_file(
+    "mail",
+    "{delivered(friday())}Content-Type: {content_type}\n\nRef: A1 Amount: $100.00\n\n{rows}\n",
+  )
   run_command(command).stdout
 }
 
@@ -491,15 +548,15 @@ test "a reason below a row doesn't hide the rows after it" with scenarios {
 }
 
 test "every holiday counts in a calendar whose lines end in CR" with scenarios {
-  with_mail("{friday}\nRef: A1\nAmount: $100.00\n", () => {
+  with_mail("{delivered(friday())}\nRef: A1\nAmount: $100.00\n", () => {
     write_file("holidays", "2027-01-01,New Year's Day\r2027-01-14,Founders' Day\r")
     expect summary(command).starts_with("0 late, 0 maybe late, 1 on time,")
   })
 }
 
 test "a Content-Length that takes in the next message is pointed out" with scenarios {
-  body = "Hello\n\n{friday}\nRef: A1\nAmount: $100.00\n"
-  with_mail("{thursday}Content-Length: {body.size}\n\n{body}\n", () => {
+  body = "Hello\n\n{delivered(friday())}\nRef: A1\nAmount: $100.00\n"
+  with_mail("{delivered(thursday())}Content-Length: {body.size}\n\n{body}\n", () => {
     expect run_command(command).stdout.contains("its Content-Length may take in later messages")
     write_file("mail", saved_mailbox().replace("Content-Length: {body.size}\n", ""))
     expect summary(command).starts_with("1 late,")
@@ -507,18 +564,14 @@ test "a Content-Length that takes in the next message is pointed out" with scena
 }
 
 test "a first message with a notice isn't taken for a folder's own data" with scenarios {
-  with_mail("{friday}X-IMAP: 1 2\n\nRef: A1\nAmount: $100.00\n", () => {
+  with_mail("{delivered(friday())}X-IMAP: 1 2\n\nRef: A1\nAmount: $100.00\n", () => {
     expect summary(command).starts_with("1 late,")
   })
 }
 
-const a1 = "\nRef: A1\nAmount: $100.00\nReason: NSF\n\n"
-const a2 = "\nRef: A2\nAmount: $200.00\nReason: Closed\n\n"
-const a3 = "\nRef: A3\nAmount: $300.00\nReason: Stop payment\n\n"
-
 // The start of a message that has no Received field.
 fn unstamped(separator: Str, date: Str? = none) -> Text {
-  "From {separator}\nFrom: ops@x.example\nSubject: Return\n"
+  "From {separator}\nFrom: {harbor}\nSubject: Returned item\n"
     + (date.map(written => "Date: {written}\n") else "")
 }
 
@@ -584,7 +637,7 @@ test "east of Greenwich, a separator's latest reading is UTC" with scenarios {
 
 test "a mark that was made when a separator's time was taken for UTC still counts" with scenarios {
   marked = unstamped("- Thu Jan 14 15:00:00 2027\nX-Keywords: return-handled-a9aa71ac28d935ba")
-  with_mail(marked + a1 + friday + a1, () => expect_report("""
+  with_mail(marked + a1 + delivered(friday()) + a1, () => expect_report("""
     Duplicates
     Message  Reference   Amount  Arrived                  Repeats
           2  A1         $100.00  2027-01-15 10:00:00 EST  message 1
@@ -594,11 +647,11 @@ test "a mark that was made when a separator's time was taken for UTC still count
 }
 
 test "a calendar with a second date on a holiday's line is refused" with scenarios {
-  with_mail(friday + a1, () => {
+  with_mail(delivered(friday()) + a1, () => {
     write_file("holidays", "2027-01-18\n2027-01-01, 2027-01-14\n")
     expect run_command(command)
       == refusal("holidays: line 2: expected one date, so give each holiday its own line")
-    expect saved_mailbox() == (friday + a1).bytes
+    expect saved_mailbox() == (delivered(friday()) + a1).bytes
 
     write_file(
       "holidays",
@@ -617,10 +670,15 @@ test "a calendar with a second date on a holiday's line is refused" with scenari
 const unjudged = "its notices weren't judged: its Content-Length may take in later messages; "
   + "if so, delete that field"
 
+// The field that makes a message for A1 end where a second one, for A2, does.
+fn joining_length() -> Text {
+  "Content-Length: {a1.size + delivered(friday()).size + a2.size - 2}\n"
+}
+
 test "a message whose length takes in a separator isn't judged, but its neighbor is"
     with scenarios {
-  mail = "{thursday}Content-Length: 219\n{a1}{friday}{a2}"
-    + "{friday}Content-Length: 93\n\nFrom the desk of Ops\n\nFrom now on, please call.{a3}"
+  mail = "{delivered(thursday())}{joining_length()}{a1}{delivered(friday())}{a2}"
+    + "{delivered(friday())}Content-Length: 93\n\nFrom the desk of Ops\n\nFrom now on, please call.{a3}"
   with_mail(mail, () => {
     expect_report("""
       Late returns
@@ -628,15 +686,15 @@ test "a message whose length takes in a separator isn't judged, but its neighbor
             2  A3         $300.00  2027-01-15 10:00:00 EST  2027-01-14     Stop payment
 
       To read by hand
-      Message  From           Subject  Problem
-            1  ops@x.example  Return   {unjudged}
+      Message  From                Subject        Problem
+            1  ops@harbor.example  Returned item  {unjudged}
 
       1 late, 0 maybe late, 0 on time, 0 unmatched, 0 duplicate, 1 to read, 0 handled before.
       """)
     expect_report("""
       To read by hand
-      Message  From           Subject  Problem
-            1  ops@x.example  Return   {unjudged}
+      Message  From                Subject        Problem
+            1  ops@harbor.example  Returned item  {unjudged}
 
       0 late, 0 maybe late, 0 on time, 0 unmatched, 0 duplicate, 1 to read, 1 handled before.
       """)
@@ -644,20 +702,20 @@ test "a message whose length takes in a separator isn't judged, but its neighbor
 }
 
 test "dismissing a message that isn't judged only ends its listing" with scenarios {
-  with_mail("{thursday}Content-Length: 219\n{a1}{friday}{a2}", () => {
+  with_mail("{delivered(thursday())}{joining_length()}{a1}{delivered(friday())}{a2}", () => {
     expect run_command("{command} --dismiss 1").stdout.contains(unjudged)
     expect_report(
       "0 late, 0 maybe late, 0 on time, 0 unmatched, 0 duplicate, 0 to read, 0 handled before."
     )
-    write_file("mail", saved_mailbox().replace("Content-Length: 219\n", ""))
+    write_file("mail", saved_mailbox().replace(joining_length(), ""))
     expect summary(command)
       == "1 late, 0 maybe late, 1 on time, 0 unmatched, 0 duplicate, 0 to read, 0 handled before."
   })
 }
 
 test "a scan is still named while a notice beside it hasn't been judged" with scenarios {
-  body = "--b\n{a1}{friday}{a2}--b\nContent-Type: application/pdf; name=scan.pdf\n\n%PDF\n--b--\n"
-  header = thursday.replace("Received:", "{older_mark}Received:")
+  body = "--b\n{a1}{delivered(friday())}{a2}--b\nContent-Type: application/pdf; name=scan.pdf\n\n%PDF\n--b--\n"
+  header = delivered(thursday()).replace("Received:", "{older_mark}Received:")
     + "Content-Type: multipart/mixed; boundary=b\nContent-Length: {body.size}\n"
   with_mail("{header}\n{body}", () => {
     report = run_command(command).stdout
@@ -666,55 +724,7 @@ test "a scan is still named while a notice beside it hasn't been judged" with sc
   })
 }
 
-// The tests below have a list of correspondents, and two more deposits.
-const listed_command = "{command} --correspondents banks"
-
-fn with_list(mail: Str, scene: fn()) {
-  with_mail(mail, () => {
-    write_file(
-      "deposits",
-      """
-        reference,amount_cents,presented_at
-        A1,10000,2027-01-13T10:00:00
-        A2,20000,2027-01-13T10:00:00
-        A3,30000,2027-01-13T10:00:00
-        A4,125050,2027-01-13T10:00:00
-        A5,8999,2027-01-13T10:00:00
-        """,
-    )
-    write_file(
-      "banks",
-      """
-        name,address
-        Harbor Bank,@harbor.example
-        First Clearing,notices@first.example
-        Coast Trust,coast@harbor.example
-        Idle Bank,@idle.example
-        Harbor Bank,returns@harbor-mail.example
-        """,
-    )
-    scene()
-  })
-}
-
-// `at` is a time in New York, such as "Thu, 14 Jan 2027 10:00".
-fn stamped(id: Int, at: Str, from: Str, subject: Str = "Return") -> Text {
-  "Received: by mx.bank.example id {id}; {at}:00 -0500\nFrom: {from}\nSubject: {subject}\n"
-}
-
-fn delivered(id: Int, at: Str, from: Str, subject: Str = "Return") -> Text {
-  "From -\n{stamped(id, at, from, subject)}"
-}
-
-const thu = "Thu, 14 Jan 2027"
-const fri = "Fri, 15 Jan 2027"
-const ann = "ann@bank.example"
-const harbor = "ops@harbor.example"
 const quoted_a2 = "\nSeen?\n\n> Ref: A2\n> Amount: $200.00\n> Reason: Closed\n\n"
-
-fn expect_listed(report: Str, options: Str = "") {
-  expect run_command("{listed_command}{options}") == CommandResult { stdout: "{report}\n" }
-}
 
 test "a list that can't be used is refused, and nothing is marked" with scenarios {
   (list, problem) = each(
@@ -729,8 +739,8 @@ test "a list that can't be used is refused, and nothing is marked" with scenario
       "line 2: expected an address such as ops@harbor.example or @harbor.example",
     ),
   )
-  mail = delivered(25, "{thu} 09:00", harbor) + a1
-  with_list(mail, () => {
+  mail = delivered(thursday("09:00")) + a1
+  with_mail(mail, () => {
     write_file("banks", list)
     expect run_command(listed_command) == refusal("banks: {problem}")
     expect run_command("{command} --correspondents gone") == refusal("gone: no such file or folder")
@@ -741,14 +751,14 @@ test "a list that can't be used is refused, and nothing is marked" with scenario
 test "a colleague's notice that was handled holds its deposit, and a new one can be dismissed"
     with scenarios {
   mail = "From -\nX-Keywords: return-handled-cb0be8fef9ce8195\n"
-    + stamped(19, "{thu} 10:00", ann, "Has this one come back?")
+    + stamped(thursday("10:00"), ann, "Has this one come back?", id: 19)
     + "\nRef: A1\nAmount: $100.00\n\n"
-    + delivered(20, "{fri} 10:00", harbor)
+    + delivered(friday("10:00"))
     + a1
-    + delivered(21, "{thu} 11:00", ann, "Re: Return")
+    + delivered(thursday("11:00"), ann, "Re: Return")
     + quoted_a2
-  with_list(mail, () => {
-    expect_listed(
+  with_mail(mail, () => {
+    expect_report(
       """
         Notices that match nothing
         Message  Reference   Amount  From              Arrived                     Why
@@ -761,14 +771,15 @@ test "a colleague's notice that was handled holds its deposit, and a new one can
         Message 3 is dismissed after this report.
         0 late, 0 maybe late, 0 on time, 1 unmatched, 1 duplicate, 0 to read, 1 handled before.
         """,
-      " --dismiss 3",
+      "{listed_command} --dismiss 3",
     )
-    expect_listed(
-      "0 late, 0 maybe late, 0 on time, 0 unmatched, 0 duplicate, 0 to read, 3 handled before."
+    expect_report(
+      "0 late, 0 maybe late, 0 on time, 0 unmatched, 0 duplicate, 0 to read, 3 handled before.",
+      listed_command,
     )
 
     // The dismissed quote still puts a late return in doubt.
-    write_file("mail", concat([saved_mailbox(), delivered(22, "{fri} 11:00", harbor), a2]))
+    write_file("mail", concat([saved_mailbox(), delivered(friday("11:00")), a2]))
     expect summary(listed_command)
       == "0 late, 1 maybe late, 0 on time, 0 unmatched, 1 duplicate, 0 to read, 2 handled before."
   })
@@ -780,7 +791,7 @@ test "an address that isn't listed is shown as it is among the messages to read"
     ("From: Ann <ANN@Bank.example>\n", "ANN@Bank.example"),
     ("From: {"x".repeat(500)}@bank.example\n", "{"x".repeat(160)}..."),
   )
-  with_list("From -\n{field}Subject: Hi\n{a1}Ref: A2\n", () => {
+  with_mail("From -\n{field}Subject: Hi\n{a1}Ref: A2\n", () => {
     report = run_command(listed_command).stdout
     expect report.contains("$100.00  {shown}  unknown  the sender isn't listed\n")
     expect report.contains(" 1  {shown}  Hi ")
@@ -788,94 +799,106 @@ test "an address that isn't listed is shown as it is among the messages to read"
 }
 
 fn mail_from_three_banks() -> Text {
-  delivered(1, "{thu} 09:00", "notices@first.example")
+  delivered(thursday("09:00"), "notices@first.example")
     + a1
-    + delivered(2, "{thu} 11:00", "coast@harbor.example")
+    + delivered(thursday("11:00"), "coast@harbor.example")
     + a2
-    + delivered(3, "{fri} 09:00", "Harbor Ops <OPS@Harbor.Example>", "Returns")
+    + delivered(friday("09:00"), "Harbor Ops <OPS@Harbor.Example>", "Returns")
     + "\nRef: A4\nAmount: $1,250.50\nReason: NSF\n{a1}"
-    + delivered(4, "{fri} 10:00", "returns@harbor-mail.example")
+    + delivered(friday("10:00"), "returns@harbor-mail.example")
     + "\nRef: A5\nAmount: $89.99\nReason: Stale date\n\n"
-    + delivered(5, "{fri} 11:00", harbor, "Re: Return")
+    + delivered(friday("11:00"), harbor, "Re: Return")
     + "\nAs we told you:\n\n> Ref: A3\n> Amount: $300.00\n> Reason: Stop payment\n\n"
-    + delivered(6, "{fri} 12:00", harbor, "New phone number")
+    + delivered(friday("12:00"), harbor, "New phone number")
     + "\nPlease call 555-0100.\n\n"
 }
 
 test "each return shows its correspondent, and each correspondent its totals" with scenarios {
-  with_list(mail_from_three_banks(), () => expect_listed("""
-    Late returns
-    Message  Reference     Amount  From         Arrived                  Due by end of  Reason
-          3  A4         $1,250.50  Harbor Bank  2027-01-15 09:00:00 EST  2027-01-14     NSF
-          4  A5            $89.99  Harbor Bank  2027-01-15 10:00:00 EST  2027-01-14     Stale date
+  with_mail(
+    mail_from_three_banks(),
+    () => expect_report(
+      """
+        Late returns
+        Message  Reference     Amount  From         Arrived                  Due by end of  Reason
+              3  A4         $1,250.50  Harbor Bank  2027-01-15 09:00:00 EST  2027-01-14     NSF
+              4  A5            $89.99  Harbor Bank  2027-01-15 10:00:00 EST  2027-01-14     Stale date
 
-    Returns that may be late
-    Message  Reference   Amount  From         Arrived                     Due by end of  Reason
-          5  A3         $300.00  Harbor Bank  by 2027-01-15 11:00:00 EST  2027-01-14     Stop payment
+        Returns that may be late
+        Message  Reference   Amount  From         Arrived                     Due by end of  Reason
+              5  A3         $300.00  Harbor Bank  by 2027-01-15 11:00:00 EST  2027-01-14     Stop payment
 
-    Returns on time
-    Message  Reference   Amount  From            Arrived                  Due by end of  Reason
-          1  A1         $100.00  First Clearing  2027-01-14 09:00:00 EST  2027-01-14     NSF
-          2  A2         $200.00  Coast Trust     2027-01-14 11:00:00 EST  2027-01-14     Closed
+        Returns on time
+        Message  Reference   Amount  From            Arrived                  Due by end of  Reason
+              1  A1         $100.00  First Clearing  2027-01-14 09:00:00 EST  2027-01-14     NSF
+              2  A2         $200.00  Coast Trust     2027-01-14 11:00:00 EST  2027-01-14     Closed
 
-    Duplicates
-    Message  Reference   Amount  From         Arrived                  Repeats
-          3  A1         $100.00  Harbor Bank  2027-01-15 09:00:00 EST  message 1
+        Duplicates
+        Message  Reference   Amount  From         Arrived                  Repeats
+              3  A1         $100.00  Harbor Bank  2027-01-15 09:00:00 EST  message 1
 
-    To read by hand
-    Message  From                Subject           Problem
-          6  ops@harbor.example  New phone number  no notice was found
+        To read by hand
+        Message  From                Subject           Problem
+              6  ops@harbor.example  New phone number  no notice was found
 
-    By correspondent
-    From            Returns     Amount  Late  Late amount
-    Harbor Bank           3  $1,640.49     2    $1,340.49
-    First Clearing        1    $100.00     0        $0.00
-    Coast Trust           1    $200.00     0        $0.00
+        By correspondent
+        From            Returns     Amount  Late  Late amount
+        Harbor Bank           3  $1,640.49     2    $1,340.49
+        First Clearing        1    $100.00     0        $0.00
+        Coast Trust           1    $200.00     0        $0.00
 
-    2 late, 1 maybe late, 2 on time, 0 unmatched, 1 duplicate, 1 to read, 0 handled before.
-    """))
+        2 late, 1 maybe late, 2 on time, 0 unmatched, 1 duplicate, 1 to read, 0 handled before.
+        """,
+      listed_command,
+    ),
+  )
 }
 
 fn mail_from_strangers() -> Text {
-  delivered(7, "{thu} 10:00", ann, "Has this one come back?")
+  delivered(thursday("10:00"), ann, "Has this one come back?")
     + "\nRef: A1\nAmount: $100.00\n\n"
-    + delivered(8, "{fri} 08:00", ann, "And this one?")
+    + delivered(friday("08:00"), ann, "And this one?")
     + "\nRef: A2\nAmount: $200.00\n\n"
-    + delivered(9, "{fri} 10:00", harbor, "Returns")
+    + delivered(friday("10:00"), harbor, "Returns")
     + "\nRef: A1\nAmount: $100.00\nReason: NSF\n{a2}"
-    + delivered(10, "{thu} 12:00", "ops@east.harbor.example")
+    + delivered(thursday("12:00"), "ops@east.harbor.example")
     + "\nRef: A3\nAmount: $300.00\nReason: NSF\n\n"
-    + delivered(11, "{fri} 13:00", "\"notices@first.example\" <desk@other.example>", "Returns")
+    + delivered(friday("13:00"), "\"notices@first.example\" <desk@other.example>", "Returns")
     + "\nRef: A4\nAmount: $1,250.50\nReason: NSF\n\nRef: A5\nAmount: $98.99\nReason: NSF\n\n"
 }
 
 test "a colleague's question isn't the match, and nor is a look-alike's notice" with scenarios {
-  with_list(mail_from_strangers(), () => expect_listed("""
-    Late returns
-    Message  Reference   Amount  From         Arrived                  Due by end of  Reason
-          3  A2         $200.00  Harbor Bank  2027-01-15 10:00:00 EST  2027-01-14     Closed
+  with_mail(
+    mail_from_strangers(),
+    () => expect_report(
+      """
+        Late returns
+        Message  Reference   Amount  From         Arrived                  Due by end of  Reason
+              3  A2         $200.00  Harbor Bank  2027-01-15 10:00:00 EST  2027-01-14     Closed
 
-    Returns that may be late
-    Message  Reference   Amount  From         Arrived                  Due by end of  Reason
-          3  A1         $100.00  Harbor Bank  2027-01-15 10:00:00 EST  2027-01-14     NSF
+        Returns that may be late
+        Message  Reference   Amount  From         Arrived                  Due by end of  Reason
+              3  A1         $100.00  Harbor Bank  2027-01-15 10:00:00 EST  2027-01-14     NSF
 
-    Notices that match nothing
-    Message  Reference     Amount  From                     Arrived                  Why
-          4  A3           $300.00  ops@east.harbor.example  2027-01-14 12:00:00 EST  the sender isn't listed
-          5  A4         $1,250.50  desk@other.example       2027-01-15 13:00:00 EST  the sender isn't listed
-          5  A5            $98.99  desk@other.example       2027-01-15 13:00:00 EST  the deposit is for $89.99
+        Notices that match nothing
+        Message  Reference     Amount  From                     Arrived                  Why
+              4  A3           $300.00  ops@east.harbor.example  2027-01-14 12:00:00 EST  the sender isn't listed
+              5  A4         $1,250.50  desk@other.example       2027-01-15 13:00:00 EST  the sender isn't listed
+              5  A5            $98.99  desk@other.example       2027-01-15 13:00:00 EST  the deposit is for $89.99
 
-    Duplicates
-    Message  Reference   Amount  From              Arrived                  Repeats
-          1  A1         $100.00  ann@bank.example  2027-01-14 10:00:00 EST  message 3, but arrived before it
-          2  A2         $200.00  ann@bank.example  2027-01-15 08:00:00 EST  message 3, but arrived before it
+        Duplicates
+        Message  Reference   Amount  From              Arrived                  Repeats
+              1  A1         $100.00  ann@bank.example  2027-01-14 10:00:00 EST  message 3, but arrived before it
+              2  A2         $200.00  ann@bank.example  2027-01-15 08:00:00 EST  message 3, but arrived before it
 
-    By correspondent
-    From         Returns   Amount  Late  Late amount
-    Harbor Bank        2  $300.00     1      $200.00
+        By correspondent
+        From         Returns   Amount  Late  Late amount
+        Harbor Bank        2  $300.00     1      $200.00
 
-    1 late, 1 maybe late, 0 on time, 3 unmatched, 2 duplicate, 0 to read, 0 handled before.
-    """))
+        1 late, 1 maybe late, 0 on time, 3 unmatched, 2 duplicate, 0 to read, 0 handled before.
+        """,
+      listed_command,
+    ),
+  )
 }
 
 // Returns the end of a header, and a body with a cover note and an attached message.
@@ -886,85 +909,97 @@ fn forwarding(cover: Str, original: Str) -> Text {
 
 test "a forward is from the first listed sender on the way in to each notice" with scenarios {
   first = "notices@first.example"
-  mail = delivered(13, "{thu} 15:00", ann, "Fwd: Return")
+  mail = delivered(thursday("15:00"), ann, "Fwd: Return")
     + forwarding(
       "This came to me.\n\nRef: A1\nAmount: $100.00\n",
-      stamped(12, "{thu} 09:00", first) + a1,
+      stamped(thursday("09:00"), first) + a1,
     )
-    + delivered(15, "{fri} 15:00", harbor, "Fwd: Return")
-    + forwarding("See the attached.", stamped(14, "{fri} 09:00", first) + a2)
-    + delivered(16, "{thu} 16:00", ann, "Fwd: Return")
+    + delivered(friday("15:00"), harbor, "Fwd: Return")
+    + forwarding("See the attached.", stamped(friday("09:00"), first) + a2)
+    + delivered(thursday("16:00"), ann, "Fwd: Return")
     + "\nFYI\n\n---------- Forwarded message ---------\nFrom: {harbor}\n"
     + "\nRef: A3\nAmount: $300.00\nReason: NSF\n\n"
-    + delivered(18, "{thu} 17:00", ann, "Fwd: Two things")
+    + delivered(thursday("17:00"), ann, "Fwd: Two things")
     + forwarding(
       "I also wonder about this one.\n\nRef: A5\nAmount: $89.99\n",
-      stamped(17, "{thu} 10:00", "coast@harbor.example")
+      stamped(thursday("10:00"), "coast@harbor.example")
         + "\nRef: A4\nAmount: $1,250.50\nReason: NSF",
     )
-  with_list(mail, () => expect_listed("""
-    Late returns
-    Message  Reference   Amount  From         Arrived                     Due by end of  Reason
-          2  A2         $200.00  Harbor Bank  by 2027-01-15 15:00:00 EST  2027-01-14     Closed
+  with_mail(
+    mail,
+    () => expect_report(
+      """
+        Late returns
+        Message  Reference   Amount  From         Arrived                     Due by end of  Reason
+              2  A2         $200.00  Harbor Bank  by 2027-01-15 15:00:00 EST  2027-01-14     Closed
 
-    Returns on time
-    Message  Reference     Amount  From            Arrived                     Due by end of  Reason
-          1  A1           $100.00  First Clearing  by 2027-01-14 15:00:00 EST  2027-01-14     NSF
-          4  A4         $1,250.50  Coast Trust     by 2027-01-14 17:00:00 EST  2027-01-14     NSF
+        Returns on time
+        Message  Reference     Amount  From            Arrived                     Due by end of  Reason
+              1  A1           $100.00  First Clearing  by 2027-01-14 15:00:00 EST  2027-01-14     NSF
+              4  A4         $1,250.50  Coast Trust     by 2027-01-14 17:00:00 EST  2027-01-14     NSF
 
-    Notices that match nothing
-    Message  Reference   Amount  From              Arrived                     Why
-          3  A3         $300.00  ann@bank.example  by 2027-01-14 16:00:00 EST  the sender isn't listed
-          4  A5          $89.99  ann@bank.example  by 2027-01-14 17:00:00 EST  the sender isn't listed
+        Notices that match nothing
+        Message  Reference   Amount  From              Arrived                     Why
+              3  A3         $300.00  ann@bank.example  by 2027-01-14 16:00:00 EST  the sender isn't listed
+              4  A5          $89.99  ann@bank.example  by 2027-01-14 17:00:00 EST  the sender isn't listed
 
-    By correspondent
-    From            Returns     Amount  Late  Late amount
-    Harbor Bank           1    $200.00     1      $200.00
-    First Clearing        1    $100.00     0        $0.00
-    Coast Trust           1  $1,250.50     0        $0.00
+        By correspondent
+        From            Returns     Amount  Late  Late amount
+        Harbor Bank           1    $200.00     1      $200.00
+        First Clearing        1    $100.00     0        $0.00
+        Coast Trust           1  $1,250.50     0        $0.00
 
-    1 late, 0 maybe late, 2 on time, 2 unmatched, 0 duplicate, 0 to read, 0 handled before.
-    """))
+        1 late, 0 maybe late, 2 on time, 2 unmatched, 0 duplicate, 0 to read, 0 handled before.
+        """,
+      listed_command,
+    ),
+  )
 }
 
 test "a colleague's quote casts doubt, but mail from before the presentment doesn't"
     with scenarios {
-  mail = delivered(22, "{thu} 11:00", ann, "Re: Return")
+  mail = delivered(thursday("11:00"), ann, "Re: Return")
     + quoted_a2
-    + delivered(23, "Wed, 13 Jan 2027 09:00", ann, "Going out today")
+    + delivered("Wed, 13 Jan 2027 09:00", ann, "Going out today")
     + "\nRef: A3\nAmount: $300.00\n\n"
-    + delivered(24, "{fri} 10:00", "notices@first.example", "Returns")
+    + delivered(friday("10:00"), "notices@first.example", "Returns")
     + "{a2}Ref: A3\nAmount: $300.00\nReason: NSF\n\n"
-  with_list(mail, () => expect_listed("""
-    Late returns
-    Message  Reference   Amount  From            Arrived                  Due by end of  Reason
-          3  A3         $300.00  First Clearing  2027-01-15 10:00:00 EST  2027-01-14     NSF
+  with_mail(
+    mail,
+    () => expect_report(
+      """
+        Late returns
+        Message  Reference   Amount  From            Arrived                  Due by end of  Reason
+              3  A3         $300.00  First Clearing  2027-01-15 10:00:00 EST  2027-01-14     NSF
 
-    Returns that may be late
-    Message  Reference   Amount  From            Arrived                  Due by end of  Reason
-          3  A2         $200.00  First Clearing  2027-01-15 10:00:00 EST  2027-01-14     Closed
+        Returns that may be late
+        Message  Reference   Amount  From            Arrived                  Due by end of  Reason
+              3  A2         $200.00  First Clearing  2027-01-15 10:00:00 EST  2027-01-14     Closed
 
-    Notices that match nothing
-    Message  Reference   Amount  From              Arrived                  Why
-          2  A3         $300.00  ann@bank.example  2027-01-13 09:00:00 EST  the deposit was presented later, at 2027-01-13 10:00:00 EST
+        Notices that match nothing
+        Message  Reference   Amount  From              Arrived                  Why
+              2  A3         $300.00  ann@bank.example  2027-01-13 09:00:00 EST  the deposit was presented later, at 2027-01-13 10:00:00 EST
 
-    Duplicates
-    Message  Reference   Amount  From              Arrived                     Repeats
-          1  A2         $200.00  ann@bank.example  by 2027-01-14 11:00:00 EST  message 3, but arrived before it
+        Duplicates
+        Message  Reference   Amount  From              Arrived                     Repeats
+              1  A2         $200.00  ann@bank.example  by 2027-01-14 11:00:00 EST  message 3, but arrived before it
 
-    By correspondent
-    From            Returns   Amount  Late  Late amount
-    First Clearing        2  $500.00     1      $300.00
+        By correspondent
+        From            Returns   Amount  Late  Late amount
+        First Clearing        2  $500.00     1      $300.00
 
-    1 late, 1 maybe late, 0 on time, 1 unmatched, 1 duplicate, 0 to read, 0 handled before.
-    """))
+        1 late, 1 maybe late, 0 on time, 1 unmatched, 1 duplicate, 0 to read, 0 handled before.
+        """,
+      listed_command,
+    ),
+  )
 }
 
 test "totals are exact, even for the largest amounts" with scenarios {
   most = "9223372036854775807"
-  with_list("", () => {
+  with_mail("", () => {
     notices = ["A", "B"].map(reference => "Ref: {reference}\nAmount: {most} cents\n").join("")
-    write_file("mail", "{delivered(1, "{fri} 10:00", harbor)}\n{notices}")
+    write_file("mail", "{delivered(friday("10:00"))}\n{notices}")
     write_file(
       "deposits",
       "reference,amount_cents,presented_at\nA,{most},2027-01-13\nB,{most},2027-01-13\n",
@@ -976,9 +1011,9 @@ test "totals are exact, even for the largest amounts" with scenarios {
 }
 
 test "the clerk can vouch for messages that an earlier run left unmatched" with scenarios {
-  with_list(mail_from_strangers(), () => {
+  with_mail(mail_from_strangers(), () => {
     _ = summary(listed_command)
-    expect_listed(
+    expect_report(
       """
         Late returns
         Message  Reference     Amount  From            Arrived                  Due by end of  Reason
@@ -999,7 +1034,7 @@ test "the clerk can vouch for messages that an earlier run left unmatched" with 
 
         1 late, 0 maybe late, 1 on time, 1 unmatched, 0 duplicate, 0 to read, 4 handled before.
         """,
-      " --credit '4=Harbor Bank' --credit '5=First Clearing'",
+      "{listed_command} --credit '4=Harbor Bank' --credit '5=First Clearing'",
     )
 
     // A credit is for one run, but its matches stay handled.
@@ -1027,30 +1062,23 @@ test "a credit that can't be used is refused, and nothing is marked" with scenar
       "--credit 1: expected a message's number and a name, such as 4=Harbor Bank",
     ),
   )
-  mail = delivered(25, "{thu} 09:00", harbor) + a1
-  with_list(mail, () => {
+  mail = delivered(thursday("09:00")) + a1
+  with_mail(mail, () => {
     expect run_command("{command} {options}") == refusal(problem)
     expect saved_mailbox() == mail.bytes
   })
 }
 
 test "two runs at once, with a list and without, act as if one ran after the other" with scenarios {
-  with_list(mail_from_strangers(), () => {
+  with_mail(mail_from_strangers(), () => {
     check_concurrent("{listed_command} --credit '4=Idle Bank'", command, busy: ["marking failed"])
   })
 }
 
-const only_harbor = " --only 'Harbor Bank'"
-
-fn expect_only(name: Str, report: Str, options: Str = "") {
-  expect_listed(report, " --only '{name}'{options}")
-}
-
 test "a report for one correspondent has just its rows, as the full report has them"
     with scenarios {
-  with_list(mail_from_three_banks(), () => {
-    expect_only(
-      "Harbor Bank",
+  with_mail(mail_from_three_banks(), () => {
+    expect_report(
       """
         Late returns
         Message  Reference     Amount  From         Arrived                  Due by end of  Reason
@@ -1075,17 +1103,16 @@ test "a report for one correspondent has just its rows, as the full report has t
 
         2 late, 1 maybe late, 0 on time, 0 unmatched, 1 duplicate, 1 to read, 0 handled before.
         """,
-      " --dry-run",
+      "{only_harbor} --dry-run",
     )
     expect saved_mailbox() == mail_from_three_banks().bytes
   })
 }
 
 test "other banks' returns give no warning and no count" with scenarios {
-  with_list(mail_from_three_banks(), () => {
+  with_mail(mail_from_three_banks(), () => {
     write_file("holidays", "2026-12-25\n")
-    expect_only(
-      "Coast Trust",
+    expect_report(
       """
         Returns on time
         Message  Reference   Amount  From         Arrived                  Due by end of  Reason
@@ -1097,20 +1124,19 @@ test "other banks' returns give no warning and no count" with scenarios {
 
         0 late, 0 maybe late, 1 on time, 0 unmatched, 0 duplicate, 0 to read, 0 handled before.
         """,
-      " --dry-run",
+      "{listed_command} --only 'Coast Trust' --dry-run",
     )
-    expect run_command("{listed_command}{only_harbor}").stdout.contains("no holiday in 2027.\n")
-    expect_only(
-      each("Idle Bank", " Idle Bank "),
+    expect run_command(only_harbor).stdout.contains("no holiday in 2027.\n")
+    expect_report(
       "0 late, 0 maybe late, 0 on time, 0 unmatched, 0 duplicate, 0 to read, 0 handled before.",
+      "{listed_command} --only '{each("Idle Bank", " Idle Bank ")}'",
     )
   })
 }
 
 test "a correspondent's report has what's credited to it, and no stranger's notice" with scenarios {
-  with_list(mail_from_strangers(), () => {
-    expect_only(
-      "First Clearing",
+  with_mail(mail_from_strangers(), () => {
+    expect_report(
       """
         Late returns
         Message  Reference     Amount  From            Arrived                  Due by end of  Reason
@@ -1126,19 +1152,18 @@ test "a correspondent's report has what's credited to it, and no stranger's noti
 
         1 late, 0 maybe late, 0 on time, 1 unmatched, 0 duplicate, 0 to read, 0 handled before.
         """,
-      " --credit '5=First Clearing' --dry-run",
+      "{listed_command} --only 'First Clearing' --credit '5=First Clearing' --dry-run",
     )
   })
 }
 
 test "the next run skips the matches that a correspondent's report listed" with scenarios {
-  mail = delivered(3, "{fri} 09:00", "Harbor Ops <OPS@Harbor.Example>", "Returns")
+  mail = delivered(friday("09:00"), "Harbor Ops <OPS@Harbor.Example>", "Returns")
     + "\nRef: A4\nAmount: $1,250.50\nReason: NSF\n{a1}"
-    + delivered(4, "{fri} 10:00", "returns@harbor-mail.example")
+    + delivered(friday("10:00"), "returns@harbor-mail.example")
     + "\nRef: A5\nAmount: $89.99\nReason: Stale date\n\n"
-  with_list(mail, () => {
-    expect_only(
-      "Harbor Bank",
+  with_mail(mail, () => {
+    expect_report(
       """
         Late returns
         Message  Reference     Amount  From         Arrived                  Due by end of  Reason
@@ -1152,16 +1177,17 @@ test "the next run skips the matches that a correspondent's report listed" with 
 
         3 late, 0 maybe late, 0 on time, 0 unmatched, 0 duplicate, 0 to read, 0 handled before.
         """,
+      only_harbor,
     )
-    expect_only(
-      "Harbor Bank",
+    expect_report(
       "0 late, 0 maybe late, 0 on time, 0 unmatched, 0 duplicate, 0 to read, 3 handled before.",
+      only_harbor,
     )
   })
 }
 
 test "what a correspondent's report leaves out isn't marked" with scenarios {
-  with_list(mail_from_three_banks(), () => {
+  with_mail(mail_from_three_banks(), () => {
     _ = summary("{listed_command} --only 'Coast Trust'")
     expect summary(listed_command)
       == "2 late, 1 maybe late, 1 on time, 0 unmatched, 1 duplicate, 1 to read, 1 handled before."
@@ -1181,48 +1207,44 @@ test "a name that isn't in a list is refused, and nothing is marked" with scenar
     ),
     ("--correspondents banks --only ''", "--only: the list has no correspondent named \"\""),
   )
-  with_list(mail_from_three_banks(), () => {
+  with_mail(mail_from_three_banks(), () => {
     expect run_command("{command} {options}") == refusal(problem)
     expect saved_mailbox() == mail_from_three_banks().bytes
   })
 }
 
 test "a duplicate isn't marked until another bank's match has been reported" with scenarios {
-  mail = delivered(1, "{fri} 09:00", "notices@first.example")
-    + a1
-    + delivered(2, "{fri} 10:00", harbor)
-    + a1
-  with_list(mail, () => {
+  mail = delivered(friday("09:00"), "notices@first.example") + a1 + delivered(friday("10:00")) + a1
+  with_mail(mail, () => {
     repeated =
       "0 late, 0 maybe late, 0 on time, 0 unmatched, 1 duplicate, 0 to read, 0 handled before."
-    expect summary("{listed_command}{only_harbor}") == repeated
+    expect summary(only_harbor) == repeated
     expect saved_mailbox() == mail.bytes
     expect summary("{listed_command} --only 'First Clearing'").starts_with("1 late,")
-    expect summary("{listed_command}{only_harbor}") == repeated
-    expect summary("{listed_command}{only_harbor}")
-      .ends_with(" 0 duplicate, 0 to read, 1 handled before.")
+    expect summary(only_harbor) == repeated
+    expect summary(only_harbor).ends_with(" 0 duplicate, 0 to read, 1 handled before.")
   })
 }
 
-test "nor is a copy of last week's notice, whose mark would hold this week's deposit"
+test "a copy of last week's notice isn't marked while its mark would hold this week's deposit"
     with scenarios {
-  with_list(delivered(1, "Tue, 5 Jan 2027 09:00", harbor) + a1, () => {
+  with_mail(delivered("Tue, 5 Jan 2027 09:00") + a1, () => {
     write_file("last_week", "reference,amount_cents,presented_at\nA1,10000,2027-01-04\n")
     _ = summary("mail last_week holidays --zone America/New_York")
     write_file("mail", concat([
       saved_mailbox(),
-      delivered(2, "Wed, 13 Jan 2027 09:00", harbor) + a1,
-      delivered(3, "{fri} 09:00", "notices@first.example") + a1,
+      delivered("Wed, 13 Jan 2027 09:00") + a1,
+      delivered(friday("09:00"), "notices@first.example") + a1,
     ]))
-    expect summary("{listed_command}{only_harbor}").contains(" 1 duplicate,")
+    expect summary(only_harbor).contains(" 1 duplicate,")
     expect summary(listed_command).starts_with("1 late,")
   })
 }
 
 test "a duplicate of the correspondent's own match is marked with it" with scenarios {
-  mail = delivered(1, "{fri} 09:00", harbor) + a1 + delivered(2, "{fri} 10:00", harbor) + a1
-  with_list(mail, () => {
-    _ = summary("{listed_command}{only_harbor}")
+  mail = delivered(friday("09:00")) + a1 + delivered(friday("10:00")) + a1
+  with_mail(mail, () => {
+    _ = summary(only_harbor)
     expect summary(listed_command).ends_with(" 0 duplicate, 0 to read, 2 handled before.")
   })
 }
@@ -1231,25 +1253,25 @@ const unknown_item = "\nRef: X\nAmount: $7.00\n\n"
 
 test "a correspondent's own message can be dismissed in its report" with scenarios {
   body = each(unknown_item, "\nHello\n")
-  with_list(delivered(1, "{fri} 09:00", harbor) + body, () => {
-    result = run_command("{listed_command}{only_harbor} --dismiss 1")
+  with_mail(delivered(friday("09:00")) + body, () => {
+    result = run_command("{only_harbor} --dismiss 1")
     expect result.stdout.contains("Message 1 is dismissed") and result.stderr == ""
     expect summary(listed_command).contains(" 0 unmatched, 0 duplicate, 0 to read,")
   })
 }
 
 test "a message that the report doesn't wholly cover isn't dismissed" with scenarios {
-  from_harbor = stamped(2, "{fri} 08:00", harbor) + unknown_item
+  from_harbor = stamped(friday("08:00")) + unknown_item
   (from, rest) = each(
     ("coast@harbor.example", unknown_item),
     ("coast@harbor.example", a1),
     (ann, "\nHello\n"),
     (ann, forwarding("Ref: Y\nAmount: $8.00\n", from_harbor)),
   )
-  mail = delivered(1, "{fri} 09:00", from) + rest
-  with_list(mail, () => {
-    report = run_command("{listed_command}{only_harbor}").stdout
-    expect run_command("{listed_command}{only_harbor} --dismiss 1") == CommandResult {
+  mail = delivered(friday("09:00"), from) + rest
+  with_mail(mail, () => {
+    report = run_command(only_harbor).stdout
+    expect run_command("{only_harbor} --dismiss 1") == CommandResult {
       stdout: report,
       stderr: "match-returns: message 1 isn't dismissed, since this report doesn't cover all of it\n",
     }
@@ -1261,13 +1283,13 @@ test "a message that the report doesn't wholly cover isn't dismissed" with scena
 test "the clerk hears of a scan that the report can't list, before its notice is handled"
     with scenarios {
   (writer, options) = each((harbor, ""), (ann, " --credit '1=Harbor Bank'"))
-  original = stamped(2, "{fri} 08:00", writer) + a1
+  original = stamped(friday("08:00"), writer) + a1
   scan = "--b\nContent-Type: application/pdf; name=scan.pdf\n\n%PDF\n--b--"
-  mail = delivered(1, "{fri} 09:00", ann) + forwarding("FYI", original).replace("--b--", scan)
-  with_list(mail, () => {
+  mail = delivered(friday("09:00"), ann) + forwarding("FYI", original).replace("--b--", scan)
+  with_mail(mail, () => {
     expect run_command("{listed_command}{options} --only 'Idle Bank'").stderr == ""
 
-    result = run_command("{listed_command}{options}{only_harbor}")
+    result = run_command("{only_harbor}{options}")
     expect result.stdout.contains("\n1 late,") and not result.stdout.contains("To read by hand")
     expect result.stderr
       == "match-returns: read message 1 by hand: the attachment scan.pdf can't be read\n"
@@ -1276,30 +1298,10 @@ test "the clerk hears of a scan that the report can't list, before its notice is
 }
 
 test "runs for two banks at once act as if one ran after the other" with scenarios {
-  with_list(mail_from_three_banks(), () => {
+  with_mail(mail_from_three_banks(), () => {
     first = "{listed_command} --only 'First Clearing'"
-    check_concurrent("{listed_command}{only_harbor}", first, busy: ["marking failed"])
+    check_concurrent(only_harbor, first, busy: ["marking failed"])
   })
-}
-
-// The tests below have seven deposits, from DEP-1 for $100.00 to DEP-7 for $700.00.
-fn with_seven(messages: [Text], scene: fn()) {
-  rows = List.filled_by(7, at => "DEP-{at + 1},{at + 1}0000,2027-01-13T10:15:00-05:00\n")
-  with_mail(messages.join(""), () => {
-    write_file("deposits", "reference,amount_cents,presented_at\n{rows.join("")}")
-    scene()
-  })
-}
-
-const on_friday = "Fri, 15 Jan 2027 09:00"
-
-// `rest` is the end of the header, and the body.
-fn from_harbor(rest: Str, subject: Str = "Returned item", at: Str = on_friday) -> Text {
-  "{delivered(1, at, harbor, subject)}{rest}\n"
-}
-
-fn slip_for(number: Int, reason: Str = "NSF") -> Text {
-  "Item reference: DEP-{number}\nAmount: ${number}00.00\nReason: {reason}\n"
 }
 
 test "a line above the notices doesn't shift their reasons" with scenarios {
@@ -1318,7 +1320,7 @@ test "a line above the notices doesn't shift their reasons" with scenarios {
         + "Reason: Altered\n\nItem reference: DEP-6\nAmount: $600.00\n"
     ),
   ]
-  with_seven(mail, () => expect_report("""
+  with_mail(mail.join(""), () => expect_report("""
     Late returns
     Message  Reference   Amount  Arrived                  Due by end of  Reason
           1  DEP-1      $100.00  2027-01-15 09:00:00 EST  2027-01-14     NSF
@@ -1345,7 +1347,7 @@ test "a total above the notices doesn't shift their amounts" with scenarios {
       "\nItems returned: 2, total amount: $700.00\n\n{slip_for(3)}\n{slip_for(4, "Forgery")}"
     ),
   ]
-  with_seven(mail, () => expect_report("""
+  with_mail(mail.join(""), () => expect_report("""
     Late returns
     Message  Reference   Amount  Arrived                  Due by end of  Reason
           2  DEP-3      $300.00  2027-01-15 09:00:00 EST  2027-01-14     NSF
@@ -1388,7 +1390,7 @@ test "rows under other headings aren't returns" with scenarios {
           1  ops@harbor.example  Returned item  a table can't be read
           2  ops@harbor.example  Returned item  a table can't be read
     """
-  with_seven(mail, () => {
+  with_mail(mail.join(""), () => {
     expect_report("""
       Late returns
       Message  Reference   Amount  Arrived                  Due by end of  Reason
@@ -1411,21 +1413,24 @@ test "rows under other headings aren't returns" with scenarios {
 }
 
 test "a reply that quotes our report has no notice but the report's" with scenarios {
-  with_list(delivered(1, "{fri} 09:00", harbor) + a1, () => {
-    quote = run_command("{listed_command}{only_harbor}").stdout.replace("\n", "\n> ")
-    reply = "{delivered(2, "{fri} 15:00", harbor, "Re: Report")}\nNoted.\n\n> {quote}\n"
+  with_mail(delivered(friday("09:00")) + a1, () => {
+    quote = run_command(only_harbor).stdout.replace("\n", "\n> ")
+    reply = "{delivered(friday("15:00"), harbor, "Re: Report")}\nNoted.\n\n> {quote}\n"
     write_file("mail", concat([saved_mailbox(), reply]))
-    expect_listed("""
-      Duplicates
-      Message  Reference   Amount  From         Arrived                     Repeats
-            2  A1         $100.00  Harbor Bank  by 2027-01-15 15:00:00 EST  message 1
+    expect_report(
+      """
+        Duplicates
+        Message  Reference   Amount  From         Arrived                     Repeats
+              2  A1         $100.00  Harbor Bank  by 2027-01-15 15:00:00 EST  message 1
 
-      To read by hand
-      Message  From                Subject     Problem
-            2  ops@harbor.example  Re: Report  a table can't be read
+        To read by hand
+        Message  From                Subject     Problem
+              2  ops@harbor.example  Re: Report  a table can't be read
 
-      0 late, 0 maybe late, 0 on time, 0 unmatched, 1 duplicate, 1 to read, 1 handled before.
-      """)
+        0 late, 0 maybe late, 0 on time, 0 unmatched, 1 duplicate, 1 to read, 1 handled before.
+        """,
+      listed_command,
+    )
   })
 }
 
@@ -1437,7 +1442,7 @@ test "no return vanishes from a table" with scenarios {
     "\nItem reference | DEP-5   | DEP-6\nAmount         | $500.00 | $600.00\n",
     "\nItem reference | DEP-7   | Branch  | 12\nAmount         | $700.00 | Account | 4471\n",
   ]
-  with_seven(mail.map(body => from_harbor(body)), () => expect_report("""
+  with_mail(mail.map(body => from_harbor(body)).join(""), () => expect_report("""
     Late returns
     Message  Reference   Amount  Arrived                  Due by end of  Reason
           1  DEP-1      $100.00  2027-01-15 09:00:00 EST  2027-01-14     NSF
@@ -1455,13 +1460,14 @@ test "no return vanishes from a table" with scenarios {
     """))
 }
 
-test "nor does a tight row after a blank line, or a row whose cells hold tables" with scenarios {
+test "a tight row after a blank line is listed, and so is a row whose cells hold tables"
+    with scenarios {
   rest = each(
     "\nPayer      Ref    Amount\nAl         DEP-1  100.00\n\nBob Smiths DEP-2 1200.00\n",
     "Content-Type: text/html\n\n<table><tr><th>Ref<th>Amount\n<tr><td>DEP-1<td>100.00\n"
       + "<tr><td><table><tr><td>DEP-2</table><td><table><tr><td>200.00</table>\n</table>\n",
   )
-  with_seven([from_harbor(rest)], () => {
+  with_mail(from_harbor(rest), () => {
     expect summary(command)
       == "1 late, 0 maybe late, 0 on time, 0 unmatched, 0 duplicate, 1 to read, 0 handled before."
   })
@@ -1500,7 +1506,7 @@ test "a forward's slip only may be late" with scenarios {
       "Two returns",
     ),
   ]
-  with_seven(mail, () => expect_report("""
+  with_mail(mail.join(""), () => expect_report("""
     Late returns
     Message  Reference   Amount  Arrived                  Due by end of  Reason
           5  DEP-5      $500.00  2027-01-15 09:00:00 EST  2027-01-14     NSF
@@ -1518,24 +1524,21 @@ test "a forward's slip only may be late" with scenarios {
     """))
 }
 
-const on_thursday = "Thu, 14 Jan 2027 16:00"
 const unseparated = "its notices weren't judged: later mail may have been added without a separator"
 
 // A message as an .eml file has it.
-fn saved_message(number: Int, at: Str) -> Text {
-  "{stamped(number, at, harbor, "Returned item")}\n{slip_for(number)}\n"
-}
+fn saved_message(number: Int, at: Str) -> Text { "{stamped(at, id: number)}\n{slip_for(number)}\n" }
 
 test "mail that's added without a good separator doesn't take the time of the message before it"
     with scenarios {
   mail = [
-    from_harbor("\n{slip_for(1)}", at: on_thursday) + saved_message(2, on_friday),
-    from_harbor(with_parts([text_part(slip_for(3))]), at: on_thursday)
-      + "\u{feff}From ops@harbor.example Fri Jan 15 14:00:00 2027\n{saved_message(4, on_friday)}",
-    from_harbor("\n{slip_for(5)}") + "From MAILER-DAEMON\n{saved_message(6, on_thursday)}",
-    from_harbor("\nReceived: by our branch on 13 January\n{slip_for(7)}", at: on_thursday),
+    from_harbor("\n{slip_for(1)}", at: thursday("16:00")) + saved_message(2, friday("09:00")),
+    from_harbor(with_parts([text_part(slip_for(3))]), at: thursday("16:00"))
+      + "\u{feff}From ops@harbor.example Fri Jan 15 14:00:00 2027\n{saved_message(4, friday("09:00"))}",
+    from_harbor("\n{slip_for(5)}") + "From MAILER-DAEMON\n{saved_message(6, thursday("16:00"))}",
+    from_harbor("\nReceived: by our branch on 13 January\n{slip_for(7)}", at: thursday("16:00")),
   ]
-  with_seven(mail, () => expect_report("""
+  with_mail(mail.join(""), () => expect_report("""
     Late returns
     Message  Reference   Amount  Arrived                  Due by end of  Reason
           3  DEP-5      $500.00  2027-01-15 09:00:00 EST  2027-01-14     NSF
@@ -1559,12 +1562,12 @@ test "mail that's added without a good separator doesn't take the time of the me
 
 test "marks hold their deposits while mail lacks its separator, and it's judged once it has one"
     with scenarios {
-  first = from_harbor("\n{slip_for(1)}", at: on_thursday)
-  with_seven([first, "From -\n{saved_message(2, on_friday)}"], () => {
+  first = from_harbor("\n{slip_for(1)}", at: thursday("16:00"))
+  with_mail("{first}From -\n{saved_message(2, friday("09:00"))}", () => {
     _ = summary(command)
     repeats = from_harbor("\n{slip_for(1)}\n{slip_for(2)}", at: "Sat, 16 Jan 2027 09:00")
     joined = saved_mailbox().replace("\nFrom -\n", "\nFrom MAILER-DAEMON\n")
-    write_file("mail", concat([joined, saved_message(3, on_friday), repeats]))
+    write_file("mail", concat([joined, saved_message(3, friday("09:00")), repeats]))
     expect summary(command)
       == "0 late, 0 maybe late, 0 on time, 0 unmatched, 2 duplicate, 1 to read, 2 handled before."
     expect summary("{command} --dismiss 1").ends_with(" 1 to read, 4 handled before.")
@@ -1587,7 +1590,7 @@ test "a field that we don't know isn't part of the reference or the amount befor
     "\nRef: DEP-2; Amount: $200.00; Payer name: Bob Smith; Reason: NSF\n",
     "\nRef: DEP-3, Amount: $300.00, Reason: Refer to maker, see also: our letter\n",
   ]
-  with_seven(mail.map(body => from_harbor(body)), () => expect_report("""
+  with_mail(mail.map(body => from_harbor(body)).join(""), () => expect_report("""
     Late returns
     Message  Reference   Amount  Arrived                  Due by end of  Reason
           1  DEP-1      $100.00  2027-01-15 09:00:00 EST  2027-01-14
@@ -1606,10 +1609,13 @@ test "a CSV slip is read, and a scan is named until the notices beside it are ha
   checks = encoded_file("application/pdf", "checks.pdf", "%PDF-1.4\n")
   scan = encoded_file("application/pdf", "slip.pdf", "%PDF-1.4\n")
   mail = [
-    from_harbor(with_parts(["\nToday's returns are attached.", slip, checks]), at: on_thursday),
+    from_harbor(
+      with_parts(["\nToday's returns are attached.", slip, checks]),
+      at: thursday("16:00"),
+    ),
     from_harbor(with_parts(["\nSee the scan.", scan])),
   ]
-  with_seven(mail, () => {
+  with_mail(mail.join(""), () => {
     expect_report("""
       Returns on time
       Message  Reference   Amount  Arrived                  Due by end of  Reason
@@ -1645,7 +1651,7 @@ test "after a long weekend, a return at midnight is on time, and one a second la
   at_midnight = from_harbor("\n{slip_for(1)}", at: "Wed, 20 Jan 2027 00:00")
   just_after =
     from_harbor("\n{slip_for(2)}", at: "Wed, 20 Jan 2027 00:00").replace(":00 -", ":01 -")
-  with_seven([(at_midnight + just_after).replace("\n", "\r\n")], () => {
+  with_mail((at_midnight + just_after).replace("\n", "\r\n"), () => {
     write_file(
       "deposits",
       "Presented_At, Branch, Reference, Amount_Cents\r\n2027-01-15T23:59:59,Main,DEP-1,10000\r\n"
@@ -1672,7 +1678,7 @@ test "one report shows an unknown arrival, a shortened subject and an old calend
     from_harbor("\nPlease call us.\n", "Returned items {"x".repeat(160)}"),
   ]
   shortened = "Returned items {"x".repeat(145)}..."
-  with_seven(mail, () => {
+  with_mail(mail.join(""), () => {
     write_file("holidays", "2026-12-25 Christmas\n")
     expect_report("""
       Late returns
@@ -1700,11 +1706,11 @@ test "marks for a trace number, for cents read as dollars and for a cut referenc
     (2, "7cfc61f858d7b4a0", "Item reference: DEP-2\nAmount in cents: 200 (net)"),
     (3, "877762176558b6f8", "Ref: DEP-3:A\nAmount: $300.00"),
   ].map(((id, digest, body)) => {
-    "From -\nX-Keywords: return-handled-{digest}\n{stamped(id, on_thursday, harbor)}\n{body}\n\n"
+    "From -\nX-Keywords: return-handled-{digest}\n{stamped(thursday("16:00"), id: id)}\n{body}\n\n"
   })
 
   repeats = from_harbor("\n{slip_for(1)}\n{slip_for(2)}\n{slip_for(3)}\n{slip_for(4)}")
-  with_seven(marked + [repeats], () => expect_report("""
+  with_mail(marked.join("") + repeats, () => expect_report("""
     Late returns
     Message  Reference   Amount  Arrived                  Due by end of  Reason
           4  DEP-4      $400.00  2027-01-15 09:00:00 EST  2027-01-14     NSF
@@ -1735,7 +1741,7 @@ test "a wrapped cell, a total and a signature aren't rows, and a broken row is l
     "Content-Type: text/html\n\n<table><tr><th>Ref<th>Amount<tr><td>DEP-5<td>500.00"
       + "<tr><td><table><tr><td>DEP-6</table><td><table><tr><td>600.00</table></table>\n",
   ]
-  with_seven(mail.map(rest => from_harbor(rest)), () => expect_report("""
+  with_mail(mail.map(rest => from_harbor(rest)).join(""), () => expect_report("""
     Late returns
     Message  Reference   Amount  Arrived                  Due by end of  Reason
           1  DEP-1      $100.00  2027-01-15 09:00:00 EST  2027-01-14     NSF
@@ -1764,7 +1770,7 @@ test "what a reply quotes only may be late, but a notice that's headed like a me
     ),
     from_harbor("\nFrom: Returns Desk\nSubject: Your deposit\n\n{slip_for(4)}"),
   ]
-  with_seven(mail, () => expect_report("""
+  with_mail(mail.join(""), () => expect_report("""
     Late returns
     Message  Reference   Amount  Arrived                  Due by end of  Reason
           1  DEP-1      $100.00  2027-01-15 09:00:00 EST  2027-01-14     NSF
@@ -1787,19 +1793,22 @@ test "an amount is in the unit that it or its label gives, and is listed if it c
     "\nTrace number: 091000019, Amount: $400.00, Item reference:\nDEP-4, Reason: NSF\n",
     "\nRef: DEP-5\nAmount in cents: 500.00\n\nRef: DEP-6\nAmount: 600,00\n",
   ]
-  with_seven(mail.map(body => from_harbor(body, at: on_thursday)), () => expect_report("""
-    Returns on time
-    Message  Reference   Amount  Arrived                  Due by end of  Reason
-          1  DEP-1      $100.00  2027-01-14 16:00:00 EST  2027-01-14
-          1  DEP-2      $200.00  2027-01-14 16:00:00 EST  2027-01-14
-          1  DEP-3      $300.00  2027-01-14 16:00:00 EST  2027-01-14
-          2  DEP-4      $400.00  2027-01-14 16:00:00 EST  2027-01-14     NSF
+  with_mail(
+    mail.map(body => from_harbor(body, at: thursday("16:00"))).join(""),
+    () => expect_report("""
+      Returns on time
+      Message  Reference   Amount  Arrived                  Due by end of  Reason
+            1  DEP-1      $100.00  2027-01-14 16:00:00 EST  2027-01-14
+            1  DEP-2      $200.00  2027-01-14 16:00:00 EST  2027-01-14
+            1  DEP-3      $300.00  2027-01-14 16:00:00 EST  2027-01-14
+            2  DEP-4      $400.00  2027-01-14 16:00:00 EST  2027-01-14     NSF
 
-    To read by hand
-    Message  From                Subject        Problem
-          3  ops@harbor.example  Returned item  item DEP-5 has an amount that can't be read: 500.00 cents
-          3  ops@harbor.example  Returned item  item DEP-6 has an amount that can't be read: 600,00
+      To read by hand
+      Message  From                Subject        Problem
+            3  ops@harbor.example  Returned item  item DEP-5 has an amount that can't be read: 500.00 cents
+            3  ops@harbor.example  Returned item  item DEP-6 has an amount that can't be read: 600,00
 
-    0 late, 0 maybe late, 4 on time, 0 unmatched, 0 duplicate, 1 to read, 0 handled before.
-    """))
+      0 late, 0 maybe late, 4 on time, 0 unmatched, 0 duplicate, 1 to read, 0 handled before.
+      """),
+  )
 }
