@@ -68,7 +68,7 @@ test "a paragraph with a reference and an amount takes from above only what chan
     == ["X / 9.00 / ?", "A / 1.00 / NSF"]
 }
 
-test "nor does a paragraph take an amount that it left empty, or pass on its reason" {
+test "a paragraph takes no amount for one that it left empty, and keeps its own reason" {
   expect found("Amount: 9.00\n\nRef: A\nAmount:") == ["? / 9.00 / ?", "A / ? / ?"]
   expect found("Reason: Any\n\nRef: A\nAmount:\nReason: NSF\n\nRef: B\nAmount: 2.00")
     == ["A / ? / NSF", "B / 2.00 / ?"]
