@@ -1,11 +1,11 @@
 // Finds the return notices in one message, and works out when they arrived.
-import zone
 import extra/mime { Headers, Part }
 import ./dividers { Place }
 import ./entry { Entry }
 import ./finding { Finding, Origin }
-import ./html_text
 import ./item { Cents, Item, Reference }
+import ./mail_header
+import ./mail_part { format_of, text_of }
 import ./matching { Arrival, Notice }
 import ./notice_text
 import ./stamps
@@ -41,20 +41,22 @@ pub fn read(
 
   // The zone that gave `stored_by` changes only when the notices arrived.
   spec searched = search_message(bytes)
-  claim result.receipt == receipt(searched.1, stored_at)
+  claim result.receipt == mail_header.receipt(searched.1, stored_at)
   claim result.findings.size == searched.0.findings.size
   claim every at, found in searched.0.findings.values() {
-    result.findings[at].notice
-      == Notice { ..found.notice, arrival: found.arrival_in(arrival_of(searched.1, stored_by)) }
+    result.findings[at].notice == Notice {
+      ..found.notice,
+      arrival: found.arrival_in(mail_header.arrival_of(searched.1, stored_by)),
+    }
   }
 
   (search, headers) = search_message(bytes)
-  arrival = arrival_of(headers, stored_by)
+  arrival = mail_header.arrival_of(headers, stored_by)
 
   Mail {
-    sender: sender_of(headers),
+    sender: mail_header.sender_of(headers),
     subject: headers.get_text("subject") else "",
-    receipt: receipt(headers, stored_at),
+    receipt: mail_header.receipt(headers, stored_at),
     findings: arrived(search.findings.values(), arrival),
     attached: search.attached,
     attached_items: search.attached_items,
@@ -98,7 +100,7 @@ pub proof fn reads_alike(bytes: [u8], stored_at: Moment?, first: Arrival, second
 fn search_message(bytes: [u8]) -> (Search, Headers) {
   var search = Search {}
   message = search.parse(bytes)
-  search.received_at = received_at(message.headers)
+  search.received_at = mail_header.received_at(message.headers)
   search.stamps = stamps_as_sent(message)
   search.add_message(message, :own) catch TooDeep {} {
     search.add_damage("attached messages are nested too deeply")
@@ -125,66 +127,6 @@ fn stamps_as_sent(message: Part) -> List<Moment> {
     next = files.get(files.partition_point(part => part.end <= at))
     if next is some(part) and part.start <= at { none } else { stamp.time }
   })
-}
-
-fn sender_of(headers: Headers) -> Text {
-  mime.parse_mailboxes_lossy(headers.get("from") else []).first()?.address else "unknown"
-}
-
-fn arrival_of(headers: Headers, stored_by: Arrival) -> Arrival {
-  // Only the header can show that a message came after some time, and so make a return late.
-  claim if result.earliest is some(time) { time == (received_at(headers) else sent_at(headers)) }
-
-  if received_at(headers) is some(stamp) { return Arrival { earliest: stamp, latest: stamp } }
-  if stored_by.latest is none { return stored_by.of_copy() }
-  stored_by.dated(date_of(headers))
-}
-
-// Each server puts its Received field above the others, so only the first is our own server's.
-fn received_at(headers: Headers) -> Moment? { stamps.time_of(try headers.get_text("received")) }
-
-// Another export may fold the field differently, so its whitespace doesn't count.
-fn receipt(headers: Headers, stored_at: Moment?) -> Text {
-  field = headers.get_text("received") else return stored_at.map(time => "{time}") else ""
-  field.words().list().join(" ")
-}
-
-// A message that's attached, or that we didn't stamp, can't have reached us before its own last
-// stamp or its date. But those may be another bank's, so they don't show that we had it then.
-fn date_of(headers: Headers) -> Moment? { received_at(headers) else sent_at(headers) }
-
-fn sent_at(headers: Headers) -> Moment? {
-  (try zone.parse_email_date(try headers.get_text("date"))).moment()
-}
-
-type Format = text | html | csv | message | decoration | other
-
-// Many programs send every file as application/octet-stream, so the name counts too.
-fn format_of(headers: Headers) -> Format {
-  content_type = headers.content_type()
-  name = (headers.file_name() else "").lower_ascii()
-  if content_type is "message/rfc822" | "message/global" or name.ends_with(".eml") {
-    return :message
-  }
-
-  if content_type == "text/html" or name.ends_with(".html") or name.ends_with(".htm") {
-    return :html
-  }
-
-  if content_type == "text/csv" or name.ends_with(".csv") { return :csv }
-  if content_type.starts_with("text/") or name.ends_with(".txt") { return :text }
-  if content_type.ends_with("-signature") { return :decoration }
-
-  // A picture that the text refers to is taken for a logo.
-  is_attached =
-    (headers.get_text("content-disposition") else "").lower_ascii().starts_with("attachment")
-  if content_type.starts_with("image/")
-      and headers.get("content-id") is not none
-      and not is_attached {
-    return :decoration
-  }
-
-  :other
 }
 
 // An item counts once in a message, however many of its parts name it, and has the earliest date
@@ -228,7 +170,7 @@ type Layout {
 
 fn Layout.of(message: Part) -> Layout {
   var layout = Layout {
-    place: if is_reply(message.headers) { :reply_body } else { :body },
+    place: if mail_header.is_reply(message.headers) { :reply_body } else { :body },
     plain: message.body_parts("text/plain"),
     html: message.body_parts("text/html"),
     files: message.attachments(),
@@ -280,7 +222,7 @@ fn Search.add_message(edit self, message: Part, origin: Origin) {
   max_depth 100  // The MIME parser has this limit too, but starts again in an encoded message.
 
   // A forward carries the original's text and files, however its sender's program marks them.
-  of_text: Origin = if is_forward(message.headers) { :copied(none) } else { origin }
+  of_text: Origin = if mail_header.is_forward(message.headers) { :copied(none) } else { origin }
   layout = Layout.of(message)
   @add_body(layout, of_text)
 
@@ -293,8 +235,13 @@ fn Search.add_message(edit self, message: Part, origin: Origin) {
         attached = @parse(bytes)
         @inside.push(@attached.size)
         start = @attached_items.size
-        @attached.push(Attached { sender: sender_of(attached.headers), start, end: start })
-        @add_message(attached, :copied(date_of(attached.headers)))
+        @attached.push(Attached {
+          sender: mail_header.sender_of(attached.headers),
+          start,
+          end: start,
+        })
+
+        @add_message(attached, :copied(mail_header.date_of(attached.headers)))
         _ = @inside.pop()
       }
       :decoration => continue
@@ -374,35 +321,6 @@ fn Search.decode(edit self, part: Part) -> List<u8> {
   part.decoded_body_strict() catch error {
     @add_damage("{error}")
     part.decoded_body_lossy()
-  }
-}
-
-// The tag may come anywhere but at the end of a longer word.
-fn subject_has(headers: Headers, tag: Str) -> Bool {
-  subject = (headers.get_text("subject") else "").lower_ascii()
-  pieces = subject.split_text(tag).list()
-  pieces[..pieces.size - 1].any(
-    before => not (before.bytes.last() is some(byte) and byte.is_letter())
-  )
-}
-
-fn is_forward(headers: Headers) -> Bool {
-  subject_has(headers, "fw:") or subject_has(headers, "fwd:") or subject_has(headers, "fwd)")
-}
-
-fn is_reply(headers: Headers) -> Bool {
-  subject_has(headers, "re:")
-    or headers.get("in-reply-to") is not none
-    or headers.get("references") is not none
-}
-
-// Fails only for a CSV file.
-fn text_of(part: Part) -> Text {
-  source = part.text_lossy()
-  match format_of(part.headers) {
-    :html => html_text.to_text(stamps.unfold(source, "<br>"))
-    :csv => notice_text.from_csv(source)
-    else => stamps.unfold(source, "")
   }
 }
 

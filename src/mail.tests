@@ -1,4 +1,5 @@
 import codec
+import zone
 import ./samples { moment, with_parts }
 import ./stored_time
 
