@@ -3,11 +3,13 @@ import extra/mime { Headers, Part }
 import ./dividers { Place }
 import ./entry { Entry }
 import ./finding { Finding, Origin }
-import ./item { Cents, Item, Reference }
+import ./item { Item }
 import ./mail_header
+import ./mail_layout { Layout }
 import ./mail_part { format_of, text_of }
 import ./matching { Arrival, Notice }
 import ./notice_text
+import ./plain_version { PlainVersion }
 import ./stamps
 
 // A message that's attached, at any depth. Its items, with those of the messages attached to it,
@@ -156,68 +158,6 @@ fn Search.parse(edit self, bytes: [u8]) -> Part {
   message
 }
 
-// A message's parts, and for each kind, the start of the first part whose divider makes the later
-// ones copies.
-type Layout {
-  place: Place,       // that of the text
-  plain: List<Part>,  // this version of the text and the next may have parts in common
-  html: List<Part>,
-  files: List<Part>,
-  plain_divided_at: Size? = none,
-  html_divided_at: Size? = none,
-  files_divided_at: Size? = none,
-}
-
-fn Layout.of(message: Part) -> Layout {
-  var layout = Layout {
-    place: if mail_header.is_reply(message.headers) { :reply_body } else { :body },
-    plain: message.body_parts("text/plain"),
-    html: message.body_parts("text/html"),
-    files: message.attachments(),
-  }
-
-  slips = layout.files.filter(part => format_of(part.headers) is :text | :html | :csv)
-  if slips.is_empty() and layout.plain.size <= 1 and layout.html.size <= 1 { return layout }
-
-  // A divider in one version of the text says nothing of the other, and nothing follows the last
-  // part.
-  end = [layout.plain.last()?.start, layout.html.last()?.start, slips.last()?.start]
-      .filter_map(start => start)
-      .max()
-    else 0
-  in_reply = layout.place is :reply_body
-  (plain, after_plain) = find_dividers(layout.plain, end, layout.place, in_reply)
-  (html, after_html) = find_dividers(layout.html, end, layout.place, in_reply)
-  (slip, after_slip) = find_dividers(slips, end, :file, in_reply)
-  layout.plain_divided_at = earliest([plain, slip])
-  layout.html_divided_at = earliest([html, slip])
-  layout.files_divided_at = earliest([after_plain, after_html, after_slip])
-  layout
-}
-
-// Returns the start of the first part before `end` whose divider makes later text a copy, and the
-// same for later files. Those of a reply are its own, unless it's also a forward.
-fn find_dividers(parts: [Part], end: Size, place: Place, in_reply: Bool) -> (Size?, Size?) {
-  var for_text: Size? = none
-  for part in parts {
-    if part.start == end { break }
-
-    found = dividers.find(text_of(part) catch _ { continue }, place)
-    if for_text is none and found.ends_in_copy() { for_text = part.start }
-    if found.has_forward or (found.ends_in_copy() and not in_reply) {
-      return (for_text, part.start)
-    }
-  }
-
-  (for_text, none)
-}
-
-fn earliest(starts: [Size?]) -> Size? { starts.filter_map(start => start).min() }
-
-fn origin_of(part: Part, divided_at: Size?, otherwise: Origin) -> Origin {
-  if divided_at is some(start) and start < part.start { :copied(none) } else { otherwise }
-}
-
 fn Search.add_message(edit self, message: Part, origin: Origin) {
   max_depth 100  // The MIME parser has this limit too, but starts again in an encoded message.
 
@@ -229,7 +169,7 @@ fn Search.add_message(edit self, message: Part, origin: Origin) {
   for part in layout.files {
     news_before = @news()
     match format_of(part.headers) {
-      :text | :html | :csv => _ = @add_text(part, origin_of(part, layout.files_divided_at, of_text))
+      :text | :html | :csv => _ = @add_text(part, layout.origin_of_file(part, of_text))
       :message => {
         bytes = @decode(part)
         attached = @parse(bytes)
@@ -272,48 +212,17 @@ fn added_mail(message: Part, arrival: Moment?) -> [u8]? {
 // Grows whenever a part gives something for the report.
 fn Search.news(self) -> Int { @entries_read + @problems.size + @unread_files.size }
 
-// What a message's plain version says, which its HTML version neither repeats nor overrules.
-type PlainVersion {
-  items: Set<Item> = Set(),
-
-  // These are from notices that have an amount, and another that isn't the same.
-  doubtful_references: Set<Reference> = Set(),
-  doubtful_amounts: Set<Cents> = Set(),
-}
-
-fn PlainVersion.add(edit self, entry: Entry) {
-  if entry.item() is some(found) {
-    @items.add(found)
-  } else if entry.reference() is some(reference) and not entry.readable_amounts().is_empty() {
-    @doubtful_references.add(reference)
-    @doubtful_amounts.add_all(entry.readable_amounts())
-  }
-}
-
-fn PlainVersion.covers(self, entry: Entry) -> Bool {
-  if entry.item() is some(found) {
-    return @items.has(found) or @doubtful_references.has(found.reference)
-  }
-
-  not entry.has(:reference) and @doubtful_amounts.has_any(entry.readable_amounts())
-}
-
 // The plain version shows best what's quoted, but may lack a table, or all of the text.
 fn Search.add_body(edit self, layout: Layout, origin: Origin) {
-  in_html = Set.of(layout.html.map(part => part.start))
-  in_either = earliest([layout.plain_divided_at, layout.html_divided_at])
-  var plain = PlainVersion {}, starts = Set<Int>()
+  var plain = PlainVersion.new()
   for part in layout.plain {
-    starts.add(part.start)
-    divided_at = if in_html.has(part.start) { in_either } else { layout.plain_divided_at }
-    for entry in @add_text(part, origin_of(part, divided_at, origin), layout.place) {
+    for entry in @add_text(part, layout.origin_of_plain(part, origin), layout.place) {
       plain.add(entry)
     }
   }
 
   for part in layout.html {
-    if starts.has(part.start) { continue }
-    _ = @add_text(part, origin_of(part, layout.html_divided_at, origin), layout.place, plain)
+    _ = @add_text(part, layout.origin_of_html(part, origin), layout.place, plain)
   }
 }
 
@@ -330,7 +239,7 @@ fn Search.add_text(
   part: Part,
   origin: Origin,
   place: Place = :file,
-  plain: PlainVersion = PlainVersion {},
+  plain: PlainVersion = PlainVersion.new(),
 ) -> List<Entry> {
   // A notice is checked with all of the fields that were read for it.
   claim before Finding.of(checked, _) {
