@@ -1,5 +1,6 @@
 // Finds the return notices in one message, and works out when they arrived.
 import extra/mime { Headers, Part }
+import ./added_mail
 import ./dividers { Place }
 import ./entry { Entry }
 import ./finding { Finding, Origin }
@@ -10,7 +11,6 @@ import ./mail_part { format_of, text_of }
 import ./matching { Arrival, Notice }
 import ./notice_text
 import ./plain_version { PlainVersion }
-import ./stamps
 
 // A message that's attached, at any depth. Its items, with those of the messages attached to it,
 // are `attached_items[start..end]`.
@@ -67,11 +67,9 @@ pub fn read(
       .map(misread => Notice { item: misread, arrival: arrival.of_copy() }),
     problems: search.all_problems(),
     unread_files: search.unread_files,
-    has_later_stamp: search.stamps.any(stamp => is_after(stamp, arrival.latest)),
+    has_later_stamp: search.stamps.any(stamp => added_mail.is_later(stamp, arrival.latest)),
   }
 }
-
-fn is_after(stamp: Moment, arrival: Moment?) -> Bool { arrival is some(time) and stamp > time }
 
 fn arrived(take findings: List<Finding>, delivery: Arrival) -> List<Finding> {
   claim result.size == old findings.size
@@ -103,32 +101,12 @@ fn search_message(bytes: [u8]) -> (Search, Headers) {
   var search = Search {}
   message = search.parse(bytes)
   search.received_at = mail_header.received_at(message.headers)
-  search.stamps = stamps_as_sent(message)
+  search.stamps = added_mail.stamps_as_stored(message)
   search.add_message(message, :own) catch TooDeep {} {
     search.add_damage("attached messages are nested too deeply")
   }
 
   (search, take message.headers)
-}
-
-// Mail that's added to a body isn't in that body's encoding, and may follow its last part. So this
-// looks at all of it as it's stored, apart from its attachments.
-fn stamps_as_sent(message: Part) -> List<Moment> {
-  found = stamps.find(message.body)
-  if found.is_empty() { return [] }
-
-  // A body that's in one piece is the message's own, whatever its type, unless it's a named file.
-  files = message.attachments().filter(part => {
-    part.start != message.start
-      or part.headers.file_name() is not none
-      or format_of(part.headers) is :message
-  })
-
-  found.filter_map(stamp => {
-    at = message.body_start + stamp.start
-    next = files.get(files.partition_point(part => part.end <= at))
-    if next is some(part) and part.start <= at { none } else { stamp.time }
-  })
 }
 
 // An item counts once in a message, however many of its parts name it, and has the earliest date
@@ -144,7 +122,7 @@ type Search {
   problems: Set<Text> = Set(),
   unread_files: List<Text> = [],
   received_at: Moment? = none,
-  stamps: List<Moment> = [],  // those in the outermost message's body
+  stamps: List<Moment> = [],  // those of any added mail
 }
   claim every item, finding in @findings {
     finding.notice.item == item and not finding.notice.is_handled
@@ -193,20 +171,10 @@ fn Search.add_message(edit self, message: Part, origin: Origin) {
     }
   }
 
-  if @inside.is_empty() and added_mail(message, @received_at) is some(bytes) {
+  if @inside.is_empty() and added_mail.after_last_part(message, @received_at) is some(bytes) {
     added = @parse(bytes)
     @add_message(added, :copied(none))
   }
-}
-
-// Returns any earlier mail that was added after the message's last part, where it's in no text.
-fn added_mail(message: Part, arrival: Moment?) -> [u8]? {
-  if not message.is_multipart { return none }
-
-  rest = message.body[(try message.parts.last()).end - message.body_start..]
-  stamp = try stamps.find(rest).first()
-  if is_after(stamp.time, arrival) { return none }
-  rest[stamp.start..].strip_prefix("\u{feff}") else rest[stamp.start..]
 }
 
 // Grows whenever a part gives something for the report.
@@ -254,7 +222,7 @@ fn Search.add_text(
 
   reading = notice_text.read(text, place)
   notice_text.Reading { entries, has_unread_table, misread_items, .. } = reading
-  if @inside.is_empty() and part.headers.file_name() is none { @stamps.extend(reading.stamps) }
+  if @inside.is_empty() { @stamps.extend(added_mail.stamps_as_read(part, reading)) }
   if has_unread_table { @problems.add("a table can't be read") }
   for entry in entries {
     if not plain.covers(entry) { @add_entry(entry, origin) }

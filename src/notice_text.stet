@@ -16,7 +16,7 @@ pub data Reading {
   entries: List<Entry> = [],
   has_unread_table: Bool = false,
   misread_items: List<Item> = [],  // only for misreadings.stet
-  stamps: List<Moment> = [],       // the times of any Received fields that aren't quoted
+  stamps: List<Moment> = [],       // the times of those that aren't quoted, for added_mail.stet
 }
 
 type Collector {
