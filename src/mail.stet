@@ -1,4 +1,4 @@
-// Finds the return notices in one message, and works out when they arrived.
+// Goes through one message, its files and the messages attached to it, and gathers their notices.
 import extra/mime { Headers, Part }
 import ./added_mail
 import ./dividers { Place }
@@ -11,6 +11,7 @@ import ./mail_part { format_of, text_of }
 import ./matching { Arrival, Notice }
 import ./notice_text
 import ./plain_version { PlainVersion }
+import ./problems { Problems }
 
 // A message that's attached, at any depth. Its items, with those of the messages attached to it,
 // are `attached_items[start..end]`.
@@ -65,7 +66,7 @@ pub fn read(
     misread_notices: search.misread_items
       .filter(misread => not search.findings.has(misread))
       .map(misread => Notice { item: misread, arrival: arrival.of_copy() }),
-    problems: search.all_problems(),
+    problems: search.problems.list(search.findings.keys()),
     unread_files: search.unread_files,
     has_later_stamp: search.stamps.any(stamp => added_mail.is_later(stamp, arrival.latest)),
   }
@@ -103,7 +104,7 @@ fn search_message(bytes: [u8]) -> (Search, Headers) {
   search.received_at = mail_header.received_at(message.headers)
   search.stamps = added_mail.stamps_as_stored(message)
   search.add_message(message, :own) catch TooDeep {} {
-    search.add_damage("attached messages are nested too deeply")
+    search.problems.add_damage("attached messages are nested too deeply")
   }
 
   (search, take message.headers)
@@ -117,9 +118,8 @@ type Search {
   attached_items: List<Item> = [],
   inside: List<Size> = [],  // the positions in `attached` of those that are being read
   entries_read: Int = 0,    // with repeats
-  without_item: List<Entry> = [],
   misread_items: Set<Item> = Set(),
-  problems: Set<Text> = Set(),
+  problems: Problems = Problems.new(),
   unread_files: List<Text> = [],
   received_at: Moment? = none,
   stamps: List<Moment> = [],  // those of any added mail
@@ -128,11 +128,9 @@ type Search {
     finding.notice.item == item and not finding.notice.is_handled
   }
 
-fn Search.add_damage(edit self, what: Str) { @problems.add("the message is damaged: {what}") }
-
 fn Search.parse(edit self, bytes: [u8]) -> Part {
   (message, errors) = mime.parse(bytes, mime.Limits {})
-  for error in errors { @add_damage("{error}") }
+  for error in errors { @problems.add_damage("{error}") }
   message
 }
 
@@ -178,7 +176,7 @@ fn Search.add_message(edit self, message: Part, origin: Origin) {
 }
 
 // Grows whenever a part gives something for the report.
-fn Search.news(self) -> Int { @entries_read + @problems.size + @unread_files.size }
+fn Search.news(self) -> Int { @entries_read + @problems.count() + @unread_files.size }
 
 // The plain version shows best what's quoted, but may lack a table, or all of the text.
 fn Search.add_body(edit self, layout: Layout, origin: Origin) {
@@ -196,7 +194,7 @@ fn Search.add_body(edit self, layout: Layout, origin: Origin) {
 
 fn Search.decode(edit self, part: Part) -> List<u8> {
   part.decoded_body_strict() catch error {
-    @add_damage("{error}")
+    @problems.add_damage("{error}")
     part.decoded_body_lossy()
   }
 }
@@ -216,14 +214,14 @@ fn Search.add_text(
 
   _ = @decode(part)  // This notes any damage, which `text_lossy` would hide.
   text = text_of(part) catch error {
-    @add_damage("in a CSV slip, {error}")
+    @problems.add_damage("in a CSV slip, {error}")
     return []
   }
 
   reading = notice_text.read(text, place)
   notice_text.Reading { entries, has_unread_table, misread_items, .. } = reading
   if @inside.is_empty() { @stamps.extend(added_mail.stamps_as_read(part, reading)) }
-  if has_unread_table { @problems.add("a table can't be read") }
+  if has_unread_table { @problems.add_unread_table() }
   for entry in entries {
     if not plain.covers(entry) { @add_entry(entry, origin) }
   }
@@ -234,39 +232,11 @@ fn Search.add_text(
 }
 
 fn Search.add_entry(edit self, entry: Entry, origin: Origin) {
-  found = Finding.of(entry, origin) else return @without_item.push(entry)
+  found = Finding.of(entry, origin) else return @problems.add_without_item(entry)
   if not @inside.is_empty() { @attached_items.push(found.notice.item) }
   for at in @inside { @attached[at].end = @attached_items.size }
 
   if edit @findings.get(found.notice.item) is some(earlier) { return earlier.merge(found) }
   item = copy found.notice.item
   @findings[item] = found
-}
-
-fn Search.all_problems(self) -> List<Text> {
-  references = Set.of(@findings.keys().map(item => item.reference))
-  var problems = copy @problems
-  for entry in @without_item {
-    amounts = entry.amounts()
-    reference = entry.reference() else {
-      problems.add("the amount {amounts[0].with_unit()} has no item reference")
-      continue
-    }
-
-    // A cover note may give just the reference, and leave the rest to a slip.
-    if amounts.is_empty() and not references.has(reference) {
-      problems.add("item {reference} has no amount")
-    }
-
-    if entry.readable_amounts().size > 1 {
-      problems.add("item {reference} has amounts that differ")
-    }
-
-    if amounts.first_where(field => field.cents() is none) is some(amount) {
-      problems.add("item {reference} has an amount that can't be read: {amount.with_unit()}")
-    }
-  }
-
-  if problems.is_empty() and @findings.is_empty() { problems.add("no notice was found") }
-  problems.keys()
 }
