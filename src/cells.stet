@@ -145,8 +145,6 @@ pub fn has_label_and_value(cell: Str) -> Bool {
   is_labeled(cell) and cell.has(':') and not cell.ends_with(":")
 }
 
-pub const quote_marks = ascii_set("> ")
-
 // Stands for a blank line of an HTML or CSV file. It can divide two notices, but unlike a gap in
 // plain text it doesn't suggest that a table has ended.
 pub const soft_blank_line = "\u{c}"

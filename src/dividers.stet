@@ -1,7 +1,7 @@
 // Finds where a text goes on to an earlier message that's copied in without > marks.
-import ./cells { is_sign, quote_marks }
-import ./line_endings
+import ./cells { is_sign }
 import ./stamps
+import ./text_lines
 
 // What a text is in its message.
 pub type Place = file | body | reply_body
@@ -61,11 +61,9 @@ pub fn Dividers.ends_in_copy(self) -> Bool { @count > 0 or @is_after_wrote }
 
 pub fn find(text: Str, place: Place) -> Dividers {
   var dividers = Dividers.new(place)
-  for written in line_endings.split(text.trim_prefix("\u{feff}").replace("\u{a0}", " ")) {
-    indent = written.skip(0, quote_marks)
-    line = written[indent..]
-    if not is_sign(line) { dividers.add_line(line, written[..indent].count(">")) }
-  }
+  text_lines.for_each(text, line => {
+    if not is_sign(line.text) { dividers.add_line(line.text, line.marks) }
+  })
 
   dividers
 }

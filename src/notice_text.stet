@@ -2,15 +2,15 @@
 import csv
 import ./cells {
   before_next_field, block_start, cut_last_label, headings_start, is_filler, is_second_value,
-  is_sign, looks_like_value, parse_label, parse_value, quote_marks, soft_blank_line, split_cells,
+  is_sign, looks_like_value, parse_label, parse_value, soft_blank_line, split_cells,
 }
 import ./dividers { Dividers, Place }
 import ./entry { Entry, Field, Label }
 import ./grouping { Grouping, Labeled }
 import ./item { Item }
-import ./line_endings
 import ./misreadings
 import ./table_text { Table, Verdict }
+import ./text_lines
 
 pub data Reading {
   entries: List<Entry> = [],
@@ -172,22 +172,18 @@ pub fn from_csv(text: Str) -> Text {
 
 pub fn read(text: Str, place: Place = :file) -> Reading {
   var collector = Collector {}, dividers = Dividers.new(place), is_after_blank = false
-  cleaned = text.trim_prefix("\u{feff}").replace("\u{a0}", " ")
-  lines = line_endings.split(cleaned)
-  for at, written in lines {
-    indent = written.skip(0, quote_marks)
-    (marks, line) = (written[..indent].count(">"), written[indent..])
-    if line == soft_blank_line { is_after_blank = true }
-    if line == block_start { collector.is_new_block = true }
-    if line == headings_start and edit collector.table is some(table) { table.end() }
-    if is_sign(line) { continue }
+  text_lines.for_each(text, line => {
+    if line.text == soft_blank_line { is_after_blank = true }
+    if line.text == block_start { collector.is_new_block = true }
+    if line.text == headings_start and edit collector.table is some(table) { table.end() }
+    if is_sign(line.text) { return }
 
-    dividers.add_line(line, marks)
-    collector.quote_depth = dividers.count + marks
+    dividers.add_line(line.text, line.marks)
+    collector.quote_depth = dividers.count + line.marks
     if is_after_blank { collector.is_new_paragraph = true }
-    collector.add_line(line, indent, is_after_blank, lines[at + 1..])
-    is_after_blank = line.is_blank()
-  }
+    collector.add_line(line.text, line.indent, is_after_blank, line.below)
+    is_after_blank = line.text.is_blank()
+  })
 
   collector.await_value(none)
   var reading = Reading {

@@ -6,6 +6,7 @@ import ./cells {
 import ./entry { Entry, Kind, Label }
 import ./item
 import ./misreadings
+import ./text_lines
 
 pub type Columns {
   labels: List<Label?>,
@@ -48,7 +49,7 @@ fn parse_headings(cells: [Str]) -> List<Label?>? {
 }
 
 pub fn has_headings(line: Str) -> Bool {
-  parse_headings(split_cells(line.replace("\u{a0}", " "))) is not none
+  parse_headings(split_cells(text_lines.with_plain_spaces(line))) is not none
 }
 
 // Where a cell stands on the page, in characters.

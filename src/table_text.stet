@@ -5,12 +5,13 @@
 // The examples are for a table such as `Ref | Amount`, and table_text.tests runs them.
 import ./cells {
   count_numbers, first_kind, has_digit, has_item_label, has_label_and_value, is_code, is_filler,
-  is_labeled, is_unmistakable_amount, mentions_amount, parse_label, parse_value, quote_marks,
-  split_cells, tabs_and_bars,
+  is_labeled, is_unmistakable_amount, mentions_amount, parse_label, parse_value, split_cells,
+  tabs_and_bars,
 }
 import ./entry { Entry }
 import ./item
 import ./table_columns { Columns }
+import ./text_lines { unquoted }
 
 // The kinds are tried in this order, and a line is the first that it can be.
 pub type LineKind =
@@ -219,8 +220,6 @@ fn heads_rows(cells: [Str], below: [Str]) -> Bool {
   first_kind(cells) is none
     or (next.size > 1 and (has_digit(next[0]) or next.any(cell => mentions_amount(cell))))
 }
-
-fn unquoted(line: Str) -> Str { line.trim_start_chars(quote_marks) }
 
 fn Table.is_field_line(self, line: Line, is_awaited: Bool) -> Bool {
   (first, kind) = (line.cells[0], first_kind(line.cells))
