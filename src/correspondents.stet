@@ -1,6 +1,6 @@
 // Reads the list of correspondent banks, and finds which of them an address belongs to.
-import csv
 import unicode
+import ./csv_rows
 
 pub type Name = Text where not it.is_empty()
 
@@ -27,27 +27,16 @@ BadCorrespondent is Shown {
 }
 
 pub fn parse(text: Str) -> Correspondents {
-  var reader = csv.named_reader(text, ',')
-  reader.rename_columns(name => name.trim().lower_ascii())
-  if not (reader.names.has("name") and reader.names.has("address")) {
-    fail BadCorrespondent { line: 1, fault: :missing_column }
-  }
-
+  var rows = csv_rows.open(text, ["name", "address"])
+    else fail BadCorrespondent { line: 1, fault: :missing_column }
   var list = Correspondents {}
-  while reader.next() {
-    // A spreadsheet may leave rows of bare commas at the end.
-    if reader.row.all(cell => cell.is_blank()) { continue }
-
-    list.add(cell(reader, "name"), cell(reader, "address")) catch fault {
-      fail BadCorrespondent { line: reader.line, fault }
+  while rows.next() {
+    list.add(unicode.trim(rows.cell("name")), unicode.trim(rows.cell("address"))) catch fault {
+      fail BadCorrespondent { line: rows.line(), fault }
     }
   }
 
   list
-}
-
-fn cell(row: csv.Reader, column: Str) -> Text {
-  unicode.trim(row.get(column) else panic("the header was checked"))
 }
 
 fn Correspondents.add(edit self, written_name: Text, written_address: Str) {

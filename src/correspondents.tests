@@ -1,3 +1,5 @@
+import csv
+
 fn parse_rows(rows: Str) -> Correspondents { parse("name,address\n{rows}") }
 
 test "columns are found by name, and names keep the order in which they first come" {

@@ -1,7 +1,7 @@
 // Reads the file of the week's deposits.
-import csv
 import zone
 import ./calendar { Calendar, Deadline }
+import ./csv_rows { Rows }
 import ./item { Cents, Item, Reference }
 
 pub data Deposit { item: Item, presented_at: Moment, deadline: Deadline }
@@ -52,22 +52,14 @@ const columns: [Str; 3] = ["reference", "amount_cents", "presented_at"]
 pub fn parse(text: Str, calendar: Calendar) -> Deposits {
   claim if succeeds { identical(result.calendar, calendar) }
 
-  var reader = csv.named_reader(text, ',')
-  reader.rename_columns(name => name.trim().lower_ascii())
-  if not columns.all(column => reader.names.has(column)) {
-    fail BadDeposit { line: 1, fault: :missing_column }
-  }
-
+  var rows = csv_rows.open(text, columns) else fail BadDeposit { line: 1, fault: :missing_column }
   var deposits = Deposits { calendar }
-  while reader.next() {
-    // A spreadsheet may leave rows of bare commas at the end.
-    if reader.row.all(cell => cell.is_blank()) { continue }
-
+  while rows.next() {
     {
-      (item, presented_at) = parse_row(reader, calendar.zone)
+      (item, presented_at) = parse_row(rows, calendar.zone)
       deposits.add(item, presented_at)
     } catch fault {
-      fail BadDeposit { line: reader.line, fault }
+      fail BadDeposit { line: rows.line(), fault }
     }
   }
 
@@ -75,16 +67,12 @@ pub fn parse(text: Str, calendar: Calendar) -> Deposits {
 }
 
 // Returns the item and its time of presentment.
-fn parse_row(row: csv.Reader, bank_zone: zone.Zone) -> (Item, Moment) {
-  reference = item.parse_reference(cell(row, "reference")) else fail Fault.no_reference
-  number = cell(row, "amount_cents").to_int() else fail Fault.bad_amount
+fn parse_row(row: Rows, bank_zone: zone.Zone) -> (Item, Moment) {
+  reference = item.parse_reference(row.cell("reference")) else fail Fault.no_reference
+  number = row.cell("amount_cents").trim().to_int() else fail Fault.bad_amount
   cents = Cents.of(number) else fail Fault.bad_amount
-  presented_at = parse_time(cell(row, "presented_at"), bank_zone) else fail Fault.bad_time
+  presented_at = parse_time(row.cell("presented_at").trim(), bank_zone) else fail Fault.bad_time
   (Item { reference, cents }, presented_at)
-}
-
-fn cell(row: csv.Reader, column: Str) -> Text {
-  (row.get(column) else panic("the header was checked")).trim()
 }
 
 // A time without an offset is on the bank's clocks. Around a clock change, the choices here keep it

@@ -1,3 +1,4 @@
+import csv
 import ./samples { calendar_in, deposits_of, moment, new_york }
 
 test "columns are found by name, and others are ignored" {
