@@ -78,13 +78,13 @@ spec fn ends_separator(file: [u8], start: Int, end: Int) -> Bool {
 }
 
 // Divides a file into its messages, as they're stored.
-type Splitter { reader: mbox.Reader, unread: [u8] }
+type Splitter { reader: mbox.Reader, file: [u8], unread: [u8] }
 
 fn Splitter.new(file: [u8], trusts_content_length: Bool = true) -> Splitter {
   var reader = mbox.Reader.new()
   reader.max_message_bytes = system.no_limit
   reader.trusts_content_length = trusts_content_length
-  Splitter { reader, unread: file }
+  Splitter { reader, file, unread: file }
 }
 
 fn Splitter.next(edit self) -> mbox.Message? {
@@ -95,19 +95,41 @@ fn Splitter.next(edit self) -> mbox.Message? {
   })
 }
 
+// A message that isn't empty, and its place in the bytes that were divided.
+data Delivery {
+  stored: mbox.Message,
+  stored_by: Arrival,  // what its separator line shows
+  start: Size,
+  header_start: Size,
+  end: Size,
+}
+
+fn Splitter.next_delivery(edit self, bank_zone: Zone) -> Delivery? {
+  claim @file == old @file
+  claim if succeeds and result is some(found) {
+    ends_separator(@file, found.start, found.header_start) and found.stored_by.source is not :stamp
+  }
+
+  loop {
+    start = @reader.offset()
+    stored = try @next()
+    if stored.bytes.trim().is_empty() { continue }
+
+    header_start = end_of_separator(@file, start)
+    stored_by = stored_time.arrival(@file[start..header_start], stored.received_at, bank_zone)
+    return Delivery { stored, stored_by, start, header_start, end: @reader.offset() }
+  }
+}
+
 pub fn read(file: [u8], bank_zone: Zone) -> Mailbox {
   claim if succeeds { result.file == file }
 
   var splitter = Splitter.new(file), messages = List<Message>()
   loop {
-    start = splitter.reader.offset()
-    stored = splitter.next() else break
-    if stored.bytes.trim().is_empty() { continue }
-
-    header_start = end_of_separator(file, start)
-    stored_by = stored_time.arrival(file[start..header_start], stored.received_at, bank_zone)
+    Delivery { stored, stored_by, start, header_start, end } =
+      splitter.next_delivery(bank_zone) else break
     (mail, is_dismissed) = read_mail(stored, stored_by)
-    extent = file[start..splitter.reader.offset()]
+    extent = file[start..end]
     has_wrong_length = has_two_separators(extent)
     may_hide_mail = has_wrong_length or mail.has_later_stamp
     if start == 0 and is_folder_data(stored, mail) and not may_hide_mail { continue }
@@ -165,12 +187,7 @@ fn handled_within(extent: [u8], whole: Mail, bank_zone: Zone) -> List<Finding> {
   var items = Set.of(handled.map(finding => finding.notice.item))
   var splitter = Splitter.new(extent, trusts_content_length: false)
   loop {
-    start = splitter.reader.offset()
-    stored = splitter.next() else break
-    if stored.bytes.trim().is_empty() { continue }
-
-    line = extent[start..end_of_separator(extent, start)]
-    stored_by = stored_time.arrival(line, stored.received_at, bank_zone)
+    Delivery { stored, stored_by, .. } = splitter.next_delivery(bank_zone) else break
     var findings = read_mail(stored, stored_by).0.findings
     for bytes in keyword.marked_within(stored.bytes) {
       findings.extend(read_mail(mbox.Message { bytes }, stored_by.of_copy()).0.findings)
