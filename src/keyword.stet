@@ -15,27 +15,27 @@ pub spec fn is_plain(keyword: [u8]) -> Bool {
   keyword.starts_with(prefix) and every byte in keyword { byte is 'a'..='z' | '0'..='9' | '-' }
 }
 
-pub spec fn word_for(receipt: Str, status: Status) -> Text {
+pub spec fn word_for(delivery_id: Str, status: Status) -> Text {
   opaque
 
   claim is_plain(result)
 
   (kind, digest) = match status {
-    :handled(item) => ("handled", sha256.sha256_of("{receipt}\n{item.reference}\n{item.cents}"))
-    :dismissed => ("dismissed", sha256.sha256_of("{receipt}\n"))
+    :handled(item) => ("handled", sha256.sha256_of("{delivery_id}\n{item.reference}\n{item.cents}"))
+    :dismissed => ("dismissed", sha256.sha256_of("{delivery_id}\n"))
   }
 
   "return-{kind}-{codec.hex_of(digest[..8])}"
 }
 
-// A keyword depends on our server's receipt, so that a sender can't hide a notice by marking it in
+// A keyword depends on what our server wrote, so that a sender can't hide a notice by marking it in
 // advance.
-pub fn make(receipt: Str, status: Status) -> Text {
-  claim result == word_for(receipt, status)
+pub fn make(delivery_id: Str, status: Status) -> Text {
+  claim result == word_for(delivery_id, status)
 
   (kind, digest) = match status {
-    :handled(item) => ("handled", sha256.sha256("{receipt}\n{item.reference}\n{item.cents}"))
-    :dismissed => ("dismissed", sha256.sha256("{receipt}\n"))
+    :handled(item) => ("handled", sha256.sha256("{delivery_id}\n{item.reference}\n{item.cents}"))
+    :dismissed => ("dismissed", sha256.sha256("{delivery_id}\n"))
   }
 
   "{prefix}{kind}-{codec.hex(digest[..8])}"
@@ -152,12 +152,12 @@ pub fn marked_within(message: [u8]) -> List<List<u8>> {
   stretches
 }
 
-pub spec fn marks_item(keywords: Set<Text>, receipt: Str, item: Item) -> Bool {
-  keywords.has(word_for(receipt, :handled(item)))
+pub spec fn marks_item(keywords: Set<Text>, delivery_id: Str, item: Item) -> Bool {
+  keywords.has(word_for(delivery_id, :handled(item)))
 }
 
-pub fn is_among(keywords: Set<Text>, receipt: Str, status: Status) -> Bool {
-  claim result == keywords.has(word_for(receipt, status))
+pub fn is_among(keywords: Set<Text>, delivery_id: Str, status: Status) -> Bool {
+  claim result == keywords.has(word_for(delivery_id, status))
 
-  not keywords.is_empty() and keywords.has(make(receipt, status))
+  not keywords.is_empty() and keywords.has(make(delivery_id, status))
 }

@@ -22,7 +22,7 @@ pub data Attached { sender: Text, start: Size, end: Size }
 pub data Mail {
   sender: Text,
   subject: Text,
-  receipt: Text,  // what our own side recorded of this delivery
+  delivery_id: Text,  // what our own side recorded of it, which goes into its marks
   findings: List<Finding>,
   attached: List<Attached>,  // in the order in which they start
   attached_items: List<Item>,
@@ -44,7 +44,7 @@ pub fn read(
 
   // The zone that gave `stored_by` changes only when the notices arrived.
   spec searched = search_message(bytes)
-  claim result.receipt == mail_header.receipt(searched.1, stored_at)
+  claim result.delivery_id == mail_header.delivery_id(searched.1, stored_at)
   claim result.findings.size == searched.0.findings.size
   claim every at, found in searched.0.findings.values() {
     result.findings[at].notice == Notice {
@@ -59,7 +59,7 @@ pub fn read(
   Mail {
     sender: mail_header.sender_of(headers),
     subject: headers.get_text("subject") else "",
-    receipt: mail_header.receipt(headers, stored_at),
+    delivery_id: mail_header.delivery_id(headers, stored_at),
     findings: arrived(search.findings.values(), arrival),
     attached: search.attached,
     attached_items: search.attached_items,
@@ -82,12 +82,12 @@ fn arrived(take findings: List<Finding>, delivery: Arrival) -> List<Finding> {
   findings
 }
 
-// However its separator's time is read, a message has the same receipt and the same items. If our
+// However its separator's time is read, a message has the same id and the same items. If our
 // server stamped it, they have the same arrivals too.
 pub proof fn reads_alike(bytes: [u8], stored_at: Moment?, first: Arrival, second: Arrival) {
   claim if read(bytes, stored_at, first) returns one
       and read(bytes, stored_at, second) returns other {
-    one.receipt == other.receipt
+    one.delivery_id == other.delivery_id
       and one.findings.size == other.findings.size
       and every at, finding in one.findings {
         again = other.findings[at].notice

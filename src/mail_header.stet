@@ -20,8 +20,9 @@ pub fn arrival_of(headers: Headers, stored_by: Arrival) -> Arrival {
 // Each server puts its Received field above the others, so only the first is our own server's.
 pub fn received_at(headers: Headers) -> Moment? { stamps.time_of(try headers.get_text("received")) }
 
-// Another export may fold the field differently, so its whitespace doesn't count.
-pub fn receipt(headers: Headers, stored_at: Moment?) -> Text {
+// Tells this delivery from any other: our server's Received field, or failing that, the separator's
+// time. Another export may fold the field differently, so its whitespace doesn't count.
+pub fn delivery_id(headers: Headers, stored_at: Moment?) -> Text {
   field = headers.get_text("received") else return stored_at.map(time => "{time}") else ""
   field.words().list().join(" ")
 }

@@ -25,7 +25,7 @@ pub type Message {
 }
   claim read_mail(@stored, @stored_by) returns _
     and identical((@mail, @is_dismissed), read_mail(@stored, @stored_by))
-  claim @stored_by.source is not :stamp
+  claim @stored_by.source is not :our_stamp
   claim @may_hide_mail == (@has_wrong_length or @mail.has_later_stamp)
   claim every finding in @held { finding.notice.is_handled }
   claim every finding in @mail.findings {
@@ -107,7 +107,8 @@ data Delivery {
 fn Splitter.next_delivery(edit self, bank_zone: Zone) -> Delivery? {
   claim @file == old @file
   claim if succeeds and result is some(found) {
-    ends_separator(@file, found.start, found.header_start) and found.stored_by.source is not :stamp
+    ends_separator(@file, found.start, found.header_start)
+      and found.stored_by.source is not :our_stamp
   }
 
   loop {
@@ -214,8 +215,8 @@ fn end_of_separator(file: [u8], start: Size) -> Size {
     + 1
 }
 
-spec fn has_mark_of(stored: mbox.Message, receipt: Str, item: Item) -> Bool {
-  keyword.has_mark(stored.bytes, keyword.word_for(receipt, :handled(item)))
+spec fn has_mark_of(stored: mbox.Message, delivery_id: Str, item: Item) -> Bool {
+  keyword.has_mark(stored.bytes, keyword.word_for(delivery_id, :handled(item)))
 }
 
 // Also returns whether the message has been dismissed.
@@ -223,16 +224,16 @@ fn read_mail(stored: mbox.Message, stored_by: Arrival) -> (Mail, Bool) {
   // The lines on top decide nothing but which notices are handled.
   spec as_sent = read_unmarked(keyword.without_marks(stored.bytes), stored.received_at, stored_by)
   spec original = as_sent.0
-  claim result.0.receipt == original.receipt
+  claim result.0.delivery_id == original.delivery_id
   claim every finding in result.0.findings {
     if not finding.notice.is_handled {
       (any source in original.findings { source.notice == finding.notice })
-        and not has_mark_of(stored, original.receipt, finding.notice.item)
+        and not has_mark_of(stored, original.delivery_id, finding.notice.item)
     }
   }
 
   claim every source in original.findings {
-    if has_mark_of(stored, original.receipt, source.notice.item) {
+    if has_mark_of(stored, original.delivery_id, source.notice.item) {
       any finding in result.0.findings {
         finding.notice == Notice { ..source.notice, is_handled: true }
       }
@@ -241,12 +242,12 @@ fn read_mail(stored: mbox.Message, stored_by: Arrival) -> (Mail, Bool) {
 
   // A notice is never skipped unless its own keyword is on top of its message, or in the header.
   claim every finding in result.0.findings {
-    word = keyword.word_for(original.receipt, :handled(finding.notice.item))
+    word = keyword.word_for(original.delivery_id, :handled(finding.notice.item))
     if finding.notice.is_handled { keyword.has_mark(stored.bytes, word) or as_sent.1.has(word) }
   }
 
   // A message is dismissed exactly when it holds that keyword, and its problems are all kept.
-  spec dismissal = keyword.word_for(original.receipt, :dismissed)
+  spec dismissal = keyword.word_for(original.delivery_id, :dismissed)
   claim result.1 == (keyword.has_mark(stored.bytes, dismissal) or as_sent.1.has(dismissal))
   claim result.0.problems == original.problems
 
@@ -254,7 +255,7 @@ fn read_mail(stored: mbox.Message, stored_by: Arrival) -> (Mail, Bool) {
   claim every source in original.findings {
     (any finding in result.0.findings { finding.notice.item == source.notice.item })
       or any misread in original.misread_notices {
-        word = keyword.word_for(original.receipt, :handled(misread.item))
+        word = keyword.word_for(original.delivery_id, :handled(misread.item))
         keyword.has_mark(stored.bytes, word) or as_sent.1.has(word)
       }
   }
@@ -264,15 +265,15 @@ fn read_mail(stored: mbox.Message, stored_by: Arrival) -> (Mail, Bool) {
   var found = unmarked, keywords = own_keywords
   keywords.extend(moved_keywords)
   prove every item: Item {
-    if has_mark_of(stored, original.receipt, item) {
-      keyword.marks_item(keywords, original.receipt, item)
+    if has_mark_of(stored, original.delivery_id, item) {
+      keyword.marks_item(keywords, original.delivery_id, item)
     }
   }
 
   apply_marks(edit found, keywords)
 
   prove every source in original.findings {
-    if keyword.marks_item(keywords, original.receipt, source.notice.item) {
+    if keyword.marks_item(keywords, original.delivery_id, source.notice.item) {
       any finding in found.findings {
         finding.notice == Notice { ..source.notice, is_handled: true }
       }
@@ -280,7 +281,7 @@ fn read_mail(stored: mbox.Message, stored_by: Arrival) -> (Mail, Bool) {
   }
 
   misreadings.keep_marks(edit found, keywords)
-  is_dismissed = keyword.is_among(keywords, found.receipt, :dismissed)
+  is_dismissed = keyword.is_among(keywords, found.delivery_id, :dismissed)
   (found, is_dismissed)
 }
 
@@ -297,13 +298,13 @@ fn apply_marks(edit found: Mail, keywords: Set<Text>) {
   claim identical(found, Mail { ..old found, findings: found.findings })
   claim found.findings.size == old found.findings.size
   claim every at, source in old found.findings {
-    is_handled =
-      source.notice.is_handled or keyword.marks_item(keywords, found.receipt, source.notice.item)
+    is_handled = source.notice.is_handled
+      or keyword.marks_item(keywords, found.delivery_id, source.notice.item)
     found.findings[at].notice == Notice { ..source.notice, is_handled }
   }
 
   for edit finding in found.findings {
-    if keyword.is_among(keywords, found.receipt, :handled(finding.notice.item)) {
+    if keyword.is_among(keywords, found.delivery_id, :handled(finding.notice.item)) {
       finding.set_handled()
     }
   }
@@ -318,14 +319,14 @@ pub fn Mailbox.insertions(self, marks: [Mark]) -> List<Insertion> {
   claim result.size == marks.size
   claim every at, mark in marks {
     message = @messages[mark.message - 1]
-    word = keyword.word_for(message.mail.receipt, mark.status)
+    word = keyword.word_for(message.mail.delivery_id, mark.status)
     ends_separator(@file, message.start, result[at].at)
       and result[at].text == keyword.line_of(word, @file[..result[at].at].ends_with("\r\n"))
   }
 
   marks.map(mark => {
     message = @messages[mark.message - 1]
-    word = keyword.make(message.mail.receipt, mark.status)
+    word = keyword.make(message.mail.delivery_id, mark.status)
     is_crlf = @file[..message.header_start].ends_with("\r\n")
     Insertion { at: message.header_start, text: keyword.line(word, is_crlf) }
   })
@@ -380,7 +381,7 @@ pub proof fn mark_is_found(
   keywords: [Text],
   is_crlf: Bool,
 ) {
-  spec word = keyword.word_for(first.mail.receipt, :handled(finding.notice.item))
+  spec word = keyword.word_for(first.mail.delivery_id, :handled(finding.notice.item))
 
   require first.mail.findings.has(finding), not finding.notice.is_handled
   require keywords.has(word), every other in keywords { keyword.is_plain(other) }
@@ -392,7 +393,7 @@ pub proof fn mark_is_found(
   }
 
   // If they read that time alike, or our server stamped the message, its arrival is the same too.
-  claim if second.stored_by == first.stored_by or finding.notice.arrival.source is :stamp {
+  claim if second.stored_by == first.stored_by or finding.notice.arrival.source is :our_stamp {
     any again in second.mail.findings {
       again.notice == Notice { ..finding.notice, is_handled: true }
     }
@@ -404,7 +405,7 @@ pub proof fn mark_is_found(
 
   keyword.all_read_back(first.stored.bytes, keywords, is_crlf, word)
 
-  // Without its marks it's the same message, so both zones find the same item and receipt in it.
+  // Without its marks it's the same message, so both zones find the same item and id in it.
   spec bytes = keyword.without_marks(first.stored.bytes)
   spec stored_at = stored_time.known(first.stored.received_at)
   spec one = mail.read(bytes, stored_at, first.stored_by)
@@ -412,11 +413,11 @@ pub proof fn mark_is_found(
   prove mail.read(bytes, stored_at, first.stored_by) returns _
   prove mail.read(bytes, stored_at, second.stored_by) returns _
   mail.reads_alike(bytes, stored_at, first.stored_by, second.stored_by)
-  prove has_mark_of(second.stored, other.receipt, finding.notice.item)
+  prove has_mark_of(second.stored, other.delivery_id, finding.notice.item)
   prove any source in one.findings { source.notice == finding.notice }
   prove any source in other.findings {
     source.notice.item == finding.notice.item
-      and if second.stored_by == first.stored_by or finding.notice.arrival.source is :stamp {
+      and if second.stored_by == first.stored_by or finding.notice.arrival.source is :our_stamp {
         source.notice == finding.notice
       }
   }

@@ -6,13 +6,13 @@ import ./item { Item, Reference }
 
 // What gave the time by which a message had come.
 pub type Source =
-  | stamp  // our server's Received field
+  | our_stamp  // the Received field that our own server wrote
   | separator
   | zone_name  // a separator whose time older versions couldn't read, as it names its zone
 
 // What's known of when a notice first reached the bank. For one that our server stamped, the bounds
 // are the same. A quote, a forward or a separator only shows that the original had come by then.
-pub data Arrival { earliest: Moment?, latest: Moment?, source: Source = :stamp }
+pub data Arrival { earliest: Moment?, latest: Moment?, source: Source = :our_stamp }
   where not (earliest is some(low) and latest is some(high) and low > high)
 
 // Who a notice is from. Without a list of correspondents, that's `anyone`.

@@ -18,26 +18,26 @@ import ./table_text { Line, LineKind }
 // A marked misreading counts as a handled notice, and so holds its deposit. It also stands for the
 // notice that's now read under another of its references, which would otherwise be matched again.
 pub fn keep_marks(edit found: Mail, keywords: Set<Text>) {
-  claim found.receipt == old found.receipt and found.problems == old found.problems
+  claim found.delivery_id == old found.delivery_id and found.problems == old found.problems
 
   // All that's added is handled, and has its keyword.
   claim every finding in found.findings {
     (any source in old found.findings { source.notice == finding.notice })
       or (finding.notice.is_handled
-        and keyword.marks_item(keywords, found.receipt, finding.notice.item))
+        and keyword.marks_item(keywords, found.delivery_id, finding.notice.item))
   }
 
   // No handled notice is dropped, and nor is any other unless a misreading has a mark.
   claim every source in old found.findings {
     if source.notice.is_handled or not any misread in old found.misread_notices {
-      keyword.marks_item(keywords, found.receipt, misread.item)
+      keyword.marks_item(keywords, found.delivery_id, misread.item)
     } {
       any finding in found.findings { finding.notice == source.notice }
     }
   }
 
   marked = replace(edit found.misread_notices, [])
-    .filter(notice => keyword.is_among(keywords, found.receipt, :handled(notice.item)))
+    .filter(notice => keyword.is_among(keywords, found.delivery_id, :handled(notice.item)))
   if marked.is_empty() { return }
 
   items = Set.of(marked.map(notice => notice.item))

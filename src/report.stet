@@ -352,7 +352,7 @@ fn explain(mismatch: Mismatch, bank_zone: Zone) -> Text {
 
 fn format_arrival(arrival: Arrival, bank_zone: Zone) -> Text {
   latest = arrival.latest else return "unknown"
-  if arrival.earliest == latest and arrival.source is :stamp {
+  if arrival.earliest == latest and arrival.source is :our_stamp {
     return format_time(latest, bank_zone)
   }
 

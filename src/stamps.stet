@@ -1,4 +1,11 @@
-// Reads the Received fields that mail servers write, in a header or in the middle of a body.
+// Reads stamps, in a header or in the middle of a body.
+//
+// A stamp is a Received field with a time, from any mail server. Only the first in a message's own
+// header is our server's, and mail_header.stet takes two things from that one:
+// - Its time is when the message came. Such an arrival has the source `our_stamp`.
+// - Its text is the message's `delivery_id`, which ties a mark to that message.
+//
+// A stamp in a body shows that another message starts there, as added_mail.stet explains.
 import zone
 
 pub fn time_of(value: Str) -> Moment? {
