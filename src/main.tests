@@ -215,6 +215,14 @@ test "a very long subject is shortened" with scenarios {
   })
 }
 
+test "a subject isn't cut inside a character" with scenarios {
+  (size, dots) = each((157, "..."), (158, "....."), (159, "...."))
+  start = "x".repeat(size)
+  with_mail(from_harbor("\nHello\n", "{start}😀 and more"), () => {
+    expect run_command(command).stdout.contains(" {start}{dots}  no notice was found")
+  })
+}
+
 test "one report shows an unknown arrival, a shortened subject and an old calendar" with scenarios {
   mail = [
     from_harbor("\n{slip_for(1)}"),

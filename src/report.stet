@@ -12,12 +12,12 @@ import ./totals { cents_of, count_of }
 // Every row is as wide as the widest, so one sender's endless subject would spoil a whole table.
 const max_cell_bytes = 160
 
-table Section | title: Str                   | tally: Str   | last_headings: Str {
-  late        | "Late returns"               | "late"       | "Due by end of,Reason"
-  unclear     | "Returns that may be late"   | "maybe late" | "Due by end of,Reason"
-  on_time     | "Returns on time"            | "on time"    | "Due by end of,Reason"
-  unmatched   | "Notices that match nothing" | "unmatched"  | "Why"
-  duplicate   | "Duplicates"                 | "duplicate"  | "Repeats"
+table Section | title: Str                   | tally: Str   | last_headings: [Str] {
+  late        | "Late returns"               | "late"       | ["Due by end of", "Reason"]
+  unclear     | "Returns that may be late"   | "maybe late" | ["Due by end of", "Reason"]
+  on_time     | "Returns on time"            | "on time"    | ["Due by end of", "Reason"]
+  unmatched   | "Notices that match nothing" | "unmatched"  | ["Why"]
+  duplicate   | "Duplicates"                 | "duplicate"  | ["Repeats"]
 }
 
 // The claims' own wording of where a result is listed.
@@ -115,23 +115,21 @@ pub fn format(review: Review, calendar: Calendar) -> Text {
     body = section_rows(review, section, calendar.zone)
     tallies.push("{body.size} {section.tally}")
     if not body.is_empty() {
-      from = if review.correspondents is none { "" } else { "From," }
-      headings = "Message,Reference,Amount,{from}Arrived,{section.last_headings}"
+      headings = section_headings(section, has_list: review.correspondents is not none)
       append(edit report, format_section(section.title, headings, body, [:right, :left, :right]))
     }
   }
 
   if not review.queries.is_empty() {
     body = review.queries.flat_map(query => query_rows(query))
-    append(edit report, format_section("To read by hand", "Message,From,Subject,Problem", body, [
-      :right,
-    ]))
+    headings: List<Text> = ["Message", "From", "Subject", "Problem"]
+    append(edit report, format_section("To read by hand", headings, body, [:right]))
   }
 
   if review.correspondents is some(names) {
     body = total_rows(names.keys(), review.results)
     if not body.is_empty() {
-      headings = "From,Returns,Amount,Late,Late amount"
+      headings: List<Text> = ["From", "Returns", "Amount", "Late", "Late amount"]
       alignments: [unicode.Align; 5] = [:left, :right, :right, :right, :right]
       append(edit report, format_section("By correspondent", headings, body, alignments))
     }
@@ -186,7 +184,7 @@ spec fn are_shortened(shown: [Text], row: [Text]) -> Bool {
 // `format_table` also keeps a sender's control characters from reaching the terminal.
 fn format_section(
   title: Str,
-  headings: Str,
+  headings: List<Text>,
   body: [List<Text>],
   alignments: [unicode.Align],
 ) -> Text {
@@ -197,7 +195,7 @@ fn format_section(
       and every at, row in body { are_shortened(shown[at + 1], row) }
   }
 
-  var rows: List<List<Text>> = [headings.split(',').map(heading => copy heading)]
+  var rows: List<List<Text>> = [headings]
   for row in body { rows.push(row.map(cell => shorten(cell))) }
   "{title}\n{unicode.format_table(rows, alignments)}\n"
 }
@@ -206,11 +204,16 @@ fn shorten(cell: Str) -> Text {
   if cell.size <= max_cell_bytes { cell } else { "{cell.first_bytes(max_cell_bytes)}..." }
 }
 
+// A message's address and subject go in each of its rows. One that's 50 KB long, in 100,000 rows,
+// would fill memory before `format_section` could shorten it, so these are cut as they're copied.
+// The second cut adds a dot or two if the first stopped short of a character.
+fn shorten_early(repeated: Str) -> Text { shorten(repeated) }
+
 fn query_rows(query: Query) -> List<List<Text>> {
   query.problems.map(problem => [
     "{query.message}",
-    shorten(query.sender),
-    shorten(query.subject),
+    shorten_early(query.sender),
+    shorten_early(query.subject),
     problem,
   ])
 }
@@ -247,6 +250,14 @@ fn section_of(found: Result) -> Section? {
     :duplicate(_) => :duplicate
     :unmatched(_) => :unmatched
   }
+}
+
+fn section_headings(section: Section, has_list: Bool) -> List<Text> {
+  var headings: List<Text> = ["Message", "Reference", "Amount"]
+  if has_list { headings.push("From") }
+  headings.push("Arrived")
+  for heading in section.last_headings { headings.push(heading) }
+  headings
 }
 
 fn section_rows(review: Review, section: Section, bank_zone: Zone) -> List<List<Text>> {
@@ -327,7 +338,7 @@ fn cells(found: Result, results: [Result], addresses: [Text], bank_zone: Zone) -
   match notice.sender {
     :anyone => {}
     :listed(name) => row.push(name)
-    :unlisted => row.push(shorten(addresses[found.message - 1]))
+    :unlisted => row.push(shorten_early(addresses[found.message - 1]))
   }
 
   row.push(arrival)
