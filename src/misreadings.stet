@@ -7,7 +7,7 @@
 // from the reader to `keep_marks`.
 //
 // If you change how a notice is read, add the old way here. In the examples, / ends a line.
-import ./entry { Entry, Label, Value }
+import ./entry { Entry, Field, Label, Value }
 import ./finding { Finding }
 import ./item { Cents, Item, Reference }
 import ./keyword
@@ -104,10 +104,24 @@ pub fn add_items(edit items: List<Item>, entries: [Entry]) {
 // Each reference was paired with any amount next to it, even in another notice. So
 // `Ref: A-1 / Amount: 1.00 / Ref: B-2 / Amount: 2.00` could give B-2 for $1.00.
 fn add_neighbors(edit items: List<Item>, entries: [Entry]) {
-  fields = entries.flat_map(entry => entry.fields.filter(field => field.label.kind is not :reason))
-  for at in 1..fields.size {
-    pair = Entry { fields: [fields[at - 1], fields[at]] }
-    if by_first_amount(pair) is some(misread) { items.push(misread) }
+  // What the field before gave, not counting reasons.
+  var last_reference: Reference? = none, last_cents: Cents? = none
+  for entry in entries {
+    for field in entry.fields {
+      if field.label.kind is :reason { continue }
+
+      (reference, cents) = if field.label.kind is :reference {
+        last_reference = Reference.of(field.value)
+        (last_reference, last_cents.take())
+      } else {
+        last_cents = misread_cents(field)
+        (last_reference.take(), last_cents)
+      }
+
+      if reference is some(paired) and cents is some(amount) {
+        items.push(Item { reference: paired, cents: amount })
+      }
+    }
   }
 }
 
@@ -117,14 +131,13 @@ fn cents_as_dollars(entry: Entry) -> Item? {
     return none
   }
 
-  by_first_amount(entry)
+  amount = try entry.fields.first_where(field => field.label.kind is :amount)
+  Item { reference: try entry.reference(), cents: try misread_cents(amount) }
 }
 
-// Those two versions looked at one amount, and took it for dollars if it had a remark.
-fn by_first_amount(entry: Entry) -> Item? {
-  amount = try entry.fields.first_where(field => field.label.kind is :amount)
-  cents = if amount.value.has('(') { item.parse_amount(amount.value) } else { amount.cents() }
-  Item { reference: try entry.reference(), cents: try cents }
+// Reads an amount as both of those versions did.
+fn misread_cents(amount: Field) -> Cents? {
+  if amount.value.has('(') { item.parse_amount(amount.value) } else { amount.cents() }
 }
 
 // Each value ended at its first colon, so `Ref: A-1:2` was read as A-1.

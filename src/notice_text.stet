@@ -142,7 +142,7 @@ fn Collector.add_line(edit self, line: Str, indent: Int, is_after_blank: Bool, b
     misreadings.add_as_row(edit @reading.misread_items, table_line, kind)
     match kind {
       :row => {
-        @grouping.add_entry(Entry { ..table_line.as_notice(), quote_depth: @quote_depth })
+        @grouping.add_entry(Entry { ..table_line.into_notice(), quote_depth: @quote_depth })
         @awaited = none
         return
       }

@@ -64,9 +64,10 @@ fn Line.could_be_pair(self) -> Bool {
 
 // A row is one notice. If its cells don't line up it still makes an entry, so that the clerk hears
 // of it.
-pub fn Line.as_notice(self) -> Entry {
-  var notice = copy @row
-  if notice.is_blank() and not @is_full and parse_value(@cells.join(" ")) is some(value) {
+pub fn Line.into_notice(take self) -> Entry {
+  Line { cells, row, is_full, .. } = take self
+  var notice = row
+  if notice.is_blank() and not is_full and parse_value(cells.join(" ")) is some(value) {
     notice.add(:reference, value)
   }
 
