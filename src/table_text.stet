@@ -50,7 +50,8 @@ fn Line.has_code_and_number(self) -> Bool {
     and @cells.any(cell => item.parse_amount(cell) is not none)
 }
 
-// Whether the columns for the reference and the amount have a digit, and no labels.
+// Whether the columns for the reference and the amount have a digit, and no labels. An amount in
+// cents is taken with its unit, so `Ref` in that column is no label.
 fn Line.has_values(self) -> Bool {
   values = @row.fields.filter(field => field.label.kind is not :reason)
   values.any(field => has_digit(field.value))
